@@ -54,6 +54,10 @@ pub fn stated_tenure(entry: Entry) -> Tenure {
     }
   }
 
+  claim if every statement in entry.statements { statement.meaning is :held_by(_) } {
+    result.start.earliest.year == distant_past
+  }
+
   var tenure = Tenure {}
   for statement in entry.statements {
     if not entry.trusts(statement) { continue }
