@@ -42,9 +42,8 @@ pub fn Tenure.is_certain(self, year: Int) -> Bool {
   @start.latest.year <= year <= @end.earliest.year
 }
 
-pub fn Tenure.is_possible(self, year: Int) -> Bool {
-  @start.earliest.year <= year <= @end.latest.year
-}
+// From the earliest that the owner could have got the work to the latest that it could have left.
+pub fn Tenure.longest(self) -> Window { Window { earliest: @start.earliest, latest: @end.latest } }
 
 // What an entry's own words say, before its neighbors are taken into account.
 pub fn stated_tenure(entry: Entry) -> Tenure {
