@@ -20,6 +20,13 @@ pub type Standing = named | unnamed | doubtful
 // What follows an entry: a semicolon, a period, or the end of the paragraph.
 pub type Link = direct(Span) | gap(Span) | last
 
+pub fn Link.mark(self) -> Span? {
+  match self {
+    :direct(mark) | :gap(mark) => mark
+    :last => none
+  }
+}
+
 pub data Entry {
   words: Span,
   name: Span,

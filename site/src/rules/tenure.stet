@@ -45,6 +45,9 @@ pub fn Tenure.is_certain(self, year: Int) -> Bool {
 // From the earliest that the owner could have got the work to the latest that it could have left.
 pub fn Tenure.longest(self) -> Window { Window { earliest: @start.earliest, latest: @end.latest } }
 
+// From the latest that the owner could have got the work to the earliest that it could have left.
+pub fn Tenure.shortest(self) -> Window { Window { earliest: @start.latest, latest: @end.earliest } }
+
 // What an entry's own words say, before its neighbors are taken into account.
 pub fn stated_tenure(entry: Entry) -> Tenure {
   claim every start: Year, end: Year {

@@ -1,6 +1,6 @@
 // Narrows each owner's dates by those of the others. histories.stet proves that this draws every
 // conclusion that the order and the transfers allow, and no other.
-import ./entry { Entry, passes_directly }
+import ./entry { Entry, Span, passes_directly }
 import ./tenure { Tenure, earlier, later, stated_tenure }
 import ./years { distant_future, distant_past }
 
@@ -14,6 +14,11 @@ pub fn Timeline.new(take entries: List<Entry>) -> Timeline {
 
   tenures = carried_back(entries, carried_forward(entries))
   Timeline { entries, tenures }
+}
+
+// The position of the entry that these words are part of.
+pub fn Timeline.entry_with(self, words: Span) -> Int? {
+  @entries.find_where(entry => entry.words.covers(words))
 }
 
 // Whether the owner at this position handed the work straight to the next one.
