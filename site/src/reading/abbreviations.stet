@@ -1,0 +1,45 @@
+// Tells a period that marks a gap from one that only ends an abbreviation.
+import ./tokens { Token, has_phrase_at, is_capitalized_at, text_at }
+
+// A period is `both` when it ends an abbreviation and a new entry seems to follow, as in
+// "Knoedler & Co. Max Adler".
+pub type Period = abbreviation | full_stop | both
+
+// These come before a name or a number, so they never end an entry.
+const leading: List<Text> = [
+  "mr", "mrs", "ms", "messrs", "mme", "mlle", "mm", "dr", "prof", "rev", "hon", "rt", "gen", "col",
+  "capt", "lt", "maj", "sen", "gov", "st", "ste", "mt", "ft", "wm", "thos", "chas", "geo", "th",
+  "no", "nos", "nr", "inv", "cat", "acc", "vol", "pp", "fig", "pl", "ca", "approx", "fl", "cf",
+  "jan", "feb", "mar", "apr", "jun", "jul", "aug", "sep", "sept", "oct", "nov", "dec",
+]
+
+// These come after a name, and so may be the last word of an entry.
+const trailing: List<Text> = [
+  "co", "cie", "inc", "ltd", "corp", "bros", "jr", "sr", "esq", "bt", "bart", "coll", "etc", "ave",
+  "mass", "conn", "calif", "penn", "mich", "ill", "fla", "pa", "va", "md",
+]
+
+// These would otherwise be taken for someone's initials.
+const trailing_letters: List<Text> = [
+  ", d . c", ", n . y", ", n . j", ", r . i", ", u . k", "u . s . a",
+]
+
+pub fn period_at(tokens: [Token], at: Int) -> Period {
+  word = tokens.get(at - 1) else return :full_stop
+  if word.kind != :word { return :full_stop }
+  if text_at(tokens, at + 1) is "," | ";" | ":" { return :abbreviation }
+  if trailing.has(word.text) or trailing_letters.any(letters => ends_at(tokens, at, letters)) {
+    return if starts_entry(tokens, at + 1) { :both } else { :abbreviation }
+  }
+
+  if word.text.char_count() == 1 or leading.has(word.text) { :abbreviation } else { :full_stop }
+}
+
+fn ends_at(tokens: [Token], at: Int, phrase: Str) -> Bool {
+  has_phrase_at(tokens, at - phrase.count(" ") - 1, phrase)
+}
+
+fn starts_entry(tokens: [Token], at: Int) -> Bool {
+  first = if text_at(tokens, at) == "(" { at + 1 } else { at }
+  is_capitalized_at(tokens, first) and not trailing.has(text_at(tokens, first))
+}

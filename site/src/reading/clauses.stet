@@ -1,0 +1,84 @@
+// Splits a paragraph at its semicolons and periods, into a clause for each owner.
+import ../rules/entry { Link }
+import ./abbreviations { period_at }
+import ./remark { Remark }
+import ./tokens { Token, is_capitalized_at, span_of, text_at }
+
+pub data Clause { tokens: List<Token>, link: Link }
+
+pub fn split_clauses(all_tokens: [Token], edit remarks: List<Remark>) -> List<Clause> {
+  tokens = without_unmatched(all_tokens, edit remarks)
+  var clauses = List<Clause>(), start = 0, depth = 0
+  for at, token in tokens {
+    if token.text == "(" { depth += 1 }
+    if token.text == ")" { depth -= 1 }
+    if depth > 0 { continue }
+    link = link_at(tokens, at, edit remarks) else continue
+    add_clause(edit clauses, tokens[start..if token.text == ")" { at + 1 } else { at }], link)
+    start = at + 1
+  }
+
+  add_clause(edit clauses, tokens[start..], :last)
+  if edit clauses.last() is some(clause) { clause.link = :last }
+  clauses
+}
+
+// The link that this token makes, if it ends an entry.
+fn link_at(tokens: [Token], at: Int, edit remarks: List<Remark>) -> Link? {
+  mark = tokens[at].span
+  match tokens[at].text {
+    ";" => Link.direct(mark)
+    "." => match period_at(tokens, at) {
+      :abbreviation => none
+      :full_stop => Link.gap(mark)
+      :both => {
+        remarks.push(Remark { concern: :guessed_gap, words: span_of(tokens[at - 1..at + 1]) })
+        Link.gap(mark)
+      }
+    }
+    ")" if closes_sentence(tokens, at) => Link.gap(tokens[at - 1].span)
+    else => none
+  }
+}
+
+// The period may be inside a dealer's parenthesis, as in "(Roth, Paris, 1931.) Max Adler".
+fn closes_sentence(tokens: [Token], at: Int) -> Bool {
+  text_at(tokens, at - 1) == "."
+    and (is_capitalized_at(tokens, at + 1) or text_at(tokens, at + 1) == "(")
+}
+
+// Marks with nothing between them make one link, which is a gap if any of them is a period.
+fn add_clause(edit clauses: List<Clause>, tokens: [Token], link: Link) {
+  if tokens.any(token => token.kind != :mark or token.text == "?") {
+    clauses.push(Clause { tokens, link })
+  } else if edit clauses.last() is some(previous)
+      and previous.link is :direct(_)
+      and link is :gap(_) {
+    previous.link = link
+  }
+}
+
+// An unclosed parenthesis would otherwise swallow every owner after it.
+fn without_unmatched(tokens: [Token], edit remarks: List<Remark>) -> List<Token> {
+  var open = List<Int>(), unmatched = Set<Int>()
+  for at, token in tokens {
+    match token.text {
+      "(" => open.push(at)
+      ")" => if open.pop() is none { unmatched.add(at) }
+      "[" | "]" => unmatched.add(at)
+      else => {}
+    }
+  }
+
+  for at in open { unmatched.add(at) }
+  var kept = List<Token>()
+  for at, token in tokens {
+    if unmatched.has(at) {
+      remarks.push(Remark { concern: :unmatched, words: token.span })
+    } else {
+      kept.push(token)
+    }
+  }
+
+  kept
+}

@@ -1,0 +1,134 @@
+// Cuts a paragraph into words, numbers and marks.
+import unicode
+import ../rules/entry { Span }
+
+// An aside is anything in square brackets, such as life dates.
+pub type Kind = word | number | mark | aside
+
+// `text` is in lower case, and has one spelling for each kind of dash and apostrophe.
+pub data Token { kind: Kind, text: Text, span: Span, is_capitalized: Bool = false }
+
+// The text of the token at a position, or "" past either end, which makes it easy to look around.
+pub fn text_at(tokens: [Token], at: Int) -> Text { tokens.get(at)?.text else "" }
+
+pub fn is_capitalized_at(tokens: [Token], at: Int) -> Bool {
+  tokens.get(at)?.is_capitalized else false
+}
+
+// Whether the tokens from this position spell out the phrase, whose words are separated by spaces.
+pub fn has_phrase_at(tokens: [Token], at: Int, phrase: Str) -> Bool {
+  var next = at
+  for word in phrase.split(' ') {
+    token = tokens.get(next) else return false
+    if token.text != word { return false }
+    next += 1
+  }
+
+  true
+}
+
+pub fn span_of(tokens: [Token]) -> Span {
+  require not tokens.is_empty()
+
+  tokens[0].span.joined(tokens[tokens.size - 1].span)
+}
+
+pub fn tokenize(text: Str) -> List<Token> {
+  var tokens = List<Token>(), at = 0
+  while char_at(text, at) is some(first) {
+    (kind, end) = scan(text, at, first)
+    written = text[at..end]
+    span = Span { from: at, to: end }
+    at = end
+    if first.is_space() or unicode.is_default_ignorable(first) { continue }
+
+    spelling = respelled(written)
+    if kind == :aside and is_footnote_mark(spelling) { continue }
+    tokens.push(Token {
+      kind: if spelling.size == 1 and kind == :aside { :mark } else { kind },
+      text: spelling,
+      span,
+      is_capitalized: unicode.is_upper(first),
+    })
+  }
+
+  tokens
+}
+
+fn char_at(text: Str, at: Int) -> Char? {
+  var rest = try text.slice(at, text.size)
+  rest.next_char()
+}
+
+fn after(text: Str, at: Int) -> Int { at + text[at..].first_chars(1).size }
+
+// The kind of token that starts here, and where it ends.
+fn scan(text: Str, from: Int, first: Char) -> (Kind, Int) {
+  if first.is_digit() { return (:number, end_of_number(text, from)) }
+  if unicode.is_letter(first) { return (:word, end_of_word(text, from)) }
+  if first == '[' and text[from + 1..].cut(']') is (inside, some(_)) and not inside.has('[') {
+    return (:aside, from + inside.size + 2)
+  }
+
+  (:mark, after(text, from))
+}
+
+fn end_of_word(text: Str, from: Int) -> Int {
+  var at = from
+  while char_at(text, at) is some(next) {
+    is_joiner = next is '\'' | '’'
+      and char_at(text, after(text, at)) is some(following)
+      and unicode.is_letter(following)
+    is_accent = unicode.category(next) == :nonspacing_mark
+    if not (unicode.is_letter(next) or is_accent or is_joiner) { break }
+    at = after(text, at)
+  }
+
+  at
+}
+
+// "1930s", "18th", "1931/32", "12.5.1931" and "1,500" are each one number.
+fn end_of_number(text: Str, from: Int) -> Int {
+  var at = text.bytes.skip(from, digits)
+  loop {
+    digit_count = if at < text.size { text.bytes.skip(at + 1, digits) - at - 1 } else { 0 }
+    goes_on = match text.get(at) else ' ' {
+      '.' | '/' => digit_count > 0
+      ',' => digit_count == 3
+      else => false
+    }
+
+    if not goes_on { return end_of_word(text, at) }
+    at += 1 + digit_count
+  }
+}
+
+const digits = ascii_set("0123456789")
+
+table respelled(written: Str) -> Text {
+  "–" or "—" or "‐" or "‑" or "‒" or "−" => "-"
+  "…" or "[…]" or "[...]"                => "."
+  "[?]"                                  => "?"
+  else                                   => unicode.lower(written).replace("’", "'")
+}
+
+// Such as "[1]" or "[a]".
+fn is_footnote_mark(aside: Str) -> Bool { 2 <= aside.size <= 4 }
+
+fn texts(paragraph: Str) -> List<Text> { tokenize(paragraph).map(token => token.text) }
+
+expect texts("Müller’s, Köln, 1931–35.") == ["müller's", ",", "köln", ",", "1931", "-", "35", "."]
+
+expect texts("c.1930s 12.5.1931 1931/32 1,500")
+  == ["c", ".", "1930s", "12.5.1931", "1931/32", "1,500"]
+
+expect texts("Roth [1870-1942];[1] […] [open") == ["roth", "[1870-1942]", ";", ".", "[", "open"]
+expect texts("by\u{a0}1931[?]") == ["by", "1931", "?"]
+
+test "tokens come in order, and are cut between characters" (paragraph: Text) {
+  var end = 0
+  for token in tokenize(paragraph) {
+    expect end <= token.span.from and paragraph.slice(token.span.from, token.span.to) is not none
+    end = token.span.to
+  }
+}
