@@ -1,0 +1,93 @@
+// The words that stand before a year and change what it means, such as "by" and "until at least".
+import ./tokens { Token, has_phrase_at, is_capitalized_at, text_at }
+
+// A `moment` is a time within the year, such as a month or a death. A `life` date is a birth or a
+// death by itself.
+pub table Cue | phrases: Str {
+  by          | "by, no later than, not later than, in or before, on or before, as early as, already"
+  at_least    | "at least"
+  still       | "still, as late as, through"
+  until       | "until, till, til, to, up to"
+  from        | "from, since"
+  before      | "before, prior to, pre -"
+  after       | "after, post -, following"
+  not_before  | "not before, no earlier than, not earlier than, in or after, on or after"
+  within      | "in, on, during, as of"
+  between     | "between"
+  about       | "c ., c, ca ., ca, circa, about, around, approx ., approximately, ~"
+  early       | "early"
+  middle      | "mid -, mid"
+  late        | "late"
+  moment      | "his death, her death, their deaths, the end of, the beginning of, christmas, easter"
+  life        | "b ., d ., born, died, fl ."
+  filler      | "the, sometime, some time"
+}
+
+const seasons: List<Text> = ["spring", "summer", "autumn", "fall", "winter"]
+
+const months: List<Text> = [
+  "january", "february", "march", "april", "may", "june", "july", "august", "september", "october",
+  "november", "december", "jan", "feb", "mar", "apr", "jun", "jul", "aug", "sep", "sept", "oct",
+  "nov", "dec",
+]
+
+// The cues that run up to a position, and where the first of them starts.
+pub data Lead { cues: List<Cue>, from: Int }
+
+// Reads backward from a year, no further than `floor`, for as long as the words are cues.
+pub fn lead_before(tokens: [Token], year_at: Int, floor: Int) -> Lead {
+  var lead = Lead { cues: [], from: year_at }
+  while cue_ending_at(tokens, lead.from) is some((cue, length)) and lead.from - length >= floor {
+    lead.cues.push(cue)
+    lead.from -= length
+  }
+
+  lead
+}
+
+// The longest cue that ends just before this position, and how many tokens it has.
+fn cue_ending_at(tokens: [Token], end: Int) -> (Cue, Int)? {
+  var best: (Cue, Int)? = none
+  if is_calendar_at(tokens, end - 1) { best = (:moment, 1) }
+  for cue in Cue.all {
+    for phrase in cue.phrases.split_text(", ") {
+      length = phrase.count(" ") + 1
+      is_longer = length > (best.map(found => found.1) else 0)
+      if is_longer and has_phrase_at(tokens, end - length, phrase) { best = (cue, length) }
+    }
+  }
+
+  best
+}
+
+// Whether this token is part of a day or a month, as in "May 12, 1931" or "30 June–2 July 1939".
+fn is_calendar_at(tokens: [Token], at: Int) -> Bool {
+  word = text_at(tokens, at)
+  match word {
+    "." => is_month(text_at(tokens, at - 1))
+    "of" => seasons.has(text_at(tokens, at - 1)) or is_day_or_month_at(tokens, at - 1)
+    "," => is_day_or_month_at(tokens, at - 1) and not is_surname_at(tokens, at - 1)
+    "-" => is_day_or_month_at(tokens, at - 1) and is_day_or_month_at(tokens, at + 1)
+    else => seasons.has(word) or is_day_or_month_at(tokens, at)
+  }
+}
+
+pub fn is_month(word: Str) -> Bool { months.has(word) }
+
+// A small number is a day only if a month is close by, so the 12 of "lot 12, 1950" isn't one.
+fn is_day_or_month_at(tokens: [Token], at: Int) -> Bool {
+  if is_month(text_at(tokens, at)) { return true }
+  day = text_at(tokens, at).trim_end_chars(ordinal_letters).to_int() else return false
+  day <= 31
+    and text_at(tokens, at - 1) != "lot"
+    and [-3, -2, -1, 1, 2, 3].any(step => is_month(text_at(tokens, at + step)))
+}
+
+const ordinal_letters = ascii_set("stndrh")
+
+// As in "Saidie May, 1931".
+fn is_surname_at(tokens: [Token], at: Int) -> Bool {
+  is_month(text_at(tokens, at))
+    and is_capitalized_at(tokens, at - 1)
+    and cue_ending_at(tokens, at) is none
+}

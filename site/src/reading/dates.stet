@@ -1,0 +1,140 @@
+// Finds the date phrases in a clause, and the years that each could stand for.
+import ../rules/years { Year, Years }
+import ./cues { Cue, lead_before }
+import ./numerals { Numeral, numeral_at }
+import ./tokens { Token, has_phrase_at, text_at }
+
+// "c. 1931" may be this many years out, either way.
+pub const circa_margin = 5
+
+// A phrase covers the tokens `from..to`.
+pub data DatePhrase {
+  years: Years,
+  cues: List<Cue>,
+  from: Int,
+  to: Int,
+  is_era: Bool = false,
+  // A question mark follows it.
+  is_queried: Bool = false,
+  // It's the second half of a range, such as "1931–35".
+  ends_range: Bool = false,
+}
+
+pub fn DatePhrase.has(self, cue: Cue) -> Bool { @cues.has(cue) }
+
+pub fn find_dates(tokens: [Token], this_year: Year) -> List<DatePhrase> {
+  var dates = List<DatePhrase>(), floor = 0
+  for at in 0..tokens.size {
+    if at < floor { continue }
+    date = phrase_at(tokens, at, floor) else present_at(tokens, at, floor, this_year) else continue
+    floor = date.to
+    if edit dates.last() is some(previous) and is_alternative(tokens, previous, date) {
+      previous = DatePhrase { ..previous, years: previous.years.joined(date.years), to: date.to }
+      previous.is_queried = previous.is_queried or date.is_queried
+    } else {
+      dates.push(date)
+    }
+  }
+
+  dates
+}
+
+// As in "1931 or 1932" and "between 1931 and 1935".
+fn is_alternative(tokens: [Token], first: DatePhrase, second: DatePhrase) -> Bool {
+  if first.has(:between) and second.ends_range { return true }
+  joiner = if first.to + 1 == second.from { text_at(tokens, first.to) } else { "" }
+  joiner == "or" or (joiner == "and" and first.has(:between))
+}
+
+fn phrase_at(tokens: [Token], at: Int, floor: Int) -> DatePhrase? {
+  numeral = try numeral_at(tokens, at)
+  var date = with_lead(tokens, at, floor, numeral)
+  if numeral.precision == :day { date.cues.push(:moment) }
+  if date.is_era { date.years = part_of_era(date) }
+  if date.has(:about) { date.years = date.years.widened(circa_margin) }
+  if not date.is_era and (date.has(:early) or date.has(:middle) or date.has(:late)) {
+    date.cues.push(:moment)
+  }
+
+  read_ending(tokens, edit date)
+  date
+}
+
+// Reads "to the present" as "until at least this year".
+fn present_at(tokens: [Token], at: Int, floor: Int, this_year: Year) -> DatePhrase? {
+  if tokens[at].text is not "present" | "today" | "now" { return none }
+  to = if text_at(tokens, at + 1) == "day" { at + 2 } else { at + 1 }
+  if tokens.get(to)?.kind == :word { return none }
+  numeral = Numeral { years: Years.only(this_year), precision: :year, to }
+  var date = with_lead(tokens, at, floor, numeral)
+  if not date.has(:until) { return none }
+  date.cues.push(:at_least)
+  date
+}
+
+fn with_lead(tokens: [Token], at: Int, floor: Int, numeral: Numeral) -> DatePhrase {
+  lead = lead_before(tokens, at, floor)
+  var date = DatePhrase {
+    years: numeral.years,
+    cues: lead.cues,
+    from: lead.from,
+    to: numeral.to,
+    is_era: numeral.precision == :era,
+  }
+
+  // A dash means "until" after another date, and in "Roth, ?–1950", but not in "Roth – 1950".
+  dash = lead.from - 1
+  if dash >= floor and text_at(tokens, dash) == "-" {
+    date.ends_range = dash == floor and floor > 0
+    if date.ends_range or text_at(tokens, dash - 1) is "," | "?" {
+      date.cues.push(:until)
+      date.from = dash
+    }
+  }
+
+  date
+}
+
+// The early, middle and late parts each take four tenths of an era, so that they overlap a little.
+fn part_of_era(date: DatePhrase) -> Years {
+  var part: Years? = none
+  tenth = date.years.count() / 10
+  for (cue, tenths_before) in [(Cue.early, 0), (Cue.middle, 3), (Cue.late, 6)] {
+    if not date.has(cue) { continue }
+    first = date.years.first + tenths_before * tenth
+    years = Years(first, first + 4 * tenth - 1)
+    part = years.joined(part else years)
+  }
+
+  part else date.years
+}
+
+const endings: List<(Text, Cue)> = [
+  ("or earlier", :by),
+  ("or before", :by),
+  ("at the latest", :by),
+  ("or later", :not_before),
+  ("or after", :not_before),
+  ("at the earliest", :not_before),
+  ("at least", :at_least),
+]
+
+// Takes in the words after the year that belong to it, as in "1931 or later" and "1931 (?)".
+fn read_ending(tokens: [Token], edit date: DatePhrase) {
+  from = if text_at(tokens, date.to) == "," { date.to + 1 } else { date.to }
+  for (phrase, cue) in endings {
+    to = from + phrase.count(" ") + 1
+    is_last = tokens.get(to)?.kind is not some(:word | :number)
+    if is_last and has_phrase_at(tokens, from, phrase) {
+      date.cues.push(cue)
+      date.to = to
+    }
+  }
+
+  for query in ["?", "( ? )"] {
+    if has_phrase_at(tokens, date.to, query) {
+      date.is_queried = true
+      date.to += query.count(" ") + 1
+    }
+  }
+}

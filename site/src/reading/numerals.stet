@@ -1,0 +1,111 @@
+// Reads the number at the heart of a date: a year, a decade or a century.
+import ../rules/years { Year, Years }
+import ./cues { is_month }
+import ./tokens { Token, text_at }
+
+// An `era` is a decade or a century, and a `day` is written in figures, as in "12.5.1931".
+pub type Precision = day | year | era
+
+// `to` is the position after its last token.
+pub data Numeral { years: Years, precision: Precision, to: Int }
+
+// A number outside this range is taken to be something else, such as a price.
+const plausible_years = Years { first: 1000, last: 2199 }
+
+const before_other_numbers: List<Text> = [
+  "no", "nos", "nr", "number", "lot", "lots", "inv", "cat", "acc", "stock", "for", "#", "$", "£",
+  "€",
+]
+
+const currencies: List<Text> = [
+  "francs", "fr", "marks", "rm", "reichsmarks", "guilders", "guineas", "gns", "pounds", "dollars",
+  "livres", "chf",
+]
+
+pub fn numeral_at(tokens: [Token], at: Int) -> Numeral? {
+  if tokens[at].kind != :number or is_other_number(tokens, at) { return none }
+  (text, to) = (tokens[at].text, at + 1)
+  if year_of(text) is some(year) {
+    if is_iso_day(tokens, at) {
+      return Numeral { years: Years.only(year), precision: :day, to: at + 5 }
+    }
+
+    return Numeral { years: Years.only(year), precision: :year, to }
+  }
+
+  if either_year(text) is some(years) { return Numeral { years, precision: :year, to } }
+  if day_in_figures(text) is some(years) { return Numeral { years, precision: :day, to } }
+  if decade(text) is some(years) { return Numeral { years, precision: :era, to } }
+  if text_at(tokens, to) == "century" and century(text) is some(years) {
+    return Numeral { years, precision: :era, to: to + 1 }
+  }
+
+  Numeral { years: Years.only(try end_of_range(tokens, at)), precision: :year, to }
+}
+
+// Whether a number that couldn't be read has something like a year in it, as "1950.1" does.
+pub fn hides_year(tokens: [Token], at: Int) -> Bool {
+  tokens[at].kind == :number
+    and not is_other_number(tokens, at)
+    and tokens[at].text.split_in(not_digits).any(part => year_of(part) is not none)
+}
+
+const not_digits = ascii_set_where(byte => byte is not '0'..='9')
+
+fn is_other_number(tokens: [Token], at: Int) -> Bool {
+  previous = text_at(tokens, if text_at(tokens, at - 1) == "." { at - 2 } else { at - 1 })
+  before_other_numbers.has(previous) or currencies.has(text_at(tokens, at + 1))
+}
+
+fn year_of(digits: Str) -> Year? {
+  year = try Year.of(try digits.to_int())
+  if digits.size == 4 and plausible_years.has(year) { year } else { none }
+}
+
+// Reads the "35" of "1931–35". The "02" of "1898–02" is in the next century.
+fn later_year(first: Year, digits: Str) -> Year? {
+  if digits.size is not 1 | 2 { return year_of(digits) }
+  unit = if digits.size == 1 { 10 } else { 100 }
+  year = first - first % unit + try digits.to_int()
+  if year > first { return year_of("{year}") }
+  if year + unit - first < 25 and year < first { year_of("{year + unit}") } else { none }
+}
+
+fn end_of_range(tokens: [Token], at: Int) -> Year? {
+  is_linked = text_at(tokens, at - 1) is "-" | "and" | "or"
+  if not is_linked or is_month(text_at(tokens, at + 1)) { return none }
+  later_year(try year_of(text_at(tokens, at - 2)), tokens[at].text)
+}
+
+// As in "1931/32".
+fn either_year(text: Str) -> Years? {
+  (first_digits, last_digits) = text.cut('/')
+  first = try year_of(first_digits)
+  Years(first, try later_year(first, try last_digits))
+}
+
+fn day_in_figures(text: Str) -> Years? {
+  [day, month, year] = text.split_in(not_digits) else return none
+  if day.size <= 2 and month.size <= 2 { Years.only(try year_of(year)) } else { none }
+}
+
+// As in "1931-05-12".
+fn is_iso_day(tokens: [Token], at: Int) -> Bool {
+  [1, 3].all(step => {
+    part = text_at(tokens, at + step + 1)
+    text_at(tokens, at + step) == "-" and part.size == 2 and part.to_int() is not none
+  })
+}
+
+// "The 1800s" may be a decade or a century, so it gets the wider reading.
+fn decade(text: Str) -> Years? {
+  first = try year_of((try text.strip_suffix("s")).trim_suffix("'"))
+  if first % 10 != 0 { return none }
+  Years(first, first + if first % 100 == 0 { 99 } else { 9 })
+}
+
+fn century(ordinal: Str) -> Years? {
+  number = try ordinal.first_bytes(2).to_int()
+  if ordinal.size != 4 or number is not 11..=21 { return none }
+  Years((number - 1) * 100, number * 100 - 1)
+}
