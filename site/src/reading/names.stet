@@ -1,0 +1,116 @@
+// Finds who a clause is about, among words such as "purchased 1931 from Roth by".
+import ./dates { DatePhrase }
+import ./tokens { Token, has_phrase_at, is_capitalized_at, text_at }
+import ./vocabulary { Sense, sense_at, senses_in }
+
+// The name covers the tokens `from..to`.
+pub data Name { from: Int, to: Int }
+
+const connectives: List<Text> = [
+  "by", "to", "from", "through", "via", "at", "of", "with", "in", "on", "and", "then", "thence",
+  "subsequently", "later", "whom", "which", "have", "been", "belonged", "owned", "directly",
+]
+
+// Returns none if the clause doesn't say who got the work, as with "by descent".
+pub fn find_name(tokens: [Token], dates: [DatePhrase]) -> Name? {
+  var verb: Sense? = none, is_source = false, at = 0
+  while at < tokens.size {
+    if is_dated(dates, at) {
+      at += 1
+    } else if is_lead_in(tokens, at) {
+      if sense_at(tokens, at) is some(sense) and sense.is_transfer() { verb = sense }
+      if verb is some(sense) {
+        is_source = names_source(sense, tokens[at].text) else is_source
+      }
+
+      at += 1
+    } else if is_source {
+      at = try next_recipient(tokens, dates, at)
+      is_source = false
+    } else {
+      return Name { from: at, to: end_of_name(tokens, dates, at) }
+    }
+  }
+
+  none
+}
+
+fn is_dated(dates: [DatePhrase], at: Int) -> Bool { dates.any(date => date.from <= at < date.to) }
+
+fn is_lead_in(tokens: [Token], at: Int) -> Bool {
+  if tokens[at].kind is :mark | :aside or connectives.has(tokens[at].text) { return true }
+  sense = sense_at(tokens, at) else return false
+  sense.is_transfer() or sense.is_doubt() or sense == :sighting
+}
+
+// Whether the name after this word is the one who gave the work up. It's none for other words.
+table names_source(verb: Sense, word: Str) -> Bool? {
+  _                     | "from" or "through" or "via" or "at" or "of" => true
+  :giving or :returning | "by"         => true
+  _                     | "by" or "to" => false
+  _                     | _            => none
+}
+
+// The position after the next "to" or "by" that introduces someone.
+fn next_recipient(tokens: [Token], dates: [DatePhrase], from: Int) -> Int? {
+  for at in from..tokens.size {
+    if tokens[at].text is "to" | "by" and not is_dated(dates, at) { return at + 1 }
+  }
+
+  none
+}
+
+fn end_of_name(tokens: [Token], dates: [DatePhrase], from: Int) -> Int {
+  var to = from + 1
+  while to < tokens.size and not is_dated(dates, to) {
+    goes_on = if tokens[to].text == "," {
+      is_incomplete(tokens[from..to])
+        and is_capitalized_at(tokens, to + 1)
+        and not is_dated(dates, to + 1)
+    } else {
+      is_part_of_name(tokens, to)
+    }
+
+    if not goes_on { break }
+    to += 1
+  }
+
+  to
+}
+
+fn is_part_of_name(tokens: [Token], at: Int) -> Bool {
+  token = tokens[at]
+  match token.kind {
+    :aside => false
+    :number => true
+    :mark =>
+      token.text is "." | "&" | "/" or (token.text == "-" and is_capitalized_at(tokens, at + 1))
+    :word => token.is_capitalized or not ends_name(tokens, at)
+  }
+}
+
+fn ends_name(tokens: [Token], at: Int) -> Bool {
+  if sense_at(tokens, at) is some(sense) {
+    return sense.is_transfer() or sense.is_doubt() or sense == :sighting
+  }
+
+  tokens[at].text is "by" | "to" | "from" | "until" | "till" | "before" | "after" | "through"
+    | "who" | "not" | "in" | "at" | "as"
+}
+
+// "His son", "sale" and "private collection" say little without the words after the comma.
+fn is_incomplete(name: [Token]) -> Bool {
+  if name.any(token => token.text == ",") { return false }
+  is_relative =
+    name[0].text is "his" | "her" | "their" and not name[1..].any(token => token.is_capitalized)
+  is_relative or senses_in(name).any(sense => sense is :auction | :secrecy | :absence)
+}
+
+// Whether the name stands for nobody in particular, as "private collection" and "a dealer" do.
+pub fn is_anonymous(name: [Token]) -> Bool {
+  senses = senses_in(name)
+  if senses.has(:auction) { return false }
+  if has_phrase_at(name, 0, "private collection of") and is_capitalized_at(name, 3) { return false }
+  is_indefinite = name[0].text is "a" | "an" and text_at(name, 1) != "."
+  senses.has(:secrecy) or senses.has(:absence) or (is_indefinite and name.size > 1)
+}

@@ -1,0 +1,43 @@
+import ./dates { find_dates }
+import ./tokens { span_of, tokenize }
+
+fn name_in(clause: Str) -> Text? {
+  tokens = tokenize(clause)
+  name = try find_name(tokens, find_dates(tokens, 2027))
+  span = span_of(tokens[name.from..name.to])
+  clause[span.from..span.to]
+}
+
+test "the owner is found among the words of the transfer" {
+  clause = each(
+    "Max Roth, Berlin, by 1931",
+    "Max Roth by 1931",
+    "By 1931, Max Roth [1870–1942]",
+    "(Max Roth, Berlin)",
+    "Possibly with Max Roth (1870–1942)",
+    "purchased May 12, 1931, by Max Roth, Berlin",
+    "purchased from the artist, Paris, by Max Roth in 1931",
+    "purchased 1931 through (Adler, Paris) by Max Roth",
+    "sold by Adler, by 1931, to (Max Roth, Berlin)",
+    "thence by descent to Max Roth until his sale",
+    "gift of Adler to Max Roth",
+    "confiscated by Max Roth from Adler",
+    "said to have belonged to Max Roth – 1931",
+  )
+
+  expect name_in(clause) == "Max Roth"
+}
+
+expect name_in("Mr. and Mrs. J. Roth-Adler, Köln") == "Mr. and Mrs. J. Roth-Adler"
+expect name_in("by descent to her son, Max Roth, Berlin") == "her son, Max Roth"
+expect name_in("(sale, Hôtel Drouot, Paris, 1931)") == "sale, Hôtel Drouot"
+expect name_in("his sale, May 12, 1931") == "his sale"
+
+test "a transfer alone names no owner" {
+  expect name_in(each("by descent", "1931", "purchased from Roth, 1931", "[Roth, 1931]")) is none
+}
+
+test "an owner who can't be looked up is anonymous" {
+  expect is_anonymous(tokenize(each("Private collection", "a Swiss dealer", "whereabouts unknown")))
+  expect not is_anonymous(tokenize(each("A. Roth", "Anonymous sale", "private collection of Roth")))
+}

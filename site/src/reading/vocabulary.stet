@@ -1,0 +1,32 @@
+// The words of a provenance that are neither names nor dates.
+import ./tokens { Token, has_phrase_at }
+
+pub table Sense | phrases: Str {
+  getting       | "purchased, purchase, bought, acquired, inherited, commissioned, received, recovered"
+  inheriting    | "descent, inheritance, gift, bequest, exchange, marriage"
+  giving        | "sold, resold, given, donated, presented, bequeathed, consigned, transferred, exchanged"
+  returning     | "returned, restituted, repatriated, passed"
+  seizing       | "confiscated, seized, looted, stolen, expropriated, aryanized, aryanised, plundered"
+  auction       | "sale, sales, auction, auctioned, vente"
+  sighting      | "exhibited, lent, loan, recorded, seen, listed, published, inventoried, inventory"
+  hedge         | "possibly, probably, perhaps, presumably, reportedly, reputedly, allegedly, supposedly"
+  hearsay       | "apparently, likely, maybe, said to, thought to, believed to, may have, according to"
+  secrecy       | "unknown, unidentified, unnamed, undisclosed, anonymous, private, collector, a lady"
+  absence       | "art market, art trade, the trade, whereabouts, lost, missing, untraced, no record, gap"
+}
+
+pub fn sense_at(tokens: [Token], at: Int) -> Sense? {
+  Sense.all.first_where(
+    sense => sense.phrases.split_text(", ").any(phrase => has_phrase_at(tokens, at, phrase))
+  )
+}
+
+pub fn senses_in(tokens: [Token]) -> List<Sense> {
+  List.filled_by(tokens.size, at => sense_at(tokens, at)).filter_map(sense => sense)
+}
+
+pub fn Sense.is_transfer(self) -> Bool {
+  self is :getting | :inheriting | :giving | :returning | :seizing
+}
+
+pub fn Sense.is_doubt(self) -> Bool { self is :hedge | :hearsay }
