@@ -74,7 +74,8 @@ fn later_year(first: Year, digits: Str) -> Year? {
 fn end_of_range(tokens: [Token], at: Int) -> Year? {
   is_linked = text_at(tokens, at - 1) is "-" | "and" | "or"
   if not is_linked or is_month(text_at(tokens, at + 1)) { return none }
-  later_year(try year_of(text_at(tokens, at - 2)), tokens[at].text)
+  opening = text_at(tokens, if text_at(tokens, at - 2) == "?" { at - 3 } else { at - 2 })
+  later_year(try year_of(opening), tokens[at].text)
 }
 
 // As in "1931/32".

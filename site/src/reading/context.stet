@@ -1,0 +1,92 @@
+// Reads the words that lead up to a date without being part of it, as "sold by his heirs," does.
+import ./cues { Cue }
+import ./tokens { Token, has_phrase_at, is_capitalized_at, text_at }
+import ./vocabulary { sense_at, senses_in }
+
+// What happened to the owner on the date, as far as a verb says. In "Roth, acquired by Adler,
+// 1950" the date is about someone else, which is `unclear`.
+pub type Role = unstated | gained | lost | sighted | unclear
+
+pub data Context {
+  role: Role = :unstated,
+  cues: List<Cue> = [],
+  is_hedged: Bool = false,
+  // The position of the first word that mattered.
+  first_word: Int? = none,
+}
+
+// Before the name, every verb of transfer is about the owner getting the work: "sold to Roth".
+pub fn context_before_name(words: [Token]) -> Context {
+  senses = senses_in(words)
+  role: Role = if senses.any(sense => sense.is_transfer()) {
+    :gained
+  } else if senses.has(:sighting) {
+    :sighted
+  } else {
+    :unstated
+  }
+
+  var context = Context { role }
+  for at in 0..words.size {
+    if is_deadline(words, at) { context.cues.push(:by) }
+  }
+
+  context
+}
+
+pub fn context_after_name(words: [Token]) -> Context {
+  var context = Context {}
+  for at in 0..words.size {
+    (role, cue) = (role_at(words, at, context), cue_at(words, at))
+    is_doubt = sense_at(words, at)?.is_doubt() else false
+    if role is some(found) { context.role = found }
+    if cue is some(found) { context.cues.extend([found, :moment]) }
+    if is_doubt { context.is_hedged = true }
+    if role is not none or cue is not none or is_doubt {
+      context.first_word = context.first_word else at
+    }
+  }
+
+  if words.any(word => word.text is "not" | "never") { context.role = :unclear }
+  context
+}
+
+fn cue_at(words: [Token], at: Int) -> Cue? {
+  match words[at].text {
+    "until" | "till" => Cue.until
+    "before" | "prior" => Cue.before
+    "after" | "following" => Cue.after
+    "by" if is_deadline(words, at) => Cue.by
+    else => none
+  }
+}
+
+// Whether this is the "by" of "by the time of the fair in 1931", and not that of "by descent" or
+// "sold by Roth". When in doubt it is, since that reading claims the least.
+fn is_deadline(words: [Token], at: Int) -> Bool {
+  if has_phrase_at(words, at, "by the time") { return true }
+  follows_verb = senses_in(words[..at]).any(sense => sense.is_transfer() or sense == :sighting)
+    or text_at(words, at - 1) == "owned"
+  words[at].text == "by" and not follows_verb and not is_manner(words, at + 1)
+}
+
+fn is_manner(words: [Token], at: Int) -> Bool {
+  text_at(words, at) is "whom" | "him" | "her" | "them"
+    or sense_at(words, at) is some(:inheriting | :getting)
+}
+
+fn role_at(words: [Token], at: Int, so_far: Context) -> Role? {
+  if has_phrase_at(words, at, "from whom") { return Role.lost }
+  next = text_at(words, at + 1)
+  names_agent = next == "by" and not is_manner(words, at + 2) and not is_deadline(words, at + 1)
+  match try sense_at(words, at) {
+    :getting if has_phrase_at(words, at - 2, "from whom") => Role.lost
+    :getting => if names_agent { Role.unclear } else { Role.gained }
+    :inheriting => if next == "to" { Role.lost } else { Role.gained }
+    :giving | :returning if names_agent and is_capitalized_at(words, at + 2) => Role.unclear
+    :giving | :returning | :seizing => Role.lost
+    :auction if so_far.role == :unstated and so_far.cues.is_empty() => Role.lost
+    :sighting => Role.sighted
+    else => none
+  }
+}

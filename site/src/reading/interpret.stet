@@ -1,0 +1,45 @@
+// Decides what a date phrase means, from its cues and the verb before it.
+import ../rules/meaning { Meaning }
+import ../rules/years { Years }
+import ./context { Role }
+import ./dates { DatePhrase }
+
+pub fn meaning_of(date: DatePhrase, role: Role, is_auction: Bool) -> Meaning {
+  // The brief's rule: whatever else the phrase says, a "by" is never read as a purchase.
+  claim if date.has(:by) { result is :held_by(_) | :still_held(_) | :parted(_) }
+  claim if date.has(:by) and not date.has(:until) and not date.has(:still) and role != :lost {
+    result == :held_by(date.years)
+  }
+
+  is_ending = date.has(:until) or role == :lost
+  if date.has(:still) or (is_ending and date.has(:at_least)) { return :still_held(date.years) }
+  if date.has(:by) and is_ending { return :parted(Years.up_to(date.years.last)) }
+  if date.has(:by) or date.has(:at_least) { return :held_by(date.years) }
+
+  years = open_ended(date) else date.years
+  if is_ending { return :parted(years) }
+  if is_auction { return :auctioned(years) }
+
+  // With no verb, "in 1931" says where the work was, and not that it changed hands.
+  is_sighting = role == :unstated
+    and (date.has(:within) or date.has(:between))
+    and years == date.years
+    and not date.has(:from)
+  if role == :sighted or is_sighting { :seen(years) } else { :acquired(years) }
+}
+
+// "After 1931" leaves that year out, but "after May 1931" doesn't.
+fn open_ended(date: DatePhrase) -> Years? {
+  (first, last) = (date.years.first, date.years.last)
+  step = if date.has(:moment) { 0 } else { 1 }
+  if date.has(:not_before) { return Years.onward(first) }
+  if date.has(:before) {
+    return Years.up_to(if date.is_era { first - 1 } else { last - step })
+  }
+
+  if date.has(:after) {
+    return Years.onward(if date.is_era { last + 1 } else { first + step })
+  }
+
+  none
+}

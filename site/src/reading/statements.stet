@@ -1,0 +1,167 @@
+// Turns a clause's date phrases into statements about its owner, and leaves out those that it
+// can't be sure are about the owner.
+import ../rules/entry { Span, Statement }
+import ../rules/meaning { Meaning }
+import ./context { Context, context_after_name, context_before_name }
+import ./dates { DatePhrase }
+import ./interpret { meaning_of }
+import ./names { Name }
+import ./tokens { Token, is_capitalized_at, span_of, text_at }
+import ./vocabulary { sense_at }
+
+pub type Outcome = stated(Statement) | life_date(Span) | unread(Span)
+
+pub data Parts { tokens: List<Token>, dates: List<DatePhrase>, name: Name, is_auction: Bool }
+
+pub fn read_dates(parts: Parts) -> List<Outcome> {
+  var outcomes = List<Outcome>(), previous = Context {}
+  for at, date in parts.dates {
+    if date.ends_range and outcomes.pop() is some(opening) {
+      outcomes.append(parts.close_range(at, opening, previous))
+      continue
+    }
+
+    is_first = not outcomes.any(outcome => outcome is :stated(_))
+    previous = parts.context_of(at, is_first, previous)
+    outcomes.push(parts.outcome_of(at, is_first, previous))
+  }
+
+  outcomes
+}
+
+// Where the words between a date and the name or date before it begin.
+fn Parts.context_start(self, at: Int) -> Int {
+  after_date = if at > 0 { @dates[at - 1].to } else { 0 }
+  if @dates[at].from >= @name.to { max(after_date, @name.to) } else { after_date }
+}
+
+fn Parts.words_before(self, at: Int) -> List<Token> { @tokens[@context_start(at)..@dates[at].from] }
+
+fn Parts.context_of(self, at: Int, is_first: Bool, previous: Context) -> Context {
+  opening = context_before_name(@tokens[..@name.from])
+  if @dates[at].from < @name.to { return opening }
+
+  var context = context_after_name(@words_before(at))
+  if is_first { context.cues.extend(opening.cues) }
+  if context.role == :unstated and is_first { context.role = opening.role }
+  if context.role == :unstated and previous.role == :sighted { context.role = :sighted }
+  context
+}
+
+fn Parts.outcome_of(self, at: Int, is_first: Bool, context: Context) -> Outcome {
+  date = DatePhrase { ..@dates[at], cues: @dates[at].cues + context.cues }
+  words = span_of(@tokens[date.from..date.to])
+  if @is_life_date(at, date) { return :life_date(words) }
+  if context.role == :unclear or @is_in_anothers_parentheses(date) { return :unread(words) }
+  if not is_directed(date) and @is_stray(at, is_first, context) { return :unread(words) }
+
+  from = match context.first_word {
+    some(word) => @context_start(at) + word
+    none => if @follows_verb(date) { date.from - 1 } else { date.from }
+  }
+
+  :stated(Statement {
+    meaning: meaning_of(date, context.role, @is_auction),
+    words: span_of(@tokens[from..date.to]),
+    is_hedged: context.is_hedged or date.is_queried,
+  })
+}
+
+fn Parts.follows_verb(self, date: DatePhrase) -> Bool {
+  sense_at(@tokens, date.from - 1)?.is_transfer() else false
+}
+
+// "D. 1942", or a plain range in parentheses straight after a name.
+fn Parts.is_life_date(self, at: Int, date: DatePhrase) -> Bool {
+  if date.has(:life) { return not date.has(:until) and not date.has(:after) }
+  closing = @dates.get(at + 1) else return false
+  follows_name = date.from - 1 == @name.to or (1 < date.from < @name.from)
+  follows_name
+    and not is_directed(date)
+    and closing.ends_range
+    and not closing.has(:at_least)
+    and text_at(@tokens, date.from - 1) == "("
+    and text_at(@tokens, closing.to) == ")"
+}
+
+// As in "purchased from Adler (who had it since 1920) by Roth".
+fn Parts.is_in_anothers_parentheses(self, date: DatePhrase) -> Bool {
+  date.to <= @name.from
+    and @name.from < @name.to
+    and @tokens[date.to..@name.from].first_where(token => token.text is "(" | ")")?.text == ")"
+}
+
+// Whether the phrase itself says how its year bears on the ownership.
+fn is_directed(date: DatePhrase) -> Bool {
+  date.cues.any(cue => cue is :by | :at_least | :still | :until | :from | :before | :after)
+}
+
+const words_after_dates: List<Text> = [
+  "by", "to", "from", "until", "till", "through", "via", "at", "for", "and", "as", "with", "in",
+  "when", "lot",
+]
+
+// Whether a plain year is about something else, as in "a 1961 letter" or "1200 Fifth Avenue".
+fn Parts.is_stray(self, at: Int, is_first: Bool, context: Context) -> Bool {
+  date = @dates[at]
+  if date.from < @name.to { return false }
+  if @tokens.get(date.to) is some(next) and next.kind == :word {
+    is_verb = sense_at(@tokens, date.to)?.is_transfer() else false
+    if not is_verb and not words_after_dates.has(next.text) { return true }
+  }
+
+  if context.role != :unstated { return false }
+  is_prose(@words_before(at)) or not (is_first or date.has(:within) or date.has(:between))
+}
+
+// Whether the words since the last comma are more than a place, such as "Frankfurt am Main".
+fn is_prose(words: [Token]) -> Bool {
+  var plain_count = 0
+  for at in reverse 0..words.size {
+    if words[at].text is "," | "(" { break }
+    is_doubt = sense_at(words, at)?.is_doubt() else false
+    if words[at].kind != :word or is_capitalized_at(words, at) or is_doubt { continue }
+    plain_count += if at == words.size - 1 { 2 } else { 1 }
+  }
+
+  plain_count >= 2
+}
+
+// The second half of a range usually ends the ownership. But in "sold 1950–51", the range is the
+// vague date of a single event.
+fn Parts.close_range(self, at: Int, opening: Outcome, context: Context) -> List<Outcome> {
+  date = @dates[at]
+  closing_words = span_of(@tokens[date.from..date.to])
+  first = match opening {
+    :stated(statement) => statement
+    :life_date(words) => return [:life_date(words.joined(closing_words))]
+    :unread(words) => return [:unread(words.joined(closing_words))]
+  }
+
+  words = first.words.joined(closing_words)
+  if @as_one_event(at, first.meaning) is some(meaning) {
+    return [:stated(Statement { meaning, words, is_hedged: first.is_hedged or date.is_queried })]
+  }
+
+  meaning = if first.meaning is :seen(_) {
+    :still_held(date.years)
+  } else {
+    meaning_of(date, :lost, false)
+  }
+
+  closing = Statement { meaning, words, is_hedged: context.is_hedged or date.is_queried }
+  [:stated(Statement { ..first, words }), :stated(closing)]
+}
+
+fn Parts.as_one_event(self, at: Int, opening: Meaning) -> Meaning? {
+  closing = @dates[at]
+  if closing.has(:at_least) { return none }
+  years = opening.years().joined(closing.years)
+  match opening {
+    :parted(_) => Meaning.parted(years)
+    :auctioned(_) => Meaning.auctioned(years)
+    :still_held(_) => Meaning.still_held(years)
+    :acquired(_) if @follows_verb(@dates[at - 1]) => Meaning.acquired(years)
+    else => none
+  }
+}
