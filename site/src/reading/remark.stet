@@ -1,9 +1,23 @@
-// Something in the paragraph that the curator should look at, apart from the dates' verdicts.
+// Something in the paragraph that the curator should look at, apart from the years' verdicts.
 import ../rules/entry { Span }
 
-pub table Concern | advice: Str {
-  guessed_gap     | "The period after this was read as a possible gap. If the same entry goes on, put a comma after it."
-  unmatched       | "This has no partner, so it was passed over."
-}
+pub type Concern =
+  | guessed_gap
+  | unmatched
+  | unread_year
+  | future_year
+  | no_name
+  | two_owners
+  | seizure
 
 pub data Remark { concern: Concern, words: Span }
+
+pub table advice(concern: Concern) -> Str {
+  :guessed_gap => "was read as the end of an entry. If the entry goes on, put a comma after it."
+  :unmatched   => "has no partner, so it was passed over."
+  :unread_year => "wasn't used, since it may not be a date of ownership. If it is, reword it."
+  :future_year => "is in the future, so it wasn't used."
+  :no_name     => "doesn't say who got the work, so it documents no year."
+  :two_owners  => "is a second start for one owner. Is a semicolon or a period missing before it?"
+  :seizure     => "suggests a forced loss. A documented year isn't always a lawful one."
+}

@@ -1,0 +1,112 @@
+// Reads one clause into an entry, and notes whatever it set aside or had doubts about.
+import ../rules/entry { Entry, Span, Standing, Statement }
+import ../rules/years { Year, Years }
+import ./clauses { Clause }
+import ./dates { DatePhrase, find_dates }
+import ./names { Name, find_name, is_anonymous }
+import ./numerals { hides_year }
+import ./remark { Remark }
+import ./statements { Parts, read_dates }
+import ./tokens { Token, has_phrase_at, span_of, text_at }
+import ./vocabulary { sense_at, senses_in }
+
+// `asides` are the words that say nothing about ownership, such as life dates.
+pub data Owner { entry: Entry, asides: List<Span> = [], remarks: List<Remark> = [] }
+
+pub fn read_owner(clause: Clause, this_year: Year) -> Owner {
+  tokens = clause.tokens
+  dates = find_dates(tokens, this_year)
+  found = find_name(tokens, dates)
+  name = found else Name { from: tokens.size, to: tokens.size }
+  is_dealer = is_in_parentheses(tokens, name.from)
+  parts = Parts { tokens, dates, name, is_auction: is_auction(tokens, dates, name, is_dealer) }
+  var owner = Owner {
+    entry: Entry {
+      words: span_of(tokens),
+      name: span_of(if found is none { tokens } else { tokens[name.from..name.to] }),
+      standing: standing_of(parts),
+      is_dealer,
+      link: clause.link,
+    },
+    asides: tokens.filter(token => token.kind == :aside).map(token => token.span),
+  }
+
+  if found is none {
+    owner.remarks.push(Remark { concern: :no_name, words: span_of(tokens) })
+  }
+
+  owner.add_dates(parts, this_year)
+  owner.add_remarks(parts)
+  owner
+}
+
+fn is_in_parentheses(tokens: [Token], at: Int) -> Bool {
+  tokens[..at].count(token => token.text == "(") > tokens[..at].count(token => token.text == ")")
+}
+
+// An auction house has a work only for the sale, so its one date is both a start and an end.
+fn is_auction(tokens: [Token], dates: [DatePhrase], name: Name, is_dealer: Bool) -> Bool {
+  has_lot = is_dealer and dates.size == 1 and tokens.any(token => token.text == "lot")
+  has_lot or senses_in(tokens[name.from..name.to]).has(:auction)
+}
+
+fn standing_of(parts: Parts) -> Standing {
+  name = parts.tokens[parts.name.from..parts.name.to]
+  for at in 0..parts.tokens.size {
+    if doubts_owner(parts, at) { return :doubtful }
+  }
+
+  if name.is_empty() or is_anonymous(name) { :unnamed } else { :named }
+}
+
+// A hedge or a question mark is about the owner, unless it plainly belongs to a date.
+fn doubts_owner(parts: Parts, at: Int) -> Bool {
+  tokens = parts.tokens
+  if tokens[at].text == "?" {
+    stands_for_year = text_at(tokens, at - 1) == "-" or text_at(tokens, at + 1) == "-"
+    return not stands_for_year and not parts.dates.any(date => date.from <= at < date.to)
+  }
+
+  if not (sense_at(tokens, at)?.is_doubt() else false) { return false }
+  at < parts.name.to
+    or text_at(tokens, at + 1) is "," | ")"
+    or not parts.dates.any(date => date.from > at)
+}
+
+fn Owner.add_dates(edit self, parts: Parts, this_year: Year) {
+  for outcome in read_dates(parts) {
+    match outcome {
+      :stated(statement) if statement.meaning.years().first > this_year =>
+        @remarks.push(Remark { concern: :future_year, words: statement.words })
+      :stated(statement) => @entry.statements.push(statement)
+      :life_date(words) => @asides.push(words)
+      :unread(words) => @remarks.push(Remark { concern: :unread_year, words })
+    }
+  }
+
+  name = parts.tokens[parts.name.from..parts.name.to]
+  if name.size >= 2
+      and ["present owner", "current owner"].any(it => has_phrase_at(name, name.size - 2, it)) {
+    @entry.statements.push(Statement {
+      meaning: :still_held(Years.only(this_year)),
+      words: @entry.name,
+    })
+  }
+}
+
+fn Owner.add_remarks(edit self, parts: Parts) {
+  for at, token in parts.tokens {
+    if hides_year(parts.tokens, at) and not parts.dates.any(date => date.from <= at < date.to) {
+      @remarks.push(Remark { concern: :unread_year, words: token.span })
+    }
+
+    if sense_at(parts.tokens, at) == :seizing or token.text is "forced" | "duress" {
+      @remarks.push(Remark { concern: :seizure, words: token.span })
+    }
+  }
+
+  starts = @entry.statements.filter(statement => statement.meaning is :acquired(_) | :held_by(_))
+  if starts.get(1) is some(second) {
+    @remarks.push(Remark { concern: :two_owners, words: second.words })
+  }
+}

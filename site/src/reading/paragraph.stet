@@ -1,0 +1,46 @@
+// Reads a whole provenance paragraph.
+import ../rules/entry { Entry, Span }
+import ../rules/timeline { Timeline }
+import ../rules/years { Year }
+import ./clauses { split_clauses }
+import ./owner { read_owner }
+import ./remark { Remark }
+import ./tokens { tokenize }
+
+pub data Reading { text: Text, timeline: Timeline, asides: List<Span>, remarks: List<Remark> }
+
+// `this_year` is what "to the present" stands for.
+pub fn read_paragraph(text: Str, this_year: Year) -> Reading {
+  var entries = List<Entry>(), asides = List<Span>(), remarks = List<Remark>()
+  end = end_of_paragraph(text)
+  if end < text.size { asides.push(Span { from: end, to: text.size }) }
+
+  tokens = tokenize(text[..end])
+  has_heading = tokens.first()?.text == "provenance"
+  for clause in split_clauses(tokens[if has_heading { 1 } else { 0 }..], edit remarks) {
+    owner = read_owner(clause, this_year)
+    entries.push(owner.entry)
+    asides.extend(owner.asides)
+    remarks.extend(owner.remarks)
+  }
+
+  remarks.sort_by(remark => remark.words.from)
+  Reading { text, timeline: Timeline(entries), asides, remarks }
+}
+
+// Footnotes are often pasted along with the paragraph. They begin after a blank line, with "[1]" or
+// a heading.
+fn end_of_paragraph(text: Str) -> Size {
+  var at = 0, follows_blank = false
+  for line in text.split_inclusive('\n') {
+    opening = line.trim().lower_ascii()
+    is_note = opening.starts_with("[1]") or opening.cut(':').0 is "note" | "notes"
+    if follows_blank and is_note { return at }
+    follows_blank = line.is_blank()
+    at += line.size
+  }
+
+  text.size
+}
+
+pub fn Reading.words(self, span: Span) -> Str { @text[span.from..span.to] }

@@ -1,0 +1,94 @@
+import ../rules/entry { Standing }
+import ../rules/review { passages, review, years_needing_documents }
+import ../rules/years { Years }
+import ./remark { Concern }
+
+fn read(text: Str) -> Reading { read_paragraph(text, 2027) }
+
+fn open_years(text: Str) -> Text {
+  years_needing_documents(read(text).timeline, Years(1933, 1945)).map(run => run.label()).join(", ")
+}
+
+fn standings(text: Str) -> List<Standing> { read(text).timeline.entries.map(it => it.standing) }
+
+fn remarks(text: Str) -> List<(Concern, Text)> {
+  reading = read(text)
+  reading.remarks.map(remark => (remark.concern, Text(reading.words(remark.words))))
+}
+
+test "a paragraph is read into owners, with its dealers marked" {
+  reading = read(
+    "Provenance: Roth, 1920; (Adler & Co., Paris); sold 1938 to (Weiss, Basel). Stein (d. 1960)."
+  )
+  expect reading.timeline.entries.map(entry => (Text(reading.words(entry.name)), entry.is_dealer))
+    == [("Roth", false), ("Adler & Co.", true), ("Weiss", true), ("Stein", false)]
+}
+
+test "the punctuation and the dates decide which years need documents" {
+  (text, expected) = each(
+    ("Roth, by 1931, until at least 1950.", ""),
+    ("Roth, 1920; Adler, 1940, until 1960.", ""),
+    ("Roth, 1920. Adler, 1940, until 1960.", "1933–1939"),
+    ("Roth, 1920; Adler, by 1940, until 1960.", "1933–1939"),
+    ("Roth, 1920; Adler, c. 1940, until 1960.", "1936–1944"),
+    ("Roth, 1920–38. Adler, 1938–60.", "1938"),
+    ("Roth, 1920; (sale, Paris, 3 May 1937, lot 4); Adler, until 1960.", ""),
+    ("Roth, 1920; (Drouot, Paris, 3 May 1937, lot 4). Adler, by 1944.", "1938–1943, 1945"),
+    ("Roth, 1920; whereabouts unknown, 1939–44; Adler, until 1960.", "1940–1943"),
+    ("Roth, 1920; possibly Weiss, 1930–50; Adler, 1950.", "1933–1945"),
+    ("Acquired 1930 by the present owner.", ""),
+    ("Roth [1870–1950], Paris.", "1933–1945"),
+  )
+
+  expect open_years(text) == expected
+}
+
+test "a hedge is about the owner unless it belongs to a date" {
+  doubtful = each(
+    "Probably Roth, 1931",
+    "Roth (?), 1931",
+    "? Roth",
+    "Roth, possibly, 1931",
+    "Roth, 1931, perhaps",
+  )
+  expect standings(doubtful) == [:doubtful]
+  named = each("Roth, probably 1931", "Roth, 1931 (?)", "Roth, ?–1950", "Roth, 1931–?")
+  expect standings(named) == [:named]
+}
+
+test "footnotes below the paragraph aren't owners" {
+  reading = read("Roth, 1920;[1]\n\nAdler, 1930.\n\n[1] Letter of 1961. See file.")
+  expect reading.timeline.entries.size == 2
+  expect reading.asides.map(span => Text(reading.words(span))) == ["[1] Letter of 1961. See file."]
+}
+
+test "what can't be read is pointed out" {
+  expect remarks("Roth, 1920; by descent") == [(:no_name, "by descent")]
+  expect remarks("Roth; [Adler, 1931]; Weiss") == [(:no_name, "[Adler, 1931]")]
+  expect remarks("Roth, until 1950.1 Adler") == [(:unread_year, "1950.1")]
+  expect remarks("Roth, until 2050") == [(:future_year, "until 2050")]
+  expect remarks("Roth, by 1920, Adler, by 1935") == [(:two_owners, "by 1935")]
+  expect remarks("Roth; seized 1938 by the Gestapo") == [(:seizure, "seized")]
+}
+
+// Random text is seldom like a provenance, so this test strings together pieces of one.
+const pieces: List<Text> = [
+  "Roth", "Köln", "private collection", "sale", "lot", "(", ")", "[", "]", ";", ".", ",", "–", "?",
+  "by", "to", "from", "until", "at least", "before", "after", "c.", "between", "and", "or", "in",
+  "possibly", "purchased", "sold", "descent", "his", "d.", "May", "12", "35", "1931", "1950",
+  "1930s", "late", "present", "Co.", "\n",
+]
+
+test "any jumble of a provenance's words can be read and reviewed" (choices: List<u8>) {
+  reading = read(choices.map(choice => pieces[Int(choice) % pieces.size]).join(" "))
+  for entry in reading.timeline.entries {
+    expect entry.words.covers(entry.name) and not reading.words(entry.name).is_empty()
+    expect entry.statements.all(statement => entry.words.covers(statement.words))
+  }
+
+  for passage in passages(review(reading.timeline, Years(1925, 1955))) {
+    expect passage.finding.words.is_empty() == reading.timeline.entries.is_empty()
+  }
+}
+
+test "any text at all can be read" (text: Text) { expect read(text).text == text }
