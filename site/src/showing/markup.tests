@@ -1,0 +1,17 @@
+import ../reading/paragraph { read_paragraph }
+
+test "each kind of word gets its ink" {
+  reading = read_paragraph("Röth [1870–1942], by 1931; (Adler, 1935?). Weiss, a 1961 letter.", 2027)
+  inked = pieces_of(reading, []).filter(piece => piece.ink != :plain)
+  expect inked.map(piece => "{piece.ink.name} {piece.text}") == [
+    "owner Röth", "aside [1870–1942]", "date by 1931", "direct ;", "dealer Adler", "hedged 1935?",
+    "gap .", "owner Weiss", "unread 1961",
+  ]
+}
+
+// The pieces are drawn under the text field, so a byte more or less would put them out of line.
+test "the pieces spell the paragraph" (text: Text) {
+  paragraph = "Roth, by 1931; {text}"
+  expect pieces_of(read_paragraph(paragraph, 2027), []).map(piece => piece.text).join("")
+    == paragraph
+}

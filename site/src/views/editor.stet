@@ -1,0 +1,34 @@
+// The paragraph, which is edited in place and colored as it's read.
+import ../desk
+import ../showing/markup { pieces_of }
+
+pub view Editor() {
+  live pieces = pieces_of(desk.reading, [])
+
+  // The field's own text is transparent, and the colored copy shows through from behind it.
+  <div class="editor">
+    <div class="inked" aria-hidden="true">
+      for at, piece in @pieces key at {
+        <span class="ink-{piece.ink.name}" class.lit={piece.is_lit}>{piece.text}</span>
+      }
+      " "
+    </div>
+    <textarea
+      id="paragraph"
+      aria-label="Provenance"
+      placeholder="Paste the paragraph that lists the work’s past owners."
+      spellcheck="false"
+      value={desk.paragraph}
+      on.input={desk.set_paragraph(value)}
+    ></textarea>
+  </div>
+}
+
+pub view HouseStyle() {
+  <ul class="house-style" aria-label="House style">
+    <li><span class="sample ink-direct">";"</span>"direct transfer"</li>
+    <li><span class="sample ink-gap">"."</span>"possible gap"</li>
+    <li><span class="sample ink-dealer">"( )"</span>"dealer"</li>
+    <li><span class="sample ink-aside">"[ ]"</span>"set aside"</li>
+  </ul>
+}
