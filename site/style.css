@@ -24,7 +24,7 @@
   --contradictory-text: light-dark(#9d1f2c, #f7a3aa);
 }
 
-body { background: var(--desk) }
+html, body { background: var(--desk) }
 
 .desk { max-width: 92rem; margin: 0 auto; padding: 0 1.75rem 3rem }
 
@@ -47,6 +47,28 @@ body { background: var(--desk) }
 }
 
 .source { display: grid; gap: 0.75rem }
+
+.results { display: grid; grid-template-columns: minmax(0, 1fr); gap: 1.25rem }
+
+.sheet {
+  display: grid;
+  grid-template-columns: minmax(0, 1fr);
+  gap: 0.75rem;
+  padding: 1rem 1.5rem 1.15rem;
+  border: 1px solid var(--rule);
+  border-radius: var(--radius);
+  background: var(--paper);
+}
+
+.sheet > header {
+  display: flex;
+  flex-wrap: wrap;
+  align-items: center;
+  justify-content: space-between;
+  gap: 0.5rem 1rem;
+}
+
+.sheet h2 { margin: 0; font: 600 1.3rem / 1.3 var(--serif) }
 
 @media (max-width: 58rem) {
   .desk { padding-inline: 0.85rem }

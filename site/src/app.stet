@@ -1,3 +1,4 @@
+import ./views/chart { Chart, ChartKey }
 import ./views/editor { Editor, HouseStyle }
 
 view Page() {
@@ -10,6 +11,13 @@ view Page() {
         <Editor/>
         <HouseStyle/>
       </section>
+      <div class="results">
+        <section class="sheet" aria-labelledby="timeline-title">
+          <header><h2 id="timeline-title">"Timeline"</h2></header>
+          <Chart/>
+          <ChartKey/>
+        </section>
+      </div>
     </main>
   </div>
 }

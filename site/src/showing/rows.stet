@@ -1,0 +1,89 @@
+// What the chart draws: a row for each owner and each possible gap, and a strip of verdicts.
+import ../reading/paragraph { Reading }
+import ../rules/entry { Standing }
+import ../rules/tenure { Window }
+import ../rules/timeline { Timeline, is_direct }
+import ../rules/verdict { Verdict, gap_after, verdict_on }
+import ../rules/years { Year, Years }
+import ./wording { capitalized, describe_tenure, name_of }
+
+pub table Fill | label: Str {
+  certain      | "Certain"
+  possible     | "Possible"
+  unnamed      | "Owner not named"
+  gap          | "Possible gap"
+  disputed     | "Disputed"
+}
+
+pub data Bar { fill: Fill, years: Years }
+
+pub data OwnerRow {
+  name: Text,
+  dates: Text,
+  standing: Standing,
+  is_dealer: Bool,
+  // These are drawn in order, each over the ones before it.
+  bars: List<Bar>,
+  // The years of the direct transfer that brought the work to this owner.
+  handover: Years?,
+  gap_after: Gap?,
+}
+
+// A gap has no years if the dates around it are out of order.
+pub data Gap { years: Years? }
+
+pub fn owner_rows(reading: Reading, this_year: Year) -> List<OwnerRow> {
+  timeline = reading.timeline
+  List.filled_by(timeline.entries.size, at => OwnerRow {
+    name: capitalized(name_of(reading, at)),
+    dates: describe_tenure(timeline.tenures[at], this_year),
+    standing: timeline.entries[at].standing,
+    is_dealer: timeline.entries[at].is_dealer,
+    bars: bars_of(timeline, at),
+    handover: if is_direct(timeline.entries, at - 1) {
+      open_years(timeline.tenures[at].start)
+    } else {
+      none
+    },
+    gap_after: gap_after(timeline, at).map(gap => Gap { years: open_years(gap) }),
+  })
+}
+
+fn open_years(window: Window) -> Years? { Years.in_order(window.earliest.year, window.latest.year) }
+
+fn bars_of(timeline: Timeline, at: Int) -> List<Bar> {
+  tenure = timeline.tenures[at]
+  var bars = List<Bar>()
+  if open_years(tenure.longest()) is some(years) { bars.push(Bar { fill: :possible, years }) }
+  if open_years(tenure.shortest()) is some(years) {
+    match timeline.entries[at].standing {
+      :named => bars.push(Bar { fill: :certain, years })
+      :unnamed => bars.push(Bar { fill: :unnamed, years })
+      :doubtful => {}
+    }
+  }
+
+  for window in [tenure.start, tenure.end] {
+    if open_years(window) is none {
+      bars.push(Bar { fill: :disputed, years: Years(window.earliest.year, window.latest.year) })
+    }
+  }
+
+  bars
+}
+
+pub data VerdictRun { verdict: Verdict, years: Years }
+
+pub fn verdict_runs(timeline: Timeline, years: Years) -> List<VerdictRun> {
+  var runs = List<VerdictRun>()
+  for year in years.first..=years.last {
+    verdict = verdict_on(timeline, year)
+    if edit runs.last() is some(run) and run.verdict == verdict {
+      run.years = Years(run.years.first, year)
+    } else {
+      runs.push(VerdictRun { verdict, years: Years.only(year) })
+    }
+  }
+
+  runs
+}

@@ -1,0 +1,91 @@
+// The timeline: each owner's certain and possible years, under a strip of verdicts.
+import ../desk
+import ../rules/years { Years }
+import ../showing/rows { Fill, Gap, OwnerRow, owner_rows, verdict_runs }
+
+pub view Chart() {
+  live rows = owner_rows(desk.reading, desk.this_year)
+
+  <div class="chart">
+    <div class="ticks" aria-hidden="true">
+      for year in desk.axis.ticks() {
+        <span style.left="{desk.axis.middle_of(year)}%">"{year}"</span>
+      }
+    </div>
+    <div class="track strip">
+      for at, run in verdict_runs(desk.reading.timeline, desk.axis.years) key at {
+        <Stretch years={run.years} label={run.verdict.label} class="verdict {run.verdict.name}"/>
+      }
+    </div>
+    <ol class="owners" aria-label="Owners">
+      for at, row in @rows key at {
+        <Owner row={row}/>
+        if row.gap_after is some(gap) { <PossibleGap gap={gap}/> }
+      }
+    </ol>
+  </div>
+}
+
+view Owner(row: OwnerRow) {
+  <li class="owner" class.dealer={row.is_dealer}>
+    if row.handover is some(years) {
+      <Stretch years={years} label="Direct transfer" class="handover"/>
+    }
+    <Caption years={row.bars.first()?.years}>
+      <strong>{row.name}</strong>
+      if row.is_dealer { <span class="tag dealer-tag">"dealer"</span> }
+      if row.standing != :named { <span class="tag">{row.standing.name}</span> }
+      <small>{row.dates}</small>
+    </Caption>
+    <div class="track">
+      for at, bar in row.bars key at {
+        <Stretch years={bar.years} label={bar.fill.label} class="bar {bar.fill.name}"/>
+      }
+    </div>
+  </li>
+}
+
+view PossibleGap(gap: Gap) {
+  <li class="gap-row">
+    <Caption years={gap.years}><em>"Possible gap"</em></Caption>
+    <div class="track">
+      if gap.years is some(years) {
+        <Stretch years={years} label={Fill.gap.label} class="bar gap"/>
+      }
+    </div>
+  </li>
+}
+
+// A caption starts where its bar does, or as near to that as leaves it room.
+view Caption(years: Years?, children: view()) {
+  indent = years.map(it => desk.axis.left_of(it.first)) else 0.0
+
+  <div class="caption">
+    <span style.width="{indent}%"></span>
+    <p>children()</p>
+  </div>
+}
+
+// A box that covers some years of the axis. An end that runs off the chart is left square.
+view Stretch(years: Years, label: Str, ...div) {
+  extent = desk.axis.extent(years) else return
+  shown = desk.axis.years.overlap(years) else return
+  <div
+    ...
+    role="img"
+    aria-label="{label} {shown.label()}"
+    class.runs-off-left={years.first < shown.first}
+    class.runs-off-right={years.last > shown.last}
+    style.left="{extent.left}%"
+    style.width="{extent.width}%"
+  ></div>
+}
+
+pub view ChartKey() {
+  <ul class="key" aria-label="Key">
+    <li><span class="swatch handover"></span>"Direct transfer"</li>
+    for fill in Fill.all {
+      <li><span class="swatch bar {fill.name}"></span>{fill.label}</li>
+    }
+  </ul>
+}

@@ -1,0 +1,28 @@
+import test_tabs { css, open_tab, role }
+
+with test_tabs
+
+test "each bar is drawn over its own years" {
+  set_time_limit(120s)
+  tab = open_tab("/")
+  tab.type("Provenance", "Roth, by 1931, until at least 1936. (Adler, Paris, 1941–47).")
+  expect tab.texts(css(".owner strong")) == ["Roth", "Adler"]
+  expect tab.texts(css(".dealer strong")) == ["Adler"]
+
+  // The axis runs from 1925 to 1950, which is 26 columns.
+  expect tab.texts(css(".ticks span")) == ["1925", "1930", "1935", "1940", "1945", "1950"]
+  chart = tab.bounding_box(css(".chart"))
+  columns = [
+    ("Certain 1931–1936", 6.0, 6.0),
+    ("Possible 1925–1941", 0.0, 17.0),
+    ("Possible gap 1936–1941", 11.0, 6.0),
+    ("Certain 1941–1947", 16.0, 7.0),
+    ("Uncertain 1937–1940", 12.0, 4.0),
+  ]
+
+  for (label, first, count) in columns {
+    bar = tab.bounding_box(role(:img, label))
+    expect (bar.x - chart.x - chart.width * first / 26.0).abs() < 1.0
+    expect (bar.width - chart.width * count / 26.0).abs() < 1.0
+  }
+}
