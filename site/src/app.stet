@@ -1,5 +1,6 @@
 import ./views/chart { Chart, ChartKey }
 import ./views/editor { Editor, HouseStyle }
+import ./views/findings { Findings }
 
 view Page() {
   <div class="desk">
@@ -17,6 +18,7 @@ view Page() {
           <Chart/>
           <ChartKey/>
         </section>
+        <Findings/>
       </div>
     </main>
   </div>

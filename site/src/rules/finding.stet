@@ -10,6 +10,7 @@ import ./years { Year }
 // The numbers are positions in the timeline's entries.
 pub type Reason =
   | held
+  | held_beside_gap
   | clash(Window)
   | gap(after: Int)
   | unproven(owner: Int)
@@ -33,7 +34,7 @@ pub fn finding_on(timeline: Timeline, year: Year) -> Finding {
 
   verdict = verdict_on(timeline, year)
   (reason, owners) = match verdict {
-    :documented => (Reason.held, certain_owners(timeline, year))
+    :documented => (why_documented(timeline, year), certain_owners(timeline, year))
     :uncertain => (why_uncertain(timeline, year), possible_owners(timeline, year))
     :contradictory => {
       window = dispute_over(timeline, year) else panic("a contradictory year has a dispute")
@@ -48,6 +49,10 @@ fn positions(timeline: Timeline) -> List<Int> { List.filled_by(timeline.entries.
 
 fn possible_owners(timeline: Timeline, year: Year) -> List<Int> {
   positions(timeline).filter(at => timeline.tenures[at].longest().has(year))
+}
+
+fn why_documented(timeline: Timeline, year: Year) -> Reason {
+  if gap_touching(timeline, year) is none { :held } else { :held_beside_gap }
 }
 
 // A year can be uncertain for several reasons, and this gives the one to look into first.
@@ -79,22 +84,19 @@ fn supporting_words(timeline: Timeline, reason: Reason, owners: [Int]) -> List<S
   tenures = timeline.tenures
   last = tenures.size - 1
   match reason {
-    :held => quote(timeline, owners, owners.flat_map(at => dates_of(tenures[at].shortest())))
-    :clash(window) => quote(timeline, [], dates_of(window))
-    :gap(at) => quote(timeline, [at, at + 1], dates_of(gap_after(timeline, at) else Window {}))
-    :unproven(at) => quote(timeline, [at], dates_of(tenures[at].longest()))
+    :held | :held_beside_gap =>
+      quote(timeline, owners, owners.flat_map(at => tenures[at].shortest().dates()))
+    :clash(window) => quote(timeline, [], window.dates())
+    :gap(at) => quote(timeline, [at, at + 1], gap_after(timeline, at)?.dates() else [])
+    :unproven(at) => quote(timeline, [at], tenures[at].longest().dates())
     :undated_transfer(giver, taker) => {
       window = Window { earliest: tenures[giver].end.earliest, latest: tenures[taker].start.latest }
-      quote(timeline, [giver, taker], dates_of(window))
+      quote(timeline, [giver, taker], window.dates())
     }
-    :before_first_date => quote(timeline, [0], dates_of(tenures[0].start))
-    :after_last_date => quote(timeline, [last], dates_of(tenures[last].end))
+    :before_first_date => quote(timeline, [0], tenures[0].start.dates())
+    :after_last_date => quote(timeline, [last], tenures[last].end.dates())
     :no_owners => []
   }
-}
-
-fn dates_of(window: Window) -> List<Span> {
-  [window.earliest, window.latest].filter_map(limit => limit.words)
 }
 
 // A date from one entry bears on another through the names and marks between them, so those are

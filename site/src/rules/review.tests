@@ -18,7 +18,8 @@ test "each run of years has its own reason" {
     ("1918–1919", :before_first_date),
     ("1920", :held),
     ("1921–1924", :undated_transfer(0, 1)),
-    ("1925–1930", :held),
+    ("1925–1929", :held),
+    ("1930", :held_beside_gap),
     ("1931–1934", :gap(1)),
     ("1935–1939", :unproven(2)),
     ("1940", :held),

@@ -28,6 +28,9 @@ pub fn Window.disputes(self, year: Int) -> Bool {
   @latest.year < @earliest.year and @latest.year <= year <= @earliest.year
 }
 
+// The date phrases that set its limits.
+pub fn Window.dates(self) -> List<Span> { [@earliest, @latest].filter_map(limit => limit.words) }
+
 fn Window.within(self, years: Years, words: Span) -> Window {
   Window {
     earliest: later(@earliest, Limit { year: years.first, words }),

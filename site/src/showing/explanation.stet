@@ -1,0 +1,81 @@
+// Puts a finding into words: what's known, what to look for, and the words that it rests on.
+import ../reading/paragraph { Reading }
+import ../rules/entry { Span }
+import ../rules/finding { Finding }
+import ../rules/tenure { Window }
+import ../rules/years { Years }
+import ./wording { capitalized, name_of, on_one_line }
+
+pub fn summary_of(reading: Reading, finding: Finding) -> Text {
+  holders = finding.owners.map(at => name_of(reading, at)).join(", then ")
+  match finding.reason {
+    :held => "With {holders}"
+    :held_beside_gap => "With {holders}, though a possible gap touches this year"
+    :clash(window) => describe_clash(reading, window)
+    :gap(at) => "Possible gap between {name_of(reading, at)} and {name_of(reading, at + 1)}"
+    :unproven(at) if reading.timeline.entries[at].standing == :doubtful =>
+      "Ownership by {name_of(reading, at)} is in doubt"
+    :unproven(at) => "“{capitalized(name_of(reading, at))}” names no owner"
+    :undated_transfer(giver, taker) =>
+      "Passed from {name_of(reading, giver)} to {name_of(reading, taker)}, but no year is given"
+    :before_first_date => "Nothing places the work with anyone this early"
+    :after_last_date => "Nothing places the work with anyone this late"
+    :no_owners => "No owner is listed"
+  }
+}
+
+fn describe_clash(reading: Reading, window: Window) -> Text {
+  dates = window.dates().sorted_by(span => span.from).map(span => excerpt(reading, [span]))
+  if window.earliest.words == window.latest.words { return "“{dates[0]}” ends before it starts" }
+  "“{dates[0]}” and “{dates[1]}” can’t both be true"
+}
+
+// What would settle the year. It's empty for one that's documented.
+pub fn task_of(reading: Reading, finding: Finding) -> Text {
+  match finding.reason {
+    :held | :held_beside_gap => ""
+    :clash(_) => "Check each date against its source, and then the order and the punctuation."
+    :gap(at) =>
+      "Find who had it after {name_of(reading, at)}, and how {name_of(reading, at + 1)} came by it."
+    :unproven(at) if reading.timeline.entries[at].standing == :doubtful =>
+      "Find a document that confirms this owner, or one that rules them out."
+    :unproven(_) => "Find the owner’s name."
+    :undated_transfer(giver, taker) if taker > giver + 1 =>
+      "Find the date of each transfer between them."
+    :undated_transfer(_, _) => "Find the date of the transfer."
+    :before_first_date =>
+      "Find when {name_of(reading, 0)} got it, and from whom, unless it hadn’t yet been made."
+    :after_last_date =>
+      "Find where it was. If the last owner still has it, end the paragraph with “to the present”."
+    :no_owners => "Paste the work’s provenance."
+  }
+}
+
+// Quotes these words, which are in the paragraph's order, with "…" for what's left out.
+pub fn excerpt(reading: Reading, words: [Span]) -> Text {
+  var quoted = "", end = words.first()?.from else 0
+  for span in words {
+    if span.to <= end { continue }
+    if span.from > end {
+      skipped = reading.text[end..span.from].replace("(", "").replace(")", "")
+      quoted.add(if skipped.trim() is "" | "," { skipped } else { " … " })
+    }
+
+    quoted.add(reading.text[max(span.from, end)..span.to])
+    end = span.to
+  }
+
+  on_one_line(quoted)
+}
+
+pub fn headline(period: Years, open_runs: [Years]) -> Text {
+  open_count = open_runs.sum(run => run.count())
+  if period.count() == 1 {
+    return "{period.first} {if open_count == 0 { "is documented" } else { "still needs documents" }}"
+  }
+
+  if open_count == 0 { return "All {period.count()} years are documented" }
+  "{open_count} of {period.count()} years still {if open_count == 1 { "needs" } else { "need" }} documents"
+}
+
+pub fn list_runs(runs: [Years]) -> Text { runs.map(run => run.label()).join(", ") }

@@ -1,0 +1,33 @@
+import test_tabs { css, open_tab }
+
+with test_tabs
+
+test "the years that need documents are listed, with a reason and the words for each run" {
+  tab = open_tab("/")
+  tab.type(
+    "Provenance",
+    "Roth, by 1931, until at least 1934. Adler, by 1938, until 1943; Weiss, 1942.",
+  )
+  expect tab.texts(css("#findings-title")) == ["7 of 13 years still need documents"]
+  expect tab.texts(css(".open-years")) == ["1935–1937, 1942–1945"]
+  expect tab.texts(css(".tally li")) == ["6 documented", "5 uncertain", "2 contradictory"]
+  expect tab.texts(css(".tile.documented")) == ["1933", "1934", "1938", "1939", "1940", "1941"]
+  expect tab.texts(css(".tile.contradictory")) == ["1942", "1943"]
+  expect tab.texts(css(".leads strong")) == ["1935–1937", "1942–1943", "1944–1945"]
+  expect tab.texts(css(".leads h3")) == [
+    "Possible gap between Roth and Adler",
+    "“until 1943” and “1942” can’t both be true",
+    "Nothing places the work with anyone this late",
+  ]
+  expect tab.texts(css(".leads .task"))[0]
+    == "Find who had it after Roth, and how Adler came by it."
+  expect tab.texts(css(".leads blockquote"))[0] == "Roth … until at least 1934. Adler, by 1938"
+}
+
+test "a period with nothing open says so" {
+  tab = open_tab("/")
+  expect tab.count(css(".leads li")) == 2
+  tab.type("Provenance", "Roth, by 1931, until at least 1950.")
+  expect tab.texts(css("#findings-title")) == ["All 13 years are documented"]
+  expect tab.count(css(".leads li")) == 0
+}
