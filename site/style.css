@@ -11,6 +11,7 @@
   --paper: light-dark(#fffdf8, #211f1c);
   --rule: light-dark(#e2dbcb, #3a3630);
   --highlight: light-dark(#cfe4fb, #27486b);
+  --period: light-dark(#27548f, #8ab6f0);
   --dealer: light-dark(#5b4a9e, #b9abf2);
 
   --documented: light-dark(#25706a, #4fb0a6);

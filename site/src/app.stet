@@ -1,9 +1,13 @@
+import widgets/toasts
+import ./period
+import ./views/brush { PeriodSlider }
 import ./views/chart { Chart, ChartKey }
 import ./views/editor { Editor, HouseStyle }
 import ./views/findings { Findings }
+import ./views/period_bar { PeriodBar }
 
 view Page() {
-  <div class="desk">
+  <div class="desk" on.keydown.escape={period.cancel_drag()}>
     <header class="masthead">
       <h1>"Provenance Paragraph Reader"</h1>
     </header>
@@ -14,12 +18,14 @@ view Page() {
       </section>
       <div class="results">
         <section class="sheet" aria-labelledby="timeline-title">
-          <header><h2 id="timeline-title">"Timeline"</h2></header>
+          <header><h2 id="timeline-title">"Timeline"</h2><PeriodBar/></header>
           <Chart/>
+          <PeriodSlider/>
           <ChartKey/>
         </section>
         <Findings/>
       </div>
     </main>
+    <toasts.ToastList/>
   </div>
 }

@@ -1,6 +1,9 @@
 .chart { position: relative; user-select: none }
 
-.ticks { position: relative; height: 1.35rem }
+/* These are drawn over the brush, which still has to get the pointer. */
+.ticks, .strip, .owners { pointer-events: none }
+
+.ticks { position: relative; height: 1.55rem }
 
 .ticks span {
   position: absolute;
@@ -32,6 +35,7 @@
   gap: 0 0.5rem;
   margin: 0 0 0.1rem;
   line-height: 1.35;
+  text-shadow: 0 0 2px var(--paper), 0 0 3px var(--paper), 0 0 4px var(--paper);
 }
 
 .owners strong { font: 600 0.98rem / 1.35 var(--serif); overflow-wrap: anywhere }

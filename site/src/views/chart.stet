@@ -2,11 +2,14 @@
 import ../desk
 import ../rules/years { Years }
 import ../showing/rows { Fill, Gap, OwnerRow, owner_rows, verdict_runs }
+import ../today
+import ./brush { Brush }
 
 pub view Chart() {
-  live rows = owner_rows(desk.reading, desk.this_year)
+  live rows = owner_rows(desk.reading, today.year)
 
   <div class="chart">
+    <Brush/>
     <div class="ticks" aria-hidden="true">
       for year in desk.axis.ticks() {
         <span style.left="{desk.axis.middle_of(year)}%">"{year}"</span>

@@ -1,5 +1,6 @@
 // The years of the period that still need documents, and what to look for in each.
 import ../desk
+import ../period
 import ../rules/review { Passage, count_of, passages }
 import ../rules/verdict { Verdict }
 import ../showing/explanation { excerpt, headline, list_runs, summary_of, task_of }
@@ -13,7 +14,7 @@ pub view Findings() {
   <section class="sheet" aria-labelledby="findings-title">
     <header>
       <div role="status">
-        <h2 id="findings-title">{headline(desk.period, desk.open_runs)}</h2>
+        <h2 id="findings-title">{headline(period.years, desk.open_runs)}</h2>
         if not desk.open_runs.is_empty() { <p class="open-years">{list_runs(desk.open_runs)}</p> }
       </div>
     </header>

@@ -1,0 +1,68 @@
+// The period of concern, and the ways of changing it.
+import widgets/range_slider { Range }
+import ./rules/years { Year, Years }
+
+// Most provenance research is about the years of Nazi rule.
+pub const nazi_era = Years { first: 1933, last: 1945 }
+
+pub const earliest_year = 1000
+
+data Drag { pointer: Int, anchor: Year, reached: Year, has_moved: Bool = false }
+
+var chosen = Range { low: nazi_era.first, high: nazi_era.last }
+var drag: Drag? = none
+
+// The years that the chart makes room for. They stay put while the period is dragged, since the
+// chart would otherwise slide under the pointer.
+pub var frame = nazi_era
+
+pub live years = if @drag is some(held) and held.has_moved {
+  Years(held.anchor, held.reached)
+} else {
+  Years(@chosen.low, @chosen.high)
+}
+
+pub fn choose(period: Years) {
+  @drag = none
+  @chosen = Range { low: period.first, high: period.last }
+  reframe()
+}
+
+pub fn reframe() { @frame = @years }
+
+// If one end is moved past the other, it takes that one along.
+pub fn set_first(year: Year) { choose(Years(year, max(year, @years.last))) }
+
+pub fn set_last(year: Year) { choose(Years(min(year, @years.first), year)) }
+
+pub fn start_drag(pointer: Int, year: Year) {
+  if @drag is none { @drag = Drag { pointer, anchor: year, reached: year } }
+}
+
+pub fn continue_drag(pointer: Int, year: Year) {
+  if edit @drag is some(held) and held.pointer == pointer {
+    held.reached = year
+    held.has_moved = held.has_moved or year != held.anchor
+  }
+}
+
+// A press that never left its year changes nothing, so a stray click doesn't lose the period.
+pub fn finish_drag(pointer: Int) {
+  if @drag?.pointer != pointer { return }
+  @chosen = Range { low: @years.first, high: @years.last }
+  @drag = none
+}
+
+pub fn cancel_drag() { @drag = none }
+
+// This view is here because only a var's own file can tie a control to it.
+pub view Slider(limits: Years) {
+  <range_slider.Slider
+    aria-label="Period of concern"
+    low_label="Start of the period"
+    high_label="End of the period"
+    min={limits.first}
+    max={limits.last}
+    value={edit @chosen}
+  />
+}
