@@ -25,6 +25,16 @@
   --contradictory-text: light-dark(#9d1f2c, #f7a3aa);
 }
 
+/* Each verdict's name is a class, which gives an element that verdict's colors. */
+.documented { --tone: var(--documented); --soft: var(--documented-soft); --text: var(--documented-text) }
+.uncertain { --tone: var(--uncertain); --soft: var(--uncertain-soft); --text: var(--uncertain-text) }
+
+.contradictory {
+  --tone: var(--contradictory);
+  --soft: var(--contradictory-soft);
+  --text: var(--contradictory-text);
+}
+
 html, body { background: var(--desk) }
 
 .desk { max-width: 92rem; margin: 0 auto; padding: 0 1.75rem 3rem }
@@ -47,7 +57,17 @@ html, body { background: var(--desk) }
   padding: 0;
 }
 
-.source { display: grid; gap: 0.75rem }
+.source { display: grid; grid-template-columns: minmax(0, 1fr); gap: 0.75rem }
+
+/* The paragraph stays in view, so that its words can light up from anywhere on the page. */
+@media screen and (min-width: 58.01rem) {
+  .source {
+    position: sticky;
+    top: 1rem;
+    max-height: calc(100dvh - 2rem);
+    overflow-y: auto;
+  }
+}
 
 .results { display: grid; grid-template-columns: minmax(0, 1fr); gap: 1.25rem }
 

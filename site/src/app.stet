@@ -5,6 +5,7 @@ import ./views/chart { Chart, ChartKey }
 import ./views/editor { Editor, HouseStyle }
 import ./views/findings { Findings }
 import ./views/period_bar { PeriodBar }
+import ./views/readout { Readout }
 
 view Page() {
   <div class="desk" on.keydown.escape={period.cancel_drag()}>
@@ -22,6 +23,7 @@ view Page() {
           <Chart/>
           <PeriodSlider/>
           <ChartKey/>
+          <Readout/>
         </section>
         <Findings/>
       </div>

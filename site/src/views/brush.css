@@ -12,5 +12,24 @@
   pointer-events: none;
 }
 
+.cursor {
+  position: absolute;
+  z-index: 1;
+  inset-block: 0;
+  width: 1px;
+  background: var(--foreground);
+  pointer-events: none;
+}
+
+.cursor span {
+  position: absolute;
+  translate: -50%;
+  padding: 0 0.35rem;
+  border-radius: 3px;
+  background: var(--foreground);
+  color: var(--paper);
+  font-size: 0.75rem;
+}
+
 .slider { margin: -0.9rem -16px -0.3rem; --primary: var(--period) }
 .slider :global(input) { accent-color: var(--period) }

@@ -1,9 +1,10 @@
 // The paragraph, which is edited in place and colored as it's read.
 import ../desk
 import ../showing/markup { pieces_of }
+import ../spotlight
 
 pub view Editor() {
-  live pieces = pieces_of(desk.reading, [])
+  live pieces = pieces_of(desk.reading, spotlight.finding?.words else [])
 
   // The field's own text is transparent, and the colored copy shows through from behind it.
   <div class="editor">

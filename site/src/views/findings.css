@@ -1,19 +1,12 @@
-.documented { --tone: var(--documented); --soft: var(--documented-soft); --text: var(--documented-text) }
-.uncertain { --tone: var(--uncertain); --soft: var(--uncertain-soft); --text: var(--uncertain-text) }
-
-.contradictory {
-  --tone: var(--contradictory);
-  --soft: var(--contradictory-soft);
-  --text: var(--contradictory-text);
-}
-
 .open-years { margin: 0.1rem 0 0; color: var(--muted-foreground); font-variant-numeric: tabular-nums }
 
 .tiles { display: grid; grid-template-columns: repeat(auto-fill, minmax(3.1rem, 1fr)); gap: 4px }
 
 /* The edge differs in style as well as in color, for those who can't tell the colors apart. */
 .tile {
+  height: auto;
   min-height: 0;
+  box-shadow: none;
   padding: 0.4rem 0 0.3rem;
   border: 0;
   border-bottom: 4px solid var(--tone);
@@ -25,6 +18,7 @@
   text-align: center;
 }
 
+.tile.pointed { outline: 2px solid var(--foreground) }
 .tile.uncertain { border-bottom-style: dotted }
 .tile.contradictory { border-bottom-style: double }
 

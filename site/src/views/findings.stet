@@ -4,6 +4,7 @@ import ../period
 import ../rules/review { Passage, count_of, passages }
 import ../rules/verdict { Verdict }
 import ../showing/explanation { excerpt, headline, list_runs, summary_of, task_of }
+import ../spotlight
 
 // A longer period would be a wall of tiles, and the timeline's strip shows it better.
 const most_tiles = 60
@@ -29,9 +30,19 @@ pub view Findings() {
 }
 
 view Tiles() {
-  <div class="tiles">
+  <div class="tiles" on.pointerleave={if not event.touch { spotlight.clear() }}>
     for row in desk.reviewed {
-      <span class="tile {row.finding.verdict.name}">"{row.year}"</span>
+      <button
+        class="tile {row.finding.verdict.name}"
+        class.pointed={spotlight.year == row.year}
+        aria-label="{row.year}, {row.finding.verdict.name}"
+        on.pointerenter={spotlight.point_at(row.year)}
+        on.focus={spotlight.point_at(row.year)}
+        on.click={spotlight.point_at(row.year)}
+        on.blur={spotlight.clear()}
+      >
+        "{row.year}"
+      </button>
     }
   </div>
 }
@@ -47,7 +58,11 @@ view Tally() {
 view Lead(passage: Passage) {
   finding = passage.finding
 
-  <li class={finding.verdict.name}>
+  <li
+    class={finding.verdict.name}
+    on.pointerenter={spotlight.point_at(passage.years.first)}
+    on.pointerleave={spotlight.clear()}
+  >
     <p class="when">
       <strong>{passage.years.label()}</strong><small>{finding.verdict.label}</small>
     </p>

@@ -1,0 +1,16 @@
+/* There's room for two lines, so that the page doesn't jump as the pointer moves. */
+.readout {
+  height: 2.7em;
+  margin: 0;
+  overflow: hidden;
+  color: var(--muted-foreground);
+  font-size: 0.88rem;
+  line-height: 1.35;
+}
+
+.readout:has(strong) { color: var(--foreground) }
+strong { color: var(--text) }
+
+@media (max-width: 36rem) {
+  .readout { height: 4.05em }
+}
