@@ -6,6 +6,7 @@ import ./views/editor { Editor, HouseStyle }
 import ./views/findings { Findings }
 import ./views/period_bar { PeriodBar }
 import ./views/readout { Readout }
+import ./views/year_table { YearTable }
 
 view Page() {
   <div class="desk" on.keydown.escape={period.cancel_drag()}>
@@ -26,6 +27,7 @@ view Page() {
           <Readout/>
         </section>
         <Findings/>
+        <YearTable/>
       </div>
     </main>
     <toasts.ToastList/>

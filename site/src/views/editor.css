@@ -56,8 +56,7 @@ textarea::selection { background: color-mix(in srgb, var(--primary) 25%, transpa
 .ink-gap { --mark: var(--uncertain); color: #2b1d00 }
 .ink-direct, .ink-gap { background: var(--mark); box-shadow: 1px 0 0 1px var(--mark) }
 
-.lit:not(.ink-gap) { background: var(--highlight); box-shadow: 0 0 0 2px var(--highlight) }
-.lit.ink-gap { outline: 3px solid var(--highlight); outline-offset: 1px }
+.lit:not(.ink-gap) { background: var(--highlight); box-shadow: 0 2px var(--highlight), 0 -2px var(--highlight) }
 
 .house-style {
   display: flex;

@@ -1,0 +1,19 @@
+// The period as a table, with a line for each year.
+import fields
+import ../reading/paragraph { Reading }
+import ../rules/review { ReviewedYear }
+import ../rules/verdict { Verdict }
+import ../rules/years { Year }
+import ./explanation { excerpt, summary_of }
+
+pub data LedgerLine { year: Year, verdict: Verdict, summary: Text, words: Text }
+pub LedgerLine is fields.Fields
+
+pub fn ledger_lines(reading: Reading, reviewed: [ReviewedYear]) -> List<LedgerLine> {
+  reviewed.map(row => LedgerLine {
+    year: row.year,
+    verdict: row.finding.verdict,
+    summary: summary_of(reading, row.finding),
+    words: excerpt(reading, row.finding.words),
+  })
+}

@@ -1,0 +1,14 @@
+.class {
+  padding: 0.1rem 0.55rem;
+  border-radius: 1rem;
+  background: var(--soft);
+  color: var(--text);
+  font-size: 0.8rem;
+  font-weight: 600;
+}
+
+.summary, .words { white-space: normal; overflow-wrap: anywhere }
+.words { color: var(--muted-foreground); font: italic 0.95rem / 1.35 var(--serif) }
+
+section :global(tr) { --row-background: var(--paper) }
+section :global(tbody tr:hover) { --row-background: var(--desk) }
