@@ -11,6 +11,7 @@ import ./years { Year }
 pub type Reason =
   | held
   | held_beside_gap
+  | held_on_disputed_date
   | clash(Window)
   | gap(after: Int)
   | unproven(owner: Int)
@@ -52,6 +53,11 @@ fn possible_owners(timeline: Timeline, year: Year) -> List<Int> {
 }
 
 fn why_documented(timeline: Timeline, year: Year) -> Reason {
+  tenures = certain_owners(timeline, year).map(at => timeline.tenures[at])
+  if tenures.all(tenure => tenure.start.is_crossed() or tenure.end.is_crossed()) {
+    return :held_on_disputed_date
+  }
+
   if gap_touching(timeline, year) is none { :held } else { :held_beside_gap }
 }
 
@@ -84,7 +90,7 @@ fn supporting_words(timeline: Timeline, reason: Reason, owners: [Int]) -> List<S
   tenures = timeline.tenures
   last = tenures.size - 1
   match reason {
-    :held | :held_beside_gap =>
+    :held | :held_beside_gap | :held_on_disputed_date =>
       quote(timeline, owners, owners.flat_map(at => tenures[at].shortest().dates()))
     :clash(window) => quote(timeline, [], window.dates())
     :gap(at) => quote(timeline, [at, at + 1], gap_after(timeline, at)?.dates() else [])

@@ -24,8 +24,10 @@ pub data Window {
 pub fn Window.has(self, year: Int) -> Bool { @earliest.year <= year <= @latest.year }
 
 // If the limits have crossed, no year suits both, and the years between them are in dispute.
+pub fn Window.is_crossed(self) -> Bool { @latest.year < @earliest.year }
+
 pub fn Window.disputes(self, year: Int) -> Bool {
-  @latest.year < @earliest.year and @latest.year <= year <= @earliest.year
+  @is_crossed() and @latest.year <= year <= @earliest.year
 }
 
 // The date phrases that set its limits.

@@ -11,6 +11,7 @@ pub fn summary_of(reading: Reading, finding: Finding) -> Text {
   match finding.reason {
     :held => "With {holders}"
     :held_beside_gap => "With {holders}, though a possible gap touches this year"
+    :held_on_disputed_date => "With {holders}, though one of the dates is disputed"
     :clash(window) => describe_clash(reading, window)
     :gap(at) => "Possible gap between {name_of(reading, at)} and {name_of(reading, at + 1)}"
     :unproven(at) if reading.timeline.entries[at].standing == :doubtful =>
@@ -33,7 +34,7 @@ fn describe_clash(reading: Reading, window: Window) -> Text {
 // What would settle the year. It's empty for one that's documented.
 pub fn task_of(reading: Reading, finding: Finding) -> Text {
   match finding.reason {
-    :held | :held_beside_gap => ""
+    :held | :held_beside_gap | :held_on_disputed_date => ""
     :clash(_) => "Check each date against its source, and then the order and the punctuation."
     :gap(at) =>
       "Find who had it after {name_of(reading, at)}, and how {name_of(reading, at + 1)} came by it."

@@ -38,6 +38,11 @@ test "each kind of finding is explained, and quotes its words" {
       "private collection, 1930–50",
     ),
     ("Possibly Roth, 1930–50", "Ownership by Roth is in doubt", "Possibly Roth, 1930–50"),
+    (
+      "Roth, 1920–50; Adler, 1945",
+      "With Roth, though one of the dates is disputed",
+      "Roth, 1920–50",
+    ),
     ("Roth, by 1939", "Nothing places the work with anyone this early", "Roth, by 1939"),
     (
       "Roth, until at least 1937",

@@ -64,7 +64,7 @@ fn bars_of(timeline: Timeline, at: Int) -> List<Bar> {
   }
 
   for window in [tenure.start, tenure.end] {
-    if open_years(window) is none {
+    if window.is_crossed() {
       bars.push(Bar { fill: :disputed, years: Years(window.earliest.year, window.latest.year) })
     }
   }

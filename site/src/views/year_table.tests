@@ -15,7 +15,7 @@ test "every year of the period has its class and its words" {
     "With Roth",
     "With Roth, though a possible gap touches this year",
     "Possible gap between Roth and Adler",
-    "With Adler, though a possible gap touches this year",
+    "With Adler, though one of the dates is disputed",
   ]
   expect tab.texts(css("td .words"))[2..5] == [
     "Roth … until 1934. Adler, by 1936",
