@@ -26,18 +26,15 @@ pub fn context_before_name(words: [Token]) -> Context {
     :unstated
   }
 
-  var context = Context { role }
-  for at in 0..words.size {
-    if is_deadline(words, at) { context.cues.push(:by) }
-  }
-
-  context
+  Context { role, cues: if deadlines_in(words).has(true) { [:by] } else { [] } }
 }
 
 pub fn context_after_name(words: [Token]) -> Context {
+  deadlines = deadlines_in(words)
   var context = Context {}
   for at in 0..words.size {
-    (role, cue) = (role_at(words, at, context), cue_at(words, at))
+    role = role_at(words, at, context, deadlines)
+    cue = if deadlines[at] { some(Cue.by) } else { loose_cue(words[at].text) }
     is_doubt = sense_at(words, at)?.is_doubt() else false
     if role is some(found) { context.role = found }
     if cue is some(found) { context.cues.extend([found, :moment]) }
@@ -51,23 +48,24 @@ pub fn context_after_name(words: [Token]) -> Context {
   context
 }
 
-fn cue_at(words: [Token], at: Int) -> Cue? {
-  match words[at].text {
-    "until" | "till" => Cue.until
-    "before" | "prior" => Cue.before
-    "after" | "following" => Cue.after
-    "by" if is_deadline(words, at) => Cue.by
-    else => none
-  }
+table loose_cue(word: Str) -> Cue? {
+  "until" or "till"      => Cue.until
+  "before" or "prior"    => Cue.before
+  "after" or "following" => Cue.after
+  else                   => none
 }
 
-// Whether this is the "by" of "by the time of the fair in 1931", and not that of "by descent" or
-// "sold by Roth". When in doubt it is, since that reading claims the least.
-fn is_deadline(words: [Token], at: Int) -> Bool {
-  if has_phrase_at(words, at, "by the time") { return true }
-  follows_verb = senses_in(words[..at]).any(sense => sense.is_transfer() or sense == :sighting)
-    or text_at(words, at - 1) == "owned"
-  words[at].text == "by" and not follows_verb and not is_manner(words, at + 1)
+// For each word, whether it's the "by" of "by the time of the fair in 1931", and not that of "by
+// descent" or "sold by Roth". When in doubt it is, since that reading claims the least.
+fn deadlines_in(words: [Token]) -> List<Bool> {
+  var deadlines = List<Bool>(), follows_verb = false
+  for at, word in words {
+    is_bare = word.text == "by" and not follows_verb and not is_manner(words, at + 1)
+    deadlines.push(is_bare or has_phrase_at(words, at, "by the time"))
+    if word.text == "owned" or (sense_at(words, at)?.is_verb() else false) { follows_verb = true }
+  }
+
+  deadlines
 }
 
 fn is_manner(words: [Token], at: Int) -> Bool {
@@ -75,10 +73,10 @@ fn is_manner(words: [Token], at: Int) -> Bool {
     or sense_at(words, at) is some(:inheriting | :getting)
 }
 
-fn role_at(words: [Token], at: Int, so_far: Context) -> Role? {
+fn role_at(words: [Token], at: Int, so_far: Context, deadlines: [Bool]) -> Role? {
   if has_phrase_at(words, at, "from whom") { return Role.lost }
   next = text_at(words, at + 1)
-  names_agent = next == "by" and not is_manner(words, at + 2) and not is_deadline(words, at + 1)
+  names_agent = next == "by" and not is_manner(words, at + 2) and not deadlines[at + 1]
   match try sense_at(words, at) {
     :getting if has_phrase_at(words, at - 2, "from whom") => Role.lost
     :getting => if names_agent { Role.unclear } else { Role.gained }

@@ -1,5 +1,5 @@
 // The words that stand before a year and change what it means, such as "by" and "until at least".
-import ./tokens { Token, has_phrase_at, is_capitalized_at, text_at }
+import ./tokens { Token, is_capitalized_at, text_at }
 
 // A `moment` is a time within the year, such as a month or a death. A `life` date is a birth or a
 // death by itself.
@@ -45,19 +45,28 @@ pub fn lead_before(tokens: [Token], year_at: Int, floor: Int) -> Lead {
   lead
 }
 
-// The longest cue that ends just before this position, and how many tokens it has.
-fn cue_ending_at(tokens: [Token], end: Int) -> (Cue, Int)? {
-  var best: (Cue, Int)? = none
-  if is_calendar_at(tokens, end - 1) { best = (:moment, 1) }
+const cues = cues_by_phrase()
+const longest_phrase = 3
+
+fn cues_by_phrase() -> Map<Text, Cue> {
+  var found = Map<Text, Cue>()
   for cue in Cue.all {
-    for phrase in cue.phrases.split_text(", ") {
-      length = phrase.count(" ") + 1
-      is_longer = length > (best.map(found => found.1) else 0)
-      if is_longer and has_phrase_at(tokens, end - length, phrase) { best = (cue, length) }
-    }
+    for phrase in cue.phrases.split_text(", ") { found[phrase] = cue }
   }
 
-  best
+  found
+}
+
+expect cues.keys().all(phrase => phrase.count(" ") < longest_phrase)
+
+// The longest cue that ends just before this position, and how many tokens it has.
+fn cue_ending_at(tokens: [Token], end: Int) -> (Cue, Int)? {
+  for length in reverse 1..=min(longest_phrase, end) {
+    phrase = tokens[end - length..end].map(token => token.text).join(" ")
+    if cues.get(phrase) is some(cue) { return (cue, length) }
+  }
+
+  if is_calendar_at(tokens, end - 1) { (Cue.moment, 1) } else { none }
 }
 
 // Whether this token is part of a day or a month, as in "May 12, 1931" or "30 June–2 July 1939".

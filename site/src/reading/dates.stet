@@ -22,6 +22,11 @@ pub data DatePhrase {
 
 pub fn DatePhrase.has(self, cue: Cue) -> Bool { @cues.has(cue) }
 
+// Whether the token at this position is part of one of these dates, which are in order.
+pub fn is_dated(dates: [DatePhrase], at: Int) -> Bool {
+  dates.get(dates.partition_point(date => date.to <= at)) is some(next) and next.from <= at
+}
+
 pub fn find_dates(tokens: [Token], this_year: Year) -> List<DatePhrase> {
   var dates = List<DatePhrase>(), floor = 0
   for at in 0..tokens.size {

@@ -1,5 +1,5 @@
 // Finds who a clause is about, among words such as "purchased 1931 from Roth by".
-import ./dates { DatePhrase }
+import ./dates { DatePhrase, is_dated }
 import ./tokens { Token, has_phrase_at, is_capitalized_at, text_at }
 import ./vocabulary { Sense, sense_at, senses_in }
 
@@ -35,12 +35,10 @@ pub fn find_name(tokens: [Token], dates: [DatePhrase]) -> Name? {
   none
 }
 
-fn is_dated(dates: [DatePhrase], at: Int) -> Bool { dates.any(date => date.from <= at < date.to) }
-
 fn is_lead_in(tokens: [Token], at: Int) -> Bool {
   if tokens[at].kind is :mark | :aside or connectives.has(tokens[at].text) { return true }
   sense = sense_at(tokens, at) else return false
-  sense.is_transfer() or sense.is_doubt() or sense == :sighting
+  sense.is_verb() or sense.is_doubt()
 }
 
 // Whether the name after this word is the one who gave the work up. It's none for other words.
@@ -90,9 +88,7 @@ fn is_part_of_name(tokens: [Token], at: Int) -> Bool {
 }
 
 fn ends_name(tokens: [Token], at: Int) -> Bool {
-  if sense_at(tokens, at) is some(sense) {
-    return sense.is_transfer() or sense.is_doubt() or sense == :sighting
-  }
+  if sense_at(tokens, at) is some(sense) { return sense.is_verb() or sense.is_doubt() }
 
   tokens[at].text is "by" | "to" | "from" | "until" | "till" | "before" | "after" | "through"
     | "who" | "not" | "in" | "at" | "as"

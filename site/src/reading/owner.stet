@@ -2,7 +2,7 @@
 import ../rules/entry { Entry, Span, Standing, Statement }
 import ../rules/years { Year, Years }
 import ./clauses { Clause }
-import ./dates { DatePhrase, find_dates }
+import ./dates { DatePhrase, find_dates, is_dated }
 import ./names { Name, find_name, is_anonymous }
 import ./numerals { hides_year }
 import ./remark { Remark }
@@ -64,13 +64,13 @@ fn doubts_owner(parts: Parts, at: Int) -> Bool {
   tokens = parts.tokens
   if tokens[at].text == "?" {
     stands_for_year = text_at(tokens, at - 1) == "-" or text_at(tokens, at + 1) == "-"
-    return not stands_for_year and not parts.dates.any(date => date.from <= at < date.to)
+    return not stands_for_year and not is_dated(parts.dates, at)
   }
 
   if not (sense_at(tokens, at)?.is_doubt() else false) { return false }
   at < parts.name.to
     or text_at(tokens, at + 1) is "," | ")"
-    or not parts.dates.any(date => date.from > at)
+    or (parts.dates.last()?.from else 0) <= at
 }
 
 fn Owner.add_dates(edit self, parts: Parts, this_year: Year) {
@@ -96,7 +96,7 @@ fn Owner.add_dates(edit self, parts: Parts, this_year: Year) {
 
 fn Owner.add_remarks(edit self, parts: Parts) {
   for at, token in parts.tokens {
-    if hides_year(parts.tokens, at) and not parts.dates.any(date => date.from <= at < date.to) {
+    if hides_year(parts.tokens, at) and not is_dated(parts.dates, at) {
       @remarks.push(Remark { concern: :unread_year, words: token.span })
     }
 

@@ -91,4 +91,9 @@ test "any jumble of a provenance's words can be read and reviewed" (choices: Lis
   }
 }
 
+test "a very long entry doesn't hang the page" {
+  (piece, statement_count) = each(("by ", 0), ("by 1930s ", 3000), ("Roth, by 1931; ", 3000))
+  expect read(piece.repeat(3000)).timeline.entries.sum(it => it.statements.size) == statement_count
+}
+
 test "any text at all can be read" (text: Text) { expect read(text).text == text }

@@ -14,16 +14,18 @@ pub type Outcome = stated(Statement) | life_date(Span) | unread(Span)
 pub data Parts { tokens: List<Token>, dates: List<DatePhrase>, name: Name, is_auction: Bool }
 
 pub fn read_dates(parts: Parts) -> List<Outcome> {
-  var outcomes = List<Outcome>(), previous = Context {}
+  lead_in = context_before_name(parts.tokens[..parts.name.from])
+  var outcomes = List<Outcome>(), previous = Context {}, is_first = true
   for at, date in parts.dates {
     if date.ends_range and outcomes.pop() is some(opening) {
       outcomes.append(parts.close_range(at, opening, previous))
       continue
     }
 
-    is_first = not outcomes.any(outcome => outcome is :stated(_))
-    previous = parts.context_of(at, is_first, previous)
-    outcomes.push(parts.outcome_of(at, is_first, previous))
+    previous = parts.context_of(at, is_first, lead_in, previous)
+    outcome = parts.outcome_of(at, is_first, previous)
+    if outcome is :stated(_) { is_first = false }
+    outcomes.push(outcome)
   }
 
   outcomes
@@ -37,13 +39,13 @@ fn Parts.context_start(self, at: Int) -> Int {
 
 fn Parts.words_before(self, at: Int) -> List<Token> { @tokens[@context_start(at)..@dates[at].from] }
 
-fn Parts.context_of(self, at: Int, is_first: Bool, previous: Context) -> Context {
-  opening = context_before_name(@tokens[..@name.from])
-  if @dates[at].from < @name.to { return opening }
+// The words before the name bear on the first date after it, as in "purchased by Roth in 1931".
+fn Parts.context_of(self, at: Int, is_first: Bool, lead_in: Context, previous: Context) -> Context {
+  if @dates[at].from < @name.to { return lead_in }
 
   var context = context_after_name(@words_before(at))
-  if is_first { context.cues.extend(opening.cues) }
-  if context.role == :unstated and is_first { context.role = opening.role }
+  if is_first { context.cues.extend(lead_in.cues) }
+  if context.role == :unstated and is_first { context.role = lead_in.role }
   if context.role == :unstated and previous.role == :sighted { context.role = :sighted }
   context
 }

@@ -1,5 +1,5 @@
 // The words of a provenance that are neither names nor dates.
-import ./tokens { Token, has_phrase_at }
+import ./tokens { Token, text_at }
 
 pub table Sense | phrases: Str {
   getting       | "purchased, purchase, bought, acquired, inherited, commissioned, received, recovered"
@@ -15,10 +15,21 @@ pub table Sense | phrases: Str {
   absence       | "art market, art trade, the trade, whereabouts, lost, missing, untraced, no record, gap"
 }
 
+const senses = senses_by_phrase()
+
+fn senses_by_phrase() -> Map<Text, Sense> {
+  var found = Map<Text, Sense>()
+  for sense in Sense.all {
+    for phrase in sense.phrases.split_text(", ") { found[phrase] = sense }
+  }
+
+  found
+}
+
+// The sense of the phrase that starts here. None of them has more than two words.
 pub fn sense_at(tokens: [Token], at: Int) -> Sense? {
-  Sense.all.first_where(
-    sense => sense.phrases.split_text(", ").any(phrase => has_phrase_at(tokens, at, phrase))
-  )
+  word = (try tokens.get(at)).text
+  senses.get(word) else senses.get("{word} {text_at(tokens, at + 1)}")
 }
 
 pub fn senses_in(tokens: [Token]) -> List<Sense> {
@@ -28,5 +39,7 @@ pub fn senses_in(tokens: [Token]) -> List<Sense> {
 pub fn Sense.is_transfer(self) -> Bool {
   self is :getting | :inheriting | :giving | :returning | :seizing
 }
+
+pub fn Sense.is_verb(self) -> Bool { @is_transfer() or self == :sighting }
 
 pub fn Sense.is_doubt(self) -> Bool { self is :hedge | :hearsay }
