@@ -6,6 +6,7 @@ import ./views/editor { Editor, HouseStyle }
 import ./views/findings { Findings }
 import ./views/period_bar { PeriodBar }
 import ./views/readout { Readout }
+import ./views/remarks { Remarks }
 import ./views/year_table { YearTable }
 
 view Page() {
@@ -17,6 +18,7 @@ view Page() {
       <section class="source" aria-label="The paragraph">
         <Editor/>
         <HouseStyle/>
+        <Remarks/>
       </section>
       <div class="results">
         <section class="sheet" aria-labelledby="timeline-title">

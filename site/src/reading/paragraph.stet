@@ -3,6 +3,7 @@ import ../rules/entry { Entry, Span }
 import ../rules/timeline { Timeline }
 import ../rules/years { Year }
 import ./clauses { split_clauses }
+import ./lifetimes { remark_on_life }
 import ./owner { read_owner }
 import ./remark { Remark }
 import ./tokens { tokenize }
@@ -24,8 +25,15 @@ pub fn read_paragraph(text: Str, this_year: Year) -> Reading {
     remarks.extend(owner.remarks)
   }
 
+  timeline = Timeline(entries)
+  for at, entry in timeline.entries {
+    if remark_on_life(text, entry, timeline.tenures[at], asides, this_year) is some(remark) {
+      remarks.push(remark)
+    }
+  }
+
   remarks.sort_by(remark => remark.words.from)
-  Reading { text, timeline: Timeline(entries), asides, remarks }
+  Reading { text, timeline, asides, remarks }
 }
 
 // Footnotes are often pasted along with the paragraph. They begin after a blank line, with "[1]" or

@@ -71,6 +71,13 @@ test "what can't be read is pointed out" {
   expect remarks("Roth; seized 1938 by the Gestapo") == [(:seizure, "seized")]
 }
 
+test "life dates raise a doubt only when they don't fit" {
+  expect remarks("Roth [1870–1942], 1920; Adler, 1950") == [(:held_after_death, "[1870–1942]")]
+  expect remarks("Roth (d. 1942), until 1950") == [(:held_after_death, "d. 1942")]
+  expect remarks("Roth (1931–1950)") == [(:short_life, "1931–1950")]
+  expect remarks("Roth [1870–1942], 1920–42. Adler (b. 1900), 1950").is_empty()
+}
+
 // Random text is seldom like a provenance, so this test strings together pieces of one.
 const pieces: List<Text> = [
   "Roth", "Köln", "private collection", "sale", "lot", "(", ")", "[", "]", ";", ".", ",", "–", "?",

@@ -8,16 +8,20 @@ pub type Concern =
   | future_year
   | no_name
   | two_owners
+  | short_life
+  | held_after_death
   | seizure
 
 pub data Remark { concern: Concern, words: Span }
 
 pub table advice(concern: Concern) -> Str {
-  :guessed_gap => "was read as the end of an entry. If the entry goes on, put a comma after it."
-  :unmatched   => "has no partner, so it was passed over."
-  :unread_year => "wasn't used, since it may not be a date of ownership. If it is, reword it."
-  :future_year => "is in the future, so it wasn't used."
-  :no_name     => "doesn't say who got the work, so it documents no year."
-  :two_owners  => "is a second start for one owner. Is a semicolon or a period missing before it?"
-  :seizure     => "suggests a forced loss. A documented year isn't always a lawful one."
+  :guessed_gap      => "was read as the end of an entry. If the entry goes on, put a comma after it."
+  :unmatched        => "has no partner, so it was passed over."
+  :unread_year      => "wasn’t used, since it may not be a date of ownership. If it is, reword it."
+  :future_year      => "is in the future, so it wasn’t used."
+  :no_name          => "doesn’t say who got the work, so it documents no year."
+  :two_owners       => "is a second start for one owner. Is a semicolon or a period missing before it?"
+  :short_life       => "was read as life dates. If they’re years of ownership, put them after a comma."
+  :held_after_death => "has this owner dead before the work left them. Was it with an estate?"
+  :seizure          => "suggests a forced loss. A documented year isn’t always a lawful one."
 }
