@@ -47,7 +47,9 @@ html, body { background: var(--desk) }
   padding: 1rem 0;
 }
 
+.masthead hgroup { display: flex; flex: 1 1 18rem; flex-wrap: wrap; align-items: baseline; gap: 0 1rem }
 .masthead h1 { margin: 0; font-size: 1.45rem; font-weight: 600 }
+.masthead p { margin: 0; color: var(--muted-foreground); font-size: 0.88rem }
 
 .desk > main {
   display: grid;

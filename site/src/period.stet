@@ -1,4 +1,6 @@
 // The period of concern, and the ways of changing it.
+import json { Json }
+import storage
 import widgets/range_slider { Range }
 import ./rules/years { Year, Years }
 
@@ -9,17 +11,28 @@ pub const earliest_year = 1000
 
 data Drag { pointer: Int, anchor: Year, reached: Year, has_moved: Bool = false }
 
-var chosen = Range { low: nazi_era.first, high: nazi_era.last }
+data SavedPeriod { first: Year, last: Year } where first <= last
+SavedPeriod is Json
+
+live saved = storage.slot("period", SavedPeriod { first: nazi_era.first, last: nazi_era.last })
+
+var chosen = Range { low: @saved.value.first, high: @saved.value.last }
 var drag: Drag? = none
 
 // The years that the chart makes room for. They stay put while the period is dragged, since the
 // chart would otherwise slide under the pointer.
-pub var frame = nazi_era
+pub var frame = Years(@chosen.low, @chosen.high)
 
 pub live years = if @drag is some(held) and held.has_moved {
   Years(held.anchor, held.reached)
 } else {
   Years(@chosen.low, @chosen.high)
+}
+
+task save_period {
+  restart on @chosen
+
+  @saved.set(SavedPeriod { first: @chosen.low, last: @chosen.high })
 }
 
 pub fn choose(period: Years) {

@@ -1,3 +1,17 @@
+.title {
+  width: 100%;
+  padding: 0.2rem 0.1rem;
+  border: 0;
+  border-bottom: 1px dashed var(--input);
+  border-radius: 0;
+  box-shadow: none;
+  background: none;
+  font: italic 1.3rem var(--serif);
+  text-overflow: ellipsis;
+}
+
+.title:focus { border-bottom: 1px solid var(--ring); outline: 0; box-shadow: 0 1px var(--ring) }
+
 .editor {
   display: grid;
   border: 1px solid var(--input);

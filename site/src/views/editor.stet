@@ -2,6 +2,18 @@
 import ../desk
 import ../showing/markup { pieces_of }
 import ../spotlight
+import ../works
+
+pub view Title() {
+  <input
+    class="title"
+    aria-label="Title"
+    placeholder="Untitled work"
+    key={works.current.id}
+    value={works.current.title}
+    on.input={works.set_title(value)}
+  />
+}
 
 pub view Editor() {
   live pieces = pieces_of(desk.reading, spotlight.finding?.words else [])
@@ -16,11 +28,12 @@ pub view Editor() {
     </div>
     <textarea
       id="paragraph"
+      key={works.current.id}
       aria-label="Provenance"
       placeholder="Paste the paragraph that lists the work’s past owners."
       spellcheck="false"
-      value={desk.paragraph}
-      on.input={desk.set_paragraph(value)}
+      value={works.current.paragraph}
+      on.input={works.set_paragraph(value)}
     ></textarea>
   </div>
 }
