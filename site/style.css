@@ -91,9 +91,19 @@ html, body { background: var(--desk) }
   gap: 0.5rem 1rem;
 }
 
+.tools { --gap: 0.15rem }
 .sheet h2 { margin: 0; font: 600 1.3rem / 1.3 var(--serif) }
 
 @media (max-width: 58rem) {
   .desk { padding-inline: 0.85rem }
   .desk > main { grid-template-columns: minmax(0, 1fr); gap: 1.25rem }
+}
+
+@media print {
+  html, body { background: none }
+  .desk { padding: 0; print-color-adjust: exact }
+  .desk > main, .results { display: block }
+  .sheet { margin-top: 1.25rem; padding: 0; border: 0; background: none }
+  .sheet:first-child { break-inside: avoid }
+  .masthead button, .masthead p, .tools, .period-bar button, .slider, .readout { display: none !important }
 }

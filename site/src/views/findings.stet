@@ -5,6 +5,7 @@ import ../rules/review { Passage, count_of, passages }
 import ../rules/verdict { Verdict }
 import ../showing/explanation { excerpt, headline, list_runs, summary_of, task_of }
 import ../spotlight
+import ./export { ExportButtons }
 
 // A longer period would be a wall of tiles, and the timeline's strip shows it better.
 const most_tiles = 60
@@ -18,6 +19,7 @@ pub view Findings() {
         <h2 id="findings-title">{headline(period.years, desk.open_runs)}</h2>
         if not desk.open_runs.is_empty() { <p class="open-years">{list_runs(desk.open_runs)}</p> }
       </div>
+      <ExportButtons/>
     </header>
     if desk.reviewed.size <= most_tiles { <Tiles/> }
     <Tally/>
