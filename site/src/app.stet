@@ -6,6 +6,7 @@ import ./views/brush { PeriodSlider }
 import ./views/chart { Chart, ChartKey }
 import ./views/editor { Editor, HouseStyle, Title }
 import ./views/findings { Findings }
+import ./views/guide { Guide, GuideButton }
 import ./views/period_bar { PeriodBar }
 import ./views/readout { Readout }
 import ./views/remarks { Remarks }
@@ -20,6 +21,7 @@ view Page() {
         <h1>"Provenance Paragraph Reader"</h1>
         <p>"See which years a painting’s ownership history really accounts for."</p>
       </hgroup>
+      <GuideButton/>
       <button class="primary" on.click={works.start_new()}>
         <Icon name={icons.plus}/>"New work"
       </button>
@@ -65,5 +67,6 @@ view Invitation() {
     <p>
       "List the owners from first to last. The timeline is drawn as you type, and nothing leaves this browser."
     </p>
+    <Guide/>
   </section>
 }

@@ -1,7 +1,8 @@
 // The timeline: each owner's certain and possible years, under a strip of verdicts.
 import ../desk
 import ../rules/years { Years }
-import ../showing/rows { Fill, Gap, OwnerRow, owner_rows, verdict_runs }
+import ../showing/axis { Axis }
+import ../showing/rows { Bar, Fill, Gap, OwnerRow, owner_rows, verdict_runs }
 import ../today
 import ./brush { Brush }
 
@@ -17,7 +18,12 @@ pub view Chart() {
     </div>
     <div class="track strip">
       for at, run in verdict_runs(desk.reading.timeline, desk.axis.years) key at {
-        <Stretch years={run.years} label={run.verdict.label} class="verdict {run.verdict.name}"/>
+        <Stretch
+          axis={desk.axis}
+          years={run.years}
+          label={run.verdict.label}
+          class="verdict {run.verdict.name}"
+        />
       }
     </div>
     <ol class="owners" aria-label="Owners">
@@ -32,7 +38,7 @@ pub view Chart() {
 view Owner(row: OwnerRow) {
   <li class="owner" class.dealer={row.is_dealer}>
     if row.handover is some(years) {
-      <Stretch years={years} label="Direct transfer" class="handover"/>
+      <Stretch axis={desk.axis} years={years} label="Direct transfer" class="handover"/>
     }
     <Caption years={row.bars.first()?.years}>
       <strong>{row.name}</strong>
@@ -40,12 +46,16 @@ view Owner(row: OwnerRow) {
       if row.standing != :named { <span class="tag">{row.standing.name}</span> }
       <small>{row.dates}</small>
     </Caption>
-    <div class="track">
-      for at, bar in row.bars key at {
-        <Stretch years={bar.years} label={bar.fill.label} class="bar {bar.fill.name}"/>
-      }
-    </div>
+    <Bars axis={desk.axis} bars={row.bars}/>
   </li>
+}
+
+pub view Bars(axis: Axis, bars: [Bar]) {
+  <div class="track">
+    for at, bar in bars key at {
+      <Stretch axis={axis} years={bar.years} label={bar.fill.label} class="bar {bar.fill.name}"/>
+    }
+  </div>
 }
 
 view PossibleGap(gap: Gap) {
@@ -53,7 +63,7 @@ view PossibleGap(gap: Gap) {
     <Caption years={gap.years}><em>"Possible gap"</em></Caption>
     <div class="track">
       if gap.years is some(years) {
-        <Stretch years={years} label={Fill.gap.label} class="bar gap"/>
+        <Stretch axis={desk.axis} years={years} label={Fill.gap.label} class="bar gap"/>
       }
     </div>
   </li>
@@ -70,9 +80,9 @@ view Caption(years: Years?, children: view()) {
 }
 
 // A box that covers some years of the axis. An end that runs off the chart is left square.
-view Stretch(years: Years, label: Str, ...div) {
-  extent = desk.axis.extent(years) else return
-  shown = desk.axis.years.overlap(years) else return
+view Stretch(axis: Axis, years: Years, label: Str, ...div) {
+  extent = axis.extent(years) else return
+  shown = axis.years.overlap(years) else return
   <div
     ...
     role="img"

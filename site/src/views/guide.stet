@@ -1,0 +1,75 @@
+// Shows how dates are read. Each sample goes through the real reader, so this can't drift from it.
+import icons { Icon }
+import widgets/dialog
+import ../reading/dates { circa_margin }
+import ../reading/paragraph { read_paragraph }
+import ../rules/years { Years }
+import ../showing/axis { Axis }
+import ../showing/rows { owner_rows }
+import ../today
+import ./chart { Bars }
+
+const samples: List<Text> = [
+  "1931–50",
+  "by 1931",
+  "by 1931, until at least 1950",
+  "c. 1931, sold by 1950",
+  "before 1931, until the late 1940s",
+  "after 1931, until 1950",
+  "exhibited 1938",
+  "by 1931, probably until 1950",
+]
+
+const sample_axis = Axis { years: Years { first: 1920, last: 1960 }, step: 10 }
+
+pub view GuideButton() {
+  var is_open = false
+
+  <button class="ghost" on.click={@is_open = true}>
+    <Icon name={icons.book_open}/>"How it reads"
+  </button>
+  if @is_open {
+    <dialog.Dialog class="guide-dialog" aria-labelledby="guide-title" on.close={@is_open = false}>
+      <header>
+        <h2 id="guide-title">"How it reads a paragraph"</h2>
+        <button class="ghost icon" aria-label="Close" on.click={@is_open = false}>
+          <Icon name={icons.x}/>
+        </button>
+      </header>
+      <Guide/>
+    </dialog.Dialog>
+  }
+}
+
+pub view Guide() {
+  <div class="guide">
+    <p>
+      "A semicolon makes one owner’s last year the next one’s first. A period gives only the order. "
+      "“Circa” allows {circa_margin} years either way, and a date or an owner that’s hedged with "
+      "“possibly”, “probably” or “?” narrows nothing."
+    </p>
+    <ul class="samples" aria-label="Sample dates">
+      for sample in samples { <Sample phrase={sample}/> }
+    </ul>
+    <dl>
+      <dt class="documented">"Documented"</dt>
+      <dd>"The words put the work with a named owner at some time in that year."</dd>
+      <dt class="uncertain">"Uncertain"</dt>
+      <dd>"They don’t say who had it, or a short gap could be hiding in that year."</dd>
+      <dt class="contradictory">"Contradictory"</dt>
+      <dd>"The year lies between two dates that can’t both be true."</dd>
+    </dl>
+  </div>
+}
+
+view Sample(phrase: Str) {
+  row = owner_rows(read_paragraph("Owner, {phrase}", today.year), today.year).first() else return
+
+  <li>
+    <strong>{phrase}</strong>
+    <div>
+      <Bars axis={sample_axis} bars={row.bars}/>
+      <small>{row.dates}</small>
+    </div>
+  </li>
+}
