@@ -23,7 +23,7 @@ pub type Reason =
 pub data Finding {
   verdict: Verdict,
   reason: Reason,
-  // Those who had the work in a documented year, or may have had it in an uncertain one.
+  // Those who had the work, if the year is documented.
   owners: List<Int>,
   // The supporting words, in the paragraph's order.
   words: List<Span>,
@@ -36,7 +36,7 @@ pub fn finding_on(timeline: Timeline, year: Year) -> Finding {
   verdict = verdict_on(timeline, year)
   (reason, owners) = match verdict {
     :documented => (why_documented(timeline, year), certain_owners(timeline, year))
-    :uncertain => (why_uncertain(timeline, year), possible_owners(timeline, year))
+    :uncertain => (why_uncertain(timeline, year), List<Int>())
     :contradictory => {
       window = dispute_over(timeline, year) else panic("a contradictory year has a dispute")
       (Reason.clash(window), List<Int>())
@@ -47,10 +47,6 @@ pub fn finding_on(timeline: Timeline, year: Year) -> Finding {
 }
 
 fn positions(timeline: Timeline) -> List<Int> { List.filled_by(timeline.entries.size, at => at) }
-
-fn possible_owners(timeline: Timeline, year: Year) -> List<Int> {
-  positions(timeline).filter(at => timeline.tenures[at].longest().has(year))
-}
 
 fn why_documented(timeline: Timeline, year: Year) -> Reason {
   tenures = certain_owners(timeline, year).map(at => timeline.tenures[at])
@@ -65,7 +61,7 @@ fn why_documented(timeline: Timeline, year: Year) -> Reason {
 fn why_uncertain(timeline: Timeline, year: Year) -> Reason {
   first = timeline.tenures.first() else return :no_owners
   last = timeline.tenures.last() else return :no_owners
-  possible = possible_owners(timeline, year)
+  possible = positions(timeline).filter(at => timeline.tenures[at].longest().has(year))
   unproven = possible.filter(at => timeline.entries[at].standing != :named)
   if unproven.first_where(at => timeline.tenures[at].is_certain(year)) is some(at) {
     return :unproven(at)

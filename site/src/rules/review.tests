@@ -29,6 +29,14 @@ test "each run of years has its own reason" {
     == ["1918–1919", "1921–1924", "1931–1939", "1941–1942"]
 }
 
+test "an unnamed owner's years are one passage, even where a gap meets them" {
+  entries = [
+    owner([bought(1930)], link: period),
+    owner([bought(1941), until(1945)], standing: :unnamed),
+  ]
+  expect reasons(entries, Years(1940, 1944)) == [("1940", :gap(0)), ("1941–1944", :unproven(1))]
+}
+
 expect reasons([], Years(1933, 1945)) == [("1933–1945", :no_owners)]
 
 test "every year has supporting words" (first: Sketch, others: List<Sketch>) {

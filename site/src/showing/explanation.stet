@@ -59,7 +59,7 @@ pub fn excerpt(reading: Reading, words: [Span]) -> Text {
     if span.to <= end { continue }
     if span.from > end {
       skipped = reading.text[end..span.from].replace("(", "").replace(")", "")
-      quoted.add(if skipped.trim() is "" | "," { skipped } else { " … " })
+      quoted.add(if is_worth_keeping(skipped) { skipped } else { " … " })
     }
 
     quoted.add(reading.text[max(span.from, end)..span.to])
@@ -67,6 +67,11 @@ pub fn excerpt(reading: Reading, words: [Span]) -> Text {
   }
 
   on_one_line(quoted)
+}
+
+// A few words such as a place read better than "…". Another date would look like evidence.
+fn is_worth_keeping(skipped: Str) -> Bool {
+  skipped.size <= 16 and not skipped.bytes.any(byte => byte.is_digit())
 }
 
 pub fn headline(period: Years, open_runs: [Years]) -> Text {

@@ -13,9 +13,9 @@ test "each kind of finding is explained, and quotes its words" {
     (
       "Roth, Paris, by 1931, until at least 1950",
       "With Roth",
-      "Roth … by 1931, until at least 1950",
+      "Roth, Paris, by 1931, until at least 1950",
     ),
-    ("Roth, 1920; (Adler, Basel, 1950)", "With Roth", "Roth, 1920; Adler … 1950"),
+    ("Roth, 1920; (Adler, Basel, 1950)", "With Roth", "Roth, 1920; Adler, Basel, 1950"),
     ("Roth, 1920–38; Adler", "With Roth, then Adler", "Roth, 1920–38; Adler"),
     (
       "Roth, 1920–38. Adler, 1950",
@@ -43,6 +43,7 @@ test "each kind of finding is explained, and quotes its words" {
       "With Roth, though one of the dates is disputed",
       "Roth, 1920–50",
     ),
+    ("Roth, Frankfurt am Main, 1930–50", "With Roth", "Roth … 1930–50"),
     ("Roth, by 1939", "Nothing places the work with anyone this early", "Roth, by 1939"),
     (
       "Roth, until at least 1937",
