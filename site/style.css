@@ -91,12 +91,18 @@ html, body { background: var(--desk) }
   gap: 0.5rem 1rem;
 }
 
+.sheet > h2 + p { margin: 0; font-size: 0.9rem }
 .tools { --gap: 0.15rem }
 .sheet h2 { margin: 0; font: 600 1.3rem / 1.3 var(--serif) }
 
 @media (max-width: 58rem) {
   .desk { padding-inline: 0.85rem }
-  .desk > main { grid-template-columns: minmax(0, 1fr); gap: 1.25rem }
+  .desk > main { grid-template-columns: minmax(0, 1fr); gap: 0.75rem }
+  .sheet { padding-inline: 1.1rem }
+
+  /* The collection goes last, so that the timeline comes straight after its paragraph. */
+  .source { display: contents }
+  .source > nav { order: 1 }
 }
 
 @media print {

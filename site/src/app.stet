@@ -56,8 +56,8 @@ view Timeline() {
     </header>
     <Chart/>
     <PeriodSlider/>
-    <ChartKey/>
     <Readout/>
+    <ChartKey/>
   </section>
 }
 

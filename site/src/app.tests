@@ -10,3 +10,17 @@ test "the paragraph is colored as it's typed" {
   expect tab.texts(css(".inked .ink-date")) == ["by 1931", "1950"]
   expect tab.texts(css(".inked .ink-gap")) == ["."]
 }
+
+test "the page fits a phone, and its colored text lines up with the field" {
+  set_time_limit(120s)
+  tab = open_tab("/")
+  tab.resize(360, 740)
+  tab.type("Provenance", "Roth, by 1931;\n{"Adler".repeat(30)}, 1940.\n")
+  expect not tab.overflows_horizontally(css("html"))
+  expect tab.bounding_box("Provenance") == tab.bounding_box(css(".inked"))
+}
+
+test "clicking and typing at random never breaks the page" {
+  set_time_limit(120s)
+  open_tab("/").run_random_steps(80)
+}

@@ -17,9 +17,7 @@
 .track > div { position: absolute; inset-block: 0; box-sizing: border-box; min-width: 2px }
 
 .strip { height: 1.3rem; overflow: hidden; border-radius: 3px }
-.verdict.documented { background: var(--documented) }
-.verdict.uncertain { background: var(--uncertain) }
-.verdict.contradictory { background: var(--contradictory) }
+.verdict { background: var(--tone) }
 
 .owners { margin: 0.2rem 0 0; padding: 0 0 0.5rem; list-style: none }
 .owners li { position: relative; margin: 0; padding-top: 0.4rem }
@@ -54,7 +52,7 @@
 
 .gap-row em { color: var(--uncertain-text); font: italic 0.92rem / 1.35 var(--serif) }
 
-.handover { background: color-mix(in srgb, var(--documented) 11%, transparent) }
+.handover { background: color-mix(in srgb, var(--documented) 14%, transparent) }
 .owner > .handover { position: absolute; inset-block: 0 0.85rem; min-width: 2px }
 
 .bar { border-radius: 3px }
@@ -77,10 +75,13 @@
 .gap { border: 1.5px dashed var(--uncertain-text); background: var(--uncertain-soft) }
 .disputed { background: var(--contradictory); box-shadow: 0 0 0 2px var(--contradictory-soft) }
 
+.keys { display: grid; gap: 0.2rem }
+.key-title { width: 3.6rem; font-weight: 600 }
+
 .key {
   display: flex;
   flex-wrap: wrap;
-  gap: 0.25rem 1rem;
+  gap: 0.2rem 0.8rem;
   margin: 0;
   padding: 0;
   list-style: none;
@@ -89,4 +90,4 @@
 }
 
 .key li { display: flex; align-items: center; gap: 0.35rem; margin: 0 }
-.swatch { box-sizing: border-box; width: 1.3rem; height: 0.7rem }
+.swatch { box-sizing: border-box; width: 1.3rem; height: 0.7rem; border-radius: 3px }

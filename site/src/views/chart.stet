@@ -1,5 +1,6 @@
 // The timeline: each owner's certain and possible years, under a strip of verdicts.
 import ../desk
+import ../rules/verdict { Verdict }
 import ../rules/years { Years }
 import ../showing/axis { Axis }
 import ../showing/rows { Bar, Fill, Gap, OwnerRow, owner_rows, verdict_runs }
@@ -95,10 +96,19 @@ view Stretch(axis: Axis, years: Years, label: Str, ...div) {
 }
 
 pub view ChartKey() {
-  <ul class="key" aria-label="Key">
-    <li><span class="swatch handover"></span>"Direct transfer"</li>
-    for fill in Fill.all {
-      <li><span class="swatch bar {fill.name}"></span>{fill.label}</li>
-    }
-  </ul>
+  <div class="keys">
+    <ul class="key" aria-label="Key to the top strip">
+      <li class="key-title">"Top strip"</li>
+      for verdict in Verdict.all {
+        <li><span class="swatch verdict {verdict.name}"></span>{verdict.label}</li>
+      }
+    </ul>
+    <ul class="key" aria-label="Key to the owners">
+      <li class="key-title">"Owners"</li>
+      for fill in Fill.all {
+        <li><span class="swatch bar {fill.name}"></span>{fill.label}</li>
+      }
+      <li><span class="swatch handover"></span>"Direct transfer"</li>
+    </ul>
+  </div>
 }

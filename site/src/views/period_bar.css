@@ -11,5 +11,7 @@ input {
 
 @media (max-width: 36rem) {
   .title { flex-basis: 100% }
-  button { padding-inline: 0.35rem }
+  input { width: 3.3rem }
+  button { padding-inline: 0.3rem }
+  button :global(svg) { display: none }
 }

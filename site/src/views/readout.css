@@ -1,7 +1,8 @@
-/* There's room for two lines, so that the page doesn't jump as the pointer moves. */
+/* Its height is fixed, so that the page doesn't jump as the pointer moves. */
 .readout {
   height: 2.7em;
-  margin: 0;
+  align-content: center;
+  margin: -0.5rem 0 -0.4rem;
   overflow: hidden;
   color: var(--muted-foreground);
   font-size: 0.88rem;
@@ -12,5 +13,5 @@
 strong { color: var(--text) }
 
 @media (max-width: 36rem) {
-  .readout { height: 4.05em }
+  .readout { height: 5.4em }
 }

@@ -5,6 +5,7 @@
   color: var(--text);
   font-size: 0.8rem;
   font-weight: 600;
+  white-space: nowrap;
 }
 
 .summary, .words { white-space: normal; overflow-wrap: anywhere }
@@ -12,3 +13,9 @@
 
 section :global(tr) { --row-background: var(--paper) }
 section :global(tbody tr:hover) { --row-background: var(--desk) }
+
+/* On a phone each row is a card, whose parts are too long to sit side by side. */
+@media screen and (max-width: 40rem) {
+  section :global(tbody tr) { display: grid; grid-template-columns: minmax(0, 1fr); gap: 0.1rem }
+  section :global(td)::before { display: none }
+}
