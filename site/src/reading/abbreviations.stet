@@ -1,5 +1,6 @@
 // Tells a period that marks a gap from one that only ends an abbreviation.
 import ./tokens { Token, has_phrase_at, is_capitalized_at, text_at }
+import ./vocabulary { sense_at }
 
 // A period is `both` when it ends an abbreviation and a new entry seems to follow, as in
 // "Knoedler & Co. Max Adler".
@@ -32,7 +33,17 @@ pub fn period_at(tokens: [Token], at: Int) -> Period {
     return if starts_entry(tokens, at + 1) { :both } else { :abbreviation }
   }
 
-  if word.text.char_count() == 1 or leading.has(word.text) { :abbreviation } else { :full_stop }
+  if word.text.char_count() == 1 {
+    return if word.is_capitalized and is_no_surname(tokens, at + 1) { :both } else { :abbreviation }
+  }
+
+  if leading.has(word.text) { :abbreviation } else { :full_stop }
+}
+
+// An initial leads to a name, so the period of "Charles I. Sold 1650" has to end an entry.
+fn is_no_surname(tokens: [Token], at: Int) -> Bool {
+  opens_entry = text_at(tokens, at) is "(" | "by" | "with" or sense_at(tokens, at) is not none
+  opens_entry and starts_entry(tokens, at)
 }
 
 fn ends_at(tokens: [Token], at: Int, phrase: Str) -> Bool {

@@ -44,6 +44,8 @@ test "an abbreviation can end an entry, and the guess is pointed out" {
   expect split("Roth & Co. Max Adler") == "Roth & Co // Max Adler"
   expect split("Roth, Washington, D.C. (Adler, Paris)") == "Roth, Washington, D.C // (Adler, Paris)"
   expect concerns("Roth & Co. Max Adler") == [:guessed_gap]
+  expect split("Charles I. Sold to Comte de X. (Roth)")
+    == "Charles I // Sold to Comte de X // (Roth)"
   expect split("Roth & Co.; Adler") == "Roth & Co. > Adler"
 }
 

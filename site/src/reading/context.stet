@@ -50,6 +50,7 @@ pub fn context_after_name(words: [Token]) -> Context {
 
 table loose_cue(word: Str) -> Cue? {
   "until" or "till"      => Cue.until
+  "still"                => Cue.still
   "before" or "prior"    => Cue.before
   "after" or "following" => Cue.after
   else                   => none

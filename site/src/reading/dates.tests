@@ -46,6 +46,7 @@ test "a range is two dates" {
   expect dates_in("1931–35") == ["1931 = 1931", "–35 = 1935"]
   expect dates_in("by 1898-02") == ["by 1898 = 1898", "-02 = 1902"]
   expect dates_in("1931–12 May 1950") == ["1931 = 1931", "–12 May 1950 = 1950"]
+  expect dates_in("1950s–60s") == ["1950s = 1950–1959", "–60s = 1960–1969"]
   expect dates_in("1987–present") == ["1987 = 1987", "–present = 2027"]
 }
 

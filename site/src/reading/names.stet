@@ -73,7 +73,7 @@ fn end_of_name(tokens: [Token], dates: [DatePhrase], from: Int) -> Int {
     to += 1
   }
 
-  to
+  if to > from + 1 and tokens[to - 1].text == "and" { to - 1 } else { to }
 }
 
 fn is_part_of_name(tokens: [Token], at: Int) -> Bool {

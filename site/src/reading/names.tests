@@ -20,6 +20,7 @@ test "the owner is found among the words of the transfer" {
     "purchased 1931 through (Adler, Paris) by Max Roth",
     "sold by Adler, by 1931, to (Max Roth, Berlin)",
     "thence by descent to Max Roth until his sale",
+    "recovered by Max Roth and returned",
     "gift of Adler to Max Roth",
     "confiscated by Max Roth from Adler",
     "said to have belonged to Max Roth – 1931",

@@ -35,7 +35,10 @@ pub fn numeral_at(tokens: [Token], at: Int) -> Numeral? {
 
   if either_year(text) is some(years) { return Numeral { years, precision: :year, to } }
   if day_in_figures(text) is some(years) { return Numeral { years, precision: :day, to } }
-  if decade(text) is some(years) { return Numeral { years, precision: :era, to } }
+  if decade(with_century(tokens, at)) is some(years) {
+    return Numeral { years, precision: :era, to }
+  }
+
   if text_at(tokens, to) == "century" and century(text) is some(years) {
     return Numeral { years, precision: :era, to: to + 1 }
   }
@@ -96,6 +99,13 @@ fn is_iso_day(tokens: [Token], at: Int) -> Bool {
     part = text_at(tokens, at + step + 1)
     text_at(tokens, at + step) == "-" and part.size == 2 and part.to_int() is not none
   })
+}
+
+// Spells out the "60s" of "1950s–60s".
+fn with_century(tokens: [Token], at: Int) -> Text {
+  (opening, text) = (text_at(tokens, at - 2), tokens[at].text)
+  is_short = text.size == 3 and text_at(tokens, at - 1) == "-" and decade(opening) is not none
+  if is_short { opening.first_bytes(2) + text } else { text }
 }
 
 // "The 1800s" may be a decade or a century, so it gets the wider reading.

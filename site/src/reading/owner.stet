@@ -1,13 +1,14 @@
 // Reads one clause into an entry, and notes whatever it set aside or had doubts about.
 import ../rules/entry { Entry, Span, Standing, Statement }
-import ../rules/years { Year, Years }
+import ../rules/meaning { Meaning }
+import ../rules/years { Year, Years, distant_future, distant_past }
 import ./clauses { Clause }
 import ./dates { DatePhrase, find_dates, is_dated }
 import ./names { Name, find_name, is_anonymous }
 import ./numerals { hides_year }
 import ./remark { Remark }
 import ./statements { Parts, read_dates }
-import ./tokens { Token, has_phrase_at, span_of, text_at }
+import ./tokens { Token, has_phrase_at, is_capitalized_at, span_of, text_at }
 import ./vocabulary { sense_at, senses_in }
 
 // `asides` are the words that say nothing about ownership, such as life dates.
@@ -84,14 +85,23 @@ fn Owner.add_dates(edit self, parts: Parts, this_year: Year) {
     }
   }
 
-  name = parts.tokens[parts.name.from..parts.name.to]
-  if name.size >= 2
-      and ["present owner", "current owner"].any(it => has_phrase_at(name, name.size - 2, it)) {
-    @entry.statements.push(Statement {
-      meaning: :still_held(Years.only(this_year)),
-      words: @entry.name,
-    })
+  if @words_for_today(parts) is some(words) {
+    @entry.statements.push(Statement { meaning: :still_held(Years.only(this_year)), words })
   }
+}
+
+// "The present owner" has the work today, and so does a last owner who has had it "since 1960".
+fn Owner.words_for_today(self, parts: Parts) -> Span? {
+  if ["present owner", "current owner"].any(
+    it => has_phrase_at(parts.tokens, parts.name.to - 2, it)
+  ) {
+    return @entry.name
+  }
+
+  (date, statement) = (try parts.dates.last(), try @entry.statements.last())
+  is_since =
+    parts.tokens[date.from].text == "since" and statement.words.covers(parts.tokens[date.from].span)
+  if is_since and @entry.link == :last and not statement.is_hedged { statement.words } else { none }
 }
 
 fn Owner.add_remarks(edit self, parts: Parts) {
@@ -103,10 +113,30 @@ fn Owner.add_remarks(edit self, parts: Parts) {
     if sense_at(parts.tokens, at) == :seizing or token.text is "forced" | "duress" {
       @remarks.push(Remark { concern: :seizure, words: token.span })
     }
+
+    if at >= parts.name.to and introduces_buyer(parts, at) {
+      @remarks.push(Remark { concern: :another_owner, words: span_of(parts.tokens[at..at + 3]) })
+    }
   }
 
-  starts = @entry.statements.filter(statement => statement.meaning is :acquired(_) | :held_by(_))
+  starts = @entry.statements.filter(statement => gives_start(statement.meaning))
   if starts.get(1) is some(second) {
     @remarks.push(Remark { concern: :two_owners, words: second.words })
   }
+}
+
+// "After 1920 and before 1925" is a single start, so an open-ended date isn't counted.
+fn gives_start(meaning: Meaning) -> Bool {
+  years = meaning.years()
+  meaning is :acquired(_) | :held_by(_)
+    and years.first > distant_past
+    and years.last < distant_future
+}
+
+// As in "where acquired by Adler".
+fn introduces_buyer(parts: Parts, at: Int) -> Bool {
+  sense_at(parts.tokens, at) == :getting
+    and text_at(parts.tokens, at + 1) == "by"
+    and is_capitalized_at(parts.tokens, at + 2)
+    and not is_dated(parts.dates, at + 1)
 }

@@ -36,6 +36,8 @@ test "the punctuation and the dates decide which years need documents" {
     ("Roth, 1920; (Drouot, Paris, 3 May 1937, lot 4). Adler, by 1944.", "1938–1943, 1945"),
     ("Roth, 1920; whereabouts unknown, 1939–44; Adler, until 1960.", "1940–1943"),
     ("Roth, 1920; possibly Weiss, 1930–50; Adler, 1950.", "1933–1945"),
+    ("Roth, since 1930.", ""),
+    ("Roth, since 1930. Adler.", "1933–1945"),
     ("Acquired 1930 by the present owner.", ""),
     ("Roth [1870–1950], Paris.", "1933–1945"),
   )
@@ -68,6 +70,8 @@ test "what can't be read is pointed out" {
   expect remarks("Roth, until 1950.1 Adler") == [(:unread_year, "1950.1")]
   expect remarks("Roth, until 2050") == [(:future_year, "until 2050")]
   expect remarks("Roth, by 1920, Adler, by 1935") == [(:two_owners, "by 1935")]
+  expect remarks("Roth, after 1920 and before 1925").is_empty()
+  expect remarks("Sale, 1968, where acquired by Roth") == [(:another_owner, "acquired by Roth")]
   expect remarks("Roth; seized 1938 by the Gestapo") == [(:seizure, "seized")]
 }
 
@@ -83,7 +87,7 @@ const pieces: List<Text> = [
   "Roth", "Köln", "private collection", "sale", "lot", "(", ")", "[", "]", ";", ".", ",", "–", "?",
   "by", "to", "from", "until", "at least", "before", "after", "c.", "between", "and", "or", "in",
   "possibly", "purchased", "sold", "descent", "his", "d.", "May", "12", "35", "1931", "1950",
-  "1930s", "late", "present", "Co.", "\n",
+  "1930s", "late", "since", "owner", "present", "Co.", "\n",
 ]
 
 test "any jumble of a provenance's words can be read and reviewed" (choices: List<u8>) {

@@ -8,6 +8,7 @@ pub type Concern =
   | future_year
   | no_name
   | two_owners
+  | another_owner
   | short_life
   | held_after_death
   | seizure
@@ -21,6 +22,7 @@ pub table advice(concern: Concern) -> Str {
   :future_year      => "is in the future, so it wasn’t used."
   :no_name          => "doesn’t say who got the work, so it documents no year."
   :two_owners       => "is a second start for one owner. Is a semicolon or a period missing before it?"
+  :another_owner    => "seems to bring in another owner, who needs an entry of their own."
   :short_life       => "was read as life dates. If they’re years of ownership, put them after a comma."
   :held_after_death => "has this owner dead before the work left them. Was it with an estate?"
   :seizure          => "suggests a forced loss. A documented year isn’t always a lawful one."

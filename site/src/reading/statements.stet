@@ -77,6 +77,9 @@ fn Parts.follows_verb(self, date: DatePhrase) -> Bool {
 fn Parts.is_life_date(self, at: Int, date: DatePhrase) -> Bool {
   if date.has(:life) { return not date.has(:until) and not date.has(:after) }
   closing = @dates.get(at + 1) else return false
+
+  // "(1929–d. 1956)" is an ownership that ended with a death.
+  if closing.has(:life) { return false }
   follows_name = date.from - 1 == @name.to or (1 < date.from < @name.from)
   follows_name
     and not is_directed(date)

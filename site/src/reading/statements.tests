@@ -56,6 +56,8 @@ test "each phrase gets its meaning" {
     ("Roth, at least until 1950", "still held 1950"),
     ("Roth, until 1950 at least", "still held 1950"),
     ("Roth, still in 1950", "still held 1950"),
+    ("Roth, still there in 1950", "still held 1950"),
+    ("Roth (1929–d. 1956)", "acquired 1929, parted 1956"),
     ("Roth, in 1931", "seen 1931"),
     ("Roth, between 1931 and 1935", "seen 1931–1935"),
     ("Roth, exhibited Basel, 1931, 1935", "seen 1931, seen 1935"),
