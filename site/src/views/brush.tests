@@ -1,4 +1,4 @@
-import test_tabs { BrowserTab, css, open_tab }
+import test_tabs { BrowserTab, css, open_blank_tab, open_tab }
 
 with test_tabs
 
@@ -56,6 +56,18 @@ test "a click, or a drag that's canceled, leaves the period as it was" {
   point_at_year(tab, 1965)
   tab.pointer_up()
   expect period_shown(tab) == "1933–1945"
+}
+
+test "a finger can drag a period" {
+  set_time_limit(120s)
+  tab = open_blank_tab()
+  tab.add_touch_screen()
+  tab.visit("/")
+  tab.type("Provenance", "Roth, 1920–36. Adler, 1950–60.")
+  tab.finger_down(css(".brush"), x_of(tab, 1930), 60.0)
+  tab.finger_move(css(".brush"), x_of(tab, 1940), 60.0)
+  tab.finger_up()
+  expect period_shown(tab) == "1930–1940" and tab.has_text(css(".readout"), "1940 is uncertain")
 }
 
 test "the slider moves either end" {
