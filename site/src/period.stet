@@ -50,7 +50,9 @@ pub fn set_last(year: Year) { choose(Years(min(year, @years.first), year)) }
 
 // A second finger is ignored. The same pointer starts over, since its release must have been lost.
 pub fn start_drag(pointer: Int, year: Year) {
-  if (@drag?.pointer else pointer) == pointer { @drag = Drag { pointer, anchor: year, reached: year } }
+  if (@drag?.pointer else pointer) == pointer {
+    @drag = Drag { pointer, anchor: year, reached: year }
+  }
 }
 
 pub fn continue_drag(pointer: Int, year: Year) {

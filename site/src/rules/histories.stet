@@ -5,7 +5,7 @@
 import ./entry { Entry }
 import ./meaning { is_true_of }
 import ./tenure { Window }
-import ./timeline { Timeline, is_direct }
+import ./timeline { Timeline }
 import ./years { Year, distant_past }
 
 pub data Ownership { start: Year, end: Year }
@@ -18,13 +18,19 @@ pub spec fn admits(entries: [Entry], history: [Ownership]) -> Bool {
 
 spec fn suits_entry(entry: Entry, owned: Ownership) -> Bool {
   owned.start <= owned.end and every statement in entry.statements {
-    if entry.trusts(statement) { is_true_of(statement.meaning, owned.start, owned.end) }
+    entry.standing == :doubtful
+      or statement.is_hedged
+      or is_true_of(statement.meaning, owned.start, owned.end)
   }
 }
 
 spec fn suits_link(entries: [Entry], history: [Ownership], at: Int) -> Bool {
   if at + 1 >= entries.size { return true }
-  if is_direct(entries, at) { return history[at].end == history[at + 1].start }
+  is_doubted = entries[at].standing == :doubtful or entries[at + 1].standing == :doubtful
+  if entries[at].link is :direct(_) and not is_doubted {
+    return history[at].end == history[at + 1].start
+  }
+
   history[at].end <= history[at + 1].start
 }
 
