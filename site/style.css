@@ -107,9 +107,13 @@ html, body { background: var(--desk) }
 
 @media print {
   html, body { background: none }
-  .desk { padding: 0; print-color-adjust: exact }
+  .source { display: grid }
+  .desk { padding: 0 1rem; print-color-adjust: exact }
   .desk > main, .results { display: block }
   .sheet { margin-top: 1.25rem; padding: 0; border: 0; background: none }
   .sheet:first-child { break-inside: avoid }
-  .masthead button, .masthead p, .tools, .period-bar button, .slider, .readout { display: none !important }
+
+  /* A printout is about one work, so it leaves out the controls and the rest of the collection. */
+  .masthead button, .masthead p, .source nav, .source textarea,
+  .tools, .period-bar button, .slider, .readout { display: none !important }
 }
