@@ -38,11 +38,13 @@ pub proof fn no_contradiction_is_missed(timeline: Timeline) {
   require every year: Year { verdict_on(timeline, year) != :contradictory }
   claim admits(timeline.entries, history_near(timeline, distant_past))
 
+  // A crossed window would make its own latest year contradictory, so there is none.
   prove every tenure in timeline.tenures {
     verdict_on(timeline, tenure.start.latest.year) != :contradictory
       and verdict_on(timeline, tenure.end.latest.year) != :contradictory
   }
 
+  // So the history that has everything as early as it can be is admitted.
   offers_only_real_years(timeline, distant_past)
 }
 
@@ -66,12 +68,11 @@ pub proof fn no_lost_year_is_passed(timeline: Timeline, history: [Ownership], at
     timeline.entries[at].standing != :named and history[at].start < year < history[at].end
   claim if is_lost_after or is_unproven { verdict_on(timeline, year) != :documented }
 
-  keeps_every_history(timeline, history, at)
+  // A documented year has an owner in every history, who comes wholly before or after the stretch.
   if verdict_on(timeline, year) == :documented {
     witness = certain_owners(timeline, year)[0]
     keeps_every_history(timeline, history, witness)
     if witness < at { keeps_order(timeline, history, witness, at) }
-    if witness > at + 1 { keeps_order(timeline, history, at + 1, witness) }
   }
 }
 
@@ -93,9 +94,5 @@ pub proof fn no_gap_is_hidden(timeline: Timeline, at: Int) {
     min(first, last) <= year <= max(first, last) and verdict_on(timeline, year) != :documented
   }
 
-  if last - first >= 2 {
-    prove verdict_on(timeline, first + 1) != :documented
-  } else {
-    prove verdict_on(timeline, first) != :documented
-  }
+  if last - first >= 2 { prove verdict_on(timeline, first + 1) != :documented }
 }

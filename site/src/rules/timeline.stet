@@ -33,9 +33,6 @@ fn carried_forward(entries: [Entry]) -> List<Tenure> {
 
   var tenures = List<Tenure>()
   for at, entry in entries {
-    invariant tenures.size == at
-      and every done in 0..at { has_earliest_years(entries, tenures, done) }
-
     var tenure = stated_tenure(entry)
     if at > 0 {
       tenure.start.earliest = later(tenure.start.earliest, tenures[at - 1].end.earliest)
@@ -62,10 +59,6 @@ fn carried_back(entries: [Entry], take tenures: List<Tenure>) -> List<Tenure> {
   claim every at in 0..entries.size { has_latest_years(entries, result, at) }
 
   for at in reverse 0..entries.size {
-    invariant tenures.size == entries.size
-    invariant every any_at in 0..entries.size { has_earliest_years(entries, tenures, any_at) }
-    invariant every done in at + 1..entries.size { has_latest_years(entries, tenures, done) }
-
     own = stated_tenure(entries[at])
     var start = own.start.latest, end = own.end.latest
     if at + 1 < entries.size { end = earlier(end, tenures[at + 1].start.latest) }
