@@ -16,6 +16,17 @@ test "each example is listed with its open years, and opens" {
   expect tab.value("Title") == quinces and tab.texts(css(".open-years")) == ["1939–1944"]
 }
 
+test "a work's strip gives each run of years its share" {
+  set_time_limit(120s)
+  tab = open_tab("/")
+  strip = tab.bounding_box(css("[aria-current=true] .strip"))
+  clash = tab.bounding_box(css("[aria-current=true] .contradictory"))
+
+  // 1942–1944 are the tenth to the twelfth of the thirteen years.
+  expect (clash.x - strip.x - strip.width * 9.0 / 13.0).abs() < 1.0
+  expect (clash.width - strip.width * 3.0 / 13.0).abs() < 1.0
+}
+
 test "a new work is saved once it has something in it, and is open after a reload" {
   tab = open_tab("/")
   tab.click("New work")

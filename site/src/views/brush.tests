@@ -76,3 +76,10 @@ test "the slider moves either end" {
   tab.type("End of the period", "1938")
   expect period_shown(tab) == "1935–1938" and tab.texts(css(".open-years")) == ["1937–1938"]
 }
+
+test "the period stays on the chart when the paragraph's dates move away from it" {
+  tab = open_chart()
+  tab.type("End of the period", "1965")
+  tab.type("Provenance", "Roth, 1920–36.")
+  expect tab.texts(css(".ticks span")).last() == "1970" and period_shown(tab) == "1933–1965"
+}

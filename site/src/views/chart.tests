@@ -20,9 +20,20 @@ test "each bar is drawn over its own years" {
     ("Uncertain 1937–1940", 12.0, 4.0),
   ]
 
+  tick = tab.bounding_box(css(".ticks span", text: "1935"))
+  expect (tick.x + tick.width / 2.0 - chart.x - chart.width * 10.5 / 26.0).abs() < 1.0
   for (label, first, count) in columns {
     bar = tab.bounding_box(role(:img, label))
     expect (bar.x - chart.x - chart.width * first / 26.0).abs() < 1.0
     expect (bar.width - chart.width * count / 26.0).abs() < 1.0
   }
+}
+
+test "each owner has their dates and tags, and a semicolon is drawn as a handover" {
+  tab = open_tab("/")
+  tab.type("Provenance", "Roth, 1920; (a dealer, by 1931). Possibly Weiss.")
+  expect tab.texts(css(".owner small"))[1]
+    == "acquired between 1920 and 1931, left in 1931 or later"
+  expect tab.texts(css(".owner .tag")) == ["dealer", "unnamed", "doubtful"]
+  expect tab.attribute(css(".owner .handover"), "aria-label") == "Direct transfer 1920–1931"
 }
