@@ -61,9 +61,9 @@ The proofs start from the owners, dates and marks that were read. **Reading them
 only tested,** so check the coloring on anything that matters. A *history* here is a choice of exact
 years that fits every unhedged date, the order of the owners and the direct transfers.
 
-- **"By 1931" is never a purchase in 1931.** A phrase in which that "by" was found is never read as
-  an acquisition. If an owner's dates are all of that kind, the earliest year for the purchase comes
-  only from the earliest that the owner before could have parted with it.
+- **"By 1931" is never a purchase in 1931.** A phrase in which that "by" was found never gets the
+  meaning "acquired". If an owner's dates are all of that kind, the earliest year for the purchase
+  is just the earliest that the owner before could have parted with the work.
 - **Dates narrow each other only as the order and the transfers allow.** No history is ever ruled
   out. And if nothing is contradictory, each year that's left open for a transfer is its year in
   some history.
@@ -81,8 +81,8 @@ site/src/rules/histories.stet and promises.stet state the main ones.
 
 ## What's only tested
 
-- Splitting the paragraph, and finding its names and date phrases. That's done by examples, and by
-  generated jumbles of words, which check that nothing breaks.
+- Splitting the paragraph, and finding its names, date phrases and ranges. That's done by examples,
+  and by generated jumbles of words, which check that nothing breaks.
 - Just which years a contradiction covers.
 - The reason and the supporting words for each year. Generated cases check that every year has some
   words, and that the quoted dates alone place the owner of a documented year, or contradict a

@@ -160,7 +160,7 @@ fn Parts.close_range(self, at: Int, opening: Outcome, context: Context) -> List<
 
 fn Parts.as_one_event(self, at: Int, opening: Meaning) -> Meaning? {
   closing = @dates[at]
-  if closing.has(:at_least) { return none }
+  if closing.has(:at_least) or closing.has(:by) { return none }
   years = opening.years().joined(closing.years)
   match opening {
     :parted(_) => Meaning.parted(years)

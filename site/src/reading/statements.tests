@@ -65,6 +65,7 @@ test "each phrase gets its meaning" {
     ("Roth, from 1931 to 1950", "acquired 1931, parted 1950"),
     ("Roth, by 1931–at least 1950", "held by 1931, still held 1950"),
     ("purchased by Roth, 1931, sold 1950", "acquired 1931, parted 1950"),
+    ("Roth, purchased 1920–by 1931", "acquired 1920, parted 0–1931"),
     ("Roth, 1987–present", "acquired 1987, still held 2027"),
   )
 
