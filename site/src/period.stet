@@ -9,7 +9,7 @@ pub const nazi_era = Years { first: 1933, last: 1945 }
 
 pub const earliest_year = 1000
 
-data Drag { pointer: Int, anchor: Year, reached: Year, has_moved: Bool = false }
+data Drag { pointer: Int, anchor: Year, period_before: Years, has_moved: Bool = false }
 
 data SavedPeriod { first: Year, last: Year } where first <= last
 SavedPeriod is Json
@@ -23,11 +23,7 @@ var drag: Drag? = none
 // chart would otherwise slide under the pointer.
 pub var frame = Years(@chosen.low, @chosen.high)
 
-pub live years = if @drag is some(held) and held.has_moved {
-  Years(held.anchor, held.reached)
-} else {
-  Years(@chosen.low, @chosen.high)
-}
+pub live years = Years(@chosen.low, @chosen.high)
 
 task save_period {
   restart on @chosen
@@ -37,7 +33,7 @@ task save_period {
 
 pub fn choose(period: Years) {
   @drag = none
-  @chosen = Range { low: period.first, high: period.last }
+  @chosen = as_range(period)
   reframe()
 }
 
@@ -50,26 +46,28 @@ pub fn set_last(year: Year) { choose(Years(min(year, @years.first), year)) }
 
 // A second finger is ignored. The same pointer starts over, since its release must have been lost.
 pub fn start_drag(pointer: Int, year: Year) {
-  if (@drag?.pointer else pointer) == pointer {
-    @drag = Drag { pointer, anchor: year, reached: year }
-  }
+  if (@drag?.pointer else pointer) != pointer { return }
+  @drag = Drag { pointer, anchor: year, period_before: @years }
 }
 
+// A press that never leaves its year changes nothing, so a stray click doesn't lose the period.
 pub fn continue_drag(pointer: Int, year: Year) {
   if edit @drag is some(held) and held.pointer == pointer {
-    held.reached = year
     held.has_moved = held.has_moved or year != held.anchor
+    if held.has_moved { @chosen = as_range(Years(held.anchor, year)) }
   }
 }
 
-// A press that never left its year changes nothing, so a stray click doesn't lose the period.
 pub fn finish_drag(pointer: Int) {
-  if @drag?.pointer != pointer { return }
-  @chosen = Range { low: @years.first, high: @years.last }
+  if @drag?.pointer == pointer { @drag = none }
+}
+
+pub fn cancel_drag() {
+  if @drag is some(held) { @chosen = as_range(held.period_before) }
   @drag = none
 }
 
-pub fn cancel_drag() { @drag = none }
+fn as_range(period: Years) -> Range { Range { low: period.first, high: period.last } }
 
 // This view is here because only a var's own file can tie a control to it.
 pub view Slider(limits: Years) {

@@ -23,7 +23,7 @@ test "dragging across a period lists its years, in either direction and past the
   point_at_year(tab, 1930)
   tab.pointer_down()
   point_at_year(tab, 1939)
-  expect tab.texts(css(".open-years")) == ["1937–1939"]
+  expect tab.texts(css(".open-years")) == ["1937–1939"] and tab.value("End of the period") == "1939"
   point_at_year(tab, 1952)
   tab.pointer_up()
   point_at_year(tab, 1960)
@@ -39,6 +39,11 @@ test "dragging across a period lists its years, in either direction and past the
   tab.pointer_up()
   expect period_shown(tab) == "1915–1925" and tab.texts(css(".open-years")) == ["1915–1919"]
   expect tab.texts(css(".ticks span"))[0] == "1915"
+
+  // The slider has to follow a year that's outside the limits that it had.
+  tab.type("First year", "1850")
+  tab.press("enter")
+  expect tab.value("Start of the period") == "1850"
 }
 
 test "a click, or a drag that's canceled, leaves the period as it was" {
