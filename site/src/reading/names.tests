@@ -1,4 +1,5 @@
 import ./dates { find_dates }
+import ./helpers { classes_in, owners_in }
 import ./tokens { span_of, tokenize }
 
 fn name_in(clause: Str) -> Text? {
@@ -41,4 +42,31 @@ test "a transfer alone names no owner" {
 test "an owner who can't be looked up is anonymous" {
   expect is_anonymous(tokenize(each("Private collection", "a Swiss dealer", "whereabouts unknown")))
   expect not is_anonymous(tokenize(each("A. Roth", "Anonymous sale", "private collection of Roth")))
+}
+
+fn in_the_middle(owner: Str) -> Text { "Hugo Roth, 1925; {owner}, 1936; Aldgate Bank, 1990." }
+
+test "words that name nobody document no year" {
+  (owner, shown) = each(
+    ("European collection", "European collection"),
+    ("Swiss dealer", "Swiss dealer"),
+    ("(art dealer, Paris)", "art dealer [dealer]"),
+    ("Anon, Zurich", "Anon, Zurich"),
+    ("various owners", "various owners"),
+    ("no information", "no information"),
+  )
+
+  expect owners_in(in_the_middle(owner)) == "Hugo Roth > {shown} [unnamed] > Aldgate Bank"
+  expect classes_in(in_the_middle(owner)) == "1933–1936 documented, 1937–1945 uncertain"
+}
+
+test "an own name counts, whatever words are beside it" {
+  owner =
+    each("Coutts Private Bank", "the collector Max Adler", "Rothschild collection", "his widow")
+  expect owners_in(in_the_middle(owner)) == "Hugo Roth > {owner} > Aldgate Bank"
+  expect classes_in(in_the_middle(owner)) == "1933–1945 documented"
+}
+
+test "a sale with no name and no year of its own documents nothing" {
+  expect classes_in("Roth, until 1932; Anonymous sale; Adler, 1950") == "1933–1945 uncertain"
 }

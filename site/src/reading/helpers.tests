@@ -1,0 +1,28 @@
+// Short accounts of how a whole paragraph is read.
+import ../rules/years { Years }
+import ../showing/rows { verdict_runs }
+import ./paragraph { read_paragraph }
+
+// The owners, with " > " for a direct transfer and " // " for a possible gap.
+pub fn owners_in(paragraph: Str) -> Text {
+  reading = read_paragraph(paragraph, 2027)
+  var shown = ""
+  for entry in reading.timeline.entries {
+    shown.add(reading.words(entry.name))
+    if entry.is_dealer { shown.add(" [dealer]") }
+    if entry.standing != :named { shown.add(" [{entry.standing.name}]") }
+    shown.add(match entry.link {
+      :direct(_) => " > "
+      :gap(_) => " // "
+      :last => ""
+    })
+  }
+
+  shown
+}
+
+// The class of each year from 1933 to 1945.
+pub fn classes_in(paragraph: Str) -> Text {
+  runs = verdict_runs(read_paragraph(paragraph, 2027).timeline, Years(1933, 1945))
+  runs.map(run => "{run.years.label()} {run.verdict.name}").join(", ")
+}
