@@ -55,6 +55,22 @@ The brief left these choices open.
 - It reads English and reasons in whole years, so it misses two months that are out of order within
   one year. A line break isn't punctuation.
 
+### Who counts as named
+
+An owner is named when the entry gives a person's or a body's own name, or points to someone
+definite, as "the artist", "his widow" and "the present owner" do. Anything else is unnamed, such as
+"Swiss dealer", "European collection" or "no information", and documents no year. A sale that names
+no house counts only when it has a year of its own, and then documents just that year.
+
+An own name is a word with a capital that isn't on the page's lists of common words, nationalities
+and places. That has limits.
+
+- A word that isn't listed passes for a name, so "Winterthur collection" is read as "Rothschild
+  collection" is. It doesn't before "dealer" or the like, or by itself beside "private collection".
+- Some real names are called unnamed: one typed in lower case, one that's only initials or a listed
+  word ("E.R.R.", "Holland"), "Rothschild private collection", and one that follows a kind of owner
+  and a comma ("Swiss dealer, Theodor Fischer"), where a place is expected.
+
 ## What's proved
 
 The proofs start from the owners, dates and marks that were read. **Reading them from the text is

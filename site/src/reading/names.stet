@@ -1,6 +1,7 @@
 // Finds who a clause is about, among words such as "purchased 1931 from Roth by".
 import ./dates { DatePhrase, is_dated }
-import ./tokens { Token, has_phrase_at, is_capitalized_at, text_at }
+import ./naming { is_anonymous, is_circumstance, is_place }
+import ./tokens { Token, is_capitalized_at, text_at }
 import ./vocabulary { Sense, sense_at, senses_in }
 
 // The name covers the tokens `from..to`.
@@ -8,7 +9,7 @@ pub data Name { from: Int, to: Int }
 
 const connectives: List<Text> = [
   "by", "to", "from", "through", "via", "at", "of", "with", "in", "on", "and", "then", "thence",
-  "subsequently", "later", "whom", "which", "have", "been", "belonged", "owned", "directly",
+  "subsequently", "later", "whom", "which", "have", "been", "belonged", "owned", "directly", "ex",
 ]
 
 // Returns none if the clause doesn't say who got the work, as with "by descent".
@@ -28,7 +29,9 @@ pub fn find_name(tokens: [Token], dates: [DatePhrase]) -> Name? {
       at = try next_recipient(tokens, dates, at)
       is_source = false
     } else {
-      return Name { from: at, to: end_of_name(tokens, dates, at) }
+      name = Name { from: at, to: end_of_name(tokens, dates, at) }
+      if not is_about_transfer(tokens, name, verb) { return name }
+      at = (next_recipient(tokens, dates, name.to) else return name) - 1
     }
   }
 
@@ -39,6 +42,13 @@ fn is_lead_in(tokens: [Token], at: Int) -> Bool {
   if tokens[at].kind is :mark | :aside or connectives.has(tokens[at].text) { return true }
   sense = sense_at(tokens, at) else return false
   sense.is_verb() or sense.is_doubt()
+}
+
+// Whether the words only say how or where the work passed, as in "left to" and "sold in Paris to".
+fn is_about_transfer(tokens: [Token], words: Name, verb: Sense?) -> Bool {
+  is_circumstance(tokens[words.from..words.to])
+    and text_at(tokens, words.from - 1) is not "to" | "by"
+    and (verb is not none or text_at(tokens, words.to) is "to" | "by")
 }
 
 // Whether the name after this word is the one who gave the work up. It's none for other words.
@@ -94,19 +104,12 @@ fn ends_name(tokens: [Token], at: Int) -> Bool {
     | "who" | "not" | "in" | "at" | "as"
 }
 
-// "His son", "sale" and "private collection" say little without the words after the comma.
+// "His son", "sale", "private collection" and "Paris" say little without the words after the comma.
 fn is_incomplete(name: [Token]) -> Bool {
   if name.any(token => token.text == ",") { return false }
   is_relative =
     name[0].text is "his" | "her" | "their" and not name[1..].any(token => token.is_capitalized)
-  is_relative or senses_in(name).any(sense => sense is :auction | :secrecy | :absence)
-}
-
-// Whether the name stands for nobody in particular, as "private collection" and "a dealer" do.
-pub fn is_anonymous(name: [Token]) -> Bool {
   senses = senses_in(name)
-  if senses.has(:auction) { return false }
-  if has_phrase_at(name, 0, "private collection of") and is_capitalized_at(name, 3) { return false }
-  is_indefinite = name[0].text is "a" | "an" and text_at(name, 1) != "."
-  senses.has(:secrecy) or senses.has(:absence) or (is_indefinite and name.size > 1)
+  is_withheld = senses.any(sense => sense == :privacy or sense.hides_owner()) and is_anonymous(name)
+  is_relative or is_withheld or senses.has(:auction) or is_place(name)
 }

@@ -1,5 +1,6 @@
 import ./dates { find_dates }
 import ./helpers { classes_in, owners_in }
+import ./naming { is_anonymous }
 import ./tokens { span_of, tokenize }
 
 fn name_in(clause: Str) -> Text? {
@@ -25,6 +26,9 @@ test "the owner is found among the words of the transfer" {
     "gift of Adler to Max Roth",
     "confiscated by Max Roth from Adler",
     "said to have belonged to Max Roth – 1931",
+    "purchased in Paris, 1931, by Max Roth",
+    "sold privately by Adler to Max Roth",
+    "left to Max Roth",
   )
 
   expect name_in(clause) == "Max Roth"
@@ -41,7 +45,9 @@ test "a transfer alone names no owner" {
 
 test "an owner who can't be looked up is anonymous" {
   expect is_anonymous(tokenize(each("Private collection", "a Swiss dealer", "whereabouts unknown")))
-  expect not is_anonymous(tokenize(each("A. Roth", "Anonymous sale", "private collection of Roth")))
+  expect not is_anonymous(
+    tokenize(each("A. Roth", "Anonymous sale, Drouot", "private collection of Roth"))
+  )
 }
 
 fn in_the_middle(owner: Str) -> Text { "Hugo Roth, 1925; {owner}, 1936; Aldgate Bank, 1990." }

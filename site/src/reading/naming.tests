@@ -102,6 +102,8 @@ test "any own name documents its years" (given: Invented, family: Invented) {
     "a certain {name}",
     "heirs of {name}",
     "(Galerie {name}, Paris)",
+    "Paris, Galerie {name}",
+    "purchased in Paris by {name}",
   ] {
     expect classes_with(owner) == somebody
   }
@@ -111,6 +113,7 @@ test "so does a name that's made of common words, or written without capitals" {
   owner = each(
     "Bank of England",
     "British Museum",
+    "the Jewish Museum",
     "Museum of Modern Art",
     "French & Co.",
     "Duke of York",

@@ -4,10 +4,11 @@ import ../rules/meaning { Meaning }
 import ../rules/years { Year, Years, distant_future, distant_past }
 import ./clauses { Clause }
 import ./dates { DatePhrase, find_dates, is_dated }
-import ./names { Name, find_name, is_anonymous }
+import ./names { Name, find_name }
+import ./naming { is_anonymous, is_one_sale }
 import ./numerals { hides_year }
 import ./remark { Remark }
-import ./statements { Parts, read_dates }
+import ./statements { Outcome, Parts, read_dates }
 import ./tokens { Token, has_phrase_at, is_capitalized_at, span_of, text_at }
 import ./vocabulary { sense_at, senses_in }
 
@@ -21,11 +22,12 @@ pub fn read_owner(clause: Clause, this_year: Year) -> Owner {
   name = found else Name { from: tokens.size, to: tokens.size }
   is_dealer = is_in_parentheses(tokens, name.from)
   parts = Parts { tokens, dates, name, is_auction: is_auction(tokens, dates, name, is_dealer) }
+  outcomes = read_dates(parts)
   var owner = Owner {
     entry: Entry {
       words: span_of(tokens),
       name: span_of(if found is none { tokens } else { tokens[name.from..name.to] }),
-      standing: standing_of(parts),
+      standing: standing_of(parts, outcomes),
       is_dealer,
       link: clause.link,
     },
@@ -36,7 +38,7 @@ pub fn read_owner(clause: Clause, this_year: Year) -> Owner {
     owner.remarks.push(Remark { concern: :no_name, words: span_of(tokens) })
   }
 
-  owner.add_dates(parts, this_year)
+  owner.add_dates(parts, outcomes, this_year)
   owner.add_remarks(parts)
   owner
 }
@@ -51,13 +53,22 @@ fn is_auction(tokens: [Token], dates: [DatePhrase], name: Name, is_dealer: Bool)
   has_lot or senses_in(tokens[name.from..name.to]).has(:auction)
 }
 
-fn standing_of(parts: Parts) -> Standing {
+fn standing_of(parts: Parts, outcomes: [Outcome]) -> Standing {
   name = parts.tokens[parts.name.from..parts.name.to]
   for at in 0..parts.tokens.size {
     if doubts_owner(parts, at) { return :doubtful }
   }
 
-  if name.is_empty() or is_anonymous(name) { :unnamed } else { :named }
+  // A sale in a known year is definite even without the house's name, and documents just that year.
+  is_dated_sale = is_one_sale(name) and outcomes.any(gives_year_of_sale)
+  if is_anonymous(name) and not is_dated_sale { :unnamed } else { :named }
+}
+
+fn gives_year_of_sale(outcome: Outcome) -> Bool {
+  outcome is :stated(statement)
+    and not statement.is_hedged
+    and statement.meaning is :auctioned(years)
+    and years.count() == 1
 }
 
 // A hedge or a question mark is about the owner, unless it plainly belongs to a date.
@@ -74,8 +85,8 @@ fn doubts_owner(parts: Parts, at: Int) -> Bool {
     or (parts.dates.last()?.from else 0) <= at
 }
 
-fn Owner.add_dates(edit self, parts: Parts, this_year: Year) {
-  for outcome in read_dates(parts) {
+fn Owner.add_dates(edit self, parts: Parts, outcomes: [Outcome], this_year: Year) {
+  for outcome in outcomes {
     match outcome {
       :stated(statement) if statement.meaning.years().first > this_year =>
         @remarks.push(Remark { concern: :future_year, words: statement.words })

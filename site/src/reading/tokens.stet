@@ -5,8 +5,11 @@ import ../rules/entry { Span }
 // An aside is anything in square brackets, such as life dates.
 pub type Kind = word | number | mark | aside
 
+// "d'Orsay" is `mixed`. A word in a script that has no lower case counts as `capitals`.
+pub type Casing = lower | mixed | capitals
+
 // `text` is in lower case, and has one spelling for each kind of dash and apostrophe.
-pub data Token { kind: Kind, text: Text, span: Span, is_capitalized: Bool = false }
+pub data Token { kind: Kind, text: Text, span: Span, is_capitalized: Bool, casing: Casing }
 
 // The text of the token at a position, or "" past either end, which makes it easy to look around.
 pub fn text_at(tokens: [Token], at: Int) -> Text { tokens.get(at)?.text else "" }
@@ -49,10 +52,16 @@ pub fn tokenize(text: Str) -> List<Token> {
       text: spelling,
       span,
       is_capitalized: unicode.is_upper(first),
+      casing: casing_of(written),
     })
   }
 
   tokens
+}
+
+fn casing_of(written: Str) -> Casing {
+  if unicode.upper(written) == written { return :capitals }
+  if unicode.lower(written) == written { :lower } else { :mixed }
 }
 
 fn char_at(text: Str, at: Int) -> Char? {

@@ -11,8 +11,10 @@ pub table Sense | phrases: Str {
   sighting      | "exhibited, lent, loan, recorded, seen, listed, published, inventoried, inventory"
   hedge         | "possibly, probably, perhaps, presumably, reportedly, reputedly, allegedly, supposedly"
   hearsay       | "apparently, likely, maybe, said to, thought to, believed to, may have, according to"
-  secrecy       | "unknown, unidentified, unnamed, undisclosed, anonymous, private, collector, a lady"
+  privacy       | "private, collector, a lady"
+  secrecy       | "unknown, unidentified, unnamed, undisclosed, anonymous, anon, withheld, confidential"
   absence       | "art market, art trade, the trade, whereabouts, lost, missing, untraced, no record, gap"
+  ignorance     | "unrecorded, undocumented, unspecified, unclear, uncertain, unavailable, unaccounted, tbd"
 }
 
 const senses = senses_by_phrase()
@@ -41,5 +43,7 @@ pub fn Sense.is_transfer(self) -> Bool {
 }
 
 pub fn Sense.is_verb(self) -> Bool { @is_transfer() or self == :sighting }
+
+pub fn Sense.hides_owner(self) -> Bool { self is :secrecy | :absence | :ignorance }
 
 pub fn Sense.is_doubt(self) -> Bool { self is :hedge | :hearsay }
