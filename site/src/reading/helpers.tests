@@ -2,6 +2,7 @@
 import ../rules/years { Years }
 import ../showing/rows { verdict_runs }
 import ./paragraph { read_paragraph }
+import ./remark { Concern }
 
 // The owners, with " > " for a direct transfer and " // " for a possible gap.
 pub fn owners_in(paragraph: Str) -> Text {
@@ -25,4 +26,8 @@ pub fn owners_in(paragraph: Str) -> Text {
 pub fn classes_in(paragraph: Str) -> Text {
   runs = verdict_runs(read_paragraph(paragraph, 2027).timeline, Years(1933, 1945))
   runs.map(run => "{run.years.label()} {run.verdict.name}").join(", ")
+}
+
+pub fn concerns_in(paragraph: Str) -> List<Concern> {
+  read_paragraph(paragraph, 2027).remarks.map(remark => remark.concern)
 }
