@@ -29,3 +29,85 @@ test "ca. 1930 is a date, even in capitals" {
   expect owners_in(paragraph) == "Max Adler"
   expect classes_in(paragraph) == "1933–1934 uncertain, 1935–1945 documented"
 }
+
+type Letter = Int where 0 <= it < 26
+
+// Two or more capitals with a period after each, as in "N.M." or "N. M.".
+data Run { first: Letter, second: Letter, third: Letter?, is_spaced: Bool }
+
+fn Run.written(self) -> Text {
+  letters = [some(@first), some(@second), @third].filter_map(letter => letter)
+  letters
+    .map(it => "{"ABCDEFGHIJKLMNOPQRSTUVWXYZ"[it..it + 1]}.")
+    .join(if @is_spaced { " " } else { "" })
+}
+
+// The ending has to do what a plain word and its period would, whoever comes before and after.
+fn expect_entry_ends_with(ending: Str) {
+  for owner in [
+    "Max Adler,",
+    "Max Adler, Springfield",
+    "Max Adler, 1930, St. Anna,",
+    "Private collection,",
+    "his widow, Springfield,",
+    "purchased from A.G. Ashby by Max Adler, Springfield,",
+  ] {
+    for next in ["Knoedler", "M. Knoedler", "(Knoedler)", "(sale, Drouot)", "Sold to Knoedler"] {
+      paragraph = "Hugo Roth, 1925; {owner} {ending} {next}, 1960."
+      plain = "Hugo Roth, 1925; {owner} Ohio. {next}, 1960."
+      expect owners_in(paragraph).cut_text(" // ").1 == owners_in(plain).cut_text(" // ").1
+      expect owners_in(paragraph).count(" // ") == 1 and concerns_in(paragraph) == [:guessed_gap]
+      expect classes_in(paragraph) == classes_in(plain)
+    }
+  }
+}
+
+test "no owner is lost after a state's code, or after n.d." {
+  set_time_limit(120s)
+  codes = """
+    AK AL AR AZ CA CO CT DC DE FL GA HI IA ID IL IN KS KY LA MA MD ME MI MN MO MS MT NC ND NE NH NJ
+    NM NV NY OH OK OR PA RI SC SD TN TX UT VA VT WA WI WV WY n.d
+    """
+
+  for code in codes.words() { expect_entry_ends_with("{code}.") }
+}
+
+test "no owner is lost after any run of dotted letters" (run: Run) {
+  set_time_limit(120s)
+  expect_entry_ends_with(run.written())
+  for name in ["Galerie Fischer", "Aldgate Bank", "Sir Max Adler", "J. Adler"] {
+    expect owners_in("{name} {run.written()} Knoedler").ends_with(" // Knoedler")
+  }
+}
+
+test "any initials stay with the name that they lead into" (run: Run) {
+  // These are read as places wherever they follow a comma.
+  if run.written().replace(" ", "").first_bytes(4) is "D.C." | "N.Y." | "N.J." | "R.I." | "U.K."
+      | "U.S." {
+    return
+  }
+
+  for opening in [
+    "",
+    "By 1931, ",
+    "Mr. and Mrs. ",
+    "Sir ",
+    "Galerie ",
+    "possibly ",
+    "by descent to the artist’s son, ",
+    "Anonymous sale, ",
+    "Max Adler and ",
+    "Max Adler, purchased from ",
+    "Max Adler, by descent from his father, ",
+  ] {
+    paragraph = "Hugo Roth, 1925; {opening}{run.written()} Ashby, until 1950."
+    expect not owners_in(paragraph).contains(" // ") and concerns_in(paragraph).is_empty()
+  }
+}
+
+test "after a single name, letters are middle initials unless they're a company's form" {
+  person = each("George H.W. Bush", "Baron Hans H.G. Thyssen", "Peter A.G. Ashby", "Jan v.d. Berg")
+  expect owners_in(person) == person
+  firm = each("Wildenstein S.A", "Goudstikker N.V", "Roth & Cie S.A", "Fischer A.G", "Roth G.m.b.H")
+  expect owners_in("{firm}. Max Adler") == "{firm} // Max Adler"
+}
