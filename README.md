@@ -55,6 +55,21 @@ The brief left these choices open.
 - It reads English and reasons in whole years, so it misses two months that are out of order within
   one year. A line break isn't punctuation.
 
+### Which periods end an entry
+
+Once an entry has named its owner, a period after "n.d.", a state's code in capitals or a run of
+dotted letters ends the entry if a capital or an opening parenthesis follows, and gets a note.
+Initials and titles that lead into a name stay part of it, as in "Mrs. J.R. Ashby", "her son, A.G.
+Ashby" and "from A.G. Ashby", and "ca. 1930" is a date. No rule can settle every case.
+
+- A single letter before a name is an initial, so "Carol I. Max Adler" is one owner.
+- After one name, dotted letters are middle initials ("George H.W. Bush") unless they're a company's
+  form such as "S.A." or "N.V.". "A.G." is that only before two more names, so "Fischer A.G.
+  Knoedler" is one owner. After two names they end the entry, even in "Mary Ann J.R. Ashby".
+- Straight after a word such as "the", "from", "his widow," or "sale," they're initials. But "U.S.A."
+  is always a place, and so are D.C., N.Y., N.Y.C., N.J., R.I. and U.K. after a comma.
+- If a number or a word in lower case follows "CA.", "N.M." or "n.d.", the entry goes on.
+
 ### Who counts as named
 
 An owner is named when the entry gives a person's or a body's own name, or points to someone

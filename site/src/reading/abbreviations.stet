@@ -1,4 +1,5 @@
 // Tells a period that marks a gap from one that only ends an abbreviation.
+import ./letters { follows_closing_letters, is_within_run }
 import ./tokens { Token, has_phrase_at, is_capitalized_at, text_at }
 import ./vocabulary { sense_at }
 
@@ -20,15 +21,22 @@ const trailing: List<Text> = [
   "mass", "conn", "calif", "penn", "mich", "ill", "fla", "pa", "va", "md",
 ]
 
-// These would otherwise be taken for someone's initials.
+// These are places even where someone's initials could stand.
 const trailing_letters: List<Text> = [
-  ", d . c", ", n . y", ", n . j", ", r . i", ", u . k", "u . s . a",
+  ", d . c", ", n . y", ", n . j", ", r . i", ", u . k", "u . s . a", ", n . y . c",
+  "washington d . c",
 ]
 
+// The tokens begin where the entry does.
 pub fn period_at(tokens: [Token], at: Int) -> Period {
   word = tokens.get(at - 1) else return :full_stop
   if word.kind != :word { return :full_stop }
-  if text_at(tokens, at + 1) is "," | ";" | ":" { return :abbreviation }
+  if text_at(tokens, at + 1) is "," | ";" | ":" or is_within_run(tokens, at) {
+    return :abbreviation
+  }
+
+  could_end = text_at(tokens, at + 1) == "(" or starts_entry(tokens, at + 1)
+  if could_end and follows_closing_letters(tokens, at) { return :both }
   if trailing.has(word.text) or trailing_letters.any(letters => ends_at(tokens, at, letters)) {
     return if starts_entry(tokens, at + 1) { :both } else { :abbreviation }
   }

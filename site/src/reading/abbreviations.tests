@@ -16,6 +16,11 @@ test "the period after a state, a company's form or n.d. ends the entry" {
   expect classes_in(paragraph) == "1933–1945 uncertain"
 }
 
+expect owners_in("Roth, N.Y.C. Knoedler") == "Roth // Knoedler"
+expect owners_in("Roth, D. C. A dealer") == "Roth // A dealer [unnamed]"
+expect owners_in("Roth, in N.M. Knoedler") == "Roth // Knoedler"
+expect owners_in("her son, D.C.A. Ashby") == "her son, D.C.A. Ashby"
+
 test "initials and titles that lead into a name end nothing" {
   paragraph = "Mrs. J.R. Ashby, St. Gallen, 1925; her son, A.G. Ashby, 1936; "
     + "Max J. Adler, purchased from A.G. Ashby, 1940, until 1950."
@@ -54,7 +59,10 @@ fn expect_entry_ends_with(ending: Str) {
   ] {
     for next in ["Knoedler", "M. Knoedler", "(Knoedler)", "(sale, Drouot)", "Sold to Knoedler"] {
       paragraph = "Hugo Roth, 1925; {owner} {ending} {next}, 1960."
-      plain = "Hugo Roth, 1925; {owner} Ohio. {next}, 1960."
+
+      // Nothing shows where "N. M. M. Knoedler" divides, so the initial joins the run.
+      kept = if ending.has(' ') { next.trim_prefix("M. ") } else { next }
+      plain = "Hugo Roth, 1925; {owner} Ohio. {kept}, 1960."
       expect owners_in(paragraph).cut_text(" // ").1 == owners_in(plain).cut_text(" // ").1
       expect owners_in(paragraph).count(" // ") == 1 and concerns_in(paragraph) == [:guessed_gap]
       expect classes_in(paragraph) == classes_in(plain)
@@ -81,9 +89,10 @@ test "no owner is lost after any run of dotted letters" (run: Run) {
 }
 
 test "any initials stay with the name that they lead into" (run: Run) {
-  // These are read as places wherever they follow a comma.
-  if run.written().replace(" ", "").first_bytes(4) is "D.C." | "N.Y." | "N.J." | "R.I." | "U.K."
-      | "U.S." {
+  // README.md lists these as places.
+  letters = run.written().replace(" ", "")
+  if letters is "D.C." | "N.Y." | "N.Y.C." | "N.J." | "R.I." | "U.K."
+      or letters.ends_with("U.S.A.") {
     return
   }
 

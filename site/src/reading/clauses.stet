@@ -13,7 +13,7 @@ pub fn split_clauses(all_tokens: [Token], edit remarks: List<Remark>) -> List<Cl
     if token.text == "(" { depth += 1 }
     if token.text == ")" { depth -= 1 }
     if depth > 0 { continue }
-    link = link_at(tokens, at, edit remarks) else continue
+    link = link_at(tokens[start..], at - start, edit remarks) else continue
     add_clause(edit clauses, tokens[start..if token.text == ")" { at + 1 } else { at }], link)
     start = at + 1
   }
@@ -23,7 +23,7 @@ pub fn split_clauses(all_tokens: [Token], edit remarks: List<Remark>) -> List<Cl
   clauses
 }
 
-// The link that this token makes, if it ends an entry.
+// The link that this token makes, if it ends the entry that the tokens begin with.
 fn link_at(tokens: [Token], at: Int, edit remarks: List<Remark>) -> Link? {
   mark = tokens[at].span
   match tokens[at].text {

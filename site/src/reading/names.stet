@@ -38,7 +38,7 @@ pub fn find_name(tokens: [Token], dates: [DatePhrase]) -> Name? {
   none
 }
 
-fn is_lead_in(tokens: [Token], at: Int) -> Bool {
+pub fn is_lead_in(tokens: [Token], at: Int) -> Bool {
   if tokens[at].kind is :mark | :aside or connectives.has(tokens[at].text) { return true }
   sense = sense_at(tokens, at) else return false
   sense.is_verb() or sense.is_doubt()

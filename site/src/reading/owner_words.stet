@@ -49,7 +49,7 @@ table words_of(kind: WordKind) -> Str {
     mr mrs ms miss messrs mme madame mlle mm monsieur herr frau dr doctor prof professor rev hon rt
     gen col capt lt maj sen gov sir dame lord lady baron baroness baronne count countess comte
     comtesse graf viscount earl marquis marquess duke duchess duc prince princess king queen emperor
-    empress cardinal pope
+    empress cardinal pope reverend general colonel captain admiral senator judge
     """
   :person         => """
     artist painter sculptor sitter widow widower wife husband son daughter father mother brother

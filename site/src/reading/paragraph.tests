@@ -87,7 +87,8 @@ const pieces: List<Text> = [
   "Roth", "Köln", "private collection", "sale", "lot", "(", ")", "[", "]", ";", ".", ",", "–", "?",
   "by", "to", "from", "until", "at least", "before", "after", "c.", "between", "and", "or", "in",
   "possibly", "purchased", "sold", "descent", "his", "d.", "May", "12", "35", "1931", "1950",
-  "1930s", "late", "since", "owner", "present", "Co.", "\n",
+  "1930s", "late", "since", "owner", "present", "Co.", "\n", "CA.", "N.M.", "n.d.", "Mrs.", "Paris",
+  "a",
 ]
 
 test "any jumble of a provenance's words can be read and reviewed" (choices: List<u8>) {
@@ -103,7 +104,13 @@ test "any jumble of a provenance's words can be read and reviewed" (choices: Lis
 }
 
 test "a very long entry doesn't hang the page" {
-  (piece, statement_count) = each(("by ", 0), ("by 1930s ", 3000), ("Roth, by 1931; ", 3000))
+  (piece, statement_count) = each(
+    ("by ", 0),
+    ("by 1930s ", 3000),
+    ("Roth, by 1931; ", 3000),
+    ("Roth, by 1931, N.M. ", 3000),
+    ("from A.G. Roth, ", 0),
+  )
   expect read(piece.repeat(3000)).timeline.entries.sum(it => it.statements.size) == statement_count
 }
 

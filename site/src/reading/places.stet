@@ -40,3 +40,8 @@ pub const places = """
   uruguay us usa ussr utah valley veneto venezuela venice vermont vienna wales warsaw washington
   westphalia wisconsin wyoming württemberg york yorkshire yugoslavia zealand zurich zürich
   """
+
+pub const state_codes = """
+  ak al ar az ca co ct dc de fl ga hi ia id il in ks ky la ma md me mi mn mo ms mt nc nd ne nh nj nm
+  nv ny oh ok or pa ri sc sd tn tx ut va vt wa wi wv wy
+  """
