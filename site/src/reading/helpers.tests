@@ -1,6 +1,6 @@
 // Short accounts of how a whole paragraph is read.
 import ../rules/years { Years }
-import ../showing/rows { verdict_runs }
+import ../showing/rows { owner_rows, verdict_runs }
 import ./paragraph { read_paragraph }
 import ./remark { Concern }
 
@@ -30,4 +30,9 @@ pub fn classes_in(paragraph: Str) -> Text {
 
 pub fn concerns_in(paragraph: Str) -> List<Concern> {
   read_paragraph(paragraph, 2027).remarks.map(remark => remark.concern)
+}
+
+// When each owner got the work, and when it left.
+pub fn dates_in(paragraph: Str) -> List<Text> {
+  owner_rows(read_paragraph(paragraph, 2027), 2027).map(row => row.dates)
 }
