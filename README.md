@@ -70,6 +70,11 @@ Ashby" and "from A.G. Ashby", and "ca. 1930" is a date. No rule can settle every
   is always a place, and so are D.C., N.Y., N.Y.C., N.J., R.I. and U.K. after a comma.
 - If a number or a word in lower case follows "CA.", "N.M." or "n.d.", the entry goes on.
 
+"Anon.", "Priv.", "acq.", "prob." and "poss." are read as the words they stand for, and "Dr. med.",
+"Dr. jur." and "Dr. phil." as titles. The period of "Anon." or "Priv." also ends the entry if another
+owner follows, as in "Anon. Max Adler". The others lead into a name that follows them, so "Max
+Adler, Dr. med. Knoedler" is one owner. An abbreviation that the page doesn't know ends the entry.
+
 ### Who counts as named
 
 An owner is named when the entry gives a person's or a body's own name, or points to someone

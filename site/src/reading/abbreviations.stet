@@ -49,7 +49,7 @@ pub fn period_at(tokens: [Token], at: Int) -> Period {
 }
 
 // An initial leads to a name, so the period of "Charles I. Sold 1650" has to end an entry.
-fn is_no_surname(tokens: [Token], at: Int) -> Bool {
+pub fn is_no_surname(tokens: [Token], at: Int) -> Bool {
   opens_entry = text_at(tokens, at) is "(" | "by" | "with" or sense_at(tokens, at) is not none
   opens_entry and starts_entry(tokens, at)
 }

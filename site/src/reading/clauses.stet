@@ -2,12 +2,13 @@
 import ../rules/entry { Link }
 import ./abbreviations { period_at }
 import ./remark { Remark }
+import ./shortened { written_out }
 import ./tokens { Token, is_capitalized_at, span_of, text_at }
 
 pub data Clause { tokens: List<Token>, link: Link }
 
 pub fn split_clauses(all_tokens: [Token], edit remarks: List<Remark>) -> List<Clause> {
-  tokens = without_unmatched(all_tokens, edit remarks)
+  tokens = written_out(without_unmatched(all_tokens, edit remarks))
   var clauses = List<Clause>(), start = 0, depth = 0
   for at, token in tokens {
     if token.text == "(" { depth += 1 }

@@ -73,7 +73,7 @@ table words_of(kind: WordKind) -> Str {
     record records documents documentation research name privatbesitz privatsammlung
     """
   :quality        => """
-    private art important distinguished prominent prestigious notable famous eminent major wealthy
+    private priv art important distinguished prominent prestigious notable famous eminent major wealthy
     noble aristocratic princely corporate institutional public international local foreign overseas
     former previous subsequent old well north south east west northern southern eastern western
     northeast northwest southeast southwest central upper lower middle far

@@ -33,6 +33,9 @@ test "prob. and poss. put an owner in doubt" {
   expect classes_in(paragraph) == "1933–1945 uncertain"
 }
 
+expect owners_in("Anon. Swiss Collector Roth") == "Anon. Swiss Collector Roth [unnamed]"
+expect owners_in("Priv. Bank Coutts") == "Priv. Bank Coutts"
+
 const short_and_long: List<(Text, Text)> = [
   ("Anon.,", "Anonymous,"),
   ("anon. sale", "anonymous sale"),
