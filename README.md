@@ -6,6 +6,8 @@ still need documents. It has no server, and what you paste stays in your browser
 1. Click **New work** and paste a provenance, or try one of the three invented examples. The words
    are colored to show how they were read, and what was passed over is listed below them.
 2. Drag across the timeline to choose a period of concern, or type its years. Escape cancels a drag.
+   **Zoom** fits the chart to the period, with one line for the owners who lie wholly before the
+   years in view, and one for those after.
 3. Point at any year to light up the words behind its class.
 4. Copy the report, download the years as CSV, or print the page.
 

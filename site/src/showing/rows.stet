@@ -49,6 +49,37 @@ pub fn owner_rows(reading: Reading, this_year: Year) -> List<OwnerRow> {
   })
 }
 
+// `earlier` and `later` stand for that many owners who are out of view, and the gaps among them.
+pub type Row = owner(OwnerRow) | gap(Gap) | earlier(Int) | later(Int)
+
+pub fn chart_rows(reading: Reading, this_year: Year, in_view: Years) -> List<Row> {
+  var rows = List<Row>(), earlier = 0, later = 0
+  for at, row in owner_rows(reading, this_year) {
+    tenure = reading.timeline.tenures[at]
+    reach = reach_of(tenure.start).joined(reach_of(tenure.end))
+    if reach.last < in_view.first {
+      earlier += 1
+    } else if reach.first > in_view.last {
+      later += 1
+    } else {
+      rows.push(:owner(row))
+    }
+
+    if row.gap_after is some(gap)
+        and gap_after(reading.timeline, at) is some(window)
+        and reach_of(window).overlap(in_view) is not none {
+      rows.push(:gap(gap))
+    }
+  }
+
+  if earlier > 0 { rows.insert(0, :earlier(earlier)) }
+  if later > 0 { rows.push(:later(later)) }
+  rows
+}
+
+// The years between a window's limits, even if those have crossed.
+fn reach_of(window: Window) -> Years { Years(window.earliest.year, window.latest.year) }
+
 fn open_years(window: Window) -> Years? { Years.in_order(window.earliest.year, window.latest.year) }
 
 fn bars_of(timeline: Timeline, at: Int) -> List<Bar> {
@@ -64,9 +95,7 @@ fn bars_of(timeline: Timeline, at: Int) -> List<Bar> {
   }
 
   for window in [tenure.start, tenure.end] {
-    if window.is_crossed() {
-      bars.push(Bar { fill: :disputed, years: Years(window.earliest.year, window.latest.year) })
-    }
+    if window.is_crossed() { bars.push(Bar { fill: :disputed, years: reach_of(window) }) }
   }
 
   bars

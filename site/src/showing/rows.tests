@@ -1,4 +1,5 @@
 import ../reading/paragraph { read_paragraph }
+import ../rules/years { all_time }
 
 fn rows(text: Str) -> List<OwnerRow> { owner_rows(read_paragraph(text, 2027), 2027) }
 
@@ -37,4 +38,58 @@ test "each owner's dates are given in words, and by 1931 isn't a purchase in 193
     == ["acquired in 1931 or earlier, left between 1931 and 1960", "acquired in 1960, still held"]
   expect rows("Roth")[0].dates == "acquired at an unknown date, left at an unknown date"
   expect rows("Roth, 1950–1940")[0].dates == "acquired at a disputed date, left at a disputed date"
+}
+
+fn zoomed(text: Str) -> Text {
+  chart_rows(read_paragraph(text, 2027), 2027, Years(1930, 1948))
+    .map(row => match row {
+      :owner(owner) => owner.name
+      :gap(_) => "gap"
+      :earlier(count) => "{count} earlier"
+      :later(count) => "{count} later"
+    })
+    .join(", ")
+}
+
+test zoomed {
+  "Six, 1900–29; Roth, 1929–49; Adler, 1949" => "1 earlier, Roth, 1 later"
+  "Six, 1900–30; Roth, 1930–48; Adler, 1948" => "Six, Roth, Adler"
+  "Six, 1700–10. Roth, 1720–30. Adler, 1960. Weiss, 1970" => "2 earlier, gap, 2 later"
+  "Six, 1700. Roth, 1935–60"                 => "Six, gap, Roth"
+  "Six, 1700–20. Roth, 1710, until 1935"     => "1 earlier, Roth"
+  "Six, 1700–10; Roth, 1710–20"              => "2 earlier"
+  ""                                         => ""
+}
+
+type Decade = Int where 190 <= it <= 197
+data Drawn { from: Decade?, until: Decade?, is_doubtful: Bool, is_direct: Bool }
+
+fn Drawn.written(self) -> Text {
+  dates = (@from.map(it => ", {it}0") else "") + (@until.map(it => ", until {it}0") else "")
+  "{if @is_doubtful { "possibly " } else { "" }}Roth{dates}{if @is_direct { ";" } else { "." }} "
+}
+
+fn years_drawn(row: Row) -> List<Years> {
+  match row {
+    :owner(owner) => owner.bars.map(bar => bar.years) + [owner.handover].filter_map(it => it)
+    :gap(gap) => [gap.years].filter_map(it => it)
+    else => []
+  }
+}
+
+test "zooming hides no bar that's in view, and every owner is shown or counted" (
+  owners: List<Drawn>,
+  one: Decade,
+  other: Decade,
+) {
+  reading = read_paragraph(owners.map(owner => owner.written()).join(""), 2027)
+  in_view = Years(one * 10, other * 10)
+  (all, shown) = (chart_rows(reading, 2027, all_time), chart_rows(reading, 2027, in_view))
+  expect shown.flat_map(years_drawn).filter_map(years => years.overlap(in_view))
+    == all.flat_map(years_drawn).filter_map(years => years.overlap(in_view))
+  expect owners.size == shown.sum(row => match row {
+    :owner(_) => 1
+    :gap(_) => 0
+    :earlier(count) | :later(count) => count
+  })
 }

@@ -52,6 +52,9 @@
 
 .gap-row em { color: var(--uncertain-text); font: italic 0.92rem / 1.35 var(--serif) }
 
+.folded { color: var(--muted-foreground); font: italic 0.92rem / 1.35 var(--serif) }
+.folded.later { text-align: right }
+
 .handover { background: color-mix(in srgb, var(--documented) 14%, transparent) }
 .owner > .handover { position: absolute; inset-block: 0 0.85rem; min-width: 2px }
 

@@ -1,14 +1,15 @@
 // The timeline: each owner's certain and possible years, under a strip of verdicts.
 import ../desk
 import ../rules/verdict { Verdict }
-import ../rules/years { Years }
+import ../rules/years { Years, all_time }
 import ../showing/axis { Axis }
-import ../showing/rows { Bar, Fill, Gap, OwnerRow, owner_rows, verdict_runs }
+import ../showing/rows { Bar, Fill, Gap, OwnerRow, chart_rows, verdict_runs }
 import ../today
 import ./brush { Brush }
 
 pub view Chart() {
-  live rows = owner_rows(desk.reading, today.year)
+  live rows =
+    chart_rows(desk.reading, today.year, if desk.is_zoomed { desk.axis.years } else { all_time })
 
   <div class="chart">
     <Brush/>
@@ -29,8 +30,16 @@ pub view Chart() {
     </div>
     <ol class="owners" aria-label="Owners">
       for at, row in @rows key at {
-        <Owner row={row}/>
-        if row.gap_after is some(gap) { <PossibleGap gap={gap}/> }
+        match row {
+          :owner(owner) => <Owner row={owner}/>
+          :gap(gap) => <PossibleGap gap={gap}/>
+          :earlier(count) => <li class="folded">
+            {count.with_noun("earlier owner", "earlier owners")}
+          </li>
+          :later(count) => <li class="folded later">
+            {count.with_noun("later owner", "later owners")}
+          </li>
+        }
       }
     </ol>
   </div>

@@ -37,3 +37,27 @@ test "each owner has their dates and tags, and a semicolon is drawn as a handove
   expect tab.texts(css(".owner .tag")) == ["dealer", "unnamed", "doubtful"]
   expect tab.attribute(css(".owner .handover"), "aria-label") == "Direct transfer 1920–1931"
 }
+
+test "while zoomed, one line stands for the owners before the years in view" {
+  tab = open_tab("/")
+  tab.type(
+    "Provenance",
+    "Jan Six, 1632–1704. Duc de Choiseul, 1771–72. Hugo Roth, 1925; Max Adler, 1940, until 1960.",
+  )
+  tab.click("Zoom")
+  expect tab.count(css(".owners li")) == 3 and tab.texts(css(".owners li"))[0] == "2 earlier owners"
+  expect tab.texts(css(".owner strong")) == ["Hugo Roth", "Max Adler"]
+  expect tab.is_visible("All 13 years are documented")
+
+  tab.click("Zoom")
+  expect tab.texts(css(".owner strong")) == ["Jan Six", "Duc de Choiseul", "Hugo Roth", "Max Adler"]
+  expect tab.count(css(".gap-row")) == 2 and tab.count(css(".folded")) == 0
+  expect tab.is_visible("All 13 years are documented")
+}
+
+test "another stands for those after, and a gap that's in view keeps its row" {
+  tab = open_tab("/")
+  tab.type("Provenance", "Six, 1900–10. Roth, 1960–70.")
+  tab.click("Zoom")
+  expect tab.texts(css(".owners li")) == ["1 earlier owner", "Possible gap", "1 later owner"]
+}
