@@ -11,6 +11,9 @@ import ./vocabulary { sense_at }
 // After one name, other letters are middle initials, as in "George H.W. Bush".
 const company_forms: List<Text> = ["sa", "nv", "bv", "kg", "spa", "srl", "sarl", "gmbh", "llc", "plc"]
 
+// No abbreviation has more letters, and looking further back would make a long entry slow to read.
+const longest_run = 8
+
 pub fn follows_closing_letters(tokens: [Token], at: Int) -> Bool {
   if is_state_code(tokens, at - 1) { return true }
   from = start_of_run(tokens, at) else return false
@@ -47,7 +50,7 @@ fn is_run_at(tokens: [Token], at: Int) -> Bool {
 fn start_of_run(tokens: [Token], at: Int) -> Int? {
   if not is_run_at(tokens, at) { return none }
   var from = at - 3
-  while is_dotted_letter(tokens, from - 2) { from -= 2 }
+  while is_dotted_letter(tokens, from - 2) and at - from < 2 * longest_run { from -= 2 }
   from
 }
 

@@ -1,6 +1,6 @@
 // Decides whether the words that stand for an owner say who it was. They count only if something in
 // them shows that they do, since a year that's wrongly called documented is never looked into.
-import ./owner_words { WordKind, kind_of }
+import ./owner_words { kind_of }
 import ./tokens { Token, has_phrase_at, text_at }
 import ./vocabulary { senses_in }
 
@@ -59,7 +59,8 @@ fn has_own_name(words: [Token]) -> Bool {
     match kind_of(word) {
       :own if word.text.ends_with("'s") => return true
       :own => count += 1
-      :place | :nationality if is_titled or is_surname(words, at) => count += 1
+      :place | :nationality if is_titled => count += 1
+      :place | :nationality | :quality | :title if is_surname(words, at) => count += 1
       :place | :nationality | :quality | :letter => {}
       :title => is_titled = true
       :generic => count = 0
@@ -73,16 +74,19 @@ fn has_own_name(words: [Token]) -> Bool {
   count >= needed
 }
 
-// As in "J. French" and "French & Co.".
+// As in "J. King", "Lord North" and "French & Co.".
 fn is_surname(words: [Token], at: Int) -> Bool {
-  text_at(words, at + 1) == "&" or (text_at(words, at - 1) == "." and at == words.size - 1)
+  is_introduced = text_at(words, at - 1) == "." or words.get(at - 1).map(kind_of) == :title
+  words[at].is_capitalized
+    and (text_at(words, at + 1) == "&" or (is_introduced and at == words.size - 1))
 }
 
 // As in "Bank of England" and "the Jewish Museum", but not "London bank" or "Swiss Bank".
 fn names_body_by_place(words: [Token]) -> Bool {
   kinds = words.filter(word => word.is_capitalized).map(kind_of)
   has_origin = kinds.has(:place) or (kinds.has(:nationality) and text_at(words, 0) == "the")
-  kinds.has(:body) and has_origin and not has_phrase(words, "private")
+  is_body = kinds.has(:body) or (kinds.has(:state) and has_phrase(words, "of"))
+  is_body and has_origin and not has_phrase(words, "private")
 }
 
 const definite_phrases: List<Text> = [
@@ -97,9 +101,9 @@ fn points_to_someone(words: [Token]) -> Bool {
   // "The widow of a collector" is no more definite than the collector is.
   if has_phrase(words, "of") { return false }
   kinds = words.map(kind_of)
-  if kinds.first() == :person or (kinds.size > 1 and kinds.last() == :state) { return true }
+  if kinds.first() == :person or kinds.ends_with([:nationality, :state]) { return true }
   text_at(words, 0) == "the"
-    and kinds.any(kind => kind is :person | :title | :group | :body)
+    and kinds.any(kind => kind is :person | :title | :group | :body | :state)
     and not kinds.any(kind => kind is :nationality | :place | :generic)
 }
 

@@ -57,6 +57,8 @@ test "nor do words that say nothing is known" {
     "several collections",
     "in storage",
     "Switzerland",
+    "Washington State",
+    "undetermined",
   )
 
   for owner in stylings(words) { expect classes_with(owner) == nobody }
@@ -118,6 +120,9 @@ test "so does a name that's made of common words, or written without capitals" {
     "French & Co.",
     "Duke of York",
     "J. French",
+    "J. King",
+    "Lord North",
+    "Republic of Austria",
     "the French state",
     "张大千",
   )

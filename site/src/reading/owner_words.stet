@@ -43,7 +43,7 @@ table words_of(kind: WordKind) -> Str {
   :own or :letter => ""
   :plain          => """
     left held kept stored hidden moved sent shipped taken offered destroyed disappeared deposited
-    privately
+    privately unverified undetermined unattested unconfirmed unresearched
     """
   :title          => """
     mr mrs ms miss messrs mme madame mlle mm monsieur herr frau dr doctor prof professor rev hon rt
@@ -76,7 +76,7 @@ table words_of(kind: WordKind) -> Str {
     private priv art important distinguished prominent prestigious notable famous eminent major wealthy
     noble aristocratic princely corporate institutional public international local foreign overseas
     former previous subsequent old well north south east west northern southern eastern western
-    northeast northwest southeast southwest central upper lower middle far
+    northeast northwest southeast southwest central upper lower middle far deceased
     """
   :nationality    => nationalities
   :place          => places

@@ -110,6 +110,7 @@ test "a very long entry doesn't hang the page" {
     ("Roth, by 1931; ", 3000),
     ("Roth, by 1931, N.M. ", 3000),
     ("from A.G. Roth, ", 0),
+    ("A.G. ", 0),
   )
   expect read(piece.repeat(3000)).timeline.entries.sum(it => it.statements.size) == statement_count
 }
