@@ -68,8 +68,8 @@ Ashby" and "from A.G. Ashby", and "ca. 1930" is a date. No rule can settle every
 - After one name, dotted letters are middle initials ("George H.W. Bush") unless they're a company's
   form such as "S.A." or "N.V.". "A.G." is that only before two more names, so "Fischer A.G.
   Knoedler" is one owner. After two names they end the entry, even in "Mary Ann J.R. Ashby".
-- Straight after a word such as "the", "from", "his widow," or "sale," they're initials. But "U.S.A."
-  is always a place, and so are D.C., N.Y., N.Y.C., N.J., R.I. and U.K. after a comma.
+- Straight after a word such as "the", "from", "his widow," or "sale," they're initials. But
+  "U.S.A." is always a place, and so are D.C., N.Y., N.Y.C., N.J., R.I. and U.K. after a comma.
 - If a number or a word in lower case follows "CA.", "N.M." or "n.d.", the entry goes on.
 
 "Anon.", "Priv.", "acq.", "prob." and "poss." are read as the words they stand for, and "Dr. med.",
@@ -87,17 +87,19 @@ no house counts only when it has a year of its own, and then documents just that
 An own name is a word with a capital that isn't on the page's lists of common words, nationalities
 and places. That has limits.
 
-- A word that isn't listed passes for a name, so "Winterthur collection" is read as "Rothschild
-  collection" is. It doesn't before "dealer" or the like, or by itself beside "private collection".
+- A word that isn't listed passes for a name, so "Winterthur" and "Winterthur collection" are read
+  as "Rothschild" and "Rothschild collection" are. "Winterthur dealer" and "Winterthur private
+  collection" are still unnamed.
 - Some real names are called unnamed: one typed in lower case, one that's only initials or a listed
   word ("E.R.R.", "Holland"), "Rothschild private collection", and one that follows a kind of owner
   and a comma ("Swiss dealer, Theodor Fischer"), where a place is expected.
 
 ## What's proved
 
-The proofs start from the owners, dates and marks that were read. **Reading them from the text is
-only tested,** so check the coloring on anything that matters. A *history* here is a choice of exact
-years that fits every unhedged date, the order of the owners and the direct transfers.
+The proofs start from the owners, dates and marks that were read. **Reading them from the text, and
+telling whether an owner is named, is only tested,** so check the coloring on anything that matters.
+A *history* here is a choice of exact years that fits every unhedged date, the order of the owners
+and the direct transfers.
 
 - **"By 1931" is never a purchase in 1931.** A phrase in which that "by" was found never gets the
   meaning "acquired". If an owner's dates are all of that kind, the earliest year for the purchase
@@ -121,10 +123,14 @@ site/src/rules/histories.stet and promises.stet state the main ones.
 
 - Splitting the paragraph, and finding its names, date phrases and ranges. That's done by examples,
   and by generated jumbles of words, which check that nothing breaks.
+- Which owners are named, and which periods end an entry. Generated cases check that kinds of owner
+  and unknown words document no year, that no state's code or run of letters loses an owner, and
+  that each abbreviation above gives the dates and classes that its word does.
 - Just which years a contradiction covers.
 - The reason and the supporting words for each year. Generated cases check that every year has some
   words, and that the quoted dates alone place the owner of a documented year, or contradict a
   contradictory one.
+- That zooming hides no bar that's in view, and shows or counts every owner.
 - All that the page draws and exports, dragging by mouse and by touch, and saving, in two tabs too.
 
 The printed layout was only looked at. It has the table's current page, while the report and the CSV
