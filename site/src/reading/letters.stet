@@ -9,7 +9,9 @@ import ./tokens { Token, is_capitalized_at, text_at }
 import ./vocabulary { sense_at }
 
 // After one name, other letters are middle initials, as in "George H.W. Bush".
-const company_forms: List<Text> = ["sa", "nv", "bv", "kg", "spa", "srl", "sarl", "gmbh", "llc", "plc"]
+const company_forms: List<Text> = [
+  "sa", "nv", "bv", "kg", "spa", "srl", "sarl", "gmbh", "llc", "plc",
+]
 
 // No abbreviation has more letters, and looking further back would make a long entry slow to read.
 const longest_run = 8
@@ -76,8 +78,8 @@ fn is_title_at(tokens: [Token], at: Int) -> Bool {
 fn start_of_name(tokens: [Token], to: Int) -> Int {
   var from = to
   while tokens.get(from - 1) is some(token) {
-    stops = is_lead_in(tokens, from - 1)
-      or kind_of(token) is :title | :person | :generic | :plain | :link
+    stops =
+      is_lead_in(tokens, from - 1) or kind_of(token) is :title | :person | :generic | :plain | :link
     if stops and token.text != "." { break }
     from -= 1
   }
