@@ -120,3 +120,30 @@ test "after a single name, letters are middle initials unless they're a company'
   firm = each("Wildenstein S.A", "Goudstikker N.V", "Roth & Cie S.A", "Fischer A.G", "Roth G.m.b.H")
   expect owners_in("{firm}. Max Adler") == "{firm} // Max Adler"
 }
+
+test "an owner's own dates in parentheses stay in the entry" {
+  (entry, classes) = each(
+    ("Max Adler, Washington, D.C. (acquired from the above in 1938)", "1933–1945 documented"),
+    ("Max Adler, Washington, D.C. (1938–1960)", "1933–1945 documented"),
+    ("Galerie Fischer S.A. (stock no. 4), 1938", "1933–1945 documented"),
+    ("Max Adler, Washington, D.C. (by 1938)", "1933–1937 uncertain, 1938–1945 documented"),
+  )
+
+  paragraph = "Hugo Roth, 1925; {entry}; Aldgate Bank, 1960."
+  owner = if entry.starts_with("Max") { "Max Adler" } else { "Galerie Fischer S.A." }
+  expect owners_in(paragraph) == "Hugo Roth > {owner} > Aldgate Bank"
+  expect classes_in(paragraph) == classes and concerns_in(paragraph).is_empty()
+}
+
+test "a dealer or a sale in parentheses begins an entry after a possible gap" {
+  (next, shown) = each(
+    ("(Knoedler, New York)", "Knoedler [dealer]"),
+    ("(art dealer, Paris)", "art dealer [dealer] [unnamed]"),
+    ("(sale, Christie's, London)", "sale, Christie's [dealer]"),
+  )
+
+  paragraph = "Hugo Roth, 1925; Max Adler, Washington, D.C. {next}, 1960."
+  expect owners_in(paragraph) == "Hugo Roth > Max Adler // {shown}"
+  expect concerns_in(paragraph) == [:guessed_gap]
+  expect classes_in(paragraph) == "1933–1945 uncertain"
+}
