@@ -60,7 +60,7 @@ The brief left these choices open.
 ### Which periods end an entry
 
 Once an entry has named its owner, a period after "n.d.", a state's code in capitals or a run of
-dotted letters ends the entry if a capital or an opening parenthesis follows, and gets a note.
+dotted letters ends the entry if a capital or someone else's parenthesis follows, and gets a note.
 Initials and titles that lead into a name stay part of it, as in "Mrs. J.R. Ashby", "her son, A.G.
 Ashby" and "from A.G. Ashby", and "ca. 1930" is a date. No rule can settle every case.
 
@@ -71,6 +71,19 @@ Ashby" and "from A.G. Ashby", and "ca. 1930" is a date. No rule can settle every
 - Straight after a word such as "the", "from", "his widow," or "sale," they're initials. But
   "U.S.A." is always a place, and so are D.C., N.Y., N.Y.C., N.J., R.I. and U.K. after a comma.
 - If a number or a word in lower case follows "CA.", "N.M." or "n.d.", the entry goes on.
+
+After an abbreviation, a parenthesis stays in the entry if it holds only life dates, the owner's
+dates, how the owner got or parted with the work, or a stock number. Any other, such as a dealer or a
+sale, begins a new entry, even behind one that stays, as in "D.C. (by 1938) (Knoedler)".
+
+- A name may follow "from", or a verb and a word such as "to" or "at", up to the next date or
+  semicolon. So "(sold to Knoedler, 1960)" and "(sold at Christie's)" stay, and draw no row of their
+  own. "(acquired by Knoedler)", "(sold by Knoedler)" and "(Knoedler stock no. 4)" don't stay.
+- Words that the page doesn't expect there, as in "(until the war)", begin a new entry.
+- After "Jr.", "Co.", "Mass." and the like, a parenthesis in lower case stays too, unless it says
+  "dealer" or leads straight to a name. So "Roth & Co. (his sale, Drouot, 1950)" is one entry.
+- A name with no parentheses doesn't begin an entry behind one that stays, so "D.C. (by 1938)
+  Knoedler" needs a period or a semicolon.
 
 "Anon.", "Priv.", "acq.", "prob." and "poss." are read as the words they stand for, and "Dr. med.",
 "Dr. jur." and "Dr. phil." as titles. The period of "Anon." or "Priv." also ends the entry if another

@@ -1,5 +1,6 @@
 // Tells a period that marks a gap from one that only ends an abbreviation.
 import ./letters { follows_closing_letters, is_within_run }
+import ./parentheses { after_own_parentheses, has_dealer_at, has_only_own_parentheses }
 import ./tokens { Token, has_phrase_at, is_capitalized_at, text_at }
 import ./vocabulary { sense_at }
 
@@ -36,13 +37,20 @@ pub fn period_at(tokens: [Token], at: Int) -> Period {
   }
 
   could_end = text_at(tokens, at + 1) == "(" or starts_entry(tokens, at + 1)
-  if could_end and follows_closing_letters(tokens, at) { return :both }
+  goes_on = has_only_own_parentheses(tokens, at + 1)
+  if could_end and follows_closing_letters(tokens, at) {
+    return if goes_on { :abbreviation } else { :both }
+  }
+
+  next = after_own_parentheses(tokens, at + 1)
   if trailing.has(word.text) or trailing_letters.any(letters => ends_at(tokens, at, letters)) {
-    return if starts_entry(tokens, at + 1) { :both } else { :abbreviation }
+    ends = not goes_on and (starts_entry(tokens, next) or has_dealer_at(tokens, next))
+    return if ends { :both } else { :abbreviation }
   }
 
   if word.text.char_count() == 1 {
-    return if word.is_capitalized and is_no_surname(tokens, at + 1) { :both } else { :abbreviation }
+    ends = not goes_on and word.is_capitalized and is_no_surname(tokens, next)
+    return if ends { :both } else { :abbreviation }
   }
 
   if leading.has(word.text) { :abbreviation } else { :full_stop }
@@ -51,7 +59,7 @@ pub fn period_at(tokens: [Token], at: Int) -> Period {
 // An initial leads to a name, so the period of "Charles I. Sold 1650" has to end an entry.
 pub fn is_no_surname(tokens: [Token], at: Int) -> Bool {
   opens_entry = text_at(tokens, at) is "(" | "by" | "with" or sense_at(tokens, at) is not none
-  opens_entry and starts_entry(tokens, at)
+  (opens_entry and starts_entry(tokens, at)) or has_dealer_at(tokens, at)
 }
 
 fn ends_at(tokens: [Token], at: Int, phrase: Str) -> Bool {

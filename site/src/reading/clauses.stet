@@ -1,6 +1,7 @@
 // Splits a paragraph at its semicolons and periods, into a clause for each owner.
 import ../rules/entry { Link }
 import ./abbreviations { period_at }
+import ./parentheses { after_own_parentheses }
 import ./remark { Remark }
 import ./shortened { written_out }
 import ./tokens { Token, is_capitalized_at, span_of, text_at }
@@ -13,10 +14,15 @@ pub fn split_clauses(all_tokens: [Token], edit remarks: List<Remark>) -> List<Cl
   for at, token in tokens {
     if token.text == "(" { depth += 1 }
     if token.text == ")" { depth -= 1 }
-    if depth > 0 { continue }
-    link = link_at(tokens[start..], at - start, edit remarks) else continue
-    add_clause(edit clauses, tokens[start..if token.text == ")" { at + 1 } else { at }], link)
-    start = at + 1
+    if depth > 0 or at < start { continue }
+    (link, last) = ending_at(tokens[start..], at - start, edit remarks) else continue
+    end = start + last
+    add_clause(
+      edit clauses,
+      tokens[start..if tokens[end].text == ")" { end + 1 } else { end }],
+      link,
+    )
+    start = end + 1
   }
 
   add_clause(edit clauses, tokens[start..], :last)
@@ -24,20 +30,23 @@ pub fn split_clauses(all_tokens: [Token], edit remarks: List<Remark>) -> List<Cl
   clauses
 }
 
-// The link that this token makes, if it ends the entry that the tokens begin with.
-fn link_at(tokens: [Token], at: Int, edit remarks: List<Remark>) -> Link? {
+// If this token ends the entry that the tokens begin with, gives the link that it makes, and the
+// position of the mark that the next entry comes after.
+fn ending_at(tokens: [Token], at: Int, edit remarks: List<Remark>) -> (Link, Int)? {
   mark = tokens[at].span
   match tokens[at].text {
-    ";" => Link.direct(mark)
+    ";" => (Link.direct(mark), at)
     "." => match period_at(tokens, at) {
       :abbreviation => none
-      :full_stop => Link.gap(mark)
+      :full_stop => (Link.gap(mark), at)
       :both => {
         remarks.push(Remark { concern: :guessed_gap, words: span_of(tokens[at - 1..at + 1]) })
-        Link.gap(mark)
+
+        // In "D.C. (by 1938) (Knoedler)", the first parenthesis is still this owner's.
+        (Link.gap(mark), after_own_parentheses(tokens, at + 1) - 1)
       }
     }
-    ")" if closes_sentence(tokens, at) => Link.gap(tokens[at - 1].span)
+    ")" if closes_sentence(tokens, at) => (Link.gap(tokens[at - 1].span), at)
     else => none
   }
 }

@@ -69,7 +69,8 @@ fn deadlines_in(words: [Token]) -> List<Bool> {
   deadlines
 }
 
-fn is_manner(words: [Token], at: Int) -> Bool {
+// Whether the word after a "by" says how the work passed, or points back to the owner.
+pub fn is_manner(words: [Token], at: Int) -> Bool {
   text_at(words, at) is "whom" | "him" | "her" | "them"
     or sense_at(words, at) is some(:inheriting | :getting)
 }

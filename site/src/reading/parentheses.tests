@@ -57,6 +57,8 @@ const other_owners: List<Text> = dealers + [
   "sale, Christie's, London", "anonymous sale", "his sale, Drouot", "lot 14", "art market",
   "private collection", "whereabouts unknown", "knoedler", "acquired by Knoedler",
   "purchased from Adler by Knoedler", "sold by Knoedler",
+  "sold 1950 by Knoedler",
+  "lent by Knoedler",
 ]
 
 data Own { first: u8, second: u8? }

@@ -2,6 +2,7 @@
 import ./abbreviations { is_no_surname }
 import ./naming { is_anonymous }
 import ./owner_words { kind_of }
+import ./parentheses { has_only_own_parentheses }
 import ./tokens { Token, is_capitalized_at, span_of, text_at }
 
 table word_for(short: Str) -> Str? {
@@ -48,6 +49,7 @@ fn abbreviation_at(tokens: [Token], at: Int) -> (Text, Int)? {
 }
 
 fn ends_entry(word: Str, is_capitalized: Bool, tokens: [Token], next: Int) -> Bool {
+  if has_only_own_parentheses(tokens, next) { return false }
   match word {
     // As in "Priv. Bank Coutts".
     "private" if is_capitalized and tokens.get(next).map(kind_of) == :body => false

@@ -30,6 +30,21 @@ pub fn has_phrase_at(tokens: [Token], at: Int, phrase: Str) -> Bool {
   true
 }
 
+// What's inside the parenthesis that opens here. It's none if they nest more than two deep, since
+// looking into each of those would make a long entry slow to read.
+pub fn parenthesis_at(tokens: [Token], open: Int) -> [Token]? {
+  if text_at(tokens, open) != "(" { return none }
+  var depth = 0
+  for at in open..tokens.size {
+    if tokens[at].text == "(" { depth += 1 }
+    if tokens[at].text == ")" { depth -= 1 }
+    if depth == 0 { return tokens[open + 1..at] }
+    if depth > 2 { break }
+  }
+
+  none
+}
+
 pub fn span_of(tokens: [Token]) -> Span {
   require not tokens.is_empty()
 
