@@ -1,5 +1,5 @@
 // Short accounts of how a whole paragraph is read.
-import ../rules/years { Years }
+import ../rules/years { Years, all_time }
 import ../showing/rows { owner_rows, verdict_runs }
 import ./paragraph { read_paragraph }
 import ./remark { Concern }
@@ -35,4 +35,10 @@ pub fn concerns_in(paragraph: Str) -> List<Concern> {
 // When each owner got the work, and when it left.
 pub fn dates_in(paragraph: Str) -> List<Text> {
   owner_rows(read_paragraph(paragraph, 2027), 2027).map(row => row.dates)
+}
+
+// Whether any year at all is contradictory.
+pub fn has_contradiction(paragraph: Str) -> Bool {
+  runs = verdict_runs(read_paragraph(paragraph, 2027).timeline, all_time)
+  runs.any(run => run.verdict == :contradictory)
 }
