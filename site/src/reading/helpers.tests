@@ -23,8 +23,10 @@ pub fn owners_in(paragraph: Str) -> Text {
 }
 
 // The class of each year from 1933 to 1945.
-pub fn classes_in(paragraph: Str) -> Text {
-  runs = verdict_runs(read_paragraph(paragraph, 2027).timeline, Years(1933, 1945))
+pub fn classes_in(paragraph: Str) -> Text { classes_over(paragraph, Years(1933, 1945)) }
+
+pub fn classes_over(paragraph: Str, period: Years) -> Text {
+  runs = verdict_runs(read_paragraph(paragraph, 2027).timeline, period)
   runs.map(run => "{run.years.label()} {run.verdict.name}").join(", ")
 }
 

@@ -1,4 +1,5 @@
-import ./helpers { classes_in, concerns_in, dates_in, has_contradiction }
+import ../rules/years { Years }
+import ./helpers { classes_in, classes_over, concerns_in, dates_in, has_contradiction }
 
 test "life dates after what belongs to a name aren't a purchase" {
   owner = each(
@@ -35,4 +36,144 @@ test "a range after a place is years of ownership" {
   paragraph = "Hugo Roth, Berlin (1925–1938); Max Adler, Jr., Basel (1938–1960)."
   expect dates_in(paragraph) == ["acquired in 1925, left in 1938", "acquired in 1938, left in 1960"]
   expect classes_in(paragraph) == "1933–1945 documented"
+}
+
+// Each "#" is a place for life dates.
+const people = """
+  Max Adler#
+  Max Adler Jr.#
+  Max Adler, Sr.#
+  Max Adler, III#
+  Max Adler, the Younger#
+  Max Adler, Jr., Esq., M.P.#
+  Max Adler, C.B.E.#
+  Max Adler, OBE, FRS#
+  Max Adler, Ph.D.#
+  Max Adler, LL.D., D.Phil.#
+  Max Adler, PhD#
+  Max Adler, MD#
+  Max Adler, Dr. med.#
+  Sir Max Adler, Bart.#
+  Sir Max Adler, 1st Baronet, K.G.#
+  Max Adler, Viscount Althorp, later 3rd Earl Spencer#
+  Max Adler, the second Earl of Arundel and Surrey#
+  Max Adler, comte de Morny#
+  Max Adler, Freiherr von Hirsch#
+  Charles I, King of England#
+  Anna Roth, Dowager Marchioness of Bath#
+  Anna Roth, née von Weiss#
+  Anna Roth (née Weiss)#
+  Hugo Roth# and Anna Roth#
+  Hugo# & Anna# Roth
+  Mr.# and Mrs.# Hugo Roth
+  Hugo Roth, Jr.#, and Anna Roth, née Weiss#
+  Hugo Roth# and his wife, Anna#
+  Hugo Roth#, Berlin, and Anna Roth#
+  his son#, Karl Weiss, Jr.#
+  his daughter, Florence#
+  the artist's son, Karl Weiss#
+  Anna Roth#, widow of Hugo Roth#
+  Max Adler#, by descent from his father, Hugo Adler, Sr.#
+  Max Adler#, sold to Karl Weiss#
+  Karl Weiss#, from Max Adler, Jr.#
+  """
+
+// The "@" is the owner.
+const entries = """
+  @
+  @, New York, by 1950
+  @, 1938
+  @, Basel (1938–1950)
+  @, until 1950
+  @, 1938, until at least 1944
+  purchased 1938 by @
+  purchased by @ in 1938
+  possibly @, 1938
+  (@, Paris, 1938, lot 4)
+  """
+
+type Birth = Int where 1850 <= it <= 1935
+type Age = Int where 1 <= it <= 90
+data Lifetime { birth: Birth, age: Age }
+
+fn Lifetime.forms(self) -> List<Text> {
+  (birth, death) = (@birth, @birth + @age)
+  [
+    "({birth}–{death})",
+    "(c. {birth}-{death}?)",
+    "({birth}–)",
+    "({birth}–?)",
+    "(?–{death})",
+    "(b. {birth})",
+    "(d. after {death})",
+    "(b. {birth}; d. {death})",
+    "(born Berlin, {birth}, died in New York, {death})",
+    "(née Weiss, {birth}–{death})",
+    "[{birth}–{death}]",
+  ]
+}
+
+fn expect_no_change(entry: Str, life_dates: Str) {
+  paragraph = "Private collection, 1925; {entry}; Aldgate Bank, 1960."
+  (plain, dated) = (paragraph.replace("#", ""), paragraph.replace("#", " {life_dates}"))
+  expect dates_in(dated) == dates_in(plain) and dates_in(dated).size == 3
+  expect classes_over(dated, Years(1840, 2027)) == classes_over(plain, Years(1840, 2027))
+}
+
+test "life dates after any name change no date and no class" {
+  person = each(people.lines())
+  for form in (Lifetime { birth: 1902, age: 78 }).forms() {
+    expect_no_change("{person}, Basel, by 1950", form)
+  }
+}
+
+test "whatever their years, and whatever the entry says" (life: Lifetime, who: u8, how: u8) {
+  set_time_limit(120s)
+  person = people.lines()[Int(who) % people.lines().size]
+  entry = entries.lines()[Int(how) % entries.lines().size].replace("@", person)
+  for form in life.forms() { expect_no_change(entry, form) }
+}
+
+test "after any name, a range that follows a place is years of ownership" {
+  place = each(
+    "Basel",
+    "Winterthur",
+    "Washington, D.C.",
+    "Baltimore, MD",
+    "N.Y.",
+    "USA",
+    "Berlin and Bad Homburg",
+    "Berlin, and New York",
+    "Isle of Wight",
+    "King's Lynn",
+    "London, Duke Street",
+  )
+
+  for person in ["Max Adler", "Max Adler, Jr.", "Anna Roth (née Weiss)", "Hugo and Anna Roth"] {
+    for life_dates in ["", " (1900–1975)"] {
+      expect dates_in("{person}{life_dates}, {place} (1938–1960)")
+        == ["acquired in 1938, left in 1960"]
+    }
+  }
+}
+
+test "so is one after a kind of owner and a place, after a comma, or after life dates" {
+  owner =
+    each("Private collection, Zurich", "his son, Basel", "Roth,", "(Roth)", "Roth (1900–1975)")
+  expect dates_in("{owner} (1938–1960)") == ["acquired in 1938, left in 1960"]
+}
+
+test "life dates raise the same doubts after any part of a name" {
+  owner = each("Max Adler", "Max Adler, Jr.", "Anna Roth, née Weiss", "Hugo Roth and Anna Roth")
+  expect concerns_in("{owner} (1938–1960)") == [:short_life]
+  expect concerns_in("{owner} (1938–?)") == [:short_life]
+  expect concerns_in("{owner} (1870–1942), until 1950") == [:held_after_death]
+}
+
+test "a death raises no doubt while one of a couple lives, or if it's someone else's" {
+  owner = each(
+    "Hugo Roth (1870–1942) and Anna Roth (1880–1960)",
+    "Anna Roth, widow of Hugo Roth (1870–1942)",
+  )
+  expect concerns_in("{owner}, until 1950").is_empty()
 }
