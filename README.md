@@ -34,7 +34,7 @@ A semicolon is a direct transfer, a period is a possible gap, and a name in pare
 | `(sale, Paris, 1938)` | It came and went in 1938 |
 | `to the present`, `the present owner`, a final `since 1960` | The owner has it this year |
 | `possibly`, `probably`, `?` | That date or owner narrows nothing, and documents nothing |
-| `[anything]`, or `(1870–1942)` straight after a name | Nothing about ownership |
+| `[anything]`, or life dates such as `(1870–1942)` after a name | Nothing about ownership |
 
 Each year gets one class.
 
@@ -56,6 +56,27 @@ The brief left these choices open.
   says that Roth had the work in that year.
 - It reads English and reasons in whole years, so it misses two months that are out of order within
   one year. A line break isn't punctuation.
+
+### Life dates
+
+Life dates after a name never change the class of a year. They're a parenthesis that holds only a
+plain range, which may be open ("1902–", "?–1980") or follow "née Weiss", or only years of birth and
+death ("b. 1902", "born Berlin, 1902"). A range after a place or a comma is years of ownership.
+
+For this, a name takes in what belongs to it after a comma: "Jr.", "Sr.", "Esq.", "4th Bt.", a degree
+or an honor, a title and "née Weiss". Each name of a couple counts, and so does another person's, as
+in "sold to Roth", "widow of Roth" and "his wife, Anna". A range that's open, or under 35 years, gets
+a note, since it may have been meant as ownership.
+
+- A degree or an honor is dotted capitals, up to four plain ones, or one of a few such as "Ph.D.". It
+  has to come before any place. Letters that spell a state or a listed place are that place, apart
+  from "M.D." and "M.A.".
+- After a title that isn't on the page's lists, an occupation ("Max Adler, banker") or a second name
+  with no "and", a range is read as ownership. So is one that shares its parenthesis with other words
+  ("Berlin, 1902–1980"), or that ends in a death ("1929–d. 1956"). Each can give a false all-clear.
+  Square brackets are always safe.
+- After "his son," or "private collection,", a range that follows an unlisted town is read as life
+  dates.
 
 ### Which periods end an entry
 

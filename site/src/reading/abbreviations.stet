@@ -1,6 +1,7 @@
 // Tells a period that marks a gap from one that only ends an abbreviation.
 import ./letters { follows_closing_letters, is_within_run }
 import ./parentheses { after_own_parentheses, has_dealer_at, has_only_own_parentheses }
+import ./suffixes { long_degrees }
 import ./tokens { Token, has_phrase_at, is_capitalized_at, text_at }
 import ./vocabulary { sense_at }
 
@@ -18,8 +19,8 @@ const leading: List<Text> = [
 
 // These come after a name, and so may be the last word of an entry.
 const trailing: List<Text> = [
-  "co", "cie", "inc", "ltd", "corp", "bros", "jr", "sr", "esq", "bt", "bart", "coll", "etc", "ave",
-  "mass", "conn", "calif", "penn", "mich", "ill", "fla", "pa", "va", "md",
+  "co", "cie", "inc", "ltd", "corp", "bros", "jr", "jnr", "sr", "snr", "kt", "esq", "bt", "bart",
+  "coll", "etc", "ave", "mass", "conn", "calif", "penn", "mich", "ill", "fla", "pa", "va", "md",
 ]
 
 // These are places even where someone's initials could stand.
@@ -53,7 +54,7 @@ pub fn period_at(tokens: [Token], at: Int) -> Period {
     return if ends { :both } else { :abbreviation }
   }
 
-  if leading.has(word.text) { :abbreviation } else { :full_stop }
+  if leading.has(word.text) or long_degrees.has(word.text) { :abbreviation } else { :full_stop }
 }
 
 // An initial leads to a name, so the period of "Charles I. Sold 1650" has to end an entry.

@@ -22,6 +22,11 @@ pub data DatePhrase {
 
 pub fn DatePhrase.has(self, cue: Cue) -> Bool { @cues.has(cue) }
 
+// Whether the phrase itself says how its year bears on the ownership.
+pub fn DatePhrase.is_directed(self) -> Bool {
+  @cues.any(cue => cue is :by | :at_least | :still | :until | :from | :before | :after)
+}
+
 // Whether the token at this position is part of one of these dates, which are in order.
 pub fn is_dated(dates: [DatePhrase], at: Int) -> Bool {
   dates.get(dates.partition_point(date => date.to <= at)) is some(next) and next.from <= at

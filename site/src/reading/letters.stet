@@ -5,6 +5,7 @@ import ./dates { find_dates, is_dated }
 import ./names { is_lead_in }
 import ./owner_words { kind_of }
 import ./places { state_codes }
+import ./suffixes { long_degrees }
 import ./tokens { Token, is_capitalized_at, text_at }
 import ./vocabulary { sense_at }
 
@@ -17,7 +18,7 @@ const company_forms: List<Text> = [
 const longest_run = 8
 
 pub fn follows_closing_letters(tokens: [Token], at: Int) -> Bool {
-  if is_state_code(tokens, at - 1) { return true }
+  if is_state_code(tokens, at - 1) or long_degrees.has(tokens[at - 1].text) { return true }
   from = start_of_run(tokens, at) else return false
   letters = tokens[from..at].filter(token => token.kind == :word).map(token => token.text).join("")
   if letters == "nd" and not tokens[at - 1].is_capitalized { return from > 0 }

@@ -1,1 +1,87 @@
 // Takes life dates out of a clause, so that nothing that's read from it can depend on them.
+import ../rules/entry { Span }
+import ../rules/years { distant_future }
+import ./dates { DatePhrase, find_dates }
+import ./name_ends { Bearer, name_ends }
+import ./names { Name, find_name }
+import ./suffixes { is_maiden }
+import ./tokens { Token, parenthesis_at, span_of, text_at, tokenize }
+import ./vocabulary { senses_in }
+
+pub data Life { words: Span, bearer: Bearer }
+
+// Returns the tokens that are left, and the life dates in their order.
+pub fn split_life_dates(tokens: [Token]) -> (List<Token>, List<Life>) {
+  if not tokens.any(token => token.text == "(" or token.kind == :aside) { return (tokens, []) }
+
+  // Only the dates' positions and cues matter here, and those are the same in any year.
+  dates = find_dates(tokens, distant_future)
+  name = find_name(tokens, dates) else Name { from: tokens.size, to: tokens.size }
+  ends = name_ends(tokens, dates, name)
+  var kept = List<Token>(), lives = List<Life>(), at = 0
+  while at < tokens.size {
+    // The words before the owner's name can name someone too, as in "purchased from Adler".
+    bearer = if 0 < at < name.from { some(Bearer.other) } else { ends.get(at) }
+    if bearer is some(found) and life_dates_at(tokens, at) is some((words, to)) {
+      lives.push(Life { words, bearer: found })
+      at = to
+    } else {
+      kept.push(tokens[at])
+      at += 1
+    }
+  }
+
+  (kept, lives)
+}
+
+// The words of the life dates in the parentheses or brackets here, and the position after those.
+fn life_dates_at(tokens: [Token], at: Int) -> (Span, Int)? {
+  if tokens[at].kind == :aside {
+    text = tokens[at].text
+    is_life = are_life_dates(tokenize(text[1..text.size - 1]))
+    return if is_life { (tokens[at].span, at + 1) } else { none }
+  }
+
+  inside = try parenthesis_at(tokens, at)
+  if are_life_dates(inside) { (span_of(inside), at + inside.size + 2) } else { none }
+}
+
+fn are_life_dates(words: [Token]) -> Bool {
+  dates = find_dates(words, distant_future)
+  if dates.is_empty() or senses_in(words).any(sense => sense.is_verb()) { return false }
+  is_lifespan(words, dates) or are_birth_and_death(words, dates)
+}
+
+// A plain range, which may be open at one end, and may follow a maiden name.
+fn is_lifespan(words: [Token], dates: [DatePhrase]) -> Bool {
+  opening = words[..dates[0].from].map(word => word.text).join(" ")
+  closing = words[dates[dates.size - 1].to..].map(word => word.text).join(" ")
+  if opening is not "" | "?" and not is_maiden(words[0].text) { return false }
+
+  match dates {
+    [death] if words[death.from].text == "-" => closing == "" and could_end_life(death)
+    [birth] => closing is "-" | "- ?" and not birth.is_directed()
+    [birth, death] =>
+      closing == "" and not birth.is_directed() and death.ends_range and could_end_life(death)
+    else => false
+  }
+}
+
+// "(1929–d. 1956)" is an ownership that ended with a death.
+fn could_end_life(date: DatePhrase) -> Bool { not date.has(:life) and not date.has(:at_least) }
+
+// As in "d. after 1942" and "born Berlin, 1902, died 1980", but not "d. 1942, until 1950".
+fn are_birth_and_death(words: [Token], dates: [DatePhrase]) -> Bool {
+  var from = 0
+  for date in dates {
+    says_so = (date.has(:life) and is_life_word(text_at(words, date.from)))
+      or (not date.is_directed()
+        and words[from..date.from].any(word => word.casing == :lower and is_life_word(word.text)))
+    if not says_so and not date.ends_range { return false }
+    from = date.to
+  }
+
+  words[from..].all(word => word.kind == :mark or is_life_word(word.text))
+}
+
+fn is_life_word(word: Str) -> Bool { word is "b" | "d" | "born" | "died" | "fl" }

@@ -1,39 +1,65 @@
 // Life dates narrow nothing, since an estate can keep a work. They can still raise a doubt.
-import ../rules/entry { Entry, Span }
+import ../rules/entry { Span }
 import ../rules/tenure { Tenure }
 import ../rules/years { Year }
 import ./dates { find_dates }
+import ./life_dates { Life }
+import ./owner { Owner }
 import ./remark { Remark }
-import ./tokens { tokenize }
+import ./tokens { Token, text_at, tokenize }
 
 // A shorter range in parentheses may well have been meant as the years of ownership.
 const shortest_likely_life = 35
 
-// Looks at the life dates that come straight after the owner's name, if there are any.
-pub fn remark_on_life(
-  text: Str,
-  entry: Entry,
-  tenure: Tenure,
-  asides: [Span],
-  this_year: Year,
-) -> Remark? {
-  words = try asides.first_where(aside => follows(text, entry.name, aside))
-  written = text[words.from..words.to].trim_chars(brackets)
-  dates = find_dates(tokenize(written), this_year)
-  if dates is [birth, death] and death.years.last - birth.years.first < shortest_likely_life {
-    return Remark { concern: :short_life, words }
+// Looks at the life dates that come after the owner's name, if there are any.
+pub fn remark_on_life(text: Str, owner: Owner, tenure: Tenure, this_year: Year) -> Remark? {
+  lives = lives_of(text, owner)
+  if lives.first_where(life => may_be_ownership(tokens_in(text, life), this_year)) is some(life) {
+    return Remark { concern: :short_life, words: life.words }
   }
 
-  is_death = dates.size == 2 or written.starts_with("d")
-  if is_death and (try dates.last()).years.last < tenure.end.earliest.year {
-    return Remark { concern: :held_after_death, words }
+  // A couple can hold the work until the second of them dies.
+  var deaths = List<(Year, Span)>()
+  for life in lives.filter(life => life.bearer == :owner) {
+    deaths.push((try year_of_death(tokens_in(text, life), this_year), life.words))
   }
 
-  none
+  (year, words) = try deaths.max_by(death => death.0)
+  if year < tenure.end.earliest.year { Remark { concern: :held_after_death, words } } else { none }
+}
+
+// Other words that were set aside straight after the name count too, as in "Roth, d. 1942".
+fn lives_of(text: Str, owner: Owner) -> List<Life> {
+  name = owner.entry.name
+  lives = owner.lives.filter(life => name.to <= life.words.from)
+  if not lives.is_empty() { return lives }
+  words = owner.asides.first_where(aside => follows(text, name, aside)) else return []
+  [Life { words, bearer: :owner }]
+}
+
+fn follows(text: Str, name: Span, aside: Span) -> Bool {
+  name.to <= aside.from and text[name.to..aside.from].trim() is "" | "(" | ","
 }
 
 const brackets = ascii_set("[]")
 
-fn follows(text: Str, name: Span, aside: Span) -> Bool {
-  name.to <= aside.from and text[name.to..aside.from].trim() is "" | "(" | ","
+fn tokens_in(text: Str, life: Life) -> List<Token> {
+  tokenize(text[life.words.from..life.words.to].trim_chars(brackets))
+}
+
+// Whether the range is short, or open at one end.
+fn may_be_ownership(words: [Token], this_year: Year) -> Bool {
+  match find_dates(words, this_year) {
+    [date] => text_at(words, date.from) == "-" or text_at(words, date.to) == "-"
+    [birth, death] =>
+      death.ends_range and death.years.last - birth.years.first < shortest_likely_life
+    else => false
+  }
+}
+
+fn year_of_death(words: [Token], this_year: Year) -> Year? {
+  dates = find_dates(words, this_year)
+  last = try dates.last()
+  is_death = dates.size == 2 or text_at(words, 0).starts_with("d")
+  if is_death and not last.has(:after) { last.years.last } else { none }
 }

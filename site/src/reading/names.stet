@@ -68,7 +68,7 @@ fn next_recipient(tokens: [Token], dates: [DatePhrase], from: Int) -> Int? {
   none
 }
 
-fn end_of_name(tokens: [Token], dates: [DatePhrase], from: Int) -> Int {
+pub fn end_of_name(tokens: [Token], dates: [DatePhrase], from: Int) -> Int {
   var to = from + 1
   while to < tokens.size and not is_dated(dates, to) {
     goes_on = if tokens[to].text == "," {

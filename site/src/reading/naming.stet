@@ -16,6 +16,12 @@ pub fn is_anonymous(name: [Token]) -> Bool {
 
 pub fn is_place(words: [Token]) -> Bool { words.all(word => kind_of(word) == :place) }
 
+// Whether the words are a person's name even where a town could stand, as after "his son,".
+pub fn is_full_name(words: [Token]) -> Bool {
+  is_introduced = words.first().map(kind_of) is some(:title | :letter)
+  has_own_name(words) and (is_introduced or words.count(word => kind_of(word) == :own) >= 2)
+}
+
 // Whether the words aren't even about an owner, like the "Paris" of "purchased in Paris by Roth".
 pub fn is_circumstance(words: [Token]) -> Bool {
   senses_in(words).is_empty() and words.all(word => kind_of(word) is :place | :plain | :link)

@@ -4,6 +4,7 @@ import ../rules/meaning { Meaning }
 import ../rules/years { Year, Years, distant_future, distant_past }
 import ./clauses { Clause }
 import ./dates { DatePhrase, find_dates, is_dated }
+import ./life_dates { Life, split_life_dates }
 import ./names { Name, find_name }
 import ./naming { is_anonymous, is_one_sale }
 import ./numerals { hides_year }
@@ -13,10 +14,16 @@ import ./tokens { Token, has_phrase_at, is_capitalized_at, span_of, text_at }
 import ./vocabulary { sense_at, senses_in }
 
 // `asides` are the words that say nothing about ownership, such as life dates.
-pub data Owner { entry: Entry, asides: List<Span> = [], remarks: List<Remark> = [] }
+pub data Owner {
+  entry: Entry,
+  lives: List<Life>,
+  asides: List<Span> = [],
+  remarks: List<Remark> = [],
+}
 
 pub fn read_owner(clause: Clause, this_year: Year) -> Owner {
-  tokens = clause.tokens
+  (tokens, lives) = split_life_dates(clause.tokens)
+  words = span_of(clause.tokens)
   dates = find_dates(tokens, this_year)
   found = find_name(tokens, dates)
   name = found else Name { from: tokens.size, to: tokens.size }
@@ -25,22 +32,29 @@ pub fn read_owner(clause: Clause, this_year: Year) -> Owner {
   outcomes = read_dates(parts)
   var owner = Owner {
     entry: Entry {
-      words: span_of(tokens),
-      name: span_of(if found is none { tokens } else { tokens[name.from..name.to] }),
+      words,
+      name: if found is none { words } else { shown_name(tokens[name.from..name.to], lives) },
       standing: standing_of(parts, outcomes),
       is_dealer,
       link: clause.link,
     },
-    asides: tokens.filter(token => token.kind == :aside).map(token => token.span),
+    asides: lives.map(life => life.words)
+      + tokens.filter(token => token.kind == :aside).map(token => token.span),
+    lives,
   }
 
-  if found is none {
-    owner.remarks.push(Remark { concern: :no_name, words: span_of(tokens) })
-  }
+  if found is none { owner.remarks.push(Remark { concern: :no_name, words }) }
 
   owner.add_dates(parts, outcomes, this_year)
   owner.add_remarks(parts)
   owner
+}
+
+// A name is shown as far as any life dates that interrupt it.
+fn shown_name(name: [Token], lives: [Life]) -> Span {
+  whole = span_of(name)
+  life = lives.first_where(life => whole.covers(life.words)) else return whole
+  span_of(name.filter(token => token.span.to <= life.words.from))
 }
 
 fn is_in_parentheses(tokens: [Token], at: Int) -> Bool {

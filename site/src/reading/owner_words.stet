@@ -25,6 +25,15 @@ pub fn kind_of(token: Token) -> WordKind {
   kinds.get(token.text.trim_suffix("'s")) else if token.casing == :lower { :plain } else { :own }
 }
 
+pub fn is_artist_or_sitter(token: Token) -> Bool {
+  token.text.trim_suffix("'s") is "artist" | "painter" | "sculptor" | "sitter"
+}
+
+// Whether the word is for one member of a family.
+pub fn is_relative(token: Token) -> Bool {
+  kind_of(token) == :person and not is_artist_or_sitter(token)
+}
+
 const kinds = kinds_by_word()
 
 fn kinds_by_word() -> Map<Text, WordKind> {

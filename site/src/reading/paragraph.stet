@@ -1,5 +1,5 @@
 // Reads a whole provenance paragraph.
-import ../rules/entry { Entry, Span }
+import ../rules/entry { Span }
 import ../rules/timeline { Timeline }
 import ../rules/years { Year }
 import ./clauses { split_clauses }
@@ -12,22 +12,19 @@ pub data Reading { text: Text, timeline: Timeline, asides: List<Span>, remarks: 
 
 // `this_year` is what "to the present" stands for.
 pub fn read_paragraph(text: Str, this_year: Year) -> Reading {
-  var entries = List<Entry>(), asides = List<Span>(), remarks = List<Remark>()
+  var asides = List<Span>(), remarks = List<Remark>()
   end = end_of_paragraph(text)
   if end < text.size { asides.push(Span { from: end, to: text.size }) }
 
   tokens = tokenize(text[..end])
   has_heading = tokens.first()?.text == "provenance"
-  for clause in split_clauses(tokens[if has_heading { 1 } else { 0 }..], edit remarks) {
-    owner = read_owner(clause, this_year)
-    entries.push(owner.entry)
+  clauses = split_clauses(tokens[if has_heading { 1 } else { 0 }..], edit remarks)
+  owners = clauses.map(clause => read_owner(clause, this_year))
+  timeline = Timeline(owners.map(owner => owner.entry))
+  for at, owner in owners {
     asides.extend(owner.asides)
     remarks.extend(owner.remarks)
-  }
-
-  timeline = Timeline(entries)
-  for at, entry in timeline.entries {
-    if remark_on_life(text, entry, timeline.tenures[at], asides, this_year) is some(remark) {
+    if remark_on_life(text, owner, timeline.tenures[at], this_year) is some(remark) {
       remarks.push(remark)
     }
   }

@@ -3,6 +3,7 @@ import ./abbreviations { is_no_surname }
 import ./naming { is_anonymous }
 import ./owner_words { kind_of }
 import ./parentheses { has_only_own_parentheses }
+import ./suffixes { long_degrees }
 import ./tokens { Token, is_capitalized_at, span_of, text_at }
 
 table word_for(short: Str) -> Str? {
@@ -41,6 +42,11 @@ fn abbreviation_at(tokens: [Token], at: Int) -> (Text, Int)? {
   has_period = text_at(tokens, at + 1) == "."
   if has_period and word_for(tokens[at].text) is some(word) { return (Text(word), at + 1) }
 
+  letters = tokens[at].text + text_at(tokens, at + 2)
+  if has_period and text_at(tokens, at + 3) == "." and long_degrees.has(letters) {
+    return (letters, at + 3)
+  }
+
   degree = if has_period { at + 2 } else { at + 1 }
   is_doctor = tokens[at].text == "dr"
     and text_at(tokens, degree) is "med" | "jur" | "phil"
@@ -49,6 +55,8 @@ fn abbreviation_at(tokens: [Token], at: Int) -> (Text, Int)? {
 }
 
 fn ends_entry(word: Str, is_capitalized: Bool, tokens: [Token], next: Int) -> Bool {
+  // The last period of "Ph.D." is left to be judged as that of "M.D." is.
+  if long_degrees.has(word) { return true }
   if has_only_own_parentheses(tokens, next) { return false }
   match word {
     // As in "Priv. Bank Coutts".

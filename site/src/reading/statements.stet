@@ -6,7 +6,7 @@ import ./context { Context, context_after_name, context_before_name }
 import ./dates { DatePhrase }
 import ./interpret { meaning_of }
 import ./names { Name }
-import ./tokens { Token, is_capitalized_at, span_of, text_at }
+import ./tokens { Token, is_capitalized_at, span_of }
 import ./vocabulary { sense_at }
 
 pub type Outcome = stated(Statement) | life_date(Span) | unread(Span)
@@ -53,9 +53,9 @@ fn Parts.context_of(self, at: Int, is_first: Bool, lead_in: Context, previous: C
 fn Parts.outcome_of(self, at: Int, is_first: Bool, context: Context) -> Outcome {
   date = DatePhrase { ..@dates[at], cues: @dates[at].cues + context.cues }
   words = span_of(@tokens[date.from..date.to])
-  if @is_life_date(at, date) { return :life_date(words) }
+  if is_life_date(date) { return :life_date(words) }
   if context.role == :unclear or @is_in_anothers_parentheses(date) { return :unread(words) }
-  if not is_directed(date) and @is_stray(at, is_first, context) { return :unread(words) }
+  if not date.is_directed() and @is_stray(at, is_first, context) { return :unread(words) }
 
   from = match context.first_word {
     some(word) => @context_start(at) + word
@@ -73,20 +73,9 @@ fn Parts.follows_verb(self, date: DatePhrase) -> Bool {
   sense_at(@tokens, date.from - 1)?.is_transfer() else false
 }
 
-// "D. 1942", or a plain range in parentheses straight after a name.
-fn Parts.is_life_date(self, at: Int, date: DatePhrase) -> Bool {
-  if date.has(:life) { return not date.has(:until) and not date.has(:after) }
-  closing = @dates.get(at + 1) else return false
-
-  // "(1929–d. 1956)" is an ownership that ended with a death.
-  if closing.has(:life) { return false }
-  follows_name = date.from - 1 == @name.to or (1 < date.from < @name.from)
-  follows_name
-    and not is_directed(date)
-    and closing.ends_range
-    and not closing.has(:at_least)
-    and text_at(@tokens, date.from - 1) == "("
-    and text_at(@tokens, closing.to) == ")"
+// As in "d. 1942". A parenthesis that holds only life dates has been taken out by now.
+fn is_life_date(date: DatePhrase) -> Bool {
+  date.has(:life) and not date.has(:until) and not date.has(:after)
 }
 
 // As in "purchased from Adler (who had it since 1920) by Roth".
@@ -94,11 +83,6 @@ fn Parts.is_in_anothers_parentheses(self, date: DatePhrase) -> Bool {
   date.to <= @name.from
     and @name.from < @name.to
     and @tokens[date.to..@name.from].first_where(token => token.text is "(" | ")")?.text == ")"
-}
-
-// Whether the phrase itself says how its year bears on the ownership.
-fn is_directed(date: DatePhrase) -> Bool {
-  date.cues.any(cue => cue is :by | :at_least | :still | :until | :from | :before | :after)
 }
 
 const words_after_dates: List<Text> = [

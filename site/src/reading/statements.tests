@@ -1,4 +1,5 @@
 import ./dates { find_dates }
+import ./life_dates { split_life_dates }
 import ./names { find_name }
 import ./tokens { tokenize }
 
@@ -22,10 +23,11 @@ fn describe(outcome: Outcome) -> Text {
 }
 
 fn read(clause: Str) -> Text {
-  tokens = tokenize(clause)
+  (tokens, lives) = split_life_dates(tokenize(clause))
   dates = find_dates(tokens, 2027)
   name = find_name(tokens, dates) else panic("each of these clauses has a name")
-  read_dates(Parts { tokens, dates, name, is_auction: false }).map(describe).join(", ")
+  outcomes = read_dates(Parts { tokens, dates, name, is_auction: false })
+  (lives.map(_ => Text("life")) + outcomes.map(describe)).join(", ")
 }
 
 test "each phrase gets its meaning" {
