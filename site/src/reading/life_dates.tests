@@ -177,3 +177,8 @@ test "a death raises no doubt while one of a couple lives, or if it's someone el
   )
   expect concerns_in("{owner}, until 1950").is_empty()
 }
+
+test "the last of some dotted letters doesn't make a death of the year after it" {
+  owner = each("Max Adler, M.D. (1902–1980)", "Max Adler, M.D.", "Max Adler, Washington, D.C.")
+  expect dates_in("purchased by {owner} in 1938") == ["acquired in 1938, left in 1938 or later"]
+}
