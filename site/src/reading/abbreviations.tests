@@ -1,4 +1,4 @@
-import ./helpers { classes_in, concerns_in, owners_in }
+import ./helpers { classes_in, concerns_in, dates_in, owners_in }
 
 test "the period after a state, a company's form or n.d. ends the entry" {
   (entry, owner) = each(
@@ -146,4 +146,15 @@ test "a dealer or a sale in parentheses begins an entry after a possible gap" {
   expect owners_in(paragraph) == "Hugo Roth > Max Adler // {shown}"
   expect concerns_in(paragraph) == [:guessed_gap]
   expect classes_in(paragraph) == "1933–1945 uncertain"
+}
+
+test "no dotted capitals change the date that follows them" {
+  capitals = "ABCDEFGHIJKLMNOPQRSTUVWXYZ"
+  last = each(0..26)
+  for opening in ["D.", "M.", "C.B.", "N. "] {
+    for date in ["1938", "by 1938", "in 1938", "c. 1938", "d. 1938", "1938–60"] {
+      expect dates_in("Max Adler, {opening}{capitals[last..last + 1]}. {date}")
+        == dates_in("Max Adler, Basel {date}")
+    }
+  }
 }
