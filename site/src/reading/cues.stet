@@ -63,10 +63,18 @@ expect cues.keys().all(phrase => phrase.count(" ") < longest_phrase)
 fn cue_ending_at(tokens: [Token], end: Int) -> (Cue, Int)? {
   for length in reverse 1..=min(longest_phrase, end) {
     phrase = tokens[end - length..end].map(token => token.text).join(" ")
-    if cues.get(phrase) is some(cue) { return (cue, length) }
+    if cues.get(phrase) is some(cue) and not is_later_capital(tokens, end - length) {
+      return (cue, length)
+    }
   }
 
   if is_calendar_at(tokens, end - 1) { (Cue.moment, 1) } else { none }
+}
+
+// The "D." of "M.D." doesn't mean "died", nor the "C." of "D.C." "circa".
+fn is_later_capital(tokens: [Token], at: Int) -> Bool {
+  text_at(tokens, at - 1) == "."
+    and [at - 2, at].all(it => is_capitalized_at(tokens, it) and text_at(tokens, it).size == 1)
 }
 
 // Whether this token is part of a day or a month, as in "May 12, 1931" or "30 June–2 July 1939".
