@@ -7,3 +7,53 @@ test "the father of the present owner doesn't still have the work" {
   expect dates_in(paragraph) == ["acquired in 1925, left in 1970", "acquired in 1970, still held"]
   expect classes_over(paragraph, Years(1925, 2027)) == "1925–2027 documented"
 }
+
+test "any relative of the present owner reads the same either way round, and no longer has the work" {
+  relative = each(
+    "mother",
+    "uncle",
+    "late husband",
+    "parents",
+    "great-grandfather",
+    "great-great-aunt",
+    "father-in-law",
+    "stepmother",
+    "ancestor",
+    "relative",
+    "family",
+  )
+
+  for owner in ["present owner", "current owner", "Present Owner"] {
+    for words in [
+      "the {owner}'s {relative}",
+      "the {relative} of the {owner}",
+      "a {relative} of the {owner}",
+      "{relative} of {owner}",
+      "the collection of the {relative} of the {owner}",
+    ] {
+      alone = "Acquired by {words}, 1925"
+      expect classes_over(alone, Years(1925, 2027)) == "1925 documented, 1926–2027 uncertain"
+      expect classes_over("{alone}; by descent to the {owner}, 1970.", Years(1925, 2027))
+        == "1925–2027 documented"
+    }
+  }
+}
+
+test "nor does anyone else whose words only mention the present owner" {
+  words = each("a friend of", "the predecessor of", "by descent through the family of", "sale of")
+  expect not dates_in("1925, {words} the present owner")[0].contains("still held")
+}
+
+test "the present owner has it this year" {
+  owner = each(
+    "the present owner",
+    "current owner",
+    "Collection of the present owner",
+    "the private collection of the present owner",
+    "in the possession of the present owner",
+    "Max Adler and the present owner",
+    "purchased from the father of Roth by the present owner",
+  )
+
+  expect dates_in("{owner}, 1970") == ["acquired in 1970, still held"]
+}
