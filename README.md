@@ -50,7 +50,9 @@ The brief left these choices open.
   had the work. So do "private collection" and "whereabouts unknown".
 - The years at the two ends of a gap are documented, with a caution. But a gap, or an unnamed owner,
   with no whole year inside it makes the years that it touches uncertain, or it would pass unseen.
-- The last owner isn't assumed to have the work today, unless the words say so.
+- The last owner isn't assumed to have the work today, unless the words say so. "Collection of the
+  present owner" does, and "the father of the present owner" doesn't, nor any other relative or the
+  family. A final "since 1925" or "to the present" says so of anyone.
 - Other words can still fix the purchase of an owner who has only "by 1931". In "Roth, until 1931;
   Adler, by 1931", Roth's date and the semicolon put it in 1931. So would "Roth, by 1931", which
   says that Roth had the work in that year.

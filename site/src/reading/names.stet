@@ -1,7 +1,7 @@
 // Finds who a clause is about, among words such as "purchased 1931 from Roth by".
 import ./dates { DatePhrase, is_dated }
 import ./naming { is_anonymous, is_circumstance, is_place }
-import ./tokens { Token, is_capitalized_at, text_at }
+import ./tokens { Token, has_phrase_at, is_capitalized_at, text_at }
 import ./vocabulary { Sense, sense_at, senses_in }
 
 // The name covers the tokens `from..to`.
@@ -87,6 +87,7 @@ pub fn end_of_name(tokens: [Token], dates: [DatePhrase], from: Int) -> Int {
 }
 
 fn is_part_of_name(tokens: [Token], at: Int) -> Bool {
+  if joins_relative(tokens, at) { return true }
   token = tokens[at]
   match token.kind {
     :aside => false
@@ -94,6 +95,15 @@ fn is_part_of_name(tokens: [Token], at: Int) -> Bool {
     :mark =>
       token.text is "." | "&" | "/" or (token.text == "-" and is_capitalized_at(tokens, at + 1))
     :word => token.is_capitalized or not ends_name(tokens, at)
+  }
+}
+
+// As in "great-aunt" and "son-in-law".
+fn joins_relative(tokens: [Token], at: Int) -> Bool {
+  match tokens[at].text {
+    "-" if text_at(tokens, at - 1) is "great" | "grand" | "step" | "half" => true
+    "-" | "in" => [0, 1, 2].any(back => has_phrase_at(tokens, at - back, "- in - law"))
+    else => false
   }
 }
 

@@ -1,6 +1,6 @@
 // Decides whether the words that stand for an owner say who it was. They count only if something in
 // them shows that they do, since a year that's wrongly called documented is never looked into.
-import ./owner_words { kind_of }
+import ./owner_words { is_kin, kind_of }
 import ./tokens { Token, has_phrase_at, text_at }
 import ./vocabulary { senses_in }
 
@@ -32,12 +32,32 @@ pub fn is_one_sale(name: [Token]) -> Bool {
   senses_in(name).has(:auction) and not name.any(word => word.text is "sales" | "house" | "no")
 }
 
+// Whether the words are for the present owner, and not for "the father of the present owner".
+pub fn is_present_owner(name: [Token]) -> Bool {
+  at = name.size - 2
+  if at < 0 or not mentions_present_owner(name[at..]) { return false }
+  link = if text_at(name, at - 1) == "the" { at - 2 } else { at - 1 }
+  if text_at(name, link) != "of" { return true }
+  not name.any(is_kin)
+    and text_at(name, link - 1) is "collection" | "collections" | "property" | "possession"
+      | "ownership" | "hands"
+}
+
+fn mentions_present_owner(words: [Token]) -> Bool {
+  ["present owner", "present owner's", "current owner", "current owner's"].any(
+    phrase => has_phrase(words, phrase)
+  )
+}
+
 fn says_who(name: [Token]) -> Bool {
   if name.find_where(word => word.text is "named" | "called" | "certain") is some(at) {
     return has_own_name(name[at + 1..])
   }
 
   if senses_in(name).any(sense => sense.hides_owner()) { return false }
+
+  // "An uncle of the present owner" is as definite as "the present owner's uncle".
+  if name.any(is_kin) and mentions_present_owner(name) { return true }
   words = before_vague_word(name)
   has_own_name(words) or names_body_by_place(words) or points_to_someone(words)
 }
@@ -97,12 +117,12 @@ fn names_body_by_place(words: [Token]) -> Bool {
 
 const definite_phrases: List<Text> = [
   "his", "her", "their", "whose", "the artist", "the artist's", "the sitter", "the sitter's",
-  "the same", "the above", "present owner", "present owner's", "current owner", "current owner's",
-  "british museum",
+  "the same", "the above", "british museum",
 ]
 
 fn points_to_someone(words: [Token]) -> Bool {
   if definite_phrases.any(phrase => has_phrase(words, phrase)) { return true }
+  if mentions_present_owner(words) { return true }
 
   // "The widow of a collector" is no more definite than the collector is.
   if has_phrase(words, "of") { return false }

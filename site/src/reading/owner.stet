@@ -6,11 +6,11 @@ import ./clauses { Clause }
 import ./dates { DatePhrase, find_dates, is_dated }
 import ./life_dates { Life, split_life_dates }
 import ./names { Name, find_name }
-import ./naming { is_anonymous, is_one_sale }
+import ./naming { is_anonymous, is_one_sale, is_present_owner }
 import ./numerals { hides_year }
 import ./remark { Remark }
 import ./statements { Outcome, Parts, read_dates }
-import ./tokens { Token, has_phrase_at, is_capitalized_at, span_of, text_at }
+import ./tokens { Token, is_capitalized_at, span_of, text_at }
 import ./vocabulary { sense_at, senses_in }
 
 // `asides` are the words that say nothing about ownership, such as life dates.
@@ -117,11 +117,7 @@ fn Owner.add_dates(edit self, parts: Parts, outcomes: [Outcome], this_year: Year
 
 // "The present owner" has the work today, and so does a last owner who has had it "since 1960".
 fn Owner.words_for_today(self, parts: Parts) -> Span? {
-  if ["present owner", "current owner"].any(
-    it => has_phrase_at(parts.tokens, parts.name.to - 2, it)
-  ) {
-    return @entry.name
-  }
+  if is_present_owner(parts.tokens[parts.name.from..parts.name.to]) { return @entry.name }
 
   (date, statement) = (try parts.dates.last(), try @entry.statements.last())
   is_since =

@@ -34,6 +34,24 @@ pub fn is_relative(token: Token) -> Bool {
   kind_of(token) == :person and not is_artist_or_sitter(token)
 }
 
+// Whether the word is for someone's relatives or heirs, whether one or many.
+pub fn is_kin(token: Token) -> Bool {
+  word = token.text.trim_suffix("'s")
+  is_relative(token)
+    or (kind_of(token) == :group and word != "forces")
+    or other_kin.has(word)
+    or other_kin.has(word.trim_suffix("s"))
+}
+
+// These, and their plurals, don't point to anyone by themselves.
+const other_kin: List<Text> = [
+  "relative", "relation", "ancestor", "forebear", "descendant", "parent", "grandparent", "spouse",
+  "sibling", "sister", "nephew", "niece", "cousin", "uncle", "aunt", "grandson", "granddaughter",
+  "grandchild", "grandchildren", "grandnephew", "grandniece", "stepfather", "stepmother", "stepson",
+  "stepdaughter", "stepchildren", "godfather", "godmother", "godson", "goddaughter", "heiress",
+  "legatee", "executor",
+]
+
 const kinds = kinds_by_word()
 
 fn kinds_by_word() -> Map<Text, WordKind> {
