@@ -1,0 +1,1 @@
+// Tells an owner who's given only by a tie to an earlier one, as "his son" is.
