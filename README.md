@@ -116,7 +116,7 @@ Adler, Dr. med. Knoedler" is one owner. An abbreviation that the page doesn't kn
 ### Who counts as named
 
 An owner is named when the entry gives a person's or a body's own name, or points to someone
-definite, as "the artist", "his widow" and "the present owner" do. Anything else is unnamed, such as
+definite, as "the artist" and "the present owner's father" do. Anything else is unnamed, such as
 "Swiss dealer", "European collection" or "no information", and documents no year. A sale that names
 no house counts only when it has a year of its own, and then documents just that year.
 
@@ -129,6 +129,17 @@ and places. That has limits.
 - Some real names are called unnamed: one typed in lower case, one that's only initials or a listed
   word ("E.R.R.", "Holland"), "Rothschild private collection", and one that follows a kind of owner
   and a comma ("Swiss dealer, Theodor Fischer"), where a place is expected.
+
+An owner who's given only by a tie, such as "his son", "the family" or "heirs of the above", is named
+only if the nearest earlier owner who isn't a dealer or a sale has a name, even a doubtful one. That
+passes down a line of heirs until one has a name of their own, as "his son, Karl Weiss" does.
+
+- A dealer is known by its parentheses. Without them, "Galerie Fischer; his widow" is named.
+- The page doesn't ask whom a tie fits. "His heirs" are unnamed after "whereabouts unknown" or a bare
+  "by descent", and named after "the Gestapo".
+- One word after a tie and a comma is taken for a town, so "his son, Karl" has no name of his own,
+  while "his son Karl" and "his son, Dr. Weiss" do. Two unlisted words, as in "his son, Bad Homburg",
+  pass for a name.
 
 ## What's proved
 

@@ -1,6 +1,6 @@
 // Decides whether the words that stand for an owner say who it was. They count only if something in
 // them shows that they do, since a year that's wrongly called documented is never looked into.
-import ./owner_words { is_kin, kind_of }
+import ./owner_words { is_artist_or_sitter, is_kin, kind_of }
 import ./tokens { Token, has_phrase_at, text_at }
 import ./vocabulary { senses_in }
 
@@ -18,8 +18,18 @@ pub fn is_place(words: [Token]) -> Bool { words.all(word => kind_of(word) == :pl
 
 // Whether the words are a person's name even where a town could stand, as after "his son,".
 pub fn is_full_name(words: [Token]) -> Bool {
-  is_introduced = words.first().map(kind_of) is some(:title | :letter)
-  has_own_name(words) and (is_introduced or words.count(word => kind_of(word) == :own) >= 2)
+  kinds = words.map(kind_of)
+  is_introduced = kinds.has(:title) or kinds.first() == :letter
+  has_own_name(words) and (is_introduced or kinds.count(kind => kind == :own) >= 2)
+}
+
+// Whether the words say who someone is without the help of any earlier entry.
+pub fn is_definite(name: [Token]) -> Bool {
+  words = before_vague_word(name)
+  has_own_name(words)
+    or names_body_by_place(words)
+    or mentions_present_owner(name)
+    or words.any(word => is_artist_or_sitter(word) or kind_of(word) == :state)
 }
 
 // Whether the words aren't even about an owner, like the "Paris" of "purchased in Paris by Roth".
@@ -43,7 +53,7 @@ pub fn is_present_owner(name: [Token]) -> Bool {
       | "ownership" | "hands"
 }
 
-fn mentions_present_owner(words: [Token]) -> Bool {
+pub fn mentions_present_owner(words: [Token]) -> Bool {
   ["present owner", "present owner's", "current owner", "current owner's"].any(
     phrase => has_phrase(words, phrase)
   )

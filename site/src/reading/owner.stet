@@ -10,18 +10,22 @@ import ./naming { is_anonymous, is_one_sale, is_present_owner }
 import ./numerals { hides_year }
 import ./remark { Remark }
 import ./statements { Outcome, Parts, read_dates }
+import ./ties { is_go_between, is_only_tie }
 import ./tokens { Token, is_capitalized_at, span_of, text_at }
 import ./vocabulary { sense_at, senses_in }
 
 // `asides` are the words that say nothing about ownership, such as life dates.
 pub data Owner {
   entry: Entry,
+  // Whether "his son" would be named after this entry. It can be so even if the owner is doubtful.
+  names_heirs: Bool,
   lives: List<Life>,
   asides: List<Span> = [],
   remarks: List<Remark> = [],
 }
 
-pub fn read_owner(clause: Clause, this_year: Year) -> Owner {
+// `are_ties_named` is the `names_heirs` of the entry before, or false if there is none.
+pub fn read_owner(clause: Clause, are_ties_named: Bool, this_year: Year) -> Owner {
   (tokens, lives) = split_life_dates(clause.tokens)
   words = span_of(clause.tokens)
   dates = find_dates(tokens, this_year)
@@ -30,14 +34,16 @@ pub fn read_owner(clause: Clause, this_year: Year) -> Owner {
   is_dealer = is_in_parentheses(tokens, name.from)
   parts = Parts { tokens, dates, name, is_auction: is_auction(tokens, dates, name, is_dealer) }
   outcomes = read_dates(parts)
+  has_name = is_named(parts, outcomes, are_ties_named)
   var owner = Owner {
     entry: Entry {
       words,
       name: if found is none { words } else { shown_name(tokens[name.from..name.to], lives) },
-      standing: standing_of(parts, outcomes),
+      standing: standing_of(parts, has_name),
       is_dealer,
       link: clause.link,
     },
+    names_heirs: if is_go_between(parts, is_dealer, has_name) { are_ties_named } else { has_name },
     asides: lives.map(life => life.words)
       + tokens.filter(token => token.kind == :aside).map(token => token.span),
     lives,
@@ -67,15 +73,20 @@ fn is_auction(tokens: [Token], dates: [DatePhrase], name: Name, is_dealer: Bool)
   has_lot or senses_in(tokens[name.from..name.to]).has(:auction)
 }
 
-fn standing_of(parts: Parts, outcomes: [Outcome]) -> Standing {
-  name = parts.tokens[parts.name.from..parts.name.to]
+fn standing_of(parts: Parts, has_name: Bool) -> Standing {
   for at in 0..parts.tokens.size {
     if doubts_owner(parts, at) { return :doubtful }
   }
 
+  if has_name { :named } else { :unnamed }
+}
+
+fn is_named(parts: Parts, outcomes: [Outcome], are_ties_named: Bool) -> Bool {
+  name = parts.tokens[parts.name.from..parts.name.to]
+
   // A sale in a known year is definite even without the house's name, and documents just that year.
-  is_dated_sale = is_one_sale(name) and outcomes.any(gives_year_of_sale)
-  if is_anonymous(name) and not is_dated_sale { :unnamed } else { :named }
+  if is_one_sale(name) and outcomes.any(gives_year_of_sale) { return true }
+  not is_anonymous(name) and (are_ties_named or not is_only_tie(parts))
 }
 
 fn gives_year_of_sale(outcome: Outcome) -> Bool {

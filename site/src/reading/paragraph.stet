@@ -4,7 +4,7 @@ import ../rules/timeline { Timeline }
 import ../rules/years { Year }
 import ./clauses { split_clauses }
 import ./lifetimes { remark_on_life }
-import ./owner { read_owner }
+import ./owner { Owner, read_owner }
 import ./remark { Remark }
 import ./tokens { tokenize }
 
@@ -18,8 +18,11 @@ pub fn read_paragraph(text: Str, this_year: Year) -> Reading {
 
   tokens = tokenize(text[..end])
   has_heading = tokens.first()?.text == "provenance"
-  clauses = split_clauses(tokens[if has_heading { 1 } else { 0 }..], edit remarks)
-  owners = clauses.map(clause => read_owner(clause, this_year))
+  var owners = List<Owner>()
+  for clause in split_clauses(tokens[if has_heading { 1 } else { 0 }..], edit remarks) {
+    owners.push(read_owner(clause, owners.last()?.names_heirs else false, this_year))
+  }
+
   timeline = Timeline(owners.map(owner => owner.entry))
   for at, owner in owners {
     asides.extend(owner.asides)
