@@ -74,7 +74,7 @@ a note, since it may have been meant as ownership.
   has to come before any place. Letters that spell a state or a listed place are that place, apart
   from "M.D." and "M.A.".
 - After a title that isn't on the page's lists, an occupation ("Max Adler, banker") or a second name
-  with no "and", a range is read as ownership. So is one that shares its parenthesis with other words
+  with no "and" ("Roth, Anna Roth") or after a place with no comma ("Berlin and Anna Roth"), a range is read as ownership. So is one that shares its parenthesis with other words
   ("Berlin, 1902–1980"), or that ends in a death ("1929–d. 1956"). Each can give a false all-clear.
   Square brackets are always safe.
 - After "his son," or "private collection,", a range that follows an unlisted town is read as life
@@ -134,7 +134,8 @@ An owner who's given only by a tie, such as "his son", "the family" or "heirs of
 only if the nearest earlier owner who isn't a dealer or a sale has a name, even a doubtful one. That
 passes down a line of heirs until one has a name of their own, as "his son, Karl Weiss" does.
 
-- A dealer is known by its parentheses. Without them, "Galerie Fischer; his widow" is named.
+- A dealer is known by its parentheses, or by "dealer", "Gallery", "Galerie" or "Kunsthandel" in its
+  name. So a widow who follows a bare "Knoedler" is taken to be Knoedler's, and is named.
 - The page doesn't ask whom a tie fits. "His heirs" are unnamed after "whereabouts unknown" or a bare
   "by descent", and named after "the Gestapo".
 - One word after a tie and a comma is taken for a town, so "his son, Karl" has no name of his own,
@@ -173,6 +174,10 @@ site/src/rules/histories.stet and promises.stet state the main ones.
 - Which owners are named, and which periods end an entry. Generated cases check that kinds of owner
   and unknown words document no year, that no state's code or run of letters loses an owner, and
   that each abbreviation above gives the dates and classes that its word does.
+- That life dates after a name change no date and no class, that an heir documents years only if the
+  line goes back to a name, and that only the present owner is taken to have the work this year. Also
+  that an owner's own parentheses make no owner or gap, and that a dealer's is never lost. Generated
+  cases check each of these, on the kinds of wording that are described above.
 - Just which years a contradiction covers.
 - The reason and the supporting words for each year. Generated cases check that every year has some
   words, and that the quoted dates alone place the owner of a documented year, or contradict a

@@ -10,7 +10,7 @@ import ./tokens { Token, is_capitalized_at, text_at }
 import ./vocabulary { sense_at }
 
 // After one name, other letters are middle initials, as in "George H.W. Bush".
-const company_forms: List<Text> = [
+pub const company_forms: List<Text> = [
   "sa", "nv", "bv", "kg", "spa", "srl", "sarl", "gmbh", "llc", "plc",
 ]
 

@@ -52,17 +52,20 @@ fn are_life_dates(words: [Token]) -> Bool {
   is_lifespan(words, dates) or are_birth_and_death(words, dates)
 }
 
-// A plain range, which may be open at one end, and may follow a maiden name.
+// A plain range, which may be open at one end, and may have a maiden name beside it.
 fn is_lifespan(words: [Token], dates: [DatePhrase]) -> Bool {
   opening = words[..dates[0].from].map(word => word.text).join(" ")
-  closing = words[dates[dates.size - 1].to..].map(word => word.text).join(" ")
   if opening is not "" | "?" and not is_maiden(words[0].text) { return false }
 
+  closing = words[dates[dates.size - 1].to..]
+  is_closed = closing.is_empty() or is_maiden(text_at(closing, 1))
+  is_open =
+    text_at(closing, 0) == "-" and closing.size <= 2 and closing.all(word => word.kind != :word)
   match dates {
-    [death] if words[death.from].text == "-" => closing == "" and could_end_life(death)
-    [birth] => closing is "-" | "- ?" and not birth.is_directed()
+    [death] if words[death.from].text == "-" => is_closed and could_end_life(death)
+    [birth] => is_open and not birth.is_directed()
     [birth, death] =>
-      closing == "" and not birth.is_directed() and death.ends_range and could_end_life(death)
+      is_closed and not birth.is_directed() and death.ends_range and could_end_life(death)
     else => false
   }
 }

@@ -63,6 +63,8 @@ const people = """
   Anna Roth, Dowager Marchioness of Bath#
   Anna Roth, née von Weiss#
   Anna Roth (née Weiss)#
+  Anna Roth, born Weiss#
+  Hugo Roth, 3rd Laird of Ury#
   Hugo Roth# and Anna Roth#
   Hugo# & Anna# Roth
   Mr.# and Mrs.# Hugo Roth
@@ -109,6 +111,8 @@ fn Lifetime.forms(self) -> List<Text> {
     "(b. {birth}; d. {death})",
     "(born Berlin, {birth}, died in New York, {death})",
     "(née Weiss, {birth}–{death})",
+    "({birth}–{death}, née Weiss)",
+    "({birth}–{(death % 100).zero_pad(2)})",
     "[{birth}–{death}]",
   ]
 }
@@ -147,6 +151,7 @@ test "after any name, a range that follows a place is years of ownership" {
     "Isle of Wight",
     "King's Lynn",
     "London, Duke Street",
+    "5th Avenue",
   )
 
   for person in ["Max Adler", "Max Adler, Jr.", "Anna Roth (née Weiss)", "Hugo and Anna Roth"] {
@@ -158,8 +163,14 @@ test "after any name, a range that follows a place is years of ownership" {
 }
 
 test "so is one after a kind of owner and a place, after a comma, or after life dates" {
-  owner =
-    each("Private collection, Zurich", "his son, Basel", "Roth,", "(Roth)", "Roth (1900–1975)")
+  owner = each(
+    "Private collection, Zurich",
+    "his son, Basel",
+    "Roth,",
+    "Roth, LLC",
+    "(Roth)",
+    "Roth (1900–1975)",
+  )
   expect dates_in("{owner} (1938–1960)") == ["acquired in 1938, left in 1960"]
 }
 

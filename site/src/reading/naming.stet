@@ -46,8 +46,8 @@ pub fn is_one_sale(name: [Token]) -> Bool {
 pub fn is_present_owner(name: [Token]) -> Bool {
   at = name.size - 2
   if at < 0 or not mentions_present_owner(name[at..]) { return false }
-  link = if text_at(name, at - 1) == "the" { at - 2 } else { at - 1 }
-  if text_at(name, link) != "of" { return true }
+  link = name.find_last_where(word => word.text is "of" | "and") else return true
+  if name[link].text == "and" { return true }
   not name.any(is_kin)
     and text_at(name, link - 1) is "collection" | "collections" | "property" | "possession"
       | "ownership" | "hands"

@@ -29,6 +29,7 @@ test "any relative of the present owner reads the same either way round, and no 
       "the {relative} of the {owner}",
       "a {relative} of the {owner}",
       "{relative} of {owner}",
+      "the {relative} of the late {owner}",
       "the collection of the {relative} of the {owner}",
     ] {
       alone = "Acquired by {words}, 1925"

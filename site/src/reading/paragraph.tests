@@ -111,6 +111,8 @@ test "a very long entry doesn't hang the page" {
     ("Roth, by 1931, N.M. ", 3000),
     ("from A.G. Roth, ", 0),
     ("A.G. ", 0),
+    ("Roth, Jr. (1870–1942) and ", 0),
+    ("his son, D.C. (by 1931) ", 3000),
   )
   expect read(piece.repeat(3000)).timeline.entries.sum(it => it.statements.size) == statement_count
 }

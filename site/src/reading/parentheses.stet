@@ -5,6 +5,7 @@ import ./context { is_manner }
 import ./dates { find_dates, is_dated }
 import ./names { is_lead_in }
 import ./owner_words { kind_of }
+import ./suffixes { is_maiden }
 import ./tokens { Token, parenthesis_at, text_at }
 import ./vocabulary { Sense, sense_at }
 
@@ -60,6 +61,8 @@ fn is_about_owner(words: [Token]) -> Bool {
       // After "acquired by", "sold by" or "lent by", a name is someone else who has the work.
       if verb == :getting and not is_manner(words, at + 1) { return false }
       allowing = if verb is none or verb == :sighting or is_sale { :dates } else { :party }
+    } else if word.text is "with" | "then" | "thence" | "later" | "subsequently" {
+      allowing = :dates
     } else if leads_to_party(word.text, verb is not none) {
       allowing = :party
     } else if stock_words.has(word.text) {
@@ -74,13 +77,15 @@ fn is_about_owner(words: [Token]) -> Bool {
   words.any(word => word.kind is :word | :number)
 }
 
-table leads_to_party(word: Str, follows_verb: Bool) -> Bool {
-  "from" or "née" or "nee" or "born" or "died" | _ => true
-  "to" or "of" or "at" or "in" or "through" or "via" | true => true
-  _ | _ => false
+fn leads_to_party(word: Str, follows_verb: Bool) -> Bool {
+  word is "from" | "died"
+    or is_maiden(word)
+    or (follows_verb and word is "to" | "of" | "at" | "in" | "through" | "via")
 }
 
-const stock_words: List<Text> = ["stock", "inv", "inventory", "acc", "no", "nos", "nr", "number"]
+const stock_words: List<Text> = [
+  "stock", "book", "inv", "inventory", "acc", "no", "nos", "nr", "number",
+]
 
 fn fits(word: Token, allowing: Allowing) -> Bool {
   match allowing {
@@ -93,11 +98,13 @@ fn fits(word: Token, allowing: Allowing) -> Bool {
 
 const date_words: List<Text> = [
   "until", "till", "before", "after", "since", "still", "there", "held", "his", "her", "their",
-  "the", "death", "date", "dates", "undated", "n", "b", "d",
+  "the", "death", "date", "dates", "undated", "as",
 ]
 
 fn is_filler(words: [Token], at: Int) -> Bool {
   match words[at].text {
+    "a" | "b" | "d" | "n" => not words[at].is_capitalized
+    _ if words[at].kind == :number => text_at(words, at - 1) == "-"
     "unknown" => text_at(words, at - 1) is "date" | "dates"
     "collection" => text_at(words, at - 1) is "his" | "her" | "their"
     else => is_lead_in(words, at) or date_words.has(words[at].text)

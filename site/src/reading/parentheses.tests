@@ -17,6 +17,7 @@ const endings: List<(Text, Text)> = [
 const own_words: List<Text> = [
   "1938",
   "1938–1960",
+  "1861–00",
   "by 1938",
   "By May 1938",
   "c. 1938",
@@ -44,6 +45,8 @@ const own_words: List<Text> = [
   "sold by his heirs, 1960",
   "confiscated by the Gestapo, 1941",
   "stock no. 4",
+  "stock book no. 4",
+  "as a gift from the above, 1938",
   "Stock No. A123",
   "inv. nos. 4 and 5",
 ]
@@ -54,11 +57,21 @@ const dealers: List<Text> = [
 ]
 
 const other_owners: List<Text> = dealers + [
-  "sale, Christie's, London", "anonymous sale", "his sale, Drouot", "lot 14", "art market",
-  "private collection", "whereabouts unknown", "knoedler", "acquired by Knoedler",
-  "purchased from Adler by Knoedler", "sold by Knoedler",
+  "sale, Christie's, London",
+  "anonymous sale",
+  "his sale, Drouot",
+  "lot 14",
+  "art market",
+  "private collection",
+  "whereabouts unknown",
+  "knoedler",
+  "acquired by Knoedler",
+  "purchased from Adler by Knoedler",
+  "sold by Knoedler",
   "sold 1950 by Knoedler",
   "lent by Knoedler",
+  "N.B.",
+  "acquired from the above, then with Knoedler",
 ]
 
 data Own { first: u8, second: u8? }

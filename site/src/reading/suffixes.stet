@@ -1,9 +1,10 @@
 // The words that belong to a name though they follow a comma, such as "Jr." and "née Weiss".
+import ./letters { company_forms }
 import ./owner_words { kind_of }
 import ./places { places, state_codes }
 import ./tokens { Token }
 
-pub fn is_maiden(word: Str) -> Bool { word is "née" | "ne\u{301}e" | "nee" | "né" }
+pub fn is_maiden(word: Str) -> Bool { word is "née" | "ne\u{301}e" | "nee" | "né" | "born" }
 
 const suffixes: List<Text> = [
   "jr", "jnr", "junior", "sr", "snr", "senior", "elder", "younger", "père", "fils", "esq",
@@ -23,13 +24,16 @@ const before_ranks: List<Text> = [
   "sixth", "seventh", "eighth", "ninth", "tenth",
 ]
 
-const streets: List<Text> = ["street", "square", "road", "avenue", "island", "county"]
+const streets: List<Text> = ["street", "square", "road", "avenue", "island", "county", "district"]
 
 // As in "Jr.", "4th Bt.", "2nd Duke of Westminster" and "née Weiss", but not "Duke Street".
 pub fn is_suffix(words: [Token]) -> Bool {
   first = words.first_where(word => word.kind != :number and not before_ranks.has(word.text))
     else return false
-  is_title = ranks.has(first.text) or (kind_of(first) == :title and not first.text.ends_with("'s"))
+  is_ordinal = words[0].kind == :number and words[0].casing == :lower
+  is_title = ranks.has(first.text)
+    or (kind_of(first) == :title and not first.text.ends_with("'s"))
+    or (is_ordinal and first.is_capitalized and first.text is not "st" | "ave")
   is_maiden(first.text)
     or suffixes.has(first.text)
     or (is_title and not words.any(word => streets.has(word.text)))
@@ -40,7 +44,7 @@ pub const long_degrees: List<Text> = [
   "phd", "lld", "llb", "llm", "dphil", "mphil", "dlitt", "littd", "dsc", "scd", "bsc", "msc",
 ]
 
-// As in "M.D.", "C.B.E.", "FRS" and "III", but not "N.Y." or "USA".
+// As in "M.D.", "C.B.E.", "FRS" and "III", but not "N.Y.", "USA" or "LLC".
 pub fn is_honor(words: [Token]) -> Bool {
   parts = words.filter(word => word.text != ".")
   is_short = parts.all(
@@ -49,5 +53,6 @@ pub fn is_honor(words: [Token]) -> Bool {
 
   if not is_short { return false }
   letters = parts.map(word => word.text).join("")
-  letters is "md" | "ma" or not [state_codes, places].any(list => list.words().list().has(letters))
+  is_place = [state_codes, places].any(list => list.words().list().has(letters))
+  letters is "md" | "ma" | "kg" or not (is_place or company_forms.has(letters) or letters == "ag")
 }

@@ -50,5 +50,9 @@ pub fn is_go_between(parts: Parts, is_dealer: Bool, has_name: Bool) -> Bool {
   is_lot = has_name
     and rest.first_where(token => token.text is "lot" | "(")?.text == "lot"
     and senses_in(rest).is_empty()
-  is_dealer or parts.is_auction or is_lot
+  says_dealer = parts.tokens[parts.name.from..parts.name.to].any(
+    word => word.text is "dealer" | "dealers" | "gallery" | "galleries" | "galerie" | "kunsthandel"
+  )
+
+  is_dealer or says_dealer or parts.is_auction or is_lot
 }

@@ -100,6 +100,9 @@ table wordings(part: Part) -> Str {
   :dealer  => """
     (Galerie Fischer, Lucerne)
     (art dealer, Paris)
+    (Knoedler)
+    Swiss dealer
+    Galerie Fischer, Lucerne
     sale, Christie's, London
     Anonymous sale
     Christie's, London, lot 4
