@@ -11,6 +11,15 @@ test "the paragraph is colored as it's typed" {
   expect tab.texts(css(".inked .ink-gap")) == ["."]
 }
 
+test "life dates are set aside, and an owner's own parenthesis is colored as a date" {
+  tab = open_tab("/")
+  tab.type("Provenance", "Roth, M.D. (1872–1952), 1925; Adler, Washington, D.C. (1938–1960).")
+  expect tab.texts(css(".inked .ink-owner")) == ["Roth", "Adler"]
+  expect tab.texts(css(".inked .ink-aside")) == ["1872–1952"]
+  expect tab.texts(css(".inked .ink-date")) == ["1925", "1938–1960"]
+  expect tab.count(css(".inked .ink-gap")) == 0 and tab.count(css(".remarks")) == 0
+}
+
 test "the page fits a phone, and its colored text lines up with the field" {
   set_time_limit(120s)
   tab = open_tab("/")

@@ -31,3 +31,25 @@ test "a period with nothing open says so" {
   expect tab.texts(css("#findings-title")) == ["All 13 years are documented"]
   expect tab.count(css(".leads li")) == 0
 }
+
+test "life dates, a nameless heir and the present owner's father give no all-clear" {
+  (paragraph, lead) = each(
+    (
+      "Max Adler, Jr. (1902–1980), New York, by 1950; Aldgate Bank, 1980.",
+      "Nothing places the work with anyone this early",
+    ),
+    (
+      "Private collection, Zurich, 1920; by descent to his son, 1932; Aldgate Bank, 1990.",
+      "“His son” names no owner",
+    ),
+    (
+      "Acquired by the father of the present owner, 1925.",
+      "Nothing places the work with anyone this late",
+    ),
+  )
+
+  tab = open_tab("/")
+  tab.type("Provenance", paragraph)
+  expect tab.texts(css("#findings-title")) == ["13 of 13 years still need documents"]
+  expect tab.texts(css(".leads h3")) == [lead]
+}
