@@ -62,8 +62,9 @@ The brief left these choices open.
 ### Life dates
 
 Life dates after a name never change the class of a year. They're a parenthesis that holds only a
-plain range, which may be open ("1902–", "?–1980") or follow "née Weiss", or only years of birth and
-death ("b. 1902", "born Berlin, 1902"). A range after a place or a comma is years of ownership.
+plain range, or only years of birth and death ("b. 1902", "born Berlin, 1902"). The range may be open
+("1902–", "?–1980"), and may have "née Weiss" beside it. One that comes straight after a place, a
+comma or "n.d." is years of ownership.
 
 For this, a name takes in what belongs to it after a comma: "Jr.", "Sr.", "Esq.", "4th Bt.", a degree
 or an honor, a title and "née Weiss". Each name of a couple counts, and so does another person's, as
@@ -73,10 +74,11 @@ a note, since it may have been meant as ownership.
 - A degree or an honor is dotted capitals, up to four plain ones, or one of a few such as "Ph.D.". It
   has to come before any place. Letters that spell a state or a listed place are that place, apart
   from "M.D." and "M.A.".
-- After a title that isn't on the page's lists, an occupation ("Max Adler, banker") or a second name
-  with no "and" ("Roth, Anna Roth") or after a place with no comma ("Berlin and Anna Roth"), a range is read as ownership. So is one that shares its parenthesis with other words
-  ("Berlin, 1902–1980"), or that ends in a death ("1929–d. 1956"). Each can give a false all-clear.
-  Square brackets are always safe.
+- Life dates are read as ownership, which can give a false all-clear, after a title that isn't on the
+  page's lists or an occupation ("Max Adler, banker"). So are those of a second person who isn't
+  plainly joined on ("Roth, Anna Roth", "Roth, Berlin and Anna Roth"), and a range that shares its
+  parenthesis with other words ("Berlin, 1902–1980") or ends in a death ("1902–d. 1980"). Dates in
+  square brackets are never read as ownership.
 - After "his son," or "private collection,", a range that follows an unlisted town is read as life
   dates.
 
@@ -101,7 +103,8 @@ sale, begins a new entry, even behind one that stays, as in "D.C. (by 1938) (Kno
 
 - A name may follow "from", or a verb and a word such as "to" or "at", up to the next date or
   semicolon. So "(sold to Knoedler, 1960)" and "(sold at Christie's)" stay, and draw no row of their
-  own. "(acquired by Knoedler)", "(sold by Knoedler)" and "(Knoedler stock no. 4)" don't stay.
+  own. "(acquired by Knoedler)", "(sold by Knoedler)" and "(Knoedler stock no. 4)" don't stay. In
+  "(acquired from Roth, Knoedler)", Knoedler is taken for Roth's town.
 - Words that the page doesn't expect there, as in "(until the war)", begin a new entry.
 - After "Jr.", "Co.", "Mass." and the like, a parenthesis in lower case stays too, unless it says
   "dealer" or leads straight to a name. So "Roth & Co. (his sale, Drouot, 1950)" is one entry.
