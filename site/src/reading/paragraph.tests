@@ -1,6 +1,7 @@
 import ../rules/entry { Standing }
 import ../rules/review { passages, review, years_needing_documents }
 import ../rules/years { Years }
+import ./helpers { classes_over }
 import ./remark { Concern }
 
 fn read(text: Str) -> Reading { read_paragraph(text, 2027) }
@@ -43,6 +44,17 @@ test "the punctuation and the dates decide which years need documents" {
   )
 
   expect open_years(text) == expected
+}
+
+test "a contradiction leaves the other years as their own words have them" {
+  years = Years(1924, 1961)
+  expect classes_over(
+    "Hugo Roth, 1925–1960; private collection, 1950–1955; Aldgate Bank, 1960.",
+    years,
+  ) == "1924 uncertain, 1925–1949 documented, 1950–1960 contradictory, 1961 uncertain"
+  expect classes_over("Hugo Roth, 1925–1932. Max Adler, 1946–1960; Aldgate Bank, 1955.", years)
+    == "1924 uncertain, 1925–1932 documented, 1933–1945 uncertain, 1946–1954 documented, "
+      + "1955–1960 contradictory, 1961 uncertain"
 }
 
 test "a hedge is about the owner unless it belongs to a date" {

@@ -10,6 +10,8 @@ import ./years { Year, distant_past }
 
 pub data Ownership { start: Year, end: Year }
 
+pub spec fn has_it_in(owned: Ownership, year: Year) -> Bool { owned.start <= year <= owned.end }
+
 pub spec fn admits(entries: [Entry], history: [Ownership]) -> Bool {
   history.size == entries.size and every at in 0..entries.size {
     suits_entry(entries[at], history[at]) and suits_link(entries, history, at)
@@ -24,7 +26,7 @@ spec fn suits_entry(entry: Entry, owned: Ownership) -> Bool {
   }
 }
 
-spec fn suits_link(entries: [Entry], history: [Ownership], at: Int) -> Bool {
+pub spec fn suits_link(entries: [Entry], history: [Ownership], at: Int) -> Bool {
   if at + 1 >= entries.size { return true }
   is_doubted = entries[at].standing == :doubtful or entries[at + 1].standing == :doubtful
   if entries[at].link is :direct(_) and not is_doubted {

@@ -1,23 +1,34 @@
 // What each verdict promises the curator, in terms of what could really have happened.
+import ./accounts { is_account_of, keeps_every_account, keeps_order, offers_only_real_accounts }
 import ./histories {
-  Ownership, admits, history_near, is_consistent, keeps_every_history, offers_only_real_years,
+  Ownership, admits, has_it_in, history_near, keeps_every_history, offers_only_real_years,
 }
 import ./timeline { Timeline }
 import ./verdict { certain_owners, gap_after, gap_over, unproven_owner_in, verdict_on }
 import ./years { Year, distant_future, distant_past }
 
-spec fn has_it_in(owned: Ownership, year: Year) -> Bool { owned.start <= year <= owned.end }
-
-// In a documented year, each owner who is shown is named, and had the work in every history.
-pub proof fn documented_is_certain(timeline: Timeline, history: [Ownership], year: Year) {
-  require admits(timeline.entries, history), verdict_on(timeline, year) == :documented
+// In a documented year, each owner who is shown is named, and had the work in every account of it.
+pub proof fn documented_is_certain(timeline: Timeline, account: [Ownership], year: Year) {
+  require is_account_of(year, timeline.entries, account), verdict_on(timeline, year) == :documented
   claim not certain_owners(timeline, year).is_empty()
   claim every at in certain_owners(timeline, year) {
-    timeline.entries[at].standing == :named and has_it_in(history[at], year)
+    timeline.entries[at].standing == :named and has_it_in(account[at], year)
   }
 
-  prove every at in certain_owners(timeline, year) { has_it_in(history[at], year) } by {
-    keeps_every_history(timeline, history, at)
+  prove every at in certain_owners(timeline, year) { has_it_in(account[at], year) } by {
+    keeps_every_account(timeline, account, at, year)
+  }
+}
+
+// A year that has an account is never called contradictory, whatever is wrong with other years.
+pub proof fn no_year_is_falsely_disputed(timeline: Timeline, account: [Ownership], year: Year) {
+  require is_account_of(year, timeline.entries, account)
+  claim verdict_on(timeline, year) != :contradictory
+
+  prove every at in 0..account.size {
+    not timeline.tenures[at].start.disputes(year) and not timeline.tenures[at].end.disputes(year)
+  } by {
+    keeps_every_account(timeline, account, at, year)
   }
 }
 
@@ -50,38 +61,37 @@ pub proof fn no_contradiction_is_missed(timeline: Timeline) {
 
 // An uncertain year that no gap or unproven owner leaves open isn't certain for any named owner.
 pub proof fn uncertain_has_a_cause(timeline: Timeline, year: Year, at: Int) {
-  require is_consistent(timeline), distant_past < year < distant_future
   require verdict_on(timeline, year) == :uncertain
   require gap_over(timeline, year) is none and unproven_owner_in(timeline, year) is none
   require 0 <= at < timeline.entries.size and timeline.entries[at].standing == :named
-  claim not has_it_in(history_near(timeline, distant_past)[at], year)
-    or not has_it_in(history_near(timeline, distant_future)[at], year)
+
+  spec earliest = history_near(timeline, distant_past)
+  spec latest = history_near(timeline, distant_future)
+  claim is_account_of(year, timeline.entries, earliest)
+  claim is_account_of(year, timeline.entries, latest)
+  claim not has_it_in(earliest[at], year) or not has_it_in(latest[at], year)
+
+  offers_only_real_accounts(timeline, year, distant_past)
+  offers_only_real_accounts(timeline, year, distant_future)
 }
 
 // The harm to rule out: a year that the work could have spent in unknown hands is passed as
 // documented.
-pub proof fn no_lost_year_is_passed(timeline: Timeline, history: [Ownership], at: Int, year: Year) {
-  require admits(timeline.entries, history), 0 <= at < history.size
+pub proof fn no_lost_year_is_passed(timeline: Timeline, account: [Ownership], at: Int, year: Year) {
+  require is_account_of(year, timeline.entries, account), 0 <= at < account.size
 
-  spec is_lost_after = at + 1 < history.size and history[at].end < year < history[at + 1].start
+  spec is_lost_after = at + 1 < account.size and account[at].end < year < account[at + 1].start
   spec is_unproven =
-    timeline.entries[at].standing != :named and history[at].start < year < history[at].end
-  claim if is_lost_after or is_unproven { verdict_on(timeline, year) != :documented }
+    timeline.entries[at].standing != :named and account[at].start < year < account[at].end
+  spec is_outside = year < account[0].start or account[account.size - 1].end < year
+  claim if is_lost_after or is_unproven or is_outside { verdict_on(timeline, year) != :documented }
 
-  // A documented year has an owner in every history, who comes wholly before or after the stretch.
+  // A documented year has an owner in every account, who comes wholly before or after the stretch.
   if verdict_on(timeline, year) == :documented {
     witness = certain_owners(timeline, year)[0]
-    keeps_every_history(timeline, history, witness)
-    if witness < at { keeps_order(timeline, history, witness, at) }
+    keeps_every_account(timeline, account, witness, year)
+    keeps_order(timeline.entries, account)
   }
-}
-
-proof fn keeps_order(timeline: Timeline, history: [Ownership], before: Int, after: Int) {
-  require admits(timeline.entries, history), 0 <= before < after < history.size
-  decreases after
-  claim history[before].end <= history[after].start
-
-  if before < after - 1 { keeps_order(timeline, history, before, after - 1) }
 }
 
 // However short a possible gap is, some year in it needs documents.

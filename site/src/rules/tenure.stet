@@ -1,6 +1,6 @@
 // When one owner may have got the work and parted with it, and the words that set each limit.
 import ./entry { Entry, Span }
-import ./meaning { is_true_of }
+import ./meaning { Meaning, is_true_of }
 import ./years { Year, Years, distant_future, distant_past }
 
 // `words` is none where nothing in the paragraph sets a limit.
@@ -61,6 +61,18 @@ pub fn stated_tenure(entry: Entry) -> Tenure {
     }
   }
 
+  // Even if the entry contradicts itself, each limit is the tightest that any of its dates sets.
+  claim every statement in entry.statements {
+    if entry.trusts(statement) {
+      is_inside(result.start, statement.meaning.allowed().start)
+        and is_inside(result.end, statement.meaning.allowed().end)
+    }
+  }
+
+  claim is_own_floor(entry, :start, result.start.earliest)
+  claim is_own_floor(entry, :end, result.end.earliest)
+  claim is_own_ceiling(entry, :start, result.start.latest)
+  claim is_own_ceiling(entry, :end, result.end.latest)
   claim if every statement in entry.statements { statement.meaning is :held_by(_) } {
     result.start.earliest.year == distant_past
   }
@@ -76,4 +88,31 @@ pub fn stated_tenure(entry: Entry) -> Tenure {
   }
 
   tenure
+}
+
+spec fn is_inside(window: Window, years: Years) -> Bool {
+  years.first <= window.earliest.year and window.latest.year <= years.last
+}
+
+// The two ends of an ownership.
+pub type Edge = start | end
+
+pub spec fn allowed_for(edge: Edge, meaning: Meaning) -> Years {
+  if edge == :start { meaning.allowed().start } else { meaning.allowed().end }
+}
+
+// Whether the limit is no limit at all, or has the year and the words of one of the entry's dates.
+pub spec fn is_own_floor(entry: Entry, edge: Edge, limit: Limit) -> Bool {
+  limit == Limit { year: distant_past } or any statement in entry.statements {
+    entry.trusts(statement)
+      and limit
+        == Limit { year: allowed_for(edge, statement.meaning).first, words: statement.words }
+  }
+}
+
+pub spec fn is_own_ceiling(entry: Entry, edge: Edge, limit: Limit) -> Bool {
+  limit == Limit { year: distant_future } or any statement in entry.statements {
+    entry.trusts(statement)
+      and limit == Limit { year: allowed_for(edge, statement.meaning).last, words: statement.words }
+  }
 }
