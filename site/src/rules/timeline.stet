@@ -86,6 +86,17 @@ spec fn has_earliest_years(entries: [Entry], tenures: [Tenure], at: Int) -> Bool
   tenure.start.earliest.year == max(own.start.earliest.year, previous)
     and tenure.end.earliest.year
       == max(max(own.end.earliest.year, taker), tenure.start.earliest.year)
+    and keeps_earliest_words(entries, tenures, at)
+}
+
+// A limit is carried whole, so its words are never those of another year.
+spec fn keeps_earliest_words(entries: [Entry], tenures: [Tenure], at: Int) -> Bool {
+  (own, start, end) = (stated_tenure(entries[at]), tenures[at].start, tenures[at].end)
+  is_previous = at > 0 and start.earliest == tenures[at - 1].end.earliest
+  is_takers =
+    is_direct(entries, at) and end.earliest == stated_tenure(entries[at + 1]).start.earliest
+  (start.earliest == own.start.earliest or is_previous)
+    and (end.earliest == own.end.earliest or end.earliest == start.earliest or is_takers)
 }
 
 spec fn has_latest_years(entries: [Entry], tenures: [Tenure], at: Int) -> Bool {
@@ -99,4 +110,14 @@ spec fn has_latest_years(entries: [Entry], tenures: [Tenure], at: Int) -> Bool {
 
   tenure.end.latest.year == min(own.end.latest.year, next)
     and tenure.start.latest.year == min(min(own.start.latest.year, giver), tenure.end.latest.year)
+    and keeps_latest_words(entries, tenures, at)
+}
+
+spec fn keeps_latest_words(entries: [Entry], tenures: [Tenure], at: Int) -> Bool {
+  (own, start, end) = (stated_tenure(entries[at]), tenures[at].start, tenures[at].end)
+  is_next = at + 1 < entries.size and end.latest == tenures[at + 1].start.latest
+  is_givers =
+    is_direct(entries, at - 1) and start.latest == stated_tenure(entries[at - 1]).end.latest
+  (end.latest == own.end.latest or is_next)
+    and (start.latest == own.start.latest or start.latest == end.latest or is_givers)
 }

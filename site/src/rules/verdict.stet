@@ -22,6 +22,11 @@ pub fn dispute_over(timeline: Timeline, year: Year) -> Window? {
     not tenure.start.disputes(year) and not tenure.end.disputes(year)
   }
 
+  claim if result is some(window) {
+    window.disputes(year)
+      and any tenure in timeline.tenures { window == tenure.start or window == tenure.end }
+  }
+
   for tenure in timeline.tenures {
     if tenure.start.disputes(year) { return tenure.start }
     if tenure.end.disputes(year) { return tenure.end }
