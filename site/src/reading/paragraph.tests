@@ -105,9 +105,12 @@ const pieces: List<Text> = [
 
 test "any jumble of a provenance's words can be read and reviewed" (choices: List<u8>) {
   reading = read(choices.map(choice => pieces[Int(choice) % pieces.size]).join(" "))
-  for entry in reading.timeline.entries {
+  for at, entry in reading.timeline.entries {
     expect entry.words.covers(entry.name) and not reading.words(entry.name).is_empty()
-    expect entry.statements.all(statement => entry.words.covers(statement.words))
+
+    // This is `is_laid_out`, which the proofs about supporting words take for granted.
+    expect entry.statements.all(statement => reading.timeline.entry_with(statement.words) == at)
+    expect (entry.link == :last) == (at == reading.timeline.entries.size - 1)
   }
 
   for passage in passages(review(reading.timeline, Years(1925, 1955))) {

@@ -29,7 +29,7 @@ spec fn suits_dates(year: Year, entry: Entry, owned: Ownership) -> Bool {
   }
 }
 
-spec fn agrees(year: Year, meaning: Meaning, owned: Ownership) -> Bool {
+pub spec fn agrees(year: Year, meaning: Meaning, owned: Ownership) -> Bool {
   (start, end) = (side_of(year, owned.start), side_of(year, owned.end))
   (first, last) = (side_of(year, meaning.years().first), side_of(year, meaning.years().last))
   match meaning {

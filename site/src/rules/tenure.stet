@@ -31,7 +31,13 @@ pub fn Window.disputes(self, year: Int) -> Bool {
 }
 
 // The date phrases that set its limits.
-pub fn Window.dates(self) -> List<Span> { [@earliest, @latest].filter_map(limit => limit.words) }
+pub fn Window.dates(self) -> List<Span> {
+  claim every date: Span {
+    result.has(date) == (@earliest.words == date or @latest.words == date)
+  }
+
+  [@earliest, @latest].filter_map(limit => limit.words)
+}
 
 fn Window.within(self, years: Years, words: Span) -> Window {
   Window {

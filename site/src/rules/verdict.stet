@@ -58,7 +58,9 @@ pub fn is_witness(timeline: Timeline, at: Int, year: Year) -> Bool {
 }
 
 // The longest that the possible gap after this owner could be, if a period follows the entry.
-pub fn gap_after(timeline: Timeline, at: Int) -> Window? {
+pub fn gap_after(timeline: Timeline, at: Size) -> Window? {
+  claim never panics
+
   if at + 1 >= timeline.entries.size or timeline.entries[at].link is not :gap(_) { return none }
   Window {
     earliest: timeline.tenures[at].end.earliest,
