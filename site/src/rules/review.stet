@@ -1,5 +1,6 @@
 // Goes through a period of concern, year by year.
 import ./finding { Finding, finding_on }
+import ./grounds { is_finding_on, is_laid_out }
 import ./timeline { Timeline }
 import ./verdict { Verdict, verdict_on }
 import ./years { Year, Years }
@@ -11,6 +12,10 @@ pub fn review(timeline: Timeline, period: Years) -> List<ReviewedYear> {
   claim result.size == period.count()
   claim every at, row in result {
     row.year == period.first + at and row.finding.verdict == verdict_on(timeline, row.year)
+  }
+
+  claim if is_laid_out(timeline) {
+    every row in result { is_finding_on(timeline, row.year, row.finding) }
   }
 
   var rows = List<ReviewedYear>()

@@ -10,6 +10,11 @@ pub data LedgerLine { year: Year, verdict: Verdict, summary: Text, words: Text }
 pub LedgerLine is fields.Fields
 
 pub fn ledger_lines(reading: Reading, reviewed: [ReviewedYear]) -> List<LedgerLine> {
+  claim result.size == reviewed.size
+  claim every at, line in result {
+    line.year == reviewed[at].year and line.verdict == reviewed[at].finding.verdict
+  }
+
   reviewed.map(row => LedgerLine {
     year: row.year,
     verdict: row.finding.verdict,

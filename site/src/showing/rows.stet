@@ -5,6 +5,7 @@ import ../rules/tenure { Window }
 import ../rules/timeline { Timeline, is_direct }
 import ../rules/verdict { Verdict, gap_after, verdict_on }
 import ../rules/years { Year, Years }
+import ./spans { are_bars_for, is_row_for }
 import ./wording { capitalized, describe_tenure, name_of }
 
 pub table Fill | label: Str {
@@ -33,6 +34,9 @@ pub data OwnerRow {
 pub data Gap { years: Years? }
 
 pub fn owner_rows(reading: Reading, this_year: Year) -> List<OwnerRow> {
+  claim result.size == reading.timeline.entries.size
+  claim every at, row in result { is_row_for(reading.timeline, at, row) }
+
   timeline = reading.timeline
   List.filled_by(timeline.entries.size, at => OwnerRow {
     name: capitalized(name_of(reading, at)),
@@ -83,6 +87,8 @@ fn reach_of(window: Window) -> Years { Years(window.earliest.year, window.latest
 fn open_years(window: Window) -> Years? { Years.in_order(window.earliest.year, window.latest.year) }
 
 fn bars_of(timeline: Timeline, at: Int) -> List<Bar> {
+  claim are_bars_for(timeline, at, result)
+
   tenure = timeline.tenures[at]
   var bars = List<Bar>()
   if open_years(tenure.longest()) is some(years) { bars.push(Bar { fill: :possible, years }) }
@@ -104,8 +110,22 @@ fn bars_of(timeline: Timeline, at: Int) -> List<Bar> {
 pub data VerdictRun { verdict: Verdict, years: Years }
 
 pub fn verdict_runs(timeline: Timeline, years: Years) -> List<VerdictRun> {
+  claim result.first()?.years.first == years.first and result.last()?.years.last == years.last
+  claim every at in 1..result.size { result[at].years.first == result[at - 1].years.last + 1 }
+  claim every run in result {
+    every year: Year {
+      if run.years.has(year) { run.verdict == verdict_on(timeline, year) }
+    }
+  }
+
   var runs = List<VerdictRun>()
   for year in years.first..=years.last {
+    invariant if runs.last() is some(run) {
+      run.years.last == year - 1
+    } else {
+      year == years.first
+    }
+
     verdict = verdict_on(timeline, year)
     if edit runs.last() is some(run) and run.verdict == verdict {
       run.years = Years(run.years.first, year)
