@@ -26,7 +26,10 @@ pub fn context_before_name(words: [Token]) -> Context {
     :unstated
   }
 
-  Context { role, cues: if deadlines_in(words).has(true) { [:by] } else { [] } }
+  Context {
+    role,
+    cues: if deadlines_in(words, is_before_name: true).has(true) { [:by] } else { [] },
+  }
 }
 
 pub fn context_after_name(words: [Token]) -> Context {
@@ -58,15 +61,24 @@ table loose_cue(word: Str) -> Cue? {
 
 // For each word, whether it's the "by" of "by the time of the fair in 1931", and not that of "by
 // descent" or "sold by Roth". When in doubt it is, since that reading claims the least.
-fn deadlines_in(words: [Token]) -> List<Bool> {
-  var deadlines = List<Bool>(), follows_verb = false
+fn deadlines_in(words: [Token], is_before_name: Bool = false) -> List<Bool> {
+  var deadlines = List<Bool>(), expects_agent = false
   for at, word in words {
+    follows_verb = expects_agent or sense_at(words, at - 1) == :getting
     is_bare = word.text == "by" and not follows_verb and not is_manner(words, at + 1)
     deadlines.push(is_bare or has_phrase_at(words, at, "by the time"))
-    if word.text == "owned" or (sense_at(words, at)?.is_verb() else false) { follows_verb = true }
+    if takes_distant_agent(words, at, is_before_name) { expects_agent = true }
   }
 
   deadlines
+}
+
+// As in "sold at auction by his heirs". Whoever got the work is the owner, so once they've been
+// named, the "by" of "acquired in Paris by" has nobody left to bring in.
+fn takes_distant_agent(words: [Token], at: Int, is_before_name: Bool) -> Bool {
+  if words[at].text == "owned" or has_phrase_at(words, at, "from whom") { return true }
+  sense = sense_at(words, at) else return false
+  sense.is_verb() and (is_before_name or sense is not :getting | :inheriting)
 }
 
 // Whether the word after a "by" says how the work passed, or points back to the owner.

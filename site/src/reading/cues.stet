@@ -18,10 +18,13 @@ pub table Cue | phrases: Str {
   early       | "early"
   middle      | "mid -, mid"
   late        | "late"
-  moment      | "his death, her death, their deaths, the end of, the beginning of, christmas, easter"
+  moment      | moments
   life        | "b ., d ., born, died, fl ."
-  filler      | "the, sometime, some time"
+  filler      | "the, the year, sometime, some time"
 }
+
+const moments = "his death, her death, their deaths, the end of, the beginning of, the start of, "
+  + "the middle of, the close of, outbreak of war, christmas, easter, whitsun, michaelmas"
 
 const seasons: List<Text> = ["spring", "summer", "autumn", "fall", "winter"]
 

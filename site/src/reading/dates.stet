@@ -41,6 +41,7 @@ pub fn find_dates(tokens: [Token], this_year: Year) -> List<DatePhrase> {
     if edit dates.last() is some(previous) and is_alternative(tokens, previous, date) {
       previous = DatePhrase { ..previous, years: previous.years.joined(date.years), to: date.to }
       previous.is_queried = previous.is_queried or date.is_queried
+      if date.has(:by) { previous.cues.push(:by) }
     } else {
       dates.push(date)
     }

@@ -44,3 +44,16 @@ pub fn has_contradiction(paragraph: Str) -> Bool {
   runs = verdict_runs(read_paragraph(paragraph, 2027).timeline, all_time)
   runs.any(run => run.verdict == :contradictory)
 }
+
+// Random text is seldom like a provenance, so some tests string together pieces of one.
+const pieces: List<Text> = [
+  "Roth", "Köln", "private collection", "sale", "lot", "(", ")", "[", "]", ";", ".", ",", "–", "?",
+  "by", "to", "from", "until", "at least", "before", "after", "c.", "between", "and", "or", "in",
+  "possibly", "purchased", "sold", "descent", "his", "d.", "May", "12", "35", "1931", "1950",
+  "1930s", "late", "since", "owner", "present", "Co.", "\n", "CA.", "N.M.", "n.d.", "Mrs.", "Paris",
+  "a",
+]
+
+pub fn jumble(choices: [u8]) -> Text { choices.map(choice => pick(pieces, choice)).join(" ") }
+
+pub fn pick(wordings: [Text], choice: u8) -> Text { wordings[Int(choice) % wordings.size] }

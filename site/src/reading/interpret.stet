@@ -11,8 +11,18 @@ pub fn meaning_of(date: DatePhrase, role: Role, is_auction: Bool) -> Meaning {
     result == :held_by(date.years)
   }
 
+  // Nor is "sold by 1931" a sale in 1931, which would date the next owner's purchase.
+  claim if date.has(:by) and result is :parted(years) { years == Years.up_to(date.years.last) }
+  claim if date.has(:by) and not date.has(:until) and not date.has(:still) and role == :lost {
+    result is :parted(_)
+  }
+
   is_ending = date.has(:until) or role == :lost
-  if date.has(:still) or (is_ending and date.has(:at_least)) { return :still_held(date.years) }
+  is_gone_by = date.has(:by) and not date.has(:until)  // As in "sold by at least 1931".
+  if date.has(:still) or (is_ending and date.has(:at_least) and not is_gone_by) {
+    return :still_held(date.years)
+  }
+
   if date.has(:by) and is_ending { return :parted(Years.up_to(date.years.last)) }
   if date.has(:by) or date.has(:at_least) { return :held_by(date.years) }
 

@@ -44,8 +44,9 @@ pub fn is_lead_in(tokens: [Token], at: Int) -> Bool {
   sense.is_verb() or sense.is_doubt()
 }
 
-// Whether the words only say how or where the work passed, as in "left to" and "sold in Paris to".
+// Whether the words only say how, when or where the work passed, as in "sold in Paris to".
 fn is_about_transfer(tokens: [Token], words: Name, verb: Sense?) -> Bool {
+  if has_phrase_at(tokens, words.from - 1, "by the time") { return true }
   is_circumstance(tokens[words.from..words.to])
     and text_at(tokens, words.from - 1) is not "to" | "by"
     and (verb is not none or text_at(tokens, words.to) is "to" | "by")

@@ -1,7 +1,7 @@
 import ../rules/entry { Standing }
 import ../rules/review { passages, review, years_needing_documents }
 import ../rules/years { Years }
-import ./helpers { classes_over }
+import ./helpers { classes_over, jumble }
 import ./remark { Concern }
 
 fn read(text: Str) -> Reading { read_paragraph(text, 2027) }
@@ -94,17 +94,8 @@ test "life dates raise a doubt only when they don't fit" {
   expect remarks("Roth [1870–1942], 1920–42. Adler (b. 1900), 1950").is_empty()
 }
 
-// Random text is seldom like a provenance, so this test strings together pieces of one.
-const pieces: List<Text> = [
-  "Roth", "Köln", "private collection", "sale", "lot", "(", ")", "[", "]", ";", ".", ",", "–", "?",
-  "by", "to", "from", "until", "at least", "before", "after", "c.", "between", "and", "or", "in",
-  "possibly", "purchased", "sold", "descent", "his", "d.", "May", "12", "35", "1931", "1950",
-  "1930s", "late", "since", "owner", "present", "Co.", "\n", "CA.", "N.M.", "n.d.", "Mrs.", "Paris",
-  "a",
-]
-
 test "any jumble of a provenance's words can be read and reviewed" (choices: List<u8>) {
-  reading = read(choices.map(choice => pieces[Int(choice) % pieces.size]).join(" "))
+  reading = read(jumble(choices))
   for at, entry in reading.timeline.entries {
     expect entry.words.covers(entry.name) and not reading.words(entry.name).is_empty()
 
