@@ -1,5 +1,5 @@
 // The words that stand before a year and change what it means, such as "by" and "until at least".
-import ./tokens { Token, is_capitalized_at, text_at }
+import ./tokens { Token, has_by_in, is_capitalized_at, text_at }
 
 // A `moment` is a time within the year, such as a month or a death. A `life` date is a birth or a
 // death by itself.
@@ -39,6 +39,11 @@ pub data Lead { cues: List<Cue>, from: Int }
 
 // Reads backward from a year, no further than `floor`, for as long as the words are cues.
 pub fn lead_before(tokens: [Token], year_at: Int, floor: Int) -> Lead {
+  proved require 0 <= floor <= year_at <= tokens.size
+  claim floor <= result.from <= year_at
+  claim if has_by_in(tokens, result.from, year_at) { result.cues.has(:by) }
+  claim result.from == floor or tokens[result.from - 1].text != "by"
+
   var lead = Lead { cues: [], from: year_at }
   while cue_ending_at(tokens, lead.from) is some((cue, length)) and lead.from - length >= floor {
     lead.cues.push(cue)
@@ -64,8 +69,18 @@ expect cues.keys().all(phrase => phrase.count(" ") < longest_phrase)
 
 // The longest cue that ends just before this position, and how many tokens it has.
 fn cue_ending_at(tokens: [Token], end: Int) -> (Cue, Int)? {
+  claim if result is some((cue, length)) {
+    length >= 1 and (cue == :by or not has_by_in(tokens, end - length, end))
+  }
+
+  claim if has_by_in(tokens, end - 1, end) { result == some((Cue.by, 1)) }
+
+  // "By" always counts by itself, so no phrase that's added to the table can swallow it.
+  if text_at(tokens, end - 1) == "by" { return (Cue.by, 1) }
   for length in reverse 1..=min(longest_phrase, end) {
-    phrase = tokens[end - length..end].map(token => token.text).join(" ")
+    words = tokens[end - length..end]
+    if words.any(word => word.text == "by") { continue }
+    phrase = words.map(word => word.text).join(" ")
     if cues.get(phrase) is some(cue) and not is_later_capital(tokens, end - length) {
       return (cue, length)
     }

@@ -2,7 +2,7 @@
 import ../rules/years { Year, Years }
 import ./cues { Cue, lead_before }
 import ./numerals { Numeral, numeral_at }
-import ./tokens { Token, has_phrase_at, text_at }
+import ./tokens { Token, end_of_phrase, has_by_in, says_by, text_at }
 
 // "c. 1931" may be this many years out, either way.
 pub const circa_margin = 5
@@ -32,9 +32,29 @@ pub fn is_dated(dates: [DatePhrase], at: Int) -> Bool {
   dates.get(dates.partition_point(date => date.to <= at)) is some(next) and next.from <= at
 }
 
+// Whether the phrase has the cue for any "by" among its words, and leaves none just ahead of it.
+pub spec fn notices_by(tokens: [Token], date: DatePhrase) -> Bool {
+  0 <= date.from < date.to <= tokens.size
+    and (date.has(:by) or not has_by_in(tokens, date.from, date.to))
+    and not has_by_in(tokens, date.from - 1, date.from)
+}
+
+spec fn is_next_phrase(tokens: [Token], floor: Int, date: DatePhrase) -> Bool {
+  notices_by(tokens, date)
+    and floor <= date.from
+    and (not date.ends_range or date.from == floor)
+    and not has_by_in(tokens, date.to - 1, date.to)
+}
+
 pub fn find_dates(tokens: [Token], this_year: Year) -> List<DatePhrase> {
+  claim every date in result { notices_by(tokens, date) }
+
   var dates = List<DatePhrase>(), floor = 0
   for at in 0..tokens.size {
+    invariant 0 <= floor and not has_by_in(tokens, floor - 1, floor)
+    invariant every date in dates { notices_by(tokens, date) }
+    invariant if dates.last() is some(last) { last.to == floor }
+
     if at < floor { continue }
     date = phrase_at(tokens, at, floor) else present_at(tokens, at, floor, this_year) else continue
     floor = date.to
@@ -58,6 +78,9 @@ fn is_alternative(tokens: [Token], first: DatePhrase, second: DatePhrase) -> Boo
 }
 
 fn phrase_at(tokens: [Token], at: Int, floor: Int) -> DatePhrase? {
+  proved require 0 <= floor <= at < tokens.size, not has_by_in(tokens, floor - 1, floor)
+  claim if result is some(date) { is_next_phrase(tokens, floor, date) }
+
   numeral = try numeral_at(tokens, at)
   var date = with_lead(tokens, at, floor, numeral)
   if numeral.precision == :day { date.cues.push(:moment) }
@@ -73,6 +96,9 @@ fn phrase_at(tokens: [Token], at: Int, floor: Int) -> DatePhrase? {
 
 // Reads "to the present" as "until at least this year".
 fn present_at(tokens: [Token], at: Int, floor: Int, this_year: Year) -> DatePhrase? {
+  proved require 0 <= floor <= at < tokens.size, not has_by_in(tokens, floor - 1, floor)
+  claim if result is some(date) { is_next_phrase(tokens, floor, date) }
+
   if tokens[at].text is not "present" | "today" | "now" { return none }
   to = if text_at(tokens, at + 1) == "day" { at + 2 } else { at + 1 }
   if tokens.get(to)?.kind == :word { return none }
@@ -84,6 +110,10 @@ fn present_at(tokens: [Token], at: Int, floor: Int, this_year: Year) -> DatePhra
 }
 
 fn with_lead(tokens: [Token], at: Int, floor: Int, numeral: Numeral) -> DatePhrase {
+  proved require 0 <= floor <= at < tokens.size, not has_by_in(tokens, floor - 1, floor)
+  proved require at < numeral.to <= tokens.size, not has_by_in(tokens, at, numeral.to)
+  claim is_next_phrase(tokens, floor, result)
+
   lead = lead_before(tokens, at, floor)
   var date = DatePhrase {
     years: numeral.years,
@@ -130,22 +160,35 @@ const endings: List<(Text, Cue)> = [
   ("at least", :at_least),
 ]
 
+const queries: List<Text> = ["?", "( ? )"]
+
+const no_ending_says_by: Bool =
+  endings.all(ending => not says_by(ending.0)) and queries.all(query => not says_by(query))
+
 // Takes in the words after the year that belong to it, as in "1931 or later" and "1931 (?)".
 fn read_ending(tokens: [Token], edit date: DatePhrase) {
+  proved require 0 <= date.to <= tokens.size
+  claim date.from == old date.from and old date.to <= date.to <= tokens.size
+  claim date.ends_range == old date.ends_range
+  claim if (old date).has(:by) { date.has(:by) }
+  claim not has_by_in(tokens, old date.to, date.to)
+
   from = if text_at(tokens, date.to) == "," { date.to + 1 } else { date.to }
+  prove no_ending_says_by
   for (phrase, cue) in endings {
-    to = from + phrase.count(" ") + 1
-    is_last = tokens.get(to)?.kind is not some(:word | :number)
-    if is_last and has_phrase_at(tokens, from, phrase) {
+    invariant old date.to <= date.to and not has_by_in(tokens, old date.to, date.to)
+
+    to = end_of_phrase(tokens, from, phrase) else continue
+    if tokens.get(to)?.kind is not some(:word | :number) {
       date.cues.push(cue)
       date.to = to
     }
   }
 
-  for query in ["?", "( ? )"] {
-    if has_phrase_at(tokens, date.to, query) {
-      date.is_queried = true
-      date.to += query.count(" ") + 1
-    }
+  for query in queries {
+    invariant old date.to <= date.to and not has_by_in(tokens, old date.to, date.to)
+
+    date.to = end_of_phrase(tokens, date.to, query) else continue
+    date.is_queried = true
   }
 }

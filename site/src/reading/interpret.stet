@@ -1,6 +1,6 @@
 // Decides what a date phrase means, from its cues and the verb before it.
 import ../rules/meaning { Meaning }
-import ../rules/years { Years }
+import ../rules/years { Year, Years, distant_future, distant_past }
 import ./context { Role }
 import ./dates { DatePhrase }
 
@@ -15,6 +15,10 @@ pub fn meaning_of(date: DatePhrase, role: Role, is_auction: Bool) -> Meaning {
   claim if date.has(:by) and result is :parted(years) { years == Years.up_to(date.years.last) }
   claim if date.has(:by) and not date.has(:until) and not date.has(:still) and role == :lost {
     result is :parted(_)
+  }
+
+  claim if result is :acquired(years) | :auctioned(years) {
+    could_set(date.years, years.first, years) and could_set(date.years, years.last, years)
   }
 
   is_ending = date.has(:until) or role == :lost
@@ -36,6 +40,15 @@ pub fn meaning_of(date: DatePhrase, role: Role, is_auction: Bool) -> Meaning {
     and years == date.years
     and not date.has(:from)
   if role == :sighted or is_sighting { :seen(years) } else { :acquired(years) }
+}
+
+// Whether a phrase's years could be what sets this limit of a span. The ends of time are no limit
+// at all, and "before" and "after" put the other end of their span one year outside the phrase's.
+pub spec fn could_set(years: Years, limit: Year, span: Years) -> Bool {
+  slack = if span.first == distant_past or span.last == distant_future { 1 } else { 0 }
+  limit == distant_past
+    or limit == distant_future
+    or years.first - slack <= limit <= years.last + slack
 }
 
 // "After 1931" leaves that year out, but "after May 1931" doesn't.

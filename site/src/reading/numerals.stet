@@ -1,7 +1,7 @@
 // Reads the number at the heart of a date: a year, a decade or a century.
 import ../rules/years { Year, Years }
 import ./cues { is_month }
-import ./tokens { Token, text_at }
+import ./tokens { Token, has_by_in, text_at }
 
 // An `era` is a decade or a century, and a `day` is written in figures, as in "12.5.1931".
 pub type Precision = day | year | era
@@ -23,6 +23,10 @@ const currencies: List<Text> = [
 ]
 
 pub fn numeral_at(tokens: [Token], at: Int) -> Numeral? {
+  claim if result is some(numeral) {
+    at < numeral.to <= tokens.size and not has_by_in(tokens, at, numeral.to)
+  }
+
   if tokens[at].kind != :number or is_other_number(tokens, at) { return none }
   (text, to) = (tokens[at].text, at + 1)
   if year_of(text) is some(year) {

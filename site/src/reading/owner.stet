@@ -9,7 +9,7 @@ import ./names { Name, find_name }
 import ./naming { is_anonymous, is_one_sale, is_present_owner }
 import ./numerals { hides_year }
 import ./remark { Remark }
-import ./statements { Outcome, Parts, read_dates }
+import ./statements { Outcome, Parts, keeps_by_rule, owes_nothing_to_by, read_dates }
 import ./ties { is_go_between, is_only_tie }
 import ./tokens { Token, is_capitalized_at, span_of, text_at }
 import ./vocabulary { sense_at, senses_in }
@@ -26,6 +26,11 @@ pub data Owner {
 
 // `are_ties_named` is the `names_heirs` of the entry before, or false if there is none.
 pub fn read_owner(clause: Clause, are_ties_named: Bool, this_year: Year) -> Owner {
+  claim if split_life_dates(clause.tokens) returns split
+      and find_dates(split.0, this_year) returns phrases {
+    every statement in result.entry.statements { owes_nothing_to_by(phrases, statement.meaning) }
+  }
+
   (tokens, lives) = split_life_dates(clause.tokens)
   words = span_of(clause.tokens)
   dates = find_dates(tokens, this_year)
@@ -111,6 +116,10 @@ fn doubts_owner(parts: Parts, at: Int) -> Bool {
 }
 
 fn Owner.add_dates(edit self, parts: Parts, outcomes: [Outcome], this_year: Year) {
+  proved require @entry.statements.is_empty(),
+    every outcome in outcomes { keeps_by_rule(parts.dates, outcome) }
+  claim every statement in @entry.statements { owes_nothing_to_by(parts.dates, statement.meaning) }
+
   for outcome in outcomes {
     match outcome {
       :stated(statement) if statement.meaning.years().first > this_year =>
@@ -137,6 +146,8 @@ fn Owner.words_for_today(self, parts: Parts) -> Span? {
 }
 
 fn Owner.add_remarks(edit self, parts: Parts) {
+  claim identical(@entry, old @entry)
+
   for at, token in parts.tokens {
     if hides_year(parts.tokens, at) and not is_dated(parts.dates, at) {
       @remarks.push(Remark { concern: :unread_year, words: token.span })

@@ -2,9 +2,10 @@
 // can't be sure are about the owner.
 import ../rules/entry { Span, Statement }
 import ../rules/meaning { Meaning }
+import ../rules/years { Year, Years }
 import ./context { Context, context_after_name, context_before_name }
 import ./dates { DatePhrase }
-import ./interpret { meaning_of }
+import ./interpret { could_set, meaning_of }
 import ./names { Name }
 import ./tokens { Token, is_capitalized_at, span_of }
 import ./vocabulary { sense_at }
@@ -13,7 +14,25 @@ pub type Outcome = stated(Statement) | life_date(Span) | unread(Span)
 
 pub data Parts { tokens: List<Token>, dates: List<DatePhrase>, name: Name, is_auction: Bool }
 
+// The brief's rule: a purchase takes its years only from phrases that have no "by". A range such as
+// "purchased 1931–32" has two phrases, and any other purchase has one.
+pub spec fn owes_nothing_to_by(dates: [DatePhrase], meaning: Meaning) -> Bool {
+  years = meaning.years()
+  meaning is not :acquired(_) | :auctioned(_)
+    or (is_set_plainly(dates, years.first, years) and is_set_plainly(dates, years.last, years))
+}
+
+spec fn is_set_plainly(dates: [DatePhrase], limit: Year, span: Years) -> Bool {
+  any date in dates { not date.has(:by) and could_set(date.years, limit, span) }
+}
+
+pub spec fn keeps_by_rule(dates: [DatePhrase], outcome: Outcome) -> Bool {
+  if outcome is :stated(statement) { owes_nothing_to_by(dates, statement.meaning) } else { true }
+}
+
 pub fn read_dates(parts: Parts) -> List<Outcome> {
+  claim every outcome in result { keeps_by_rule(parts.dates, outcome) }
+
   lead_in = context_before_name(parts.tokens[..parts.name.from])
   var outcomes = List<Outcome>(), previous = Context {}, is_first = true
   for at, date in parts.dates {
@@ -51,6 +70,8 @@ fn Parts.context_of(self, at: Int, is_first: Bool, lead_in: Context, previous: C
 }
 
 fn Parts.outcome_of(self, at: Int, is_first: Bool, context: Context) -> Outcome {
+  claim keeps_by_rule(@dates, result)
+
   date = DatePhrase { ..@dates[at], cues: @dates[at].cues + context.cues }
   words = span_of(@tokens[date.from..date.to])
   if is_life_date(date) { return :life_date(words) }
@@ -119,6 +140,9 @@ fn is_prose(words: [Token]) -> Bool {
 // The second half of a range usually ends the ownership. But in "sold 1950–51", the range is the
 // vague date of a single event.
 fn Parts.close_range(self, at: Int, opening: Outcome, context: Context) -> List<Outcome> {
+  proved require keeps_by_rule(@dates, opening)
+  claim every outcome in result { keeps_by_rule(@dates, outcome) }
+
   date = @dates[at]
   closing_words = span_of(@tokens[date.from..date.to])
   first = match opening {

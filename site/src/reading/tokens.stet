@@ -14,21 +14,35 @@ pub data Token { kind: Kind, text: Text, span: Span, is_capitalized: Bool, casin
 // The text of the token at a position, or "" past either end, which makes it easy to look around.
 pub fn text_at(tokens: [Token], at: Int) -> Text { tokens.get(at)?.text else "" }
 
+pub spec fn has_by_in(tokens: [Token], from: Int, to: Int) -> Bool {
+  any at in 0..tokens.size { from <= at < to and tokens[at].text == "by" }
+}
+
 pub fn is_capitalized_at(tokens: [Token], at: Int) -> Bool {
   tokens.get(at)?.is_capitalized else false
 }
 
 // Whether the tokens from this position spell out the phrase, whose words are separated by spaces.
 pub fn has_phrase_at(tokens: [Token], at: Int, phrase: Str) -> Bool {
+  end_of_phrase(tokens, at, phrase) is not none
+}
+
+// The position after the phrase, if it's here.
+pub fn end_of_phrase(tokens: [Token], at: Int, phrase: Str) -> Int? {
+  claim if result is some(end) {
+    at < end <= tokens.size and (not has_by_in(tokens, at, end) or says_by(phrase))
+  }
+
   var next = at
   for word in phrase.split(' ') {
-    token = tokens.get(next) else return false
-    if token.text != word { return false }
+    if (try tokens.get(next)).text != word { return none }
     next += 1
   }
 
-  true
+  next
 }
+
+pub fn says_by(phrase: Str) -> Bool { phrase.split(' ').any(word => word == "by") }
 
 // What's inside the parenthesis that opens here. It's none if they nest more than two deep, since
 // looking into each of those would make a long entry slow to read.

@@ -96,11 +96,14 @@ pub proof fn offers_only_real_years(timeline: Timeline, year: Year) {
   }
 }
 
-// The brief's rule: "by 1931" is never a purchase in 1931. If an owner's dates are all of that
-// kind, then the only thing that puts a floor under the purchase is the owner before.
+// The brief's rule: "by 1931" is never a purchase in 1931. Unless one of an owner's dates is a
+// purchase or an auction, the only thing that puts a floor under the purchase is the owner before.
 pub proof fn by_is_never_a_purchase(timeline: Timeline, at: Int) {
   require 0 <= at < timeline.entries.size
-  require every statement in timeline.entries[at].statements { statement.meaning is :held_by(_) }
+  require every statement in timeline.entries[at].statements {
+    statement.meaning is not :acquired(_) | :auctioned(_)
+  }
+
   claim timeline.tenures[at].start.earliest.year
     == if at == 0 { distant_past } else { timeline.tenures[at - 1].end.earliest.year }
 }
