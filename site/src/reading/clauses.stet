@@ -51,20 +51,24 @@ fn ending_at(tokens: [Token], at: Int, edit remarks: List<Remark>) -> (Link, Int
   }
 }
 
-// The period may be inside a dealer's parenthesis, as in "(Roth, Paris, 1931.) Max Adler".
+// The period may be inside a dealer's parenthesis, as in "(Roth, Paris, 1931.) Max Adler". So
+// may an ellipsis, as in "(…)".
 fn closes_sentence(tokens: [Token], at: Int) -> Bool {
+  is_ellipsis = text_at(tokens, at - 2) is "(" | "."
   text_at(tokens, at - 1) == "."
-    and (is_capitalized_at(tokens, at + 1) or text_at(tokens, at + 1) == "(")
+    and (is_ellipsis or is_capitalized_at(tokens, at + 1) or text_at(tokens, at + 1) == "(")
 }
 
 // Marks with nothing between them make one link, which is a gap if any of them is a period.
 fn add_clause(edit clauses: List<Clause>, tokens: [Token], link: Link) {
   if tokens.any(token => token.kind != :mark or token.text == "?") {
     clauses.push(Clause { tokens, link })
-  } else if edit clauses.last() is some(previous)
-      and previous.link is :direct(_)
-      and link is :gap(_) {
-    previous.link = link
+  } else if edit clauses.last() is some(previous) and previous.link is :direct(_) {
+    if tokens.first_where(token => token.text == ".") is some(period) {
+      previous.link = :gap(period.span)
+    }
+
+    if link is :gap(_) { previous.link = link }
   }
 }
 

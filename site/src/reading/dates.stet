@@ -13,8 +13,9 @@ pub data DatePhrase {
   cues: List<Cue>,
   from: Int,
   to: Int,
+  // It's one decade or century with sharp ends, so "before" it means before all of it.
   is_era: Bool = false,
-  // A question mark follows it.
+  // A question mark follows it, or it's too unclear to rely on.
   is_queried: Bool = false,
   // It's the second half of a range, such as "1931–35".
   ends_range: Bool = false,
@@ -59,9 +60,7 @@ pub fn find_dates(tokens: [Token], this_year: Year) -> List<DatePhrase> {
     date = phrase_at(tokens, at, floor) else present_at(tokens, at, floor, this_year) else continue
     floor = date.to
     if edit dates.last() is some(previous) and is_alternative(tokens, previous, date) {
-      previous = DatePhrase { ..previous, years: previous.years.joined(date.years), to: date.to }
-      previous.is_queried = previous.is_queried or date.is_queried
-      if date.has(:by) { previous.cues.push(:by) }
+      previous.allow_also(date)
     } else {
       dates.push(date)
     }
@@ -77,6 +76,17 @@ fn is_alternative(tokens: [Token], first: DatePhrase, second: DatePhrase) -> Boo
   joiner == "or" or (joiner == "and" and first.has(:between))
 }
 
+// Takes in an alternative. "1930 or after 1935" can't be put as one phrase, so it counts as
+// queried.
+fn DatePhrase.allow_also(edit self, other: DatePhrase) {
+  is_opened = [Cue.before, :after, :not_before].any(cue => other.has(cue) and not @has(cue))
+  @years = @years.joined(other.years)
+  @to = other.to
+  @is_era = false
+  @is_queried = @is_queried or other.is_queried or is_opened
+  if other.has(:by) { @cues.push(:by) }
+}
+
 fn phrase_at(tokens: [Token], at: Int, floor: Int) -> DatePhrase? {
   proved require 0 <= floor <= at < tokens.size, not has_by_in(tokens, floor - 1, floor)
   claim if result is some(date) { is_next_phrase(tokens, floor, date) }
@@ -85,7 +95,11 @@ fn phrase_at(tokens: [Token], at: Int, floor: Int) -> DatePhrase? {
   var date = with_lead(tokens, at, floor, numeral)
   if numeral.precision == :day { date.cues.push(:moment) }
   if date.is_era { date.years = part_of_era(date) }
-  if date.has(:about) { date.years = date.years.widened(circa_margin) }
+  if date.has(:about) {
+    date.years = date.years.widened(circa_margin)
+    date.is_era = false
+  }
+
   if not date.is_era and (date.has(:early) or date.has(:middle) or date.has(:late)) {
     date.cues.push(:moment)
   }

@@ -50,16 +50,15 @@ pub fn numeral_at(tokens: [Token], at: Int) -> Numeral? {
   Numeral { years: Years.only(try end_of_range(tokens, at)), precision: :year, to }
 }
 
-// Whether a number that couldn't be read has something like a year in it, as "1950.1" does.
-pub fn hides_year(tokens: [Token], at: Int) -> Bool {
-  tokens[at].kind == :number
-    and not is_other_number(tokens, at)
-    and tokens[at].text.split_in(not_digits).any(part => year_of(part) is not none)
+// Whether this is a number with something like a year in it, as "1950.1" is.
+pub fn looks_like_year(token: Token) -> Bool {
+  token.kind == :number and token.text.split_in(not_digits).any(part => year_of(part) is not none)
 }
 
 const not_digits = ascii_set_where(byte => byte is not '0'..='9')
 
-fn is_other_number(tokens: [Token], at: Int) -> Bool {
+// Whether the number is a price, a lot or the like.
+pub fn is_other_number(tokens: [Token], at: Int) -> Bool {
   previous = text_at(tokens, if text_at(tokens, at - 1) == "." { at - 2 } else { at - 1 })
   before_other_numbers.has(previous) or currencies.has(text_at(tokens, at + 1))
 }

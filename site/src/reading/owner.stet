@@ -4,10 +4,11 @@ import ../rules/meaning { Meaning }
 import ../rules/years { Year, Years, distant_future, distant_past }
 import ./clauses { Clause }
 import ./dates { DatePhrase, find_dates, is_dated }
+import ./inner_marks { inner_marks }
 import ./life_dates { Life, split_life_dates }
 import ./names { Name, find_name }
 import ./naming { is_anonymous, is_one_sale, is_present_owner }
-import ./numerals { hides_year }
+import ./numerals { is_other_number, looks_like_year }
 import ./remark { Remark }
 import ./statements { Outcome, Parts, keeps_by_rule, owes_nothing_to_by, read_dates }
 import ./ties { is_go_between, is_only_tie }
@@ -58,6 +59,7 @@ pub fn read_owner(clause: Clause, are_ties_named: Bool, this_year: Year) -> Owne
 
   owner.add_dates(parts, outcomes, this_year)
   owner.add_remarks(parts)
+  owner.add_inner_marks(clause)
   owner
 }
 
@@ -149,8 +151,12 @@ fn Owner.add_remarks(edit self, parts: Parts) {
   claim identical(@entry, old @entry)
 
   for at, token in parts.tokens {
-    if hides_year(parts.tokens, at) and not is_dated(parts.dates, at) {
-      @remarks.push(Remark { concern: :unread_year, words: token.span })
+    if looks_like_year(token) and not is_dated(parts.dates, at) {
+      if is_other_number(parts.tokens, at) {
+        @asides.push(token.span)
+      } else {
+        @remarks.push(Remark { concern: :unread_year, words: token.span })
+      }
     }
 
     if sense_at(parts.tokens, at) == :seizing or token.text is "forced" | "duress" {
@@ -165,6 +171,16 @@ fn Owner.add_remarks(edit self, parts: Parts) {
   starts = @entry.statements.filter(statement => gives_start(statement.meaning))
   if starts.get(1) is some(second) {
     @remarks.push(Remark { concern: :two_owners, words: second.words })
+  }
+}
+
+fn Owner.add_inner_marks(edit self, clause: Clause) {
+  for mark in inner_marks(clause) {
+    if mark.may_hide_owner {
+      @remarks.push(Remark { concern: :inner_mark, words: mark.words })
+    } else {
+      @asides.push(mark.words)
+    }
   }
 }
 

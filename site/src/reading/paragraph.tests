@@ -123,4 +123,9 @@ test "a very long entry doesn't hang the page" {
   expect read(piece.repeat(3000)).timeline.entries.sum(it => it.statements.size) == statement_count
 }
 
+test "nor does a very long parenthesis" {
+  piece = each("Roth; ", "Roth, N.M. ", "from A.G. Roth, ", "sold by. ")
+  expect read("({piece.repeat(3000)})").timeline.entries.size == 1
+}
+
 test "any text at all can be read" (text: Text) { expect read(text).text == text }

@@ -44,7 +44,7 @@ pub fn has_dealer_at(tokens: [Token], at: Int) -> Bool {
 // What the words so far allow next. A `party` is the other side of a transfer, or a place.
 type Allowing = dates | party | number
 
-fn is_about_owner(words: [Token]) -> Bool {
+pub fn is_about_owner(words: [Token]) -> Bool {
   // Only the dates' positions matter here, and those are the same in any year.
   dates = find_dates(words, distant_future)
   var verb: Sense? = none, is_sale = false, allowing = Allowing.dates

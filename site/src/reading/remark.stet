@@ -3,6 +3,7 @@ import ../rules/entry { Span }
 
 pub type Concern =
   | guessed_gap
+  | inner_mark
   | unmatched
   | unread_year
   | future_year
@@ -17,6 +18,7 @@ pub data Remark { concern: Concern, words: Span }
 
 pub table advice(concern: Concern) -> Str {
   :guessed_gap      => "was read as the end of an entry. If the entry goes on, put a comma after it."
+  :inner_mark       => "is in parentheses, so it ends no entry. If another owner follows, close them first."
   :unmatched        => "has no partner, so it was passed over."
   :unread_year      => "wasn’t used, since it may not be a date of ownership. If it is, reword it."
   :future_year      => "is in the future, so it wasn’t used."

@@ -114,6 +114,13 @@ test "a hedge covers the dates that it's attached to" {
   expect read("Roth, 1931?–50") == "acquired 1931?, parted 1950"
 }
 
+test "a vaguer date never says more than a plain one" {
+  expect read("Roth, before 1930s or 1950") == "acquired 0–1949"
+  expect read("Roth, until after the 1920s or 1930s") == "parted 1921–9999"
+  expect read("Roth, before c. 1930s") == "acquired 0–1943"
+  expect read("Roth, 1930 or {each("after 1935", "1935 or later")}") == "acquired 1930–1935?"
+}
+
 test "life dates aren't dates of ownership" {
   expect read("Roth (1870–1942), Paris, by 1931") == "life, held by 1931"
   expect read("Roth (d. 1942), 1931") == "life, acquired 1931"

@@ -150,8 +150,10 @@ table respelled(written: Str) -> Text {
   else                                   => unicode.lower(written).replace("’", "'")
 }
 
-// Such as "[1]" or "[a]".
-fn is_footnote_mark(aside: Str) -> Bool { 2 <= aside.size <= 4 }
+// Such as "[1]" or "[a]", but not "[..]" or "[??]", which may stand for a missing owner.
+fn is_footnote_mark(aside: Str) -> Bool {
+  2 <= aside.size <= 4 and not aside.bytes.any(byte => byte is '.' | ';' | '?')
+}
 
 fn texts(paragraph: Str) -> List<Text> { tokenize(paragraph).map(token => token.text) }
 

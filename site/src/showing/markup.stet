@@ -39,7 +39,7 @@ fn ink_of_each_byte(reading: Reading) -> List<Ink> {
 
   for aside in reading.asides { paint(edit inks, aside, :aside) }
   for remark in reading.remarks {
-    if remark.concern is :unread_year | :future_year | :unmatched {
+    if remark.concern is :unread_year | :future_year | :unmatched | :inner_mark {
       paint(edit inks, remark.words, :unread)
     }
   }

@@ -9,6 +9,13 @@ test "each kind of word gets its ink" {
   ]
 }
 
+test "a mark or a number that was passed over is inked too" {
+  reading = read_paragraph("(Roth; Adler; stock no. 1931)", 2027)
+  inked = pieces_of(reading, []).filter(piece => piece.ink != :plain)
+  expect inked.map(piece => "{piece.ink.name} {piece.text}")
+    == ["dealer Roth", "unread ;", "aside ;", "aside 1931"]
+}
+
 // The pieces are drawn under the text field, so a byte more or less would put them out of line.
 test "the pieces spell the paragraph" (text: Text) {
   paragraph = "Roth, by 1931; {text}"
