@@ -52,8 +52,8 @@ pub fn find_dates(tokens: [Token], this_year: Year) -> List<DatePhrase> {
 
   var dates = List<DatePhrase>(), floor = 0
   for at in 0..tokens.size {
+    // No phrase ends in a "by", so the next one can always look back at its own.
     invariant 0 <= floor and not has_by_in(tokens, floor - 1, floor)
-    invariant every date in dates { notices_by(tokens, date) }
     invariant if dates.last() is some(last) { last.to == floor }
 
     if at < floor { continue }

@@ -118,17 +118,4 @@ pub proof fn keeps_order(entries: [Entry], account: [Ownership]) {
   claim every after in 0..account.size {
     every before in 0..after { account[before].end <= account[after].start }
   }
-
-  prove every after in 0..account.size {
-    every before in 0..after { account[before].end <= account[after].start }
-  } by {
-    follows_all_before(entries, account, after)
-  }
-}
-
-proof fn follows_all_before(entries: [Entry], account: [Ownership], after: Int) {
-  require is_in_order(entries, account), 0 <= after < account.size
-  claim every before in 0..after { account[before].end <= account[after].start }
-
-  if after > 0 { follows_all_before(entries, account, after - 1) }
 }

@@ -169,10 +169,6 @@ proof fn keeps_quoted_order(
   if one.owner < other.owner {
     follows(timeline.entries, finding.words, account, one.owner, other.owner)
   }
-
-  if other.owner < one.owner {
-    prove quotes_mark(finding.words, timeline.entries[other.owner])
-  }
 }
 
 proof fn follows(entries: [Entry], words: [Span], account: [Ownership], before: Int, after: Int) {

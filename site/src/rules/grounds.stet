@@ -74,8 +74,6 @@ pub proof fn is_with_someone_or_in_gap(timeline: Timeline, year: Year, last: Int
 
   if last > 0 and year <= timeline.tenures[last - 1].end.latest.year {
     is_with_someone_or_in_gap(timeline, year, last - 1)
-  } else {
-    prove may_have_it(timeline, last, year) or (last > 0 and touches_gap(timeline, last - 1, year))
   }
 }
 

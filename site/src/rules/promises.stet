@@ -71,6 +71,7 @@ pub proof fn uncertain_has_a_cause(timeline: Timeline, year: Year, at: Int) {
   claim is_account_of(year, timeline.entries, latest)
   claim not has_it_in(earliest[at], year) or not has_it_in(latest[at], year)
 
+  // Everything happens as early as it can in one account, and as late as it can in the other.
   offers_only_real_accounts(timeline, year, distant_past)
   offers_only_real_accounts(timeline, year, distant_future)
 }
