@@ -58,6 +58,15 @@ The brief left these choices open.
   says that Roth had the work in that year.
 - It reads English and reasons in whole years, so it misses two months that are out of order within
   one year. A line break isn't punctuation.
+- A "by" before words that the page doesn't know is taken for a date's, which claims the least. But
+  in "purchased by Lammas 1931" and "sold to Roth by Lammas 1931" it's taken to bring in a person, so
+  the year is exact. "By Whitsun" and "by the end of the year" are known.
+- "1930 or after 1935" is treated as hedged.
+- An ellipsis is a possible gap, in brackets or parentheses too. Any other semicolon or period in
+  parentheses ends no entry, unless it's a period that closes them before a capital or another
+  parenthesis. It gets a note if another owner may follow it, and is otherwise set aside. A lot or
+  a price that looks like a year is set aside too.
+- A period between a word and a comma, a colon or a semicolon is an abbreviation's, and not a gap.
 
 ### Life dates
 
@@ -147,33 +156,59 @@ passes down a line of heirs until one has a name of their own, as "his son, Karl
 
 ## What's proved
 
-The proofs start from the owners, dates and marks that were read. **Reading them from the text, and
-telling whether an owner is named, is only tested,** so check the coloring on anything that matters.
-A *history* here is a choice of exact years that fits every unhedged date, the order of the owners
-and the direct transfers.
+Apart from "by", the proofs start from the owners, dates and marks that were read. **Reading them
+from the text, and telling whether an owner is named, is only tested,** so check the coloring on
+anything that matters. The proofs stop at the values that the views draw, and say nothing of a call
+that panics.
 
-- **"By 1931" is never a purchase in 1931.** A phrase in which that "by" was found never gets the
-  meaning "acquired". If an owner's dates are all of that kind, the earliest year for the purchase
-  is just the earliest that the owner before could have parted with the work.
+A *history* here is a choice of exact years that fits every unhedged date, the order of the owners
+and the direct transfers. An *account* of one year keeps the order and the transfers, but only has to
+agree with the dates about what came before that year, in it and after it. Every history is an
+account of every year, and a year has an account unless it's contradictory. So what's proved of
+accounts holds even if the paragraph contradicts itself in other years.
+
+- **"By 1931" is never a purchase in 1931.** Once an entry is cut into words and its life dates are
+  taken out, a date phrase with "by" in it or just ahead of it gives no year to a purchase or an
+  auction. Read by itself, "sold by 1931" sets no earliest year either. If an owner has no date of
+  purchase or auction, the earliest year for getting the work is just the earliest that the owner
+  before could have parted with it. That the date is found at all is only tested, and so is a "by"
+  that's further off, as in "by the Basel fair of 1931".
 - **Dates narrow each other only as the order and the transfers allow.** No history is ever ruled
   out. And if nothing is contradictory, each year that's left open for a transfer is its year in
   some history.
 - **Every year of the period is classed,** once and in order, and the years that are listed as
   needing documents are just those that aren't documented.
-- In a documented year, a named owner had the work in every history. A whole year that some history
-  spends in a gap, or with an unnamed or doubtful owner, is never documented.
-- Every possible gap has a year that needs documents.
-- Some year is contradictory if, and only if, there's no history.
-- If nothing is contradictory, a year is uncertain only if a gap or an unnamed or doubtful owner
-  leaves it open, or each named owner is without the work that year in some history.
+  - In a documented year, a named owner had the work in every account. A whole year that some
+    account spends in a gap, with an unnamed or doubtful owner, before the first owner or after the
+    last, is never documented. Every possible gap has a year that needs documents.
+  - A year is contradictory if, and only if, it lies between two unhedged dates that the order and
+    the transfers set against each other, or is one of them. Some year is if, and only if, there's no
+    history.
+  - A year is uncertain only if a gap or an unnamed or doubtful owner leaves it open, or each named
+    owner is without the work that year in some account.
+- **Every year has its supporting words,** if there's any owner. They're just the dates that bound
+  its reason, and the names and marks of the owners involved and of those between them. With every
+  other date and semicolon ignored, they still put a documented year with each owner who's shown,
+  and still can't all be true of a contradictory one. The reason is true of the year, but which of
+  several true ones is given is only tested. All this takes for granted that each date lies in its
+  own entry and that each entry but the last has a mark after it, which is only tested.
+- **The spans show those same dates.** In any year that isn't contradictory, a certain span covers it
+  just if the owner is named and has the work in every account, and a possible span just if they
+  have it in some. A gap's bar and a transfer's mark cover every year in which it could fall.
+  Disputed bars cover just the contradictory years, and come last in their row, to lie on top. The
+  strip and the table give each year its own class.
 - Saving or deleting one work leaves the others in the collection.
 
-site/src/rules/histories.stet and promises.stet state the main ones.
+In site/src, the main ones are stated in rules/histories.stet, promises.stet, sources.stet and
+evidence.stet, in showing/spans.stet, and on `find_dates` and `read_owner` in reading/.
 
 ## What's only tested
 
 - Splitting the paragraph, and finding its names, date phrases and ranges. That's done by examples,
-  and by generated jumbles of words, which check that nothing breaks.
+  and by generated jumbles of words. Those check that nothing breaks, and that each year, semicolon
+  and period is read, set aside or pointed out.
+- "By 1931" from the text on. Each listed way of getting a work is tried with each listed wording of
+  the date, and a "by" is put into jumbles, where it must set no earliest year for any transfer.
 - Which owners are named, and which periods end an entry. Generated cases check that kinds of owner
   and unknown words document no year, that no state's code or run of letters loses an owner, and
   that each abbreviation above gives the dates and classes that its word does.
@@ -181,12 +216,11 @@ site/src/rules/histories.stet and promises.stet state the main ones.
   line goes back to a name, and that only the present owner is taken to have the work this year. Also
   that an owner's own parentheses make no owner or gap, and that a dealer's is never lost. Generated
   cases check each of these, on the kinds of wording that are described above.
-- Just which years a contradiction covers.
-- The reason and the supporting words for each year. Generated cases check that every year has some
-  words, and that the quoted dates alone place the owner of a documented year, or contradict a
-  contradictory one.
+- The sentences that explain a year, the cutting of its words into a quotation, and the grouping of
+  years that have the same finding.
 - That zooming hides no bar that's in view, and shows or counts every owner.
-- All that the page draws and exports, dragging by mouse and by touch, and saving, in two tabs too.
+- Where the page draws each span, all else that it draws and exports, dragging by mouse and by touch,
+  and saving, in two tabs too.
 
 The printed layout was only looked at. It has the table's current page, while the report and the CSV
 have the whole period.
