@@ -59,7 +59,7 @@ The brief left these choices open.
 - It reads English and reasons in whole years, so it misses two months that are out of order within
   one year. A line break isn't punctuation.
 - A "by" before words that the page doesn't know is taken for a date's, which claims the least. But
-  in "purchased by Lammas 1931" and "sold to Roth by Lammas 1931" it's taken to bring in a person, so
+  in "purchased by Lammas 1931" and "Roth, sold by Lammas 1931" it's taken to bring in a person, so
   the year is exact. "By Whitsun" and "by the end of the year" are known.
 - "1930 or after 1935" is treated as hedged.
 - An ellipsis is a possible gap, in brackets or parentheses too. Any other semicolon or period in
