@@ -1,5 +1,6 @@
 // An entry can go on to say that the work left its owner for hands that have no entry of their own.
-import ./helpers { classes_in, dates_in }
+import ../rules/years { Years }
+import ./helpers { classes_in, classes_over, dates_in, owners_in }
 
 test "a work that went missing isn't still with its last owner" {
   paragraph = each(
@@ -27,4 +28,93 @@ test "an unnamed buyer's years aren't the next owner's" {
   paragraph = "Roth, 1920, sold 1935 to a private collector; Adler, until 1960."
   expect classes_in(paragraph) == "1933–1935 documented, 1936–1945 uncertain"
   expect dates_in(paragraph)[1] == "acquired between 1935 and 1960, left in 1960"
+}
+
+// Each "#" is the place for the words that take the work away.
+const holders: List<Text> = [
+  "Roth, 1920, #",
+  "Roth, since 1920, #",
+  "Hugo Roth (1870–1950), Berlin, by 1920 (#)",
+  "purchased 1920 by Roth, Berlin, and #",
+  "(Galerie Roth, Paris, 1920, #)",
+]
+
+const losses: List<Text> = [
+  "lost",
+  "presumed lost",
+  "missing",
+  "went missing",
+  "untraced",
+  "disappeared",
+  "whereabouts unknown",
+  "then whereabouts unknown",
+  "present location unknown",
+]
+
+// Each "@" is the place for whoever got the work.
+const handovers: List<Text> = [
+  "sold to @",
+  "by whom sold in Paris to @",
+  "sold 1935 to @",
+  "given to @",
+  "by bequest to @",
+  "from whom acquired by @",
+  "confiscated by @",
+  "then with @",
+]
+
+const strangers: List<Text> = [
+  "Weiss", "Karl Weiss, Basel", "the Galerie Weiss", "a Swiss dealer", "an unknown buyer",
+]
+
+fn expect_no_later_year_documented(departure: Str) {
+  for holder in holders {
+    for date in ["", " in 1935", " since 1935", ", 1935–60", ", until 1960"] {
+      for next in [".", "; Adler, 1960", "; Adler, until 1960", "; private collection, 1960"] {
+        paragraph = holder.replace("#", departure + date) + next
+        classes = classes_over(paragraph, Years(1936, 1945))
+        expect (paragraph, classes) == (paragraph, "1936–1945 uncertain")
+      }
+    }
+  }
+}
+
+test "however a work was lost, no later year is documented" {
+  expect_no_later_year_documented(each(losses))
+}
+
+test "nor is one after it went to someone who has no entry" {
+  set_time_limit(120s)
+  expect_no_later_year_documented(each(handovers).replace("@", each(strangers)))
+}
+
+test "a buyer who is the next owner still gets it directly" {
+  (handover, buyer) = (each(handovers), each("Adler", "Max Adler, Basel", "the Galerie Adler"))
+  expect owners_in("Roth, 1920, {handover.replace("@", buyer)}; Max Adler") == "Roth > Max Adler"
+}
+
+test "words that take the work nowhere else leave the transfer direct" {
+  words = each(
+    "purchased from an unknown dealer",
+    "acquired on the art market",
+    "previous whereabouts unknown",
+    "invoice missing",
+    "Berlin, later New York",
+    "sold as attributed to Rembrandt",
+    "sold prior to the war",
+    "consigned to Weiss",
+    "lent to the Kunsthaus",
+    "given to the museum",
+    "by descent to his son",
+    "acquired by Hugo Roth",
+  )
+
+  expect classes_in("Roth, 1920, {words}; Adler, 1960") == "1933–1945 documented"
+}
+
+test "an owner's years don't run on through a loss" {
+  expect classes_over("Roth, 1920–50, missing 1939–45; Adler, 1950", Years(1940, 1944))
+    == "1940–1944 uncertain"
+  expect classes_in("Roth, 1920–38, missing since 1938")
+    == "1933–1938 documented, 1939–1945 uncertain"
 }
