@@ -1,6 +1,6 @@
 // An entry can go on to say that the work left its owner for hands that have no entry of their own.
 import ../rules/years { Years }
-import ./helpers { classes_in, classes_over, dates_in, owners_in }
+import ./helpers { classes_in, classes_over, concerns_in, dates_in, owners_in }
 
 test "a work that went missing isn't still with its last owner" {
   paragraph = each(
@@ -28,6 +28,7 @@ test "an unnamed buyer's years aren't the next owner's" {
   paragraph = "Roth, 1920, sold 1935 to a private collector; Adler, until 1960."
   expect classes_in(paragraph) == "1933–1935 documented, 1936–1945 uncertain"
   expect dates_in(paragraph)[1] == "acquired between 1935 and 1960, left in 1960"
+  expect concerns_in(paragraph) == [:went_elsewhere]
 }
 
 // Each "#" is the place for the words that take the work away.

@@ -4,6 +4,7 @@ import ../rules/meaning { Meaning }
 import ../rules/years { Year, Years, distant_future, distant_past }
 import ./clauses { Clause }
 import ./dates { DatePhrase, find_dates, is_dated }
+import ./departures { Departure, find_departure }
 import ./inner_marks { inner_marks }
 import ./life_dates { Life, split_life_dates }
 import ./names { Name, find_name }
@@ -21,6 +22,9 @@ pub data Owner {
   // Whether "his son" would be named after this entry. It can be so even if the owner is doubtful.
   names_heirs: Bool,
   lives: List<Life>,
+  // The words of the name, which show whether an earlier entry's departure leads here.
+  name: List<Token>,
+  departure: Departure?,
   asides: List<Span> = [],
   remarks: List<Remark> = [],
 }
@@ -38,7 +42,15 @@ pub fn read_owner(clause: Clause, are_ties_named: Bool, this_year: Year) -> Owne
   found = find_name(tokens, dates)
   name = found else Name { from: tokens.size, to: tokens.size }
   is_dealer = is_in_parentheses(tokens, name.from)
-  parts = Parts { tokens, dates, name, is_auction: is_auction(tokens, dates, name, is_dealer) }
+  departure = find_departure(tokens, dates, name)
+  parts = Parts {
+    tokens,
+    dates,
+    name,
+    is_auction: is_auction(tokens, dates, name, is_dealer),
+    departure,
+  }
+
   outcomes = read_dates(parts)
   has_name = is_named(parts, outcomes, are_ties_named)
   var owner = Owner {
@@ -53,6 +65,8 @@ pub fn read_owner(clause: Clause, are_ties_named: Bool, this_year: Year) -> Owne
     asides: lives.map(life => life.words)
       + tokens.filter(token => token.kind == :aside).map(token => token.span),
     lives,
+    name: tokens[name.from..name.to],
+    departure,
   }
 
   if found is none { owner.remarks.push(Remark { concern: :no_name, words }) }
@@ -61,6 +75,16 @@ pub fn read_owner(clause: Clause, are_ties_named: Bool, this_year: Year) -> Owne
   owner.add_remarks(parts)
   owner.add_inner_marks(clause)
   owner
+}
+
+// A semicolon can't be this owner's direct transfer if the entry has sent the work elsewhere.
+pub fn Owner.pass_to(edit self, next_name: [Token]) {
+  if @entry.link is :direct(mark)
+      and @departure is some(departure)
+      and not departure.leads_to(next_name) {
+    @remarks.push(Remark { concern: :went_elsewhere, words: departure.words })
+    @entry.link = :gap(mark)
+  }
 }
 
 // A name is shown as far as any life dates that interrupt it.
@@ -144,7 +168,11 @@ fn Owner.words_for_today(self, parts: Parts) -> Span? {
   (date, statement) = (try parts.dates.last(), try @entry.statements.last())
   is_since =
     parts.tokens[date.from].text == "since" and statement.words.covers(parts.tokens[date.from].span)
-  if is_since and @entry.link == :last and not statement.is_hedged { statement.words } else { none }
+  has_left = parts.departure is not none
+    or parts.tokens[date.to..].any(token => token.text is "until" | "till")
+    or senses_in(parts.tokens[date.to..]).any(sense => sense is :giving | :returning | :seizing)
+  is_final = @entry.link == :last and not has_left
+  if is_since and is_final and not statement.is_hedged { statement.words } else { none }
 }
 
 fn Owner.add_remarks(edit self, parts: Parts) {

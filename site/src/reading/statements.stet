@@ -5,6 +5,7 @@ import ../rules/meaning { Meaning }
 import ../rules/years { Year, Years }
 import ./context { Context, context_after_name, context_before_name }
 import ./dates { DatePhrase }
+import ./departures { Departure }
 import ./interpret { could_set, meaning_of }
 import ./names { Name }
 import ./tokens { Token, is_capitalized_at, span_of }
@@ -12,7 +13,13 @@ import ./vocabulary { sense_at }
 
 pub type Outcome = stated(Statement) | life_date(Span) | unread(Span)
 
-pub data Parts { tokens: List<Token>, dates: List<DatePhrase>, name: Name, is_auction: Bool }
+pub data Parts {
+  tokens: List<Token>,
+  dates: List<DatePhrase>,
+  name: Name,
+  is_auction: Bool,
+  departure: Departure? = none,
+}
 
 // The brief's rule: a purchase takes its years only from phrases that have no "by". A range such as
 // "purchased 1931–32" has two phrases, and any other purchase has one.
@@ -76,6 +83,7 @@ fn Parts.outcome_of(self, at: Int, is_first: Bool, context: Context) -> Outcome 
   words = span_of(@tokens[date.from..date.to])
   if is_life_date(date) { return :life_date(words) }
   if context.role == :unclear or @is_in_anothers_parentheses(date) { return :unread(words) }
+  if @is_after_departure(date, context) { return :unread(words) }
   if not date.is_directed() and @is_stray(at, is_first, context) { return :unread(words) }
 
   from = match context.first_word {
@@ -86,8 +94,27 @@ fn Parts.outcome_of(self, at: Int, is_first: Bool, context: Context) -> Outcome 
   :stated(Statement {
     meaning: meaning_of(date, context.role, @is_auction),
     words: span_of(@tokens[from..date.to]),
-    is_hedged: context.is_hedged or date.is_queried,
+    is_hedged: @is_hedged(date, context),
   })
+}
+
+fn Parts.is_hedged(self, date: DatePhrase, context: Context) -> Bool {
+  context.is_hedged or date.is_queried or @outlasts_loss(date)
+}
+
+// Once the work has left, the only date that's still this owner's is that of the handover.
+fn Parts.is_after_departure(self, date: DatePhrase, context: Context) -> Bool {
+  departure = @departure else return false
+  departure.to <= date.from
+    and (departure.is_loss or context.role != :lost or date.has(:until) or date.has(:from))
+}
+
+// As the "50" of "Roth, 1920–50, missing 1939–45" does.
+fn Parts.outlasts_loss(self, date: DatePhrase) -> Bool {
+  @departure is some(departure)
+    and departure.is_loss
+    and @dates.get(@dates.partition_point(other => other.from < departure.to)) is some(loss)
+    and loss.years.last < date.years.first
 }
 
 fn Parts.follows_verb(self, date: DatePhrase) -> Bool {
@@ -162,7 +189,7 @@ fn Parts.close_range(self, at: Int, opening: Outcome, context: Context) -> List<
     meaning_of(date, :lost, false)
   }
 
-  closing = Statement { meaning, words, is_hedged: context.is_hedged or date.is_queried }
+  closing = Statement { meaning, words, is_hedged: @is_hedged(date, context) }
   [:stated(Statement { ..first, words }), :stated(closing)]
 }
 

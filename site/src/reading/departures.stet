@@ -1,0 +1,96 @@
+// Finds where an entry goes on to say that the work was lost, or passed to someone else.
+import ../rules/entry { Span }
+import ./dates { DatePhrase, is_dated }
+import ./names { Name, end_of_name }
+import ./naming { is_anonymous, is_circumstance }
+import ./owner_words { kind_of }
+import ./tokens { Token, has_phrase_at, span_of, text_at }
+import ./vocabulary { sense_at, senses_in }
+
+// `to` is the position after its words. `names` are the words of the new holder's own name, and
+// there are none if the work was lost or the holder is unnamed.
+pub data Departure { words: Span, to: Int, is_loss: Bool = false, names: List<Text> = [] }
+
+pub fn Departure.leads_to(self, name: [Token]) -> Bool { name.any(word => @names.has(bare(word))) }
+
+fn bare(word: Token) -> Text { word.text.trim_suffix("'s") }
+
+// A tie such as "his son", or anyone who shares the owner's name, keeps the work in the entry.
+pub fn find_departure(tokens: [Token], dates: [DatePhrase], name: Name) -> Departure? {
+  var verb: Int? = none, is_opening = true
+  for at in name.to..tokens.size {
+    if is_dated(dates, at) { continue }
+    if is_opening and loss_words.any(loss => has_phrase_at(tokens, at, loss)) {
+      to = end_of_name(tokens, dates, at)
+      return Departure { words: span_of(tokens[at..to]), to, is_loss: true }
+    }
+
+    if start_of_handover(tokens, at, verb) is some(from)
+        and handover_to(tokens, dates, from, at + 1) is some(departure)
+        and not departure.leads_to(tokens[name.from..name.to]) {
+      return departure
+    }
+
+    sense = sense_at(tokens, at)
+    if sense?.is_verb() else false { verb = at }
+    is_opening = tokens[at].text is "," | "(" | ";"
+      or (is_opening and (before_losses.has(tokens[at].text) or (sense?.is_doubt() else false)))
+  }
+
+  none
+}
+
+// These count only at the start of a phrase, so "invoice missing" isn't a loss.
+const loss_words: List<Text> = [
+  "lost", "missing", "untraced", "unlocated", "unaccounted", "disappeared", "vanished", "destroyed",
+  "whereabouts", "location unknown",
+]
+
+const afterward: List<Text> = [
+  "then", "thence", "later", "subsequently", "thereafter", "afterwards",
+]
+
+const before_losses: List<Text> = afterward
+  + ["and", "but", "its", "it", "was", "went", "now", "present", "current", "presumed", "reported"]
+
+// If the word at this position leads to the work's next holder, gives the first word that says so.
+// `verb` is the position of the latest verb.
+fn start_of_handover(tokens: [Token], at: Int, verb: Int?) -> Int? {
+  (previous, word) = (text_at(tokens, at - 1), tokens[at].text)
+  if afterward.has(previous) and word is "with" | "to" { return at - 1 }
+  if afterward.has(word) and is_withheld_at(tokens, at + 1) { return at }
+
+  from = try verb
+  is_handover = match (try sense_at(tokens, from), word) {
+    (:giving | :returning, "to") =>
+      tokens[from].text != "consigned" and previous is not "according" | "attributed" | "prior"
+    (:inheriting, "to") | (:getting | :seizing, "by") => from == at - 1
+    else => false
+  }
+
+  if is_handover { from } else { none }
+}
+
+// As in "in a Swiss private collection".
+fn is_withheld_at(tokens: [Token], from: Int) -> Bool {
+  for at in from..tokens.size {
+    if sense_at(tokens, at) is some(:privacy | :secrecy) { return true }
+    is_opener = tokens[at].text is "in" | "a" | "an" or kind_of(tokens[at]) == :nationality
+    if not is_opener { break }
+  }
+
+  false
+}
+
+fn handover_to(tokens: [Token], dates: [DatePhrase], from: Int, after: Int) -> Departure? {
+  start = if text_at(tokens, after) == "(" { after + 1 } else { after }
+  if start >= tokens.size or is_dated(dates, start) { return none }
+  to = end_of_name(tokens, dates, start)
+  holder = tokens[start..to]
+  if is_circumstance(holder) or senses_in(holder[..1]).any(sense => sense.is_verb()) { return none }
+
+  words = span_of(tokens[from..to])
+  if is_anonymous(holder) { return Departure { words, to } }
+  names = holder.filter(word => kind_of(word) == :own).map(bare)
+  if names.is_empty() { none } else { Departure { words, to, names } }
+}
