@@ -34,7 +34,7 @@ A semicolon is a direct transfer, a period is a possible gap, and a name in pare
 | `(sale, Paris, 1938)` | It came and went in 1938 |
 | `to the present`, `the present owner`, a final `since 1960` | The owner has it this year |
 | `possibly`, `probably`, `?` | That date or owner narrows nothing, and documents nothing |
-| `[anything]`, or life dates such as `(1870–1942)` after a name | Nothing about ownership |
+| `[other words]`, or life dates such as `(1870–1942)` after a name | Nothing about ownership |
 
 Each year gets one class.
 
@@ -64,8 +64,11 @@ The brief left these choices open.
 - It reads English and reasons in whole years, so it misses two months that are out of order within
   one year. A line break isn't punctuation.
 - A "by" before words that the page doesn't know is taken for a date's, which claims the least. But
-  in "purchased by Lammas 1931" and "Roth, sold by Lammas 1931" it's taken to bring in a person, so
-  the year is exact. "By Whitsun" and "by the end of the year" are known.
+  after a verb, an unknown word with a capital is taken for a person. So the year is exact in
+  "purchased by Lammas 1931" and "sold by Lammas 1931 to Adler". "By Whitsun" is known.
+- Words such as "at least", "before" and "at the latest" count even at a distance, as in "until at
+  least his emigration in 1935". They count in brackets or parentheses too, and so does "[possibly]".
+  An "about" or "around" that's at a distance is a hedge.
 - "1930 or after 1935" is treated as hedged.
 - An ellipsis is a possible gap, in brackets or parentheses too. Any other semicolon or period in
   parentheses ends no entry, unless it's a period that closes them before a capital or another

@@ -2,6 +2,7 @@
 import ../rules/entry { Link }
 import ./abbreviations { period_at }
 import ./parentheses { after_own_parentheses }
+import ./qualifiers { with_qualifiers_freed }
 import ./remark { Remark }
 import ./shortened { written_out }
 import ./tokens { Token, is_capitalized_at, span_of, text_at }
@@ -9,7 +10,7 @@ import ./tokens { Token, is_capitalized_at, span_of, text_at }
 pub data Clause { tokens: List<Token>, link: Link }
 
 pub fn split_clauses(all_tokens: [Token], edit remarks: List<Remark>) -> List<Clause> {
-  tokens = written_out(without_unmatched(all_tokens, edit remarks))
+  tokens = written_out(with_qualifiers_freed(without_unmatched(all_tokens, edit remarks)))
   var clauses = List<Clause>(), start = 0, depth = 0
   for at, token in tokens {
     if token.text == "(" { depth += 1 }

@@ -1,5 +1,6 @@
 // Reads the words that lead up to a date without being part of it, as "sold by his heirs," does.
-import ./cues { Cue }
+import ./cues { Cue, is_month, loose_cue_at }
+import ./owner_words { is_kin, kind_of }
 import ./tokens { Token, has_phrase_at, is_capitalized_at, text_at }
 import ./vocabulary { sense_at, senses_in }
 
@@ -34,43 +35,94 @@ pub fn context_before_name(words: [Token]) -> Context {
 
 pub fn context_after_name(words: [Token]) -> Context {
   deadlines = deadlines_in(words)
-  var context = Context {}
+  var context = Context {}, cue_end = 0
   for at in 0..words.size {
-    role = role_at(words, at, context, deadlines)
-    cue = if deadlines[at] { some(Cue.by) } else { loose_cue(words[at].text) }
-    is_doubt = sense_at(words, at)?.is_doubt() else false
-    if role is some(found) { context.role = found }
-    if cue is some(found) { context.cues.extend([found, :moment]) }
-    if is_doubt { context.is_hedged = true }
-    if role is not none or cue is not none or is_doubt {
-      context.first_word = context.first_word else at
+    if role_at(words, at, context, deadlines) is some(role) {
+      context.role = role
+      context.note_word(at)
     }
+
+    if deadlines[at] { context.add_cue(:by, at) }
+    if sense_at(words, at)?.is_doubt() else false {
+      context.is_hedged = true
+      context.note_word(at)
+    }
+
+    if at >= cue_end { cue_end = context.read_loose_cue(words, at) }
   }
 
   if words.any(word => word.text is "not" | "never") { context.role = :unclear }
   context
 }
 
-table loose_cue(word: Str) -> Cue? {
-  "until" or "till"      => Cue.until
-  "still"                => Cue.still
-  "before" or "prior"    => Cue.before
-  "after" or "following" => Cue.after
-  else                   => none
+// For a date that comes before the name, as in "acquired before the fair of 1931 by Roth".
+pub fn Context.with_cues_in(take self, words: [Token]) -> Context {
+  var at = 0
+  while at < words.size { at = @read_loose_cue(words, at) }
+  self
 }
+
+// Returns the position after the cue, or after the word if there's none.
+fn Context.read_loose_cue(edit self, words: [Token], at: Int) -> Int {
+  (cue, to) = loose_cue_at(words, at) else return at + 1
+  @add_cue(cue, at)
+  to
+}
+
+// Nothing says how far "around the war in 1939" may be from that year, so it counts as a hedge.
+fn Context.add_cue(edit self, cue: Cue, at: Int) {
+  if cue == :about { @is_hedged = true } else { @cues.extend([cue, :moment]) }
+  @note_word(at)
+}
+
+fn Context.note_word(edit self, at: Int) { @first_word = @first_word else at }
 
 // For each word, whether it's the "by" of "by the time of the fair in 1931", and not that of "by
 // descent" or "sold by Roth". When in doubt it is, since that reading claims the least.
 fn deadlines_in(words: [Token], is_before_name: Bool = false) -> List<Bool> {
+  // A "by" that ends the words before the name brings in that name.
+  last_word = words.find_last_where(word => word.kind is :word | :number)
   var deadlines = List<Bool>(), expects_agent = false
   for at, word in words {
     follows_verb = expects_agent or sense_at(words, at - 1) == :getting
-    is_bare = word.text == "by" and not follows_verb and not is_manner(words, at + 1)
-    deadlines.push(is_bare or has_phrase_at(words, at, "by the time"))
+    deadlines.push(
+      word.text == "by"
+        and not is_manner(words, at + 1)
+        and not (follows_verb and ((is_before_name and last_word == at) or is_agent(words, at + 1)))
+    )
     if takes_distant_agent(words, at, is_before_name) { expects_agent = true }
   }
 
   deadlines
+}
+
+const other_agents: List<Text> = [
+  "latter", "former", "above", "same", "order", "auction", "authorities", "court", "police",
+  "customs", "private", "unknown", "anonymous",
+]
+
+// Whether the words after a "by" are someone who could sell or take a work, and not a time.
+pub fn is_agent(words: [Token], from: Int) -> Bool {
+  length = words[from..].find_where(
+    word => word.text is "of" | "in" | "to" | "by" | "," or word.kind == :number
+  )
+  to = from + (length else words.size - from)
+
+  // As in "by the Adler sale of 1931".
+  is_event = text_at(words, to) == "of" and (words.get(to + 1)?.kind else :number) == :number
+  if is_event or has_phrase_at(words, from, "the time") { return false }
+  for word in words[from..to] {
+    if is_month(word.text) { return false }
+    if is_someone(word) { return true }
+  }
+
+  false
+}
+
+fn is_someone(word: Token) -> Bool {
+  kind_of(word) is :own | :title | :person | :group | :body | :state | :generic
+    or is_kin(word)
+    or other_agents.has(word.text)
 }
 
 // As in "sold at auction by his heirs". Whoever got the work is the owner, so once they've been

@@ -1,20 +1,20 @@
 // The words that stand before a year and change what it means, such as "by" and "until at least".
-import ./tokens { Token, has_by_in, is_capitalized_at, text_at }
+import ./tokens { Token, has_by_in, is_capitalized_at, phrase_of, text_at }
 
 // A `moment` is a time within the year, such as a month or a death. A `life` date is a birth or a
 // death by itself.
 pub table Cue | phrases: Str {
-  by          | "by, no later than, not later than, in or before, on or before, as early as, already"
+  by          | deadlines
   at_least    | "at least"
   still       | "still, as late as, through"
   until       | "until, till, til, to, up to"
   from        | "from, since"
-  before      | "before, prior to, pre -"
-  after       | "after, post -, following"
-  not_before  | "not before, no earlier than, not earlier than, in or after, on or after"
+  before      | "before, prior to, earlier than, pre -, pre, <"
+  after       | "after, later than, post -, following, >"
+  not_before  | floors
   within      | "in, on, during, as of"
   between     | "between"
-  about       | "c ., c, ca ., ca, circa, about, around, approx ., approximately, ~"
+  about       | estimates
   early       | "early"
   middle      | "mid -, mid"
   late        | "late"
@@ -22,6 +22,15 @@ pub table Cue | phrases: Str {
   life        | "b ., d ., born, died, fl ."
   filler      | "the, the year, sometime, some time"
 }
+
+const deadlines = "by, no later than, not later than, in or before, on or before, in or prior to, "
+  + "before or in, at the latest, as early as, already, ≤"
+
+const floors =
+  "not before, no earlier than, not earlier than, in or after, on or after, " + "at the earliest, ≥"
+
+const estimates = "c ., c, ca ., ca, circa, about, around, approx ., approximately, roughly, "
+  + "toward, towards, ~, ±"
 
 const moments = "his death, her death, their deaths, the end of, the beginning of, the start of, "
   + "the middle of, the close of, outbreak of war, christmas, easter, whitsun, michaelmas"
@@ -54,7 +63,7 @@ pub fn lead_before(tokens: [Token], year_at: Int, floor: Int) -> Lead {
 }
 
 const cues = cues_by_phrase()
-const longest_phrase = 3
+const longest_phrase = 4
 
 fn cues_by_phrase() -> Map<Text, Cue> {
   var found = Map<Text, Cue>()
@@ -80,13 +89,32 @@ fn cue_ending_at(tokens: [Token], end: Int) -> (Cue, Int)? {
   for length in reverse 1..=min(longest_phrase, end) {
     words = tokens[end - length..end]
     if words.any(word => word.text == "by") { continue }
-    phrase = words.map(word => word.text).join(" ")
-    if cues.get(phrase) is some(cue) and not is_later_capital(tokens, end - length) {
+    if cues.get(phrase_of(words)) is some(cue) and not is_later_capital(tokens, end - length) {
       return (cue, length)
     }
   }
 
   if is_calendar_at(tokens, end - 1) { (Cue.moment, 1) } else { none }
+}
+
+// Whether the phrase bears on a year even with other words between them, as in "until at least his
+// emigration in 1935". Those that are left out have other meanings too.
+pub fn loosens_date(phrase: Str) -> Bool {
+  cues.get(phrase)
+      is some(:by | :at_least | :still | :until | :before | :after | :not_before | :about)
+    and phrase is not "by" | "to" | "through" | "c" | "c ." | "ca" | "ca ."
+}
+
+// The longest such cue that starts here, and the position after it.
+pub fn loose_cue_at(tokens: [Token], at: Int) -> (Cue, Int)? {
+  // These are names, as in "Clyfford Still" and "Till Roth".
+  if is_capitalized_at(tokens, at) and text_at(tokens, at) is "still" | "till" { return none }
+  for to in reverse at + 1..=min(at + longest_phrase, tokens.size) {
+    phrase = phrase_of(tokens[at..to])
+    if loosens_date(phrase) { return (try cues.get(phrase), to) }
+  }
+
+  none
 }
 
 // The "D." of "M.D." doesn't mean "died", nor the "C." of "D.C." "circa".

@@ -69,9 +69,8 @@ const openings_to_future: List<Text> = [
 fn expect_left_open(date: Str, other_year: Int, frames: [Text]) {
   for frame in frames {
     paragraph = frame.replace("#", date) + ", until 1960"
-    reading = read_paragraph(paragraph, 2027)
-    expect (paragraph, reading.timeline.tenures[0].end.has(other_year)) == (paragraph, true)
-    expect (paragraph, owners_in(paragraph).contains("Adler")) == (paragraph, true)
+    is_open = read_paragraph(paragraph, 2027).timeline.tenures[0].end.has(other_year)
+    expect [paragraph].filter(_ => not is_open or not owners_in(paragraph).contains("Adler")) == []
   }
 }
 
@@ -127,6 +126,7 @@ test "a by that brings in a seller leaves the year exact" {
     "the latter",
     "the executors of his will",
     "a Swiss dealer",
+    "a descendant",
     "an unknown party",
     "the Bank of England",
     "order of the court",
@@ -136,4 +136,10 @@ test "a by that brings in a seller leaves the year exact" {
 
   expect dates_in("Roth, 1900; sold by {seller} in 1931 to Adler")[0]
     == "acquired in 1900, left in 1931"
+}
+
+test "a name that spells a cue is still a name" {
+  expect owners_in("Till Roth, 1920, sold to Adler") == "Till Roth"
+  expect dates_in("Roth, purchased from Clyfford Still, Baltimore, 1960")
+    == ["acquired in 1960, left in 1960 or later"]
 }

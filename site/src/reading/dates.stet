@@ -174,6 +174,17 @@ const endings: List<(Text, Cue)> = [
   ("at least", :at_least),
 ]
 
+pub fn is_ending(phrase: Str) -> Bool { endings.any(ending => ending.0 == phrase) }
+
+// Whether the word after an ending goes on to something else. In "1931 or before 1935" and "1931 at
+// least until 1950", those words belong to the next date.
+fn closes_ending(next: Token?, cue: Cue, date: DatePhrase) -> Bool {
+  word = next else return true
+  word.kind is not :word | :number
+    or (word.text is "by" | "to" | "from" | "until" | "in" | "at" | "with" | "through"
+      and (cue != :at_least or date.has(:until)))
+}
+
 const queries: List<Text> = ["?", "( ? )"]
 
 const no_ending_says_by: Bool =
@@ -193,7 +204,7 @@ fn read_ending(tokens: [Token], edit date: DatePhrase) {
     invariant old date.to <= date.to and not has_by_in(tokens, old date.to, date.to)
 
     to = end_of_phrase(tokens, from, phrase) else continue
-    if tokens.get(to)?.kind is not some(:word | :number) {
+    if closes_ending(tokens.get(to), cue, date) {
       date.cues.push(cue)
       date.to = to
     }

@@ -5,7 +5,7 @@ import ./dates { DatePhrase, find_dates }
 import ./name_ends { Bearer, name_ends }
 import ./names { Name, find_name }
 import ./suffixes { is_maiden }
-import ./tokens { Token, parenthesis_at, span_of, text_at, tokenize }
+import ./tokens { Token, parenthesis_at, phrase_of, span_of, text_at, tokenize }
 import ./vocabulary { senses_in }
 
 pub data Life { words: Span, bearer: Bearer }
@@ -54,7 +54,7 @@ fn are_life_dates(words: [Token]) -> Bool {
 
 // A plain range, which may be open at one end, and may have a maiden name beside it.
 fn is_lifespan(words: [Token], dates: [DatePhrase]) -> Bool {
-  opening = words[..dates[0].from].map(word => word.text).join(" ")
+  opening = phrase_of(words[..dates[0].from])
   if opening is not "" | "?" and not is_maiden(words[0].text) { return false }
 
   closing = words[dates[dates.size - 1].to..]

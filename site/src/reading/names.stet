@@ -1,4 +1,6 @@
 // Finds who a clause is about, among words such as "purchased 1931 from Roth by".
+import ./context { is_agent }
+import ./cues { loose_cue_at }
 import ./dates { DatePhrase, is_dated }
 import ./naming { is_anonymous, is_circumstance, is_place }
 import ./tokens { Token, has_phrase_at, is_capitalized_at, text_at }
@@ -30,7 +32,7 @@ pub fn find_name(tokens: [Token], dates: [DatePhrase]) -> Name? {
       is_source = false
     } else {
       name = Name { from: at, to: end_of_name(tokens, dates, at) }
-      if not is_about_transfer(tokens, name, verb) { return name }
+      if not is_about_transfer(tokens, dates, name, verb) { return name }
       at = (next_recipient(tokens, dates, name.to) else return name) - 1
     }
   }
@@ -45,8 +47,16 @@ pub fn is_lead_in(tokens: [Token], at: Int) -> Bool {
 }
 
 // Whether the words only say how, when or where the work passed, as in "sold in Paris to".
-fn is_about_transfer(tokens: [Token], words: Name, verb: Sense?) -> Bool {
+fn is_about_transfer(tokens: [Token], dates: [DatePhrase], words: Name, verb: Sense?) -> Bool {
   if has_phrase_at(tokens, words.from - 1, "by the time") { return true }
+  if loose_cue_at(tokens, words.from) is not none { return true }
+
+  // As in "acquired by the outbreak of the war in 1939 by Roth".
+  if text_at(tokens, words.from - 1) == "by" and not is_agent(tokens, words.from) {
+    next = next_recipient(tokens, dates, words.to) else return false
+    return verb != :getting or tokens[next - 1].text == "by"
+  }
+
   is_circumstance(tokens[words.from..words.to])
     and text_at(tokens, words.from - 1) is not "to" | "by"
     and (verb is not none or text_at(tokens, words.to) is "to" | "by")
@@ -63,7 +73,8 @@ table names_source(verb: Sense, word: Str) -> Bool? {
 // The position after the next "to" or "by" that introduces someone.
 fn next_recipient(tokens: [Token], dates: [DatePhrase], from: Int) -> Int? {
   for at in from..tokens.size {
-    if tokens[at].text is "to" | "by" and not is_dated(dates, at) { return at + 1 }
+    is_cue = is_dated(dates, at) or has_phrase_at(tokens, at - 1, "prior to")
+    if tokens[at].text is "to" | "by" and not is_cue { return at + 1 }
   }
 
   none
@@ -111,8 +122,8 @@ fn joins_relative(tokens: [Token], at: Int) -> Bool {
 fn ends_name(tokens: [Token], at: Int) -> Bool {
   if sense_at(tokens, at) is some(sense) { return sense.is_verb() or sense.is_doubt() }
 
-  tokens[at].text is "by" | "to" | "from" | "until" | "till" | "before" | "after" | "through"
-    | "who" | "not" | "in" | "at" | "as"
+  loose_cue_at(tokens, at) is not none
+    or tokens[at].text is "by" | "to" | "from" | "through" | "who" | "not" | "in" | "at" | "as"
 }
 
 // "His son", "sale", "private collection" and "Paris" say little without the words after the comma.

@@ -67,7 +67,7 @@ fn Parts.words_before(self, at: Int) -> List<Token> { @tokens[@context_start(at)
 
 // The words before the name bear on the first date after it, as in "purchased by Roth in 1931".
 fn Parts.context_of(self, at: Int, is_first: Bool, lead_in: Context, previous: Context) -> Context {
-  if @dates[at].from < @name.to { return lead_in }
+  if @dates[at].from < @name.to { return lead_in.with_cues_in(@words_before(at)) }
 
   var context = context_after_name(@words_before(at))
   if is_first { context.cues.extend(lead_in.cues) }
@@ -195,6 +195,10 @@ fn Parts.close_range(self, at: Int, opening: Outcome, context: Context) -> List<
 
 fn Parts.as_one_event(self, at: Int, opening: Meaning) -> Meaning? {
   closing = @dates[at]
+  if closing.has(:by) and opening is :parted(opened) {
+    return Years.in_order(opened.first, closing.years.last).map(both => Meaning.parted(both))
+  }
+
   if closing.has(:at_least) or closing.has(:by) { return none }
   years = opening.years().joined(closing.years)
   match opening {

@@ -42,6 +42,9 @@ pub fn end_of_phrase(tokens: [Token], at: Int, phrase: Str) -> Int? {
   next
 }
 
+// The tokens' texts, with a space between each and the next.
+pub fn phrase_of(tokens: [Token]) -> Text { tokens.map(token => token.text).join(" ") }
+
 pub fn says_by(phrase: Str) -> Bool { phrase.split(' ').any(word => word == "by") }
 
 // What's inside the parenthesis that opens here. It's none if they nest more than two deep, since
@@ -150,9 +153,12 @@ table respelled(written: Str) -> Text {
   else                                   => unicode.lower(written).replace("’", "'")
 }
 
-// Such as "[1]" or "[a]", but not "[..]" or "[??]", which may stand for a missing owner.
+// Such as "[1]", "[a]" or "[ii]", but not "[by]", nor "[??]", which may stand for a missing owner.
 fn is_footnote_mark(aside: Str) -> Bool {
-  2 <= aside.size <= 4 and not aside.bytes.any(byte => byte is '.' | ';' | '?')
+  if not 3 <= aside.size <= 4 { return false }
+  inside = aside.bytes[1..aside.size - 1]
+  is_label = inside.size == 1 or inside.any(byte => byte.is_digit())
+  inside.all(byte => byte is '0'..='9' | 'i' | 'v' | 'x' | '*' or (is_label and byte is 'a'..='z'))
 }
 
 fn texts(paragraph: Str) -> List<Text> { tokenize(paragraph).map(token => token.text) }
