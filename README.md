@@ -69,6 +69,10 @@ The brief left these choices open.
 - Words such as "at least", "before" and "at the latest" count even at a distance, as in "until at
   least his emigration in 1935". They count in brackets or parentheses too, and so does "[possibly]".
   An "about" or "around" that's at a distance is a hedge.
+- A date isn't used, and gets a note, if it's said of another party, as in "from Weiss, who bought it
+  in 1925", or if its phrase opens with a lower-case word that isn't about having the work, as in
+  "director from 1925". A comma starts afresh, so "Adler, ambassador, 1925–50" is ownership. The end
+  of a loan is a year in which the owner still had the work.
 - "1930 or after 1935" is treated as hedged.
 - An ellipsis is a possible gap, in brackets or parentheses too. Any other semicolon or period in
   parentheses ends no entry, unless it's a period that closes them before a capital or another

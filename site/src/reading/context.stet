@@ -12,6 +12,7 @@ pub data Context {
   role: Role = :unstated,
   cues: List<Cue> = [],
   is_hedged: Bool = false,
+  is_loan: Bool = false,
   // The position of the first word that mattered.
   first_word: Int? = none,
 }
@@ -39,6 +40,7 @@ pub fn context_after_name(words: [Token]) -> Context {
   for at in 0..words.size {
     if role_at(words, at, context, deadlines) is some(role) {
       context.role = role
+      context.is_loan = words[at].text is "lent" | "loan"
       context.note_word(at)
     }
 

@@ -6,6 +6,7 @@ import ../rules/years { Year, Years }
 import ./context { Context, context_after_name, context_before_name }
 import ./dates { DatePhrase }
 import ./departures { Departure }
+import ./digressions { find_digressions }
 import ./interpret { could_set, meaning_of }
 import ./names { Name }
 import ./tokens { Token, is_capitalized_at, span_of }
@@ -41,6 +42,7 @@ pub fn read_dates(parts: Parts) -> List<Outcome> {
   claim every outcome in result { keeps_by_rule(parts.dates, outcome) }
 
   lead_in = context_before_name(parts.tokens[..parts.name.from])
+  digressions = find_digressions(parts.tokens, parts.dates, parts.name)
   var outcomes = List<Outcome>(), previous = Context {}, is_first = true
   for at, date in parts.dates {
     if date.ends_range and outcomes.pop() is some(opening) {
@@ -49,6 +51,7 @@ pub fn read_dates(parts: Parts) -> List<Outcome> {
     }
 
     previous = parts.context_of(at, is_first, lead_in, previous)
+    if digressions.has(date.from) { previous.role = :unclear }
     outcome = parts.outcome_of(at, is_first, previous)
     if outcome is :stated(_) { is_first = false }
     outcomes.push(outcome)
@@ -73,6 +76,13 @@ fn Parts.context_of(self, at: Int, is_first: Bool, lead_in: Context, previous: C
   if is_first { context.cues.extend(lead_in.cues) }
   if context.role == :unstated and is_first { context.role = lead_in.role }
   if context.role == :unstated and previous.role == :sighted { context.role = :sighted }
+
+  // The owner still has the work when a loan ends, as in "lent from 1930 until 1940".
+  if previous.is_loan and @words_before(at).is_empty() { context.is_loan = true }
+  if context.is_loan and (@dates[at].has(:until) or context.cues.has(:until)) {
+    context.cues.push(:at_least)
+  }
+
   context
 }
 
