@@ -76,3 +76,22 @@ test "an own name counts, whatever words are beside it" {
 test "a sale with no name and no year of its own documents nothing" {
   expect classes_in("Roth, until 1932; Anonymous sale; Adler, 1950") == "1933–1945 uncertain"
 }
+
+test "where or when a work was sold isn't its buyer" {
+  entry = each(
+    "sold, Christie's, London, 1935, to a private collector",
+    "sold in Wiesbaden, 1935, to a private collector",
+    "sold in Wiesbaden, 1935",
+    "looted during World War II, 1935",
+    "Thereafter in Switzerland, 1935",
+  )
+
+  expect classes_in("Roth, 1920; {entry}; Adler, 1960.")
+    == "1933–1935 documented, 1936–1945 uncertain"
+}
+
+test "an auction house doesn't keep the work until the next owner's purchase" {
+  sale = each("Christie's, London, 12 May 1935, lot 4", "(Christie's, London, 12 May 1935)")
+  expect classes_in("Roth, 1920; {sale}; Adler, 1960.")
+    == "1933–1934 documented, 1935–1945 contradictory"
+}
