@@ -161,3 +161,52 @@ test "a sale that names nobody counts only in a year of its own" {
       == "1933–1937 documented, 1938 uncertain, 1939–1945 documented"
   }
 }
+
+test "no place or time of a transfer is taken for the one who got the work" (invented: Invented) {
+  name = capitalized(invented.word())
+  for circumstance in [
+    "in {name}",
+    "in {name}, Germany",
+    "during the {name} War",
+    "upon {name}'s death",
+    "after {name}'s death",
+    "under the {name} Decree",
+  ] {
+    for verb in ["sold", "Bequeathed", "looted", "acquired"] {
+      expect classes_in("Roth, 1920; {verb} {circumstance}, 1930; Adler, 1950.") == nobody
+    }
+
+    expect classes_with("sold {circumstance} to a private collector") == nobody
+    expect classes_with("sold {circumstance} to Weiss") == somebody
+    expect classes_with("acquired {circumstance} by Weiss") == somebody
+  }
+}
+
+test "a house has the work only in the year of its sale" (invented: Invented) {
+  house = capitalized(invented.word())
+  for sale in [
+    "{house}, London, 12 May 1930, lot 4",
+    "sold, {house}, London, 12 May 1930",
+    "(sold {house}, 1930, no. 4)",
+    "sold, {house}, London, 1930, to a private collector",
+    "Sotheby’s, London, 1930",
+    "(Hôtel Drouot, Paris, 1930)",
+  ] {
+    for next in ["; Adler, 1950", "; Adler, by 1950", ". Adler, 1950"] {
+      expect not classes_in("Roth, 1920; {sale}{next}").contains("documented")
+    }
+  }
+}
+
+test "one who buys at a sale, or inherits in a family, keeps the work" {
+  entry = each(
+    "purchased by Weiss, 1930, lot 4",
+    "sold to Weiss, 1930, lot 4",
+    "sold, Christie's, London, 1930, to Weiss",
+    "Weiss, bought at Christie's, 1930, lot 4",
+    "Agatha Christie's daughter, 1930",
+    "by descent in the Weiss family, 1930",
+  )
+
+  expect classes_in("Roth, 1920; {entry}; Adler, 1950.") == somebody
+}
