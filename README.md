@@ -31,7 +31,7 @@ A semicolon is a direct transfer, a period is a possible gap, and a name in pare
 | `in 1938`, `exhibited 1938` | The owner had it in 1938 |
 | `before 1931`, `after 1931` | 1930 or earlier, 1932 or later. With a month, 1931 is included |
 | `c. 1931`, `1931/32`, `late 1930s` | Some year in 1926–1936, 1931–1932, 1936–1939 |
-| `(sale, Paris, 1938)` | It came and went in 1938 |
+| `(sale, Paris, 1938)`, `sold, Lempertz, 1938`, `Lempertz, 1938, lot 4`, `Christie's, 1938` | It came and went in 1938 |
 | `to the present`, `the present owner`, a final `since 1960` | The owner has it this year |
 | `possibly`, `probably`, `?` | That date or owner narrows nothing, and documents nothing |
 | `[other words]`, or life dates such as `(1870–1942)` after a name | Nothing about ownership |
@@ -149,7 +149,7 @@ and places. That has limits.
 
 - A word that isn't listed passes for a name, so "Winterthur" and "Winterthur collection" are read
   as "Rothschild" and "Rothschild collection" are. "Winterthur dealer" and "Winterthur private
-  collection" are still unnamed.
+  collection" are still unnamed, and so are "sold in Winterthur" and "looted during World War II".
 - Some real names are called unnamed: one typed in lower case, one that's only initials or a listed
   word ("E.R.R.", "Holland"), "Rothschild private collection", and one that follows a kind of owner
   and a comma ("Swiss dealer, Theodor Fischer"), where a place is expected.

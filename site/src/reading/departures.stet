@@ -60,6 +60,10 @@ fn start_of_handover(tokens: [Token], at: Int, verb: Int?) -> Int? {
   if afterward.has(previous) and word is "with" | "to" { return at - 1 }
   if afterward.has(word) and is_withheld_at(tokens, at + 1) { return at }
 
+  // As in "Christie's, 1935, lot 4, to Weiss".
+  follows_detail = previous == "," or tokens.get(at - 1)?.kind == :number
+  if word == "to" and verb is none and follows_detail { return at }
+
   from = try verb
   is_handover = match (try sense_at(tokens, from), word) {
     (:giving | :returning, "to") =>

@@ -119,3 +119,10 @@ test "an owner's years don't run on through a loss" {
   expect classes_in("Roth, 1920–38, missing since 1938")
     == "1933–1938 documented, 1939–1945 uncertain"
 }
+
+test "the buyer at a sale isn't passed over either" {
+  sale = each("Christie's, 1935, lot 4, to @", "(sale, Drouot, 1935, for £500 to @)")
+  paragraph = "Roth, 1920; {sale}; Adler, until 1960"
+  expect classes_in(paragraph.replace("@", "Weiss")) == "1933–1935 documented, 1936–1945 uncertain"
+  expect classes_in(paragraph.replace("@", "Adler")) == "1933–1945 documented"
+}

@@ -3,6 +3,7 @@ import ./context { is_agent }
 import ./cues { loose_cue_at }
 import ./dates { DatePhrase, is_dated }
 import ./naming { is_anonymous, is_circumstance, is_place }
+import ./owner_words { kind_of }
 import ./tokens { Token, has_phrase_at, is_capitalized_at, text_at }
 import ./vocabulary { Sense, sense_at, senses_in }
 
@@ -11,7 +12,8 @@ pub data Name { from: Int, to: Int }
 
 const connectives: List<Text> = [
   "by", "to", "from", "through", "via", "at", "of", "with", "in", "on", "and", "then", "thence",
-  "subsequently", "later", "whom", "which", "have", "been", "belonged", "owned", "directly", "ex",
+  "thereafter", "afterwards", "subsequently", "later", "whom", "which", "have", "been", "belonged",
+  "owned", "directly", "ex",
 ]
 
 // Returns none if the clause doesn't say who got the work, as with "by descent".
@@ -32,8 +34,11 @@ pub fn find_name(tokens: [Token], dates: [DatePhrase]) -> Name? {
       is_source = false
     } else {
       name = Name { from: at, to: end_of_name(tokens, dates, at) }
-      if not is_about_transfer(tokens, dates, name, verb) { return name }
-      at = (next_recipient(tokens, dates, name.to) else return name) - 1
+      is_nobody = is_place_or_time(tokens, name, verb)
+      if not is_nobody and not is_about_transfer(tokens, dates, name, verb) { return name }
+      recipient = next_recipient(tokens, dates, name.to)
+        else return if is_nobody { none } else { name }
+      at = recipient - 1
     }
   }
 
@@ -46,10 +51,29 @@ pub fn is_lead_in(tokens: [Token], at: Int) -> Bool {
   sense.is_verb() or sense.is_doubt()
 }
 
+// As in "sold in Wiesbaden" and "looted during World War II", whose capitals aren't an owner's.
+fn is_place_or_time(tokens: [Token], words: Name, verb: Sense?) -> Bool {
+  is_town = verb is not none
+    and text_at(tokens, words.from - 1) == "in"
+    and tokens[words.from..words.to].all(word => kind_of(word) == :own)
+  is_town
+    or tokens[words.from].text is "during" | "upon" | "under"
+    or loose_cue_at(tokens, words.from) is not none
+}
+
+// A name with no "to" after "sold" is the auction house, as in "sold, Christie's, 1935".
+pub fn follows_sold(tokens: [Token], dates: [DatePhrase], from: Int) -> Bool {
+  for at in reverse 0..from {
+    if tokens[at].kind == :word and not is_dated(dates, at) { return tokens[at].text == "sold" }
+  }
+
+  false
+}
+
 // Whether the words only say how, when or where the work passed, as in "sold in Paris to".
 fn is_about_transfer(tokens: [Token], dates: [DatePhrase], words: Name, verb: Sense?) -> Bool {
   if has_phrase_at(tokens, words.from - 1, "by the time") { return true }
-  if loose_cue_at(tokens, words.from) is not none { return true }
+  if follows_sold(tokens, dates, words.from) { return true }
 
   // As in "acquired by the outbreak of the war in 1939 by Roth".
   if text_at(tokens, words.from - 1) == "by" and not is_agent(tokens, words.from) {

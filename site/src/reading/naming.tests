@@ -1,6 +1,6 @@
 // Builds owners of whole kinds, and checks the years that each would document.
 import ../showing/wording { capitalized }
-import ./helpers { classes_in }
+import ./helpers { classes_in, dates_in }
 
 // Only this entry says who had the work in the period.
 fn classes_with(owner: Str) -> Text { classes_in("Roth, 1920; {owner}, 1930–50; Adler, 1950.") }
@@ -192,9 +192,14 @@ test "a house has the work only in the year of its sale" (invented: Invented) {
     "Sotheby’s, London, 1930",
     "(Hôtel Drouot, Paris, 1930)",
   ] {
-    for next in ["; Adler, 1950", "; Adler, by 1950", ". Adler, 1950"] {
+    for next in ["; Adler, 1950", ". Adler, 1950"] {
       expect not classes_in("Roth, 1920; {sale}{next}").contains("documented")
     }
+
+    // With no date of purchase, the semicolon makes Adler the buyer at the sale.
+    buyer = if sale.ends_with("collector") { "between 1930 and 1950" } else { "in 1930" }
+    expect dates_in("Roth, 1920; {sale}; Adler, by 1950")[2]
+      == "acquired {buyer}, left in 1950 or later"
   }
 }
 

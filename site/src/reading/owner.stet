@@ -7,13 +7,13 @@ import ./dates { DatePhrase, find_dates, is_dated }
 import ./departures { Departure, find_departure }
 import ./inner_marks { inner_marks }
 import ./life_dates { Life, split_life_dates }
-import ./names { Name, find_name }
+import ./names { Name, find_name, follows_sold }
 import ./naming { is_anonymous, is_one_sale, is_present_owner }
 import ./numerals { is_other_number, looks_like_year }
 import ./remark { Remark }
 import ./statements { Outcome, Parts, keeps_by_rule, owes_nothing_to_by, read_dates }
-import ./ties { is_go_between, is_only_tie }
-import ./tokens { Token, is_capitalized_at, span_of, text_at }
+import ./ties { is_bare_lot, is_go_between, is_only_tie }
+import ./tokens { Token, has_phrase_at, is_capitalized_at, span_of, text_at }
 import ./vocabulary { sense_at, senses_in }
 
 // `asides` are the words that say nothing about ownership, such as life dates.
@@ -100,9 +100,22 @@ fn is_in_parentheses(tokens: [Token], at: Int) -> Bool {
 
 // An auction house has a work only for the sale, so its one date is both a start and an end.
 fn is_auction(tokens: [Token], dates: [DatePhrase], name: Name, is_dealer: Bool) -> Bool {
-  has_lot = is_dealer and dates.size == 1 and tokens.any(token => token.text == "lot")
-  has_lot or senses_in(tokens[name.from..name.to]).has(:auction)
+  words = tokens[name.from..name.to]
+  is_lot = if is_dealer {
+    tokens.any(token => token.text == "lot")
+  } else {
+    is_bare_lot(tokens, name) and senses_in(tokens[..name.from]).all(sense => sense.is_doubt())
+  }
+
+  (is_lot and dates.size == 1)
+    or senses_in(words).has(:auction)
+    or auction_houses.any(house => has_phrase_at(words, 0, house))
+    or follows_sold(tokens, dates, name.from)
 }
+
+const auction_houses: List<Text> = [
+  "christie's", "sotheby's", "bonhams", "drouot", "hôtel drouot", "dorotheum", "parke - bernet",
+]
 
 fn standing_of(parts: Parts, has_name: Bool) -> Standing {
   for at in 0..parts.tokens.size {

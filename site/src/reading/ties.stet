@@ -1,6 +1,6 @@
 // Tells an owner who's given only by a tie to an earlier one, as "his son" is.
 import ./dates { is_dated }
-import ./names { end_of_name, is_lead_in }
+import ./names { Name, end_of_name, is_lead_in }
 import ./naming { is_definite, is_full_name, is_place, mentions_present_owner }
 import ./owner_words { is_kin, kind_of }
 import ./statements { Parts }
@@ -45,14 +45,16 @@ fn is_name_added(parts: Parts, at: Int) -> Bool {
 
 // Whether a later "his son" passes over this entry, as it does a dealer or a sale.
 pub fn is_go_between(parts: Parts, is_dealer: Bool, has_name: Bool) -> Bool {
-  // "Christie's, London, lot 4" is a sale, and "Roth, bought at Christie's, lot 4" isn't.
-  rest = parts.tokens[parts.name.to..]
-  is_lot = has_name
-    and rest.first_where(token => token.text is "lot" | "(")?.text == "lot"
-    and senses_in(rest).is_empty()
+  is_lot = has_name and is_bare_lot(parts.tokens, parts.name)
   says_dealer = parts.tokens[parts.name.from..parts.name.to].any(
     word => word.text is "dealer" | "dealers" | "gallery" | "galleries" | "galerie" | "kunsthandel"
   )
 
   is_dealer or says_dealer or parts.is_auction or is_lot
+}
+
+// "Christie's, London, lot 4" is a sale, and "Roth, bought at Christie's, lot 4" isn't.
+pub fn is_bare_lot(tokens: [Token], name: Name) -> Bool {
+  rest = tokens[name.to..]
+  rest.first_where(token => token.text is "lot" | "(")?.text == "lot" and senses_in(rest).is_empty()
 }
