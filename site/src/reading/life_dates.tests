@@ -193,3 +193,15 @@ test "the last of some dotted letters doesn't make a death of the year after it"
   owner = each("Max Adler, M.D. (1902–1980)", "Max Adler, M.D.", "Max Adler, Washington, D.C.")
   expect dates_in("purchased by {owner} in 1938") == ["acquired in 1938, left in 1938 or later"]
 }
+
+test "a birth isn't a purchase, however it's written" {
+  owner = each(
+    "Max Adler, banker (1880–1950)",
+    "Max Adler (*1902)",
+    "Max Adler (†1930)",
+    "Max Adler (Berlin, 1902 – New York, 1980)",
+    "Max Adler, born in Berlin, 1902",
+  )
+
+  expect classes_in("{owner}; Aldgate Bank, 1950.") == "1933–1945 uncertain"
+}
