@@ -43,6 +43,9 @@ const people = """
   Max Adler#
   Max Adler Jr.#
   Max Adler, Sr.#
+  Max Adler, banker#
+  Max Adler, a Swiss textile manufacturer#
+  Max Adler, Berlin, physician#
   Max Adler, III#
   Max Adler, the Younger#
   Max Adler, Jr., Esq., M.P.#
@@ -107,6 +110,9 @@ fn Lifetime.forms(self) -> List<Text> {
     "({birth}–?)",
     "(?–{death})",
     "(b. {birth})",
+    "(*{birth})",
+    "(†{death})",
+    "(* {birth}, † {death})",
     "(d. after {death})",
     "(b. {birth}; d. {death})",
     "(born Berlin, {birth}, died in New York, {death})",
@@ -168,6 +174,8 @@ test "so is one after a kind of owner and a place, after a comma, or after life 
     "his son, Basel",
     "Roth,",
     "Roth, LLC",
+    "Roth, his collection",
+    "Roth, in storage",
     "(Roth)",
     "Roth (1900–1975)",
   )
@@ -205,3 +213,25 @@ test "a birth isn't a purchase, however it's written" {
 
   expect classes_in("{owner}; Aldgate Bank, 1950.") == "1933–1945 uncertain"
 }
+
+test "a birth or a death in a place dates nothing, even outside parentheses" {
+  words = "{each("born", "died")} {each("in Winterthur,", "Berlin,", "in Berlin in")} 1902"
+  expect dates_in("Max Adler, {words}, by 1950")
+    == ["acquired in 1950 or earlier, left in 1950 or later"]
+}
+
+test "a range after one place in its parenthesis is years of ownership" {
+  expect dates_in("Max Adler (Berlin, 1925–1938)") == ["acquired in 1925, left in 1938"]
+}
+
+// After an abbreviation, such a parenthesis can't be told from a dealer's, and begins an entry.
+test "life dates with a place at each end change nothing either" (life: Lifetime, how: u8) {
+  (birth, death) = (life.birth, life.birth + life.age)
+  for person in ["Max Adler#", "Anna Roth, née Weiss#", "Hugo Roth# and Anna Roth#"] {
+    entry = entries.lines()[Int(how) % entries.lines().size].replace("@", person)
+    expect_no_change(entry, "(Berlin {birth}–{death} New York)")
+    expect_no_change(entry, "(Bad Homburg, {birth} – New York, {death})")
+  }
+}
+
+expect dates_in("sold to (Knoedler 1925–1938 New York)") == ["acquired in 1925, left in 1938"]
