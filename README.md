@@ -83,12 +83,12 @@ The brief left these choices open.
 ### Life dates
 
 Life dates after a name never change the class of a year. They're a parenthesis that holds only a
-plain range, or only years of birth and death ("b. 1902", "born Berlin, 1902"). The range may be open
-("1902–", "?–1980"), and may have "née Weiss" beside it. One that comes straight after a place, a
+plain range, or only years of birth and death ("b. 1902", "†1980", "born Berlin, 1902"). The range may
+be open ("1902–", "?–1980"), and may have "née Weiss" beside it or a place at each end. One that comes straight after a place, a
 comma or "n.d." is years of ownership.
 
 For this, a name takes in what belongs to it after a comma: "Jr.", "Sr.", "Esq.", "4th Bt.", a degree
-or an honor, a title and "née Weiss". Each name of a couple counts, and so does another person's, as
+or an honor, a title, an occupation and "née Weiss". Each name of a couple counts, and so does another person's, as
 in "sold to Roth", "widow of Roth" and "his wife, Anna". A range that's open, or under 35 years, gets
 a note, since it may have been meant as ownership.
 
@@ -96,7 +96,7 @@ a note, since it may have been meant as ownership.
   has to come before any place. Letters that spell a state or a listed place are that place, apart
   from "M.D." and "M.A.".
 - Life dates are read as ownership, which can give a false all-clear, after a title that isn't on the
-  page's lists or an occupation ("Max Adler, banker"). So are those of a second person who isn't
+  page's lists or an occupation with a capital ("Adler, Banker"). So are those of a second person who isn't
   plainly joined on ("Roth, Anna Roth", "Roth, Berlin and Anna Roth"), and a range that shares its
   parenthesis with other words ("Berlin, 1902–1980") or ends in a death ("1902–d. 1980"). Dates in
   square brackets are never read as ownership.

@@ -19,7 +19,7 @@ pub table Cue | phrases: Str {
   middle      | "mid -, mid"
   late        | "late"
   moment      | moments
-  life        | "b ., d ., born, died, fl ."
+  life        | "b ., d ., born, died, fl ., *, †"
   filler      | "the, the year, sometime, some time"
 }
 

@@ -5,12 +5,27 @@ import ./dates { DatePhrase, is_dated }
 import ./names { Name, is_lead_in }
 import ./owner_words { is_kin, kind_of }
 import ./suffixes { is_suffix }
-import ./tokens { Token }
+import ./tokens { Token, has_phrase_at, is_capitalized_at, text_at }
 import ./vocabulary { sense_at }
 
 // The positions of those words.
 pub fn find_digressions(tokens: [Token], dates: [DatePhrase], name: Name) -> Set<Int> {
-  Set.of(about_other_party(tokens, dates, name) + about_other_matter(tokens, dates, name))
+  Set.of(
+    about_other_party(tokens, dates, name)
+      + about_other_matter(tokens, dates, name)
+      + about_birth_or_death(tokens, dates)
+  )
+}
+
+// As in "born in Berlin, 1902", but not "born Weiss, 1931", which has a maiden name.
+fn about_birth_or_death(tokens: [Token], dates: [DatePhrase]) -> List<Int> {
+  dates.map(date => date.from).filter(from => {
+    var at = from - if text_at(tokens, from - 1) == "," { 2 } else { 1 }
+    while is_capitalized_at(tokens, at) { at -= 1 }
+    has_phrase_at(tokens, at - 1, "born in")
+      or has_phrase_at(tokens, at - 1, "died in")
+      or (text_at(tokens, at) is "born" | "died" and tokens.get(at + 1).map(kind_of) == :place)
+  })
 }
 
 // As in "from Weiss, who had bought it in 1925". That runs to the end of its parenthesis, or to the

@@ -5,7 +5,7 @@ import ./dates { DatePhrase, find_dates }
 import ./name_ends { Bearer, name_ends }
 import ./names { Name, find_name }
 import ./suffixes { is_maiden }
-import ./tokens { Token, parenthesis_at, phrase_of, span_of, text_at, tokenize }
+import ./tokens { Token, is_capitalized_at, parenthesis_at, phrase_of, span_of, text_at, tokenize }
 import ./vocabulary { senses_in }
 
 pub data Life { words: Span, bearer: Bearer }
@@ -22,7 +22,7 @@ pub fn split_life_dates(tokens: [Token]) -> (List<Token>, List<Life>) {
   while at < tokens.size {
     // The words before the owner's name can name someone too, as in "purchased from Adler".
     bearer = if 0 < at < name.from { some(Bearer.other) } else { ends.get(at) }
-    if bearer is some(found) and life_dates_at(tokens, at) is some((words, to)) {
+    if bearer is some(found) and life_dates_at(tokens, at, at >= name.to) is some((words, to)) {
       lives.push(Life { words, bearer: found })
       at = to
     } else {
@@ -35,7 +35,7 @@ pub fn split_life_dates(tokens: [Token]) -> (List<Token>, List<Life>) {
 }
 
 // The words of the life dates in the parentheses or brackets here, and the position after those.
-fn life_dates_at(tokens: [Token], at: Int) -> (Span, Int)? {
+fn life_dates_at(tokens: [Token], at: Int, follows_owner: Bool) -> (Span, Int)? {
   if tokens[at].kind == :aside {
     text = tokens[at].text
     is_life = are_life_dates(tokenize(text[1..text.size - 1]))
@@ -43,7 +43,8 @@ fn life_dates_at(tokens: [Token], at: Int) -> (Span, Int)? {
   }
 
   inside = try parenthesis_at(tokens, at)
-  if are_life_dates(inside) { (span_of(inside), at + inside.size + 2) } else { none }
+  is_life = are_life_dates(inside) or (follows_owner and has_place_at_each_end(inside))
+  if is_life { (span_of(inside), at + inside.size + 2) } else { none }
 }
 
 fn are_life_dates(words: [Token]) -> Bool {
@@ -70,6 +71,21 @@ fn is_lifespan(words: [Token], dates: [DatePhrase]) -> Bool {
   }
 }
 
+// As in "Berlin 1902–1980 New York" and "Berlin, 1902 – New York, 1980". Before the owner's name,
+// those could be a dealer's words.
+fn has_place_at_each_end(words: [Token]) -> Bool {
+  [birth, death] = find_dates(words, distant_future) else return false
+  if birth.is_directed() or not is_place_name(words[..birth.from]) { return false }
+  if death.ends_range { return is_place_name(words[death.to..]) }
+  text_at(words, birth.to) == "-"
+    and is_place_name(words[birth.to + 1..death.from])
+    and death.to == words.size
+}
+
+fn is_place_name(words: [Token]) -> Bool {
+  is_capitalized_at(words, 0) and senses_in(words).is_empty()
+}
+
 // "(1929–d. 1956)" is an ownership that ended with a death.
 fn could_end_life(date: DatePhrase) -> Bool { not date.has(:life) and not date.has(:at_least) }
 
@@ -87,4 +103,4 @@ fn are_birth_and_death(words: [Token], dates: [DatePhrase]) -> Bool {
   words[from..].all(word => word.kind == :mark or is_life_word(word.text))
 }
 
-fn is_life_word(word: Str) -> Bool { word is "b" | "d" | "born" | "died" | "fl" }
+fn is_life_word(word: Str) -> Bool { word is "b" | "d" | "born" | "died" | "fl" | "*" | "†" }

@@ -60,6 +60,6 @@ fn may_be_ownership(words: [Token], this_year: Year) -> Bool {
 fn year_of_death(words: [Token], this_year: Year) -> Year? {
   dates = find_dates(words, this_year)
   last = try dates.last()
-  is_death = dates.size == 2 or text_at(words, 0).starts_with("d")
+  is_death = dates.size == 2 or text_at(words, 0).starts_with("d") or text_at(words, 0) == "†"
   if is_death and not last.has(:after) { last.years.last } else { none }
 }

@@ -1,8 +1,8 @@
 // Finds each point in a clause where a name ends, since that's where life dates can stand.
 import ./dates { DatePhrase, is_dated }
-import ./names { Name, end_of_name }
+import ./names { Name, end_of_name, is_lead_in }
 import ./naming { is_full_name, is_place }
-import ./owner_words { is_relative }
+import ./owner_words { is_relative, kind_of }
 import ./suffixes { is_honor, is_maiden, is_suffix }
 import ./tokens { Token, text_at }
 import ./vocabulary { senses_in }
@@ -52,9 +52,19 @@ fn bearer_of(tokens: [Token], dates: [DatePhrase], from: Int, before: Bearer?) -
 
   belongs = is_suffix(words)
     or is_relative(words[words.size - 1])
+    or is_occupation(words)
     or (before is not none and is_honor(words))
     or (could_be_name(words) and introduces_name(tokens, from, before))
   if belongs { before else Bearer.owner } else { none }
+}
+
+// As in "banker" and "a Swiss textile manufacturer".
+fn is_occupation(words: [Token]) -> Bool {
+  last = words[words.size - 1]
+  last.casing == :lower
+    and kind_of(last) is :plain | :generic
+    and not is_lead_in(words, 0)
+    and senses_in(words).all(sense => sense == :privacy)
 }
 
 // As the "and" of a couple and "his wife," do. After a place, "and" usually leads to another.
