@@ -140,3 +140,13 @@ test "in any jumble of words, a year that follows by sets no floor under a trans
     }
   }
 }
+
+test "a sale to the owner isn't the owner's parting with the work" {
+  entry = each("Adler, to whom sold in 1935", "Adler (bequeathed from the above, 1935)")
+  expect classes_in("Roth, 1920; {entry}; Weiss, until 1960")
+    == "1933–1935 documented, 1936–1945 uncertain"
+}
+
+test "nor is the owner's own bequest a purchase" {
+  expect dates_in("Adler, his bequest, 1935") == ["acquired in 1935 or earlier, left in 1935"]
+}
