@@ -150,3 +150,31 @@ test "a sale to the owner isn't the owner's parting with the work" {
 test "nor is the owner's own bequest a purchase" {
   expect dates_in("Adler, his bequest, 1935") == ["acquired in 1935 or earlier, left in 1935"]
 }
+
+test "any verb of giving dates the owner's start if it's to them, and the end if it's from them" {
+  verb = each("sold", "given", "presented", "bequeathed", "transferred", "restituted", "passed")
+  for words in ["to whom #", "to whom it was #", "# to him", "# to them", "# from the above"] {
+    for date in [" in 1935", ", 1935"] {
+      expect dates_in("Adler, {words.replace("#", verb)}{date}")
+        == ["acquired in 1935, left in 1935 or later"]
+    }
+  }
+
+  for words in [
+    "#",
+    "by whom #",
+    "# to her son",
+    "# from his estate",
+    "to whom it came, by whom #",
+  ] {
+    expect dates_in("Adler, {words.replace("#", verb)} in 1935")
+      == ["acquired in 1935 or earlier, left in 1935"]
+  }
+}
+
+test "a gift or a bequest is the owner's parting only if it's the owner's own" {
+  (noun, pronoun) = (each("gift", "bequest"), each("his", "her", "their"))
+  expect dates_in("Adler, {pronoun} {noun}, 1935") == ["acquired in 1935 or earlier, left in 1935"]
+  expect dates_in("Adler, {noun} of {pronoun} father, 1935")
+    == ["acquired in 1935, left in 1935 or later"]
+}
