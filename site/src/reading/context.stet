@@ -148,11 +148,28 @@ fn role_at(words: [Token], at: Int, so_far: Context, deadlines: [Bool]) -> Role?
   match try sense_at(words, at) {
     :getting if has_phrase_at(words, at - 2, "from whom") => Role.lost
     :getting => if names_agent { Role.unclear } else { Role.gained }
+    :inheriting if is_owners_gift(words, at) => Role.lost
     :inheriting => if next == "to" { Role.lost } else { Role.gained }
+    :giving | :returning if is_given_to_owner(words, at) => Role.gained
     :giving | :returning if names_agent and is_capitalized_at(words, at + 2) => Role.unclear
     :giving | :returning | :seizing => Role.lost
     :auction if so_far.role == :unstated and so_far.cues.is_empty() => Role.lost
     :sighting => Role.sighted
     else => none
   }
+}
+
+// As in "his bequest".
+fn is_owners_gift(words: [Token], at: Int) -> Bool {
+  words[at].text is "gift" | "bequest" and text_at(words, at - 1) is "his" | "her" | "their"
+}
+
+// As in "to whom sold" and "bequeathed from the above", but not "given to her son".
+fn is_given_to_owner(words: [Token], at: Int) -> Bool {
+  next = words.get(at + 3)
+  ends_at_her = next?.kind != :word or next?.text is some("in" | "by" | "on" | "from")
+  has_phrase_at(words, at - 2, "to whom")
+    or has_phrase_at(words, at - 4, "to whom it was")
+    or ["to him", "to them", "from the above"].any(phrase => has_phrase_at(words, at + 1, phrase))
+    or (has_phrase_at(words, at + 1, "to her") and ends_at_her)
 }

@@ -153,7 +153,9 @@ test "nor is the owner's own bequest a purchase" {
 
 test "any verb of giving dates the owner's start if it's to them, and the end if it's from them" {
   verb = each("sold", "given", "presented", "bequeathed", "transferred", "restituted", "passed")
-  for words in ["to whom #", "to whom it was #", "# to him", "# to them", "# from the above"] {
+  for words in [
+    "to whom #", "to whom it was #", "# to him", "# to her", "# to them", "# from the above",
+  ] {
     for date in [" in 1935", ", 1935"] {
       expect dates_in("Adler, {words.replace("#", verb)}{date}")
         == ["acquired in 1935, left in 1935 or later"]
