@@ -150,3 +150,8 @@ test "the periods of a dealer's abbreviations are neither" {
   paragraph = "(M. Knoedler & Co., Inc., New York, N.Y., c. 1931, stock no. 4.) Mrs. J.R. Ashby"
   expect asides_in(paragraph).is_empty() and concerns_in(paragraph).is_empty()
 }
+
+test "a price or a collector's mark isn't a year of purchase" {
+  words = each("Adler, bought for RM 1930", "Adler (Lugt 1920)")
+  expect classes_in("Roth, 1900. {words}; Stein, 1950.") == "1933–1945 uncertain"
+}
