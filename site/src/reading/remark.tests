@@ -3,7 +3,7 @@
 import ../rules/entry { Span }
 import ../rules/years { Year, Years }
 import ./dates { circa_margin }
-import ./helpers { classes_in, concerns_in, jumble, owners_in, pick }
+import ./helpers { classes_in, concerns_in, dates_in, jumble, owners_in, pick }
 import ./paragraph { Reading, read_paragraph }
 
 fn is_passed_over_openly(reading: Reading, words: Span) -> Bool {
@@ -154,4 +154,29 @@ test "the periods of a dealer's abbreviations are neither" {
 test "a price or a collector's mark isn't a year of purchase" {
   words = each("Adler, bought for RM 1930", "Adler (Lugt 1920)")
   expect classes_in("Roth, 1900. {words}; Stein, 1950.") == "1933–1945 uncertain"
+}
+
+test "no sum is a year, whichever side its currency is on" {
+  currency = each("RM", "DM", "CHF", "SFr", "Frs", "FF", "USD", "GBP", "EUR", "NLG", "£", "$", "€")
+  for sum in ["{currency} 1930", "1930 {currency}"] {
+    for words in ["bought for {sum}", "bought in Paris ({sum})", "{sum}"] {
+      expect dates_in("Adler, {words}") == ["acquired at an unknown date, left at an unknown date"]
+      expect asides_in("Adler, {words}") == ["1930"]
+    }
+  }
+}
+
+test "nor is either end of a range of numbers" {
+  label = each("lots", "nos.", "inv. nos.", "Lugt")
+  expect asides_in("Adler, {label} 1929–1930") == ["1929", "1930"]
+}
+
+test "a year beside a sum is still read" {
+  words = each(
+    "bought 1930 for RM 1800",
+    "bought 1930 (£1800)",
+    "bought 1930 £1800",
+    "bought for 1800 RM in 1930",
+  )
+  expect dates_in("Adler, {words}") == ["acquired in 1930, left in 1930 or later"]
 }
