@@ -13,13 +13,17 @@ pub data Numeral { years: Years, precision: Precision, to: Int }
 const plausible_years = Years { first: 1000, last: 2199 }
 
 const before_other_numbers: List<Text> = [
-  "no", "nos", "nr", "number", "lot", "lots", "inv", "cat", "acc", "stock", "for", "#", "$", "£",
-  "€",
+  "no", "nos", "nr", "number", "lot", "lots", "inv", "cat", "acc", "stock", "lugt", "for", "#",
+]
+
+// These may stand on either side of a sum.
+const currency_signs: List<Text> = [
+  "$", "£", "€", "rm", "dm", "chf", "sfr", "frs", "ff", "usd", "gbp", "eur", "nlg",
 ]
 
 const currencies: List<Text> = [
-  "francs", "fr", "marks", "rm", "reichsmarks", "guilders", "guineas", "gns", "pounds", "dollars",
-  "livres", "chf",
+  "francs", "fr", "marks", "reichsmarks", "guilders", "guineas", "gns", "pounds", "dollars",
+  "livres",
 ]
 
 pub fn numeral_at(tokens: [Token], at: Int) -> Numeral? {
@@ -59,8 +63,18 @@ const not_digits = ascii_set_where(byte => byte is not '0'..='9')
 
 // Whether the number is a price, a lot or the like.
 pub fn is_other_number(tokens: [Token], at: Int) -> Bool {
+  next = text_at(tokens, at + 1)
+  is_sum =
+    currencies.has(next) or (currency_signs.has(next) and tokens.get(at + 2)?.kind != :number)
+
+  // As in "lots 1929–1930", but not "lot 4 – 1930".
+  ends_range = text_at(tokens, at - 1) == "-" and year_of(text_at(tokens, at - 2)) is not none
+  is_sum or is_labeled(tokens, at) or (ends_range and is_labeled(tokens, at - 2))
+}
+
+fn is_labeled(tokens: [Token], at: Int) -> Bool {
   previous = text_at(tokens, if text_at(tokens, at - 1) == "." { at - 2 } else { at - 1 })
-  before_other_numbers.has(previous) or currencies.has(text_at(tokens, at + 1))
+  before_other_numbers.has(previous) or currency_signs.has(previous)
 }
 
 fn year_of(digits: Str) -> Year? {
