@@ -63,3 +63,5 @@ test "an unclosed parenthesis doesn't swallow the owners after it" {
   expect split("Weiss; (Roth, Paris; Adler. Stein") == "Weiss > Roth, Paris > Adler // Stein"
   expect concerns("Weiss; (Roth, Paris; Adler]") == [:unmatched, :unmatched]
 }
+
+expect split("Roth; —; Adler") == "Roth > — > Adler"
