@@ -65,3 +65,14 @@ test "an unclosed parenthesis doesn't swallow the owners after it" {
 }
 
 expect split("Roth; —; Adler") == "Roth > — > Adler"
+
+test "whatever stands for an owner between two semicolons, the transfer isn't direct" {
+  blank = each("-", "–", "—", "_", "*", "/", "×", "·", "?")
+  for words in [blank, blank.repeat(3), "({blank})", "[{blank}{blank}{blank}]"] {
+    expect split("Roth; {words}; Adler") != "Roth > Adler"
+  }
+}
+
+test "but a stray mark after a period, or at either end, isn't an owner" {
+  expect split("Roth.* Adler.*") == "Roth // * Adler" and split("— ; Roth; —") == "Roth"
+}
