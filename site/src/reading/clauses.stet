@@ -60,9 +60,13 @@ fn closes_sentence(tokens: [Token], at: Int) -> Bool {
     and (is_ellipsis or is_capitalized_at(tokens, at + 1) or text_at(tokens, at + 1) == "(")
 }
 
-// Marks with nothing between them make one link, which is a gap if any of them is a period.
+// Marks with nothing between them make one link, which is a gap if any of them is a period. But the
+// dash of "Roth; —; Adler" stands for an owner.
 fn add_clause(edit clauses: List<Clause>, tokens: [Token], link: Link) {
-  if tokens.any(token => token.kind != :mark or token.text == "?") {
+  is_blank_owner = clauses.last()?.link is some(:direct(_))
+    and link is :direct(_)
+    and tokens.any(token => token.text is not "(" | ")" | "," | "." | ";")
+  if is_blank_owner or tokens.any(token => token.kind != :mark or token.text == "?") {
     clauses.push(Clause { tokens, link })
   } else if edit clauses.last() is some(previous) and previous.link is :direct(_) {
     if tokens.first_where(token => token.text == ".") is some(period) {
