@@ -1,5 +1,6 @@
 // Finds where an entry goes on to say that the work was lost, or passed to someone else.
 import ../rules/entry { Span }
+import ./context { is_agent }
 import ./dates { DatePhrase, is_dated }
 import ./names { Name, end_of_name }
 import ./naming { is_anonymous, is_circumstance }
@@ -7,15 +8,15 @@ import ./owner_words { kind_of }
 import ./tokens { Token, has_phrase_at, span_of, text_at }
 import ./vocabulary { sense_at, senses_in }
 
-// `to` is the position after its words. `names` are the words of the new holder's own name, and
-// there are none if the work was lost or the holder is unnamed.
-pub data Departure { words: Span, to: Int, is_loss: Bool = false, names: List<Text> = [] }
+// `to` is the position after its words. `surname` is the last word of the new holder's own name,
+// and is none if the work was lost or the holder is unnamed.
+pub data Departure { words: Span, to: Int, is_loss: Bool = false, surname: Text? = none }
 
-pub fn Departure.leads_to(self, name: [Token]) -> Bool { name.any(word => @names.has(bare(word))) }
+pub fn Departure.leads_to(self, name: [Token]) -> Bool { name.any(word => @surname == bare(word)) }
 
 fn bare(word: Token) -> Text { word.text.trim_suffix("'s") }
 
-// A tie such as "his son", or anyone who shares the owner's name, keeps the work in the entry.
+// A tie such as "his son", or anyone who shares the owner's surname, keeps the work in the entry.
 pub fn find_departure(tokens: [Token], dates: [DatePhrase], name: Name) -> Departure? {
   var verb: Int? = none, is_opening = true
   for at in name.to..tokens.size {
@@ -68,7 +69,10 @@ fn start_of_handover(tokens: [Token], at: Int, verb: Int?) -> Int? {
   is_handover = match (try sense_at(tokens, from), word) {
     (:giving | :returning, "to") =>
       tokens[from].text != "consigned" and previous is not "according" | "attributed" | "prior"
-    (:inheriting, "to") | (:getting | :seizing, "by") => from == at - 1
+    (:inheriting, "to") => from == at - 1
+    (:seizing, "by") => is_agent(tokens, at + 1)
+    (:getting, "by") =>
+      (from == at - 1 or has_phrase_at(tokens, from - 2, "from whom")) and is_agent(tokens, at + 1)
     else => false
   }
 
@@ -95,6 +99,5 @@ fn handover_to(tokens: [Token], dates: [DatePhrase], from: Int, after: Int) -> D
 
   words = span_of(tokens[from..to])
   if is_anonymous(holder) { return Departure { words, to } }
-  names = holder.filter(word => kind_of(word) == :own).map(bare)
-  if names.is_empty() { none } else { Departure { words, to, names } }
+  Departure { words, to, surname: bare(try holder.last_where(word => kind_of(word) == :own)) }
 }

@@ -60,18 +60,21 @@ const handovers: List<Text> = [
   "given to @",
   "by bequest to @",
   "from whom acquired by @",
+  "from whom acquired in 1935 by @",
   "confiscated by @",
+  "confiscated in Vienna, 1935, by @",
   "then with @",
 ]
 
 const strangers: List<Text> = [
-  "Weiss", "Karl Weiss, Basel", "the Galerie Weiss", "a Swiss dealer", "an unknown buyer",
+  "Weiss", "Karl Weiss, Basel", "Max Weiss", "the Galerie Weiss", "a Swiss dealer",
+  "an unknown buyer",
 ]
 
 fn expect_no_later_year_documented(departure: Str) {
   for holder in holders {
     for date in ["", " in 1935", " since 1935", ", 1935–60", ", until 1960"] {
-      for next in [".", "; Adler, 1960", "; Adler, until 1960", "; private collection, 1960"] {
+      for next in [".", "; Max Adler, 1960", "; Adler, until 1960", "; private collection, 1960"] {
         paragraph = holder.replace("#", departure + date) + next
         classes = classes_over(paragraph, Years(1936, 1945))
         expect (paragraph, classes) == (paragraph, "1936–1945 uncertain")
@@ -108,6 +111,7 @@ test "words that take the work nowhere else leave the transfer direct" {
     "given to the museum",
     "by descent to his son",
     "acquired by Hugo Roth",
+    "acquired in Paris by Weiss for him",
   )
 
   expect classes_in("Roth, 1920, {words}; Adler, 1960") == "1933–1945 documented"

@@ -98,5 +98,6 @@ fn opens_other_matter(tokens: [Token], at: Int) -> Bool {
     or sense_at(tokens, at) is not none
     or loose_cue_at(tokens, at) is not none
     or is_suffix(tokens[at..at + 1])
+    or text_at(tokens, at + 1) is "de" | "du" | "des"  // As in "château de Ferrières".
   kind_of(tokens[at]) is :plain | :generic and not is_known
 }

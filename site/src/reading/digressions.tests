@@ -72,6 +72,7 @@ test "what's said of the owner and the work still does" {
     "Adler, where it remained @",
     "Adler, in whose collection it was @",
     "Adler, Frankfurt am Main @",
+    "Adler, château de Ferrières @",
     "Adler, née Weiss @",
     "Adler, certainly @",
     "Adler, banker, Berlin, @",

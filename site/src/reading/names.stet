@@ -57,7 +57,8 @@ fn is_place_or_time(tokens: [Token], words: Name, verb: Sense?) -> Bool {
     and text_at(tokens, words.from - 1) == "in"
     and tokens[words.from..words.to].all(word => kind_of(word) == :own)
   is_town
-    or tokens[words.from].text is "during" | "upon" | "under"
+    or tokens[words.from].text is "during" | "upon"
+    or (tokens[words.from].text == "under" and verb is not none)
     or loose_cue_at(tokens, words.from) is not none
 }
 

@@ -122,6 +122,7 @@ test "so does a name that's made of common words, or written without capitals" {
     "J. French",
     "J. King",
     "Lord North",
+    "Under Secretary Weiss",
     "Republic of Austria",
     "the French state",
     "张大千",
