@@ -143,3 +143,8 @@ test "a name that spells a cue is still a name" {
   expect dates_in("Roth, purchased from Clyfford Still, Baltimore, 1960")
     == ["acquired in 1960, left in 1960 or later"]
 }
+
+test "the to of early to mid isn't until" {
+  expect classes_in("Roth, 1920; Adler, early to mid 1930s; Weiss, until 1960")
+    == "1933–1945 uncertain"
+}
