@@ -148,3 +148,21 @@ test "the to of early to mid isn't until" {
   expect classes_in("Roth, 1920; Adler, early to mid 1930s; Weiss, until 1960")
     == "1933–1945 uncertain"
 }
+
+test "a stretch within one date means what that date does" {
+  (stretch, plain) = each(
+    ("early to late 1930s", "1930s"),
+    ("early to mid 1931", "1931"),
+    ("mid to late 1931", "1931"),
+    ("May to June 1931", "1931"),
+    ("30 June to 2 July 1931", "1931"),
+    ("12 to 14 May 1931", "1931"),
+  )
+
+  for frame in transfers + ["Roth, 1900; (sale, Drouot, #); Adler", "Roth, 1900; Adler, by #"] {
+    expect dates_in(frame.replace("#", stretch)) == dates_in(frame.replace("#", plain))
+  }
+}
+
+expect dates_in("Saidie May to 1950") == ["acquired in 1950 or earlier, left in 1950"]
+expect dates_in("Roth, May 1931 to late 1950") == ["acquired in 1931, left in 1950"]
