@@ -86,6 +86,7 @@ fn cue_ending_at(tokens: [Token], end: Int) -> (Cue, Int)? {
 
   // "By" always counts by itself, so no phrase that's added to the table can swallow it.
   if text_at(tokens, end - 1) == "by" { return (Cue.by, 1) }
+  if is_inner_to(tokens, end - 1) { return (Cue.moment, 1) }
   for length in reverse 1..=min(longest_phrase, end) {
     words = tokens[end - length..end]
     if words.any(word => word.text == "by") { continue }
@@ -95,6 +96,14 @@ fn cue_ending_at(tokens: [Token], end: Int) -> (Cue, Int)? {
   }
 
   if is_calendar_at(tokens, end - 1) { (Cue.moment, 1) } else { none }
+}
+
+// The "to" of "early to mid 1930s" and "May to June 1931" doesn't mean "until".
+fn is_inner_to(tokens: [Token], at: Int) -> Bool {
+  text_at(tokens, at) == "to"
+    and [at - 1, at + 1].all(
+      side => text_at(tokens, side) is "early" | "mid" | "late" or is_day_or_month_at(tokens, side)
+    )
 }
 
 // Whether the phrase bears on a year even with other words between them, as in "until at least his
