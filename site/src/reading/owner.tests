@@ -58,3 +58,7 @@ test "the present owner has it this year" {
 
   expect dates_in("{owner}, 1970") == ["acquired in 1970, still held"]
 }
+
+test "an unconfirmed owner documents no year" {
+  expect classes_in("Roth, 1920; Adler (unconfirmed), 1930; Weiss, 1960.") == "1933–1945 uncertain"
+}
