@@ -62,3 +62,20 @@ test "the present owner has it this year" {
 test "an unconfirmed owner documents no year" {
   expect classes_in("Roth, 1920; Adler (unconfirmed), 1930; Weiss, 1960.") == "1933–1945 uncertain"
 }
+
+test "no word of doubt does, wherever it stands in the entry" {
+  word =
+    each("unconfirmed", "unverified", "unproven", "unsubstantiated", "uncertain", "undocumented")
+  for entry in [
+    "Adler (#), 1930",
+    "Adler, 1930 (#)",
+    "Adler, Basel, 1930–60, #",
+    "(Adler, 1930, #)",
+  ] {
+    expect classes_in("Roth, 1920; {entry.replace("#", word)}; Weiss, 1960.")
+      == "1933–1945 uncertain"
+  }
+}
+
+expect classes_in("Adler, 1930, from an undocumented source; Weiss, 1960.")
+  == "1933–1945 documented"
