@@ -33,7 +33,7 @@ A semicolon is a direct transfer, a period is a possible gap, and a name in pare
 | `c. 1931`, `1931/32`, `late 1930s` | Some year in 1926–1936, 1931–1932, 1936–1939 |
 | `(sale, Paris, 1938)`, `sold, Lempertz, 1938`, `Lempertz, 1938, lot 4`, `Christie's, 1938` | It came and went in 1938 |
 | `to the present`, `the present owner`, a final `since 1960` | The owner has it this year |
-| `possibly`, `probably`, `?` | That date or owner narrows nothing, and documents nothing |
+| `possibly`, `probably`, `?`, `(unconfirmed)` | That date or owner narrows nothing, and documents nothing |
 | `[other words]`, or life dates such as `(1870–1942)` after a name | Nothing about ownership |
 
 Each year gets one class.

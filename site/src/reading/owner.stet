@@ -148,6 +148,13 @@ fn doubts_owner(parts: Parts, at: Int) -> Bool {
     return not stands_for_year and not is_dated(parts.dates, at)
   }
 
+  // As in "Roth (unconfirmed)", but not "from an unconfirmed source".
+  if sense_at(tokens, at) is some(:caveat | :ignorance) {
+    return at >= parts.name.to
+      and text_at(tokens, at - 1) is "," | "("
+      and text_at(tokens, at + 1) is "," | ")" | ""
+  }
+
   if not (sense_at(tokens, at)?.is_doubt() else false) { return false }
   at < parts.name.to
     or text_at(tokens, at + 1) is "," | ")"

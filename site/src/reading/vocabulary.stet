@@ -15,6 +15,7 @@ pub table Sense | phrases: Str {
   secrecy       | "unknown, unidentified, unnamed, undisclosed, anonymous, anon, withheld, confidential"
   absence       | "art market, art trade, the trade, whereabouts, lost, missing, untraced, no record, gap"
   ignorance     | "unrecorded, undocumented, unspecified, unclear, uncertain, unavailable, unaccounted, tbd"
+  caveat        | "unconfirmed, unverified, unproven, unsubstantiated"
 }
 
 const senses = senses_by_phrase()
@@ -44,6 +45,6 @@ pub fn Sense.is_transfer(self) -> Bool {
 
 pub fn Sense.is_verb(self) -> Bool { @is_transfer() or self == :sighting }
 
-pub fn Sense.hides_owner(self) -> Bool { self is :secrecy | :absence | :ignorance }
+pub fn Sense.hides_owner(self) -> Bool { self is :secrecy | :absence | :ignorance | :caveat }
 
 pub fn Sense.is_doubt(self) -> Bool { self is :hedge | :hearsay }
