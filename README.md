@@ -79,6 +79,13 @@ The brief left these choices open.
   parenthesis. It gets a note if another owner may follow it, and is otherwise set aside. A lot or
   a price that looks like a year is set aside too.
 - A period between a word and a comma, a colon or a semicolon is an abbreviation's, and not a gap.
+- A dash between two semicolons stands for an unnamed owner.
+
+These can still give a false all-clear with no note, and so can the limits under the next headings.
+
+- A citation such as "(Venturi 1930)" can't be told from "(Paris 1930)", and is read as a purchase.
+- A second owner who follows only a comma, as in "Adler, 1930, Weiss, Basel", is taken for a place.
+- "Adler or Weiss" is one named owner, and "[whereabouts unknown]" inside an entry is set aside.
 
 ### Life dates
 
@@ -169,7 +176,8 @@ passes down a line of heirs until one has a name of their own, as "his son, Karl
 ## What's proved
 
 Apart from "by", the proofs start from the owners, dates and marks that were read. **Reading them
-from the text, and telling whether an owner is named, is only tested,** so check the coloring on
+from the text is only tested, and so is telling whose a date is, whether an owner is named and whether
+a semicolon is a direct transfer.** A misreading can give a false all-clear, so check the coloring on
 anything that matters. The proofs stop at the values that the views draw, and say nothing of a call
 that panics.
 
@@ -221,6 +229,9 @@ evidence.stet, in showing/spans.stet, and on `find_dates` and `read_owner` in re
   and period is read, set aside or pointed out.
 - "By 1931" from the text on. Each listed way of getting a work is tried with each listed wording of
   the date, and a "by" is put into jumbles, where it must set no earliest year for any transfer.
+- That no year is documented after a loss or a handover to someone with no entry, and that no town or
+  auction house keeps a work. Also that a date about another party or matter isn't the owner's, and
+  that words such as "at least" count at a distance. These are tried on listed wordings, with invented words among them.
 - Which owners are named, and which periods end an entry. Generated cases check that kinds of owner
   and unknown words document no year, that no state's code or run of letters loses an owner, and
   that each abbreviation above gives the dates and classes that its word does.
