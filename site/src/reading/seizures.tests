@@ -1,6 +1,7 @@
 // A semicolon is never a direct transfer from an owner who's said to have lost the work, unless it
 // leads to the taker who is named.
-import ./helpers { classes_in, concerns_in, has_contradiction, owners_in }
+import ../rules/years { Years }
+import ./helpers { classes_in, classes_over, concerns_in, has_contradiction, owners_in, pick }
 
 fn after_roth(words: Str) -> Text { "Hugo Roth, 1920, {words}; Max Adler, 1950." }
 
@@ -22,3 +23,96 @@ test "a taker who is the next owner still gets it directly" {
   expect owners_in(paragraph) == "Hugo Roth > the Gestapo > Max Adler"
   expect classes_in(paragraph) == "1933–1945 documented"
 }
+
+const verbs: List<Text> = [
+  "looted", "stolen", "confiscated", "seized", "expropriated", "aryanized", "plundered",
+  "requisitioned", "sequestered", "forfeited", "spoliated", "impounded", "nationalized",
+]
+
+// Each "@" is the place for a verb.
+const seizures: List<Text> = [
+  "@", "@ during the war", "@ in 1935", "@ in Vienna, 1935", "@ from his home", "until @ in 1935",
+  "from whom @", "where it was @", "whose collection was @", "reported @", "illegally @",
+  "probably @", "@ by the authorities", "@ by unknown persons", "@ by the Gestapo", "@ by his son",
+  "@ by Karl Roth", "sold to Adler, but @", "until its confiscation", "until the theft of 1935",
+  "taken by the Nazis", "who lost it", "sold to Adler, then lost",
+]
+
+// None of these makes Adler the taker, or gives the year in which Roth lost the work.
+const sequels: List<Text> = [
+  "", ", sold 1950", " and sold to Max Adler, 1950", ", found by Max Adler, 1950",
+  ", recovered by Adler in 1950", ", restituted 1948", ", until 1950", " (sale, Drouot, 1950)",
+]
+
+const holders: List<Text> = [
+  "Hugo Roth, 1920, #",
+  "Hugo Roth (1870–1950), Berlin, by 1920 (#)",
+  "Hugo Roth, since 1920, #",
+  "purchased 1920 by Hugo Roth, Berlin, #",
+  "(Galerie Roth, Paris, 1920, #)",
+]
+
+test "however a work was taken, it goes straight to nobody else, and no later year is documented" (
+  verb: u8,
+  holder: u8,
+  sequel: u8,
+) {
+  set_time_limit(120s)
+  for seizure in seizures {
+    words = seizure.replace("@", pick(verbs, verb)) + pick(sequels, sequel)
+    paragraph = pick(holders, holder).replace("#", words) + "; Max Adler, 1950."
+    expect (paragraph, owners_in(paragraph).ends_with(" // Max Adler")) == (paragraph, true)
+    expect (paragraph, concerns_in(paragraph).has(:went_elsewhere)) == (paragraph, true)
+    expect (paragraph, classes_over(paragraph, Years(1936, 1945)).contains("documented"))
+      == (paragraph, false)
+  }
+}
+
+test "where a work turned up doesn't date its seizure" {
+  words =
+    each("in Switzerland in 1946", "Munich Central Collecting Point, 1946", "with Weiss, 1946")
+  expect classes_in(after_roth("{each(verbs)}, {words}")) == "1933–1945 uncertain"
+}
+
+test "a seizure's own date is used, however it's put" {
+  words = each("@ 1938", "@, Vienna, 1938", "until @ in 1938", "@ by the authorities, May 1938")
+  expect classes_in(after_roth(words.replace("@", each(verbs))))
+    == "1933–1938 documented, 1939–1945 uncertain"
+}
+
+test "any taker who's named may be the next owner" {
+  taker = each("the Gestapo", "Karl Roth", "his son", "the state")
+  words = each("seized by @, 1938", "looted and confiscated by @", "seized in Vienna, 1938, by @")
+  expect owners_in(after_roth("{words}; @, 1938".replace("@", taker)))
+    == "Hugo Roth > {taker} > Max Adler"
+}
+
+test "words that don't take the work from this owner leave the transfer direct" {
+  words = each(
+    "never confiscated",
+    "it was not looted",
+    "hidden to avoid confiscation",
+    "previously stolen",
+    "invoice stolen",
+    "purchased at a sale of confiscated art",
+    "taken by him to New York",
+  )
+
+  expect owners_in(after_roth(words)) == "Hugo Roth > Max Adler"
+}
+
+test "nor has an owner lost the work by being its taker" {
+  words = each(
+    "seized from the above",
+    "seized from Hugo Roth",
+    "by whom seized",
+    "seized by them",
+    "seized by the Gestapo",
+  )
+
+  expect owners_in("Hugo Roth, 1920; the Gestapo, 1938, {words}; Max Adler, 1950.")
+    == "Hugo Roth > the Gestapo > Max Adler"
+}
+
+expect owners_in("Hugo Roth, 1900; Karl Roth, 1920, seized from Roth; Max Adler, 1950.")
+  == "Hugo Roth > Karl Roth // Max Adler"
