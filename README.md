@@ -57,7 +57,11 @@ The brief left these choices open.
 - An entry may go on to say that the work was lost, or went to someone who isn't the next owner, as
   in "Roth, 1920, sold to Weiss; Adler, 1950". Its semicolon is then a possible gap, with a note. Of
   the dates after those words, only the handover's is used. Two owners are taken for the same if
-  they share a surname. A bare "by descent", "to his son" or "confiscated" makes no gap.
+  they share a surname. A bare "by descent" or "to his son" makes no gap.
+- "Looted", "confiscated", "theft" and the like make that gap wherever they stand after the name,
+  unless they name a taker who is the next owner. The seizure's own year ends the ownership. They make
+  none if the owner is the taker, or in "never confiscated", "previously stolen", "invoice stolen" and
+  "bought at a sale of confiscated art". A forced sale gets a note, and is otherwise read as a sale.
 - Other words can still fix the purchase of an owner who has only "by 1931". In "Roth, until 1931;
   Adler, by 1931", Roth's date and the semicolon put it in 1931. So would "Roth, by 1931", which
   says that Roth had the work in that year.

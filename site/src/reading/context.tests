@@ -113,12 +113,25 @@ test "however an owner got the work, by 1931 leaves every earlier year open" (
 }
 
 test "nor does an owner who parted with it by 1931 date the next one's purchase" {
-  parting = each("sold", "sold to Adler", "given to his son,", "confiscated", "from whom purchased")
+  parting = each(
+    "sold",
+    "sold to Adler",
+    "given to his son,",
+    "confiscated by Adler",
+    "from whom purchased",
+  )
   for time in known_times {
     paragraph = "Roth, 1900, {parting} by {time}1931; Adler"
     expect (paragraph, dates_in(paragraph)[1])
       == (paragraph, "acquired between 1900 and 1931, left in 1900 or later")
   }
+}
+
+test "nor does one from whom nobody in particular took it" {
+  expect dates_in("Roth, 1900, confiscated by {each(known_times)}1931; Adler") == [
+    "acquired in 1900, left between 1900 and 1931",
+    "acquired in 1900 or later, left in 1900 or later",
+  ]
 }
 
 // No other piece of a jumble gives a year before 1800.

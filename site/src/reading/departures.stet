@@ -2,34 +2,55 @@
 import ../rules/entry { Span }
 import ./context { is_agent }
 import ./dates { DatePhrase, is_dated }
-import ./names { Name, end_of_name }
+import ./names { end_of_name }
 import ./naming { is_anonymous, is_circumstance }
 import ./owner_words { kind_of }
+import ./seizures { seizure_at }
 import ./tokens { Token, has_phrase_at, span_of, text_at }
 import ./vocabulary { sense_at, senses_in }
 
-// `to` is the position after its words. `surname` is the last word of the new holder's own name,
-// and is none if the work was lost or the holder is unnamed.
-pub data Departure { words: Span, to: Int, is_loss: Bool = false, surname: Text? = none }
+// A seizure has the position of its own date, if it has one.
+pub type Cause = handover | loss | seizure(date_from: Int?)
 
-pub fn Departure.leads_to(self, name: [Token]) -> Bool { name.any(word => @surname == bare(word)) }
+// `to` is the position after its words. `holder` has the words that the new holder is known by,
+// which is usually just a surname. It's empty if the work was lost or the holder is unnamed.
+pub data Departure { cause: Cause, words: Span, to: Int, holder: List<Text> = [] }
+
+pub fn Departure.leads_to(self, name: [Token]) -> Bool {
+  not @holder.is_empty() and @holder.all(known => name.any(word => known == bare(word)))
+}
 
 fn bare(word: Token) -> Text { word.text.trim_suffix("'s") }
 
-// A tie such as "his son", or anyone who shares the owner's surname, keeps the work in the entry.
-pub fn find_departure(tokens: [Token], dates: [DatePhrase], name: Name) -> Departure? {
-  var verb: Int? = none, is_opening = true
-  for at in name.to..tokens.size {
-    if is_dated(dates, at) { continue }
-    if is_opening and loss_words.any(loss => has_phrase_at(tokens, at, loss)) {
-      to = end_of_name(tokens, dates, at)
-      return Departure { words: span_of(tokens[at..to]), to, is_loss: true }
-    }
+pub fn surname_of(name: [Token]) -> Text? {
+  bare(try name.last_where(word => kind_of(word) == :own))
+}
 
-    if start_of_handover(tokens, at, verb) is some(from)
-        and handover_to(tokens, dates, from, at + 1) is some(departure)
-        and not departure.leads_to(tokens[name.from..name.to]) {
-      return departure
+// The names of this entry's owner, and of the one before.
+pub data Parties { owner: List<Token>, previous: List<Token> }
+
+// Reads the words from this position on. Once the work has left, only a loss or a seizure counts.
+// A handover to a tie such as "his son", or to anyone who shares the owner's surname, keeps the
+// work in the entry.
+pub fn find_departures(
+  tokens: [Token],
+  dates: [DatePhrase],
+  start: Int,
+  parties: Parties,
+) -> List<Departure> {
+  var found = List<Departure>(), verb: Int? = none, is_opening = true
+  for at in start..tokens.size {
+    if is_dated(dates, at) { continue }
+    if is_loss_at(tokens, at, is_opening) {
+      to = end_of_name(tokens, dates, at)
+      found.push(Departure { cause: :loss, words: span_of(tokens[at..to]), to })
+    } else if seizure_at(tokens, dates, at, verb, parties) is some(seizure) {
+      found.push(seizure)
+    } else if found.is_empty()
+        and start_of_handover(tokens, at, verb) is some(from)
+        and handover_to(tokens, dates, from, at + 1) is some(handover)
+        and not handover.leads_to(parties.owner) {
+      found.push(handover)
     }
 
     sense = sense_at(tokens, at)
@@ -38,7 +59,12 @@ pub fn find_departure(tokens: [Token], dates: [DatePhrase], name: Name) -> Depar
       or (is_opening and (before_losses.has(tokens[at].text) or (sense?.is_doubt() else false)))
   }
 
-  none
+  found
+}
+
+fn is_loss_at(tokens: [Token], at: Int, is_opening: Bool) -> Bool {
+  (is_opening and loss_words.any(loss => has_phrase_at(tokens, at, loss)))
+    or has_phrase_at(tokens, at, "lost it")
 }
 
 // These count only at the start of a phrase, so "invoice missing" isn't a loss.
@@ -70,7 +96,6 @@ fn start_of_handover(tokens: [Token], at: Int, verb: Int?) -> Int? {
     (:giving | :returning, "to") =>
       tokens[from].text != "consigned" and previous is not "according" | "attributed" | "prior"
     (:inheriting, "to") => from == at - 1
-    (:seizing, "by") => is_agent(tokens, at + 1)
     (:getting, "by") =>
       (from == at - 1 or has_phrase_at(tokens, from - 2, "from whom")) and is_agent(tokens, at + 1)
     else => false
@@ -98,6 +123,6 @@ fn handover_to(tokens: [Token], dates: [DatePhrase], from: Int, after: Int) -> D
   if is_circumstance(holder) or senses_in(holder[..1]).any(sense => sense.is_verb()) { return none }
 
   words = span_of(tokens[from..to])
-  if is_anonymous(holder) { return Departure { words, to } }
-  Departure { words, to, surname: bare(try holder.last_where(word => kind_of(word) == :own)) }
+  if is_anonymous(holder) { return Departure { cause: :handover, words, to } }
+  Departure { cause: :handover, words, to, holder: [try surname_of(holder)] }
 }

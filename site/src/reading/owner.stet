@@ -4,13 +4,14 @@ import ../rules/meaning { Meaning }
 import ../rules/years { Year, Years, distant_future, distant_past }
 import ./clauses { Clause }
 import ./dates { DatePhrase, find_dates, is_dated }
-import ./departures { Departure, find_departure }
+import ./departures { Departure, Parties, find_departures }
 import ./inner_marks { inner_marks }
 import ./life_dates { Life, split_life_dates }
 import ./names { Name, find_name, follows_sold }
 import ./naming { is_anonymous, is_one_sale, is_present_owner }
 import ./numerals { is_other_number, looks_like_year }
 import ./remark { Remark }
+import ./seizures { is_seizure_at }
 import ./statements { Outcome, Parts, keeps_by_rule, owes_nothing_to_by, read_dates }
 import ./ties { is_bare_lot, is_go_between, is_only_tie }
 import ./tokens { Token, has_phrase_at, is_capitalized_at, span_of, text_at }
@@ -24,13 +25,13 @@ pub data Owner {
   lives: List<Life>,
   // The words of the name, which show whether an earlier entry's departure leads here.
   name: List<Token>,
-  departure: Departure?,
+  departures: List<Departure>,
   asides: List<Span> = [],
   remarks: List<Remark> = [],
 }
 
-// `are_ties_named` is the `names_heirs` of the entry before, or false if there is none.
-pub fn read_owner(clause: Clause, are_ties_named: Bool, this_year: Year) -> Owner {
+// `previous` is the owner in the entry before.
+pub fn read_owner(clause: Clause, previous: read Owner?, this_year: Year) -> Owner {
   claim if split_life_dates(clause.tokens) returns split
       and find_dates(split.0, this_year) returns phrases {
     every statement in result.entry.statements { owes_nothing_to_by(phrases, statement.meaning) }
@@ -42,16 +43,18 @@ pub fn read_owner(clause: Clause, are_ties_named: Bool, this_year: Year) -> Owne
   found = find_name(tokens, dates)
   name = found else Name { from: tokens.size, to: tokens.size }
   is_dealer = is_in_parentheses(tokens, name.from)
-  departure = find_departure(tokens, dates, name)
+  parties = Parties { owner: tokens[name.from..name.to], previous: previous?.name else [] }
+  departures = find_departures(tokens, dates, name.to, parties)
   parts = Parts {
     tokens,
     dates,
     name,
     is_auction: is_auction(tokens, dates, name, is_dealer),
-    departure,
+    departures,
   }
 
   outcomes = read_dates(parts)
+  are_ties_named = previous?.names_heirs else false
   has_name = is_named(parts, outcomes, are_ties_named)
   var owner = Owner {
     entry: Entry {
@@ -66,7 +69,7 @@ pub fn read_owner(clause: Clause, are_ties_named: Bool, this_year: Year) -> Owne
       + tokens.filter(token => token.kind == :aside).map(token => token.span),
     lives,
     name: tokens[name.from..name.to],
-    departure,
+    departures,
   }
 
   if found is none { owner.remarks.push(Remark { concern: :no_name, words }) }
@@ -79,9 +82,13 @@ pub fn read_owner(clause: Clause, are_ties_named: Bool, this_year: Year) -> Owne
 
 // A semicolon can't be this owner's direct transfer if the entry has sent the work elsewhere.
 pub fn Owner.pass_to(edit self, next_name: [Token]) {
+  claim if @entry.link is :direct(_) {
+    every departure in @departures { departure.leads_to(next_name) }
+  }
+
   if @entry.link is :direct(mark)
-      and @departure is some(departure)
-      and not departure.leads_to(next_name) {
+      and @departures.first_where(departure => not departure.leads_to(next_name))
+        is some(departure) {
     @remarks.push(Remark { concern: :went_elsewhere, words: departure.words })
     @entry.link = :gap(mark)
   }
@@ -188,7 +195,7 @@ fn Owner.words_for_today(self, parts: Parts) -> Span? {
   (date, statement) = (try parts.dates.last(), try @entry.statements.last())
   is_since =
     parts.tokens[date.from].text == "since" and statement.words.covers(parts.tokens[date.from].span)
-  has_left = parts.departure is not none
+  has_left = not parts.departures.is_empty()
     or parts.tokens[date.to..].any(token => token.text is "until" | "till")
     or senses_in(parts.tokens[date.to..]).any(sense => sense is :giving | :returning | :seizing)
   is_final = @entry.link == :last and not has_left
@@ -207,7 +214,7 @@ fn Owner.add_remarks(edit self, parts: Parts) {
       }
     }
 
-    if sense_at(parts.tokens, at) == :seizing or token.text is "forced" | "duress" {
+    if is_seizure_at(parts.tokens, at) or token.text is "forced" | "duress" {
       @remarks.push(Remark { concern: :seizure, words: token.span })
     }
 

@@ -19,7 +19,7 @@ pub data Parts {
   dates: List<DatePhrase>,
   name: Name,
   is_auction: Bool,
-  departure: Departure? = none,
+  departures: List<Departure> = [],
 }
 
 // The brief's rule: a purchase takes its years only from phrases that have no "by". A range such as
@@ -114,15 +114,24 @@ fn Parts.is_hedged(self, date: DatePhrase, context: Context) -> Bool {
 
 // Once the work has left, the only date that's still this owner's is that of the handover.
 fn Parts.is_after_departure(self, date: DatePhrase, context: Context) -> Bool {
-  departure = @departure else return false
-  departure.to <= date.from
-    and (departure.is_loss or context.role != :lost or date.has(:until) or date.has(:from))
+  departure = @departures.first() else return false
+  if @departures.get(1) is some(next) and next.words.from < @tokens[date.from].span.from {
+    return true
+  }
+
+  is_handovers = match departure.cause {
+    :handover => not date.has(:until) and not date.has(:from)
+    :seizure(date_from) => date_from == date.from
+    :loss => false
+  }
+
+  departure.to <= date.from and not (is_handovers and context.role == :lost)
 }
 
 // As the "50" of "Roth, 1920–50, missing 1939–45" does.
 fn Parts.outlasts_loss(self, date: DatePhrase) -> Bool {
-  @departure is some(departure)
-    and departure.is_loss
+  @departures.first() is some(departure)
+    and departure.cause == :loss
     and @dates.get(@dates.partition_point(other => other.from < departure.to)) is some(loss)
     and loss.years.last < date.years.first
 }

@@ -6,7 +6,7 @@ pub table Sense | phrases: Str {
   inheriting    | "descent, inheritance, gift, bequest, exchange, marriage"
   giving        | "sold, resold, given, donated, presented, bequeathed, consigned, transferred, exchanged"
   returning     | "returned, restituted, repatriated, passed"
-  seizing       | "confiscated, seized, looted, stolen, expropriated, aryanized, aryanised, plundered"
+  seizing       | seizures
   auction       | "sale, sales, auction, auctioned, vente"
   sighting      | "exhibited, lent, loan, recorded, seen, listed, published, inventoried, inventory"
   hedge         | "possibly, probably, perhaps, presumably, reportedly, reputedly, allegedly, supposedly"
@@ -17,6 +17,11 @@ pub table Sense | phrases: Str {
   ignorance     | "unrecorded, undocumented, unspecified, unclear, uncertain, unavailable, unaccounted, tbd"
   caveat        | "unconfirmed, unverified, unproven, unsubstantiated"
 }
+
+const seizures = "confiscated, seized, looted, stolen, expropriated, aryanized, aryanised, "
+  + "plundered, pillaged, requisitioned, commandeered, sequestered, sequestrated, impounded, "
+  + "forfeited, spoliated, appropriated, misappropriated, nationalized, nationalised, "
+  + "confiscation, seizure, looting, theft, expropriation, spoliation, aryanization, aryanisation"
 
 const senses = senses_by_phrase()
 

@@ -1,0 +1,124 @@
+// Reads words that say that the work was taken from its owner, and finds who took it, and when.
+import ./context { is_agent }
+import ./cues { loose_cue_at }
+import ./dates { DatePhrase, is_dated }
+import ./departures { Departure, Parties, surname_of }
+import ./names { end_of_name }
+import ./naming { is_anonymous }
+import ./owner_words { kind_of }
+import ./tokens { Token, has_phrase_at, span_of, text_at }
+import ./vocabulary { sense_at }
+
+// As in "looted" and "taken by the Gestapo", but not "taken by his son to New York".
+pub fn is_seizure_at(tokens: [Token], at: Int) -> Bool {
+  if not has_phrase_at(tokens, at, "taken by") { return sense_at(tokens, at) == :seizing }
+  is_agent(tokens, at + 2) and text_at(tokens, at + 2) is not "his" | "her" | "their"
+}
+
+// `verb` is the position of the latest verb before this one.
+pub fn seizure_at(
+  tokens: [Token],
+  dates: [DatePhrase],
+  at: Int,
+  verb: Int?,
+  parties: Parties,
+) -> Departure? {
+  if not is_seizure_at(tokens, at) or is_no_loss(tokens, at, verb) { return none }
+
+  // "Looted and confiscated by the Gestapo" is one seizure.
+  if text_at(tokens, at + 1) is "and" | "or" and is_seizure_at(tokens, at + 2) { return none }
+
+  phrase = tokens[..end_of_event(tokens, at)]
+  if is_owners_doing(phrase, dates, at, parties) { return none }
+  taker = party_after("by", phrase, dates, at)
+  to = taker?.1 else at + 1
+  Departure {
+    cause: :seizure(date_of(phrase, dates, to, taker is not none)),
+    words: span_of(tokens[at..to]),
+    to,
+    holder: if taker is some((from, _)) { known_by(tokens[from..to]) } else { [] },
+  }
+}
+
+// After these, the work wasn't taken, or not from this owner, or something else was.
+const before_no_loss: List<Text> = [
+  "not", "never", "avoid", "escape", "escaped", "previously", "formerly", "invoice", "receipt",
+  "papers", "records", "frame",
+]
+
+// Any other word of seizure counts wherever it stands, as in "whose collection was looted".
+fn is_no_loss(tokens: [Token], at: Int, verb: Int?) -> Bool {
+  previous = if text_at(tokens, at - 1) is "was" | "were" | "been" { at - 2 } else { at - 1 }
+  is_source = verb is some(latest)
+    and sense_at(tokens, latest) == :getting
+    and ["from the", "sale of", "auction of"].any(phrase => has_phrase_at(tokens, at - 2, phrase))
+  is_source or before_no_loss.has(text_at(tokens, previous))
+}
+
+// Where the words turn to what happened next, as they do in "looted, found by Weiss".
+fn end_of_event(tokens: [Token], verb: Int) -> Int {
+  for at in verb + 1..tokens.size {
+    word = tokens[at]
+    is_participle = word.casing == :lower
+      and (word.text.ends_with("ed") or word.text is "found" | "held" | "kept" | "hidden" | "taken")
+    is_event = sense_at(tokens, at) is some(sense) and (sense.is_verb() or sense == :auction)
+    if is_participle or is_event or word.text == ";" { return at }
+  }
+
+  tokens.size
+}
+
+// As in "the Gestapo, seized from Roth", where Roth has the entry before.
+fn is_owners_doing(phrase: [Token], dates: [DatePhrase], at: Int, parties: Parties) -> Bool {
+  if has_phrase_at(phrase, at - 2, "by whom") { return true }
+  if ["by him", "by them", "from the above"].any(words => has_phrase_at(phrase, at + 1, words)) {
+    return true
+  }
+
+  if party_after("by", phrase, dates, at) is some((from, to)) {
+    return is_part_of(phrase[from..to], parties.owner)
+  }
+
+  (from, to) = party_after("from", phrase, dates, at) else return false
+  is_part_of(phrase[from..to], parties.previous) and not is_part_of(phrase[from..to], parties.owner)
+}
+
+// Where the first party that this word brings in after the verb starts and ends.
+fn party_after(word: Str, phrase: [Token], dates: [DatePhrase], verb: Int) -> (Int, Int)? {
+  for at in verb + 1..phrase.size {
+    if phrase[at].text != word or is_dated(dates, at) or not is_agent(phrase, at + 1) { continue }
+    from = if phrase[at + 1].text == "(" { at + 2 } else { at + 1 }
+    return (from, end_of_name(phrase, dates, from))
+  }
+
+  none
+}
+
+fn is_part_of(party: [Token], name: [Token]) -> Bool {
+  party.all(word => word.text == "the" or name.any(other => other.text == word.text))
+}
+
+// A taker who has no surname, as "the state" hasn't, is known by all of their words.
+fn known_by(taker: [Token]) -> List<Text> {
+  if is_anonymous(taker) { return [] }
+  if surname_of(taker) is some(surname) { return [surname] }
+  taker.map(word => word.text).filter(word => word != "the")
+}
+
+// The position of the seizure's own date. With no taker, only a place may stand between them after
+// a comma, since "looted, in Switzerland in 1946" is about later on.
+fn date_of(phrase: [Token], dates: [DatePhrase], from: Int, has_taker: Bool) -> Int? {
+  date = try dates.get(dates.partition_point(date => date.from < from))
+  if date.from >= phrase.size or date.has(:until) or date.has(:from) { return none }
+  var follows_comma = false
+  for at in from..date.from {
+    if loose_cue_at(phrase, at) is some((:until, _)) { return none }
+    is_detail = phrase[at].kind != :word
+      or kind_of(phrase[at]) == :place
+      or (sense_at(phrase, at)?.is_doubt() else false)
+    if follows_comma and not is_detail and not has_taker { return none }
+    if phrase[at].text is "," | "(" { follows_comma = true }
+  }
+
+  date.from
+}
