@@ -130,3 +130,21 @@ test "the buyer at a sale isn't passed over either" {
   expect classes_in(paragraph.replace("@", "Weiss")) == "1933–1935 documented, 1936–1945 uncertain"
   expect classes_in(paragraph.replace("@", "Adler")) == "1933–1945 documented"
 }
+
+fn after_adler(words: Str, next: Str) -> Text {
+  "Hugo Roth, 1920; Max Adler, 1936, {words}; {next}, 1960."
+}
+
+test "a loss in square brackets counts" {
+  paragraph = after_adler(each("[whereabouts unknown]", "[missing]"), "Aldgate Bank")
+  expect owners_in(paragraph) == "Hugo Roth > Max Adler // Aldgate Bank"
+  expect concerns_in(paragraph) == [:went_elsewhere]
+  expect classes_in(paragraph) == "1933–1936 documented, 1937–1945 uncertain"
+}
+
+test "other words in square brackets don't" {
+  words = each("[invoice missing]", "[inv. no. missing]", "[sold to Weiss]")
+  paragraph = after_adler(words, "Aldgate Bank")
+  expect owners_in(paragraph) == "Hugo Roth > Max Adler > Aldgate Bank"
+  expect classes_in(paragraph) == "1933–1945 documented" and concerns_in(paragraph).is_empty()
+}

@@ -116,3 +116,10 @@ test "nor has an owner lost the work by being its taker" {
 
 expect owners_in("Hugo Roth, 1900; Karl Roth, 1920, seized from Roth; Max Adler, 1950.")
   == "Hugo Roth > Karl Roth // Max Adler"
+
+test "a seizure in square brackets counts, though its date doesn't" {
+  paragraph = after_roth("[confiscated 1938]")
+  expect owners_in(paragraph) == "Hugo Roth // Max Adler"
+  expect concerns_in(paragraph) == [:seizure, :went_elsewhere]
+  expect classes_in(paragraph) == "1933–1945 uncertain"
+}
