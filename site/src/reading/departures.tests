@@ -142,6 +142,13 @@ test "a loss in square brackets counts" {
   expect classes_in(paragraph) == "1933–1936 documented, 1937–1945 uncertain"
 }
 
+test "no loss in square brackets documents a later year" {
+  set_time_limit(120s)
+  expect_no_later_year_documented(
+    each("[#]", "[# 1940]", "[See file. #]").replace("#", each(losses))
+  )
+}
+
 test "other words in square brackets don't" {
   words = each("[invoice missing]", "[inv. no. missing]", "[sold to Weiss]")
   paragraph = after_adler(words, "Aldgate Bank")

@@ -1,7 +1,9 @@
 // A semicolon is never a direct transfer from an owner who's said to have lost the work, unless it
 // leads to the taker who is named.
 import ../rules/years { Years }
-import ./helpers { classes_in, classes_over, concerns_in, has_contradiction, owners_in, pick }
+import ./helpers {
+  classes_in, classes_over, concerns_in, dates_in, has_contradiction, owners_in, pick,
+}
 
 fn after_roth(words: Str) -> Text { "Hugo Roth, 1920, {words}; Max Adler, 1950." }
 
@@ -122,4 +124,23 @@ test "a seizure in square brackets counts, though its date doesn't" {
   expect owners_in(paragraph) == "Hugo Roth // Max Adler"
   expect concerns_in(paragraph) == [:seizure, :went_elsewhere]
   expect classes_in(paragraph) == "1933–1945 uncertain"
+}
+
+test "any seizure gives the same gap and note in square brackets, and dates nothing" (
+  verb: u8,
+  sequel: u8,
+) {
+  set_time_limit(120s)
+  for seizure in seizures + ["never @", "invoice @"] {
+    words = seizure.replace("@", pick(verbs, verb)) + pick(sequels, sequel)
+    for next in ["Max Adler", "the Gestapo"] {
+      bare = "Hugo Roth, 1920, {words}; {next}, 1950."
+      bracketed = "Hugo Roth, 1920 [{words}]; {next}, 1950."
+      is_gap = owners_in(bare).contains(" // ")
+      expect (bracketed, owners_in(bracketed).contains(" // ")) == (bracketed, is_gap)
+      expect concerns_in(bracketed).has(:seizure) == concerns_in(bare).has(:seizure)
+      expect dates_in(bracketed)
+        == dates_in("Hugo Roth, 1920{if is_gap { "." } else { ";" }} {next}, 1950.")
+    }
+  }
 }
