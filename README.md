@@ -62,6 +62,8 @@ The brief left these choices open.
   unless they name a taker who is the next owner. The seizure's own year ends the ownership. They make
   none if the owner is the taker, or in "never confiscated", "previously stolen", "invoice stolen" and
   "bought at a sale of confiscated art". A forced sale gets a note, and is otherwise read as a sale.
+- Words of loss or seizure count in square brackets too, as in "[whereabouts unknown]" and
+  "[confiscated 1938]", though their dates stay set aside. "[invoice missing]" is no loss.
 - Other words can still fix the purchase of an owner who has only "by 1931". In "Roth, until 1931;
   Adler, by 1931", Roth's date and the semicolon put it in 1931. So would "Roth, by 1931", which
   says that Roth had the work in that year.
@@ -89,7 +91,7 @@ These can still give a false all-clear with no note, and so can the limits under
 
 - A citation such as "(Venturi 1930)" can't be told from "(Paris 1930)", and is read as a purchase.
 - A second owner who follows only a comma, as in "Adler, 1930, Weiss, Basel", is taken for a place.
-- "Adler or Weiss" is one named owner, and "[whereabouts unknown]" inside an entry is set aside.
+- "Adler or Weiss" is one named owner.
 
 ### Life dates
 

@@ -1,7 +1,9 @@
 // Finds where an entry goes on to say that the work was lost, or passed to someone else.
 import ../rules/entry { Span }
+import ../rules/years { distant_future }
+import ./abbreviations { period_at }
 import ./context { is_agent }
-import ./dates { DatePhrase, is_dated }
+import ./dates { DatePhrase, find_dates, is_dated }
 import ./names { end_of_name }
 import ./naming { is_anonymous, is_circumstance }
 import ./owner_words { kind_of }
@@ -41,7 +43,9 @@ pub fn find_departures(
   var found = List<Departure>(), verb: Int? = none, is_opening = true
   for at in start..tokens.size {
     if is_dated(dates, at) { continue }
-    if is_loss_at(tokens, at, is_opening) {
+    if tokens[at].kind == :aside {
+      found.append(losses_in_brackets(tokens, at, parties))
+    } else if is_loss_at(tokens, at, is_opening) {
       to = end_of_name(tokens, dates, at)
       found.push(Departure { cause: :loss, words: span_of(tokens[at..to]), to })
     } else if seizure_at(tokens, dates, at, verb, parties) is some(seizure) {
@@ -60,6 +64,22 @@ pub fn find_departures(
   }
 
   found
+}
+
+// Their dates stay set aside, so a seizure in brackets dates no more than a loss does.
+fn losses_in_brackets(tokens: [Token], at: Int, parties: Parties) -> List<Departure> {
+  var words = tokens[at].words_inside()
+
+  // Outside brackets, the words after a full stop would start afresh too.
+  for position in 0..words.size {
+    if words[position].text == "." and period_at(words, position) == :full_stop {
+      words[position].text = ";"
+    }
+  }
+
+  find_departures(words, find_dates(words, distant_future), 0, parties)
+    .filter(departure => departure.cause != :handover)
+    .map(departure => Departure { ..departure, cause: :loss, to: at + 1 })
 }
 
 fn is_loss_at(tokens: [Token], at: Int, is_opening: Bool) -> Bool {

@@ -214,7 +214,7 @@ fn Owner.add_remarks(edit self, parts: Parts) {
       }
     }
 
-    if is_seizure_at(parts.tokens, at) or token.text is "forced" | "duress" {
+    if suggests_force(parts.tokens, at) {
       @remarks.push(Remark { concern: :seizure, words: token.span })
     }
 
@@ -227,6 +227,15 @@ fn Owner.add_remarks(edit self, parts: Parts) {
   if starts.get(1) is some(second) {
     @remarks.push(Remark { concern: :two_owners, words: second.words })
   }
+}
+
+fn suggests_force(tokens: [Token], at: Int) -> Bool {
+  inside = tokens[at].words_inside()
+  for position in 0..inside.size {
+    if suggests_force(inside, position) { return true }
+  }
+
+  is_seizure_at(tokens, at) or tokens[at].text is "forced" | "duress"
 }
 
 fn Owner.add_inner_marks(edit self, clause: Clause) {

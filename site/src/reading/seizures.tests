@@ -131,8 +131,9 @@ test "any seizure gives the same gap and note in square brackets, and dates noth
   sequel: u8,
 ) {
   set_time_limit(120s)
-  for seizure in seizures + ["never @", "invoice @"] {
-    words = seizure.replace("@", pick(verbs, verb)) + pick(sequels, sequel)
+  for wording in seizures.map(seizure => seizure + pick(sequels, sequel))
+      + ["never @", "invoice @"] {
+    words = wording.replace("@", pick(verbs, verb))
     for next in ["Max Adler", "the Gestapo"] {
       bare = "Hugo Roth, 1920, {words}; {next}, 1950."
       bracketed = "Hugo Roth, 1920 [{words}]; {next}, 1950."

@@ -8,8 +8,21 @@ pub type Kind = word | number | mark | aside
 // "d'Orsay" is `mixed`. A word in a script that has no lower case counts as `capitals`.
 pub type Casing = lower | mixed | capitals
 
-// `text` is in lower case, and has one spelling for each kind of dash and apostrophe.
-pub data Token { kind: Kind, text: Text, span: Span, is_capitalized: Bool, casing: Casing }
+// `text` is in lower case, and has one spelling for each kind of dash and apostrophe. `inside` is
+// what an aside has between its brackets, as it's written.
+pub data Token {
+  kind: Kind,
+  text: Text,
+  span: Span,
+  is_capitalized: Bool,
+  casing: Casing,
+  inside: Text,
+}
+
+// The words of an aside, each with the span of the whole bracket. Other tokens have none.
+pub fn Token.words_inside(self) -> List<Token> {
+  tokenize(@inside).map(word => Token { ..word, span: @span })
+}
 
 // The text of the token at a position, or "" past either end, which makes it easy to look around.
 pub fn text_at(tokens: [Token], at: Int) -> Text { tokens.get(at)?.text else "" }
@@ -85,6 +98,7 @@ pub fn tokenize(text: Str) -> List<Token> {
       span,
       is_capitalized: unicode.is_upper(first),
       casing: casing_of(written),
+      inside: if kind == :aside { written[1..written.size - 1] } else { "" },
     })
   }
 
