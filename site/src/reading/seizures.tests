@@ -145,3 +145,8 @@ test "any seizure gives the same gap and note in square brackets, and dates noth
     }
   }
 }
+
+test "a seizure that opens the next entry doesn't make its buyer the taker" {
+  entry = each("looted during the war and sold to Max Adler", "[whereabouts unknown] Max Adler")
+  expect classes_in("Hugo Roth, 1920; {entry}, 1950.") == "1933–1945 uncertain"
+}
