@@ -150,3 +150,23 @@ test "a seizure that opens the next entry doesn't make its buyer the taker" {
   entry = each("looted during the war and sold to Max Adler", "[whereabouts unknown] Max Adler")
   expect classes_in("Hugo Roth, 1920; {entry}, 1950.") == "1933–1945 uncertain"
 }
+
+test "whatever took the work before the next owner is named, the transfer isn't direct" {
+  opening = each(
+    "@ and sold to",
+    "@ in Vienna, then given to",
+    "@ from Roth, later purchased by",
+    "[@]",
+    "[@ by the Gestapo, 1938] sold to",
+  )
+
+  paragraph = "Hugo Roth, 1920; {opening.replace("@", each(verbs))} Max Adler, 1950."
+  expect owners_in(paragraph) == "Hugo Roth // Max Adler"
+  expect classes_in(paragraph) == "1933–1945 uncertain" and concerns_in(paragraph).size == 2
+}
+
+test "but a seizure that brings in the next owner is a direct transfer" {
+  opening = each("@ by", "@ in 1938 by", "@ from Roth by", "looted and @ by", "[@] by")
+  expect owners_in("Hugo Roth, 1920; {opening.replace("@", each(verbs))} the Gestapo, 1938.")
+    == "Hugo Roth > the Gestapo"
+}
