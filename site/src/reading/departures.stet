@@ -4,10 +4,10 @@ import ../rules/years { distant_future }
 import ./abbreviations { period_at }
 import ./context { is_agent }
 import ./dates { DatePhrase, find_dates, is_dated }
-import ./names { end_of_name }
+import ./names { Name, end_of_name }
 import ./naming { is_anonymous, is_circumstance }
 import ./owner_words { kind_of }
-import ./seizures { seizure_at }
+import ./seizures { is_seizure_at, seizure_at }
 import ./tokens { Token, has_phrase_at, span_of, text_at }
 import ./vocabulary { sense_at, senses_in }
 
@@ -64,6 +64,19 @@ pub fn find_departures(
   }
 
   found
+}
+
+// The losses that an entry tells of before its name, which are those of the owner before. That's so
+// in "looted and sold to Adler", while "looted by Adler" only brings Adler in.
+pub fn losses_before(tokens: [Token], dates: [DatePhrase], name: Name) -> List<Departure> {
+  if name.from == name.to { return [] }
+  words = tokens[..name.from]
+  last_transfer = words.find_last_where(word => sense_at([word], 0)?.is_transfer() else false)
+  find_departures(words, dates, 0, Parties { owner: [], previous: [] }).filter(departure => {
+    is_bracketed = words[departure.to - 1].kind == :aside and text_at(words, departure.to) != "by"
+    is_followed = last_transfer is some(at) and departure.to <= at and not is_seizure_at(words, at)
+    departure.cause != :handover and (is_bracketed or is_followed)
+  })
 }
 
 // Their dates stay set aside, so a seizure in brackets dates no more than a loss does.

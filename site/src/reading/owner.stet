@@ -4,7 +4,7 @@ import ../rules/meaning { Meaning }
 import ../rules/years { Year, Years, distant_future, distant_past }
 import ./clauses { Clause }
 import ./dates { DatePhrase, find_dates, is_dated }
-import ./departures { Departure, Parties, find_departures }
+import ./departures { Departure, Parties, find_departures, losses_before }
 import ./inner_marks { inner_marks }
 import ./life_dates { Life, split_life_dates }
 import ./names { Name, find_name, follows_sold }
@@ -26,6 +26,7 @@ pub data Owner {
   // The words of the name, which show whether an earlier entry's departure leads here.
   name: List<Token>,
   departures: List<Departure>,
+  earlier_losses: List<Departure>,
   asides: List<Span> = [],
   remarks: List<Remark> = [],
 }
@@ -70,6 +71,7 @@ pub fn read_owner(clause: Clause, previous: read Owner?, this_year: Year) -> Own
     lives,
     name: tokens[name.from..name.to],
     departures,
+    earlier_losses: losses_before(tokens, dates, name),
   }
 
   if found is none { owner.remarks.push(Remark { concern: :no_name, words }) }
@@ -80,16 +82,19 @@ pub fn read_owner(clause: Clause, previous: read Owner?, this_year: Year) -> Own
   owner
 }
 
-// A semicolon can't be this owner's direct transfer if the entry has sent the work elsewhere.
-pub fn Owner.pass_to(edit self, next_name: [Token]) {
+// A semicolon can't be this owner's direct transfer if the words have sent the work elsewhere.
+pub fn Owner.pass_to(edit self, next: Owner) {
   claim if @entry.link is :direct(_) {
-    every departure in @departures { departure.leads_to(next_name) }
+    every departure in @departures { departure.leads_to(next.name) }
+      and every loss in next.earlier_losses { loss.leads_to(next.name) }
   }
 
-  if @entry.link is :direct(mark)
-      and @departures.first_where(departure => not departure.leads_to(next_name))
-        is some(departure) {
+  :direct(mark) = @entry.link else return
+  if @departures.first_where(departure => not departure.leads_to(next.name)) is some(departure) {
     @remarks.push(Remark { concern: :went_elsewhere, words: departure.words })
+    @entry.link = :gap(mark)
+  } else if next.earlier_losses.first_where(loss => not loss.leads_to(next.name)) is some(loss) {
+    @remarks.push(Remark { concern: :lost_between, words: loss.words })
     @entry.link = :gap(mark)
   }
 }

@@ -21,7 +21,7 @@ pub fn read_paragraph(text: Str, this_year: Year) -> Reading {
   var owners = List<Owner>()
   for clause in split_clauses(tokens[if has_heading { 1 } else { 0 }..], edit remarks) {
     owner = read_owner(clause, owners.last(), this_year)
-    if edit owners.last() is some(previous) { previous.pass_to(owner.name) }
+    if edit owners.last() is some(previous) { previous.pass_to(owner) }
     owners.push(owner)
   }
 

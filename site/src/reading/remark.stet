@@ -11,6 +11,7 @@ pub type Concern =
   | two_owners
   | another_owner
   | went_elsewhere
+  | lost_between
   | short_life
   | held_after_death
   | seizure
@@ -27,6 +28,7 @@ pub table advice(concern: Concern) -> Str {
   :two_owners       => "is a second start for one owner. Is a semicolon or a period missing before it?"
   :another_owner    => "seems to bring in another owner, who needs an entry of their own."
   :went_elsewhere   => "doesn’t lead to the next owner, so the semicolon after it was read as a possible gap."
+  :lost_between     => "comes between two owners, so the semicolon before it was read as a possible gap."
   :short_life       => "was read as life dates. If they’re years of ownership, put them after a comma."
   :held_after_death => "has this owner dead before the work left them. Was it with an estate?"
   :seizure          => "suggests a forced loss. A documented year isn’t always a lawful one."
