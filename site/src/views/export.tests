@@ -1,5 +1,5 @@
 import csv
-import test_tabs { BrowserTab, open_tab }
+import test_tabs { BrowserTab, css, open_tab }
 
 with test_tabs
 
@@ -47,4 +47,40 @@ test "the spreadsheet has a row for each year" {
     == ["Year Class", "1933 Documented", "1934 Uncertain", "1935 Documented"]
   expect rows[2][3..]
     == ["Possible gap between Röth and Adler", "Röth … until seized 1933. Adler, 1935–50"]
+}
+
+fn copied_lines(tab: BrowserTab) -> List<Text> {
+  tab.click("Copy report")
+  report = tab.copied() else panic("the report should have been copied")
+  report.lines().map(line => Text(line))
+}
+
+fn downloaded_rows(tab: BrowserTab) -> List<List<Text>> {
+  tab.click("CSV")
+  file = tab.downloads().last() else panic("there should be a download")
+  csv.rows(file.text().trim_prefix("\u{feff}"), ',')
+}
+
+test "an all-clear takes its note wherever it goes" {
+  note = "Note: “confiscated” suggests a forced loss. A documented year isn’t always a lawful one."
+  (words, heading, listed, cell) = each(
+    (
+      "confiscated by the Gestapo",
+      "All 13 years are documented, with 1 note to check",
+      "documented, 1 note",
+      note,
+    ),
+    ("sold to Karl Weiss", "All 13 years are documented", "documented", ""),
+  )
+
+  tab = open_tab("/")
+  tab.type("Provenance", "Hugo Roth, 1920; {words}, 1938; Max Adler, 1950.")
+  expect tab.texts(css("#findings-title")) == [heading]
+  expect copied_lines(tab).has("{heading}.")
+  rows = downloaded_rows(tab)
+  expect rows[0] == ["Work", "Year", "Class", "Reading", "Supporting words", "Notes"]
+  expect rows[1..].map(row => row[5]) == List.filled(13, Text(cell))
+  expect tab.texts(css(".works .count"))[0] == listed
+  tab.click("Open Still Life with Quinces (example)")
+  expect tab.texts(css(".works .count")) == [listed, "6 years open", "documented"]
 }
