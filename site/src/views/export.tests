@@ -84,3 +84,40 @@ test "an all-clear takes its note wherever it goes" {
   tab.click("Open Still Life with Quinces (example)")
   expect tab.texts(css(".works .count")) == [listed, "6 years open", "documented"]
 }
+
+// All but the first of these have one note or two.
+const entries: List<Text> = [
+  "Anna Roth",
+  "seized by the Gestapo",
+  "Weiss, per a 1961 letter",
+  "Stein, until 2099",
+  "Six, \"the elder\", Basel]",
+  "Adler (1931–1950), forced to emigrate",
+]
+
+type Choices = List<u8> where it.size <= 4
+
+test "whatever its notes are, every all-clear counts them, and every row of the CSV has them all" (
+  choices: Choices,
+  is_one_year: Bool,
+) {
+  set_time_limit(120s)
+  later = choices.map(choice => "; {entries[Int(choice) % entries.size]}").join("")
+  tab = open_tab("/")
+  tab.type("Provenance", "Hugo Roth, 1920–50{later}.")
+  if is_one_year { tab.type("End of the period", "1933") }
+
+  // The notes below the paragraph are what everything else has to agree with.
+  notes = tab.texts(css(".remarks li")).map(note => "Note: {note}")
+  counted = if notes.size == 1 { "1 note" } else { "{notes.size} notes" }
+  all_clear = if is_one_year { "1933 is documented" } else { "All 13 years are documented" }
+  heading = if notes.is_empty() { all_clear } else { "{all_clear}, with {counted} to check" }
+  listed = if notes.is_empty() { "documented" } else { "documented, {counted}" }
+  expect tab.texts(css("#findings-title")) == [heading]
+  expect tab.texts(css(".works .count"))[0] == listed
+
+  report = copied_lines(tab)
+  expect report.has("{heading}.") and report.filter(line => line.starts_with("Note:")) == notes
+  expect downloaded_rows(tab)[1..].map(row => row[5])
+    == List.filled(if is_one_year { 1 } else { 13 }, notes.join(" "))
+}
