@@ -11,6 +11,10 @@ still need documents. It has no server, and what you paste stays in your browser
 3. Point at any year to light up the words behind its class.
 4. Copy the report, download the years as CSV, or print the page.
 
+A note changes no class. But every all-clear gives the work's number of notes, if it has any: "All 13
+years are documented, with 2 notes to check" in the heading and the report, and "documented, 2 notes"
+in the collection's list. The CSV's last column has all the work's notes on every row.
+
 It's written in Stet, whose pages are experimental. It has been tried only in Chromium.
 
     stet run --watch    # serves it, with Node 22.15 or later

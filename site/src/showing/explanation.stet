@@ -74,14 +74,25 @@ fn is_worth_keeping(skipped: Str) -> Bool {
   skipped.size <= 16 and not skipped.bytes.any(byte => byte.is_digit())
 }
 
-pub fn headline(period: Years, open_runs: [Years]) -> Text {
+// An all-clear says how many notes the work has, since it's often read without them.
+pub fn headline(period: Years, open_runs: [Years], note_count: Int) -> Text {
   open_count = open_runs.sum(run => run.count())
+  notes = if note_count == 0 { "" } else { ", with {count_notes(note_count)} to check" }
   if period.count() == 1 {
-    return "{period.first} {if open_count == 0 { "is documented" } else { "still needs documents" }}"
+    return "{period.first} {if open_count == 0 { "is documented{notes}" } else { "still needs documents" }}"
   }
 
-  if open_count == 0 { return "All {period.count()} years are documented" }
+  if open_count == 0 { return "All {period.count()} years are documented{notes}" }
   "{open_count} of {period.count()} years still {if open_count == 1 { "needs" } else { "need" }} documents"
 }
+
+// The headline's short form, for the collection's list.
+pub fn status(open_runs: [Years], note_count: Int) -> Text {
+  open_count = open_runs.sum(run => run.count())
+  if open_count > 0 { return "{open_count.with_noun("year", "years")} open" }
+  if note_count == 0 { "documented" } else { "documented, {count_notes(note_count)}" }
+}
+
+fn count_notes(count: Int) -> Text { count.with_noun("note", "notes") }
 
 pub fn list_runs(runs: [Years]) -> Text { runs.map(run => run.label()).join(", ") }

@@ -63,10 +63,17 @@ test "each kind of finding is explained, and quotes its words" {
 
 test "the headline counts the years in every run" {
   war = Years(1933, 1945)
-  expect headline(war, [Years(1933, 1935), Years.only(1940)])
+  expect headline(war, [Years(1933, 1935), Years.only(1940)], 0)
     == "4 of 13 years still need documents"
-  expect headline(war, [Years.only(1940)]) == "1 of 13 years still needs documents"
-  expect headline(war, []) == "All 13 years are documented"
-  expect headline(Years.only(1940), []) == "1940 is documented"
-  expect headline(Years.only(1940), [Years.only(1940)]) == "1940 still needs documents"
+  expect headline(war, [Years.only(1940)], 0) == "1 of 13 years still needs documents"
+  expect headline(war, [], 0) == "All 13 years are documented"
+  expect headline(Years.only(1940), [], 0) == "1940 is documented"
+  expect headline(Years.only(1940), [Years.only(1940)], 0) == "1940 still needs documents"
+}
+
+test "only an all-clear counts the notes" {
+  war = Years(1933, 1945)
+  expect headline(war, [], 2) == "All 13 years are documented, with 2 notes to check"
+  expect headline(war, [Years.only(1940)], 2) == "1 of 13 years still needs documents"
+  expect status([], 2) == "documented, 2 notes" and status([Years.only(1940)], 2) == "1 year open"
 }

@@ -12,7 +12,7 @@ pub fn report_text(title: Str, reading: Reading, period: Years) -> Text {
   listed = if open_runs.is_empty() { "" } else { ": {list_runs(open_runs)}" }
   var sections: List<Text> = [
     "{title}\n{reading.text.trim()}",
-    "Period of concern: {period.label()}\n{headline(period, open_runs)}{listed}.",
+    "Period of concern: {period.label()}\n{headline(period, open_runs, reading.remarks.size)}{listed}.",
   ]
 
   for passage in passages(review(reading.timeline, period)) {
@@ -26,18 +26,24 @@ pub fn report_text(title: Str, reading: Reading, period: Years) -> Text {
     sections.push(lines.filter(line => not line.is_empty()).join("\n"))
   }
 
-  for remark in reading.remarks {
-    sections.push("Note: “{excerpt(reading, [remark.words])}” {advice(remark.concern)}")
-  }
-
+  sections.append(notes_of(reading))
   sections.join("\n\n") + "\n"
 }
 
+fn notes_of(reading: Reading) -> List<Text> {
+  reading.remarks.map(
+    remark => "Note: “{excerpt(reading, [remark.words])}” {advice(remark.concern)}"
+  )
+}
+
 pub fn report_csv(title: Str, reading: Reading, period: Years) -> Text {
-  var writer = csv.Writer.for_people(',', [:words, :general, :words, :words, :words])
-  writer.write_row(["Work", "Year", "Class", "Reading", "Supporting words"])
+  var writer = csv.Writer.for_people(',', [:words, :general, :words, :words, :words, :words])
+  writer.write_row(["Work", "Year", "Class", "Reading", "Supporting words", "Notes"])
+
+  // Every row has them all, so that they're still there if the rows are sorted or filtered.
+  notes = notes_of(reading).join(" ")
   for line in ledger_lines(reading, review(reading.timeline, period)) {
-    writer.write_row([title, "{line.year}", line.verdict.label, line.summary, line.words])
+    writer.write_row([title, "{line.year}", line.verdict.label, line.summary, line.words, notes])
   }
 
   // Excel needs the byte order mark to read the accents.

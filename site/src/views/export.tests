@@ -45,8 +45,11 @@ test "the spreadsheet has a row for each year" {
   rows = csv.rows(file.text().trim_prefix("\u{feff}"), ',')
   expect rows.map(row => row[1..3].join(" "))
     == ["Year Class", "1933 Documented", "1934 Uncertain", "1935 Documented"]
-  expect rows[2][3..]
-    == ["Possible gap between Röth and Adler", "Röth … until seized 1933. Adler, 1935–50"]
+  expect rows[2][3..] == [
+    "Possible gap between Röth and Adler",
+    "Röth … until seized 1933. Adler, 1935–50",
+    "Note: “seized” suggests a forced loss. A documented year isn’t always a lawful one.",
+  ]
 }
 
 fn copied_lines(tab: BrowserTab) -> List<Text> {
@@ -95,14 +98,10 @@ const entries: List<Text> = [
   "Adler (1931–1950), forced to emigrate",
 ]
 
-type Choices = List<u8> where it.size <= 4
-
-test "whatever its notes are, every all-clear counts them, and every row of the CSV has them all" (
-  choices: Choices,
-  is_one_year: Bool,
-) {
+test "whatever its notes are, every all-clear counts them, and every row of the CSV has them all" {
   set_time_limit(120s)
-  later = choices.map(choice => "; {entries[Int(choice) % entries.size]}").join("")
+  (entry_count, is_one_year) = (each(0..=entries.size), each(false, true))
+  later = entries[..entry_count].map(entry => "; {entry}").join("")
   tab = open_tab("/")
   tab.type("Provenance", "Hugo Roth, 1920–50{later}.")
   if is_one_year { tab.type("End of the period", "1933") }

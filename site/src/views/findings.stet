@@ -16,7 +16,9 @@ pub view Findings() {
   <section class="sheet" aria-labelledby="findings-title">
     <header>
       <div role="status">
-        <h2 id="findings-title">{headline(period.years, desk.open_runs)}</h2>
+        <h2 id="findings-title">
+          {headline(period.years, desk.open_runs, desk.reading.remarks.size)}
+        </h2>
         if not desk.open_runs.is_empty() { <p class="open-years">{list_runs(desk.open_runs)}</p> }
       </div>
       <ExportButtons/>

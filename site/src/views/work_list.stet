@@ -4,6 +4,7 @@ import ../collection { Work }
 import ../period
 import ../reading/paragraph { read_paragraph }
 import ../rules/review { years_needing_documents }
+import ../showing/explanation { status }
 import ../showing/rows { verdict_runs }
 import ../today
 import ../works
@@ -19,8 +20,8 @@ pub view WorkList() {
 }
 
 view WorkRow(work: Work) {
-  live timeline = read_paragraph(work.paragraph, today.year).timeline
-  live open_count = years_needing_documents(@timeline, period.years).sum(run => run.count())
+  live reading = read_paragraph(work.paragraph, today.year)
+  live open_runs = years_needing_documents(@reading.timeline, period.years)
 
   <li>
     <button
@@ -30,15 +31,9 @@ view WorkRow(work: Work) {
       on.click={works.open(work.id)}
     >
       <span class="name">{work.name()}</span>
-      <span class="count">
-        if @open_count == 0 {
-          "documented"
-        } else {
-          "{@open_count.with_noun("year", "years")} open"
-        }
-      </span>
+      <span class="count">{status(@open_runs, @reading.remarks.size)}</span>
       <span class="strip">
-        for at, run in verdict_runs(@timeline, period.years) key at {
+        for at, run in verdict_runs(@reading.timeline, period.years) key at {
           <span class={run.verdict.name} style.flex-grow="{run.years.count()}"></span>
         }
       </span>
