@@ -155,3 +155,21 @@ test "other words in square brackets don't" {
   expect owners_in(paragraph) == "Hugo Roth > Max Adler > Aldgate Bank"
   expect classes_in(paragraph) == "1933–1945 documented" and concerns_in(paragraph).is_empty()
 }
+
+test "heirs whom nobody names document no year" {
+  paragraph = after_adler(each("thence by descent", "and thence by descent"), "Aldgate Bank")
+  expect owners_in(paragraph) == "Hugo Roth > Max Adler // Aldgate Bank"
+  expect concerns_in(paragraph) == [:went_elsewhere]
+  expect classes_in(paragraph) == "1933–1936 documented, 1937–1945 uncertain"
+}
+
+test "an heir who is the next owner leaves no gap, and nor does a plain by descent" {
+  paragraph = each(
+    after_adler("thence by descent", "Karl Adler"),
+    after_adler("thence by descent", "his son"),
+    "Hugo Roth, 1920; Max Adler, by descent, 1936; Aldgate Bank, 1960.",
+  )
+
+  expect not owners_in(paragraph).contains(" // ") and concerns_in(paragraph).is_empty()
+  expect classes_in(paragraph) == "1933–1945 documented"
+}
