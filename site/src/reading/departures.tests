@@ -173,3 +173,47 @@ test "an heir who is the next owner leaves no gap, and nor does a plain by desce
   expect not owners_in(paragraph).contains(" // ") and concerns_in(paragraph).is_empty()
   expect classes_in(paragraph) == "1933–1945 documented"
 }
+
+const descents: List<Text> = [
+  "thence by descent",
+  "then by descent",
+  "thereafter by inheritance",
+  "thence by descent in the family",
+]
+
+test "however a work went to unknown heirs, no later year is documented" {
+  set_time_limit(120s)
+  expect_no_later_year_documented(each(descents) + each("", ", sold"))
+}
+
+test "the semicolon after them is direct just if the next owner is of the family" {
+  owner = each("Max Adler, 1936,", "Max Adler III, Basel, 1936,", "1936, Max Adler and")
+  opening = "Hugo Roth, 1920; {owner} {each(descents)}"
+  for next in [
+    "Karl Adler", "Dr. Karl Adler Jr., Basel", "the Adler family", "his widow", "the heirs",
+    "by descent to his son", "his son, Karl Weiss", "his daughter Anna", "Anna Weiss, his daughter",
+  ] {
+    paragraph = "{opening}; {next}, 1960."
+    expect (paragraph, owners_in(paragraph).contains(" // ")) == (paragraph, false)
+  }
+
+  for next in [
+    "Max Weiss", "Karl Weiss III", "Adler Weiss", "private collection", "heirs of Karl Weiss",
+    "the Weiss family", "the present owner", "his sale, Drouot", "Karl Weiss, from his father",
+  ] {
+    paragraph = "{opening}; {next}, 1960."
+    expect (paragraph, owners_in(paragraph).contains(" // ")) == (paragraph, true)
+  }
+}
+
+test "a descent that gives its heir is a handover to that heir" {
+  words = each("thence by descent to", "thence by descent in the family to")
+  for (heir, next, is_gap) in [
+    ("his son", "Aldgate Bank", false),
+    ("Karl Weiss", "Karl Weiss", false),
+    ("", "Karl Weiss", false),
+    ("Karl Weiss", "Aldgate Bank", true),
+  ] {
+    expect owners_in(after_adler("{words} {heir}", next)).contains(" // ") == is_gap
+  }
+}
