@@ -62,6 +62,10 @@ The brief left these choices open.
   in "Roth, 1920, sold to Weiss; Adler, 1950". Its semicolon is then a possible gap, with a note. Of
   the dates after those words, only the handover's is used. Two owners are taken for the same if
   they share a surname. A bare "by descent" or "to his son" makes no gap.
+- After a name, "thence by descent" with no heir makes that gap, unless the next owner shares the
+  surname or is given by a tie, such as "his son". So do "then by descent", "thence by inheritance" and
+  "thence by descent in the family". No date after those words is the owner's, and an earlier "since"
+  doesn't reach today.
 - "Looted", "confiscated", "theft" and the like make that gap wherever they stand after the name,
   unless they name a taker who is the next owner. The seizure's own year ends the ownership. They make
   none if the owner is the taker, or in "never confiscated", "previously stolen", "invoice stolen" and

@@ -11,21 +11,37 @@ import ./seizures { is_seizure_at, seizure_at }
 import ./tokens { Token, has_phrase_at, span_of, text_at }
 import ./vocabulary { sense_at, senses_in }
 
-// A seizure has the position of its own date, if it has one.
-pub type Cause = handover | loss | seizure(date_from: Int?)
+// A `descent` is to heirs who aren't given. A seizure has the position of its own date, if any.
+pub type Cause = handover | descent | loss | seizure(date_from: Int?)
 
 // `to` is the position after its words. `holder` has the words that the new holder is known by,
 // which is usually just a surname. It's empty if the work was lost or the holder is unnamed.
 pub data Departure { cause: Cause, words: Span, to: Int, holder: List<Text> = [] }
 
-pub fn Departure.leads_to(self, name: [Token]) -> Bool {
+// Whether the next owner, who has this name, is the one who got the work.
+pub fn Departure.leads_to(self, name: [Token], is_tied: Bool = false) -> Bool {
+  if @cause == :descent {
+    return is_tied or @holder.any(surname => has_surname(name, surname))
+  }
+
   not @holder.is_empty() and @holder.all(known => name.any(word => known == bare(word)))
 }
 
 fn bare(word: Token) -> Text { word.text.trim_suffix("'s") }
 
-pub fn surname_of(name: [Token]) -> Text? {
-  bare(try name.last_where(word => kind_of(word) == :own))
+pub fn surname_of(name: [Token]) -> Text? { bare(try name.last_where(is_own_name)) }
+
+// "Martin Weiss" hasn't the surname of "Hugo Martin".
+fn has_surname(name: [Token], surname: Str) -> Bool {
+  for at, word in name {
+    if bare(word) == surname and name.get(at + 1).map(is_own_name) != true { return true }
+  }
+
+  false
+}
+
+fn is_own_name(word: Token) -> Bool {
+  kind_of(word) == :own and word.text is not "jr" | "sr" | "esq" | "ii" | "iii" | "iv"
 }
 
 // The names of this entry's owner, and of the one before.
@@ -55,6 +71,16 @@ pub fn find_departures(
         and handover_to(tokens, dates, from, at + 1) is some(handover)
         and not handover.leads_to(parties.owner) {
       found.push(handover)
+    } else if found.is_empty()
+        and is_onward_descent(tokens, at)
+        and not has_heir(tokens, dates, at) {
+      holder = [surname_of(parties.owner)].filter_map(surname => surname)
+      found.push(Departure {
+        cause: :descent,
+        words: span_of(tokens[at - 2..at + 1]),
+        to: at + 1,
+        holder,
+      })
     }
 
     sense = sense_at(tokens, at)
@@ -75,7 +101,7 @@ pub fn losses_before(tokens: [Token], dates: [DatePhrase], name: Name) -> List<D
   find_departures(words, dates, 0, Parties { owner: [], previous: [] }).filter(departure => {
     is_bracketed = words[departure.to - 1].kind == :aside and text_at(words, departure.to) != "by"
     is_followed = last_transfer is some(at) and departure.to <= at and not is_seizure_at(words, at)
-    departure.cause != :handover and (is_bracketed or is_followed)
+    departure.cause is :loss | :seizure(_) and (is_bracketed or is_followed)
   })
 }
 
@@ -91,7 +117,7 @@ fn losses_in_brackets(tokens: [Token], at: Int, parties: Parties) -> List<Depart
   }
 
   find_departures(words, find_dates(words, distant_future), 0, parties)
-    .filter(departure => departure.cause != :handover)
+    .filter(departure => departure.cause is :loss | :seizure(_))
     .map(departure => Departure { ..departure, cause: :loss, to: at + 1 })
 }
 
@@ -128,13 +154,31 @@ fn start_of_handover(tokens: [Token], at: Int, verb: Int?) -> Int? {
   is_handover = match (try sense_at(tokens, from), word) {
     (:giving | :returning, "to") =>
       tokens[from].text != "consigned" and previous is not "according" | "attributed" | "prior"
-    (:inheriting, "to") => from == at - 1
+    (:inheriting, "to") =>
+      from == at - 1 or (is_onward_descent(tokens, from) and previous != "prior")
     (:getting, "by") =>
       (from == at - 1 or has_phrase_at(tokens, from - 2, "from whom")) and is_agent(tokens, at + 1)
     else => false
   }
 
   if is_handover { from } else { none }
+}
+
+// Whether this is the last word of "thence by descent". A plain "by descent" is how the owner got
+// it.
+fn is_onward_descent(tokens: [Token], at: Int) -> Bool {
+  tokens[at].text is "descent" | "inheritance"
+    and text_at(tokens, at - 1) == "by"
+    and afterward.has(text_at(tokens, at - 2))
+}
+
+fn has_heir(tokens: [Token], dates: [DatePhrase], descent: Int) -> Bool {
+  for at in descent + 1..tokens.size {
+    if sense_at(tokens, at)?.is_verb() else false { break }
+    if not is_dated(dates, at) and start_of_handover(tokens, at, descent) == descent { return true }
+  }
+
+  false
 }
 
 // As in "in a Swiss private collection".

@@ -217,3 +217,6 @@ test "a descent that gives its heir is a handover to that heir" {
     expect owners_in(after_adler("{words} {heir}", next)).contains(" // ") == is_gap
   }
 }
+
+// A surname may spell a title.
+expect owners_in(after_adler("sold to Herzog", "Weiss")) == "Hugo Roth > Max Adler // Weiss"

@@ -149,6 +149,7 @@ fn ends_name(tokens: [Token], at: Int) -> Bool {
 
   loose_cue_at(tokens, at) is not none
     or tokens[at].text is "by" | "to" | "from" | "through" | "who" | "not" | "in" | "at" | "as"
+    or tokens[at].text == "thence"
 }
 
 // "His son", "sale", "private collection" and "Paris" say little without the words after the comma.

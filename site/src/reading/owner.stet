@@ -13,7 +13,7 @@ import ./numerals { is_other_number, looks_like_year }
 import ./remark { Remark }
 import ./seizures { is_seizure_at }
 import ./statements { Outcome, Parts, keeps_by_rule, owes_nothing_to_by, read_dates }
-import ./ties { is_bare_lot, is_go_between, is_only_tie }
+import ./ties { is_bare_lot, is_go_between, is_only_tie, is_tied }
 import ./tokens { Token, has_phrase_at, is_capitalized_at, span_of, text_at }
 import ./vocabulary { sense_at, senses_in }
 
@@ -23,8 +23,9 @@ pub data Owner {
   // Whether "his son" would be named after this entry. It can be so even if the owner is doubtful.
   names_heirs: Bool,
   lives: List<Life>,
-  // The words of the name, which show whether an earlier entry's departure leads here.
+  // The words of the name, and any tie, show whether an earlier entry's departure leads here.
   name: List<Token>,
+  is_tied: Bool,
   departures: List<Departure>,
   earlier_losses: List<Departure>,
   asides: List<Span> = [],
@@ -70,6 +71,7 @@ pub fn read_owner(clause: Clause, previous: read Owner?, this_year: Year) -> Own
       + tokens.filter(token => token.kind == :aside).map(token => token.span),
     lives,
     name: tokens[name.from..name.to],
+    is_tied: is_tied(parts),
     departures,
     earlier_losses: losses_before(tokens, dates, name),
   }
@@ -85,18 +87,22 @@ pub fn read_owner(clause: Clause, previous: read Owner?, this_year: Year) -> Own
 // A semicolon can't be this owner's direct transfer if the words have sent the work elsewhere.
 pub fn Owner.pass_to(edit self, next: Owner) {
   claim if @entry.link is :direct(_) {
-    every departure in @departures { departure.leads_to(next.name) }
-      and every loss in next.earlier_losses { loss.leads_to(next.name) }
+    every departure in @departures { next.follows(departure) }
+      and every loss in next.earlier_losses { next.follows(loss) }
   }
 
   :direct(mark) = @entry.link else return
-  if @departures.first_where(departure => not departure.leads_to(next.name)) is some(departure) {
+  if @departures.first_where(departure => not next.follows(departure)) is some(departure) {
     @remarks.push(Remark { concern: :went_elsewhere, words: departure.words })
     @entry.link = :gap(mark)
-  } else if next.earlier_losses.first_where(loss => not loss.leads_to(next.name)) is some(loss) {
+  } else if next.earlier_losses.first_where(loss => not next.follows(loss)) is some(loss) {
     @remarks.push(Remark { concern: :lost_between, words: loss.words })
     @entry.link = :gap(mark)
   }
+}
+
+fn Owner.follows(self, departure: Departure) -> Bool {
+  departure.leads_to(@name, is_tied: @is_tied)
 }
 
 // A name is shown as far as any life dates that interrupt it.

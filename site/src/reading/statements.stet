@@ -122,7 +122,7 @@ fn Parts.is_after_departure(self, date: DatePhrase, context: Context) -> Bool {
   is_handovers = match departure.cause {
     :handover => not date.has(:until) and not date.has(:from)
     :seizure(date_from) => date_from == date.from
-    :loss => false
+    :descent | :loss => false
   }
 
   departure.to <= date.from and not (is_handovers and context.role == :lost)

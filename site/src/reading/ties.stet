@@ -26,6 +26,19 @@ pub fn is_only_tie(parts: Parts) -> Bool {
     and not is_name_added(parts, parts.name.from + head.size)
 }
 
+// Whether the owner is given by a tie, alone or beside a name: "his son, Karl Weiss" and "Karl
+// Weiss, his son" both are. A sale is nobody's heir.
+pub fn is_tied(parts: Parts) -> Bool {
+  (tokens, name) = (parts.tokens, parts.name)
+  has_tie_after = text_at(tokens, name.to) is "," | "(" and is_relative_at(parts, name.to + 1)
+  not parts.is_auction and (is_only_tie(parts) or is_relative_at(parts, name.from) or has_tie_after)
+}
+
+fn is_relative_at(parts: Parts, at: Int) -> Bool {
+  text_at(parts.tokens, at) is "his" | "her" | "their"
+    and parts.tokens[at..end_of_name(parts.tokens, parts.dates, at)].any(is_kin)
+}
+
 fn is_tie_word(word: Token) -> Bool { pointers.has(word.text) or is_kin(word) }
 
 // As in "his son, Karl Weiss" and "his son (Karl Weiss)", but not "his son (Galerie Paul Roth)".
