@@ -1,4 +1,4 @@
-import ./helpers { classes_in, classes_over, dates_in }
+import ./helpers { classes_in, classes_over, dates_in, owners_in }
 
 test "the father of the present owner doesn't still have the work" {
   expect classes_in("Acquired by the father of the present owner, 1925.") == "1933–1945 uncertain"
@@ -79,3 +79,19 @@ test "no word of doubt does, wherever it stands in the entry" {
 
 expect classes_in("Adler, 1930, from an undocumented source; Weiss, 1960.")
   == "1933–1945 documented"
+
+fn between_dated_owners(owner: Str) -> Text {
+  "Hugo Roth, 1925–1936; {owner}, 1936; Aldgate Bank, 1940–1960."
+}
+
+test "an owner who may be either of two is doubtful" {
+  owner = each("Max Adler or Karl Weiss", "Max or Karl Adler")
+  expect owners_in(between_dated_owners(owner)) == "Hugo Roth > {owner} [doubtful] > Aldgate Bank"
+  expect classes_in(between_dated_owners(owner))
+    == "1933–1936 documented, 1937–1939 uncertain, 1940–1945 documented"
+}
+
+test "one who has either of two towns isn't, and nor is a couple" {
+  owner = each("Max Adler, Basel or Zurich", "Max Adler and Anna Adler")
+  expect classes_in(between_dated_owners(owner)) == "1933–1945 documented"
+}
