@@ -95,3 +95,33 @@ test "one who has either of two towns isn't, and nor is a couple" {
   owner = each("Max Adler, Basel or Zurich", "Max Adler and Anna Adler")
   expect classes_in(between_dated_owners(owner)) == "1933–1945 documented"
 }
+
+test "any choice of owners reads as possibly does" {
+  first = each("Max Adler", "Max Adler (1870–1950)", "the Galerie Adler", "his son, Max Adler")
+  for joiner in [" or #", " and/or #", ", or #", " (or #)", " or possibly #"] {
+    for second in ["Karl Weiss", "K. Weiss", "the Weiss family", "his heirs"] {
+      for entry in ["@", "(@, Paris)", "purchased by @"] {
+        either = between_dated_owners(entry.replace("@", first + joiner.replace("#", second)))
+        possibly = between_dated_owners("possibly {entry.replace("@", first)}")
+        expect (either, dates_in(either)) == (either, dates_in(possibly))
+        expect owners_in(either).contains("[doubtful]")
+      }
+    }
+  }
+}
+
+test "an or that's about a place, a date or a way of getting the work doubts no owner" {
+  entry = each(
+    "his son, Basel or Winterthur",
+    "Private collection, Winterthur or Aarau",
+    "Max Adler, Portland, OR",
+    "Max Adler, banker or merchant",
+    "Max Adler, 1935 or",
+    "Max Adler on or about 1936",
+    "Max Adler, by gift or purchase",
+    "purchased or inherited by Max Adler",
+    "Max Adler, from Roth or Weiss",
+  )
+
+  expect not owners_in(between_dated_owners(entry)).contains("[doubtful]")
+}
