@@ -90,6 +90,8 @@ The brief left these choices open.
   "director from 1925". A comma starts afresh, so "Adler, ambassador, 1925–50" is ownership. The end
   of a loan is a year in which the owner still had the work.
 - "1930 or after 1935" is treated as hedged.
+- An "or" within the owner's name, or straight after it, makes the owner doubtful, as "possibly" does.
+  One that comes later, as in "Adler, Basel or Zurich", doesn't.
 - An ellipsis is a possible gap, in brackets or parentheses too. Any other semicolon or period in
   parentheses ends no entry, unless it's a period that closes them before a capital or another
   parenthesis. It gets a note if another owner may follow it, and is otherwise set aside. A lot or
@@ -101,7 +103,6 @@ These can still give a false all-clear with no note, and so can the limits under
 
 - A citation such as "(Venturi 1930)" can't be told from "(Paris 1930)", and is read as a purchase.
 - A second owner who follows only a comma, as in "Adler, 1930, Weiss, Basel", is taken for a place.
-- "Adler or Weiss" is one named owner.
 
 ### Life dates
 

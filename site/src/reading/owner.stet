@@ -8,11 +8,12 @@ import ./departures { Departure, Parties, find_departures, losses_before }
 import ./inner_marks { inner_marks }
 import ./life_dates { Life, split_life_dates }
 import ./names { Name, find_name, follows_sold }
-import ./naming { is_anonymous, is_one_sale, is_present_owner }
+import ./naming { is_anonymous, is_full_name, is_one_sale, is_present_owner }
 import ./numerals { is_other_number, looks_like_year }
 import ./remark { Remark }
 import ./seizures { is_seizure_at }
 import ./statements { Outcome, Parts, keeps_by_rule, owes_nothing_to_by, read_dates }
+import ./suffixes { is_suffix }
 import ./ties { is_bare_lot, is_go_between, is_only_tie, is_tied }
 import ./tokens { Token, has_phrase_at, is_capitalized_at, span_of, text_at }
 import ./vocabulary { sense_at, senses_in }
@@ -161,6 +162,7 @@ fn gives_year_of_sale(outcome: Outcome) -> Bool {
 // A hedge or a question mark is about the owner, unless it plainly belongs to a date.
 fn doubts_owner(parts: Parts, at: Int) -> Bool {
   tokens = parts.tokens
+  if tokens[at].text == "or" { return offers_other_owner(parts, at) }
   if tokens[at].text == "?" {
     stands_for_year = text_at(tokens, at - 1) == "-" or text_at(tokens, at + 1) == "-"
     return not stands_for_year and not is_dated(parts.dates, at)
@@ -177,6 +179,21 @@ fn doubts_owner(parts: Parts, at: Int) -> Bool {
   at < parts.name.to
     or text_at(tokens, at + 1) is "," | ")"
     or (parts.dates.last()?.from else 0) <= at
+}
+
+// As the "or" of "Adler or Weiss" and "Adler (or Weiss)" does, but not that of "his son, Basel or
+// Zurich".
+fn offers_other_owner(parts: Parts, at: Int) -> Bool {
+  (tokens, name) = (parts.tokens, parts.name)
+  if at <= name.from or is_dated(parts.dates, at + 1) { return false }
+  if at >= name.to {
+    return tokens[at].casing == :lower
+      and tokens[name.to..at].all(token => token.kind is :mark | :aside or is_suffix([token]))
+  }
+
+  comma = tokens[name.from..at].find_where(token => token.text == ",") else return true
+  not is_anonymous(tokens[name.from..name.to])
+    and is_full_name(tokens[name.from + comma + 1..name.to])
 }
 
 fn Owner.add_dates(edit self, parts: Parts, outcomes: [Outcome], this_year: Year) {

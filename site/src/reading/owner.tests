@@ -125,3 +125,5 @@ test "an or that's about a place, a date or a way of getting the work doubts no 
 
   expect not owners_in(between_dated_owners(entry)).contains("[doubtful]")
 }
+
+expect owners_in("Max Adler, Jr., or Karl Weiss") == "Max Adler [doubtful]"
