@@ -82,6 +82,11 @@ The brief left these choices open.
 - A "by" before words that the page doesn't know is taken for a date's, which claims the least. But
   after a verb, an unknown word with a capital is taken for a person. So the year is exact in
   "purchased by Lammas 1931" and "sold by Lammas 1931 to Adler". "By Whitsun" is known.
+- After a verb of getting, a "by" isn't the date's when it brings in a name, an agent, the present
+  owner, a will, or a private treaty or sale, and a comma or "in" follows. So "purchased for him by
+  Agnew's, 1936" is exact. None of these makes a gap, except that a name straight after "purchased by",
+  or after "from whom purchased", is another owner. Months, feasts and events such as "the Anschluss"
+  aren't names, but one that the page doesn't know is, as in "acquired in Paris by Lammas, 1931".
 - Words such as "at least", "before" and "at the latest" count even at a distance, as in "until at
   least his emigration in 1935". They count in brackets or parentheses too, and so does "[possibly]".
   An "about" or "around" that's at a distance is a hedge.

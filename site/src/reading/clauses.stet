@@ -1,6 +1,7 @@
 // Splits a paragraph at its semicolons and periods, into a clause for each owner.
 import ../rules/entry { Link }
 import ./abbreviations { period_at }
+import ./agents { without_manners }
 import ./parentheses { after_own_parentheses }
 import ./qualifiers { with_qualifiers_freed }
 import ./remark { Remark }
@@ -67,7 +68,7 @@ fn add_clause(edit clauses: List<Clause>, tokens: [Token], link: Link) {
     and link is :direct(_)
     and tokens.any(token => token.text is not "(" | ")" | "," | "." | ";")
   if is_blank_owner or tokens.any(token => token.kind != :mark or token.text == "?") {
-    clauses.push(Clause { tokens, link })
+    clauses.push(Clause { tokens: without_manners(tokens), link })
   } else if edit clauses.last() is some(previous) and previous.link is :direct(_) {
     if tokens.first_where(token => token.text == ".") is some(period) {
       previous.link = :gap(period.span)

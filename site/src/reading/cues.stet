@@ -146,6 +146,11 @@ fn is_calendar_at(tokens: [Token], at: Int) -> Bool {
 
 pub fn is_month(word: Str) -> Bool { months.has(word) }
 
+// As "March", "spring" and "Easter" are.
+pub fn is_time_of_year(word: Str) -> Bool {
+  is_month(word) or seasons.has(word) or cues.get(word) is some(:moment | :early | :middle | :late)
+}
+
 // A small number is a day only if a month is close by, so the 12 of "lot 12, 1950" isn't one.
 fn is_day_or_month_at(tokens: [Token], at: Int) -> Bool {
   if is_month(text_at(tokens, at)) { return true }

@@ -2,6 +2,7 @@
 import ../rules/entry { Span }
 import ../rules/years { distant_future }
 import ./abbreviations { period_at }
+import ./agents { brought_in_by, is_name }
 import ./context { is_agent }
 import ./dates { DatePhrase, find_dates, is_dated }
 import ./names { Name, end_of_name }
@@ -29,7 +30,14 @@ pub fn Departure.leads_to(self, name: [Token], is_tied: Bool = false) -> Bool {
 
 fn bare(word: Token) -> Text { word.text.trim_suffix("'s") }
 
-pub fn surname_of(name: [Token]) -> Text? { bare(try name.last_where(is_own_name)) }
+// A holder who has no surname, as "the Bank of England" hasn't, is known by all of their words.
+pub fn known_by(holder: [Token]) -> List<Text> {
+  if is_anonymous(holder) { return [] }
+  if surname_of(holder) is some(surname) { return [surname] }
+  holder.map(bare).filter(word => word != "the")
+}
+
+fn surname_of(name: [Token]) -> Text? { bare(try name.last_where(is_own_name)) }
 
 // "Martin Weiss" hasn't the surname of "Hugo Martin".
 fn has_surname(name: [Token], surname: Str) -> Bool {
@@ -156,8 +164,8 @@ fn start_of_handover(tokens: [Token], at: Int, verb: Int?) -> Int? {
       tokens[from].text != "consigned" and previous is not "according" | "attributed" | "prior"
     (:inheriting, "to") =>
       from == at - 1 or (is_onward_descent(tokens, from) and previous != "prior")
-    (:getting, "by") =>
-      (from == at - 1 or has_phrase_at(tokens, from - 2, "from whom")) and is_agent(tokens, at + 1)
+    (:getting, "by") => (from == at - 1 or has_phrase_at(tokens, from - 2, "from whom"))
+      and (is_agent(tokens, at + 1) or is_name(brought_in_by(tokens, at)))
     else => false
   }
 
@@ -200,6 +208,10 @@ fn handover_to(tokens: [Token], dates: [DatePhrase], from: Int, after: Int) -> D
   if is_circumstance(holder) or senses_in(holder[..1]).any(sense => sense.is_verb()) { return none }
 
   words = span_of(tokens[from..to])
-  if is_anonymous(holder) { return Departure { cause: :handover, words, to } }
-  Departure { cause: :handover, words, to, holder: [try surname_of(holder)] }
+  is_elsewhere = is_anonymous(holder) or surname_of(holder) is not none or is_name(holder)
+  if is_elsewhere {
+    Departure { cause: :handover, words, to, holder: known_by(holder) }
+  } else {
+    none
+  }
 }

@@ -2,6 +2,7 @@
 import ../rules/entry { Entry, Span, Standing, Statement }
 import ../rules/meaning { Meaning }
 import ../rules/years { Year, Years, distant_future, distant_past }
+import ./agents { with_agents_as_sources }
 import ./clauses { Clause }
 import ./dates { DatePhrase, find_dates, is_dated }
 import ./departures { Departure, Parties, find_departures, losses_before }
@@ -40,11 +41,12 @@ pub fn read_owner(clause: Clause, previous: read Owner?, this_year: Year) -> Own
     every statement in result.entry.statements { owes_nothing_to_by(phrases, statement.meaning) }
   }
 
-  (tokens, lives) = split_life_dates(clause.tokens)
+  (written, lives) = split_life_dates(clause.tokens)
   words = span_of(clause.tokens)
-  dates = find_dates(tokens, this_year)
-  found = find_name(tokens, dates)
-  name = found else Name { from: tokens.size, to: tokens.size }
+  dates = find_dates(written, this_year)
+  found = find_name(written, dates)
+  name = found else Name { from: written.size, to: written.size }
+  tokens = with_agents_as_sources(written, name.to)
   is_dealer = is_in_parentheses(tokens, name.from)
   parties = Parties { owner: tokens[name.from..name.to], previous: previous?.name else [] }
   departures = find_departures(tokens, dates, name.to, parties)

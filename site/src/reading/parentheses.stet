@@ -1,6 +1,7 @@
 // Tells a parenthesis that's about the entry's own owner from one that brings in another. Every
 // word in it has to be accounted for, since a dealer who's lost can give a false all-clear.
 import ../rules/years { distant_future }
+import ./agents { says_who_or_how }
 import ./context { is_manner }
 import ./dates { find_dates, is_dated }
 import ./names { is_lead_in }
@@ -57,6 +58,8 @@ pub fn is_about_owner(words: [Token]) -> Bool {
     } else if sense_at(words, at) is some(sense) and sense.is_verb() {
       verb = sense
       is_sale = word.text is "sold" | "resold" | "consigned"
+    } else if word.text == "by" and verb == :getting and says_who_or_how(words, at) {
+      allowing = :party
     } else if word.text == "by" {
       // After "acquired by", "sold by" or "lent by", a name is someone else who has the work.
       if verb == :getting and not is_manner(words, at + 1) { return false }

@@ -2,9 +2,8 @@
 import ./context { is_agent }
 import ./cues { loose_cue_at }
 import ./dates { DatePhrase, is_dated }
-import ./departures { Departure, Parties, surname_of }
+import ./departures { Departure, Parties, known_by }
 import ./names { end_of_name }
-import ./naming { is_anonymous }
 import ./owner_words { kind_of }
 import ./tokens { Token, has_phrase_at, span_of, text_at }
 import ./vocabulary { sense_at }
@@ -96,13 +95,6 @@ fn party_after(word: Str, phrase: [Token], dates: [DatePhrase], verb: Int) -> (I
 
 fn is_part_of(party: [Token], name: [Token]) -> Bool {
   party.all(word => word.text == "the" or name.any(other => other.text == word.text))
-}
-
-// A taker who has no surname, as "the state" hasn't, is known by all of their words.
-fn known_by(taker: [Token]) -> List<Text> {
-  if is_anonymous(taker) { return [] }
-  if surname_of(taker) is some(surname) { return [surname] }
-  taker.map(word => word.text).filter(word => word != "the")
 }
 
 // The position of the seizure's own date. With no taker, only a place may stand between them after
