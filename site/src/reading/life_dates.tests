@@ -235,3 +235,23 @@ test "life dates with a place at each end change nothing either" (life: Lifetime
 }
 
 expect dates_in("sold to (Knoedler 1925–1938 New York)") == ["acquired in 1925, left in 1938"]
+
+fn between_roth_and_bank(entry: Str) -> Text { "Hugo Roth, 1920; {entry}; Aldgate Bank, 1960." }
+
+test "a birth year doesn't overrule the owner's own date" {
+  life_dates = each("(American, 1902–1980)", "(Berlin, 1902–1980)", "(1902–d. 1980)")
+  (date, classes) = each(
+    ("by 1936", "1933–1935 uncertain, 1936–1945 documented"),
+    ("purchased 1936", "1933–1945 documented"),
+  )
+
+  paragraph = between_roth_and_bank("Max Adler {life_dates}, {date}")
+  expect classes_in(paragraph) == classes
+  expect concerns_in(paragraph).is_empty() and not has_contradiction(paragraph)
+}
+
+test "with no such date, the range is still years of ownership" {
+  paragraph = "Max Adler (Berlin, 1925–1960); Aldgate Bank, 1960."
+  expect dates_in(paragraph)[0] == "acquired in 1925, left in 1960"
+  expect classes_in(paragraph) == "1933–1945 documented"
+}
