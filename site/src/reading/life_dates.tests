@@ -1,5 +1,8 @@
 import ../rules/years { Years }
-import ./helpers { classes_in, classes_over, concerns_in, dates_in, has_contradiction }
+import ./helpers {
+  classes_in, classes_over, concerns_in, dates_in, has_contradiction, owners_in, pick,
+}
+import ./paragraph { read_paragraph }
 
 test "life dates after what belongs to a name aren't a purchase" {
   owner = each(
@@ -255,3 +258,89 @@ test "with no such date, the range is still years of ownership" {
   expect dates_in(paragraph)[0] == "acquired in 1925, left in 1960"
   expect classes_in(paragraph) == "1933–1945 documented"
 }
+
+// Each "@" is the range.
+const shared_parentheses: List<Text> = [
+  "(American, @)", "(@, Berlin)", "(Swiss banker, @)", "(@, active after the war)",
+  "(@, who never married)", "(collector, @)", "(American; @)",
+]
+
+const dated_entries: List<Text> = [
+  "@, by 1936",
+  "@, 1936",
+  "@ in Basel, purchased 1936",
+  "purchased 1936 by @",
+  "@, Basel (1936–60)",
+  "@, possibly by 1936",
+  "@, bought for him by Agnew's, 1936",
+]
+
+test "a range around the owner's own year changes nothing, whatever shares its parenthesis" (
+  birth: Birth,
+  years_after: u8,
+  how: u8,
+) {
+  set_time_limit(120s)
+  death = 1936 + Int(years_after) % 80
+  for person in ["Max Adler#", "Max Adler, Jr.#", "Anna Roth, née Weiss#", "Hugo# and Anna Roth#"] {
+    entry = pick(dated_entries, how).replace("@", person)
+    for parenthesis in shared_parentheses {
+      for range in ["{birth}–{death}", "{birth}–d. {death}"] {
+        expect_no_change(entry, parenthesis.replace("@", range))
+      }
+    }
+  }
+}
+
+expect dates_in("Max Adler (American, 1902–), 1936") == ["acquired in 1936, left in 1936 or later"]
+
+test "any other year leaves the range as years of ownership" {
+  date = each(
+    "by 1925",
+    "1925",
+    "by 1920",
+    "by 1961",
+    "sold 1936",
+    "exhibited 1936",
+    "until at least 1936",
+    "from Weiss, who bought it in 1936",
+  )
+
+  reading = read_paragraph("Max Adler (Berlin, 1925–1960), {date}", 2027)
+  expect reading.timeline.entries[0].statements[0].meaning == :acquired(Years.only(1925))
+}
+
+test "so does any year, if the range isn't straight after the name" {
+  reading = read_paragraph("Max Adler, {each("Basel ", "")}(Berlin, 1925–1960), by 1936", 2027)
+  expect reading.timeline.entries[0].statements[0].meaning == :acquired(Years.only(1925))
+}
+
+test "what else the parenthesis says of the work still counts" {
+  (words, owners, dates) = each(
+    (
+      "Max Adler (Berlin, 1902–1980, purchased 1936)",
+      "Max Adler > Aldgate Bank",
+      "in 1936, left in 1960",
+    ),
+    (
+      "1936, Max Adler (1902–1980, looted)",
+      "Max Adler // Aldgate Bank",
+      "in 1936, left between 1936 and 1960",
+    ),
+    (
+      "1936, Max Adler (1902–1980, destroyed)",
+      "Max Adler // Aldgate Bank",
+      "in 1936, left between 1936 and 1960",
+    ),
+    (
+      "Max Adler (1902–1980, unconfirmed), 1936",
+      "Max Adler [doubtful] > Aldgate Bank",
+      "in 1960 or earlier, left in 1960 or earlier",
+    ),
+  )
+
+  paragraph = "{words}; Aldgate Bank, 1960."
+  expect owners_in(paragraph) == owners and dates_in(paragraph)[0] == "acquired {dates}"
+}
+
+expect owners_in("Roth & Co. (Knoedler, 1925–1960), by 1936") == "Roth & Co // Knoedler [dealer]"
