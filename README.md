@@ -121,14 +121,19 @@ or an honor, a title, an occupation and "née Weiss". Each name of a couple coun
 in "sold to Roth", "widow of Roth" and "his wife, Anna". A range that's open, or under 35 years, gets
 a note, since it may have been meant as ownership.
 
+- A range in a parenthesis straight after the owner's name is life dates whatever shares that
+  parenthesis, if the entry also gives the owner a purchase or a "by" year that's inside the range and
+  later than its first year, as in "Adler (American, 1902–1980), by 1936". Another date, a loss or a doubt
+  in that parenthesis still counts. After "Jr." and the like, it has to be the entry's first parenthesis
+  and hold nothing that could be a dealer's name, or it begins a new entry.
 - A degree or an honor is dotted capitals, up to four plain ones, or one of a few such as "Ph.D.". It
   has to come before any place. Letters that spell a state or a listed place are that place, apart
   from "M.D." and "M.A.".
 - Life dates are read as ownership, which can give a false all-clear, after a title that isn't on the
   page's lists or an occupation with a capital ("Adler, Banker"). So are those of a second person who isn't
-  plainly joined on ("Roth, Anna Roth", "Roth, Berlin and Anna Roth"), and a range that shares its
-  parenthesis with other words ("Berlin, 1902–1980") or ends in a death ("1902–d. 1980"). Dates in
-  square brackets are never read as ownership.
+  plainly joined on ("Roth, Anna Roth", "Roth, Berlin and Anna Roth"), and, with no such year, a range that
+  shares its parenthesis with other words ("Berlin, 1902–1980") or ends in a death ("1902–d. 1980").
+  Dates in square brackets are never read as ownership.
 - After "his son," or "private collection,", a range that follows an unlisted town is read as life
   dates.
 

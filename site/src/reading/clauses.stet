@@ -2,11 +2,14 @@
 import ../rules/entry { Link }
 import ./abbreviations { period_at }
 import ./agents { without_manners }
+import ./inner_marks { is_ending }
+import ./life_dates { split_life_dates }
+import ./owner_words { kind_of }
 import ./parentheses { after_own_parentheses }
 import ./qualifiers { with_qualifiers_freed }
 import ./remark { Remark }
 import ./shortened { written_out }
-import ./tokens { Token, is_capitalized_at, span_of, text_at }
+import ./tokens { Token, is_capitalized_at, parenthesis_at, span_of, text_at }
 
 pub data Clause { tokens: List<Token>, link: Link }
 
@@ -41,6 +44,7 @@ fn ending_at(tokens: [Token], at: Int, edit remarks: List<Remark>) -> (Link, Int
     "." => match period_at(tokens, at) {
       :abbreviation => none
       :full_stop => (Link.gap(mark), at)
+      :both if precedes_life_dates(tokens, at) => none
       :both => {
         remarks.push(Remark { concern: :guessed_gap, words: span_of(tokens[at - 1..at + 1]) })
 
@@ -51,6 +55,21 @@ fn ending_at(tokens: [Token], at: Int, edit remarks: List<Remark>) -> (Link, Int
     ")" if closes_sentence(tokens, at) => (Link.gap(tokens[at - 1].span), at)
     else => none
   }
+}
+
+// As the period of "Adler, Jr. (American, 1902–1980), by 1936" does. A parenthesis that could name
+// a dealer still begins an entry. Only an entry's first is tried, since each try reads all of it.
+fn precedes_life_dates(tokens: [Token], period: Int) -> Bool {
+  inside = parenthesis_at(tokens, period + 1) else return false
+  after = period + inside.size + 3
+  could_be_dealer = text_at(tokens, after) == "("
+    or inside.any(word => kind_of(word) == :own or word.text is "dealer" | "dealers")
+  if could_be_dealer or tokens[..period].any(token => token.text == "(") { return false }
+
+  var end = after
+  while end < tokens.size and not is_ending(tokens, end) { end += 1 }
+  parenthesis = span_of(tokens[period + 1..after])
+  split_life_dates(tokens[..end]).1.any(life => parenthesis.covers(life.words))
 }
 
 // The period may be inside a dealer's parenthesis, as in "(Roth, Paris, 1931.) Max Adler". So

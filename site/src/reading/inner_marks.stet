@@ -28,7 +28,7 @@ pub fn inner_marks(clause: Clause) -> List<InnerMark> {
   })
 }
 
-fn is_ending(tokens: [Token], at: Int) -> Bool {
+pub fn is_ending(tokens: [Token], at: Int) -> Bool {
   tokens[at].text == ";" or (tokens[at].text == "." and period_at(tokens, at) != :abbreviation)
 }
 

@@ -4,6 +4,7 @@ import ../rules/years { distant_future }
 import ./dates { DatePhrase, find_dates }
 import ./name_ends { Bearer, name_ends }
 import ./names { Name, find_name }
+import ./shared_ranges { SharedRange, shared_range_at, years_of_getting }
 import ./suffixes { is_maiden }
 import ./tokens { Token, is_capitalized_at, parenthesis_at, phrase_of, span_of, text_at, tokenize }
 import ./vocabulary { senses_in }
@@ -18,6 +19,31 @@ pub fn split_life_dates(tokens: [Token]) -> (List<Token>, List<Life>) {
   dates = find_dates(tokens, distant_future)
   name = find_name(tokens, dates) else Name { from: tokens.size, to: tokens.size }
   ends = name_ends(tokens, dates, name)
+  var shared = Map<Int, SharedRange>()
+  for at, bearer in ends {
+    if bearer == :owner
+        and shared_range_at(tokens, at) is some(range)
+        and life_dates_at(tokens, at, true) is none {
+      shared[range.from] = range
+    }
+  }
+
+  // An owner can't have got the work in a range's first year and again later in it.
+  if not shared.is_empty() {
+    years = Set.of(years_of_getting(take_out(tokens, name, ends, shared).0))
+    shared.retain((_, range) => years.any(year => range.surrounds(year)))
+  }
+
+  take_out(tokens, name, ends, shared)
+}
+
+// Takes out the plain life dates, and these shared ranges.
+fn take_out(
+  tokens: [Token],
+  name: Name,
+  ends: Map<Int, Bearer>,
+  shared: Map<Int, SharedRange>,
+) -> (List<Token>, List<Life>) {
   var kept = List<Token>(), lives = List<Life>(), at = 0
   while at < tokens.size {
     // The words before the owner's name can name someone too, as in "purchased from Adler".
@@ -25,6 +51,9 @@ pub fn split_life_dates(tokens: [Token]) -> (List<Token>, List<Life>) {
     if bearer is some(found) and life_dates_at(tokens, at, at >= name.to) is some((words, to)) {
       lives.push(Life { words, bearer: found })
       at = to
+    } else if shared.get(at) is some(range) {
+      lives.push(Life { words: range.words, bearer: :owner })
+      at = range.to
     } else {
       kept.push(tokens[at])
       at += 1

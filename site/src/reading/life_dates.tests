@@ -343,4 +343,8 @@ test "what else the parenthesis says of the work still counts" {
   expect owners_in(paragraph) == owners and dates_in(paragraph)[0] == "acquired {dates}"
 }
 
-expect owners_in("Roth & Co. (Knoedler, 1925–1960), by 1936") == "Roth & Co // Knoedler [dealer]"
+test "a dealer after an abbreviation isn't lost among life dates" {
+  words =
+    each("(Knoedler, 1925–1960)", "(1902–1980) (Knoedler)", "(American, 1902–1980) (Knoedler)")
+  expect owners_in("Max Adler, Jr. {words}, by 1936").starts_with("Max Adler // ")
+}

@@ -43,28 +43,17 @@ pub fn read_owner(clause: Clause, previous: read Owner?, this_year: Year) -> Own
 
   (written, lives) = split_life_dates(clause.tokens)
   words = span_of(clause.tokens)
-  dates = find_dates(written, this_year)
-  found = find_name(written, dates)
-  name = found else Name { from: written.size, to: written.size }
-  tokens = with_agents_as_sources(written, name.to)
+  parts = parts_of(written, previous?.name else [], this_year)
+  (tokens, name) = (parts.tokens, parts.name)
+  is_nameless = name.from == name.to
   is_dealer = is_in_parentheses(tokens, name.from)
-  parties = Parties { owner: tokens[name.from..name.to], previous: previous?.name else [] }
-  departures = find_departures(tokens, dates, name.to, parties)
-  parts = Parts {
-    tokens,
-    dates,
-    name,
-    is_auction: is_auction(tokens, dates, name, is_dealer),
-    departures,
-  }
-
   outcomes = read_dates(parts)
   are_ties_named = previous?.names_heirs else false
   has_name = is_named(parts, outcomes, are_ties_named)
   var owner = Owner {
     entry: Entry {
       words,
-      name: if found is none { words } else { shown_name(tokens[name.from..name.to], lives) },
+      name: if is_nameless { words } else { shown_name(tokens[name.from..name.to], lives) },
       standing: standing_of(parts, has_name),
       is_dealer,
       link: clause.link,
@@ -75,16 +64,31 @@ pub fn read_owner(clause: Clause, previous: read Owner?, this_year: Year) -> Own
     lives,
     name: tokens[name.from..name.to],
     is_tied: is_tied(parts),
-    departures,
-    earlier_losses: losses_before(tokens, dates, name),
+    departures: parts.departures,
+    earlier_losses: losses_before(tokens, parts.dates, name),
   }
 
-  if found is none { owner.remarks.push(Remark { concern: :no_name, words }) }
+  if is_nameless { owner.remarks.push(Remark { concern: :no_name, words }) }
 
   owner.add_dates(parts, outcomes, this_year)
   owner.add_remarks(parts)
   owner.add_inner_marks(clause)
   owner
+}
+
+// Finds the parts of an entry whose life dates have been taken out.
+pub fn parts_of(written: [Token], previous_name: [Token], this_year: Year) -> Parts {
+  dates = find_dates(written, this_year)
+  name = find_name(written, dates) else Name { from: written.size, to: written.size }
+  tokens = with_agents_as_sources(written, name.to)
+  parties = Parties { owner: tokens[name.from..name.to], previous: previous_name }
+  Parts {
+    is_auction: is_auction(tokens, dates, name, is_in_parentheses(tokens, name.from)),
+    departures: find_departures(tokens, dates, name.to, parties),
+    tokens,
+    dates,
+    name,
+  }
 }
 
 // A semicolon can't be this owner's direct transfer if the words have sent the work elsewhere.
