@@ -1,5 +1,5 @@
 import ./dates { find_dates }
-import ./helpers { classes_in, owners_in }
+import ./helpers { classes_in, dates_in, owners_in }
 import ./naming { is_anonymous }
 import ./tokens { span_of, tokenize }
 
@@ -94,4 +94,14 @@ test "an auction house doesn't keep the work until the next owner's purchase" {
   sale = each("Christie's, London, 12 May 1935, lot 4", "(Christie's, London, 12 May 1935)")
   expect classes_in("Roth, 1920; {sale}; Adler, 1960.")
     == "1933–1934 documented, 1935–1945 contradictory"
+}
+
+fn after_adler(entry: Str) -> Text { "Hugo Roth, 1920; Max Adler, 1936; {entry}." }
+
+test "no owner is called his" {
+  paragraph =
+    after_adler(each("his bequest to Aldgate Bank, 1960", "his gift, 1960, to Aldgate Bank"))
+  expect owners_in(paragraph) == "Hugo Roth > Max Adler > Aldgate Bank"
+  expect dates_in(paragraph)[2] == "acquired in 1960, left in 1960 or later"
+  expect classes_in(paragraph) == "1933–1945 documented"
 }
