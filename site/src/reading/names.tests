@@ -1,5 +1,5 @@
 import ./dates { find_dates }
-import ./helpers { classes_in, dates_in, owners_in }
+import ./helpers { classes_in, concerns_in, dates_in, owners_in }
 import ./naming { is_anonymous }
 import ./tokens { span_of, tokenize }
 
@@ -104,4 +104,31 @@ test "no owner is called his" {
   expect owners_in(paragraph) == "Hugo Roth > Max Adler > Aldgate Bank"
   expect dates_in(paragraph)[2] == "acquired in 1960, left in 1960 or later"
   expect classes_in(paragraph) == "1933–1945 documented"
+}
+
+test "a gift or a bequest to someone reads the same with a pronoun before it as without" {
+  (pronoun, noun) =
+    (each("his", "her", "their", "His"), each("gift", "bequest", "Gift", "donation"))
+  for entry in [
+    "#@ to &, 1960",
+    "#@, 1960, to &",
+    "#@ in 1960 to &",
+    "#@, by 1960, to &",
+    "#@ to &",
+    "(#@ to &, 1960)",
+    "possibly #@ to &, 1960",
+    "1960, #@ to &",
+  ] {
+    for receiver in ["Aldgate Bank", "his son", "a private collector", "Karl Weiss (1900–1975)"] {
+      paragraph = after_adler(entry.replace("@", noun).replace("&", receiver))
+      (worded, plain) = (paragraph.replace("#", "{pronoun} "), paragraph.replace("#", ""))
+      expect (worded, owners_in(worded), dates_in(worded), concerns_in(worded))
+        == (worded, owners_in(plain), dates_in(plain), concerns_in(plain))
+    }
+  }
+}
+
+test "the pronoun of a relative who gives the work stays" {
+  expect owners_in(after_adler("his widow, her gift to Aldgate Bank, 1960"))
+    == "Hugo Roth > Max Adler > his widow"
 }
