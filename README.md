@@ -102,6 +102,8 @@ The brief left these choices open.
   parenthesis. It gets a note if another owner may follow it, and is otherwise set aside. A lot or
   a price that looks like a year is set aside too.
 - A period between a word and a comma, a colon or a semicolon is an abbreviation's, and not a gap.
+- An entry that opens with "his", "her" or "their" before a gift or a bequest to someone reads as it does
+  without that word.
 - A dash between two semicolons stands for an unnamed owner.
 
 These can still give a false all-clear with no note, and so can the limits under the next headings.

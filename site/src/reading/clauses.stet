@@ -4,6 +4,7 @@ import ./abbreviations { period_at }
 import ./agents { without_manners }
 import ./inner_marks { is_ending }
 import ./life_dates { split_life_dates }
+import ./names { without_givers_pronoun }
 import ./owner_words { kind_of }
 import ./parentheses { after_own_parentheses }
 import ./qualifiers { with_qualifiers_freed }
@@ -87,7 +88,7 @@ fn add_clause(edit clauses: List<Clause>, tokens: [Token], link: Link) {
     and link is :direct(_)
     and tokens.any(token => token.text is not "(" | ")" | "," | "." | ";")
   if is_blank_owner or tokens.any(token => token.kind != :mark or token.text == "?") {
-    clauses.push(Clause { tokens: without_manners(tokens), link })
+    clauses.push(Clause { tokens: without_givers_pronoun(without_manners(tokens)), link })
   } else if edit clauses.last() is some(previous) and previous.link is :direct(_) {
     if tokens.first_where(token => token.text == ".") is some(period) {
       previous.link = :gap(period.span)

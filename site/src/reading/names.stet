@@ -1,7 +1,8 @@
 // Finds who a clause is about, among words such as "purchased 1931 from Roth by".
+import ../rules/years { distant_future }
 import ./context { is_agent }
 import ./cues { loose_cue_at }
-import ./dates { DatePhrase, is_dated }
+import ./dates { DatePhrase, find_dates, is_dated }
 import ./naming { is_anonymous, is_circumstance, is_place }
 import ./owner_words { kind_of }
 import ./tokens { Token, has_phrase_at, is_capitalized_at, text_at }
@@ -44,6 +45,28 @@ pub fn find_name(tokens: [Token], dates: [DatePhrase]) -> Name? {
 
   none
 }
+
+// The "his" of "his bequest to Aldgate Bank" is the owner before, and would pass for this one.
+pub fn without_givers_pronoun(tokens: [Token]) -> List<Token> {
+  if not tokens.any(is_gift) { return tokens }
+
+  // Only the dates' positions matter here, and those are the same in any year.
+  dates = find_dates(tokens, distant_future)
+  at = find_name(tokens, dates)?.from else return tokens
+  if tokens[at].text is not "his" | "her" | "their" or tokens.get(at + 1).map(is_gift) != true {
+    return tokens
+  }
+
+  for link in at + 2..tokens.size - 1 {
+    if tokens[link].text == "to" and not is_dated(dates, link) {
+      return tokens[..at] + tokens[at + 1..]
+    }
+  }
+
+  tokens
+}
+
+fn is_gift(word: Token) -> Bool { word.text is "gift" | "bequest" | "donation" }
 
 pub fn is_lead_in(tokens: [Token], at: Int) -> Bool {
   if tokens[at].kind is :mark | :aside or connectives.has(tokens[at].text) { return true }

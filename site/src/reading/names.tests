@@ -115,6 +115,7 @@ test "a gift or a bequest to someone reads the same with a pronoun before it as 
     "#@ in 1960 to &",
     "#@, by 1960, to &",
     "#@ to &",
+    "#@ by will to &",
     "(#@ to &, 1960)",
     "possibly #@ to &, 1960",
     "1960, #@ to &",
