@@ -49,7 +49,7 @@ test "a name straight after the verb is still another owner" {
 const names: List<Text> = [
   "Agnew's", "Karl Weiss", "August Weiss", "Thos. Agnew & Sons", "Mr. and Mrs. K. de Hauke",
   "the Galerie Fischer", "the Art Fund", "the Bank of England", "the dealer Karl Weiss",
-  "the Weiss family",
+  "the Weiss family", "the Kunsthaus",
 ]
 
 const agents: List<Text> = [
@@ -109,10 +109,29 @@ test "a will or a private sale is no owner, even before the name or after an abb
 }
 
 const times: List<Text> = [
-  "Easter", "Christmas", "Easter Monday", "New Year's Day", "Passover", "Spring", "early March",
-  "the Anschluss", "Kristallnacht", "World War II", "the Second World War", "the Basel Fair",
-  "the Venice Biennale", "the Weiss sale", "the Weiss Sale", "Roth's death", "his emigration",
-  "the death of his agent", "the reading of the will", "the time of the private sale",
+  "Easter",
+  "Christmas",
+  "Easter Monday",
+  "New Year's Day",
+  "Passover",
+  "Spring",
+  "early March",
+  "the Anschluss",
+  "Kristallnacht",
+  "WWII",
+  "the Munich Agreement",
+  "Roth's Death",
+  "World War II",
+  "the Second World War",
+  "the Basel Fair",
+  "the Venice Biennale",
+  "the Weiss sale",
+  "the Weiss Sale",
+  "Roth's death",
+  "his emigration",
+  "the death of his agent",
+  "the reading of the will",
+  "the time of the private sale",
 ]
 
 test "no time passes for an agent, with a capital or without" {

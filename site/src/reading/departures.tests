@@ -50,6 +50,8 @@ const losses: List<Text> = [
   "whereabouts unknown",
   "then whereabouts unknown",
   "present location unknown",
+  "the painting was lost",
+  "after which it vanished",
 ]
 
 // Each "@" is the place for whoever got the work.
@@ -175,6 +177,7 @@ test "an heir who is the next owner leaves no gap, and nor does a plain by desce
 }
 
 const descents: List<Text> = [
+  "thence, by descent",
   "thence by descent",
   "then by descent",
   "thereafter by inheritance",
@@ -220,3 +223,10 @@ test "a descent that gives its heir is a handover to that heir" {
 
 // A surname may spell a title.
 expect owners_in(after_adler("sold to Herzog", "Weiss")) == "Hugo Roth > Max Adler // Weiss"
+
+test "a surname that spells a place or a title is still shared" {
+  surname = each("Holland", "French", "King", "West")
+  paragraph = "Max {surname}, 1936, thence by descent; #, 1960."
+  expect not owners_in(paragraph.replace("#", "Karl {surname}")).contains(" // ")
+  expect owners_in(paragraph.replace("#", "Anna Max")).contains(" // ")
+}

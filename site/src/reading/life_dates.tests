@@ -285,7 +285,12 @@ test "a range around the owner's own year changes nothing, whatever shares its p
   for person in ["Max Adler#", "Max Adler, Jr.#", "Anna Roth, née Weiss#", "Hugo# and Anna Roth#"] {
     entry = pick(dated_entries, how).replace("@", person)
     for parenthesis in shared_parentheses {
-      for range in ["{birth}–{death}", "{birth}–d. {death}"] {
+      for range in [
+        "{birth}–{death}",
+        "{birth}–d. {death}",
+        "{birth} to {death}",
+        "{birth}–Basel {death}",
+      ] {
         expect_no_change(entry, parenthesis.replace("@", range))
       }
     }

@@ -116,6 +116,7 @@ test "a gift or a bequest to someone reads the same with a pronoun before it as 
     "#@, by 1960, to &",
     "#@ to &",
     "#@ by will to &",
+    "#partial @ to &",
     "(#@ to &, 1960)",
     "possibly #@ to &, 1960",
     "1960, #@ to &",

@@ -33,11 +33,30 @@ const verbs: List<Text> = [
 
 // Each "@" is the place for a verb.
 const seizures: List<Text> = [
-  "@", "@ during the war", "@ in 1935", "@ in Vienna, 1935", "@ from his home", "until @ in 1935",
-  "from whom @", "where it was @", "whose collection was @", "reported @", "illegally @",
-  "probably @", "@ by the authorities", "@ by unknown persons", "@ by the Gestapo", "@ by his son",
-  "@ by Karl Roth", "sold to Adler, but @", "until its confiscation", "until the theft of 1935",
-  "taken by the Nazis", "who lost it", "sold to Adler, then lost",
+  "@",
+  "@ during the war",
+  "@ in 1935",
+  "@ in Vienna, 1935",
+  "@ from his home",
+  "until @ in 1935",
+  "from whom @",
+  "where it was @",
+  "whose collection was @",
+  "reported @",
+  "illegally @",
+  "probably @",
+  "@ by the authorities",
+  "@ by unknown persons",
+  "@ by the Gestapo",
+  "@ by his son",
+  "@ by Karl Roth",
+  "@ from the above",
+  "sold to Adler, but @",
+  "until its confiscation",
+  "until the theft of 1935",
+  "taken by the Nazis",
+  "who lost it",
+  "sold to Adler, then lost",
 ]
 
 // None of these makes Adler the taker, or gives the year in which Roth lost the work.
@@ -156,6 +175,7 @@ test "whatever took the work before the next owner is named, the transfer isn't 
     "@ and sold to",
     "@ in Vienna, then given to",
     "@ from Roth, later purchased by",
+    "@,",
     "[@]",
     "[@ by the Gestapo, 1938] sold to",
   )
@@ -170,3 +190,9 @@ test "but a seizure that brings in the next owner is a direct transfer" {
   expect owners_in("Hugo Roth, 1920; {opening.replace("@", each(verbs))} the Gestapo, 1938.")
     == "Hugo Roth > the Gestapo"
 }
+
+expect owners_in("Six; Roth, 1920, seized from the above by the Gestapo; Adler")
+  == "Six > Roth // Adler"
+
+expect classes_in("Hugo Roth, 1920; looted in Paris, 1938; Max Adler, 1950.")
+  == "1933–1938 documented, 1939–1945 uncertain"
