@@ -72,8 +72,8 @@ The brief left these choices open.
   "bought at a sale of confiscated art". A forced sale gets a note, and is otherwise read as a sale.
 - Words of loss or seizure count in square brackets too, as in "[whereabouts unknown]" and
   "[confiscated 1938]", though their dates stay set aside. "[invoice missing]" is no loss.
-- Before a name, such words make a gap of the semicolon before them if they're in square brackets, or
-  if another transfer follows them, as in "Roth; looted and sold to Adler".
+- Before a name, such words make a gap of the semicolon before them, as in "Roth; looted and sold to
+  Adler", unless they bring in that owner as the taker, as in "Roth; looted by Adler".
 - Other words can still fix the purchase of an owner who has only "by 1931". In "Roth, until 1931;
   Adler, by 1931", Roth's date and the semicolon put it in 1931. So would "Roth, by 1931", which
   says that Roth had the work in that year.

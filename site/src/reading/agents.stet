@@ -4,7 +4,7 @@ import ./cues { is_time_of_year }
 import ./naming { is_definite }
 import ./owner_words { kind_of }
 import ./seizures { is_seizure_at }
-import ./tokens { Token, has_phrase_at, phrase_of, text_at }
+import ./tokens { Token, has_phrase_at, phrase_of }
 import ./vocabulary { sense_at, senses_in }
 
 // Takes out the "by will" or "by private treaty" of "acquired by private treaty, 1936".
@@ -92,7 +92,9 @@ pub fn says_who_or_how(tokens: [Token], by: Int) -> Bool {
 // These make a time of the capitals around them.
 const events: List<Text> = [
   "day", "eve", "war", "anschluss", "kristallnacht", "armistice", "occupation", "liberation",
-  "revolution", "fair", "exhibition", "exposition", "biennale", "salon", "olympics",
+  "revolution", "fair", "exhibition", "exposition", "biennale", "salon", "olympics", "wwi", "wwii",
+  "blitz", "invasion", "outbreak", "holocaust", "depression", "crisis", "agreement", "treaty",
+  "pact", "death", "emigration", "time",
 ]
 
 // These are times only by themselves, as a month is, since they can also be part of a name.
@@ -110,9 +112,8 @@ pub fn is_name(words: [Token]) -> Bool {
       and kind_of(word) is not :link | :title | :person | :group | :body | :generic
   )
 
-  // One word after "the" is more often an event than a person.
-  is_one_thing = words.size == 2 and text_at(words, 0) == "the"
-  not (is_time or is_prose or is_one_thing)
+  not (is_time or is_prose)
+    and words.any(word => word.is_capitalized)
     and is_definite(
       words.filter(word => not is_time_of_year(word.text) and not days.has(word.text))
     )

@@ -6,7 +6,7 @@ import ./agents { brought_in_by, is_name }
 import ./context { is_agent }
 import ./dates { DatePhrase, find_dates, is_dated }
 import ./names { Name, end_of_name }
-import ./naming { is_anonymous, is_circumstance }
+import ./naming { is_anonymous, is_circumstance, is_definite }
 import ./owner_words { kind_of }
 import ./seizures { is_seizure_at, seizure_at }
 import ./tokens { Token, has_phrase_at, span_of, text_at }
@@ -38,6 +38,15 @@ pub fn known_by(holder: [Token]) -> List<Text> {
 }
 
 fn surname_of(name: [Token]) -> Text? { bare(try name.last_where(is_own_name)) }
+
+// An owner's surname may also spell a common word, as in "Max Holland".
+fn family_name_of(name: [Token]) -> Text? {
+  last = try name.last()
+  is_surname = last.is_capitalized
+    and kind_of(last) is :place | :nationality | :title | :quality
+    and name.get(name.size - 2).map(is_own_name) == true
+  if is_surname { bare(last) } else { surname_of(name) }
+}
 
 // "Martin Weiss" hasn't the surname of "Hugo Martin".
 fn has_surname(name: [Token], surname: Str) -> Bool {
@@ -82,10 +91,10 @@ pub fn find_departures(
     } else if found.is_empty()
         and is_onward_descent(tokens, at)
         and not has_heir(tokens, dates, at) {
-      holder = [surname_of(parties.owner)].filter_map(surname => surname)
+      holder = [family_name_of(parties.owner)].filter_map(surname => surname)
       found.push(Departure {
         cause: :descent,
-        words: span_of(tokens[at - 2..at + 1]),
+        words: span_of(tokens[start_of_descent(tokens, at)..at + 1]),
         to: at + 1,
         holder,
       })
@@ -101,15 +110,17 @@ pub fn find_departures(
 }
 
 // The losses that an entry tells of before its name, which are those of the owner before. That's so
-// in "looted and sold to Adler", while "looted by Adler" only brings Adler in.
+// in "looted and sold to Adler" and "looted, Adler", while "looted by Adler" only brings Adler in.
 pub fn losses_before(tokens: [Token], dates: [DatePhrase], name: Name) -> List<Departure> {
   if name.from == name.to { return [] }
   words = tokens[..name.from]
   last_transfer = words.find_last_where(word => sense_at([word], 0)?.is_transfer() else false)
+  is_set_apart = words.last_where(word => word.kind == :word)?.text is not some("by" | "to")
+    and is_definite(tokens[name.from..name.to])
   find_departures(words, dates, 0, Parties { owner: [], previous: [] }).filter(departure => {
     is_bracketed = words[departure.to - 1].kind == :aside and text_at(words, departure.to) != "by"
     is_followed = last_transfer is some(at) and departure.to <= at and not is_seizure_at(words, at)
-    departure.cause is :loss | :seizure(_) and (is_bracketed or is_followed)
+    departure.cause is :loss | :seizure(_) and (is_bracketed or is_followed or is_set_apart)
   })
 }
 
@@ -130,11 +141,14 @@ fn losses_in_brackets(tokens: [Token], at: Int, parties: Parties) -> List<Depart
 }
 
 fn is_loss_at(tokens: [Token], at: Int, is_opening: Bool) -> Bool {
-  (is_opening and loss_words.any(loss => has_phrase_at(tokens, at, loss)))
+  subject = text_at(tokens, if text_at(tokens, at - 1) == "was" { at - 2 } else { at - 1 })
+  is_of_work = is_opening or subject is "it" | "work" | "painting" | "picture"
+  (is_of_work and loss_words.any(loss => has_phrase_at(tokens, at, loss)))
     or has_phrase_at(tokens, at, "lost it")
 }
 
-// These count only at the start of a phrase, so "invoice missing" isn't a loss.
+// These count only at the start of a phrase, or when said of the work, so "invoice missing" isn't a
+// loss.
 const loss_words: List<Text> = [
   "lost", "missing", "untraced", "unlocated", "unaccounted", "disappeared", "vanished", "destroyed",
   "whereabouts", "location unknown",
@@ -177,7 +191,11 @@ fn start_of_handover(tokens: [Token], at: Int, verb: Int?) -> Int? {
 fn is_onward_descent(tokens: [Token], at: Int) -> Bool {
   tokens[at].text is "descent" | "inheritance"
     and text_at(tokens, at - 1) == "by"
-    and afterward.has(text_at(tokens, at - 2))
+    and afterward.has(text_at(tokens, start_of_descent(tokens, at)))
+}
+
+fn start_of_descent(tokens: [Token], at: Int) -> Int {
+  if text_at(tokens, at - 2) == "," { at - 3 } else { at - 2 }
 }
 
 fn has_heir(tokens: [Token], dates: [DatePhrase], descent: Int) -> Bool {

@@ -4,7 +4,7 @@ import ./context { is_agent }
 import ./cues { loose_cue_at }
 import ./dates { DatePhrase, find_dates, is_dated }
 import ./naming { is_anonymous, is_circumstance, is_place }
-import ./owner_words { kind_of }
+import ./owner_words { is_kin, kind_of }
 import ./tokens { Token, has_phrase_at, is_capitalized_at, text_at }
 import ./vocabulary { Sense, sense_at, senses_in }
 
@@ -53,11 +53,13 @@ pub fn without_givers_pronoun(tokens: [Token]) -> List<Token> {
   // Only the dates' positions matter here, and those are the same in any year.
   dates = find_dates(tokens, distant_future)
   at = find_name(tokens, dates)?.from else return tokens
-  if tokens[at].text is not "his" | "her" | "their" or tokens.get(at + 1).map(is_gift) != true {
-    return tokens
-  }
+  gift = at + (tokens[at..].find_where(is_gift) else return tokens)
 
-  for link in at + 2..tokens.size - 1 {
+  // As in "his partial gift", but not "his widow's gift".
+  is_givers = tokens[at].text is "his" | "her" | "their"
+    and tokens[at + 1..gift].all(word => kind_of(word) == :plain and not is_kin(word))
+  if not is_givers { return tokens }
+  for link in gift + 1..tokens.size - 1 {
     if tokens[link].text == "to" and not is_dated(dates, link) {
       return tokens[..at] + tokens[at + 1..]
     }

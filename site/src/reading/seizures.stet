@@ -70,14 +70,12 @@ fn end_of_event(tokens: [Token], verb: Int) -> Int {
 // As in "the Gestapo, seized from Roth", where Roth has the entry before.
 fn is_owners_doing(phrase: [Token], dates: [DatePhrase], at: Int, parties: Parties) -> Bool {
   if has_phrase_at(phrase, at - 2, "by whom") { return true }
-  if ["by him", "by them", "from the above"].any(words => has_phrase_at(phrase, at + 1, words)) {
-    return true
-  }
-
+  if ["by him", "by them"].any(words => has_phrase_at(phrase, at + 1, words)) { return true }
   if party_after("by", phrase, dates, at) is some((from, to)) {
     return is_part_of(phrase[from..to], parties.owner)
   }
 
+  if has_phrase_at(phrase, at + 1, "from the above") { return not parties.previous.is_empty() }
   (from, to) = party_after("from", phrase, dates, at) else return false
   is_part_of(phrase[from..to], parties.previous) and not is_part_of(phrase[from..to], parties.owner)
 }

@@ -6,7 +6,7 @@ import ./dates { DatePhrase, find_dates, is_dated }
 import ./departures { Parties, find_departures }
 import ./owner { parts_of }
 import ./statements { read_dates }
-import ./tokens { Token, parenthesis_at, span_of, text_at }
+import ./tokens { Token, is_capitalized_at, parenthesis_at, span_of, text_at }
 import ./vocabulary { sense_at }
 
 // If it's life dates, the tokens `from..to` are taken out.
@@ -18,10 +18,16 @@ pub fn SharedRange.surrounds(self, year: Year) -> Bool { @first < year <= @last 
 pub fn shared_range_at(tokens: [Token], open: Int) -> SharedRange? {
   inside = try parenthesis_at(tokens, open)
   dates = find_dates(inside, distant_future)
-  at = try dates.find_where(date => text_at(inside, date.to) == "-")
+  at = try dates.find_where(
+    date => text_at(inside, date.to) == "-"
+      or (text_at(inside, date.to) == "to" and is_dated(dates, date.to) and not date.is_directed())
+  )
+
+  // A place may stand before the death, as in "1902–Basel 1980".
   birth = dates[at]
   (last, to, count) = match dates.get(at + 1) {
-    some(death) if death.ends_range => (death.years.last, death.to, 2)
+    some(death) if death.from <= birth.to + 1 or is_capitalized_at(inside, birth.to + 1) =>
+      (death.years.last, death.to, 2)
     else => (distant_future, birth.to + 1, 1)
   }
 
