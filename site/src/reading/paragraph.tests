@@ -1,7 +1,7 @@
 import ../rules/entry { Standing }
 import ../rules/review { passages, review, years_needing_documents }
 import ../rules/years { Years }
-import ./helpers { classes_over, jumble }
+import ./helpers { classes_over, jumble, pick }
 import ./remark { Concern }
 
 fn read(text: Str) -> Reading { read_paragraph(text, 2027) }
@@ -106,6 +106,23 @@ test "any jumble of a provenance's words can be read and reviewed" (choices: Lis
 
   for passage in passages(review(reading.timeline, Years(1925, 1955))) {
     expect passage.finding.words.is_empty() == reading.timeline.entries.is_empty()
+  }
+}
+
+const passing_pieces: List<Text> = [
+  "Roth", "the Gestapo", "Jr.", "(", ")", "[", "]", ",", ";", ".", "by", "to", "from", "in", "or",
+  "and", "1936", "1902–1980", "1902–", "looted", "taken", "lost", "thence", "descent", "purchased",
+  "his", "gift", "agent", "will", "private treaty", "of", "the above",
+]
+
+test "so can any jumble of losses, heirs, agents and ranges" (choices: List<u8>) {
+  text = choices.map(choice => pick(passing_pieces, choice)).join(" ")
+  for paragraph in [text, "Weiss, 1920; Roth {text}; Adler", "Roth, purchased {text}, 1936"] {
+    timeline = read(paragraph).timeline
+    for at, entry in timeline.entries {
+      expect entry.words.covers(entry.name)
+      expect entry.statements.all(statement => timeline.entry_with(statement.words) == at)
+    }
   }
 }
 
