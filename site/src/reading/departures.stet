@@ -9,6 +9,7 @@ import ./names { Name, end_of_name }
 import ./naming { is_anonymous, is_circumstance, is_definite }
 import ./owner_words { kind_of }
 import ./seizures { is_seizure_at, seizure_at }
+import ./surnames { bare, family_name_of, has_surname, known_by, surname_of }
 import ./tokens { Token, has_phrase_at, span_of, text_at }
 import ./vocabulary { sense_at, senses_in }
 
@@ -26,39 +27,6 @@ pub fn Departure.leads_to(self, name: [Token], is_tied: Bool = false) -> Bool {
   }
 
   not @holder.is_empty() and @holder.all(known => name.any(word => known == bare(word)))
-}
-
-fn bare(word: Token) -> Text { word.text.trim_suffix("'s") }
-
-// A holder who has no surname, as "the Bank of England" hasn't, is known by all of their words.
-pub fn known_by(holder: [Token]) -> List<Text> {
-  if is_anonymous(holder) { return [] }
-  if surname_of(holder) is some(surname) { return [surname] }
-  holder.map(bare).filter(word => word != "the")
-}
-
-fn surname_of(name: [Token]) -> Text? { bare(try name.last_where(is_own_name)) }
-
-// An owner's surname may also spell a common word, as in "Max Holland".
-fn family_name_of(name: [Token]) -> Text? {
-  last = try name.last()
-  is_surname = last.is_capitalized
-    and kind_of(last) is :place | :nationality | :title | :quality
-    and name.get(name.size - 2).map(is_own_name) == true
-  if is_surname { bare(last) } else { surname_of(name) }
-}
-
-// "Martin Weiss" hasn't the surname of "Hugo Martin".
-fn has_surname(name: [Token], surname: Str) -> Bool {
-  for at, word in name {
-    if bare(word) == surname and name.get(at + 1).map(is_own_name) != true { return true }
-  }
-
-  false
-}
-
-fn is_own_name(word: Token) -> Bool {
-  kind_of(word) == :own and word.text is not "jr" | "sr" | "esq" | "ii" | "iii" | "iv"
 }
 
 // The names of this entry's owner, and of the one before.

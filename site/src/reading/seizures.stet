@@ -2,9 +2,10 @@
 import ./context { is_agent }
 import ./cues { loose_cue_at }
 import ./dates { DatePhrase, is_dated }
-import ./departures { Departure, Parties, known_by }
+import ./departures { Departure, Parties }
 import ./names { end_of_name }
 import ./owner_words { kind_of }
+import ./surnames { known_by }
 import ./tokens { Token, has_phrase_at, span_of, text_at }
 import ./vocabulary { sense_at }
 
