@@ -46,6 +46,13 @@ Each year gets one class.
 - **Documented:** the words put the work with a named owner at some time in that year.
 - **Uncertain:** any other year.
 
+Three rules must always hold.
+
+- "By 1931" is never a purchase in 1931.
+- A semicolon is never a direct transfer from an owner who is said to have lost the work, unless it
+  leads to the taker who is named.
+- No all-clear is shown or exported without saying that the work has notes, if it has any.
+
 The brief left these choices open.
 
 - "Documented" is about what the paragraph says. The page hasn't seen the documents, and doesn't
@@ -70,6 +77,8 @@ The brief left these choices open.
   unless they name a taker who is the next owner. The seizure's own year ends the ownership. They make
   none if the owner is the taker, or in "never confiscated", "previously stolen", "invoice stolen" and
   "bought at a sale of confiscated art". A forced sale gets a note, and is otherwise read as a sale.
+  A seizure whose year isn't used cuts no stated years short, so "Roth, 1920–50, looted" documents them
+  all, with notes.
 - Words of loss or seizure count in square brackets too, as in "[whereabouts unknown]" and
   "[confiscated 1938]", though their dates stay set aside. "[invoice missing]" is no loss.
 - Before a name, such words make a gap of the semicolon before them, as in "Roth; looted and sold to
@@ -110,6 +119,8 @@ These can still give a false all-clear with no note, and so can the limits under
 
 - A citation such as "(Venturi 1930)" can't be told from "(Paris 1930)", and is read as a purchase.
 - A second owner who follows only a comma, as in "Adler, 1930, Weiss, Basel", is taken for a place.
+- A loss counts only in words that the page knows. "Taken away in 1940" isn't one, and in square
+  brackets it gets no note. Nor do "[sold to Weiss]" and "[thence by descent]", which are set aside.
 
 ### Life dates
 
@@ -221,7 +232,12 @@ accounts holds even if the paragraph contradicts itself in other years.
   auction. Read by itself, "sold by 1931" sets no earliest year either. If an owner has no date of
   purchase or auction, the earliest year for getting the work is just the earliest that the owner
   before could have parted with it. That the date is found at all is only tested, and so is a "by"
-  that's further off, as in "by the Basel fair of 1931".
+  that's further off, as in "by the Basel fair of 1931", and telling that from the "by" of an agent
+  or a will.
+- **A loss that was found is never passed over.** Once an owner is joined to the next, a semicolon is
+  still a direct transfer only if each loss, seizure, descent and handover that was found between them
+  leads to that next owner. Finding them, telling whether one leads there, and keeping every other
+  semicolon direct are only tested.
 - **Dates narrow each other only as the order and the transfers allow.** No history is ever ruled
   out. And if nothing is contradictory, each year that's left open for a transfer is its year in
   some history.
@@ -249,7 +265,7 @@ accounts holds even if the paragraph contradicts itself in other years.
 - Saving or deleting one work leaves the others in the collection.
 
 In site/src, the main ones are stated in rules/histories.stet, promises.stet, sources.stet and
-evidence.stet, in showing/spans.stet, and on `find_dates` and `read_owner` in reading/.
+evidence.stet, in showing/spans.stet, and on `find_dates`, `read_owner` and `pass_to` in reading/.
 
 ## What's only tested
 
@@ -261,6 +277,11 @@ evidence.stet, in showing/spans.stet, and on `find_dates` and `read_owner` in re
 - That no year is documented after a loss or a handover to someone with no entry, and that no town or
   auction house keeps a work. Also that a date about another party or matter isn't the owner's, and
   that words such as "at least" count at a distance. These are tried on listed wordings, with invented words among them.
+- That no year is documented after a seizure or a descent to unknown heirs, that a loss makes the same
+  gap in square brackets, and that a choice of owners reads as "possibly" does. Also that an entry reads
+  the same with an agent, a will, a giver's "his" or a range around the owner's own year as without.
+  Listed wordings are tried in combination.
+- That every all-clear counts the notes below the paragraph, and that every row of the CSV has them all.
 - Which owners are named, and which periods end an entry. Generated cases check that kinds of owner
   and unknown words document no year, that no state's code or run of letters loses an owner, and
   that each abbreviation above gives the dates and classes that its word does.
