@@ -36,6 +36,7 @@ A semicolon is a direct transfer, a period is a possible gap, and a name in pare
 | `before 1931`, `after 1931` | 1930 or earlier, 1932 or later. With a month, 1931 is included |
 | `c. 1931`, `1931/32`, `late 1930s` | Some year in 1926–1936, 1931–1932, 1936–1939 |
 | `(sale, Paris, 1938)`, `sold, Lempertz, 1938`, `Lempertz, 1938, lot 4`, `Christie's, 1938` | It came and went in 1938 |
+| `on loan to the Kunsthaus, 1935–40` | The owner had it in 1935 and in 1940. See [Custody](#custody) |
 | `to the present`, `the present owner`, a final `since 1960` | The owner has it this year |
 | `possibly`, `probably`, `?`, `(unconfirmed)` | That date or owner narrows nothing, and documents nothing |
 | `[other words]`, or life dates such as `(1870–1942)` after a name | Nothing about ownership |
@@ -46,12 +47,17 @@ Each year gets one class.
 - **Documented:** the words put the work with a named owner at some time in that year.
 - **Uncertain:** any other year.
 
-Three rules must always hold.
+Six rules must always hold.
 
 - "By 1931" is never a purchase in 1931.
 - A semicolon is never a direct transfer from an owner who is said to have lost the work, unless it
   leads to the taker who is named.
 - No all-clear is shown or exported without saying that the work has notes, if it has any.
+- Holding a work is never owning it. A holder's name documents no year, and a custody's date is never a
+  purchase or a parting.
+- A custody never keeps the work with an owner across a possible gap or a loss.
+- A paragraph with no custody has the owners, dates, classes and notes that it had before the page knew
+  of custody.
 
 The brief left these choices open.
 
@@ -95,7 +101,9 @@ The brief left these choices open.
   owner, a will, or a private treaty or sale, and a comma or "in" follows. So "purchased for him by
   Agnew's, 1936" is exact. None of these makes a gap, except that a name straight after "purchased by",
   or after "from whom purchased", is another owner. Months, feasts and events such as "the Anschluss"
-  aren't names, but one that the page doesn't know is, as in "acquired in Paris by Lammas, 1931".
+  aren't names, but one that the page doesn't know is, as in "acquired in Paris by Lammas, 1931". And
+  "Roth, 1920, purchased in Paris by Karl Weiss, 1936" gives Roth two purchases, so it's contradictory,
+  with a note.
 - Words such as "at least", "before" and "at the latest" count even at a distance, as in "until at
   least his emigration in 1935". They count in brackets or parentheses too, and so does "[possibly]".
   An "about" or "around" that's at a distance is a hedge.
@@ -121,6 +129,39 @@ These can still give a false all-clear with no note, and so can the limits under
 - A second owner who follows only a comma, as in "Adler, 1930, Weiss, Basel", is taken for a place.
 - A loss counts only in words that the page knows. "Taken away in 1940" isn't one, and in square
   brackets it gets no note. Nor do "[sold to Weiss]" and "[thence by descent]", which are set aside.
+
+### Custody
+
+A *holder* has the work for its owner, in one of four kinds of *custody*.
+
+| Kind | The words |
+|-|-|
+| Loan | `lent to`, `on loan to` |
+| Deposit | `deposited`, `on deposit` or `stored`, with `at` or `with` |
+| Consignment | `consigned to`, `on consignment with` |
+| Unsold | An auction that says `unsold`, `bought in` or `withdrawn` |
+
+A custody may be its own entry, or follow the owner's name within theirs. A name followed by "on loan",
+"on deposit" or "on consignment", with no other holder, is itself the holder. An auction that went
+through is no custody, even if the work was consigned to it, and nor is "Adler, bought in 1936".
+
+- **Whose it is.** It belongs to the owner in whose entry it stands, or else to the owner before it. If it
+  comes first, or after a possible gap or a loss, it belongs to a new, unnamed owner. So does one "from"
+  someone else, with a note.
+- **Its dates.** Each says that its owner had the work then, as "exhibited 1938" does. A hedged custody
+  narrows nothing, and casts no doubt on its owner or on the transfer.
+- **What follows it.** The mark after an owner's last custody joins that owner to the next, and "his son"
+  passes over holders. A loss, a seizure or a sale in a custody's entry counts as it would in the owner's.
+  A holder whose entry goes on to get the work, as in "on loan 1935–40, purchased 1940", is the next owner.
+- **The timeline** lists it under its owner, with a thin bar from its first stated year to its last. A
+  hedged one is dotted, and an undated one has no bar.
+- **The findings** name the holder and the kind in each year that an unhedged bar covers. If that year is
+  uncertain, the advice is to ask the holder whose the work was. The CSV lists the year's holders under
+  "Held by".
+
+**Other wordings aren't custody,** so "loaned to", "on long-term loan to", "on loan at", "deposited in",
+"in the care of" and "Kunsthaus, lent by Roth" can still make an owner of a holder, and give a false
+all-clear.
 
 ### Life dates
 
