@@ -1,4 +1,5 @@
 // One owner's part of a provenance, once it has been read.
+import ./custody { Custody }
 import ./meaning { Meaning }
 
 // A place in the paragraph, in bytes.
@@ -32,7 +33,11 @@ pub data Entry {
   name: Span,
   standing: Standing = :named,
   is_dealer: Bool = false,
+  // The paragraph shows only by a custody that there was such an owner. `name` is that custody's.
+  is_implied: Bool = false,
+  // These include what the dates of the custodies say.
   statements: List<Statement> = [],
+  custodies: List<Custody> = [],
   link: Link = :last,
 }
 

@@ -1,4 +1,5 @@
 // Explains the verdict on a year: why it was given, who had the work, and which words say so.
+import ./custody { OwnersCustody, custodies_in }
 import ./entry { Span }
 import ./grounds {
   are_grounds_between, are_its_grounds, involves, is_about, is_finding_on, is_laid_out,
@@ -32,6 +33,7 @@ pub data Finding {
   owners: List<Int>,
   // The supporting words, in the paragraph's order.
   words: List<Span>,
+  custodies: List<OwnersCustody>,
 }
 
 pub fn finding_on(timeline: Timeline, year: Year) -> Finding {
@@ -50,7 +52,8 @@ pub fn finding_on(timeline: Timeline, year: Year) -> Finding {
     }
   }
 
-  Finding { verdict, reason, words: supporting_words(timeline, year, reason, owners), owners }
+  words = supporting_words(timeline, year, reason, owners)
+  Finding { verdict, reason, owners, words, custodies: custodies_in(timeline.entries, year) }
 }
 
 fn positions(timeline: Timeline) -> List<Int> { List.filled_by(timeline.entries.size, at => at) }

@@ -7,7 +7,7 @@ import ./timeline { Timeline }
 import ./verdict { certain_owners, dispute_over, gap_after, verdict_on }
 import ./years { Year }
 
-// Whether each date is found in its own entry, and only the last entry has no mark after it. The
+// Whether each date leads back to its own owner, and only the last entry has no mark after it. The
 // reader is tested to give nothing else.
 pub spec fn is_laid_out(timeline: Timeline) -> Bool {
   every at, entry in timeline.entries {

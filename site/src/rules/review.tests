@@ -1,4 +1,5 @@
-import ./entry { Entry }
+import ./custody { Custody }
+import ./entry { Entry, Span }
 import ./finding { Reason }
 import ./sketches { Sketch, bought, entries_of, held_by, owner, period, semicolon, until }
 
@@ -73,4 +74,23 @@ test "the passages hold each year once, with its own finding" (sketches: List<Sk
   }
 
   expect unrolled == rows
+}
+
+fn loan(first: Year, last: Year, is_hedged: Bool = false) -> Custody {
+  years = Years(first, last)
+  Custody {
+    kind: :loan,
+    holder: Span { from: 0, to: 0 },
+    is_hedged,
+    stated: years,
+    unhedged: years,
+  }
+}
+
+test "a passage ends where its holders change, and a hedged custody has none" {
+  custodies = [loan(1934, 1936), loan(1936, 1937), loan(1933, 1945, is_hedged: true)]
+  timeline = Timeline([Entry { ..owner([bought(1920), until(1950)]), custodies }])
+  found = passages(review(timeline, Years(1933, 1945)))
+  expect found.map(passage => "{passage.years.label()}: {passage.finding.custodies.size}")
+    == ["1933: 0", "1934–1935: 1", "1936: 2", "1937: 1", "1938–1945: 0"]
 }

@@ -16,9 +16,9 @@ pub fn Timeline.new(take entries: List<Entry>) -> Timeline {
   Timeline { entries, tenures }
 }
 
-// The position of the entry that these words are part of.
+// The position of the owner who has this date. A custody's may stand in the next owner's entry.
 pub fn Timeline.entry_with(self, words: Span) -> Int? {
-  @entries.find_where(entry => entry.words.covers(words))
+  @entries.find_where(entry => entry.statements.any(statement => statement.words == words))
 }
 
 // Whether the owner at this position handed the work straight to the next one.
