@@ -30,7 +30,7 @@ fn about_birth_or_death(tokens: [Token], dates: [DatePhrase]) -> List<Int> {
 
 // As in "from Weiss, who had bought it in 1925". That runs to the end of its parenthesis, or to the
 // owner's name.
-fn about_other_party(tokens: [Token], dates: [DatePhrase], name: Name) -> List<Int> {
+pub fn about_other_party(tokens: [Token], dates: [DatePhrase], name: Name) -> List<Int> {
   var found = List<Int>(), has_party = false, depth = 0, depth_of_who: Int? = none
   for at, token in tokens {
     if token.text == "(" { depth += 1 }

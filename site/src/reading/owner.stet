@@ -16,8 +16,8 @@ import ./seizures { is_seizure_at }
 import ./statements { Outcome, Parts, keeps_by_rule, owes_nothing_to_by, read_dates }
 import ./suffixes { is_suffix }
 import ./ties { is_bare_lot, is_go_between, is_only_tie, is_tied }
-import ./tokens { Token, has_phrase_at, is_capitalized_at, span_of, text_at }
-import ./vocabulary { sense_at, senses_in }
+import ./tokens { Token, is_capitalized_at, span_of, text_at }
+import ./vocabulary { is_auction_house_at, sense_at, senses_in }
 
 // `asides` are the words that say nothing about ownership, such as life dates.
 pub data Owner {
@@ -134,13 +134,9 @@ fn is_auction(tokens: [Token], dates: [DatePhrase], name: Name, is_dealer: Bool)
 
   (is_lot and dates.size == 1)
     or senses_in(words).has(:auction)
-    or auction_houses.any(house => has_phrase_at(words, 0, house))
+    or is_auction_house_at(words, 0)
     or follows_sold(tokens, dates, name.from)
 }
-
-const auction_houses: List<Text> = [
-  "christie's", "sotheby's", "bonhams", "drouot", "hôtel drouot", "dorotheum", "parke - bernet",
-]
 
 fn standing_of(parts: Parts, has_name: Bool) -> Standing {
   for at in 0..parts.tokens.size {

@@ -1,5 +1,5 @@
 // The words of a provenance that are neither names nor dates.
-import ./tokens { Token, text_at }
+import ./tokens { Token, has_phrase_at, text_at }
 
 pub table Sense | phrases: Str {
   getting       | "purchased, purchase, bought, acquired, inherited, commissioned, received, recovered"
@@ -42,6 +42,14 @@ pub fn sense_at(tokens: [Token], at: Int) -> Sense? {
 
 pub fn senses_in(tokens: [Token]) -> List<Sense> {
   List.filled_by(tokens.size, at => sense_at(tokens, at)).filter_map(sense => sense)
+}
+
+const auction_houses: List<Text> = [
+  "christie's", "sotheby's", "bonhams", "drouot", "hôtel drouot", "dorotheum", "parke - bernet",
+]
+
+pub fn is_auction_house_at(tokens: [Token], at: Int) -> Bool {
+  auction_houses.any(house => has_phrase_at(tokens, at, house))
 }
 
 pub fn Sense.is_transfer(self) -> Bool {

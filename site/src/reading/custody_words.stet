@@ -1,0 +1,195 @@
+// Finds the words that tell of a custody in a clause, and the holder that they bring in.
+import ../rules/custody { CustodyKind }
+import ./dates { DatePhrase, is_dated }
+import ./digressions { about_other_party }
+import ./names { Name, end_of_name, find_name, is_lead_in }
+import ./owner_words { kind_of }
+import ./tokens { Token, end_of_phrase, is_capitalized_at, text_at }
+import ./vocabulary { is_auction_house_at, sense_at }
+
+// A link is a word that leads to the holder.
+table Wording    | phrase: Str      | kind: CustodyKind | links: Str {
+  lent           | "lent"           | :loan             | "to"
+  on_loan        | "on loan"        | :loan             | "to"
+  deposited      | "deposited"      | :deposit          | "at with"
+  on_deposit     | "on deposit"     | :deposit          | "at with"
+  stored         | "stored"         | :deposit          | "at with"
+  consigned      | "consigned"      | :consignment      | "to"
+  on_consignment | "on consignment" | :consignment      | "with"
+}
+
+// The tokens `from..to` give a custody's kind.
+data Marker { wording: Wording, from: Int, to: Int }
+
+// A custody's words begin at `from`. `marks` are the positions of those that give its kind.
+pub data Opening { kind: CustodyKind, from: Int, marks: List<Int>, holder: Name }
+
+// The position after both the holder and the words that give the kind.
+pub fn Opening.to(self) -> Int { max(@holder.to, @marks[@marks.size - 1] + 1) }
+
+pub fn may_have_custody(tokens: [Token]) -> Bool { not markers_in(tokens).is_empty() }
+
+pub fn find_openings(tokens: [Token], dates: [DatePhrase]) -> List<Opening> {
+  name = find_name(tokens, dates) else Name { from: tokens.size, to: tokens.size }
+  digressions = Set.of(about_other_party(tokens, dates, name))
+  markers = markers_in(tokens)
+  var found = List<Opening>(), floor = 0
+  for index, marker in markers {
+    // Each looks no further than the markers beside it, so that a long entry is quick to read.
+    words = tokens[..markers.get(index + 1)?.from else tokens.size]
+    if not digressions.has(marker.from)
+        and opening_at(words, dates, marker, floor) is some(opening) {
+      found.push(opening)
+    }
+
+    floor = max(marker.to, found.last()?.to() else 0)
+  }
+
+  found
+}
+
+fn markers_in(tokens: [Token]) -> List<Marker> {
+  var found = List<Marker>()
+  for from in 0..tokens.size {
+    for wording in Wording.all {
+      to = end_of_phrase(tokens, from, wording.phrase) else continue
+      if text_at(tokens, from - 1) is not "not" | "never" {
+        found.push(Marker { wording, from, to })
+      }
+    }
+  }
+
+  found
+}
+
+fn opening_at(tokens: [Token], dates: [DatePhrase], marker: Marker, floor: Int) -> Opening? {
+  link = try link_after(tokens, dates, marker)
+  holder = try holder_after(tokens, dates, link)
+  if marker.wording.kind == :consignment and is_auctioned(tokens, dates, marker, holder) {
+    return none
+  }
+
+  Opening {
+    kind: marker.wording.kind,
+    from: start_of_custody(tokens, dates, marker.from, floor),
+    marks: List.filled_by(marker.to - marker.from, at => marker.from + at) + [link],
+    holder,
+  }
+}
+
+// Dates and a lender may come first, as in "lent in 1935 by Roth to the Kunsthaus".
+fn link_after(tokens: [Token], dates: [DatePhrase], marker: Marker) -> Int? {
+  var at = marker.to
+  while at < tokens.size {
+    if is_dated(dates, at) and not leads_to_event(tokens, at) {
+      at += 1
+    } else if marker.wording.links.words().any(link => link == tokens[at].text) {
+      return at
+    } else if tokens[at].text is "from" | "by" and at + 1 < tokens.size {
+      at = end_of_party(tokens, dates, at + 1)
+    } else if tokens[at].text == "," and tokens[marker.to].text == "," {
+      at += 1
+    } else {
+      break
+    }
+  }
+
+  none
+}
+
+// The "to" of "lent to the 1939 World's Fair" isn't the date's.
+fn leads_to_event(tokens: [Token], at: Int) -> Bool {
+  end_of_phrase(tokens, at, "to the") is some(year)
+    and tokens.get(year)?.kind == :number
+    and tokens.get(year + 1)?.kind == :word
+}
+
+fn holder_after(tokens: [Token], dates: [DatePhrase], link: Int) -> Name? {
+  if leads_to_event(tokens, link) {
+    return Name { from: link + 1, to: end_of_party(tokens, dates, link + 3) }
+  }
+
+  var from = link + 1
+  while text_at(tokens, from) == "(" or sense_at(tokens, from) == :hedge { from += 1 }
+  if tokens.get(from)?.kind != :word or is_dated(dates, from) { return none }
+  Name { from, to: end_of_party(tokens, dates, from) }
+}
+
+// These would be part of an owner's name, but after a holder's they begin the details.
+const details: List<Text> = [
+  "for", "on", "with", "during", "under", "then", "later", "where", "which", "but",
+]
+
+pub fn end_of_party(tokens: [Token], dates: [DatePhrase], from: Int) -> Int {
+  to = end_of_name(tokens, dates, from)
+  for at in from + 1..to {
+    is_detail = details.has(tokens[at].text)
+      or (tokens[at].text == "and" and not is_capitalized_at(tokens, at + 1))
+    if is_detail and not tokens[at].is_capitalized { return at }
+  }
+
+  to
+}
+
+// Whether the work was consigned to an auction, and not just left with a house that holds them.
+fn is_auctioned(tokens: [Token], dates: [DatePhrase], marker: Marker, holder: Name) -> Bool {
+  var follows_date = false
+  for at in holder.from..tokens.size {
+    if at >= holder.to and is_dated(dates, at) { follows_date = true }
+    if tokens[at].text == "lot" { return true }
+    if at == holder.from and marker.wording == :on_consignment { continue }
+    if is_auction_at(tokens, at) { return not follows_date }
+    if sense_at(tokens, at)?.is_verb() else false { break }
+  }
+
+  false
+}
+
+pub fn is_auction_at(tokens: [Token], at: Int) -> Bool {
+  (sense_at(tokens, at) == :auction and text_at(tokens, at - 1) != "for")
+    or is_auction_house_at(tokens, at)
+}
+
+// Takes in the words that lead up to the custody, as in "and possibly on loan". So too the dates of
+// "Roth, from 1935 on loan", but not those of "Roth, 1920 and lent".
+fn start_of_custody(tokens: [Token], dates: [DatePhrase], at: Int, floor: Int) -> Int {
+  if floor == 0 and names_nobody(tokens[..at], dates) { return 0 }
+  from = start_of_preamble(tokens, dates, at, floor)
+  var start = from
+  while start > floor and is_dated(dates, start - 1) { start -= 1 }
+  if start == from or tokens[from].text == "and" { return from }
+  start = start_of_preamble(tokens, dates, start, floor)
+  if text_at(tokens, start - 1) is "," | "(" { start } else { from }
+}
+
+fn start_of_preamble(tokens: [Token], dates: [DatePhrase], to: Int, floor: Int) -> Int {
+  var from = to
+  while from > floor and not is_dated(dates, from - 1) and is_preamble(tokens, from - 1) {
+    from -= 1
+  }
+
+  from
+}
+
+// The first mark of "?, on loan" and "—, on loan" stands for an owner.
+fn names_nobody(words: [Token], dates: [DatePhrase]) -> Bool {
+  for at, word in words {
+    is_mark = word.text is "(" | ")" | "," or (word.text == "?" and text_at(words, at + 1) != ",")
+    if not (is_mark or is_dated(dates, at) or is_preamble(words, at)) { return false }
+  }
+
+  true
+}
+
+const preambles: List<Text> = [
+  "where", "when", "who", "it", "was", "had", "placed", "put", "left", "kept", "held", "remained",
+  "again", "also", "still",
+]
+
+fn is_preamble(tokens: [Token], at: Int) -> Bool {
+  word = tokens[at]
+  is_adverb = word.casing == :lower and kind_of(word) == :plain and word.text.ends_with("ly")
+  is_verb = sense_at(tokens, at)?.is_verb() else false
+  word.kind == :word
+    and (is_adverb or preambles.has(word.text) or (is_lead_in(tokens, at) and not is_verb))
+}
