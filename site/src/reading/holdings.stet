@@ -1,0 +1,142 @@
+// Cuts a custody's words from those that follow it, which are about the owner again.
+import ../rules/custody { CustodyKind }
+import ../rules/entry { Span }
+import ../rules/years { Year }
+import ./custody_words { Opening, end_of_party, is_auction_at }
+import ./dates { DatePhrase, find_dates, is_dated }
+import ./departures { Parties, find_departures }
+import ./names { Name }
+import ./same_party { is_same_party }
+import ./statements { Parts }
+import ./tokens { Token, span_of, text_at }
+import ./vocabulary { sense_at }
+
+// A custody whose dates have yet to be read. The name in its parts is the holder's, and a comma
+// stands for each word that would pass for a transfer.
+pub data Holding { kind: CustodyKind, parts: Parts, words: List<Span> }
+
+pub fn Holding.holder(self) -> List<Token> { @parts.tokens[@parts.name.from..@parts.name.to] }
+
+// `tokens` run from the opening to the next one. Returns the custody and the words after it.
+pub fn cut_holding(
+  tokens: [Token],
+  opening: Opening,
+  owner: [Token],
+  is_own_entry: Bool,
+  this_year: Year,
+) -> (Holding, List<Token>) {
+  dates = find_dates(tokens, this_year)
+  marks = opening.marks.map(at => at - opening.from)
+  name = Name { from: opening.holder.from - opening.from, to: opening.holder.to - opening.from }
+  start = opening.to() - opening.from
+  words = blanked(tokens, marks + handings(tokens, dates, start, owner))
+  end = end_of_custody(words, dates, start, owner, is_own_entry)
+  parts = Parts {
+    tokens: words[..end],
+    dates: dates.filter(date => date.to <= end),
+    name,
+    is_auction: false,
+  }
+
+  (Holding { kind: opening.kind, parts, words: spans_of(tokens, marks) }, tokens[end..])
+}
+
+pub fn blanked(tokens: [Token], positions: [Int]) -> List<Token> {
+  var words: List<Token> = tokens
+  for at in positions { words[at] = comma_at(tokens[at].span) }
+  words
+}
+
+pub fn comma_at(span: Span) -> Token {
+  Token { kind: :mark, text: ",", span, is_capitalized: false, casing: :capitals, inside: "" }
+}
+
+// Words that stand together have one span.
+fn spans_of(tokens: [Token], positions: [Int]) -> List<Span> {
+  var spans = List<Span>()
+  for at in positions {
+    if positions.has(at - 1) and edit spans.last() is some(span) {
+      span = span.joined(tokens[at].span)
+    } else {
+      spans.push(tokens[at].span)
+    }
+  }
+
+  spans
+}
+
+// The positions of the words which say that the holder received the work, or gave it back to its
+// owner. No ownership changes then.
+fn handings(tokens: [Token], dates: [DatePhrase], start: Int, owner: [Token]) -> List<Int> {
+  var found = List<Int>()
+  for at in start..tokens.size {
+    if tokens[at].text is "received" | "withdrawn" | "unsold" { found.push(at) }
+    if tokens[at].text != "returned" { continue }
+    var link = at + 1
+    while is_dated(dates, link) or text_at(tokens, link) == "unsold" { link += 1 }
+    if text_at(tokens, link) != "to" or link + 1 == tokens.size {
+      found.push(at)
+      continue
+    }
+
+    to = end_of_party(tokens, dates, link + 1)
+    if is_same_party(tokens[link + 1..to], owner) {
+      found.push(at)
+      for position in link..to { found.push(position) }
+    }
+  }
+
+  found
+}
+
+// A custody ends with its parenthesis, or before the phrase that tells what else befell the work.
+fn end_of_custody(
+  tokens: [Token],
+  dates: [DatePhrase],
+  start: Int,
+  owner: [Token],
+  is_own_entry: Bool,
+) -> Int {
+  departure = find_departures(tokens, dates, start, Parties { owner, previous: [] }).first()?.words
+  var phrase = start, depth = 0
+  for at, token in tokens {
+    if token.text == "(" { depth += 1 }
+    if token.text == ")" { depth -= 1 }
+    if at < start { continue }
+    if depth < 0 or token.text == ";" { return at }
+    if is_dated(dates, at) {
+      if not is_own_entry and is_second_end(tokens, dates, at) { return at }
+      phrase = at + 1
+    } else if departure?.from == token.span.from or turns_to_owner(tokens, at, is_own_entry) {
+      return phrase
+    } else if token.text is "," | "(" | "and" | "but" {
+      phrase = at
+    } else if token.is_capitalized or token.text == ")" {
+      phrase = at + 1
+    }
+  }
+
+  tokens.size
+}
+
+fn turns_to_owner(tokens: [Token], at: Int, is_own_entry: Bool) -> Bool {
+  sense = sense_at(tokens, at) else return is_auction_at(tokens, at)
+
+  // As in "with an option to purchase" and "as a promised gift".
+  is_to_come = tokens[at].text is "purchase" | "gift" | "bequest"
+    and text_at(tokens, at - 1) is "to" | "for" | "promised" | "intended"
+  is_sighting = sense == :sighting and tokens[at].text is not "loan" | "inventory"
+  (sense.is_transfer() and not is_to_come)
+    or is_auction_at(tokens, at)
+    or (is_sighting and not is_own_entry)
+}
+
+// The last date of "Roth, lent to the Kunsthaus, 1930–40, until 1950" can only be Roth's.
+fn is_second_end(tokens: [Token], dates: [DatePhrase], at: Int) -> Bool {
+  index = dates.partition_point(date => date.to <= at)
+  previous = dates.get(index - 1) else return false
+  dates[index].has(:until)
+    and previous.has(:until)
+    and previous.to == at - 1
+    and tokens[at - 1].text == ","
+}
