@@ -12,7 +12,9 @@ import ./remark { Remark }
 import ./shortened { written_out }
 import ./tokens { Token, is_capitalized_at, parenthesis_at, span_of, text_at }
 
-pub data Clause { tokens: List<Token>, link: Link }
+// The words from the byte `sequel_from` on came after a custody, so the owner's name isn't among
+// them.
+pub data Clause { tokens: List<Token>, link: Link, sequel_from: Size? = none }
 
 pub fn split_clauses(all_tokens: [Token], edit remarks: List<Remark>) -> List<Clause> {
   tokens = written_out(with_qualifiers_freed(without_unmatched(all_tokens, edit remarks)))

@@ -9,7 +9,7 @@ pub fn owners_in(paragraph: Str) -> Text {
   reading = read_paragraph(paragraph, 2027)
   var shown = ""
   for entry in reading.timeline.entries {
-    shown.add(reading.words(entry.name))
+    shown.add(if entry.is_implied { "someone" } else { reading.words(entry.name) })
     if entry.is_dealer { shown.add(" [dealer]") }
     if entry.standing != :named { shown.add(" [{entry.standing.name}]") }
     shown.add(match entry.link {
@@ -37,6 +37,20 @@ pub fn concerns_in(paragraph: Str) -> List<Concern> {
 // When each owner got the work, and when it left.
 pub fn dates_in(paragraph: Str) -> List<Text> {
   owner_rows(read_paragraph(paragraph, 2027), 2027).map(row => row.dates)
+}
+
+// Each owner's custodies, with the years of their bars. A "?" marks a bar that's only possible.
+pub fn custodies_of(paragraph: Str) -> List<Text> {
+  reading = read_paragraph(paragraph, 2027)
+  reading.timeline.entries.map(
+    entry => entry.custodies
+      .map(custody => {
+        years = custody.stated.map(it => " {it.label()}") else ""
+        is_hedged = custody.is_hedged or custody.sure_years() != custody.stated
+        "{custody.kind.name} {reading.words(custody.holder)}{years}{if is_hedged { "?" } else { "" }}"
+      })
+      .join(", ")
+  )
 }
 
 // Whether any year at all is contradictory.

@@ -13,9 +13,18 @@ import ./vocabulary { sense_at }
 
 // A custody whose dates have yet to be read. The name in its parts is the holder's, and a comma
 // stands for each word that would pass for a transfer.
-pub data Holding { kind: CustodyKind, parts: Parts, words: List<Span> }
+pub data Holding {
+  kind: CustodyKind,
+  parts: Parts,
+  words: List<Span>,
+  // It ends the paragraph.
+  is_final: Bool = false,
+}
 
-pub fn Holding.holder(self) -> List<Token> { @parts.tokens[@parts.name.from..@parts.name.to] }
+pub fn Holding.holder(self) -> List<Token> { @parts.name_words() }
+
+// The holder's name, and the words that give the kind.
+pub fn Holding.title(self) -> Span { span_of(@holder()).joined(@words[0]) }
 
 // `tokens` run from the opening to the next one. Returns the custody and the words after it.
 pub fn cut_holding(
@@ -36,6 +45,7 @@ pub fn cut_holding(
     dates: dates.filter(date => date.to <= end),
     name,
     is_auction: false,
+    is_custody: true,
   }
 
   (Holding { kind: opening.kind, parts, words: spans_of(tokens, marks) }, tokens[end..])

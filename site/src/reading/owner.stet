@@ -1,12 +1,14 @@
 // Reads one clause into an entry, and notes whatever it set aside or had doubts about.
 import ../rules/entry { Entry, Span, Standing, Statement }
 import ../rules/meaning { Meaning }
+import ../rules/tenure { stated_tenure }
 import ../rules/years { Year, Years, distant_future, distant_past }
 import ./agents { with_agents_as_sources }
 import ./clauses { Clause }
+import ./custodies { read_custody }
 import ./dates { DatePhrase, find_dates, is_dated }
 import ./departures { Departure, Parties, find_departures, losses_before }
-import ./inner_marks { inner_marks }
+import ./holdings { Holding }
 import ./life_dates { Life, split_life_dates }
 import ./names { Name, find_name, follows_sold }
 import ./naming { is_anonymous, is_full_name, is_one_sale, is_present_owner }
@@ -30,6 +32,8 @@ pub data Owner {
   is_tied: Bool,
   departures: List<Departure>,
   earlier_losses: List<Departure>,
+  // The year of a departure, if the owner's statements would let the work stay any longer.
+  lost_in: Year? = none,
   asides: List<Span> = [],
   remarks: List<Remark> = [],
 }
@@ -43,7 +47,7 @@ pub fn read_owner(clause: Clause, previous: read Owner?, this_year: Year) -> Own
 
   (written, lives) = split_life_dates(clause.tokens)
   words = span_of(clause.tokens)
-  parts = parts_of(written, previous?.name else [], this_year)
+  parts = parts_of(written, previous?.name else [], this_year, sequel_from: clause.sequel_from)
   (tokens, name) = (parts.tokens, parts.name)
   is_nameless = name.from == name.to
   is_dealer = is_in_parentheses(tokens, name.from)
@@ -72,14 +76,24 @@ pub fn read_owner(clause: Clause, previous: read Owner?, this_year: Year) -> Own
 
   owner.add_dates(parts, outcomes, this_year)
   owner.add_remarks(parts)
-  owner.add_inner_marks(clause)
+  if year_of_departure(parts, this_year) is some(year)
+      and year < stated_tenure(owner.entry).end.latest.year {
+    owner.lost_in = year
+  }
+
   owner
 }
 
 // Finds the parts of an entry whose life dates have been taken out.
-pub fn parts_of(written: [Token], previous_name: [Token], this_year: Year) -> Parts {
+pub fn parts_of(
+  written: [Token],
+  previous_name: [Token],
+  this_year: Year,
+  sequel_from: Size? = none,
+) -> Parts {
   dates = find_dates(written, this_year)
-  name = find_name(written, dates) else Name { from: written.size, to: written.size }
+  own = written.partition_point(token => token.span.from < (sequel_from else token.span.to))
+  name = find_name(written[..own], dates) else Name { from: own, to: own }
   tokens = with_agents_as_sources(written, name.to)
   parties = Parties { owner: tokens[name.from..name.to], previous: previous_name }
   Parts {
@@ -106,6 +120,28 @@ pub fn Owner.pass_to(edit self, next: Owner) {
     @remarks.push(Remark { concern: :lost_between, words: loss.words })
     @entry.link = :gap(mark)
   }
+}
+
+pub fn Owner.add_custody(edit self, holding: Holding, this_year: Year) {
+  held = read_custody(holding, @lost_in, this_year)
+  @entry.custodies.push(held.custody)
+  @entry.statements.extend(held.statements)
+  @asides.extend(held.asides)
+  @remarks.extend(held.remarks)
+}
+
+// The first year that's given with the first departure or after it, even in square brackets.
+fn year_of_departure(parts: Parts, this_year: Year) -> Year? {
+  from = (try parts.departures.first()).words.from
+  words = parts.tokens
+    .filter(token => from <= token.span.from)
+    .flat_map(token => if token.kind == :aside {
+      token.words_inside()
+    } else {
+      List.filled(1, token)
+    })
+
+  (try find_dates(words, this_year).first()).years.last
 }
 
 fn Owner.follows(self, departure: Departure) -> Bool {
@@ -139,11 +175,16 @@ fn is_auction(tokens: [Token], dates: [DatePhrase], name: Name, is_dealer: Bool)
 }
 
 fn standing_of(parts: Parts, has_name: Bool) -> Standing {
+  if has_doubt(parts) { return :doubtful }
+  if has_name { :named } else { :unnamed }
+}
+
+pub fn has_doubt(parts: Parts) -> Bool {
   for at in 0..parts.tokens.size {
-    if doubts_owner(parts, at) { return :doubtful }
+    if doubts_owner(parts, at) { return true }
   }
 
-  if has_name { :named } else { :unnamed }
+  false
 }
 
 fn is_named(parts: Parts, outcomes: [Outcome], are_ties_named: Bool) -> Bool {
@@ -235,27 +276,30 @@ fn Owner.words_for_today(self, parts: Parts) -> Span? {
 fn Owner.add_remarks(edit self, parts: Parts) {
   claim identical(@entry, old @entry)
 
+  note_words(parts, edit @asides, edit @remarks)
+  starts = @entry.statements.filter(statement => gives_start(statement.meaning))
+  if starts.get(1) is some(second) {
+    @remarks.push(Remark { concern: :two_owners, words: second.words })
+  }
+}
+
+pub fn note_words(parts: Parts, edit asides: List<Span>, edit remarks: List<Remark>) {
   for at, token in parts.tokens {
     if looks_like_year(token) and not is_dated(parts.dates, at) {
       if is_other_number(parts.tokens, at) {
-        @asides.push(token.span)
+        asides.push(token.span)
       } else {
-        @remarks.push(Remark { concern: :unread_year, words: token.span })
+        remarks.push(Remark { concern: :unread_year, words: token.span })
       }
     }
 
     if suggests_force(parts.tokens, at) {
-      @remarks.push(Remark { concern: :seizure, words: token.span })
+      remarks.push(Remark { concern: :seizure, words: token.span })
     }
 
     if at >= parts.name.to and introduces_buyer(parts, at) {
-      @remarks.push(Remark { concern: :another_owner, words: span_of(parts.tokens[at..at + 3]) })
+      remarks.push(Remark { concern: :another_owner, words: span_of(parts.tokens[at..at + 3]) })
     }
-  }
-
-  starts = @entry.statements.filter(statement => gives_start(statement.meaning))
-  if starts.get(1) is some(second) {
-    @remarks.push(Remark { concern: :two_owners, words: second.words })
   }
 }
 
@@ -266,16 +310,6 @@ fn suggests_force(tokens: [Token], at: Int) -> Bool {
   }
 
   is_seizure_at(tokens, at) or tokens[at].text is "forced" | "duress"
-}
-
-fn Owner.add_inner_marks(edit self, clause: Clause) {
-  for mark in inner_marks(clause) {
-    if mark.may_hide_owner {
-      @remarks.push(Remark { concern: :inner_mark, words: mark.words })
-    } else {
-      @asides.push(mark.words)
-    }
-  }
 }
 
 // "After 1920 and before 1925" is a single start, so an open-ended date isn't counted.

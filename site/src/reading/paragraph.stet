@@ -3,6 +3,8 @@ import ../rules/entry { Span }
 import ../rules/timeline { Timeline }
 import ../rules/years { Year }
 import ./clauses { split_clauses }
+import ./drafts { drafts_of }
+import ./inner_marks { inner_marks }
 import ./lifetimes { remark_on_life }
 import ./owner { Owner, read_owner }
 import ./remark { Remark }
@@ -18,9 +20,13 @@ pub fn read_paragraph(text: Str, this_year: Year) -> Reading {
 
   tokens = tokenize(text[..end])
   has_heading = tokens.first()?.text == "provenance"
+  clauses = split_clauses(tokens[if has_heading { 1 } else { 0 }..], edit remarks)
   var owners = List<Owner>()
-  for clause in split_clauses(tokens[if has_heading { 1 } else { 0 }..], edit remarks) {
-    owner = read_owner(clause, owners.last(), this_year)
+  for draft in drafts_of(clauses, this_year) {
+    var owner = read_owner(draft.clause, owners.last(), this_year)
+    owner.entry.is_implied = draft.is_implied
+    owner.remarks.extend(draft.remarks)
+    for holding in draft.holdings { owner.add_custody(holding, this_year) }
     if edit owners.last() is some(previous) { previous.pass_to(owner) }
     owners.push(owner)
   }
@@ -31,6 +37,14 @@ pub fn read_paragraph(text: Str, this_year: Year) -> Reading {
     remarks.extend(owner.remarks)
     if remark_on_life(text, owner, timeline.tenures[at], this_year) is some(remark) {
       remarks.push(remark)
+    }
+  }
+
+  for mark in clauses.flat_map(inner_marks) {
+    if mark.may_hide_owner {
+      remarks.push(Remark { concern: :inner_mark, words: mark.words })
+    } else {
+      asides.push(mark.words)
     }
   }
 

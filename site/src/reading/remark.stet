@@ -12,6 +12,7 @@ pub type Concern =
   | another_owner
   | went_elsewhere
   | lost_between
+  | held_after_loss
   | short_life
   | held_after_death
   | seizure
@@ -29,6 +30,7 @@ pub table advice(concern: Concern) -> Str {
   :another_owner    => "seems to bring in another owner, who needs an entry of their own."
   :went_elsewhere   => "doesn’t lead to the next owner, so the semicolon after it was read as a possible gap."
   :lost_between     => "comes between two owners, so the semicolon before it was read as a possible gap."
+  :held_after_loss  => "comes after the work left its owner, so it was read as an unnamed owner’s, after a possible gap."
   :short_life       => "was read as life dates. If they’re years of ownership, put them after a comma."
   :held_after_death => "has this owner dead before the work left them. Was it with an estate?"
   :seizure          => "suggests a forced loss. A documented year isn’t always a lawful one."

@@ -6,7 +6,8 @@ import ./tokens { Token, text_at }
 // "Roth" is Hugo Roth, while "Karl Roth" and "the heirs of Roth" aren't.
 pub fn is_same_party(party: [Token], name: [Token]) -> Bool {
   (said, known) = (telling_words(party), telling_words(name))
-  adds_only_names = said.all(word => is_among(word, known) or kind_of(word) is :own | :place | :letter)
+  adds_only_names =
+    said.all(word => is_among(word, known) or kind_of(word) is :own | :place | :letter)
   said.all(word => is_among(word, known))
     or (not known.is_empty() and known.all(word => is_among(word, said)) and adds_only_names)
 }

@@ -20,7 +20,11 @@ pub data Parts {
   name: Name,
   is_auction: Bool,
   departures: List<Departure> = [],
+  // The words are a custody's, and the name is its holder's.
+  is_custody: Bool = false,
 }
+
+pub fn Parts.name_words(self) -> List<Token> { @tokens[@name.from..@name.to] }
 
 // The brief's rule: a purchase takes its years only from phrases that have no "by". A range such as
 // "purchased 1931–32" has two phrases, and any other purchase has one.
@@ -51,6 +55,7 @@ pub fn read_dates(parts: Parts) -> List<Outcome> {
     }
 
     previous = parts.context_of(at, is_first, lead_in, previous)
+    if parts.is_custody and previous.role != :unclear { previous.role = :sighted }
     if digressions.has(date.from) { previous.role = :unclear }
     outcome = parts.outcome_of(at, is_first, previous)
     if outcome is :stated(_) { is_first = false }

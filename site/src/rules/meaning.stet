@@ -18,6 +18,15 @@ pub fn Meaning.years(self) -> Years {
   }
 }
 
+// The same years, but said only to be a time when the owner had the work.
+pub fn Meaning.as_sighting(self) -> Meaning {
+  match self {
+    :acquired(years) | :auctioned(years) => :seen(years)
+    :parted(years) => :still_held(years)
+    :held_by(_) | :still_held(_) | :seen(_) => self
+  }
+}
+
 // Whether the phrase would be true of an owner who had the work from `start` to `end`.
 pub spec fn is_true_of(meaning: Meaning, start: Year, end: Year) -> Bool {
   match meaning {

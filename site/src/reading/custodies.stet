@@ -1,0 +1,95 @@
+// Reads a custody's dates, as what they say of its owner and as the years of its bar.
+import ../rules/custody { Custody }
+import ../rules/entry { Span, Statement }
+import ../rules/years { Year, Years, distant_future, distant_past }
+import ./dates { DatePhrase, circa_margin }
+import ./holdings { Holding }
+import ./owner { has_doubt, note_words }
+import ./remark { Remark }
+import ./statements { Outcome, Parts, read_dates }
+import ./tokens { span_of }
+
+pub data CustodyReading {
+  custody: Custody,
+  statements: List<Statement>,
+  asides: List<Span>,
+  remarks: List<Remark>,
+}
+
+// `lost_in` is the year in which the work is said to have left the owner, if nothing else will
+// stop a later date from keeping it with them.
+pub fn read_custody(holding: Holding, lost_in: Year?, this_year: Year) -> CustodyReading {
+  parts = holding.parts
+  is_hedged = has_doubt(parts)
+  var asides = parts.tokens.filter(token => token.kind == :aside).map(token => token.span)
+  var remarks = List<Remark>()
+  note_words(parts, edit asides, edit remarks)
+
+  var said = List<Statement>()
+  for outcome in read_dates(parts) {
+    match outcome {
+      :stated(statement) if statement.meaning.years().first > this_year =>
+        remarks.push(Remark { concern: :future_year, words: statement.words })
+      :stated(statement) => said.push(statement)
+      :life_date(words) => asides.push(words)
+      :unread(words) => remarks.push(Remark { concern: :unread_year, words })
+    }
+  }
+
+  if holding.is_final and since_when(parts, said) is some(words) {
+    said.push(Statement { meaning: :still_held(Years.only(this_year)), words })
+  }
+
+  statements = said.map(statement => Statement {
+    meaning: statement.meaning.as_sighting(),
+    words: statement.words,
+    is_hedged: is_hedged or statement.is_hedged or outlasts(statement, lost_in),
+  })
+
+  custody = Custody {
+    kind: holding.kind,
+    holder: span_of(holding.holder()),
+    words: holding.words,
+    is_hedged,
+    stated: stated_years(parts, statements),
+    unhedged: stated_years(parts, statements.filter(statement => not statement.is_hedged)),
+  }
+
+  CustodyReading { custody, statements, asides, remarks }
+}
+
+// As the "45" of "stored with Schenker, 1939–45, lost 1941" does.
+fn outlasts(statement: Statement, lost_in: Year?) -> Bool {
+  lost_in is some(year) and year < statement.meaning.years().first
+}
+
+// The words of a last date such as "since 1960", unless it's hedged.
+fn since_when(parts: Parts, statements: [Statement]) -> Span? {
+  (date, statement) = (try parts.dates.last(), try statements.last())
+  since = parts.tokens[date.from]
+  is_since = since.text == "since" and statement.words.covers(since.span)
+  if is_since and not statement.is_hedged { statement.words } else { none }
+}
+
+fn stated_years(parts: Parts, statements: [Statement]) -> Years? {
+  years = statements.map(statement => years_stated_by(parts, statement))
+  Years(try years.map(it => it.first).min(), try years.map(it => it.last).max())
+}
+
+// The years without the room that's allowed around them. "Before 1935" states 1934, and "c. 1935"
+// states 1935.
+fn years_stated_by(parts: Parts, statement: Statement) -> Years {
+  years = statement.meaning.years()
+  if years.first == distant_past { return Years.only(years.last) }
+  if years.last == distant_future { return Years.only(years.first) }
+
+  // The two halves of a range have the same words.
+  at = parts.dates.partition_point(date => parts.tokens[date.to - 1].span.to < statement.words.to)
+  is_circa =
+    parts.dates[max(at - 1, 0)..at + 1].any(date => date.years == years and date.has(:about))
+  if is_circa and years.count() > 2 * circa_margin {
+    return Years(years.first + circa_margin, years.last - circa_margin)
+  }
+
+  years
+}

@@ -1,0 +1,172 @@
+// Sorts the clauses into owners. A custody goes to the owner whose it is, and so do the words after
+// it, so that a loss or a sale reads there as it would in the owner's own entry.
+import ../rules/entry { Link, Span }
+import ../rules/years { Year }
+import ./clauses { Clause }
+import ./custody_words { find_openings, may_have_custody }
+import ./dates { find_dates }
+import ./departures { Parties, find_departures }
+import ./holdings { Holding, comma_at, cut_holding }
+import ./life_dates { split_life_dates }
+import ./names { find_name }
+import ./naming { is_anonymous }
+import ./owner { parts_of }
+import ./remark { Remark }
+import ./statements { Parts }
+import ./tokens { Token, span_of }
+
+// All that's said of one owner. The clause has none of the custodies' words.
+pub data Draft {
+  clause: Clause,
+  holdings: List<Holding> = [],
+  is_implied: Bool = false,
+  remarks: List<Remark> = [],
+}
+
+pub fn drafts_of(clauses: [Clause], this_year: Year) -> List<Draft> {
+  var sorter = Sorter { this_year }
+  for clause in clauses { sorter.add(clause) }
+  sorter.drafts
+}
+
+// The latest owner, as far as the words have been read. An auction keeps no work.
+data Keeper { parties: Parties, has_left: Bool, is_auction: Bool }
+
+// `keeper` is worked out only when a custody needs it, since that takes a reading of the entry.
+type Sorter { this_year: Year, drafts: List<Draft> = [], keeper: Keeper? = none }
+
+fn Sorter.add(edit self, clause: Clause) {
+  tokens = clause.tokens
+  openings = if may_have_custody(tokens) {
+    find_openings(tokens, find_dates(tokens, @this_year))
+  } else {
+    []
+  }
+
+  first = openings.first() else return @open(Draft { clause })
+  head = tokens[..first.from]
+  is_own_entry = head.is_empty() or (@is_open() and is_only_loss(head, @this_year))
+  if is_own_entry {
+    @tell(head)
+  } else {
+    @open(Draft { clause: Clause { ..clause, tokens: head } })
+  }
+
+  for at, opening in openings {
+    to = openings.get(at + 1)?.from else tokens.size
+    owner = @latest()?.parties.owner else []
+    var (holding, rest) =
+      cut_holding(tokens[opening.from..to], opening, owner, is_own_entry, @this_year)
+    holding.is_final =
+      clause.link == :last and to == tokens.size and rest.all(token => token.kind == :mark)
+    if opening.from == 0 {
+      @hold_after_mark(holding)
+    } else {
+      @hold_within_entry(holding, mark_before(tokens, opening.from))
+    }
+
+    @set_link(clause.link)
+    @tell(rest)
+  }
+}
+
+fn Sorter.open(edit self, draft: Draft) {
+  @drafts.push(draft)
+  @keeper = none
+}
+
+// Whether a semicolon follows the latest owner.
+fn Sorter.is_open(self) -> Bool { @drafts.last()?.clause.link is some(:direct(_)) }
+
+fn Sorter.set_link(edit self, link: Link) { @drafts[@drafts.size - 1].clause.link = link }
+
+fn Sorter.latest(edit self) -> Keeper? {
+  if @keeper is none and @drafts.last() is some(draft) {
+    previous = if @drafts.get(@drafts.size - 2) is some(earlier) {
+      parts_in(earlier, [], @this_year).name_words()
+    } else {
+      []
+    }
+
+    parts = parts_in(draft, previous, @this_year)
+    @keeper = Keeper {
+      parties: Parties { owner: parts.name_words(), previous },
+      has_left: not parts.departures.is_empty(),
+      is_auction: parts.is_auction,
+    }
+  }
+
+  @keeper
+}
+
+fn parts_in(draft: Draft, previous_name: [Token], this_year: Year) -> Parts {
+  written = split_life_dates(draft.clause.tokens).0
+  parts_of(written, previous_name, this_year, sequel_from: draft.clause.sequel_from)
+}
+
+fn Keeper.could_lend(self) -> Bool { not @has_left and not @is_auction }
+
+// For a custody that begins its entry.
+fn Sorter.hold_after_mark(edit self, take holding: Holding) {
+  could_lend = @latest()?.could_lend() else false
+  if could_lend and @drafts.last()?.clause.link is some(:direct(semicolon)) {
+    holding.words.push(semicolon)
+  } else {
+    @open(implied_by(holding))
+  }
+
+  @drafts[@drafts.size - 1].holdings.push(holding)
+}
+
+// For any other. `mark` will stand for the gap, if it takes a new owner.
+fn Sorter.hold_within_entry(edit self, holding: Holding, mark: Span) {
+  keeper = @latest() else panic("the entry's earlier words have an owner")
+  if not keeper.could_lend() {
+    @set_link(:gap(mark))
+    @open(implied_by(holding))
+    if keeper.has_left {
+      @drafts[@drafts.size - 1].remarks.push(Remark {
+        concern: :held_after_loss,
+        words: holding.title(),
+      })
+    }
+  }
+
+  @drafts[@drafts.size - 1].holdings.push(holding)
+}
+
+// Adds words to the latest owner's entry.
+fn Sorter.tell(edit self, words: [Token]) {
+  from = words.first()?.span.from else return
+  var keeper = @latest() else panic("only an owner is told of")
+  departures = find_departures(words, find_dates(words, @this_year), 0, keeper.parties)
+  keeper.has_left = keeper.has_left or not departures.is_empty()
+  @keeper = keeper
+
+  edit clause = @drafts[@drafts.size - 1].clause
+  clause.sequel_from = clause.sequel_from else from
+  clause.tokens.push(comma_at(Span { from, to: from }))
+  clause.tokens.extend(words)
+}
+
+// The owner is read as if the paragraph had called them "unknown".
+fn implied_by(holding: Holding) -> Draft {
+  name = Token { ..comma_at(holding.title()), kind: :word, text: "unknown", casing: :lower }
+  Draft { clause: Clause { tokens: [name], link: :last }, is_implied: true }
+}
+
+// The comma before this position, or else the point where one would be.
+fn mark_before(tokens: [Token], at: Int) -> Span {
+  from = tokens[at].span.from
+  if tokens[at - 1].text == "," { tokens[at - 1].span } else { Span { from, to: from } }
+}
+
+// As in "looted 1941, stored with Schenker", which brings in no owner of its own.
+fn is_only_loss(words: [Token], this_year: Year) -> Bool {
+  dates = find_dates(words, this_year)
+  loss =
+    find_departures(words, dates, 0, Parties { owner: [], previous: [] }).first() else return false
+  if loss.cause is not :loss | :seizure(_) { return false }
+  name = find_name(words, dates) else return true
+  loss.words.from <= words[name.from].span.from and is_anonymous(words[name.from..name.to])
+}
