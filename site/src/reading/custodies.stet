@@ -3,11 +3,14 @@ import ../rules/custody { Custody }
 import ../rules/entry { Span, Statement }
 import ../rules/years { Year, Years, distant_future, distant_past }
 import ./dates { DatePhrase, circa_margin }
-import ./holdings { Holding }
+import ./holdings { Holding, blanked }
+import ./life_dates { life_dates_at }
+import ./lifetimes { shortest_likely_life }
 import ./owner { has_doubt, note_words }
 import ./remark { Remark }
+import ./shared_ranges { shared_range_at }
 import ./statements { Outcome, Parts, read_dates }
-import ./tokens { span_of }
+import ./tokens { parenthesis_at, span_of }
 
 pub data CustodyReading {
   custody: Custody,
@@ -19,10 +22,14 @@ pub data CustodyReading {
 // `lost_in` is the year in which the work is said to have left the owner, if nothing else will
 // stop a later date from keeping it with them.
 pub fn read_custody(holding: Holding, lost_in: Year?, this_year: Year) -> CustodyReading {
-  parts = holding.parts
+  (parts, lives) = without_lives(holding.parts)
   is_hedged = has_doubt(parts)
-  var asides = parts.tokens.filter(token => token.kind == :aside).map(token => token.span)
+  var asides = lives + parts.tokens.filter(token => token.kind == :aside).map(token => token.span)
   var remarks = List<Remark>()
+  if parts.dates.is_empty() and lives.first() is some(words) {
+    remarks.push(Remark { concern: :short_life, words })
+  }
+
   note_words(parts, edit asides, edit remarks)
 
   var said = List<Statement>()
@@ -56,6 +63,31 @@ pub fn read_custody(holding: Holding, lost_in: Year?, this_year: Year) -> Custod
   }
 
   CustodyReading { custody, statements, asides, remarks }
+}
+
+// Sets aside the life dates of a holder or a lender. A short range in parentheses is the custody's.
+fn without_lives(parts: Parts) -> (Parts, List<Span>) {
+  var lives = List<Span>(), positions = List<Int>()
+  for at in 0..parts.tokens.size {
+    inside = parenthesis_at(parts.tokens, at) else continue
+    to = at + inside.size + 2
+    if at <= parts.name.from < to { continue }
+    is_plain = life_dates_at(parts.tokens, at, true) is not none
+    is_life = match shared_range_at(parts.tokens, at) {
+      some(range) => range.last - range.first >= shortest_likely_life
+        and (is_plain or parts.dates.any(date => date.from >= to))
+      none => is_plain
+    }
+
+    if is_life {
+      lives.push(span_of(inside))
+      for position in at..to { positions.push(position) }
+    }
+  }
+
+  set_aside = Set.of(positions)
+  dates = parts.dates.filter(date => not set_aside.has(date.from))
+  (Parts { ..parts, tokens: blanked(parts.tokens, positions), dates }, lives)
 }
 
 // As the "45" of "stored with Schenker, 1939–45, lost 1941" does.

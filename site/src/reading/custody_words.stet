@@ -4,7 +4,7 @@ import ./dates { DatePhrase, is_dated }
 import ./digressions { about_other_party }
 import ./names { Name, end_of_name, find_name, is_lead_in }
 import ./owner_words { kind_of }
-import ./tokens { Token, end_of_phrase, is_capitalized_at, text_at }
+import ./tokens { Token, end_of_phrase, is_capitalized_at, parenthesis_at, text_at }
 import ./vocabulary { is_auction_house_at, sense_at }
 
 // A link is a word that leads to the holder.
@@ -87,6 +87,8 @@ fn link_after(tokens: [Token], dates: [DatePhrase], marker: Marker) -> Int? {
       return at
     } else if tokens[at].text is "from" | "by" and at + 1 < tokens.size {
       at = end_of_party(tokens, dates, at + 1)
+    } else if parenthesis_at(tokens, at) is some(inside) {
+      at += inside.size + 2
     } else if tokens[at].text == "," and tokens[marker.to].text == "," {
       at += 1
     } else {

@@ -8,10 +8,15 @@ import ./suffixes { is_suffix }
 import ./tokens { Token, has_phrase_at, is_capitalized_at, text_at }
 import ./vocabulary { sense_at }
 
-// The positions of those words.
-pub fn find_digressions(tokens: [Token], dates: [DatePhrase], name: Name) -> Set<Int> {
+// The positions of those words. If the name is a holder's, it's itself another party's.
+pub fn find_digressions(
+  tokens: [Token],
+  dates: [DatePhrase],
+  name: Name,
+  is_holder: Bool,
+) -> Set<Int> {
   Set.of(
-    about_other_party(tokens, dates, name)
+    about_other_party(tokens, dates, name, is_holder: is_holder)
       + about_other_matter(tokens, dates, name)
       + about_birth_or_death(tokens, dates)
   )
@@ -30,12 +35,17 @@ fn about_birth_or_death(tokens: [Token], dates: [DatePhrase]) -> List<Int> {
 
 // As in "from Weiss, who had bought it in 1925". That runs to the end of its parenthesis, or to the
 // owner's name.
-pub fn about_other_party(tokens: [Token], dates: [DatePhrase], name: Name) -> List<Int> {
+pub fn about_other_party(
+  tokens: [Token],
+  dates: [DatePhrase],
+  name: Name,
+  is_holder: Bool = false,
+) -> List<Int> {
   var found = List<Int>(), has_party = false, depth = 0, depth_of_who: Int? = none
   for at, token in tokens {
     if token.text == "(" { depth += 1 }
     if token.text == ")" { depth -= 1 }
-    if at == name.from { has_party = false }
+    if at == name.from { has_party = is_holder }
     if at == name.from or depth < (depth_of_who else depth) { depth_of_who = none }
     if not is_dated(dates, at) and brings_in_party(tokens, at) { has_party = true }
     if has_party and token.text is "who" | "which" { depth_of_who = depth_of_who else depth }

@@ -12,6 +12,7 @@ import ./names { find_name }
 import ./naming { is_anonymous }
 import ./owner { parts_of }
 import ./remark { Remark }
+import ./same_party { is_same_party }
 import ./statements { Parts }
 import ./tokens { Token, span_of }
 
@@ -30,7 +31,7 @@ pub fn drafts_of(clauses: [Clause], this_year: Year) -> List<Draft> {
 }
 
 // The latest owner, as far as the words have been read. An auction keeps no work.
-data Keeper { parties: Parties, has_left: Bool, is_auction: Bool }
+data Keeper { parties: Parties, has_left: Bool = false, is_auction: Bool = false }
 
 // `keeper` is worked out only when a custody needs it, since that takes a reading of the entry.
 type Sorter { this_year: Year, drafts: List<Draft> = [], keeper: Keeper? = none }
@@ -59,12 +60,7 @@ fn Sorter.add(edit self, clause: Clause) {
       cut_holding(tokens[opening.from..to], opening, owner, is_own_entry, @this_year)
     holding.is_final =
       clause.link == :last and to == tokens.size and rest.all(token => token.kind == :mark)
-    if opening.from == 0 {
-      @hold_after_mark(holding)
-    } else {
-      @hold_within_entry(holding, mark_before(tokens, opening.from))
-    }
-
+    @hold(holding, if opening.from == 0 { none } else { mark_before(tokens, opening.from) })
     @set_link(clause.link)
     @tell(rest)
   }
@@ -104,35 +100,40 @@ fn parts_in(draft: Draft, previous_name: [Token], this_year: Year) -> Parts {
   parts_of(written, previous_name, this_year, sequel_from: draft.clause.sequel_from)
 }
 
-fn Keeper.could_lend(self) -> Bool { not @has_left and not @is_auction }
+// `inner_mark` is none if the custody begins its entry. Otherwise it stands for the gap before any
+// new owner.
+fn Sorter.hold(edit self, take holding: Holding, inner_mark: Span?) {
+  keeper = @latest() else Keeper { parties: Parties { owner: [], previous: [] } }
+  stranger = holding.lenders
+    .filter(lender => not is_same_party(lender, keeper.parties.owner))
+    .map(lender => span_of(lender))
+    .first()
+  is_joined = inner_mark is not none or @is_open()
+  if is_joined and not keeper.has_left and not keeper.is_auction and stranger is none {
+    if inner_mark is none and @drafts.last()?.clause.link is some(:direct(semicolon)) {
+      holding.words.push(semicolon)
+    }
 
-// For a custody that begins its entry.
-fn Sorter.hold_after_mark(edit self, take holding: Holding) {
-  could_lend = @latest()?.could_lend() else false
-  if could_lend and @drafts.last()?.clause.link is some(:direct(semicolon)) {
-    holding.words.push(semicolon)
-  } else {
-    @open(implied_by(holding))
+    @drafts[@drafts.size - 1].holdings.push(holding)
+    return
   }
 
-  @drafts[@drafts.size - 1].holdings.push(holding)
-}
-
-// For any other. `mark` will stand for the gap, if it takes a new owner.
-fn Sorter.hold_within_entry(edit self, holding: Holding, mark: Span) {
-  keeper = @latest() else panic("the entry's earlier words have an owner")
-  if not keeper.could_lend() {
+  var draft = implied_by(holding)
+  if inner_mark is some(mark) {
     @set_link(:gap(mark))
-    @open(implied_by(holding))
     if keeper.has_left {
-      @drafts[@drafts.size - 1].remarks.push(Remark {
-        concern: :held_after_loss,
-        words: holding.title(),
-      })
+      draft.remarks.push(Remark { concern: :held_after_loss, words: holding.title() })
     }
   }
 
-  @drafts[@drafts.size - 1].holdings.push(holding)
+  if stranger is some(words) { draft.remarks.push(Remark { concern: :other_lender, words }) }
+
+  @open(draft)
+
+  // A second loan from the same lender is the same owner's.
+  @keeper = Keeper {
+    parties: Parties { owner: holding.lenders.first() else [], previous: keeper.parties.owner },
+  }
 }
 
 // Adds words to the latest owner's entry.
@@ -152,7 +153,7 @@ fn Sorter.tell(edit self, words: [Token]) {
 // The owner is read as if the paragraph had called them "unknown".
 fn implied_by(holding: Holding) -> Draft {
   name = Token { ..comma_at(holding.title()), kind: :word, text: "unknown", casing: :lower }
-  Draft { clause: Clause { tokens: [name], link: :last }, is_implied: true }
+  Draft { clause: Clause { tokens: [name], link: :last }, holdings: [holding], is_implied: true }
 }
 
 // The comma before this position, or else the point where one would be.

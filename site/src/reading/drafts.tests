@@ -105,3 +105,65 @@ test "a bar runs from the first stated year to the last" {
 
   expect custodies_of("Roth; lent to Weiss{dating}.") == ["loan Weiss{bar}"]
 }
+
+fn lent_by(lender: Str) -> Text {
+  "Hugo Roth, 1920; on loan {lender} to the Kunsthaus, 1930–50; Adler, 1950."
+}
+
+test "a custody from the owner before is theirs" {
+  lender = each(
+    "Roth",
+    "Dr. H. Roth",
+    "Hugo Roth of Berlin",
+    "the above",
+    "him",
+    "his collection",
+    "the Roth collection",
+    "Berlin",
+  )
+  paragraph = lent_by("from {lender}")
+  expect owners_in(paragraph) == "Hugo Roth > Adler" and concerns_in(paragraph).is_empty()
+  expect classes_in(paragraph) == "1933–1945 documented"
+}
+
+test "one from anyone else is an unnamed owner's, with a note" {
+  lender = each(
+    "Karl Weiss",
+    "Karl Roth",
+    "his widow",
+    "the heirs of Roth",
+    "a private collection",
+    "an anonymous lender",
+    "the present owner",
+    "the Duke",
+  )
+  paragraph = lent_by("{each("from", "by")} {lender}")
+  expect owners_in(paragraph) == "Hugo Roth > someone [unnamed] > Adler"
+  expect concerns_in(paragraph) == [:other_lender]
+    and classes_in(paragraph) == "1933–1945 uncertain"
+}
+
+test "two from one lender are one owner's" {
+  expect custodies_of(
+    "Roth; lent to Six from Weiss, 1930; stored with Schenker by Weiss until 1939"
+  ) == ["", "loan Six 1930, deposit Schenker 1939"]
+}
+
+test "the life of a holder or a lender dates no custody" {
+  words = each(
+    "deposited with Weiss (1870–1950), 1939",
+    "deposited with Weiss, Jr. (b. 1870), 1939",
+    "deposited with Weiss (Swiss, 1870–1950), 1939",
+    "deposited with Weiss [1870–1950], 1939",
+    "deposited by Roth (1870–1950) with Weiss, 1939",
+    "deposited with Weiss, 1939, who was a dealer from 1900 until 1950",
+  )
+
+  expect custodies_of("Roth; {words}") == ["deposit Weiss 1939"]
+  expect dates_in("Roth; {words}") == ["acquired in 1939 or earlier, left in 1939 or later"]
+}
+
+test "a range in parentheses is the custody's if it's short, and gets a note if it may have been" {
+  expect custodies_of("Roth; lent to the Kunsthaus (1935–40)") == ["loan the Kunsthaus 1935–1940"]
+  expect concerns_in("Roth; lent to the Kunsthaus (1930–70)") == [:short_life]
+}

@@ -2,10 +2,12 @@
 import ../rules/custody { CustodyKind }
 import ../rules/entry { Span }
 import ../rules/years { Year }
+import ./context { is_agent }
 import ./custody_words { Opening, end_of_party, is_auction_at }
 import ./dates { DatePhrase, find_dates, is_dated }
 import ./departures { Parties, find_departures }
 import ./names { Name }
+import ./naming { is_circumstance }
 import ./same_party { is_same_party }
 import ./statements { Parts }
 import ./tokens { Token, span_of, text_at }
@@ -17,6 +19,8 @@ pub data Holding {
   kind: CustodyKind,
   parts: Parts,
   words: List<Span>,
+  // Those whom the work is said to have come from.
+  lenders: List<List<Token>>,
   // It ends the paragraph.
   is_final: Bool = false,
 }
@@ -40,15 +44,44 @@ pub fn cut_holding(
   start = opening.to() - opening.from
   words = blanked(tokens, marks + handings(tokens, dates, start, owner))
   end = end_of_custody(words, dates, start, owner, is_own_entry)
+  lenders = lenders_in(tokens[..end], dates, name)
   parts = Parts {
-    tokens: words[..end],
+    tokens: blanked(words[..end], lenders.map(lender => lender.from - 1)),
     dates: dates.filter(date => date.to <= end),
     name,
     is_auction: false,
     is_custody: true,
   }
 
-  (Holding { kind: opening.kind, parts, words: spans_of(tokens, marks) }, tokens[end..])
+  holding = Holding {
+    kind: opening.kind,
+    parts,
+    words: spans_of(tokens, marks),
+    lenders: lenders.map(lender => tokens[lender.from..lender.to].list()),
+  }
+
+  (holding, tokens[end..])
+}
+
+// As in "on loan from Weiss" and "deposited by Weiss", but not "from Berlin" or "received by
+// Weiss".
+fn lenders_in(tokens: [Token], dates: [DatePhrase], holder: Name) -> List<Name> {
+  var found = List<Name>(), floor = 0
+  for at in 0..tokens.size - 1 {
+    if at < floor or tokens[at].text is not "from" | "by" or is_dated(dates, at) { continue }
+    if text_at(tokens, at - 1) is "returned" | "withdrawn" | "in" { continue }
+    if tokens[at].text == "by"
+        and (text_at(tokens, at - 1) == "received" or not is_agent(tokens, at + 1)) {
+      continue
+    }
+
+    from = if tokens[at + 1].text == "(" { at + 2 } else { at + 1 }
+    if from == tokens.size or from == holder.from or is_dated(dates, from) { continue }
+    floor = end_of_party(tokens, dates, from)
+    if not is_circumstance(tokens[from..floor]) { found.push(Name { from, to: floor }) }
+  }
+
+  found
 }
 
 pub fn blanked(tokens: [Token], positions: [Int]) -> List<Token> {

@@ -64,7 +64,7 @@ fn take_out(
 }
 
 // The words of the life dates in the parentheses or brackets here, and the position after those.
-fn life_dates_at(tokens: [Token], at: Int, follows_owner: Bool) -> (Span, Int)? {
+pub fn life_dates_at(tokens: [Token], at: Int, follows_owner: Bool) -> (Span, Int)? {
   if tokens[at].kind == :aside {
     text = tokens[at].text
     is_life = are_life_dates(tokenize(text[1..text.size - 1]))

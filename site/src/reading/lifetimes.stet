@@ -9,7 +9,7 @@ import ./remark { Remark }
 import ./tokens { Token, text_at, tokenize }
 
 // A shorter range in parentheses may well have been meant as the years of ownership.
-const shortest_likely_life = 35
+pub const shortest_likely_life = 35
 
 // Looks at the life dates that come after the owner's name, if there are any.
 pub fn remark_on_life(text: Str, owner: Owner, tenure: Tenure, this_year: Year) -> Remark? {

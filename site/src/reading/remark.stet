@@ -13,6 +13,7 @@ pub type Concern =
   | went_elsewhere
   | lost_between
   | held_after_loss
+  | other_lender
   | short_life
   | held_after_death
   | seizure
@@ -31,6 +32,7 @@ pub table advice(concern: Concern) -> Str {
   :went_elsewhere   => "doesn’t lead to the next owner, so the semicolon after it was read as a possible gap."
   :lost_between     => "comes between two owners, so the semicolon before it was read as a possible gap."
   :held_after_loss  => "comes after the work left its owner, so it was read as an unnamed owner’s, after a possible gap."
+  :other_lender     => "isn’t the owner before, so this was read as an unnamed owner’s. If that’s the owner, add an entry."
   :short_life       => "was read as life dates. If they’re years of ownership, put them after a comma."
   :held_after_death => "has this owner dead before the work left them. Was it with an estate?"
   :seizure          => "suggests a forced loss. A documented year isn’t always a lawful one."

@@ -46,7 +46,7 @@ pub fn read_dates(parts: Parts) -> List<Outcome> {
   claim every outcome in result { keeps_by_rule(parts.dates, outcome) }
 
   lead_in = context_before_name(parts.tokens[..parts.name.from])
-  digressions = find_digressions(parts.tokens, parts.dates, parts.name)
+  digressions = find_digressions(parts.tokens, parts.dates, parts.name, parts.is_custody)
   var outcomes = List<Outcome>(), previous = Context {}, is_first = true
   for at, date in parts.dates {
     if date.ends_range and outcomes.pop() is some(opening) {
