@@ -7,10 +7,12 @@ import ./holdings { Holding, blanked }
 import ./life_dates { life_dates_at }
 import ./lifetimes { shortest_likely_life }
 import ./owner { has_doubt, note_words }
+import ./owner_words { is_relative }
 import ./remark { Remark }
 import ./shared_ranges { shared_range_at }
 import ./statements { Outcome, Parts, read_dates }
 import ./tokens { parenthesis_at, span_of }
+import ./vocabulary { senses_in }
 
 pub data CustodyReading {
   custody: Custody,
@@ -31,6 +33,10 @@ pub fn read_custody(holding: Holding, lost_in: Year?, this_year: Year) -> Custod
   }
 
   note_words(parts, edit asides, edit remarks)
+
+  if may_be_owner(holding) {
+    remarks.push(Remark { concern: :holder_or_owner, words: span_of(holding.holder()) })
+  }
 
   var said = List<Statement>()
   for outcome in read_dates(parts) {
@@ -63,6 +69,20 @@ pub fn read_custody(holding: Holding, lost_in: Year?, this_year: Year) -> Custod
   }
 
   CustodyReading { custody, statements, asides, remarks }
+}
+
+// "Roth, 1920, on loan 1935–40" and "his son, on loan" may be meant of an owner who lent the work.
+fn may_be_owner(holding: Holding) -> Bool {
+  (parts, name, wording) = (holding.parts, holding.holder(), holding.words[0])
+  if holding.kind == :unsold or wording.from < name[0].span.from or not holding.lenders.is_empty() {
+    return false
+  }
+
+  starts =
+    parts.dates.filter(date => not date.has(:until)).map(date => parts.tokens[date.from].span.from)
+  (starts.any(from => from < wording.from) and starts.any(from => from > wording.from))
+    or senses_in(name).has(:privacy)
+    or name.any(is_relative)
 }
 
 // Sets aside the life dates of a holder or a lender. A short range in parentheses is the custody's.

@@ -1,7 +1,9 @@
 // Finds the words that tell of a custody in a clause, and the holder that they bring in.
 import ../rules/custody { CustodyKind }
+import ./context { is_agent }
 import ./dates { DatePhrase, is_dated }
 import ./digressions { about_other_party }
+import ./leading_holders { leading_holder }
 import ./names { Name, end_of_name, find_name, is_lead_in }
 import ./owner_words { kind_of }
 import ./tokens { Token, end_of_phrase, is_capitalized_at, parenthesis_at, text_at }
@@ -17,6 +19,8 @@ table Wording    | phrase: Str      | kind: CustodyKind | links: Str {
   consigned      | "consigned"      | :consignment      | "to"
   on_consignment | "on consignment" | :consignment      | "with"
 }
+
+fn Wording.is_link(self, word: Str) -> Bool { @links.words().any(link => link == word) }
 
 // The tokens `from..to` give a custody's kind.
 data Marker { wording: Wording, from: Int, to: Int }
@@ -48,12 +52,23 @@ pub fn find_openings(tokens: [Token], dates: [DatePhrase]) -> List<Opening> {
   found
 }
 
+// Whether the words of a parenthesis are a custody, and so about the owner in whose entry it
+// stands.
+pub fn opens_custody(words: [Token], dates: [DatePhrase]) -> Bool {
+  marker = markers_in(words).first() else return false
+  names_nobody(words[..marker.from], dates)
+    and (opening_at(words, dates, marker, 0) is not none or has_no_holder(words, dates, marker))
+}
+
+// The words count in square brackets too, if they're all that those hold.
 fn markers_in(tokens: [Token]) -> List<Marker> {
   var found = List<Marker>()
-  for from in 0..tokens.size {
+  for from, token in tokens {
+    if text_at(tokens, from - 1) is "not" | "never" { continue }
     for wording in Wording.all {
-      to = end_of_phrase(tokens, from, wording.phrase) else continue
-      if text_at(tokens, from - 1) is not "not" | "never" {
+      if token.kind == :aside and token.text == "[{wording.phrase}]" {
+        found.push(Marker { wording, from, to: from + 1 })
+      } else if end_of_phrase(tokens, from, wording.phrase) is some(to) {
         found.push(Marker { wording, from, to })
       }
     }
@@ -63,28 +78,49 @@ fn markers_in(tokens: [Token]) -> List<Marker> {
 }
 
 fn opening_at(tokens: [Token], dates: [DatePhrase], marker: Marker, floor: Int) -> Opening? {
-  link = try link_after(tokens, dates, marker)
-  holder = try holder_after(tokens, dates, link)
-  if marker.wording.kind == :consignment and is_auctioned(tokens, dates, marker, holder) {
-    return none
+  link = place_of_link(tokens, dates, marker)
+  marks = List.filled_by(marker.to - marker.from, at => marker.from + at)
+  opening = if has_no_holder(tokens, dates, marker) {
+    if floor == 0 and names_nobody(tokens[..marker.from], dates) { return none }
+    holder = try leading_holder(tokens[..marker.from], dates, floor)
+    name = Name {
+      ..holder.name,
+      to: end_of_party(tokens[..holder.name.to], dates, holder.name.from),
+    }
+
+    Opening { kind: marker.wording.kind, from: holder.from, marks, holder: name }
+  } else {
+    if not marker.wording.is_link(text_at(tokens, link)) { return none }
+    Opening {
+      kind: marker.wording.kind,
+      from: start_of_custody(tokens, dates, marker.from, floor),
+      marks: marks + [link],
+      holder: try holder_after(tokens, dates, link),
+    }
   }
 
-  Opening {
-    kind: marker.wording.kind,
-    from: start_of_custody(tokens, dates, marker.from, floor),
-    marks: List.filled_by(marker.to - marker.from, at => marker.from + at) + [link],
-    holder,
+  if opening.kind == :consignment and is_auctioned(tokens, dates, marker, opening.holder) {
+    none
+  } else {
+    opening
   }
 }
 
+// Whether the words are "on loan" or the like, and lead to nobody. "On loan at the Kunsthaus" isn't
+// a wording that the page knows, but it does lead to someone.
+fn has_no_holder(tokens: [Token], dates: [DatePhrase], marker: Marker) -> Bool {
+  link = place_of_link(tokens, dates, marker)
+  leads_on = marker.wording.is_link(text_at(tokens, link))
+    or (text_at(tokens, link) is "to" | "at" | "with" | "in" and is_agent(tokens, link + 1))
+  marker.wording is :on_loan | :on_deposit | :on_consignment and not leads_on
+}
+
 // Dates and a lender may come first, as in "lent in 1935 by Roth to the Kunsthaus".
-fn link_after(tokens: [Token], dates: [DatePhrase], marker: Marker) -> Int? {
+fn place_of_link(tokens: [Token], dates: [DatePhrase], marker: Marker) -> Int {
   var at = marker.to
   while at < tokens.size {
     if is_dated(dates, at) and not leads_to_event(tokens, at) {
       at += 1
-    } else if marker.wording.links.words().any(link => link == tokens[at].text) {
-      return at
     } else if tokens[at].text is "from" | "by" and at + 1 < tokens.size {
       at = end_of_party(tokens, dates, at + 1)
     } else if parenthesis_at(tokens, at) is some(inside) {
@@ -96,7 +132,7 @@ fn link_after(tokens: [Token], dates: [DatePhrase], marker: Marker) -> Int? {
     }
   }
 
-  none
+  at
 }
 
 // The "to" of "lent to the 1939 World's Fair" isn't the date's.
@@ -139,9 +175,12 @@ fn is_auctioned(tokens: [Token], dates: [DatePhrase], marker: Marker, holder: Na
   for at in holder.from..tokens.size {
     if at >= holder.to and is_dated(dates, at) { follows_date = true }
     if tokens[at].text == "lot" { return true }
-    if at == holder.from and marker.wording == :on_consignment { continue }
+    if marker.wording == :on_consignment and at == holder.from and is_auction_house_at(tokens, at) {
+      continue
+    }
+
     if is_auction_at(tokens, at) { return not follows_date }
-    if sense_at(tokens, at)?.is_verb() else false { break }
+    if at >= marker.to and (sense_at(tokens, at)?.is_verb() else false) { break }
   }
 
   false

@@ -18,8 +18,8 @@ const connectives: List<Text> = [
 ]
 
 // Returns none if the clause doesn't say who got the work, as with "by descent".
-pub fn find_name(tokens: [Token], dates: [DatePhrase]) -> Name? {
-  var verb: Sense? = none, is_source = false, at = 0
+pub fn find_name(tokens: [Token], dates: [DatePhrase], from: Int = 0) -> Name? {
+  var verb: Sense? = none, is_source = false, at = from
   while at < tokens.size {
     if is_dated(dates, at) {
       at += 1

@@ -3,6 +3,7 @@
 import ../rules/years { distant_future }
 import ./agents { says_who_or_how }
 import ./context { is_manner }
+import ./custody_words { opens_custody }
 import ./dates { find_dates, is_dated }
 import ./names { is_lead_in }
 import ./owner_words { kind_of }
@@ -10,7 +11,8 @@ import ./suffixes { is_maiden }
 import ./tokens { Token, parenthesis_at, text_at }
 import ./vocabulary { Sense, sense_at }
 
-// Goes past any parentheses here that hold only the owner's dates, transfers or stock numbers.
+// Goes past any parentheses here that hold only the owner's dates, transfers, custodies or
+// stock numbers.
 pub fn after_own_parentheses(tokens: [Token], from: Int) -> Int {
   var at = from
   while parenthesis_at(tokens, at) is some(inside) and is_about_owner(inside) {
@@ -48,6 +50,7 @@ type Allowing = dates | party | number
 pub fn is_about_owner(words: [Token]) -> Bool {
   // Only the dates' positions matter here, and those are the same in any year.
   dates = find_dates(words, distant_future)
+  if opens_custody(words, dates) { return true }
   var verb: Sense? = none, is_sale = false, allowing = Allowing.dates
   for at, word in words {
     if is_dated(dates, at) {

@@ -14,6 +14,7 @@ pub type Concern =
   | lost_between
   | held_after_loss
   | other_lender
+  | holder_or_owner
   | short_life
   | held_after_death
   | seizure
@@ -33,6 +34,7 @@ pub table advice(concern: Concern) -> Str {
   :lost_between     => "comes between two owners, so the semicolon before it was read as a possible gap."
   :held_after_loss  => "comes after the work left its owner, so it was read as an unnamed owner’s, after a possible gap."
   :other_lender     => "isn’t the owner before, so this was read as an unnamed owner’s. If that’s the owner, add an entry."
+  :holder_or_owner  => "was read as the holder. If that’s the owner, say who had the work from them."
   :short_life       => "was read as life dates. If they’re years of ownership, put them after a comma."
   :held_after_death => "has this owner dead before the work left them. Was it with an estate?"
   :seizure          => "suggests a forced loss. A documented year isn’t always a lawful one."
