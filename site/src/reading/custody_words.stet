@@ -7,6 +7,7 @@ import ./leading_holders { leading_holder }
 import ./names { Name, end_of_name, find_name, is_lead_in }
 import ./owner_words { kind_of }
 import ./tokens { Token, end_of_phrase, is_capitalized_at, parenthesis_at, text_at }
+import ./unsold { unsold_at }
 import ./vocabulary { is_auction_house_at, sense_at }
 
 // A link is a word that leads to the holder.
@@ -18,6 +19,9 @@ table Wording    | phrase: Str      | kind: CustodyKind | links: Str {
   stored         | "stored"         | :deposit          | "at with"
   consigned      | "consigned"      | :consignment      | "to"
   on_consignment | "on consignment" | :consignment      | "with"
+  unsold         | "unsold"         | :unsold           | ""
+  bought_in      | "bought in"      | :unsold           | ""
+  withdrawn      | "withdrawn"      | :unsold           | ""
 }
 
 fn Wording.is_link(self, word: Str) -> Bool { @links.words().any(link => link == word) }
@@ -37,16 +41,23 @@ pub fn find_openings(tokens: [Token], dates: [DatePhrase]) -> List<Opening> {
   name = find_name(tokens, dates) else Name { from: tokens.size, to: tokens.size }
   digressions = Set.of(about_other_party(tokens, dates, name))
   markers = markers_in(tokens)
-  var found = List<Opening>(), floor = 0
+  var found = List<Opening>(), floor = 0, auction_floor = 0
   for index, marker in markers {
     // Each looks no further than the markers beside it, so that a long entry is quick to read.
     words = tokens[..markers.get(index + 1)?.from else tokens.size]
-    if not digressions.has(marker.from)
-        and opening_at(words, dates, marker, floor) is some(opening) {
-      found.push(opening)
+    opening = if digressions.has(marker.from) {
+      none
+    } else if marker.wording.kind == :unsold {
+      unsold_at(words, dates, marker.from, marker.to, auction_floor)
+    } else {
+      opening_at(words, dates, marker, floor)
     }
 
-    floor = max(marker.to, found.last()?.to() else 0)
+    floor = opening?.to() else marker.to
+
+    // An auction that the work was consigned to may yet say that it went unsold.
+    if opening is not none or marker.wording.kind != :consignment { auction_floor = floor }
+    if opening is some(it) { found.push(it) }
   }
 
   found
@@ -187,13 +198,13 @@ fn is_auctioned(tokens: [Token], dates: [DatePhrase], marker: Marker, holder: Na
 }
 
 pub fn is_auction_at(tokens: [Token], at: Int) -> Bool {
-  (sense_at(tokens, at) == :auction and text_at(tokens, at - 1) != "for")
+  (sense_at(tokens, at) == :auction and text_at(tokens, at - 1) is not "for" | "from")
     or is_auction_house_at(tokens, at)
 }
 
 // Takes in the words that lead up to the custody, as in "and possibly on loan". So too the dates of
 // "Roth, from 1935 on loan", but not those of "Roth, 1920 and lent".
-fn start_of_custody(tokens: [Token], dates: [DatePhrase], at: Int, floor: Int) -> Int {
+pub fn start_of_custody(tokens: [Token], dates: [DatePhrase], at: Int, floor: Int) -> Int {
   if floor == 0 and names_nobody(tokens[..at], dates) { return 0 }
   from = start_of_preamble(tokens, dates, at, floor)
   var start = from
@@ -203,7 +214,7 @@ fn start_of_custody(tokens: [Token], dates: [DatePhrase], at: Int, floor: Int) -
   if text_at(tokens, start - 1) is "," | "(" { start } else { from }
 }
 
-fn start_of_preamble(tokens: [Token], dates: [DatePhrase], to: Int, floor: Int) -> Int {
+pub fn start_of_preamble(tokens: [Token], dates: [DatePhrase], to: Int, floor: Int) -> Int {
   var from = to
   while from > floor and not is_dated(dates, from - 1) and is_preamble(tokens, from - 1) {
     from -= 1
@@ -224,7 +235,7 @@ fn names_nobody(words: [Token], dates: [DatePhrase]) -> Bool {
 
 const preambles: List<Text> = [
   "where", "when", "who", "it", "was", "had", "placed", "put", "left", "kept", "held", "remained",
-  "again", "also", "still",
+  "offered", "went", "but", "again", "also", "still",
 ]
 
 fn is_preamble(tokens: [Token], at: Int) -> Bool {

@@ -10,7 +10,7 @@ import ./names { Name }
 import ./naming { is_circumstance }
 import ./same_party { is_same_party }
 import ./statements { Parts }
-import ./tokens { Token, span_of, text_at }
+import ./tokens { Token, has_phrase_at, span_of, text_at }
 import ./vocabulary { sense_at }
 
 // A custody whose dates have yet to be read. The name in its parts is the holder's, and a comma
@@ -69,7 +69,7 @@ fn lenders_in(tokens: [Token], dates: [DatePhrase], holder: Name) -> List<Name> 
   var found = List<Name>(), floor = 0
   for at in 0..tokens.size - 1 {
     if at < floor or tokens[at].text is not "from" | "by" or is_dated(dates, at) { continue }
-    if text_at(tokens, at - 1) is "returned" | "withdrawn" | "in" { continue }
+    if text_at(tokens, at - 1) is "returned" | "withdrawn" | "in" | "as" { continue }
     if tokens[at].text == "by"
         and (text_at(tokens, at - 1) == "received" or not is_agent(tokens, at + 1)) {
       continue
@@ -113,7 +113,10 @@ fn spans_of(tokens: [Token], positions: [Int]) -> List<Span> {
 fn handings(tokens: [Token], dates: [DatePhrase], start: Int, owner: [Token]) -> List<Int> {
   var found = List<Int>()
   for at in start..tokens.size {
-    if tokens[at].text is "received" | "withdrawn" | "unsold" { found.push(at) }
+    is_bought_in = has_phrase_at(tokens, at, "bought in")
+      and tokens.get(at + 2)?.kind != :word
+      and not is_dated(dates, at + 1)
+    if is_bought_in or tokens[at].text is "received" | "withdrawn" | "unsold" { found.push(at) }
     if tokens[at].text != "returned" { continue }
     var link = at + 1
     while is_dated(dates, link) or text_at(tokens, link) == "unsold" { link += 1 }
