@@ -74,10 +74,7 @@ pub fn read_custody(holding: Holding, lost_in: Year?, this_year: Year) -> Custod
 // "Roth, 1920, on loan 1935–40" and "his son, on loan" may be meant of an owner who lent the work.
 fn may_be_owner(holding: Holding) -> Bool {
   (parts, name, wording) = (holding.parts, holding.holder(), holding.words[0])
-  if holding.kind == :unsold or wording.from < name[0].span.from or not holding.lenders.is_empty() {
-    return false
-  }
-
+  if not holding.is_leading() or not holding.lenders.is_empty() { return false }
   starts =
     parts.dates.filter(date => not date.has(:until)).map(date => parts.tokens[date.from].span.from)
   (starts.any(from => from < wording.from) and starts.any(from => from > wording.from))

@@ -11,6 +11,7 @@ import ./life_dates { split_life_dates }
 import ./names { find_name }
 import ./naming { is_anonymous }
 import ./owner { parts_of }
+import ./purchases { find_purchase }
 import ./remark { Remark }
 import ./same_party { is_same_party }
 import ./statements { Parts }
@@ -46,13 +47,15 @@ fn Sorter.add(edit self, clause: Clause) {
 
   first = openings.first() else return @open(Draft { clause })
   head = tokens[..first.from]
-  is_own_entry = head.is_empty() or (@is_open() and is_only_loss(head, @this_year))
+  var is_own_entry = head.is_empty() or (@is_open() and is_only_loss(head, @this_year))
   if is_own_entry {
     @tell(head)
   } else {
     @open(Draft { clause: Clause { ..clause, tokens: head } })
   }
 
+  // The custody whose entry this is, until its holder becomes an owner.
+  var own: Holding? = none
   for at, opening in openings {
     to = openings.get(at + 1)?.from else tokens.size
     owner = @latest()?.parties.owner else []
@@ -60,10 +63,21 @@ fn Sorter.add(edit self, clause: Clause) {
       cut_holding(tokens[opening.from..to], opening, owner, is_own_entry, @this_year)
     holding.is_final =
       clause.link == :last and to == tokens.size and rest.all(token => token.kind == :mark)
-    @hold(holding, if opening.from == 0 { none } else { mark_before(tokens, opening.from) })
-    @set_link(clause.link)
-    @tell(rest)
+    @hold(holding, if opening.from == 0 { none } else { mark_at(tokens[opening.from - 1]) })
+    if at == 0 and is_own_entry { own = holding }
+    if find_purchase(rest, holding, own) is some(purchase) {
+      @tell(rest[..purchase.from])
+      @set_link(:direct(mark_at(rest[purchase.from])))
+      @open(Draft { clause: Clause { tokens: purchase.buyer, link: :last } })
+      @tell(purchase.words)
+      own = none
+      is_own_entry = false
+    } else {
+      @tell(rest)
+    }
   }
+
+  @set_link(clause.link)
 }
 
 fn Sorter.open(edit self, draft: Draft) {
@@ -156,10 +170,9 @@ fn implied_by(holding: Holding) -> Draft {
   Draft { clause: Clause { tokens: [name], link: :last }, holdings: [holding], is_implied: true }
 }
 
-// The comma before this position, or else the point where one would be.
-fn mark_before(tokens: [Token], at: Int) -> Span {
-  from = tokens[at].span.from
-  if tokens[at - 1].text == "," { tokens[at - 1].span } else { Span { from, to: from } }
+// Two owners in one entry are joined by the comma between them, or by the point where one would be.
+fn mark_at(token: Token) -> Span {
+  if token.text == "," { token.span } else { Span { from: token.span.from, to: token.span.from } }
 }
 
 // As in "looted 1941, stored with Schenker", which brings in no owner of its own.

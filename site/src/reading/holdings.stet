@@ -27,6 +27,9 @@ pub data Holding {
 
 pub fn Holding.holder(self) -> List<Token> { @parts.name_words() }
 
+// Whether the holder comes first, as in "Kunsthaus Zürich, on loan".
+pub fn Holding.is_leading(self) -> Bool { @kind != :unsold and @parts.tokens[@parts.name.from].span.from < @words[0].from }
+
 // The holder's name, and the words that give the kind.
 pub fn Holding.title(self) -> Span { span_of(@holder()).joined(@words[0]) }
 
