@@ -13,6 +13,7 @@
   --highlight: light-dark(#cfe4fb, #27486b);
   --period: light-dark(#27548f, #8ab6f0);
   --dealer: light-dark(#5b4a9e, #b9abf2);
+  --custody: light-dark(#9a3f86, #e59ad3);
 
   --documented: light-dark(#25706a, #4fb0a6);
   --documented-soft: light-dark(#d6eae5, #1d3b38);

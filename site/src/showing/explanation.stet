@@ -1,21 +1,46 @@
 // Puts a finding into words: what's known, what to look for, and the words that it rests on.
 import ../reading/paragraph { Reading }
+import ../rules/custody { OwnersCustody }
 import ../rules/entry { Span }
 import ../rules/finding { Finding }
 import ../rules/tenure { Window }
 import ../rules/years { Years }
-import ./wording { capitalized, name_of, on_one_line }
+import ./wording { capitalized, describe_custody, holder_of, name_of, on_one_line }
 
+// A custody follows its owner's name, or comes last if the year isn't documented with that owner.
 pub fn summary_of(reading: Reading, finding: Finding) -> Text {
-  holders = finding.owners.map(at => name_of(reading, at)).join(", then ")
+  others = finding.custodies.filter(held => not finding.owners.has(held.owner))
+  reason = describe_reason(reading, finding)
+  if others.is_empty() { reason } else { "{reason} ({list_custodies(reading, others)})" }
+}
+
+fn list_custodies(reading: Reading, custodies: [OwnersCustody]) -> Text {
+  without_repeats(custodies.map(held => describe_custody(reading, held.custody))).join(" and ")
+}
+
+// Those who held the work in the finding's year, in the paragraph's order.
+pub fn holders_in(reading: Reading, finding: Finding) -> List<Text> {
+  without_repeats(finding.custodies.map(held => holder_of(reading, held.custody)))
+}
+
+fn without_repeats(texts: [Text]) -> List<Text> { Set.of(texts).keys() }
+
+fn describe_owner(reading: Reading, finding: Finding, at: Int) -> Text {
+  own = finding.custodies.filter(held => held.owner == at)
+  name_of(reading, at) + if own.is_empty() { "" } else { ", {list_custodies(reading, own)}" }
+}
+
+fn describe_reason(reading: Reading, finding: Finding) -> Text {
+  owners = finding.owners.map(at => describe_owner(reading, finding, at)).join(", then ")
   match finding.reason {
-    :held => "With {holders}"
-    :held_beside_gap => "With {holders}, though a possible gap touches this year"
-    :held_on_disputed_date => "With {holders}, though one of the dates is disputed"
+    :held => "With {owners}"
+    :held_beside_gap => "With {owners}, though a possible gap touches this year"
+    :held_on_disputed_date => "With {owners}, though one of the dates is disputed"
     :clash(window) => describe_clash(reading, window)
     :gap(at) => "Possible gap between {name_of(reading, at)} and {name_of(reading, at + 1)}"
     :unproven(at) if reading.timeline.entries[at].standing == :doubtful =>
       "Ownership by {name_of(reading, at)} is in doubt"
+    :unproven(at) if reading.timeline.entries[at].is_implied => "No owner is named"
     :unproven(at) => "“{capitalized(name_of(reading, at))}” names no owner"
     :undated_transfer(giver, taker) =>
       "Passed from {name_of(reading, giver)} to {name_of(reading, taker)}, but no year is given"
@@ -33,6 +58,12 @@ fn describe_clash(reading: Reading, window: Window) -> Text {
 
 // What would settle the year. It's empty for one that's documented.
 pub fn task_of(reading: Reading, finding: Finding) -> Text {
+  (holders, task) = (holders_in(reading, finding), task_for_reason(reading, finding))
+  if finding.verdict != :uncertain or holders.is_empty() { return task }
+  "Ask {holders.join(" and ")} whose the work was. {task}"
+}
+
+fn task_for_reason(reading: Reading, finding: Finding) -> Text {
   match finding.reason {
     :held | :held_beside_gap | :held_on_disputed_date => ""
     :clash(_) => "Check each date against its source, and then the order and the punctuation."

@@ -77,3 +77,37 @@ test "only an all-clear counts the notes" {
   expect headline(war, [Years.only(1940)], 2) == "1 of 13 years still needs documents"
   expect status([], 2) == "documented, 2 notes" and status([Years.only(1940)], 2) == "1 year open"
 }
+
+test "a year in a custody names the holder and the kind, whatever its class" {
+  (text, summary, quoted) = each(
+    (
+      "Hugo Roth, 1925; on consignment with (Galerie Fischer, Lucerne), 1936–39. Max Adler, 1950.",
+      "With Hugo Roth, on consignment with Galerie Fischer",
+      "Hugo Roth, 1925 … 1936–39",
+    ),
+    (
+      "Hugo Roth, 1925–1938; lent to the Kunsthaus Zürich, 1933–1941; Max Adler, until 1960.",
+      "“1925–1938” and “1933–1941” can’t both be true (on loan to the Kunsthaus Zürich)",
+      "Hugo Roth, 1925–1938 … 1933–1941",
+    ),
+    (
+      "Roth, 1920; (sale, Graupe, 1938, unsold); stored with Schenker, 1938; Adler, 1938",
+      "With Roth, unsold at Graupe and on deposit with Schenker, then Adler",
+      "Roth, 1920; sale, Graupe, 1938 … ; Adler, 1938",
+    ),
+    (
+      "Stored with Schenker, 1930–50",
+      "No owner is named (on deposit with Schenker)",
+      "Stored with Schenker",
+    ),
+  )
+
+  expect explain(text) == (summary, quoted)
+}
+
+test "a holder is asked only about an uncertain year" {
+  reading = read_paragraph("Roth, 1925–38; lent to Weiss, 1933–41", 2027)
+  for year in 1933..=1945 {
+    expect not task_of(reading, finding_on(reading.timeline, year)).contains("Weiss")
+  }
+}

@@ -4,9 +4,9 @@ import ../reading/paragraph { Reading }
 import ../rules/review { ReviewedYear }
 import ../rules/verdict { Verdict }
 import ../rules/years { Year }
-import ./explanation { excerpt, summary_of }
+import ./explanation { excerpt, holders_in, summary_of }
 
-pub data LedgerLine { year: Year, verdict: Verdict, summary: Text, words: Text }
+pub data LedgerLine { year: Year, verdict: Verdict, summary: Text, words: Text, held_by: Text }
 pub LedgerLine is fields.Fields
 
 pub fn ledger_lines(reading: Reading, reviewed: [ReviewedYear]) -> List<LedgerLine> {
@@ -20,5 +20,6 @@ pub fn ledger_lines(reading: Reading, reviewed: [ReviewedYear]) -> List<LedgerLi
     verdict: row.finding.verdict,
     summary: summary_of(reading, row.finding),
     words: excerpt(reading, row.finding.words),
+    held_by: holders_in(reading, row.finding).join("; "),
   })
 }

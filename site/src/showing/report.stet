@@ -37,13 +37,22 @@ fn notes_of(reading: Reading) -> List<Text> {
 }
 
 pub fn report_csv(title: Str, reading: Reading, period: Years) -> Text {
-  var writer = csv.Writer.for_people(',', [:words, :general, :words, :words, :words, :words])
-  writer.write_row(["Work", "Year", "Class", "Reading", "Supporting words", "Notes"])
+  var writer =
+    csv.Writer.for_people(',', [:words, :general, :words, :words, :words, :words, :words])
+  writer.write_row(["Work", "Year", "Class", "Reading", "Supporting words", "Held by", "Notes"])
 
   // Every row has them all, so that they're still there if the rows are sorted or filtered.
   notes = notes_of(reading).join(" ")
   for line in ledger_lines(reading, review(reading.timeline, period)) {
-    writer.write_row([title, "{line.year}", line.verdict.label, line.summary, line.words, notes])
+    writer.write_row([
+      title,
+      "{line.year}",
+      line.verdict.label,
+      line.summary,
+      line.words,
+      line.held_by,
+      notes,
+    ])
   }
 
   // Excel needs the byte order mark to read the accents.

@@ -1,12 +1,13 @@
 // What the chart draws: a row for each owner and each possible gap, and a strip of verdicts.
 import ../reading/paragraph { Reading }
+import ../rules/custody { Custody, CustodyKind }
 import ../rules/entry { Standing }
 import ../rules/tenure { Window }
 import ../rules/timeline { Timeline, is_direct }
 import ../rules/verdict { Verdict, gap_after, verdict_on }
 import ../rules/years { Year, Years }
 import ./spans { are_bars_for, is_row_for }
-import ./wording { capitalized, describe_tenure, name_of }
+import ./wording { capitalized, describe_tenure, describe_years_held, holder_of, name_of }
 
 pub table Fill | label: Str {
   certain      | "Certain"
@@ -28,7 +29,11 @@ pub data OwnerRow {
   // The years of the direct transfer that brought the work to this owner.
   handover: Years?,
   gap_after: Gap?,
+  custodies: List<CustodyRow>,
 }
+
+// The bar over `sure` is drawn on top of the one over `possible`. An undated custody has neither.
+pub data CustodyRow { holder: Text, kind: CustodyKind, dates: Text, possible: Years?, sure: Years? }
 
 // A gap has no years if the dates around it are out of order.
 pub data Gap { years: Years? }
@@ -50,7 +55,19 @@ pub fn owner_rows(reading: Reading, this_year: Year) -> List<OwnerRow> {
       none
     },
     gap_after: gap_after(timeline, at).map(gap => Gap { years: open_years(gap) }),
+    custodies: timeline.entries[at].custodies.map(custody => custody_row(reading, custody)),
   })
+}
+
+fn custody_row(reading: Reading, custody: Custody) -> CustodyRow {
+  sure = custody.sure_years()
+  CustodyRow {
+    holder: capitalized(holder_of(reading, custody)),
+    kind: custody.kind,
+    dates: describe_years_held(custody),
+    possible: if custody.stated == sure { none } else { custody.stated },
+    sure,
+  }
 }
 
 // `earlier` and `later` stand for that many owners who are out of view, and the gaps among them.
@@ -60,7 +77,13 @@ pub fn chart_rows(reading: Reading, this_year: Year, in_view: Years) -> List<Row
   var rows = List<Row>(), earlier = 0, later = 0
   for at, row in owner_rows(reading, this_year) {
     tenure = reading.timeline.tenures[at]
-    reach = reach_of(tenure.start).joined(reach_of(tenure.end))
+    var reach = reach_of(tenure.start).joined(reach_of(tenure.end))
+
+    // A hedged custody narrows nothing, so it can lie outside its owner's years.
+    for custody in reading.timeline.entries[at].custodies {
+      reach = reach.joined(custody.stated else reach)
+    }
+
     if reach.last < in_view.first {
       earlier += 1
     } else if reach.first > in_view.last {

@@ -62,16 +62,29 @@ test zoomed {
 }
 
 type Decade = Int where 190 <= it <= 197
-data Drawn { from: Decade?, until: Decade?, is_doubtful: Bool, is_direct: Bool }
+
+data Drawn {
+  from: Decade?,
+  until: Decade?,
+  lent: Decade?,
+  is_loan_hedged: Bool,
+  is_doubtful: Bool,
+  is_direct: Bool,
+}
 
 fn Drawn.written(self) -> Text {
-  dates = (@from.map(it => ", {it}0") else "") + (@until.map(it => ", until {it}0") else "")
+  dates = (@from.map(it => ", {it}0") else "")
+    + (@until.map(it => ", until {it}0") else "")
+    + (@lent.map(it => ", {if @is_loan_hedged { "possibly " } else { "" }}lent to Weiss, {it}0")
+      else "")
   "{if @is_doubtful { "possibly " } else { "" }}Roth{dates}{if @is_direct { ";" } else { "." }} "
 }
 
 fn years_drawn(row: Row) -> List<Years> {
   match row {
-    :owner(owner) => owner.bars.map(bar => bar.years) + [owner.handover].filter_map(it => it)
+    :owner(owner) => owner.bars.map(bar => bar.years)
+      + [owner.handover].filter_map(it => it)
+      + owner.custodies.filter_map(custody => custody.possible else custody.sure)
     :gap(gap) => [gap.years].filter_map(it => it)
     else => []
   }

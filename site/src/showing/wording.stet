@@ -1,12 +1,30 @@
 // Puts owners and their dates into words.
 import unicode
 import ../reading/paragraph { Reading }
+import ../rules/custody { Custody }
 import ../rules/tenure { Tenure, Window }
 import ../rules/years { distant_future, distant_past }
 
 // An owner's name as it's written, on one line.
 pub fn name_of(reading: Reading, at: Int) -> Text {
-  on_one_line(reading.words(reading.timeline.entries[at].name))
+  entry = reading.timeline.entries[at]
+  if entry.is_implied { "an unnamed owner" } else { on_one_line(reading.words(entry.name)) }
+}
+
+pub fn holder_of(reading: Reading, custody: Custody) -> Text {
+  on_one_line(reading.words(custody.holder))
+}
+
+// As in "on loan to the Kunsthaus".
+pub fn describe_custody(reading: Reading, custody: Custody) -> Text {
+  "{custody.kind.phrase} {holder_of(reading, custody)}"
+}
+
+pub fn describe_years_held(custody: Custody) -> Text {
+  stated = custody.stated
+    else return if custody.is_hedged { "possibly, undated" } else { "undated" }
+  sure = custody.sure_years() else return "possibly {stated.label()}"
+  if sure == stated { sure.label() } else { "{sure.label()}, possibly {stated.label()}" }
 }
 
 pub fn on_one_line(text: Str) -> Text { text.words().list().join(" ") }

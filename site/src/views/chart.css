@@ -50,6 +50,11 @@
 
 .dealer-tag { color: var(--dealer) }
 
+.owners .custody { padding-top: 0.15rem }
+.holder { color: var(--custody); font: italic 0.92rem / 1.35 var(--serif); overflow-wrap: anywhere }
+.holder::before { content: "↳ " / "held by " }
+.custody-tag { color: var(--custody) }
+
 .gap-row em { color: var(--uncertain-text); font: italic 0.92rem / 1.35 var(--serif) }
 
 .folded { color: var(--muted-foreground); font: italic 0.92rem / 1.35 var(--serif) }
@@ -78,6 +83,11 @@
 .gap { border: 1.5px dashed var(--uncertain-text); background: var(--uncertain-soft) }
 .disputed { background: var(--contradictory); box-shadow: 0 0 0 2px var(--contradictory-soft) }
 
+/* A custody is a line, where an ownership is a band. */
+.track.thin { height: 4px }
+.held { background: var(--custody) }
+.maybe-held { background: repeating-linear-gradient(90deg, var(--custody) 0 2px, transparent 2px 5px) }
+
 .keys { display: grid; gap: 0.2rem }
 .key-title { width: 3.6rem; font-weight: 600 }
 
@@ -94,3 +104,4 @@
 
 .key li { display: flex; align-items: center; gap: 0.35rem; margin: 0 }
 .swatch { box-sizing: border-box; width: 1.3rem; height: 0.7rem; border-radius: 3px }
+.swatch.held, .swatch.maybe-held { height: 4px; border-radius: 0 }

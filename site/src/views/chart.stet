@@ -3,7 +3,7 @@ import ../desk
 import ../rules/verdict { Verdict }
 import ../rules/years { Years, all_time }
 import ../showing/axis { Axis }
-import ../showing/rows { Bar, Fill, Gap, OwnerRow, chart_rows, verdict_runs }
+import ../showing/rows { Bar, CustodyRow, Fill, Gap, OwnerRow, chart_rows, verdict_runs }
 import ../today
 import ./brush { Brush }
 
@@ -31,7 +31,12 @@ pub view Chart() {
     <ol class="owners" aria-label="Owners">
       for at, row in @rows key at {
         match row {
-          :owner(owner) => <Owner row={owner}/>
+          :owner(owner) => {
+            <Owner row={owner}/>
+            for position, custody in owner.custodies key position {
+              <Custody row={custody} owner={owner}/>
+            }
+          }
           :gap(gap) => <PossibleGap gap={gap}/>
           :earlier(count) => <li class="folded">
             {count.with_noun("earlier owner", "earlier owners")}
@@ -64,6 +69,30 @@ pub view Bars(axis: Axis, bars: [Bar]) {
   <div class="track">
     for at, bar in bars key at {
       <Stretch axis={axis} years={bar.years} label={bar.fill.label} class="bar {bar.fill.name}"/>
+    }
+  </div>
+}
+
+// With no bar of its own, its caption starts where its owner's does.
+view Custody(row: CustodyRow, owner: OwnerRow) {
+  <li class="custody">
+    <Caption years={row.possible else row.sure else owner.bars.first()?.years}>
+      <span class="holder">{row.holder}</span>
+      <span class="tag custody-tag">{row.kind.name}</span>
+      <small>{row.dates}</small>
+    </Caption>
+    <CustodyBars axis={desk.axis} row={row}/>
+  </li>
+}
+
+pub view CustodyBars(axis: Axis, row: CustodyRow) {
+  if row.possible is none and row.sure is none { return }
+  <div class="track thin">
+    if row.possible is some(years) {
+      <Stretch axis={axis} years={years} label="Possible custody" class="maybe-held"/>
+    }
+    if row.sure is some(years) {
+      <Stretch axis={axis} years={years} label="Custody" class="held"/>
     }
   </div>
 }
@@ -118,6 +147,11 @@ pub view ChartKey() {
         <li><span class="swatch bar {fill.name}"></span>{fill.label}</li>
       }
       <li><span class="swatch handover"></span>"Direct transfer"</li>
+    </ul>
+    <ul class="key" aria-label="Key to the holders">
+      <li class="key-title">"Holders"</li>
+      <li><span class="swatch held"></span>"Custody, not ownership"</li>
+      <li><span class="swatch maybe-held"></span>"Possible custody"</li>
     </ul>
   </div>
 }

@@ -61,3 +61,49 @@ test "another stands for those after, and a gap that's in view keeps its row" {
   tab.click("Zoom")
   expect tab.texts(css(".owners li")) == ["1 earlier owner", "Possible gap", "1 later owner"]
 }
+
+const custodies =
+  "Hugo Roth, 1925; on loan to the Kunsthaus Zürich, 1935–1940; possibly stored with "
+    + "Schenker, 1941–44; consigned to Fischer; Max Adler, 1950."
+
+test "each custody is listed under its owner, with its holder and its kind" {
+  tab = open_tab("/")
+  tab.type("Provenance", custodies)
+  expect tab.texts(css(".owners strong, .holder"))
+    == ["Hugo Roth", "The Kunsthaus Zürich", "Schenker", "Fischer", "Max Adler"]
+  expect tab.texts(css(".custody .tag")) == ["loan", "deposit", "consignment"]
+  expect tab.texts(css(".custody small")) == ["1935–1940", "possibly 1941–1944", "undated"]
+  expect tab.count(css(".custody [role=img]")) == 2
+  expect tab.is_visible("Custody, not ownership")
+}
+
+test "its bar is thin, and covers its stated years, when zoomed and on a phone too" {
+  set_time_limit(120s)
+  tab = open_tab("/")
+  tab.type("Provenance", custodies)
+  for (width, is_zoomed) in [(1280, false), (360, true)] {
+    tab.resize(width, 800)
+    if is_zoomed { tab.click("Zoom") }
+
+    // The axis runs from 1920 to 1955, or from 1930 to 1948.
+    (first, count) = if is_zoomed { (1930.0, 19.0) } else { (1920.0, 36.0) }
+    (chart, owned) = (tab.bounding_box(css(".chart")), tab.bounding_box(css(".key .certain")))
+    for (label, from, years) in [
+      ("Custody 1935–1940", 1935.0, 6.0),
+      ("Possible custody 1941–1944", 1941.0, 4.0),
+    ] {
+      bar = tab.bounding_box(role(:img, label))
+      expect (bar.x - chart.x - chart.width * (from - first) / count).abs() < 1.0
+      expect (bar.width - chart.width * years / count).abs() < 1.0
+      expect 2.0 <= bar.height < owned.height / 2.0
+    }
+
+    expect not tab.overflows_horizontally(css("html"))
+  }
+}
+
+test "a custody with no owner is listed under an unnamed one" {
+  tab = open_tab("/")
+  tab.type("Provenance", "On deposit at the Kunsthaus, 1930–50.")
+  expect tab.texts(css(".owners strong, .holder")) == ["An unnamed owner", "The Kunsthaus"]
+}

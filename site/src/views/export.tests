@@ -48,6 +48,7 @@ test "the spreadsheet has a row for each year" {
   expect rows[2][3..] == [
     "Possible gap between Röth and Adler",
     "Röth … until seized 1933. Adler, 1935–50",
+    "",
     "Note: “seized” suggests a forced loss. A documented year isn’t always a lawful one.",
   ]
 }
@@ -81,8 +82,8 @@ test "an all-clear takes its note wherever it goes" {
   expect tab.texts(css("#findings-title")) == [heading]
   expect copied_lines(tab).has("{heading}.")
   rows = downloaded_rows(tab)
-  expect rows[0] == ["Work", "Year", "Class", "Reading", "Supporting words", "Notes"]
-  expect rows[1..].map(row => row[5]) == List.filled(13, Text(cell))
+  expect rows[0] == ["Work", "Year", "Class", "Reading", "Supporting words", "Held by", "Notes"]
+  expect rows[1..].map(row => row[6]) == List.filled(13, Text(cell))
   expect tab.texts(css(".works .count"))[0] == listed
   tab.click("Open Still Life with Quinces (example)")
   expect tab.texts(css(".works .count")) == [listed, "6 years open", "documented"]
@@ -117,6 +118,55 @@ test "whatever its notes are, every all-clear counts them, and every row of the 
 
   report = copied_lines(tab)
   expect report.has("{heading}.") and report.filter(line => line.starts_with("Note:")) == notes
-  expect downloaded_rows(tab)[1..].map(row => row[5])
+  expect downloaded_rows(tab)[1..].map(row => row[6])
     == List.filled(if is_one_year { 1 } else { 13 }, notes.join(" "))
+}
+
+// Each year that has something under "Held by".
+fn held_by(tab: BrowserTab) -> List<Text> {
+  downloaded_rows(tab)[1..].filter(row => not row[5].is_empty()).map(row => "{row[1]} {row[5]}")
+}
+
+test "just the years of a loan name its holder, in the table, under the pointer and in the exports" {
+  tab = open_tab("/")
+  tab.type(
+    "Provenance",
+    "Hugo Roth, Berlin, 1925–1950; on loan to the Kunsthaus Zürich, 1935–1940; Max Adler, Basel, 1950.",
+  )
+  (alone, lent) = (Text("With Hugo Roth"), Text("With Hugo Roth, on loan to the Kunsthaus Zürich"))
+  readings = List.filled(2, alone) + List.filled(6, lent) + List.filled(5, alone)
+  expect tab.texts(css("td .summary")) == readings
+  expect downloaded_rows(tab)[1..].map(row => row[3]) == readings
+  expect held_by(tab) == List.filled_by(6, at => "{1935 + at} the Kunsthaus Zürich")
+  expect copied_lines(tab).filter(line => line.starts_with("19")) == [
+    "1933–1934, documented. {alone}.",
+    "1935–1940, documented. {lent}.",
+    "1941–1945, documented. {alone}.",
+  ]
+  tab.hover("1940, documented")
+  expect tab.texts(css(".readout")) == ["1940 is documented. {lent}."]
+}
+
+test "the advice for an uncertain year is to ask its holder" {
+  opening = each("Private collection, 1925; on loan to", "Hugo Roth, 1920. On deposit at")
+  tab = open_tab("/")
+  tab.type("Provenance", "{opening} the Kunsthaus Zürich, 1930–1950; Aldgate Bank, 1950.")
+  advice = "Ask the Kunsthaus Zürich whose the work was. Find the owner’s name."
+  expect tab.texts(css(".leads .task")) == [advice] and copied_lines(tab).has(advice)
+}
+
+test "the spreadsheet has each year's holders in the paragraph's order, and no hedged one" {
+  (custodies, expected) = each(
+    ("(sale, Graupe, Berlin, 1936, lot 4, bought in)", "1936 Graupe"),
+    ("possibly on consignment with (Galerie Fischer, Lucerne), 1936–39", ""),
+    ("lent to Weiss; stored with Schenker, 1944, probably until 1945", "1944 Schenker"),
+    (
+      "consigned to (Galerie Fischer), 1934–35; Aldgate Bank, on loan 1935–36, purchased 1940",
+      "1934 Galerie Fischer | 1935 Galerie Fischer; Aldgate Bank | 1936 Aldgate Bank",
+    ),
+  )
+
+  tab = open_tab("/")
+  tab.type("Provenance", "Hugo Roth, 1920; {custodies}.")
+  expect held_by(tab).join(" | ") == expected
 }
