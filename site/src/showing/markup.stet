@@ -2,7 +2,18 @@
 import ../reading/paragraph { Reading }
 import ../rules/entry { Span }
 
-pub type Ink = plain | owner | dealer | date | hedged | direct | gap | aside | unread
+pub type Ink =
+  | plain
+  | owner
+  | dealer
+  | holder
+  | custody
+  | date
+  | hedged
+  | direct
+  | gap
+  | aside
+  | unread
 
 // A piece is lit if it supports the year that's being looked at.
 pub data Piece { text: Text, ink: Ink, is_lit: Bool }
@@ -25,9 +36,17 @@ pub fn pieces_of(reading: Reading, lit_words: [Span]) -> List<Piece> {
 fn ink_of_each_byte(reading: Reading) -> List<Ink> {
   var inks = List.filled(reading.text.size, Ink.plain)
   for entry in reading.timeline.entries {
-    paint(edit inks, entry.name, if entry.is_dealer { :dealer } else { :owner })
+    if not entry.is_implied {
+      paint(edit inks, entry.name, if entry.is_dealer { :dealer } else { :owner })
+    }
+
     for statement in entry.statements {
       paint(edit inks, statement.words, if entry.trusts(statement) { :date } else { :hedged })
+    }
+
+    for custody in entry.custodies {
+      for words in custody.words { paint(edit inks, words, :custody) }
+      paint(edit inks, custody.holder, :holder)
     }
 
     match entry.link {

@@ -22,3 +22,16 @@ test "the pieces spell the paragraph" (text: Text) {
   expect pieces_of(read_paragraph(paragraph, 2027), []).map(piece => piece.text).join("")
     == paragraph
 }
+
+test "a custody has inks of its own, and so has the semicolon that ties it to its owner" {
+  reading = read_paragraph(
+    "Roth; on loan to Weiss, 1935. Possibly stored with Schenker, 1939; Bank, on deposit, bought 1950",
+    2027,
+  )
+  inked = pieces_of(reading, []).filter(piece => piece.ink != :plain)
+  expect inked.map(piece => "{piece.ink.name} {piece.text}") == [
+    "owner Roth", "custody ;", "custody on loan to", "holder Weiss", "date 1935", "gap .",
+    "custody stored with", "holder Schenker", "hedged 1939", "custody ;", "owner Bank",
+    "custody on deposit", "direct ,", "date bought 1950",
+  ]
+}

@@ -59,9 +59,10 @@ textarea::selection { background: color-mix(in srgb, var(--primary) 25%, transpa
 .inked span { border-radius: 3px; text-underline-offset: 0.28em }
 
 /* A shadow thickens the letters without making them wider, as bold type would. */
-.ink-owner, .ink-dealer, .ink-direct, .ink-gap { text-shadow: 0.02em 0 currentColor }
+.ink-owner, .ink-dealer, .ink-holder, .ink-direct, .ink-gap { text-shadow: 0.02em 0 currentColor }
 .ink-owner { color: var(--foreground) }
 .ink-dealer { color: var(--dealer) }
+.ink-holder, .ink-custody { color: var(--custody) }
 .ink-date, .ink-hedged { color: var(--foreground); text-decoration: underline 2px var(--documented) }
 .ink-hedged { text-decoration: underline dotted 2px var(--uncertain) }
 .ink-unread { color: var(--contradictory-text); text-decoration: underline wavy 1px }

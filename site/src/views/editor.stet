@@ -43,6 +43,7 @@ pub view HouseStyle() {
     <li><span class="sample ink-direct">";"</span>"direct transfer"</li>
     <li><span class="sample ink-gap">"."</span>"possible gap"</li>
     <li><span class="sample ink-dealer">"( )"</span>"dealer"</li>
+    <li><span class="sample ink-custody">"lent to"</span>"custody"</li>
     <li><span class="sample ink-aside">"[ ]"</span>"set aside"</li>
   </ul>
 }

@@ -16,6 +16,7 @@ p { margin: 0 }
   border-top: 1px solid var(--rule);
 }
 
+.samples :global(.thin) { margin-top: 3px }
 strong { font: italic 1.05rem var(--serif) }
 small { color: var(--muted-foreground); font-size: 0.76rem }
 

@@ -7,7 +7,7 @@ import ../rules/years { Years }
 import ../showing/axis { Axis }
 import ../showing/rows { owner_rows }
 import ../today
-import ./chart { Bars }
+import ./chart { Bars, CustodyBars }
 
 const samples: List<Text> = [
   "1931–50",
@@ -18,6 +18,13 @@ const samples: List<Text> = [
   "after 1931, until 1950",
   "exhibited 1938",
   "by 1931, probably until 1950",
+]
+
+const custody_samples: List<Text> = [
+  "on loan to a museum, 1935–40",
+  "stored with Schenker, 1939",
+  "possibly lent to Weiss, 1936–39",
+  "his sale, Graupe, 1936, bought in",
 ]
 
 const sample_axis = Axis { years: Years { first: 1920, last: 1960 }, step: 10 }
@@ -51,6 +58,14 @@ pub view Guide() {
     <ul class="samples" aria-label="Sample dates">
       for sample in samples { <Sample phrase={sample}/> }
     </ul>
+    <p>
+      "Holding a work isn’t owning it. A loan, a deposit, a consignment or an unsold lot is a "
+      "custody, whose dates say only that its owner had the work then. If it comes first, or after a "
+      "possible gap or a loss, that owner is unnamed."
+    </p>
+    <ul class="samples" aria-label="Sample custodies">
+      for sample in custody_samples { <Sample phrase={sample}/> }
+    </ul>
     <dl>
       <dt class="documented">"Documented"</dt>
       <dd>"The words put the work with a named owner at some time in that year."</dd>
@@ -63,12 +78,13 @@ pub view Guide() {
 }
 
 view Sample(phrase: Str) {
-  row = owner_rows(read_paragraph("Owner, {phrase}", today.year), today.year).first() else return
+  row = owner_rows(read_paragraph("Roth, {phrase}", today.year), today.year).first() else return
 
   <li>
     <strong>{phrase}</strong>
     <div>
       <Bars axis={sample_axis} bars={row.bars}/>
+      for at, custody in row.custodies key at { <CustodyBars axis={sample_axis} row={custody}/> }
       <small>{row.dates}</small>
     </div>
   </li>

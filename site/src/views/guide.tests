@@ -12,7 +12,12 @@ test "the guide shows how each sample is read, and closes" with test_tabs {
     "acquired between 1932 and 1950, left in 1950",
     "acquired in 1938 or earlier, left in 1938 or later",
     "acquired in 1931 or earlier, left in 1931 or later",
+    "acquired in 1935 or earlier, left in 1940 or later",
+    "acquired in 1939 or earlier, left in 1939 or later",
+    "acquired at an unknown date, left at an unknown date",
+    "acquired in 1936 or earlier, left in 1936 or later",
   ]
+  expect tab.count(css(".samples .held")) == 3 and tab.count(css(".samples .maybe-held")) == 1
   tab.click("Close")
   expect tab.count(css(".samples")) == 0
 }

@@ -12,6 +12,10 @@
 .readout:has(strong) { color: var(--foreground) }
 strong { color: var(--text) }
 
+@media (max-width: 76rem) {
+  .readout { height: 4.05em }
+}
+
 @media (max-width: 36rem) {
   .readout { height: 5.4em }
 }
