@@ -94,12 +94,19 @@ fn opening_at(tokens: [Token], dates: [DatePhrase], marker: Marker, floor: Int) 
   opening = if has_no_holder(tokens, dates, marker) {
     if floor == 0 and names_nobody(tokens[..marker.from], dates) { return none }
     holder = try leading_holder(tokens[..marker.from], dates, floor)
+    is_enclosed = text_at(tokens, holder.from - 1) == "("
+    from = if is_enclosed {
+      start_of_custody(tokens, dates, holder.from, floor)
+    } else {
+      holder.from
+    }
+
     name = Name {
       ..holder.name,
       to: end_of_party(tokens[..holder.name.to], dates, holder.name.from),
     }
 
-    Opening { kind: marker.wording.kind, from: holder.from, marks, holder: name }
+    Opening { kind: marker.wording.kind, from, marks, holder: name }
   } else {
     if not marker.wording.is_link(text_at(tokens, link)) { return none }
     Opening {
@@ -165,15 +172,13 @@ fn holder_after(tokens: [Token], dates: [DatePhrase], link: Int) -> Name? {
 }
 
 // These would be part of an owner's name, but after a holder's they begin the details.
-const details: List<Text> = [
-  "for", "on", "with", "during", "under", "then", "later", "where", "which", "but",
-]
+const details: List<Text> = ["with", "during", "under", "then", "later", "where", "which", "but"]
 
 pub fn end_of_party(tokens: [Token], dates: [DatePhrase], from: Int) -> Int {
   to = end_of_name(tokens, dates, from)
   for at in from + 1..to {
     is_detail = details.has(tokens[at].text)
-      or (tokens[at].text == "and" and not is_capitalized_at(tokens, at + 1))
+      or (tokens[at].text is "and" | "for" | "on" and not is_capitalized_at(tokens, at + 1))
     if is_detail and not tokens[at].is_capitalized { return at }
   }
 
@@ -207,6 +212,10 @@ pub fn is_auction_at(tokens: [Token], at: Int) -> Bool {
 pub fn start_of_custody(tokens: [Token], dates: [DatePhrase], at: Int, floor: Int) -> Int {
   if floor == 0 and names_nobody(tokens[..at], dates) { return 0 }
   from = start_of_preamble(tokens, dates, at, floor)
+  if from > floor + 1 and tokens[from - 1].text == "(" and is_preamble(tokens, from - 2) {
+    return start_of_preamble(tokens, dates, from - 1, floor)
+  }
+
   var start = from
   while start > floor and is_dated(dates, start - 1) { start -= 1 }
   if start == from or tokens[from].text == "and" { return from }
@@ -235,7 +244,7 @@ fn names_nobody(words: [Token], dates: [DatePhrase]) -> Bool {
 
 const preambles: List<Text> = [
   "where", "when", "who", "it", "was", "had", "placed", "put", "left", "kept", "held", "remained",
-  "offered", "went", "but", "again", "also", "still",
+  "be", "consigned", "offered", "went", "but", "again", "also", "still",
 ]
 
 fn is_preamble(tokens: [Token], at: Int) -> Bool {

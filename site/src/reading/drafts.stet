@@ -10,7 +10,7 @@ import ./holdings { Holding, comma_at, cut_holding }
 import ./life_dates { split_life_dates }
 import ./names { find_name }
 import ./naming { is_anonymous }
-import ./owner { parts_of }
+import ./owner { has_doubt, parts_of }
 import ./purchases { find_purchase }
 import ./remark { Remark }
 import ./same_party { is_same_party }
@@ -63,6 +63,13 @@ fn Sorter.add(edit self, clause: Clause) {
       cut_holding(tokens[opening.from..to], opening, owner, is_own_entry, @this_year)
     holding.is_final =
       clause.link == :last and to == tokens.size and rest.all(token => token.kind == :mark)
+
+    // As in "stored with Schenker, 1944, after its confiscation".
+    if (opening.from > 0 or @is_open()) and is_earlier_loss(rest, @this_year) {
+      @tell(rest)
+      rest = []
+    }
+
     @hold(holding, if opening.from == 0 { none } else { mark_at(tokens[opening.from - 1]) })
     if at == 0 and is_own_entry { own = holding }
     if find_purchase(rest, holding, own) is some(purchase) {
@@ -123,7 +130,9 @@ fn Sorter.hold(edit self, take holding: Holding, inner_mark: Span?) {
     .map(lender => span_of(lender))
     .first()
   is_joined = inner_mark is not none or @is_open()
-  if is_joined and not keeper.has_left and not keeper.is_auction and stranger is none {
+  outlasts_auction =
+    keeper.is_auction and not holding.parts.dates.is_empty() and not has_doubt(holding.parts)
+  if is_joined and not keeper.has_left and not outlasts_auction and stranger is none {
     if inner_mark is none and @drafts.last()?.clause.link is some(:direct(semicolon)) {
       holding.words.push(semicolon)
     }
@@ -175,12 +184,20 @@ fn mark_at(token: Token) -> Span {
   if token.text == "," { token.span } else { Span { from: token.span.from, to: token.span.from } }
 }
 
+fn is_earlier_loss(words: [Token], this_year: Year) -> Bool {
+  words.first_where(word => word.kind == :word)?.text is some("after" | "following" | "having")
+    and first_loss(words, this_year) is not none
+}
+
+fn first_loss(words: [Token], this_year: Year) -> Span? {
+  parties = Parties { owner: [], previous: [] }
+  departure = try find_departures(words, find_dates(words, this_year), 0, parties).first()
+  if departure.cause is :loss | :seizure(_) { departure.words } else { none }
+}
+
 // As in "looted 1941, stored with Schenker", which brings in no owner of its own.
 fn is_only_loss(words: [Token], this_year: Year) -> Bool {
-  dates = find_dates(words, this_year)
-  loss =
-    find_departures(words, dates, 0, Parties { owner: [], previous: [] }).first() else return false
-  if loss.cause is not :loss | :seizure(_) { return false }
-  name = find_name(words, dates) else return true
-  loss.words.from <= words[name.from].span.from and is_anonymous(words[name.from..name.to])
+  loss = first_loss(words, this_year) else return false
+  name = find_name(words, find_dates(words, this_year)) else return true
+  loss.from <= words[name.from].span.from and is_anonymous(words[name.from..name.to])
 }

@@ -167,3 +167,31 @@ test "a range in parentheses is the custody's if it's short, and gets a note if 
   expect custodies_of("Roth; lent to the Kunsthaus (1935–40)") == ["loan the Kunsthaus 1935–1940"]
   expect concerns_in("Roth; lent to the Kunsthaus (1930–70)") == [:short_life]
 }
+
+test "so is one that's said to have come after the loss" {
+  paragraph =
+    "Roth, 1920{each(";", ",")} stored with Schenker, 1944, after its confiscation; Adler, 1950"
+  expect custodies_of(paragraph) == ["", "deposit Schenker 1944", ""]
+    and classes_in(paragraph) == "1933–1945 uncertain"
+}
+
+test "no way of hedging a custody casts doubt on its owner" {
+  custody = each(
+    "said to be on loan to Weiss",
+    "possibly (Weiss, on consignment)",
+    "possibly (sale, Graupe, unsold)",
+    "possibly (lent to Weiss)",
+  )
+  expect owners_in("Roth, 1920{each(";", ",")} {custody}; Adler") == "Roth > Adler"
+}
+
+test "an auction keeps a custody that says nothing of its years" {
+  custody = each("stored with Schenker", "possibly stored with Schenker, 1938")
+  expect dates_in("(sale, Graupe, 1936); {custody}; Adler")[1].starts_with("acquired in 1936,")
+}
+
+test "a move to another town is no parting" {
+  paragraph = "Roth; stored with the Museum for Modern Art, 1935, transferred to Basel, 1940"
+  expect custodies_of(paragraph) == ["deposit the Museum for Modern Art 1935–1940"]
+  expect dates_in(paragraph) == ["acquired in 1935 or earlier, left in 1940 or later"]
+}

@@ -7,7 +7,7 @@ import ./custody_words { Opening, end_of_party, is_auction_at }
 import ./dates { DatePhrase, find_dates, is_dated }
 import ./departures { Parties, find_departures }
 import ./names { Name }
-import ./naming { is_circumstance }
+import ./naming { is_circumstance, is_place }
 import ./same_party { is_same_party }
 import ./statements { Parts }
 import ./tokens { Token, has_phrase_at, span_of, text_at }
@@ -28,7 +28,9 @@ pub data Holding {
 pub fn Holding.holder(self) -> List<Token> { @parts.name_words() }
 
 // Whether the holder comes first, as in "Kunsthaus Zürich, on loan".
-pub fn Holding.is_leading(self) -> Bool { @kind != :unsold and @parts.tokens[@parts.name.from].span.from < @words[0].from }
+pub fn Holding.is_leading(self) -> Bool {
+  @kind != :unsold and @parts.tokens[@parts.name.from].span.from < @words[0].from
+}
 
 // The holder's name, and the words that give the kind.
 pub fn Holding.title(self) -> Span { span_of(@holder()).joined(@words[0]) }
@@ -111,15 +113,21 @@ fn spans_of(tokens: [Token], positions: [Int]) -> List<Span> {
   spans
 }
 
-// The positions of the words which say that the holder received the work, or gave it back to its
-// owner. No ownership changes then.
+// The positions of the words which say that the holder received the work, moved it or gave it back
+// to its owner. No ownership changes then.
 fn handings(tokens: [Token], dates: [DatePhrase], start: Int, owner: [Token]) -> List<Int> {
   var found = List<Int>()
   for at in start..tokens.size {
     is_bought_in = has_phrase_at(tokens, at, "bought in")
       and tokens.get(at + 2)?.kind != :word
       and not is_dated(dates, at + 1)
-    if is_bought_in or tokens[at].text is "received" | "withdrawn" | "unsold" { found.push(at) }
+    is_moved = has_phrase_at(tokens, at, "transferred to")
+      and at + 2 < tokens.size
+      and is_place(tokens[at + 2..end_of_party(tokens, dates, at + 2)])
+    if is_bought_in or is_moved or tokens[at].text is "received" | "withdrawn" | "unsold" {
+      found.push(at)
+    }
+
     if tokens[at].text != "returned" { continue }
     var link = at + 1
     while is_dated(dates, link) or text_at(tokens, link) == "unsold" { link += 1 }

@@ -59,11 +59,12 @@ fn is_name_added(parts: Parts, at: Int) -> Bool {
 // Whether a later "his son" passes over this entry, as it does a dealer or a sale.
 pub fn is_go_between(parts: Parts, is_dealer: Bool, has_name: Bool) -> Bool {
   is_lot = has_name and is_bare_lot(parts.tokens, parts.name)
-  says_dealer = parts.tokens[parts.name.from..parts.name.to].any(
-    word => word.text is "dealer" | "dealers" | "gallery" | "galleries" | "galerie" | "kunsthandel"
-  )
-
+  says_dealer = parts.tokens[parts.name.from..parts.name.to].any(is_dealers_word)
   is_dealer or says_dealer or parts.is_auction or is_lot
+}
+
+pub fn is_dealers_word(word: Token) -> Bool {
+  word.text is "dealer" | "dealers" | "gallery" | "galleries" | "galerie" | "kunsthandel"
 }
 
 // "Christie's, London, lot 4" is a sale, and "Roth, bought at Christie's, lot 4" isn't.

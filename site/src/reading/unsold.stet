@@ -5,6 +5,7 @@ import ./departures { Parties, find_departures }
 import ./leading_holders { LeadingHolder, leading_holder }
 import ./names { Name, find_name, is_lead_in }
 import ./naming { is_definite }
+import ./ties { is_dealers_word }
 import ./tokens { Token, is_capitalized_at, text_at }
 import ./vocabulary { is_auction_house_at, sense_at }
 
@@ -77,7 +78,7 @@ fn auction_before(tokens: [Token], dates: [DatePhrase], floor: Int) -> LeadingHo
     } else if is_dated(dates, at) {
       if is_complete { break }
       has_date = true
-    } else if is_other_transfer(tokens, at) or tokens[at].text == ";" {
+    } else if is_other_transfer(tokens, at) or (tokens[at].text == ";" and at + 1 < tokens.size) {
       break
     }
   }
@@ -91,13 +92,9 @@ fn auction_before(tokens: [Token], dates: [DatePhrase], floor: Int) -> LeadingHo
 
   house = try house_from(tokens, dates, start)
 
-  // As in "Graupe, Berlin, sale, 1936", but not "Roth (sale, 1936)" or "Roth, 1920, sale, 1936".
   if floor == 0
-      and house.to == start + 1
-      and sense_at(tokens, start) == :auction
       and find_name(tokens[..start], dates) is some(name)
-      and not dates.any(date => name.to <= date.from < start)
-      and not tokens[name.to..start].any(token => token.text == "(") {
+      and holds_sale(tokens, dates, name, house) {
     return LeadingHolder { from: 0, name }
   }
 
@@ -107,6 +104,19 @@ fn auction_before(tokens: [Token], dates: [DatePhrase], floor: Int) -> LeadingHo
     from: if is_own_entry { 0 } else { start_of_custody(tokens, dates, start, floor) },
     name: house,
   }
+}
+
+// Whether the entry's own name is the house, as in "Graupe, Berlin, sale, 1936" and "Galerie
+// Fischer (sale, Lucerne, 1939)". It isn't in "Roth (sale, 1936)" or "Roth, 1920, sale, 1936".
+fn holds_sale(tokens: [Token], dates: [DatePhrase], name: Name, sale: Name) -> Bool {
+  is_dealer =
+    text_at(tokens, name.from - 1) == "(" or tokens[name.from..name.to].any(is_dealers_word)
+  is_plain =
+    sale.to == sale.from + 1 and not tokens[name.to..sale.from].any(token => token.text == "(")
+  (is_dealer or is_plain)
+    and sense_at(tokens, sale.from) == :auction
+    and not is_definite(tokens[sale.from..sale.to])
+    and not dates.any(date => name.to <= date.from < sale.from)
 }
 
 fn ends_phrase(tokens: [Token], at: Int) -> Bool {
@@ -124,7 +134,12 @@ fn auction_after(
 ) -> LeadingHolder? {
   start = start_of_custody(tokens, dates, from, floor)
   for at in to..tokens.size {
-    if is_other_transfer(tokens, at) or (start > 0 and ends_phrase(tokens, at)) { break }
+    if is_other_transfer(tokens, at)
+        or tokens[at].text == "for"
+        or (start > 0 and ends_phrase(tokens, at)) {
+      break
+    }
+
     if is_auction_at(tokens, at) {
       return LeadingHolder { from: start, name: try house_from(tokens, dates, to) }
     }

@@ -35,6 +35,7 @@ const auctions: List<(Text, Text)> = [
   ("consigned to Christie's, 1936, @", "Christie's"),
   ("consigned to Graupe, 1936, lot 4, @", "Graupe"),
   ("@ at Christie's, 1936", "Christie's"),
+  ("consigned to (sale, Graupe, 1936, @)", "Graupe"),
   ("sold, Lempertz, 1936, @", "Lempertz"),
   ("(Lempertz, Cologne, 1936, lot 4, @)", "Lempertz"),
 ]
@@ -52,6 +53,9 @@ test "the auction may be written in any way, in an entry of its own or in the ow
 test "the entry's own name may be the house" {
   (entry, house) = each(
     ("Graupe, Berlin, sale, 1936, unsold", "Graupe"),
+    ("Galerie Fischer, Lucerne (sale, 1936, unsold)", "Galerie Fischer"),
+    ("(Fischer, sale, Lucerne, 1936, unsold)", "Fischer"),
+    ("(sale, Graupe, 1936, lot 4; unsold)", "Graupe"),
     ("Paris, Hôtel Drouot, 1936, unsold", "Hôtel Drouot"),
     ("(sale, Graupe, lot 4, bought in 1936)", "Graupe"),
   )
