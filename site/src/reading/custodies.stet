@@ -1,6 +1,7 @@
 // Reads a custody's dates, as what they say of its owner and as the years of its bar.
 import ../rules/custody { Custody }
 import ../rules/entry { Span, Statement }
+import ../rules/meaning { is_sighting }
 import ../rules/years { Year, Years, distant_future, distant_past }
 import ./dates { DatePhrase, circa_margin }
 import ./holdings { Holding, blanked }
@@ -24,6 +25,17 @@ pub data CustodyReading {
 // `lost_in` is the year in which the work is said to have left the owner, if nothing else will
 // stop a later date from keeping it with them.
 pub fn read_custody(holding: Holding, lost_in: Year?, this_year: Year) -> CustodyReading {
+  claim every statement in result.statements { is_sighting(statement.meaning) }
+  claim if result.custody.is_hedged {
+    every statement in result.statements { statement.is_hedged }
+  }
+
+  claim if lost_in is some(year) {
+    every statement in result.statements {
+      statement.is_hedged or statement.meaning.years().first <= year
+    }
+  }
+
   (parts, lives) = without_lives(holding.parts)
   is_hedged = has_doubt(parts)
   var asides = lives + parts.tokens.filter(token => token.kind == :aside).map(token => token.span)

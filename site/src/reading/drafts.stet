@@ -70,7 +70,8 @@ fn Sorter.add(edit self, clause: Clause) {
       rest = []
     }
 
-    @hold(holding, if opening.from == 0 { none } else { mark_at(tokens[opening.from - 1]) })
+    keeper = @latest() else Keeper { parties: Parties { owner: [], previous: [] } }
+    @hold(holding, keeper, if opening.from == 0 { none } else { mark_at(tokens[opening.from - 1]) })
     if at == 0 and is_own_entry { own = holding }
     if find_purchase(rest, holding, own) is some(purchase) {
       @tell(rest[..purchase.from])
@@ -123,8 +124,16 @@ fn parts_in(draft: Draft, previous_name: [Token], this_year: Year) -> Parts {
 
 // `inner_mark` is none if the custody begins its entry. Otherwise it stands for the gap before any
 // new owner.
-fn Sorter.hold(edit self, take holding: Holding, inner_mark: Span?) {
-  keeper = @latest() else Keeper { parties: Parties { owner: [], previous: [] } }
+fn Sorter.hold(edit self, take holding: Holding, keeper: Keeper, inner_mark: Span?) {
+  // The harm to rule out: a custody keeps the work with an owner across a possible gap or a loss.
+  spec follows_gap =
+    inner_mark is none and (old @drafts).last()?.clause.link is not some(:direct(_))
+  claim if follows_gap or keeper.has_left {
+    @drafts.size == old @drafts.size + 1
+      and @drafts[@drafts.size - 1].is_implied
+      and every at, draft in old @drafts { @drafts[at].holdings == draft.holdings }
+  }
+
   stranger = holding.lenders
     .filter(lender => not is_same_party(lender, keeper.parties.owner))
     .map(lender => span_of(lender))

@@ -123,6 +123,20 @@ pub fn Owner.pass_to(edit self, next: Owner) {
 }
 
 pub fn Owner.add_custody(edit self, holding: Holding, this_year: Year) {
+  // The holder changes nothing of who the owner is, how they pass the work on, or who their heirs
+  // are.
+  claim identical(@entry, Entry {
+    ..old @entry,
+    statements: @entry.statements,
+    custodies: @entry.custodies,
+  })
+
+  claim @names_heirs == old @names_heirs
+
+  // The harm to rule out: a custody's date is taken for a purchase or a parting.
+  claim stated_tenure(@entry).start.earliest.year == stated_tenure(old @entry).start.earliest.year
+  claim stated_tenure(@entry).end.latest.year == stated_tenure(old @entry).end.latest.year
+
   held = read_custody(holding, @lost_in, this_year)
   @entry.custodies.push(held.custody)
   @entry.statements.extend(held.statements)

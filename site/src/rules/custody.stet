@@ -36,6 +36,22 @@ pub data OwnersCustody { owner: Int, custody: Custody }
 
 // The custodies that cover the year, in the paragraph's order.
 pub fn custodies_in(entries: [Entry], year: Year) -> List<OwnersCustody> {
+  claim every held in result {
+    0 <= held.owner < entries.size
+      and entries[held.owner].custodies.has(held.custody)
+      and not held.custody.is_hedged
+      and held.custody.unhedged is some(years)
+      and years.has(year)
+  }
+
+  claim every owner, entry in entries {
+    every custody in entry.custodies {
+      if not custody.is_hedged and custody.unhedged is some(years) and years.has(year) {
+        result.has(OwnersCustody { owner, custody })
+      }
+    }
+  }
+
   var found = List<OwnersCustody>()
   for owner, entry in entries {
     for custody in entry.custodies {

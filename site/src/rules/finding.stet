@@ -40,6 +40,7 @@ pub fn finding_on(timeline: Timeline, year: Year) -> Finding {
   claim result.verdict == verdict_on(timeline, year)
   claim if result.verdict == :documented { result.owners == certain_owners(timeline, year) }
   claim if is_laid_out(timeline) { is_finding_on(timeline, year, result) }
+  claim result.custodies == custodies_in(timeline.entries, year)
   claim every at in 1..result.words.size { result.words[at - 1].from <= result.words[at].from }
 
   verdict = verdict_on(timeline, year)

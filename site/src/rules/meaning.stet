@@ -20,11 +20,18 @@ pub fn Meaning.years(self) -> Years {
 
 // The same years, but said only to be a time when the owner had the work.
 pub fn Meaning.as_sighting(self) -> Meaning {
+  claim is_sighting(result) and result.years() == @years()
+
   match self {
     :acquired(years) | :auctioned(years) => :seen(years)
     :parted(years) => :still_held(years)
     :held_by(_) | :still_held(_) | :seen(_) => self
   }
+}
+
+// Whether the phrase says just what "exhibited" would of its years.
+pub spec fn is_sighting(meaning: Meaning) -> Bool {
+  meaning is :held_by(_) | :still_held(_) | :seen(_)
 }
 
 // Whether the phrase would be true of an owner who had the work from `start` to `end`.
