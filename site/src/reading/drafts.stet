@@ -71,7 +71,15 @@ fn Sorter.add(edit self, clause: Clause) {
     }
 
     keeper = @latest() else Keeper { parties: Parties { owner: [], previous: [] } }
-    @hold(holding, keeper, if opening.from == 0 { none } else { mark_at(tokens[opening.from - 1]) })
+    inner_mark = if opening.from == 0 {
+      none
+    } else if at == 0 and is_own_entry {
+      @drafts.last()?.clause.link.mark()
+    } else {
+      mark_at(tokens[opening.from - 1])
+    }
+
+    @hold(holding, keeper, inner_mark)
     if at == 0 and is_own_entry { own = holding }
     if find_purchase(rest, holding, own) is some(purchase) {
       @tell(rest[..purchase.from])
@@ -142,7 +150,7 @@ fn Sorter.hold(edit self, take holding: Holding, keeper: Keeper, inner_mark: Spa
   outlasts_auction =
     keeper.is_auction and not holding.parts.dates.is_empty() and not has_doubt(holding.parts)
   if is_joined and not keeper.has_left and not outlasts_auction and stranger is none {
-    if inner_mark is none and @drafts.last()?.clause.link is some(:direct(semicolon)) {
+    if @drafts.last()?.clause.link is some(:direct(semicolon)) and (inner_mark else semicolon) == semicolon {
       holding.words.push(semicolon)
     }
 

@@ -30,6 +30,7 @@ fn is_year_read(reading: Reading, words: Span, year: Year) -> Bool {
 fn is_mark_read(reading: Reading, mark: Span) -> Bool {
   entries = reading.timeline.entries
   if entries.any(entry => entry.link.mark() == mark) { return true }
+  if entries.any(entry => entry.custodies.any(custody => custody.words.has(mark))) { return true }
   before = entries.last_where(entry => entry.words.from <= mark.from) else return true
   is_period = reading.words(mark) == "."
   if is_period and is_within_word(reading.text, mark) { return true }
@@ -97,6 +98,17 @@ test "each year, semicolon and period of a jumble is read, set aside or pointed 
   for text in [jumble(choices), choices.map(choice => pick(marked_pieces, choice)).join(" ")] {
     expect dropped_from(text) == [] and dropped_from(tightened(text)) == []
   }
+}
+
+// Each semicolon follows a word, since two in a row are one link before any custody is looked for.
+const custody_pieces: List<Text> = [
+  "Roth", "lent to Weiss", "on loan", "(sale, Drouot", "unsold)", "purchased", "looted", "from",
+  "(", ")", "Six;", "1931;", ",", "1931", "1950", "until", "(1870–1931)", "Adler.",
+]
+
+test "so is each in a jumble of custodies" (choices: List<u8>) {
+  expect dropped_from(tightened(choices.map(choice => pick(custody_pieces, choice)).join(" ")))
+    == []
 }
 
 test "so is each in any three of those pieces between two owners" {
