@@ -1,7 +1,8 @@
 // Finds the words that tell of a custody in a clause, and the holder that they bring in.
 import ../rules/custody { CustodyKind }
+import ../rules/years { distant_future }
 import ./context { is_agent }
-import ./dates { DatePhrase, is_dated }
+import ./dates { DatePhrase, find_dates, is_dated }
 import ./digressions { about_other_party }
 import ./leading_holders { leading_holder }
 import ./names { Name, end_of_name, find_name, is_lead_in }
@@ -65,8 +66,11 @@ pub fn find_openings(tokens: [Token], dates: [DatePhrase]) -> List<Opening> {
 
 // Whether the words of a parenthesis are a custody, and so about the owner in whose entry it
 // stands.
-pub fn opens_custody(words: [Token], dates: [DatePhrase]) -> Bool {
+pub fn opens_custody(words: [Token]) -> Bool {
   marker = markers_in(words).first() else return false
+
+  // Only the dates' positions matter here, and those are the same in any year.
+  dates = find_dates(words, distant_future)
   names_nobody(words[..marker.from], dates)
     and (opening_at(words, dates, marker, 0) is not none or has_no_holder(words, dates, marker))
 }

@@ -150,7 +150,8 @@ fn Sorter.hold(edit self, take holding: Holding, keeper: Keeper, inner_mark: Spa
   outlasts_auction =
     keeper.is_auction and not holding.parts.dates.is_empty() and not has_doubt(holding.parts)
   if is_joined and not keeper.has_left and not outlasts_auction and stranger is none {
-    if @drafts.last()?.clause.link is some(:direct(semicolon)) and (inner_mark else semicolon) == semicolon {
+    if @drafts.last()?.clause.link is some(:direct(semicolon))
+        and (inner_mark else semicolon) == semicolon {
       holding.words.push(semicolon)
     }
 

@@ -15,7 +15,8 @@ import ./vocabulary { Sense, sense_at }
 // stock numbers.
 pub fn after_own_parentheses(tokens: [Token], from: Int) -> Int {
   var at = from
-  while parenthesis_at(tokens, at) is some(inside) and is_about_owner(inside) {
+  while parenthesis_at(tokens, at) is some(inside)
+      and (is_about_owner(inside) or opens_custody(inside)) {
     at += inside.size + 2
   }
 
@@ -50,7 +51,6 @@ type Allowing = dates | party | number
 pub fn is_about_owner(words: [Token]) -> Bool {
   // Only the dates' positions matter here, and those are the same in any year.
   dates = find_dates(words, distant_future)
-  if opens_custody(words, dates) { return true }
   var verb: Sense? = none, is_sale = false, allowing = Allowing.dates
   for at, word in words {
     if is_dated(dates, at) {
