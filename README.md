@@ -159,9 +159,40 @@ through is no custody, even if the work was consigned to it, and nor is "Adler, 
   uncertain, the advice is to ask the holder whose the work was. The CSV lists the year's holders under
   "Held by".
 
-**Other wordings aren't custody,** so "loaned to", "on long-term loan to", "on loan at", "deposited in",
-"in the care of" and "Kunsthaus, lent by Roth" can still make an owner of a holder, and give a false
-all-clear.
+The ticket left these choices open.
+
+- Dates and a lender may come between the words, as in "lent in 1935 by Roth to the Kunsthaus", and "by"
+  brings in a lender as "from" does. "The above", "Roth" and "H. Roth" are Hugo Roth, while "Karl Roth",
+  "his widow" and "the heirs of Roth" are someone else. "[unsold]" and "[on loan]" count in their brackets.
+- A custody with unhedged dates that follows a completed auction belongs to an unnamed buyer, since no
+  auction house keeps a work. One that follows a handover, as in "Roth, sold to Weiss; lent to", is an
+  unnamed owner's too. So is "stored with Schenker, 1944, after its confiscation".
+- "Consigned to Christie's, 1936" is an auction that went through, and "on consignment with Christie's"
+  with no sale or lot is a custody. "Bought in 1936" is unsold only in an auction's own entry, with no
+  buyer or seller after it.
+- "Roth, 1920, on loan 1935–40" and "his son, on loan" make holders of those names, with a note. In "Roth,
+  purchased 1920, on loan 1935", Roth is the owner, and there's no custody.
+- A return to the owner, a withdrawal or a move to another town is one of the custody's dates. Within the
+  owner's entry, a custody ends with its parenthesis, and the last date of "lent to Weiss, 1935–40, until
+  1950" is the owner's.
+- A holder also gets the work by a gift or a bequest with no other recipient, or by a sale to them. Within
+  the owner's entry that takes a "who" or a "which", as in "lent to Weiss, who bought it in 1940".
+- A custody's date that's later than a loss in its entry is hedged, as the 1945 of "1939–45, lost 1941" is.
+  If a seizure's year ends the ownership, the two clash instead. A loss with no year cuts none short.
+- For the bar, "c. 1935" states 1935, "before 1935" states 1934, and a final "since 1935" reaches today.
+  If only some dates are hedged, only their part is dotted.
+- After a holder or a lender, a range of 35 years or more in parentheses is life dates, with a note if the
+  custody has no other date. A shorter one is the custody's.
+
+Custody has these limits.
+
+- **Other wordings aren't custody.** So "loaned to", "on long-term loan to", "on loan at", "deposited in",
+  "in the care of", "Kunsthaus, lent by Roth" and "not sold" can still make an owner of a holder, and give
+  a false all-clear. So can "(Graupe, 1936, unsold)", where no sale, lot or known house shows an auction.
+- Each holder needs its own words. In "lent to Weiss, 1935, and to Stein, 1938", both years are Weiss's.
+- The seller in "Weiss sale, Graupe, 1936, unsold" isn't taken for a lender.
+- The purchase has to come after the custody, so "Aldgate Bank, purchased 1940, on loan since 1935" is
+  contradictory.
 
 ### Life dates
 
@@ -207,7 +238,8 @@ Ashby" and "from A.G. Ashby", and "ca. 1930" is a date. No rule can settle every
 - If a number or a word in lower case follows "CA.", "N.M." or "n.d.", the entry goes on.
 
 After an abbreviation, a parenthesis stays in the entry if it holds only life dates, the owner's
-dates, how the owner got or parted with the work, or a stock number. Any other, such as a dealer or a
+dates, how the owner got or parted with the work, a stock number or a custody that opens with its own
+words, as "(stored with Schenker)" does. Any other, such as a dealer or a
 sale, begins a new entry, even behind one that stays, as in "D.C. (by 1938) (Knoedler)".
 
 - A name may follow "from", or a verb and a word such as "to" or "at", up to the next date or
@@ -256,8 +288,8 @@ passes down a line of heirs until one has a name of their own, as "his son, Karl
 
 ## What's proved
 
-Apart from "by", the proofs start from the owners, dates and marks that were read. **Reading them
-from the text is only tested, and so is telling whose a date is, whether an owner is named and whether
+Apart from "by", the proofs start from the owners, custodies, dates and marks that were read. **Reading
+them from the text is only tested, and so is telling whose a date is, whether an owner is named and whether
 a semicolon is a direct transfer.** A misreading can give a false all-clear, so check the coloring on
 anything that matters. The proofs stop at the values that the views draw, and say nothing of a call
 that panics.
@@ -279,6 +311,13 @@ accounts holds even if the paragraph contradicts itself in other years.
   still a direct transfer only if each loss, seizure, descent and handover that was found between them
   leads to that next owner. Finding them, telling whether one leads there, and keeping every other
   semicolon direct are only tested.
+- **A custody that was found is never ownership.** Adding it to an owner changes neither that owner's name
+  nor whether they count as named. Its dates set no earliest year for the owner's purchase and no latest
+  for their parting, and those of a hedged custody are all hedged. If a period comes just before it, or a
+  loss was found before it, it goes to a new owner and to no earlier one. Finding custodies, hedges and
+  losses, telling a custody's dates from its owner's, and that the new owner is unnamed are only tested.
+- **A year's finding has just the unhedged custodies whose years cover it.** Working out those years, and
+  naming the holders on the page, are only tested.
 - **Dates narrow each other only as the order and the transfers allow.** No history is ever ruled
   out. And if nothing is contradictory, each year that's left open for a transfer is its year in
   some history.
@@ -296,8 +335,8 @@ accounts holds even if the paragraph contradicts itself in other years.
   its reason, and the names and marks of the owners involved and of those between them. With every
   other date and semicolon ignored, they still put a documented year with each owner who's shown,
   and still can't all be true of a contradictory one. The reason is true of the year, but which of
-  several true ones is given is only tested. All this takes for granted that each date lies in its
-  own entry and that each entry but the last has a mark after it, which is only tested.
+  several true ones is given is only tested. All this takes for granted that no two owners
+  share a date's words and that each entry but the last has a mark after it, which is only tested.
 - **The spans show those same dates.** In any year that isn't contradictory, a certain span covers it
   just if the owner is named and has the work in every account, and a possible span just if they
   have it in some. A gap's bar and a transfer's mark cover every year in which it could fall.
@@ -306,7 +345,8 @@ accounts holds even if the paragraph contradicts itself in other years.
 - Saving or deleting one work leaves the others in the collection.
 
 In site/src, the main ones are stated in rules/histories.stet, promises.stet, sources.stet and
-evidence.stet, in showing/spans.stet, and on `find_dates`, `read_owner` and `pass_to` in reading/.
+evidence.stet, in showing/spans.stet, and on `find_dates`, `read_owner`, `pass_to`, `read_custody`,
+`add_custody` and `hold` in reading/.
 
 ## What's only tested
 
@@ -322,6 +362,10 @@ evidence.stet, in showing/spans.stet, and on `find_dates`, `read_owner` and `pas
   gap in square brackets, and that a choice of owners reads as "possibly" does. Also that an entry reads
   the same with an agent, a will, a giver's "his" or a range around the owner's own year as without.
   Listed wordings are tried in combination.
+- That a custody gives the owners, dates, classes and notes that "exhibited" would, and a hedged one those of
+  no words at all. Generated paragraphs check both, with a loss or a sale after it. Lenders, unsold lots
+  and holders who buy are tried on listed wordings. That a paragraph with no custody reads as it did rests
+  on the older tests.
 - That every all-clear counts the notes below the paragraph, and that every row of the CSV has them all.
 - Which owners are named, and which periods end an entry. Generated cases check that kinds of owner
   and unknown words document no year, that no state's code or run of letters loses an owner, and
@@ -332,7 +376,7 @@ evidence.stet, in showing/spans.stet, and on `find_dates`, `read_owner` and `pas
   cases check each of these, on the kinds of wording that are described above.
 - The sentences that explain a year, the cutting of its words into a quotation, and the grouping of
   years that have the same finding.
-- That zooming hides no bar that's in view, and shows or counts every owner.
+- That zooming hides no bar that's in view, a custody's included, and shows or counts every owner.
 - Where the page draws each span, all else that it draws and exports, dragging by mouse and by touch,
   and saving, in two tabs too.
 
