@@ -47,7 +47,7 @@ Each year gets one class.
 - **Documented:** the words put the work with a named owner at some time in that year.
 - **Uncertain:** any other year.
 
-Six rules must always hold.
+Eight rules must always hold.
 
 - "By 1931" is never a purchase in 1931.
 - A semicolon is never a direct transfer from an owner who is said to have lost the work, unless it
@@ -58,6 +58,9 @@ Six rules must always hold.
 - A custody never keeps the work with an owner across a possible gap or a loss.
 - A paragraph with no custody has the owners, dates, classes and notes that it had before the page knew
   of custody.
+- The date of a [return](#returns) is never a purchase.
+- A paragraph with no return has the owners, dates, classes and notes that it had before the page knew of
+  returns.
 
 The brief left these choices open.
 
@@ -159,7 +162,7 @@ through is no custody, even if the work was consigned to it, and nor is "Adler, 
   uncertain, the advice is to ask the holder whose the work was. The CSV lists the year's holders under
   "Held by".
 
-The ticket left these choices open.
+The curator has confirmed these choices.
 
 - Dates and a lender may come between the words, as in "lent in 1935 by Roth to the Kunsthaus", and "by"
   brings in a lender as "from" does. "The above", "Roth" and "H. Roth" are Hugo Roth, while "Karl Roth",
@@ -193,6 +196,24 @@ Custody has these limits.
 - The seller in "Weiss sale, Graupe, 1936, unsold" isn't taken for a lender.
 - The purchase has to come after the custody, so "Aldgate Bank, purchased 1940, on loan since 1935" is
   contradictory.
+
+### Returns
+
+When the next entry after a custody names that custody's owner again, it's a *return*, and the same
+ownership goes on. It has one row, under the name as first given.
+
+- **The words.** The entry has the name, with or without "returned to" before it, or says "returned to the
+  owner" or just "returned". One that's hedged, or that gets the work by another verb, such as "bought
+  back", is another owner's.
+- **The name.** "Roth" and "H. Roth" are Hugo Roth. "Karl Roth", "Mrs. Hugo Roth" and "Hugo Roth, Jr." are
+  other people, and a second "private collection" or "his son" is another owner.
+- **Its date.** One that would have begun a second ownership says only that the owner had the work then.
+  The year of a "returned" is also one of the custody's dates.
+- **What follows it** reads as it would after the owner's first entry. So "until 1950" ends the one
+  ownership, and later custodies go under the same row.
+- **There's no return across a possible gap or a loss,** since a custody never keeps the work with an owner
+  across one. In "Roth; lent to Weiss, 1930. Returned to Roth, 1946" and "Roth; stored with Schenker,
+  looted; returned to Roth", Roth has two rows and a gap between them.
 
 ### Life dates
 
