@@ -141,6 +141,11 @@ pub fn is_manner(words: [Token], at: Int) -> Bool {
     or sense_at(words, at) is some(:inheriting | :getting)
 }
 
+// Whether the verb here, which comes after the owner's name, is about their getting the work.
+pub fn is_gain_at(words: [Token], at: Int) -> Bool {
+  role_at(words, at, Context {}, deadlines_in(words)) == :gained
+}
+
 fn role_at(words: [Token], at: Int, so_far: Context, deadlines: [Bool]) -> Role? {
   if has_phrase_at(words, at, "from whom") { return Role.lost }
   next = text_at(words, at + 1)

@@ -49,10 +49,35 @@ fn Lending.written(self, telling: Telling) -> Text {
   }
 }
 
+// What an owner's entry says when it's a return. The others are hedged, unnamed or a purchase.
+table as_return(owner: Str) -> Str? {
+  "Hugo Roth, 1932"                => ", exhibited 1932"
+  "Max Adler, by 1934, until 1936" => ", exhibited 1934, until 1936"
+  "(Knoedler, Paris, by 1935)"     => ", exhibited 1935"
+  else                             => none
+}
+
+// Whether the owner's next entry would be a return.
+fn Sketch.awaits_return(self) -> Bool {
+  sequel = pick(sequels, @sequel)
+  is_kept = sequel is "" | ", sold 1936" | ", sold at Drouot, 1936"
+    or (sequel == ", sold to Max Adler, 1936" and pick(owners, @owner).starts_with("Max Adler"))
+  (@first is not none or @second is not none) and @is_direct and is_kept
+}
+
 fn written(sketches: [Sketch], telling: Telling) -> Text {
   var text = ""
-  for sketch in sketches {
-    text.add(pick(owners, sketch.owner))
+  for at, sketch in sketches {
+    owner = pick(owners, sketch.owner)
+    is_back = sketches.get(at - 1) is some(last)
+      and last.awaits_return()
+      and pick(owners, last.owner) == owner
+    if is_back and telling is :as_exhibition | :not_at_all and as_return(owner) is some(words) {
+      text = text.trim_suffix("; ") + words
+    } else {
+      text.add(owner)
+    }
+
     for lending in [sketch.first, sketch.second].filter_map(it => it) {
       text.add(lending.written(telling))
     }

@@ -7,22 +7,26 @@ import ./custody_words { find_openings, may_have_custody }
 import ./dates { find_dates }
 import ./departures { Parties, find_departures }
 import ./holdings { Holding, comma_at, cut_holding }
+import ./identities { Identity, identity_of }
 import ./life_dates { split_life_dates }
 import ./names { find_name }
 import ./naming { is_anonymous }
 import ./owner { has_doubt, parts_of }
 import ./purchases { find_purchase }
 import ./remark { Remark }
+import ./returns { Return, find_return }
 import ./same_party { is_same_party }
 import ./statements { Parts }
 import ./tokens { Token, span_of }
 
-// All that's said of one owner. The clause has none of the custodies' words.
+// All that's said of one owner, up to any return. The clause has none of the custodies' words.
 pub data Draft {
   clause: Clause,
   holdings: List<Holding> = [],
   is_implied: Bool = false,
   remarks: List<Remark> = [],
+  // The entry is a return, so it goes on with the ownership of the draft before.
+  back: Return? = none,
 }
 
 pub fn drafts_of(clauses: [Clause], this_year: Year) -> List<Draft> {
@@ -32,7 +36,12 @@ pub fn drafts_of(clauses: [Clause], this_year: Year) -> List<Draft> {
 }
 
 // The latest owner, as far as the words have been read. An auction keeps no work.
-data Keeper { parties: Parties, has_left: Bool = false, is_auction: Bool = false }
+data Keeper {
+  parties: Parties,
+  identity: Identity? = none,
+  has_left: Bool = false,
+  is_auction: Bool = false,
+}
 
 // `keeper` is worked out only when a custody needs it, since that takes a reading of the entry.
 type Sorter { this_year: Year, drafts: List<Draft> = [], keeper: Keeper? = none }
@@ -45,14 +54,10 @@ fn Sorter.add(edit self, clause: Clause) {
     []
   }
 
-  first = openings.first() else return @open(Draft { clause })
+  first = openings.first() else return @enter(clause)
   head = tokens[..first.from]
   var is_own_entry = head.is_empty() or (@is_open() and is_only_loss(head, @this_year))
-  if is_own_entry {
-    @tell(head)
-  } else {
-    @open(Draft { clause: Clause { ..clause, tokens: head } })
-  }
+  if is_own_entry { @tell(head) } else { @enter(Clause { ..clause, tokens: head }) }
 
   // The custody whose entry this is, until its holder becomes an owner.
   var own: Holding? = none
@@ -96,6 +101,23 @@ fn Sorter.add(edit self, clause: Clause) {
   @set_link(clause.link)
 }
 
+// Begins an entry that isn't a custody's own.
+fn Sorter.enter(edit self, clause: Clause) {
+  follows_custody = @drafts.last() is some(draft) and not draft.holdings.is_empty()
+  if follows_custody and @latest() is some(keeper) and @resume(clause, keeper) { return }
+  @open(Draft { clause })
+}
+
+// Returns false if the entry isn't a return to this owner.
+fn Sorter.resume(edit self, clause: Clause, take keeper: Keeper) -> Bool {
+  if not @is_open() or keeper.has_left or keeper.is_auction { return false }
+  back = find_return(clause.tokens, keeper.identity, keeper.parties, @this_year) else return false
+  if edit keeper.identity is some(known) and back.identity is some(said) { known.learn_from(said) }
+  @keeper = Keeper { ..keeper, has_left: back.has_left }
+  @drafts.push(Draft { clause, back })
+  true
+}
+
 fn Sorter.open(edit self, draft: Draft) {
   @drafts.push(draft)
   @keeper = none
@@ -108,7 +130,7 @@ fn Sorter.set_link(edit self, link: Link) { @drafts[@drafts.size - 1].clause.lin
 
 fn Sorter.latest(edit self) -> Keeper? {
   if @keeper is none and @drafts.last() is some(draft) {
-    previous = if @drafts.get(@drafts.size - 2) is some(earlier) {
+    previous = if @drafts[..@drafts.size - 1].last_where(it => it.back is none) is some(earlier) {
       parts_in(earlier, [], @this_year).name_words()
     } else {
       []
@@ -117,6 +139,7 @@ fn Sorter.latest(edit self) -> Keeper? {
     parts = parts_in(draft, previous, @this_year)
     @keeper = Keeper {
       parties: Parties { owner: parts.name_words(), previous },
+      identity: identity_of(parts),
       has_left: not parts.departures.is_empty(),
       is_auction: parts.is_auction,
     }

@@ -78,7 +78,7 @@ fn Identity.add(edit self, word: Token, is_last: Bool) {
     if womens_titles.has(text) { @marks.add(text) } else { @titles.push(text) }
   } else if word.kind == :number or is_kin(word) or kind == :person or is_firm_word(word) {
     @marks.add(text)
-  } else if kind is not :link | :holding and text is not "again" | "esq" {
+  } else if kind is not :link | :holding and not is_padding(word) {
     @names.push(text)
   }
 }
@@ -95,6 +95,11 @@ const womens_titles: List<Text> = [
   "mrs", "ms", "miss", "mme", "madame", "mlle", "frau", "lady", "baroness", "baronne", "countess",
   "comtesse", "duchess", "princess", "queen", "empress",
 ]
+
+// As in "Roth Esq.", "Hugo Roth again" and "back with Roth".
+fn is_padding(word: Token) -> Bool {
+  word.text == "esq" or (word.text is "again" | "back" and word.casing == :lower)
+}
 
 fn is_firm_word(word: Token) -> Bool {
   kind_of(word) == :body or word.text is "cie" | "inc" | "ltd" or company_forms.has(word.text)

@@ -144,6 +144,26 @@ pub fn Owner.add_custody(edit self, holding: Holding, this_year: Year) {
   @remarks.extend(held.remarks)
 }
 
+// Goes on with this ownership. `again` is the return's entry, read as if it were an owner's.
+pub fn Owner.add_return(edit self, again: Owner) {
+  for statement in again.entry.statements {
+    is_parting = statement.meaning is :parted(_)
+    meaning = if is_parting { statement.meaning } else { statement.meaning.as_sighting() }
+    @entry.statements.push(Statement { ..statement, meaning })
+  }
+
+  // A hedge that follows a later custody casts doubt as it would in the first entry.
+  if again.entry.standing == :doubtful { @entry.standing = :doubtful }
+  @entry.link = again.entry.link
+  @departures.extend(again.departures)
+  @lives.extend(again.lives)
+  @asides.extend(again.asides)
+  @remarks.extend(again.remarks)
+  if again.lost_in is some(year) and year < stated_tenure(@entry).end.latest.year {
+    @lost_in = year
+  }
+}
+
 // The first year that's given with the first departure or after it, even in square brackets.
 fn year_of_departure(parts: Parts, this_year: Year) -> Year? {
   from = (try parts.departures.first()).words.from

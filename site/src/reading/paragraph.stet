@@ -6,7 +6,8 @@ import ./clauses { split_clauses }
 import ./drafts { drafts_of }
 import ./inner_marks { inner_marks }
 import ./lifetimes { remark_on_life }
-import ./owner { Owner, read_owner }
+import ./owner { Owner }
+import ./ownerships { by_ownership, read_ownership }
 import ./remark { Remark }
 import ./tokens { tokenize }
 
@@ -22,11 +23,8 @@ pub fn read_paragraph(text: Str, this_year: Year) -> Reading {
   has_heading = tokens.first()?.text == "provenance"
   clauses = split_clauses(tokens[if has_heading { 1 } else { 0 }..], edit remarks)
   var owners = List<Owner>()
-  for draft in drafts_of(clauses, this_year) {
-    var owner = read_owner(draft.clause, owners.last(), this_year)
-    owner.entry.is_implied = draft.is_implied
-    owner.remarks.extend(draft.remarks)
-    for holding in draft.holdings { owner.add_custody(holding, this_year) }
+  for drafts in by_ownership(drafts_of(clauses, this_year)) {
+    owner = read_ownership(drafts, owners.last(), this_year)
     if edit owners.last() is some(previous) { previous.pass_to(owner) }
     owners.push(owner)
   }
