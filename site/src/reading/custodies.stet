@@ -71,13 +71,19 @@ pub fn read_custody(holding: Holding, lost_in: Year?, this_year: Year) -> Custod
     is_hedged: is_hedged or statement.is_hedged or outlasts(statement, lost_in),
   })
 
+  var dates = statements.map(statement => bar_date(parts, statement))
+  if holding.returned is some(date) {
+    is_late = lost_in is some(year) and year < date.years.first
+    dates.push(BarDate { ..date, is_hedged: is_hedged or date.is_hedged or is_late })
+  }
+
   custody = Custody {
     kind: holding.kind,
     holder: span_of(holding.holder()),
     words: holding.words,
     is_hedged,
-    stated: stated_years(parts, statements),
-    unhedged: stated_years(parts, statements.filter(statement => not statement.is_hedged)),
+    stated: stated_years(dates),
+    unhedged: stated_years(dates.filter(date => not date.is_hedged)),
   }
 
   CustodyReading { custody, statements, asides, remarks }
@@ -132,9 +138,15 @@ fn since_when(parts: Parts, statements: [Statement]) -> Span? {
   if is_since and not statement.is_hedged { statement.words } else { none }
 }
 
-fn stated_years(parts: Parts, statements: [Statement]) -> Years? {
-  years = statements.map(statement => years_stated_by(parts, statement))
-  Years(try years.map(it => it.first).min(), try years.map(it => it.last).max())
+// A date, as a custody's bar shows it.
+pub data BarDate { years: Years, is_hedged: Bool }
+
+pub fn bar_date(parts: Parts, statement: Statement) -> BarDate {
+  BarDate { years: years_stated_by(parts, statement), is_hedged: statement.is_hedged }
+}
+
+fn stated_years(dates: [BarDate]) -> Years? {
+  Years(try dates.map(it => it.years.first).min(), try dates.map(it => it.years.last).max())
 }
 
 // The years without the room that's allowed around them. "Before 1935" states 1934, and "c. 1935"

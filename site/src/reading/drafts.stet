@@ -14,7 +14,7 @@ import ./naming { is_anonymous }
 import ./owner { has_doubt, parts_of }
 import ./purchases { find_purchase }
 import ./remark { Remark }
-import ./returns { Return, find_return }
+import ./returns { find_return }
 import ./same_party { is_same_party }
 import ./statements { Parts }
 import ./tokens { Token, span_of }
@@ -26,7 +26,7 @@ pub data Draft {
   is_implied: Bool = false,
   remarks: List<Remark> = [],
   // The entry is a return, so it goes on with the ownership of the draft before.
-  back: Return? = none,
+  is_return: Bool = false,
 }
 
 pub fn drafts_of(clauses: [Clause], this_year: Year) -> List<Draft> {
@@ -114,7 +114,9 @@ fn Sorter.resume(edit self, clause: Clause, take keeper: Keeper) -> Bool {
   back = find_return(clause.tokens, keeper.identity, keeper.parties, @this_year) else return false
   if edit keeper.identity is some(known) and back.identity is some(said) { known.learn_from(said) }
   @keeper = Keeper { ..keeper, has_left: back.has_left }
-  @drafts.push(Draft { clause, back })
+  edit holdings = @drafts[@drafts.size - 1].holdings
+  holdings[holdings.size - 1].returned = back.date
+  @drafts.push(Draft { clause: Clause { ..clause, tokens: back.tokens }, is_return: true })
   true
 }
 
@@ -130,7 +132,7 @@ fn Sorter.set_link(edit self, link: Link) { @drafts[@drafts.size - 1].clause.lin
 
 fn Sorter.latest(edit self) -> Keeper? {
   if @keeper is none and @drafts.last() is some(draft) {
-    previous = if @drafts[..@drafts.size - 1].last_where(it => it.back is none) is some(earlier) {
+    previous = if @drafts[..@drafts.size - 1].last_where(it => not it.is_return) is some(earlier) {
       parts_in(earlier, [], @this_year).name_words()
     } else {
       []

@@ -3,6 +3,7 @@ import ../rules/custody { CustodyKind }
 import ../rules/entry { Span }
 import ../rules/years { Year }
 import ./context { is_agent }
+import ./custodies { BarDate }
 import ./custody_words { Opening, end_of_party, is_auction_at }
 import ./dates { DatePhrase, find_dates, is_dated }
 import ./departures { Parties, find_departures }
@@ -23,6 +24,8 @@ pub data Holding {
   lenders: List<List<Token>>,
   // It ends the paragraph.
   is_final: Bool = false,
+  // The date of a "returned" in the next entry.
+  returned: BarDate? = none,
 }
 
 pub fn Holding.holder(self) -> List<Token> { @parts.name_words() }

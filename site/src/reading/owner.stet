@@ -38,8 +38,13 @@ pub data Owner {
   remarks: List<Remark> = [],
 }
 
-// `previous` is the owner in the entry before.
-pub fn read_owner(clause: Clause, previous: read Owner?, this_year: Year) -> Owner {
+// `previous` is the owner before. If the entry is a return, `known_as` is the name as first given.
+pub fn read_owner(
+  clause: Clause,
+  previous: read Owner?,
+  this_year: Year,
+  known_as: [Token] = [],
+) -> Owner {
   claim if split_life_dates(clause.tokens) returns split
       and find_dates(split.0, this_year) returns phrases {
     every statement in result.entry.statements { owes_nothing_to_by(phrases, statement.meaning) }
@@ -47,7 +52,13 @@ pub fn read_owner(clause: Clause, previous: read Owner?, this_year: Year) -> Own
 
   (written, lives) = split_life_dates(clause.tokens)
   words = span_of(clause.tokens)
-  parts = parts_of(written, previous?.name else [], this_year, sequel_from: clause.sequel_from)
+  parts = parts_of(
+    written,
+    previous?.name else [],
+    this_year,
+    sequel_from: clause.sequel_from,
+    known_as: known_as,
+  )
   (tokens, name) = (parts.tokens, parts.name)
   is_nameless = name.from == name.to
   is_dealer = is_in_parentheses(tokens, name.from)
@@ -90,12 +101,14 @@ pub fn parts_of(
   previous_name: [Token],
   this_year: Year,
   sequel_from: Size? = none,
+  known_as: [Token] = [],
 ) -> Parts {
   dates = find_dates(written, this_year)
   own = written.partition_point(token => token.span.from < (sequel_from else token.span.to))
   name = find_name(written[..own], dates) else Name { from: own, to: own }
   tokens = with_agents_as_sources(written, name.to)
-  parties = Parties { owner: tokens[name.from..name.to], previous: previous_name }
+  owner = if known_as.is_empty() { tokens[name.from..name.to] } else { known_as }
+  parties = Parties { owner, previous: previous_name }
   Parts {
     is_auction: is_auction(tokens, dates, name, is_in_parentheses(tokens, name.from)),
     departures: find_departures(tokens, dates, name.to, parties),

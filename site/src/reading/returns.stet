@@ -1,35 +1,88 @@
 // Finds whether the entry after a custody names that custody's owner again.
+import ../rules/entry { Span }
 import ../rules/years { Year }
 import ./context { is_gain_at }
+import ./custodies { BarDate, bar_date }
 import ./dates { is_dated }
 import ./departures { Parties, losses_before }
 import ./identities { Identity, identity_of }
 import ./life_dates { split_life_dates }
-import ./names { is_lead_in }
+import ./names { Name, end_of_name }
 import ./owner { has_doubt, parts_of }
+import ./return_words { Reworded, is_event_at, is_filler, is_transfer_at, reword_return }
 import ./seizures { is_seizure_at }
-import ./statements { Parts }
+import ./statements { Parts, read_dates }
+import ./ties { is_name_added }
 import ./tokens { Token }
-import ./vocabulary { sense_at }
 
-// `identity` is the one that the entry itself gives.
-pub data Return { identity: Identity?, has_left: Bool }
+pub data Return {
+  // The entry's words, which may have been reworded.
+  tokens: List<Token>,
+  // The identity that they give, if they do more than point to the owner.
+  identity: Identity?,
+  // The year of a "returned", which is also one of the custody's dates.
+  date: BarDate?,
+  has_left: Bool,
+}
 
 // `owner` is the identity of the custody's owner, if they have one.
-pub fn find_return(
-  tokens: [Token],
-  owner: Identity?,
-  parties: Parties,
-  this_year: Year,
-) -> Return? {
-  parts = parts_of(split_life_dates(tokens).0, parties.previous, this_year)
-  identity = try identity_of(parts)
-  if not (try owner).is_repeated_by(identity) { return none }
-  if parts.is_auction or has_doubt(parts) or has_other_verb(parts) or follows_loss(parts) {
-    return none
+pub fn find_return(entry: [Token], owner: Identity?, parties: Parties, this_year: Year) -> Return? {
+  Reworded { tokens, verb } = reword_return(entry)
+  parts = parts_of(split_life_dates(tokens).0, parties.previous, this_year, known_as: parties.owner)
+  if parts.name.from == parts.name.to or parts.is_auction { return none }
+  if has_doubt(parts) or has_other_verb(parts, verb) or follows_loss(parts) { return none }
+
+  var named = some(parts.name)
+  if verb is not none
+      and points_to(parts.name_words(), if owner is none { [] } else { parties.owner }) {
+    named = name_after_pointer(parts)
   }
 
-  Return { identity, has_left: not parts.departures.is_empty() }
+  var identity: Identity? = none
+  if named is some(name) {
+    said = try identity_of(Parts { ..parts, name })
+    if not (try owner).is_repeated_by(said) { return none }
+    identity = said
+  }
+
+  date = if verb is some(word) { date_of(parts, word, this_year) } else { none }
+  Return { tokens, identity, date, has_left: not parts.departures.is_empty() }
+}
+
+const pointers: List<Text> = [
+  "the", "its", "his", "her", "their", "him", "them", "owner", "owners", "lender", "consignor",
+  "above", "same", "collection",
+]
+
+// As "the owner" does after "returned to", and "the Bank" if the owner is the Aldgate Bank. But
+// "the artist" isn't the estate of the artist.
+fn points_to(name: [Token], owner: [Token]) -> Bool {
+  head = owner[..owner.find_where(word => word.text == "of") else owner.size]
+  name.all(word => pointers.has(word.text))
+    or (name[0].text == "the" and name[1..].all(word => head.any(other => other.text == word.text)))
+}
+
+// As in "returned to the owner, Karl Weiss".
+fn name_after_pointer(parts: Parts) -> Name? {
+  from = parts.name.to + 1
+  if not is_name_added(parts, parts.name.to) { return none }
+  Name { from, to: end_of_name(parts.tokens, parts.dates, from) }
+}
+
+// The entry's first date, unless it's an ending or belongs to a later verb.
+fn date_of(parts: Parts, verb: Span, this_year: Year) -> BarDate? {
+  :stated(statement) = try read_dates(parts).first() else return none
+  for at, token in parts.tokens {
+    is_ahead = token.span.from < statement.words.to and token.span != verb
+    if is_ahead and is_event_at(parts.tokens, at) { return none }
+  }
+
+  is_start = statement.meaning is :acquired(_) | :held_by(_) | :seen(_)
+  if is_start and statement.meaning.years().first <= this_year {
+    bar_date(parts, statement)
+  } else {
+    none
+  }
 }
 
 // These aren't among the verbs that date a purchase, but they do tell of one, or of a restitution.
@@ -39,10 +92,16 @@ const regainings: List<Text> = [
 ]
 
 // Whether the owner gets the work as in "bought back by Roth" or "Roth, by exchange".
-fn has_other_verb(parts: Parts) -> Bool {
+fn has_other_verb(parts: Parts, returned: Span?) -> Bool {
   (tokens, name) = (parts.tokens, parts.name)
+  var is_returned = false
   for at in 0..name.from {
-    if not is_dated(parts.dates, at) and not is_filler(tokens, at) { return true }
+    if tokens[at].span == returned {
+      is_returned = true
+    } else if is_transfer_at(tokens, at)
+        or not (is_returned or is_dated(parts.dates, at) or is_filler(tokens, at)) {
+      return true
+    }
   }
 
   for at in name.to..tokens.size {
@@ -52,19 +111,10 @@ fn has_other_verb(parts: Parts) -> Bool {
     }
 
     if regainings.has(tokens[at].text) { return true }
-    if is_transfer_at(tokens, at) { return is_gain_at(tokens, at) }
+    if is_transfer_at(tokens, at) and tokens[at].span != returned { return is_gain_at(tokens, at) }
   }
 
   false
-}
-
-fn is_transfer_at(tokens: [Token], at: Int) -> Bool {
-  sense_at(tokens, at)?.is_transfer() else false
-}
-
-// As in "then back with Roth".
-fn is_filler(tokens: [Token], at: Int) -> Bool {
-  (is_lead_in(tokens, at) and not is_transfer_at(tokens, at)) or tokens[at].text is "again" | "back"
 }
 
 // Whether a loss came between the custody and this entry, as in "[looted] Roth" and "Roth, 1946,

@@ -95,7 +95,7 @@ test "there's no return across a possible gap or a loss" {
     ", thence by descent in the family.",
   )
 
-  paragraph = "{lent}{between} Hugo Roth, 1946; Aldgate Bank, 1950."
+  paragraph = "{lent}{between} {each("", "returned to ")}Hugo Roth, 1946; Aldgate Bank, 1950."
   expect owners_in(paragraph) == "Hugo Roth // Hugo Roth > Aldgate Bank"
   expect classes_in(paragraph) == "1933–1935 documented, 1936–1945 uncertain"
 }
@@ -110,4 +110,132 @@ test "a return settles no doubt about the owner" {
   expect owners_in("Possibly Roth; lent to Weiss; Roth; Adler") == "Roth [doubtful] > Adler"
   expect owners_in("Roth; lent to Weiss; Roth, lent to Six, 1935, probably sold; Adler")
     == "Roth [doubtful] > Adler"
+}
+
+test "the year of a returned is one of the custody's dates" {
+  words = each(
+    "returned to Roth, 1935",
+    "returned to the owner, 1935",
+    "returned, 1935",
+    "returned 1935",
+    "returned in 1935 to H. Roth, London",
+    "returned by the Kunsthaus to its owner, 1935",
+    "returned from loan, 1935",
+    "finally returned unsold, London, 1935",
+    "returned to the owner, Hugo Roth, by 1935",
+    "(returned 1935)",
+    "Hugo Roth, to whom returned 1935",
+    "Hugo Roth (returned 1935)",
+  )
+
+  paragraph =
+    "Hugo Roth, 1925–1950; lent to the Kunsthaus Zürich, 1930; {words}; Aldgate Bank, 1950."
+  expect owners_in(paragraph) == "Hugo Roth > Aldgate Bank" and concerns_in(paragraph).is_empty()
+  expect dates_in(paragraph)[0] == "acquired in 1925, left in 1950"
+  expect classes_in(paragraph) == "1933–1945 documented"
+  expect custodies_of(paragraph) == ["loan the Kunsthaus Zürich 1930–1935", ""]
+}
+
+test "just as it is after a comma" {
+  date = each(
+    "",
+    " 1940",
+    " in May 1940",
+    " by 1940",
+    " c. 1940",
+    " before 1940",
+    " after 1940",
+    " 1940–41",
+    " probably 1940",
+    " 2099",
+  )
+  custody = "Roth, 1925; lent to Weiss{each("", ", 1935", " until 1938")}"
+  (entry, phrase) = ("{custody}; returned{date}; Adler", "{custody}, returned{date}; Adler")
+  expect custodies_of(entry) == custodies_of(phrase) and concerns_in(entry) == concerns_in(phrase)
+  expect owners_in(entry) == "Roth > Adler"
+}
+
+test "no other date of the entry is the custody's" {
+  (words, bar) = each(
+    ("1938–50", "1930–1938"),
+    ("1938, until 1950", "1930–1938"),
+    ("until 1950", "1930–1935"),
+    ("until at least 1950", "1930–1935"),
+    ("exhibited by 1938", "1930–1935"),
+    ("sold 1950", "1930–1935"),
+  )
+
+  expect custodies_of("{lent}; {each("returned", "returned to Roth")}, {words}")
+    == ["loan the Kunsthaus Zürich {bar}"]
+}
+
+test "a return ends the last custody, and is no less sure for a hedge on that" {
+  paragraph = "Roth; stored with Schenker, 1930; possibly lent to Weiss, 1932; returned 1940"
+  expect custodies_of(paragraph) == ["deposit Schenker 1930, loan Weiss 1932–1940?"]
+  expect dates_in(paragraph) == ["acquired in 1930 or earlier, left in 1940 or later"]
+}
+
+test "later custodies go under the same row" {
+  paragraph = "Hugo Roth, 1920; lent to the Kunsthaus Zürich, 1930–34; returned to Hugo Roth{each(";", ",", " and")} "
+    + "deposited with Schenker, 1938–46; returned to Roth, 1946; Aldgate Bank, 1950."
+  expect owners_in(paragraph) == "Hugo Roth > Aldgate Bank" and concerns_in(paragraph).is_empty()
+  expect custodies_of(paragraph)
+    == ["loan the Kunsthaus Zürich 1930–1934, deposit Schenker 1938–1946", ""]
+  expect classes_in(paragraph) == "1933–1945 documented"
+}
+
+test "a return names no owner who was unnamed" {
+  (words, owners) = each(
+    ("returned to the owner", ""),
+    ("private collection", " > private collection [unnamed]"),
+    ("returned to the private collection", " > the private collection [unnamed]"),
+  )
+
+  paragraph = "Private collection, 1925; lent to the Kunsthaus Zürich, 1930–35; {words}, 1935; Aldgate Bank, 1950."
+  expect owners_in(paragraph) == "Private collection [unnamed]{owners} > Aldgate Bank"
+  expect classes_in(paragraph) == "1933–1945 uncertain"
+  expect owners_in("Lent to Weiss, 1930; returned, 1935") == "someone [unnamed]"
+}
+
+test "a return's date clashes as any other does" {
+  paragraph = "Hugo Roth, 1925–1938; lent to the Kunsthaus Zürich, 1930–35; returned to Roth, 1941; Max Adler, until 1960."
+  expect owners_in(paragraph) == "Hugo Roth > Max Adler"
+  expect classes_in(paragraph)
+    == "1933–1937 documented, 1938–1941 contradictory, 1942–1945 documented"
+}
+
+test "a work may be returned to an owner by a part of their name" {
+  (owner, words) = each(
+    ("Aldgate Bank", "the Bank"),
+    ("Kunsthaus Zürich", "the Kunsthaus"),
+    ("the heirs of Hugo Roth", "the heirs"),
+    ("the artist", "the artist"),
+  )
+
+  expect owners_in("{owner}; lent to Weiss; returned to {words}") == owner
+}
+
+test "one that's returned to anyone else, or may not have been, has another owner" {
+  words = each(
+    "returned to Karl Roth",
+    "returned to his son",
+    "returned to the owner's heirs",
+    "returned to the owner, Karl Weiss",
+    "returned to the artist",
+    "returned to the present owner",
+    "returned to E.R.R.",
+    "returned to Germany",
+    "returned, Karl Weiss",
+    "possibly returned",
+    "returned (?)",
+    "probably returned to Roth",
+    "never returned",
+    "not returned to Roth",
+    "returned to Roth, by exchange",
+    "bought back and returned to Roth",
+    "the owner",
+  )
+
+  expect dates_in("{lent}; {words}, 1938").size == 2
+  expect custodies_of("{lent}; {words}, 1938")[0] == "loan the Kunsthaus Zürich 1930–1935"
 }

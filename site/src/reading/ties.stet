@@ -42,7 +42,7 @@ fn is_relative_at(parts: Parts, at: Int) -> Bool {
 fn is_tie_word(word: Token) -> Bool { pointers.has(word.text) or is_kin(word) }
 
 // As in "his son, Karl Weiss" and "his son (Karl Weiss)", but not "his son (Galerie Paul Roth)".
-fn is_name_added(parts: Parts, at: Int) -> Bool {
+pub fn is_name_added(parts: Parts, at: Int) -> Bool {
   (tokens, from) = (parts.tokens, at + 1)
   if text_at(tokens, at) is not "," | "(" or from >= tokens.size { return false }
   if is_dated(parts.dates, from) or is_lead_in(tokens, from) { return false }

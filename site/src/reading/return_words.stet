@@ -1,0 +1,86 @@
+// Finds the "returned" that brings a work back to an entry's owner, and rewords the entry so that
+// it reads as "returned to Roth" does.
+import ../rules/entry { Span }
+import ../rules/years { distant_future }
+import ./context { is_gain_at }
+import ./dates { DatePhrase, find_dates, is_dated }
+import ./departures { Parties, find_departures }
+import ./holdings { blanked, comma_at }
+import ./names { find_name, is_lead_in }
+import ./naming { is_circumstance }
+import ./tokens { Token, text_at }
+import ./vocabulary { sense_at }
+
+// `verb` is the place of that word, if the entry has it.
+pub data Reworded { tokens: List<Token>, verb: Span? = none }
+
+pub fn reword_return(tokens: [Token]) -> Reworded {
+  // Only the dates' positions matter here, and those are the same in any year.
+  dates = find_dates(tokens, distant_future)
+  as_written = Reworded { tokens }
+  at = tokens.find_where(token => token.text == "returned") else return as_written
+  if tokens[..at].any(token => token.text is "not" | "never") { return as_written }
+  before = List.filled_by(at, position => position).filter(it => not is_dated(dates, it))
+  var words: List<Token> = tokens
+  if before.all(it => is_filler(tokens, it)) {
+    // These would pass for the name, as in "finally returned unsold".
+    words = blanked(tokens, (before + [at + 1]).filter(it => paddings.has(text_at(tokens, it))))
+    if is_bare(words, dates, at) { words = with_owner(words, dates, at) }
+  } else if before.size < at or before.any(it => is_event_at(tokens, it)) {
+    return as_written
+  } else if not is_gain_at(tokens, at) {
+    // In "Roth, returned 1935", the work may have come or gone, and a sighting claims the least.
+    has_more = tokens.get(at + 1)?.kind == :word and not is_dated(dates, at + 1)
+    if has_more or not is_bare(tokens, dates, at) { return as_written }
+    words[at].text = "received"
+  }
+
+  Reworded { tokens: words, verb: tokens[at].span }
+}
+
+const paddings: List<Text> = [
+  "again", "back", "unsold", "it", "was", "finally", "eventually", "whence",
+]
+
+// Whether the word leaves it open how the owner came to have the work.
+pub fn is_filler(tokens: [Token], at: Int) -> Bool {
+  (is_lead_in(tokens, at) and not is_transfer_at(tokens, at)) or paddings.has(tokens[at].text)
+}
+
+pub fn is_transfer_at(tokens: [Token], at: Int) -> Bool {
+  sense_at(tokens, at)?.is_transfer() else false
+}
+
+// Whether the word tells of something more that befell the work. "Returned from loan" doesn't.
+pub fn is_event_at(tokens: [Token], at: Int) -> Bool {
+  sense_at(tokens, at) is some(sense)
+    and (sense.is_verb() or sense == :auction)
+    and tokens[at].text != "loan"
+}
+
+// Whether the words name nobody for the work to go to, before they turn to what happened next.
+fn is_bare(tokens: [Token], dates: [DatePhrase], verb: Int) -> Bool {
+  nobody = Parties { owner: [], previous: [] }
+  loss = find_departures(tokens, dates, verb + 1, nobody).first_where(it => it.cause == :loss)
+  var end = verb + 1
+  while end < tokens.size
+      and not is_event_at(tokens, end)
+      and loss?.words.from != tokens[end].span.from {
+    if tokens[end].text == "to" and not is_dated(dates, end) { return false }
+    end += 1
+  }
+
+  name = find_name(tokens[..end], dates, from: verb) else return true
+  is_circumstance(tokens[name.from..name.to])
+}
+
+// Puts in "to owner" after the verb and its own date, so that no later name is taken for theirs.
+fn with_owner(tokens: [Token], dates: [DatePhrase], verb: Int) -> List<Token> {
+  var at = verb + 1
+  while is_dated(dates, at) { at += 1 }
+  comma = comma_at(tokens[at - 1].span)
+  word = Token { ..comma, kind: :word, casing: :lower }
+  tokens[..at]
+    + [Token { ..word, text: "to" }, Token { ..word, text: "owner" }, comma]
+    + tokens[at..]
+}
