@@ -126,7 +126,7 @@ fn without_lives(parts: Parts) -> (Parts, List<Span>) {
 }
 
 // As the "45" of "stored with Schenker, 1939–45, lost 1941" does.
-fn outlasts(statement: Statement, lost_in: Year?) -> Bool {
+pub fn outlasts(statement: Statement, lost_in: Year?) -> Bool {
   lost_in is some(year) and year < statement.meaning.years().first
 }
 

@@ -5,7 +5,7 @@ import ../rules/tenure { stated_tenure }
 import ../rules/years { Year, Years, distant_future, distant_past }
 import ./agents { with_agents_as_sources }
 import ./clauses { Clause }
-import ./custodies { read_custody }
+import ./custodies { outlasts, read_custody }
 import ./dates { DatePhrase, find_dates, is_dated }
 import ./departures { Departure, Parties, find_departures, losses_before }
 import ./holdings { Holding }
@@ -34,6 +34,11 @@ pub data Owner {
   earlier_losses: List<Departure>,
   // The year of a departure, if the owner's statements would let the work stay any longer.
   lost_in: Year? = none,
+  // A return needs these three to read as more of the same entry. `since` has the words that would
+  // reach today if this owner were the last.
+  year_of_loss: Year?,
+  since: Span? = none,
+  tells_of_later: Bool,
   asides: List<Span> = [],
   remarks: List<Remark> = [],
 }
@@ -81,6 +86,8 @@ pub fn read_owner(
     is_tied: is_tied(parts),
     departures: parts.departures,
     earlier_losses: losses_before(tokens, parts.dates, name),
+    year_of_loss: parts.year_of_loss(),
+    tells_of_later: leaves_after(parts, name.to) or not outcomes.all(is_start),
   }
 
   if is_nameless { owner.remarks.push(Remark { concern: :no_name, words }) }
@@ -158,11 +165,28 @@ pub fn Owner.add_custody(edit self, holding: Holding, this_year: Year) {
 }
 
 // Goes on with this ownership. `again` is the return's entry, read as if it were an owner's.
-pub fn Owner.add_return(edit self, again: Owner) {
-  for statement in again.entry.statements {
+pub fn Owner.add_return(edit self, again: Owner, this_year: Year) {
+  if again.year_of_loss is not none {
+    for edit statement in @entry.statements {
+      if outlasts(statement, again.year_of_loss) { statement.is_hedged = true }
+    }
+  }
+
+  // As in "Roth, by 1946, until 1950 [looted 1941]", where the loss came before the return.
+  said = again.entry.statements
+  is_late = said.any(it => is_start(:stated(it)) and outlasts(it, again.lost_in))
+  for statement in said {
     is_parting = statement.meaning is :parted(_)
-    meaning = if is_parting { statement.meaning } else { statement.meaning.as_sighting() }
-    @entry.statements.push(Statement { ..statement, meaning })
+    @entry.statements.push(Statement {
+      meaning: if is_parting { statement.meaning } else { statement.meaning.as_sighting() },
+      words: statement.words,
+      is_hedged: statement.is_hedged or (is_late and outlasts(statement, again.lost_in)),
+    })
+  }
+
+  if again.tells_of_later or again.since is not none { @since = again.since }
+  if again.entry.link == :last and again.since is none and @since is some(words) {
+    @entry.statements.push(Statement { meaning: :still_held(Years.only(this_year)), words })
   }
 
   // A hedge that follows a later custody casts doubt as it would in the first entry.
@@ -249,6 +273,10 @@ fn gives_year_of_sale(outcome: Outcome) -> Bool {
     and years.count() == 1
 }
 
+fn is_start(outcome: Outcome) -> Bool {
+  outcome is :stated(statement) and statement.meaning is :acquired(_) | :held_by(_)
+}
+
 // A hedge or a question mark is about the owner, unless it plainly belongs to a date.
 fn doubts_owner(parts: Parts, at: Int) -> Bool {
   tokens = parts.tokens
@@ -301,6 +329,7 @@ fn Owner.add_dates(edit self, parts: Parts, outcomes: [Outcome], this_year: Year
     }
   }
 
+  @since = @open_since(parts)
   if @words_for_today(parts) is some(words) {
     @entry.statements.push(Statement { meaning: :still_held(Years.only(this_year)), words })
   }
@@ -309,15 +338,22 @@ fn Owner.add_dates(edit self, parts: Parts, outcomes: [Outcome], this_year: Year
 // "The present owner" has the work today, and so does a last owner who has had it "since 1960".
 fn Owner.words_for_today(self, parts: Parts) -> Span? {
   if is_present_owner(parts.tokens[parts.name.from..parts.name.to]) { return @entry.name }
+  if @entry.link == :last { @since } else { none }
+}
 
+// The words of a last date such as "since 1960", unless it's hedged or the work leaves after it.
+fn Owner.open_since(self, parts: Parts) -> Span? {
   (date, statement) = (try parts.dates.last(), try @entry.statements.last())
   is_since =
     parts.tokens[date.from].text == "since" and statement.words.covers(parts.tokens[date.from].span)
-  has_left = not parts.departures.is_empty()
-    or parts.tokens[date.to..].any(token => token.text is "until" | "till")
-    or senses_in(parts.tokens[date.to..]).any(sense => sense is :giving | :returning | :seizing)
-  is_final = @entry.link == :last and not has_left
-  if is_since and is_final and not statement.is_hedged { statement.words } else { none }
+  is_open = is_since and not leaves_after(parts, date.to)
+  if is_open and not statement.is_hedged { statement.words } else { none }
+}
+
+fn leaves_after(parts: Parts, from: Int) -> Bool {
+  not parts.departures.is_empty()
+    or parts.tokens[from..].any(token => token.text is "until" | "till")
+    or senses_in(parts.tokens[from..]).any(sense => sense is :giving | :returning | :seizing)
 }
 
 fn Owner.add_remarks(edit self, parts: Parts) {

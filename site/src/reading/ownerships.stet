@@ -20,7 +20,7 @@ pub fn read_ownership(drafts: [Draft], previous: read Owner?, this_year: Year) -
   owner.entry.is_implied = drafts[0].is_implied
   owner.remarks.extend(drafts[0].remarks)
   for draft in drafts[1..] {
-    owner.add_return(read_owner(draft.clause, previous, this_year, known_as: owner.name))
+    owner.add_return(read_owner(draft.clause, previous, this_year, known_as: owner.name), this_year)
   }
 
   // These come last, since a loss after a return bears on the custodies before it too.

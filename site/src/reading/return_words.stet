@@ -61,17 +61,17 @@ pub fn is_event_at(tokens: [Token], at: Int) -> Bool {
 // Whether the words name nobody for the work to go to, before they turn to what happened next.
 fn is_bare(tokens: [Token], dates: [DatePhrase], verb: Int) -> Bool {
   nobody = Parties { owner: [], previous: [] }
-  loss = find_departures(tokens, dates, verb + 1, nobody).first_where(it => it.cause == :loss)
+  loss = find_departures(tokens, dates, verb + 1, nobody).first_where(it => it.cause == :loss)?.words
   var end = verb + 1
   while end < tokens.size
       and not is_event_at(tokens, end)
-      and loss?.words.from != tokens[end].span.from {
+      and loss?.from != tokens[end].span.from {
     if tokens[end].text == "to" and not is_dated(dates, end) { return false }
     end += 1
   }
 
   name = find_name(tokens[..end], dates, from: verb) else return true
-  is_circumstance(tokens[name.from..name.to])
+  is_circumstance(tokens[name.from..name.to].filter(word => word.text != "a"))
 }
 
 // Puts in "to owner" after the verb and its own date, so that no later name is taken for theirs.

@@ -135,10 +135,13 @@ fn Parts.is_after_departure(self, date: DatePhrase, context: Context) -> Bool {
 
 // As the "50" of "Roth, 1920–50, missing 1939–45" does.
 fn Parts.outlasts_loss(self, date: DatePhrase) -> Bool {
-  @departures.first() is some(departure)
-    and departure.cause == :loss
-    and @dates.get(@dates.partition_point(other => other.from < departure.to)) is some(loss)
-    and loss.years.last < date.years.first
+  @year_of_loss() is some(year) and year < date.years.first
+}
+
+pub fn Parts.year_of_loss(self) -> Year? {
+  departure = try @departures.first()
+  if departure.cause != :loss { return none }
+  @dates.get(@dates.partition_point(other => other.from < departure.to))?.years.last
 }
 
 fn Parts.follows_verb(self, date: DatePhrase) -> Bool {
