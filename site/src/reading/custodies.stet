@@ -72,7 +72,7 @@ pub fn read_custody(holding: Holding, lost_in: Year?, this_year: Year) -> Custod
   })
 
   var dates = statements.map(statement => bar_date(parts, statement))
-  if holding.returned is some(date) {
+  if holding.back is some(back) and back.date is some(date) {
     is_late = lost_in is some(year) and year < date.years.first
     dates.push(BarDate { ..date, is_hedged: is_hedged or date.is_hedged or is_late })
   }
@@ -80,7 +80,8 @@ pub fn read_custody(holding: Holding, lost_in: Year?, this_year: Year) -> Custod
   custody = Custody {
     kind: holding.kind,
     holder: span_of(holding.holder()),
-    words: holding.words,
+    words: holding.words + (holding.back?.words else []),
+    returned_to: holding.back?.name,
     is_hedged,
     stated: stated_years(dates),
     unhedged: stated_years(dates.filter(date => not date.is_hedged)),

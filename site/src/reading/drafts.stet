@@ -14,7 +14,7 @@ import ./naming { is_anonymous }
 import ./owner { has_doubt, parts_of }
 import ./purchases { find_purchase }
 import ./remark { Remark }
-import ./returns { find_return }
+import ./returns { Return, find_return }
 import ./same_party { is_same_party }
 import ./statements { Parts }
 import ./tokens { Token, span_of }
@@ -110,12 +110,13 @@ fn Sorter.enter(edit self, clause: Clause) {
 
 // Returns false if the entry isn't a return to this owner.
 fn Sorter.resume(edit self, clause: Clause, take keeper: Keeper) -> Bool {
-  if not @is_open() or keeper.has_left or keeper.is_auction { return false }
+  some(:direct(semicolon)) = @drafts.last()?.clause.link else return false
+  if keeper.has_left or keeper.is_auction { return false }
   back = find_return(clause.tokens, keeper.identity, keeper.parties, @this_year) else return false
   if edit keeper.identity is some(known) and back.identity is some(said) { known.learn_from(said) }
   @keeper = Keeper { ..keeper, has_left: back.has_left }
   edit holdings = @drafts[@drafts.size - 1].holdings
-  holdings[holdings.size - 1].returned = back.date
+  holdings[holdings.size - 1].back = Return { ..back, words: back.words + [semicolon] }
   @drafts.push(Draft { clause: Clause { ..clause, tokens: back.tokens }, is_return: true })
   true
 }

@@ -3,12 +3,12 @@ import ../rules/custody { CustodyKind }
 import ../rules/entry { Span }
 import ../rules/years { Year }
 import ./context { is_agent }
-import ./custodies { BarDate }
 import ./custody_words { Opening, end_of_party, is_auction_at }
 import ./dates { DatePhrase, find_dates, is_dated }
 import ./departures { Parties, find_departures }
 import ./names { Name }
 import ./naming { is_circumstance, is_place }
+import ./returns { Return }
 import ./same_party { is_same_party }
 import ./statements { Parts }
 import ./tokens { Token, has_phrase_at, span_of, text_at }
@@ -24,8 +24,8 @@ pub data Holding {
   lenders: List<List<Token>>,
   // It ends the paragraph.
   is_final: Bool = false,
-  // The date of a "returned" in the next entry.
-  returned: BarDate? = none,
+  // The next entry, if that's a return.
+  back: Return? = none,
 }
 
 pub fn Holding.holder(self) -> List<Token> { @parts.name_words() }

@@ -11,8 +11,9 @@ import ./naming { is_circumstance }
 import ./tokens { Token, text_at }
 import ./vocabulary { sense_at }
 
-// `verb` is the place of that word, if the entry has it.
-pub data Reworded { tokens: List<Token>, verb: Span? = none }
+// `verb` is the place of that word, if the entry has it. If it's bare, the name isn't the
+// paragraph's.
+pub data Reworded { tokens: List<Token>, verb: Span? = none, is_bare: Bool = false }
 
 pub fn reword_return(tokens: [Token]) -> Reworded {
   // Only the dates' positions matter here, and those are the same in any year.
@@ -25,7 +26,9 @@ pub fn reword_return(tokens: [Token]) -> Reworded {
   if before.all(it => is_filler(tokens, it)) {
     // These would pass for the name, as in "finally returned unsold".
     words = blanked(tokens, (before + [at + 1]).filter(it => paddings.has(text_at(tokens, it))))
-    if is_bare(words, dates, at) { words = with_owner(words, dates, at) }
+    if is_bare(words, dates, at) {
+      return Reworded { tokens: with_owner(words, dates, at), verb: tokens[at].span, is_bare: true }
+    }
   } else if before.size < at or before.any(it => is_event_at(tokens, it)) {
     return as_written
   } else if not is_gain_at(tokens, at) {
@@ -61,11 +64,10 @@ pub fn is_event_at(tokens: [Token], at: Int) -> Bool {
 // Whether the words name nobody for the work to go to, before they turn to what happened next.
 fn is_bare(tokens: [Token], dates: [DatePhrase], verb: Int) -> Bool {
   nobody = Parties { owner: [], previous: [] }
-  loss = find_departures(tokens, dates, verb + 1, nobody).first_where(it => it.cause == :loss)?.words
+  loss =
+    find_departures(tokens, dates, verb + 1, nobody).first_where(it => it.cause == :loss)?.words
   var end = verb + 1
-  while end < tokens.size
-      and not is_event_at(tokens, end)
-      and loss?.from != tokens[end].span.from {
+  while end < tokens.size and not is_event_at(tokens, end) and loss?.from != tokens[end].span.from {
     if tokens[end].text == "to" and not is_dated(dates, end) { return false }
     end += 1
   }

@@ -13,7 +13,7 @@ import ./return_words { Reworded, is_event_at, is_filler, is_transfer_at, reword
 import ./seizures { is_seizure_at }
 import ./statements { Parts, read_dates }
 import ./ties { is_name_added }
-import ./tokens { Token }
+import ./tokens { Token, span_of }
 
 pub data Return {
   // The entry's words, which may have been reworded.
@@ -22,12 +22,15 @@ pub data Return {
   identity: Identity?,
   // The year of a "returned", which is also one of the custody's dates.
   date: BarDate?,
+  // Where the entry has the name, and the words that say that the work came back.
+  name: Span?,
+  words: List<Span>,
   has_left: Bool,
 }
 
 // `owner` is the identity of the custody's owner, if they have one.
 pub fn find_return(entry: [Token], owner: Identity?, parties: Parties, this_year: Year) -> Return? {
-  Reworded { tokens, verb } = reword_return(entry)
+  Reworded { tokens, verb, is_bare } = reword_return(entry)
   parts = parts_of(split_life_dates(tokens).0, parties.previous, this_year, known_as: parties.owner)
   if parts.name.from == parts.name.to or parts.is_auction { return none }
   if has_doubt(parts) or has_other_verb(parts, verb) or follows_loss(parts) { return none }
@@ -45,8 +48,15 @@ pub fn find_return(entry: [Token], owner: Identity?, parties: Parties, this_year
     identity = said
   }
 
-  date = if verb is some(word) { date_of(parts, word, this_year) } else { none }
-  Return { tokens, identity, date, has_left: not parts.departures.is_empty() }
+  shown = named else parts.name
+  Return {
+    tokens,
+    identity,
+    date: if verb is some(word) { date_of(parts, word, this_year) } else { none },
+    name: if is_bare { none } else { span_of(parts.tokens[shown.from..shown.to]) },
+    words: [verb].filter_map(word => word),
+    has_left: not parts.departures.is_empty(),
+  }
 }
 
 const pointers: List<Text> = [

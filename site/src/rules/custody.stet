@@ -15,8 +15,10 @@ pub table CustodyKind | phrase: Str {
 pub data Custody {
   kind: CustodyKind,
   holder: Span,
-  // The words that give its kind, and any semicolon that ties it to its owner.
+  // The words that give its kind or its return, and any semicolons that tie it to its owner.
   words: List<Span> = [],
+  // Where the next entry names its owner again.
+  returned_to: Span? = none,
   is_hedged: Bool = false,
   // From its first stated year to its last.
   stated: Years? = none,

@@ -36,9 +36,8 @@ pub fn pieces_of(reading: Reading, lit_words: [Span]) -> List<Piece> {
 fn ink_of_each_byte(reading: Reading) -> List<Ink> {
   var inks = List.filled(reading.text.size, Ink.plain)
   for entry in reading.timeline.entries {
-    if not entry.is_implied {
-      paint(edit inks, entry.name, if entry.is_dealer { :dealer } else { :owner })
-    }
+    name_ink: Ink = if entry.is_dealer { :dealer } else { :owner }
+    if not entry.is_implied { paint(edit inks, entry.name, name_ink) }
 
     for statement in entry.statements {
       paint(edit inks, statement.words, if entry.trusts(statement) { :date } else { :hedged })
@@ -47,6 +46,7 @@ fn ink_of_each_byte(reading: Reading) -> List<Ink> {
     for custody in entry.custodies {
       for words in custody.words { paint(edit inks, words, :custody) }
       paint(edit inks, custody.holder, :holder)
+      if custody.returned_to is some(name) { paint(edit inks, name, name_ink) }
     }
 
     match entry.link {

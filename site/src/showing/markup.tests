@@ -35,3 +35,16 @@ test "a custody has inks of its own, and so has the semicolon that ties it to it
     "custody on deposit", "direct ,", "date bought 1950",
   ]
 }
+
+test "a return is inked as the end of its custody, and its name as the owner's" {
+  reading = read_paragraph(
+    "Hugo Roth; lent to Weiss; returned to Roth, 1935; stored with Six; returned 1940; Adler",
+    2027,
+  )
+  inked = pieces_of(reading, []).filter(piece => piece.ink != :plain)
+  expect inked.map(piece => "{piece.ink.name} {piece.text}") == [
+    "owner Hugo Roth", "custody ;", "custody lent to", "holder Weiss", "custody ;",
+    "custody returned", "owner Roth", "date 1935", "custody ;", "custody stored with", "holder Six",
+    "custody ;", "custody returned", "date  1940", "direct ;", "owner Adler",
+  ]
+}

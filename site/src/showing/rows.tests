@@ -100,7 +100,15 @@ test "zooming hides no bar that's in view, and every owner is shown or counted" 
   (all, shown) = (chart_rows(reading, 2027, all_time), chart_rows(reading, 2027, in_view))
   expect shown.flat_map(years_drawn).filter_map(years => years.overlap(in_view))
     == all.flat_map(years_drawn).filter_map(years => years.overlap(in_view))
-  expect owners.size == shown.sum(row => match row {
+
+  // Each is called Roth, so one who follows a loan and a semicolon is the same owner.
+  var return_count = 0
+  for at in 1..owners.size {
+    follows_loan = owners[at - 1].lent is not none and owners[at - 1].is_direct
+    if follows_loan and not owners[at].is_doubtful { return_count += 1 }
+  }
+
+  expect owners.size - return_count == shown.sum(row => match row {
     :owner(_) => 1
     :gap(_) => 0
     :earlier(count) | :later(count) => count

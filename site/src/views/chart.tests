@@ -107,3 +107,17 @@ test "a custody with no owner is listed under an unnamed one" {
   tab.type("Provenance", "On deposit at the Kunsthaus, 1930–50.")
   expect tab.texts(css(".owners strong, .holder")) == ["An unnamed owner", "The Kunsthaus"]
 }
+
+test "an owner who gets the work back has one row, with each custody under it" {
+  tab = open_tab("/")
+  tab.type(
+    "Provenance",
+    "Hugo Roth, 1920; lent to the Kunsthaus Zürich, 1930; returned to Roth, 1935; deposited with "
+      + "Schenker, 1938–46; H. Roth, London, until 1950; Aldgate Bank, 1950.",
+  )
+  expect tab.texts(css(".owners strong, .holder"))
+    == ["Hugo Roth", "The Kunsthaus Zürich", "Schenker", "Aldgate Bank"]
+  expect tab.texts(css(".owner small"))[0] == "acquired in 1920, left in 1950"
+  expect tab.count(role(:img, "Custody 1930–1935")) == 1
+  expect tab.count(css(".owner .handover")) == 1 and tab.count(css(".gap-row")) == 0
+}

@@ -170,3 +170,35 @@ test "the spreadsheet has each year's holders in the paragraph's order, and no h
   tab.type("Provenance", "Hugo Roth, 1920; {custodies}.")
   expect held_by(tab).join(" | ") == expected
 }
+
+test "after a return, the years are the owner's alone again" {
+  set_time_limit(120s)
+  (paragraph, held) = each(
+    (
+      "Hugo Roth, 1925; (sale, Graupe, Berlin, 1936, bought in); Hugo Roth, London, until 1950; Aldgate Bank, 1950.",
+      List.filled(1, Text("1936 Graupe")),
+    ),
+    (
+      "Hugo Roth, 1920; lent to the Kunsthaus Zürich, 1930–34; returned to Hugo Roth; deposited with Schenker, 1938–46; returned to Roth, 1946; Aldgate Bank, 1950.",
+      List.filled_by(2, at => "{1933 + at} the Kunsthaus Zürich")
+        + List.filled_by(8, at => "{1938 + at} Schenker"),
+    ),
+  )
+
+  tab = open_tab("/")
+  tab.type("Provenance", paragraph)
+  expect tab.texts(css("#findings-title")) == ["All 13 years are documented"]
+  expect held_by(tab) == held
+}
+
+test "a return's date is among the supporting words" {
+  date = each("1938", "by 1938")
+  tab = open_tab("/")
+  tab.type(
+    "Provenance",
+    "Hugo Roth, 1925; lent to the Kunsthaus Zürich, 1930–35; Hugo Roth, London, {date}; Max Adler, by 1950.",
+  )
+  rows = downloaded_rows(tab)
+  expect rows[5][1..5] == ["1937", "Documented", "With Hugo Roth", "Hugo Roth, 1925 … {date}"]
+  expect rows[7][3] == "Passed from Hugo Roth to Max Adler, but no year is given"
+}

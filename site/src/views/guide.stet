@@ -25,6 +25,7 @@ const custody_samples: List<Text> = [
   "stored with Schenker, 1939",
   "possibly lent to Weiss, 1936–39",
   "his sale, Graupe, 1936, bought in",
+  "1925; lent to Weiss, 1935; returned to the owner, 1940",
 ]
 
 const sample_axis = Axis { years: Years { first: 1920, last: 1960 }, step: 10 }
@@ -61,7 +62,8 @@ pub view Guide() {
     <p>
       "Holding a work isn’t owning it. A loan, a deposit, a consignment or an unsold lot is a "
       "custody, whose dates say only that its owner had the work then. If it comes first, or after a "
-      "possible gap or a loss, that owner is unnamed."
+      "possible gap or a loss, that owner is unnamed. If a semicolon leads from it back to its "
+      "owner, the same ownership goes on."
     </p>
     <ul class="samples" aria-label="Sample custodies">
       for sample in custody_samples { <Sample phrase={sample}/> }

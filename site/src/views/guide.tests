@@ -16,8 +16,9 @@ test "the guide shows how each sample is read, and closes" with test_tabs {
     "acquired in 1939 or earlier, left in 1939 or later",
     "acquired at an unknown date, left at an unknown date",
     "acquired in 1936 or earlier, left in 1936 or later",
+    "acquired in 1925, left in 1940 or later",
   ]
-  expect tab.count(css(".samples .held")) == 3 and tab.count(css(".samples .maybe-held")) == 1
+  expect tab.count(css(".samples .held")) == 4 and tab.count(css(".samples .maybe-held")) == 1
   tab.click("Close")
   expect tab.count(css(".samples")) == 0
 }
