@@ -141,9 +141,9 @@ pub fn is_manner(words: [Token], at: Int) -> Bool {
     or sense_at(words, at) is some(:inheriting | :getting)
 }
 
-// Whether the verb here, which comes after the owner's name, is about their getting the work.
-pub fn is_gain_at(words: [Token], at: Int) -> Bool {
-  role_at(words, at, Context {}, deadlines_in(words)) == :gained
+// What the word here says of the owner, if it comes after their name and is the first verb.
+pub fn role_of_verb(words: [Token], at: Int) -> Role? {
+  role_at(words, at, Context {}, deadlines_in(words))
 }
 
 fn role_at(words: [Token], at: Int, so_far: Context, deadlines: [Bool]) -> Role? {

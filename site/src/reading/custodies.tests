@@ -59,10 +59,7 @@ table as_return(owner: Str) -> Str? {
 
 // Whether the owner's next entry would be a return.
 fn Sketch.awaits_return(self) -> Bool {
-  sequel = pick(sequels, @sequel)
-  is_kept = sequel is "" | ", sold 1936" | ", sold at Drouot, 1936"
-    or (sequel == ", sold to Max Adler, 1936" and pick(owners, @owner).starts_with("Max Adler"))
-  (@first is not none or @second is not none) and @is_direct and is_kept
+  (@first is not none or @second is not none) and @is_direct and pick(sequels, @sequel) == ""
 }
 
 fn written(sketches: [Sketch], telling: Telling) -> Text {

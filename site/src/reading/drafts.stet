@@ -14,7 +14,7 @@ import ./naming { is_anonymous }
 import ./owner { has_doubt, parts_of }
 import ./purchases { find_purchase }
 import ./remark { Remark }
-import ./returns { Return, find_return }
+import ./returns { Return, find_return, tells_of_sale }
 import ./same_party { is_same_party }
 import ./statements { Parts }
 import ./tokens { Token, span_of }
@@ -40,6 +40,7 @@ data Keeper {
   parties: Parties,
   identity: Identity? = none,
   has_left: Bool = false,
+  is_sold: Bool = false,
   is_auction: Bool = false,
 }
 
@@ -111,7 +112,7 @@ fn Sorter.enter(edit self, clause: Clause) {
 // Returns false if the entry isn't a return to this owner.
 fn Sorter.resume(edit self, clause: Clause, take keeper: Keeper) -> Bool {
   some(:direct(semicolon)) = @drafts.last()?.clause.link else return false
-  if keeper.has_left or keeper.is_auction { return false }
+  if keeper.has_left or keeper.is_sold or keeper.is_auction { return false }
   back = find_return(clause.tokens, keeper.identity, keeper.parties, @this_year) else return false
   if edit keeper.identity is some(known) and back.identity is some(said) { known.learn_from(said) }
   @keeper = Keeper { ..keeper, has_left: back.has_left }
@@ -209,6 +210,7 @@ fn Sorter.tell(edit self, words: [Token]) {
   var keeper = @latest() else panic("only an owner is told of")
   departures = find_departures(words, find_dates(words, @this_year), 0, keeper.parties)
   keeper.has_left = keeper.has_left or not departures.is_empty()
+  keeper.is_sold = keeper.is_sold or tells_of_sale(words)
   @keeper = keeper
 
   edit clause = @drafts[@drafts.size - 1].clause

@@ -36,7 +36,9 @@ pub fn identity_of(parts: Parts) -> Identity? {
   after = words_after_name(parts)
   for at, word in after {
     is_ordinal = word.kind == :number and is_suffix(after[at..min(at + 2, after.size)])
-    if is_ordinal or generation_of(word.text) is not none { identity.add(word, is_last: false) }
+    if is_ordinal or is_company_form(word) or generation_of(word.text) is not none {
+      identity.add(word, is_last: false)
+    }
   }
 
   identity.ties = Set.of((whole[..from] + after).filter(is_kin).map(bare))
@@ -84,8 +86,8 @@ fn Identity.add(edit self, word: Token, is_last: Bool) {
 }
 
 table generation_of(word: Str) -> Text? {
-  "jr" or "jnr" or "junior" or "younger" or "fils" => "jr"
-  "sr" or "snr" or "senior" or "elder" or "père" => "sr"
+  "jr" or "jun" or "jnr" or "junior" or "younger" or "fils" => "jr"
+  "sr" or "sen" or "snr" or "senior" or "elder" or "père" => "sr"
   "ii" or "iii" or "iv" => Text(word)
   else                  => none
 }
@@ -101,8 +103,10 @@ fn is_padding(word: Token) -> Bool {
   word.text == "esq" or (word.text is "again" | "back" and word.casing == :lower)
 }
 
-fn is_firm_word(word: Token) -> Bool {
-  kind_of(word) == :body or word.text is "cie" | "inc" | "ltd" or company_forms.has(word.text)
+fn is_firm_word(word: Token) -> Bool { kind_of(word) == :body or is_company_form(word) }
+
+fn is_company_form(word: Token) -> Bool {
+  word.text is "cie" | "inc" | "ltd" or company_forms.has(word.text)
 }
 
 // Goes past a tie or a place, as in "his son Karl Roth" and "Paris, Galerie Morel".

@@ -47,6 +47,8 @@ test "a relative or a firm is someone else, whichever comes first" {
     "Hugo Roth's widow",
     "the Roth family",
     "Roth & Co.",
+    "Hugo Roth, Ltd.",
+    "Hugo Roth, jun.",
     "Galerie Hugo Roth",
     "the Hugo Roth Foundation",
   )

@@ -2,7 +2,7 @@
 // it reads as "returned to Roth" does.
 import ../rules/entry { Span }
 import ../rules/years { distant_future }
-import ./context { is_gain_at }
+import ./context { role_of_verb }
 import ./dates { DatePhrase, find_dates, is_dated }
 import ./departures { Parties, find_departures }
 import ./holdings { blanked, comma_at }
@@ -31,7 +31,7 @@ pub fn reword_return(tokens: [Token]) -> Reworded {
     }
   } else if before.size < at or before.any(it => is_event_at(tokens, it)) {
     return as_written
-  } else if not is_gain_at(tokens, at) {
+  } else if role_of_verb(tokens, at) != :gained {
     // In "Roth, returned 1935", the work may have come or gone, and a sighting claims the least.
     has_more = tokens.get(at + 1)?.kind == :word and not is_dated(dates, at + 1)
     if has_more or not is_bare(tokens, dates, at) { return as_written }

@@ -1,7 +1,7 @@
 // Finds whether the entry after a custody names that custody's owner again.
 import ../rules/entry { Span }
 import ../rules/years { Year }
-import ./context { is_gain_at }
+import ./context { role_of_verb }
 import ./custodies { BarDate, bar_date }
 import ./dates { is_dated }
 import ./departures { Parties, losses_before }
@@ -14,6 +14,7 @@ import ./seizures { is_seizure_at }
 import ./statements { Parts, read_dates }
 import ./ties { is_name_added }
 import ./tokens { Token, span_of }
+import ./vocabulary { sense_at }
 
 pub data Return {
   // The entry's words, which may have been reworded.
@@ -121,7 +122,21 @@ fn has_other_verb(parts: Parts, returned: Span?) -> Bool {
     }
 
     if regainings.has(tokens[at].text) { return true }
-    if is_transfer_at(tokens, at) and tokens[at].span != returned { return is_gain_at(tokens, at) }
+    if is_transfer_at(tokens, at) and tokens[at].span != returned {
+      return role_of_verb(tokens, at) == :gained
+    }
+  }
+
+  false
+}
+
+// Whether the words after a custody tell of a sale or a gift, even one that makes no gap.
+pub fn tells_of_sale(words: [Token]) -> Bool {
+  for at in 0..words.size {
+    sense = sense_at(words, at) else continue
+    if sense == :auction or (sense.is_transfer() and sense != :seizing) {
+      return role_of_verb(words, at) != :gained
+    }
   }
 
   false

@@ -106,6 +106,14 @@ test "nor when the entry itself looks back on a loss" {
     == "1933–1935 documented, 1936–1945 uncertain"
 }
 
+test "nor after a sale or a gift in the custody's entry" {
+  sale = each(", sold", " (sale, Drouot)", ", sold to Karl Roth", ", his gift to his son")
+  paragraph = "{lent}{sale}; Hugo Roth, by 1946"
+  expect owners_in(paragraph) == "Hugo Roth > Hugo Roth"
+  expect classes_in(paragraph) == "1933–1935 documented, 1936–1945 uncertain"
+  expect owners_in("Roth (lent to Weiss), bought at auction, 1925; Roth") == "Roth"
+}
+
 test "a return settles no doubt about the owner" {
   expect owners_in("Possibly Roth; lent to Weiss; Roth; Adler") == "Roth [doubtful] > Adler"
   expect owners_in("Roth; lent to Weiss; Roth, lent to Six, 1935, probably sold; Adler")
