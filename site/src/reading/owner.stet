@@ -1,6 +1,6 @@
 // Reads one clause into an entry, and notes whatever it set aside or had doubts about.
 import ../rules/entry { Entry, Span, Standing, Statement }
-import ../rules/meaning { Meaning }
+import ../rules/meaning { Meaning, is_sighting }
 import ../rules/tenure { stated_tenure }
 import ../rules/years { Year, Years, distant_future, distant_past }
 import ./agents { with_agents_as_sources }
@@ -166,6 +166,24 @@ pub fn Owner.add_custody(edit self, holding: Holding, this_year: Year) {
 
 // Goes on with this ownership. `again` is the return's entry, read as if it were an owner's.
 pub fn Owner.add_return(edit self, again: Owner, this_year: Year) {
+  // It's still the owner as first given, who's named no more surely than before.
+  claim @entry.name == old @entry.name and @names_heirs == old @names_heirs
+  claim @entry.standing == old @entry.standing or @entry.standing == :doubtful
+
+  // Each date keeps its years. It's a parting if it was one, and otherwise only a sighting.
+  spec earlier_count = old @entry.statements.size
+  claim every at, said in again.entry.statements {
+    @entry.statements.get(earlier_count + at) is some(kept)
+      and kept.meaning.years() == said.meaning.years()
+      and if said.meaning is :parted(_) { kept.meaning == said.meaning } else { is_sighting(kept.meaning) }
+  }
+
+  // The harm to rule out: a return's date is taken for a purchase.
+  claim stated_tenure(@entry).start.earliest.year <= stated_tenure(old @entry).start.earliest.year
+
+  // So `pass_to` will see each loss.
+  claim @departures == old @departures + again.departures
+
   if again.year_of_loss is not none {
     for edit statement in @entry.statements {
       if outlasts(statement, again.year_of_loss) { statement.is_hedged = true }

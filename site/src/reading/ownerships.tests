@@ -1,6 +1,7 @@
 // Compares what follows a return with the same words in the owner's first entry.
-import ../rules/years { Years }
+import ../rules/years { Years, distant_past }
 import ./helpers { classes_over, concerns_in, custodies_of, dates_in, owners_in, pick }
+import ./paragraph { read_paragraph }
 
 const openings: List<Text> = [
   "Hugo Roth",
@@ -108,4 +109,44 @@ test "life dates that come with a return raise the same doubt" {
 test "a loss that comes after the return leaves it a return" {
   expect owners_in("Roth; lent to Weiss; Roth, 1938, after which it was confiscated; Adler")
     == "Roth // Adler"
+}
+
+const pieces: List<Text> = [
+  "Roth", "Hugo", "H.", "Mrs.", "Jr.", "his son", "the owner", "the", "of", "Berlin", "(", ")", "[",
+  "]", ",", ";", ".", "by", "to", "and", "1936", "1935–40", "(1870–1950)", "until", "since", "c.",
+  "after", "returned", "returned to", "unsold", "back", "lent to Weiss", "on loan", "sale", "lot",
+  "sold", "bought", "looted", "lost", "possibly", "?", "who", "the present owner",
+]
+
+test "any jumble of returns can be read, and none of them dates a purchase" (choices: List<u8>) {
+  text = choices.map(choice => pick(pieces, choice)).join(" ")
+  for entry in [text, "Roth {text}", "returned {text}", "returned to {text}"] {
+    timeline = read_paragraph("Hugo Roth; lent to Weiss; {entry}", 2027).timeline
+
+    // The loan's own words are "lent to" and the semicolon before them.
+    is_returned = timeline.entries[0].custodies[0].words.size > 2
+    if is_returned {
+      expect timeline.tenures[0].start.earliest.year == distant_past
+    }
+
+    for at, owner in timeline.entries {
+      expect owner.statements.all(statement => timeline.entry_with(statement.words) == at)
+      expect (owner.link == :last) == (at == timeline.entries.size - 1)
+    }
+  }
+}
+
+test "thousands of returns don't hang the page" {
+  (piece, count) = each(
+    ("lent to Weiss, 1935; Hugo Roth, 1940; ", 1),
+    ("lent to Weiss, 1935; returned 1940; ", 1),
+    ("Roth, until 1950, lent to Weiss; ", 1),
+    ("Roth, lost 1940; lent to Weiss; returned; ", 6000),
+    ("returned ", 1),
+    ("Roth, ", 1),
+    ("by 1930s ", 2),
+  )
+
+  expect read_paragraph("Roth; lent to Six; {piece.repeat(3000)}", 2027).timeline.entries.size
+    == count
 }
