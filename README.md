@@ -37,6 +37,7 @@ A semicolon is a direct transfer, a period is a possible gap, and a name in pare
 | `c. 1931`, `1931/32`, `late 1930s` | Some year in 1926–1936, 1931–1932, 1936–1939 |
 | `(sale, Paris, 1938)`, `sold, Lempertz, 1938`, `Lempertz, 1938, lot 4`, `Christie's, 1938` | It came and went in 1938 |
 | `on loan to the Kunsthaus, 1935–40` | The owner had it in 1935 and in 1940. See [Custody](#custody) |
+| `lent to Weiss; returned to Roth, 1940` | Roth had it in 1940, and never stopped owning it. See [Returns](#returns) |
 | `to the present`, `the present owner`, a final `since 1960` | The owner has it this year |
 | `possibly`, `probably`, `?`, `(unconfirmed)` | That date or owner narrows nothing, and documents nothing |
 | `[other words]`, or life dates such as `(1870–1942)` after a name | Nothing about ownership |
@@ -153,9 +154,10 @@ through is no custody, even if the work was consigned to it, and nor is "Adler, 
   someone else, with a note.
 - **Its dates.** Each says that its owner had the work then, as "exhibited 1938" does. A hedged custody
   narrows nothing, and casts no doubt on its owner or on the transfer.
-- **What follows it.** The mark after an owner's last custody joins that owner to the next, and "his son"
-  passes over holders. A loss, a seizure or a sale in a custody's entry counts as it would in the owner's.
-  A holder whose entry goes on to get the work, as in "on loan 1935–40, purchased 1940", is the next owner.
+- **What follows it.** The mark after an owner's last custody joins that owner to the next, unless a
+  [return](#returns) follows, and "his son" passes over holders. A loss, a seizure or a sale in a
+  custody's entry counts as it would in the owner's. A holder whose entry goes on to get the work, as in
+  "on loan 1935–40, purchased 1940", is the next owner.
 - **The timeline** lists it under its owner, with a thin bar from its first stated year to its last. A
   hedged one is dotted, and an undated one has no bar.
 - **The findings** name the holder and the kind in each year that an unhedged bar covers. If that year is
@@ -214,6 +216,29 @@ ownership goes on. It has one row, under the name as first given.
 - **There's no return across a possible gap or a loss,** since a custody never keeps the work with an owner
   across one. In "Roth; lent to Weiss, 1930. Returned to Roth, 1946" and "Roth; stored with Schenker,
   looted; returned to Roth", Roth has two rows and a gap between them.
+
+The ticket left these choices open.
+
+- There's no return after a sale or a gift in the custody's entry, even to nobody named, or in an entry that
+  looks back on a loss, as "Roth, 1946, after its confiscation" does. A loss that's dated before the return
+  hedges the return's date, as it would a custody's, unless it's a seizure's and they clash.
+- A name may be filled out as well as shortened, so Hugo Roth is an earlier "Roth". "Dr." changes nothing,
+  while "Galerie Roth", "the heirs of Roth" and "Hugo Roth, his son" are other owners. A surname alone also
+  stands for "Mrs. Hugo Roth", "Hugo Roth, Jr." or "Roth & Co.", if that's whose the custody was.
+- "The above", "him", "the lender" and "the Bank" of "Aldgate Bank" count after "returned to", and not
+  without it. "Roth, returned 1935" is a return in 1935.
+- A return changes no owner's standing. So a doubtful owner stays doubtful, and the lender in "Roth; lent by
+  Six to Weiss; Six" stays unnamed, with Six as the next owner.
+- A return after a hedged custody isn't hedged. It lengthens the dotted bar.
+- A last owner's "since 1925" still reaches today after a return, unless that goes on to a later date or a
+  sale.
+
+Returns have these limits, which can give a false all-clear.
+
+- One word after a comma is taken for a town, so "Roth, Karl" is Hugo Roth. Two people whose names are
+  written alike are one, even if their life dates differ.
+- "Returned" goes to the custody's owner even if that's a named taker, as in "seized by the Gestapo; stored
+  with Schenker; returned 1946". The seizure has its note.
 
 ### Life dates
 
@@ -337,6 +362,11 @@ accounts holds even if the paragraph contradicts itself in other years.
   for their parting, and those of a hedged custody are all hedged. If a period comes just before it, or a
   loss was found before it, it goes to a new owner and to no earlier one. Finding custodies, hedges and
   losses, telling a custody's dates from its owner's, and that the new owner is unnamed are only tested.
+- **The date of a return that was found is never a purchase.** Each keeps its years, and is a parting if it
+  was read as one and otherwise only a time when the owner had the work. None sets an earliest year for
+  the owner's purchase. The owner keeps the name as first given, and gets no surer a standing. No entry is taken for
+  a return if a period comes just before it, or a loss was found in the words before it. Finding returns and
+  losses, telling whether two names are one owner's, and giving the custody its last year are only tested.
 - **A year's finding has just the unhedged custodies whose years cover it.** Working out those years, and
   naming the holders on the page, are only tested.
 - **Dates narrow each other only as the order and the transfers allow.** No history is ever ruled
@@ -367,7 +397,7 @@ accounts holds even if the paragraph contradicts itself in other years.
 
 In site/src, the main ones are stated in rules/histories.stet, promises.stet, sources.stet and
 evidence.stet, in showing/spans.stet, and on `find_dates`, `read_owner`, `pass_to`, `read_custody`,
-`add_custody` and `hold` in reading/.
+`add_custody`, `hold`, `add_return` and `resume` in reading/.
 
 ## What's only tested
 
@@ -387,6 +417,9 @@ evidence.stet, in showing/spans.stet, and on `find_dates`, `read_owner`, `pass_t
   no words at all. Generated paragraphs check both, with a loss or a sale after it. Lenders, unsold lots
   and holders who buy are tried on listed wordings. That a paragraph with no custody reads as it did rests
   on the older tests.
+- That the rest of a return, and what follows it, gives the owners, dates, classes and notes that it would
+  in the first entry, on generated paragraphs. Names, "returned" and other verbs are tried on listed
+  wordings. That a paragraph with no return reads as it did rests on the older tests.
 - That every all-clear counts the notes below the paragraph, and that every row of the CSV has them all.
 - Which owners are named, and which periods end an entry. Generated cases check that kinds of owner
   and unknown words document no year, that no state's code or run of letters loses an owner, and

@@ -112,7 +112,10 @@ fn Sorter.enter(edit self, clause: Clause) {
 // Returns false if the entry isn't a return to this owner.
 fn Sorter.resume(edit self, clause: Clause, take keeper: Keeper) -> Bool {
   // The harm to rule out: a return keeps the work with an owner across a possible gap or a loss.
-  claim if (old @drafts).last()?.clause.link is not some(:direct(_)) or (old keeper).has_left { not result }
+  claim if (old @drafts).last()?.clause.link is not some(:direct(_)) or (old keeper).has_left {
+    not result
+  }
+
   claim result or identical(self, old self)
 
   some(:direct(semicolon)) = @drafts.last()?.clause.link else return false

@@ -175,7 +175,11 @@ pub fn Owner.add_return(edit self, again: Owner, this_year: Year) {
   claim every at, said in again.entry.statements {
     @entry.statements.get(earlier_count + at) is some(kept)
       and kept.meaning.years() == said.meaning.years()
-      and if said.meaning is :parted(_) { kept.meaning == said.meaning } else { is_sighting(kept.meaning) }
+      and if said.meaning is :parted(_) {
+        kept.meaning == said.meaning
+      } else {
+        is_sighting(kept.meaning)
+      }
   }
 
   // The harm to rule out: a return's date is taken for a purchase.
