@@ -334,41 +334,46 @@ passes down a line of heirs until one has a name of their own, as "his son, Karl
 
 ## What's proved
 
-Apart from "by", the proofs start from the owners, custodies, dates and marks that were read. **Reading
-them from the text is only tested, and so is telling whose a date is, whether an owner is named and whether
-a semicolon is a direct transfer.** A misreading can give a false all-clear, so check the coloring on
-anything that matters. The proofs stop at the values that the views draw, and say nothing of a call
-that panics.
+**Reading the paragraph is only tested,** apart from the first rule below. That means finding its owners,
+dates, hedges, losses, custodies and returns, and telling whose each one is and where it falls in the story.
+It also means telling whether an owner is named, whether two names are one owner's, and whether a semicolon
+is a direct transfer. The proofs start from what was read, so a misreading can give a false all-clear.
+[REVIEWS.md](REVIEWS.md) lists some. Check the coloring on anything that matters.
 
-A *history* here is a choice of exact years that fits every unhedged date, the order of the owners
-and the direct transfers. An *account* of one year keeps the order and the transfers, but only has to
-agree with the dates about what came before that year, in it and after it. Every history is an
-account of every year, and a year has an account unless it's contradictory. So what's proved of
-accounts holds even if the paragraph contradicts itself in other years.
+The proofs stop at the values that the page draws, and don't rule out a crash.
 
-- **"By 1931" is never a purchase in 1931.** Once an entry is cut into words and its life dates are
-  taken out, a date phrase with "by" in it or just ahead of it gives no year to a purchase or an
-  auction. Read by itself, "sold by 1931" sets no earliest year either. If an owner has no date of
-  purchase or auction, the earliest year for getting the work is just the earliest that the owner
-  before could have parted with it. That the date is found at all is only tested, and so is a "by"
-  that's further off, as in "by the Basel fair of 1931", and telling that from the "by" of an agent
-  or a will.
-- **A loss that was found is never passed over.** Once an owner is joined to the next, a semicolon is
-  still a direct transfer only if each loss, seizure, descent and handover that was found between them
-  leads to that next owner. Finding them, telling whether one leads there, and keeping every other
-  semicolon direct are only tested.
-- **A custody that was found is never ownership.** Adding it to an owner changes neither that owner's name
-  nor whether they count as named. Its dates set no earliest year for the owner's purchase and no latest
-  for their parting, and those of a hedged custody are all hedged. If a period comes just before it, or a
-  loss was found before it, it goes to a new owner and to no earlier one. Finding custodies, hedges and
-  losses, telling a custody's dates from its owner's, and that the new owner is unnamed are only tested.
-- **The date of a return that was found is never a purchase.** Each keeps its years, and is a parting if it
-  was read as one and otherwise only a time when the owner had the work. None sets an earliest year for
-  the owner's purchase. The owner keeps the name as first given, and gets no surer a standing. No entry is taken for
-  a return if a period comes just before it, or a loss was found in the words before it. Finding returns and
-  losses, telling whether two names are one owner's, and giving the custody its last year are only tested.
-- **A year's finding has just the unhedged custodies whose years cover it.** Working out those years, and
-  naming the holders on the page, are only tested.
+- **"By 1931" is never a purchase in 1931.** A date with "by" in it or just ahead of it gives no year to a
+  purchase or an auction, and "sold by 1931" alone sets no earliest year. If an owner has no date of
+  purchase or auction, they may have got the work as early as the owner before could have parted with it.
+  This is proved from the point where an entry has been cut into words and its life dates taken out. Other
+  wordings, such as "at the latest" and "by the Basel fair of 1931", are only tested, and so is telling a
+  date's "by" from that of an agent or a will.
+- **A loss between two owners makes a gap.** A semicolon stays a direct transfer only if each loss, seizure,
+  descent and handover that was placed between them leads to the next owner. Telling whether it leads
+  there is only tested. The proof is about that semicolon, and the years after a loss can still be documented.
+- **A custody is never ownership.** It changes neither its owner's name nor whether they count as named. Its
+  dates set no earliest year for their purchase and no latest for their parting, and a hedged custody's
+  dates are all hedged. One that's read as coming after a period or a loss goes to a new owner. That this
+  owner is unnamed is only tested.
+- **The date of a return is never a purchase.** It stays a parting if it was read as one, and otherwise says
+  only that the owner had the work then. The owner keeps the name as first given, and an unnamed or
+  doubtful owner never becomes a named one. An entry that's read as coming after a period or a loss is no
+  return. That doesn't cover a loss that the entry itself looks back on, as in "Roth, 1946, after its
+  confiscation", whose years can stay documented.
+- **A year's finding has just the unhedged custodies that cover it.** Working out a custody's years, and
+  naming its holder on the page, are only tested.
+- **Saving or deleting one work leaves the others in the collection.** Keeping the collection in the
+  browser, and sharing it between tabs, are only tested.
+
+The other rules are about what could have happened. A *history* is a choice of exact years that fits the
+dates, the order of the owners and the direct transfers. It ignores hedged dates, and the dates and
+transfers of a doubtful owner. It also ignores the order of one owner's custodies and returns, so a return
+that's dated before its loan is no contradiction.
+
+A paragraph that contradicts itself has no history, so each year is judged by its *accounts*. An account is
+like a history, but only has to agree with the dates about what came before that year, in it and after it.
+Every history is an account, and every year that isn't contradictory has one.
+
 - **Dates narrow each other only as the order and the transfers allow.** No history is ever ruled
   out. And if nothing is contradictory, each year that's left open for a transfer is its year in
   some history.
@@ -376,24 +381,25 @@ accounts holds even if the paragraph contradicts itself in other years.
   needing documents are just those that aren't documented.
   - In a documented year, a named owner had the work in every account. A whole year that some
     account spends in a gap, with an unnamed or doubtful owner, before the first owner or after the
-    last, is never documented. Every possible gap has a year that needs documents.
+    last, is never documented.
+  - Every possible gap has a year that needs documents, though it may lie outside the period. So "Roth,
+    1920, until 1945. Adler, 1950" is an all-clear for 1933–1945.
   - A year is contradictory if, and only if, it lies between two unhedged dates that the order and
-    the transfers set against each other, or is one of them. Some year is if, and only if, there's no
-    history.
+    the transfers set against each other, or is one of them. A paragraph has such a year if, and only
+    if, it has no history.
   - A year is uncertain only if a gap or an unnamed or doubtful owner leaves it open, or each named
     owner is without the work that year in some account.
-- **Every year has its supporting words,** if there's any owner. They're just the dates that bound
-  its reason, and the names and marks of the owners involved and of those between them. With every
-  other date and semicolon ignored, they still put a documented year with each owner who's shown,
-  and still can't all be true of a contradictory one. The reason is true of the year, but which of
-  several true ones is given is only tested. All this takes for granted that no two owners
-  share a date's words and that each entry but the last has a mark after it, which is only tested.
+- **Every year has its supporting words,** if there's any owner. They're just the dates that its class
+  rests on, and the names and punctuation from the first owner involved to the last. With every other date
+  and semicolon ignored, they still put a documented year with each owner who's shown, and still can't all
+  be true of a contradictory one. The reason that's given for a class is true, but the choice among several
+  true ones is only tested. All this takes for granted that no two owners share a date's words, and that
+  each entry but the last ends in a semicolon or a period, which is only tested.
 - **The spans show those same dates.** In any year that isn't contradictory, a certain span covers it
   just if the owner is named and has the work in every account, and a possible span just if they
   have it in some. A gap's bar and a transfer's mark cover every year in which it could fall.
   Disputed bars cover just the contradictory years, and come last in their row, to lie on top. The
   strip and the table give each year its own class.
-- Saving or deleting one work leaves the others in the collection.
 
 In site/src, the main ones are stated in rules/histories.stet, promises.stet, sources.stet and
 evidence.stet, in showing/spans.stet, and on `find_dates`, `read_owner`, `pass_to`, `read_custody`,
