@@ -116,3 +116,123 @@ Each of these gives an all-clear, unless its line says otherwise. README.md name
   the Gestapo, 1933; stored with Schenker; returned 1946`.
 - **A saved collection that can't be read.** When I cut its text short, the page showed the three examples
   in its place, and didn't say that anything was wrong.
+
+## 2027-01-09, a second look (a070b29)
+
+The code is the same as in the review above, so its bugs still stand, and none is repeated here. I read
+about 400 other paragraphs in the built page, in Chromium, and saw everything below there. The period and
+"all-clear" are as above.
+
+These held up:
+
+- The drawn spans. On 2,000 generated paragraphs, a brute-force model agreed on whether there was a
+  contradiction, and on every certain and possible bar of the 1,630 that had none. Every year had
+  supporting words.
+- About 57,000 jumbled or mangled paragraphs, none of which crashed the page.
+- Typing in two real tabs, Ctrl+Z after opening another work, a double click on Delete, years that are
+  mistyped, Escape in a drag, zooming, the table's pages, the print layout, and a CSV whose title has a
+  formula and quotes.
+
+### Bugs, worst first
+
+1. **The next owner's purchase is read as the seller's.**
+   - Input: `Hugo Roth, 1920; Max Adler, from whom it was purchased in 1946; Aldgate Bank.` So too with
+     `from whose estate purchased in 1946`, `purchased in 1946 by Aldgate Bank` or `bequest 1946 to Aldgate
+     Bank` after Adler's name, and with `(Galerie Fischer, Lucerne), where acquired in 1946` for his entry.
+   - Right: the work left Adler in 1946, and all 13 years are uncertain, since nothing says when he got
+     it. The page says so of `from whom purchased in 1946`.
+   - Seen: an all-clear. Adler "acquired in 1946", so Roth keeps it through the war.
+
+2. **"Whereabouts unknown" and "lost" are missed after a dash or one more word.**
+   - Input: `Hugo Roth, 1920 – whereabouts unknown; Aldgate Bank, 1950.` So too with a colon for the dash,
+     and with `subsequent whereabouts unknown`, `believed lost`, `declared missing` or `who lost the
+     painting` after a comma.
+   - Right: a gap, 13 uncertain years and a note, as for `1920, whereabouts unknown` and `who lost it`.
+     README.md rules out a direct transfer from an owner who is said to have lost the work.
+   - Seen: an all-clear, and a direct transfer from Roth to the bank.
+
+3. **The year of a death or a deportation is read as a purchase.**
+   - Input: `Hugo Roth, 1920; Max Adler, died Auschwitz, 1942; Aldgate Bank, 1950.` So too with `d.
+     Auschwitz, 1942`, `died at Auschwitz, 1942`, `deported to Theresienstadt, 1942` or `on his death, 1942`.
+   - Right: 13 uncertain years and a note, as for `died Berlin, 1942` and `died in Theresienstadt, 1942`.
+   - Seen: an all-clear. Adler "acquired in 1942, left in 1950".
+
+4. **An ellipsis makes no gap.**
+   - Input: `Hugo Roth, 1920, Berlin […]; Aldgate Bank, 1950.` So too with `Berlin [...];` and `Berlin…;`,
+     and with `Hugo Roth, 1920; [. . .] Aldgate Bank, 1950.`
+   - Right: a gap and 13 uncertain years, as for `1920 […];`. README.md says that an ellipsis is a possible
+     gap, in brackets too.
+   - Seen: an all-clear, and a direct transfer from Roth to the bank.
+
+5. **Owners that the work passed "through" are skipped.**
+   - Input: `Hugo Roth, 1920; through various owners to Aldgate Bank, 1950.` So too with `via the art
+     market to` or `passed through various owners to`.
+   - Right: 13 uncertain years, as for `Hugo Roth, 1920; various owners; Aldgate Bank, 1950.`
+   - Seen: an all-clear, with Roth keeping it until 1950. In the first two, the bank has no row, and its
+     1950 goes to the go-between. `through Knoedler to Aldgate Bank, 1950` loses the bank in the same way.
+
+6. **A sale to someone else makes no gap.**
+   - Input: `Hugo Roth, purchased 1920 (his sale, Graupe, lot 4, to Weiss); Aldgate Bank, 1950.` So too
+     with `Hugo Roth, 1920, his sale to Weiss;` for the first entry, and with `Hugo Roth, 1920, sold to the
+     Kunstmuseum Basel; Kunstmuseum Bern, 1950.`
+   - Right: a gap, 13 uncertain years and a note. The first input gets those without its "purchased".
+     README.md says so of a work that went to someone who isn't the next owner.
+   - Seen: an all-clear, and a direct transfer from Roth in 1950.
+
+7. **Exhibitions and books become owners.**
+   - Input: `Private collection, 1920; exhibited at the Kunsthaus, 1930; Aldgate Bank, 1950.` So too with
+     `published by Venturi, 1930`, and with a list that's pasted along with the paragraph, as in `Hugo Roth,
+     1920–30. Exhibited: Kunsthaus, Zurich, 1930; Tate, London, 1950.` or `Hugo Roth, 1920–30. Literature:
+     Venturi, 1930; Rewald, 1950.` A blank line before the heading doesn't help.
+   - Right: 13 uncertain years, as for `lent to the Kunsthaus, 1930`. No named owner has it in those years.
+   - Seen: an all-clear. The Kunsthaus, Venturi or "Literature" owns it from 1930 to 1950.
+
+8. **A parting year in two digits is dropped, which hides a contradiction.**
+   - Input: `Hugo Roth, 1920–’38; Aldgate Bank, 1950.` So too with `1920 to 38`, `1920--38`, `1920, until
+     ’38` or `1920, sold 12.5.38`.
+   - Right: 1938–1945 are contradictory, as for `1920–38`, or at least a note that a date wasn't used.
+   - Seen: an all-clear. Roth "left in 1950".
+
+9. **A holder in quotation marks becomes an owner.**
+   - Input: `Private collection, 1920; lent to “Kunsthaus Zürich”, 1930–50.` So too with straight quotes,
+     and with `lent to: Kunsthaus`.
+   - Right: a loan and 13 uncertain years, as without the quotes. "Lent to" is one of custody's own
+     wordings, and README.md says that a holder's name documents no year.
+   - Seen: an all-clear, with the Kunsthaus as the second owner.
+
+10. **A vague date is taken for a sure one.**
+    - Input: `Hugo Roth, 1920. Max Adler, sometime during 1930–46. Aldgate Bank, 1950.` Also `Hugo Roth,
+      1920; Max Adler, 1946, or thereabouts.`
+    - Right: 13 uncertain years for the first, as for `sometime between 1930 and 1946`. For the second,
+      1942–1945 are uncertain, as for `c. 1946`.
+    - Seen: an all-clear for both. Adler certainly has it for all of 1930–1946, or "acquired in 1946".
+
+11. **"All dates" leaves out a purchase that was made this year.**
+    - Input: in 2027, paste `Hugo Roth, 1920–35. Aldgate Bank, purchased 2027.` and click **All dates**.
+    - Right: the period is 1920–2027, and the gap needs documents. With 2026, the page says "90 of 107
+      years still need documents".
+    - Seen: the period is 1920–1935, the chart ends in 1938, and "All 16 years are documented".
+
+### For the owner to decide
+
+Each of these gives an all-clear. README.md names some as limits or choices.
+
+- **A footnote that tells of a seizure.** After `Hugo Roth, 1920;[1] Aldgate Bank, 1950.` and a blank line,
+  `[1] Confiscated by the Gestapo in 1938.` is set aside, though the same words in square brackets make a
+  gap. README.md doesn't say that all the text from such a footnote on is skipped.
+- **A hedged parting.** `Hugo Roth, 1920, probably until 1938; Aldgate Bank, 1950.` keeps the work with Roth
+  until 1950, and nothing says that this goes against the paragraph's own best guess. So do `possibly sold
+  1935`, `until [1938]` and the undated `sold during the war`.
+- **Common words that pass for a name.** `Painted in 1908; Aldgate Bank, 1950.` has an owner called
+  "Painted". So too for `Unlocated, 1930–50` and `Temporarily lent to the Kunsthaus, 1930–50`, and for a
+  title on the line above `Private collection, 1920–50.`
+- **One owner to a line, with no semicolons.** `Hugo Roth, Berlin, by 1920`, with `Private collection,
+  Switzerland, until 1950` on the next line, is Roth's throughout.
+- **A choice of owners who each have a town.** `Either Hugo Roth, Berlin, or Max Adler, Basel, 1920–50.` is
+  certainly Roth's.
+- **Handovers in words that the page doesn't know,** as in `Hugo Roth, 1920, surrendered to the Gestapo;
+  Aldgate Bank, 1950.` So too with `ceded to the Reich`, `traded to Weiss` and `gifted to Weiss`.
+- **A word inside a custody's wording.** After `Private collection, 1920;`, both `lent anonymously to the
+  Kunsthaus, 1930–50` and `deposited for safekeeping with the Kunsthaus, 1930–50` make a named owner.
+- **A first sighting that's taken for a purchase.** After `Hugo Roth, 1920;`, each of `Max Adler, documented
+  from 1946`, `Max Adler, 1946 (first recorded)` and `rediscovered 1946` keeps the work with Roth until then.
