@@ -48,7 +48,7 @@ Each year gets one class.
 - **Documented:** the words put the work with a named owner at some time in that year.
 - **Uncertain:** any other year.
 
-Eight rules must always hold.
+Nine rules must always hold.
 
 - "By 1931" is never a purchase in 1931.
 - A semicolon is never a direct transfer from an owner who is said to have lost the work, unless it
@@ -62,6 +62,7 @@ Eight rules must always hold.
 - The date of a [return](#returns) is never a purchase.
 - A paragraph with no return has the owners, dates, classes and notes that it had before the page knew of
   returns.
+- Ligatures and soft hyphens change no owner, date, class or note.
 
 The brief left these choices open.
 
@@ -126,6 +127,10 @@ The brief left these choices open.
 - An entry that opens with "his", "her" or "their" before a gift or a bequest to someone reads as it does
   without that word.
 - A dash between two semicolons stands for an unnamed owner.
+- A word reads the same with a ligature, with a soft hyphen, or broken between lower-case letters by a
+  hyphen at a line's end. The paragraph and its quotations stay as pasted, and names are shown as if typed.
+  Such a hyphen is kept only in relatives such as "son-in-law", "great-aunt" and "half-brother", so any
+  other compound that's broken at its own hyphen is read as one word.
 
 These can still give a false all-clear with no note, and so can the limits under the next headings.
 
@@ -426,6 +431,8 @@ evidence.stet, in showing/spans.stet, and on `find_dates`, `read_owner`, `pass_t
 - That the rest of a return, and what follows it, gives the owners, dates, classes and notes that it would
   in the first entry, on generated paragraphs. Names, "returned" and other verbs are tried on listed
   wordings. That a paragraph with no return reads as it did rests on the older tests.
+- That a ligature, a soft hyphen or a broken word changes no owner, date, class, note, color or supporting
+  word. One is put at every place where it could stand, in listed paragraphs and in jumbles.
 - That every all-clear counts the notes below the paragraph, and that every row of the CSV has them all.
 - Which owners are named, and which periods end an entry. Generated cases check that kinds of owner
   and unknown words document no year, that no state's code or run of letters loses an owner, and

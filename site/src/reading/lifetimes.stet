@@ -7,6 +7,7 @@ import ./life_dates { Life }
 import ./owner { Owner }
 import ./remark { Remark }
 import ./tokens { Token, text_at, tokenize }
+import ./typesetting { as_typed }
 
 // A shorter range in parentheses may well have been meant as the years of ownership.
 pub const shortest_likely_life = 35
@@ -38,13 +39,13 @@ fn lives_of(text: Str, owner: Owner) -> List<Life> {
 }
 
 fn follows(text: Str, name: Span, aside: Span) -> Bool {
-  name.to <= aside.from and text[name.to..aside.from].trim() is "" | "(" | ","
+  name.to <= aside.from and as_typed(text[name.to..aside.from]).text.trim() is "" | "(" | ","
 }
 
 const brackets = ascii_set("[]")
 
 fn tokens_in(text: Str, life: Life) -> List<Token> {
-  tokenize(text[life.words.from..life.words.to].trim_chars(brackets))
+  tokenize(as_typed(text[life.words.from..life.words.to]).text.trim_chars(brackets))
 }
 
 // Whether the range is short, or open at one end.

@@ -10,6 +10,7 @@ import ./owner { Owner }
 import ./ownerships { by_ownership, read_ownership }
 import ./remark { Remark }
 import ./tokens { tokenize }
+import ./typesetting { as_typed }
 
 pub data Reading { text: Text, timeline: Timeline, asides: List<Span>, remarks: List<Remark> }
 
@@ -53,11 +54,12 @@ pub fn read_paragraph(text: Str, this_year: Year) -> Reading {
 // Footnotes are often pasted along with the paragraph. They begin after a blank line, with "[1]" or
 // a heading.
 fn end_of_paragraph(text: Str) -> Size {
+  typed = as_typed(text)
   var at = 0, follows_blank = false
-  for line in text.split_inclusive('\n') {
+  for line in typed.text.split_inclusive('\n') {
     opening = line.trim().lower_ascii()
     is_note = opening.starts_with("[1]") or opening.cut(':').0 is "note" | "notes"
-    if follows_blank and is_note { return at }
+    if follows_blank and is_note { return typed.as_pasted(at, at).from }
     follows_blank = line.is_blank()
     at += line.size
   }

@@ -1,6 +1,7 @@
 // Cuts a paragraph into words, numbers and marks.
 import unicode
 import ../rules/entry { Span }
+import ./typesetting { as_typed }
 
 // An aside is anything in square brackets, such as life dates.
 pub type Kind = word | number | mark | aside
@@ -81,12 +82,15 @@ pub fn span_of(tokens: [Token]) -> Span {
   tokens[0].span.joined(tokens[tokens.size - 1].span)
 }
 
-pub fn tokenize(text: Str) -> List<Token> {
+// The words are read as if they had been typed, and their spans are in the text as it was pasted.
+pub fn tokenize(pasted: Str) -> List<Token> {
+  typed = as_typed(pasted)
+  text = typed.text
   var tokens = List<Token>(), at = 0
   while char_at(text, at) is some(first) {
     (kind, end) = scan(text, at, first)
     written = text[at..end]
-    span = Span { from: at, to: end }
+    span = typed.as_pasted(at, end)
     at = end
     if first.is_space() or unicode.is_default_ignorable(first) { continue }
 
@@ -164,7 +168,7 @@ table respelled(written: Str) -> Text {
   "–" or "—" or "‐" or "‑" or "‒" or "−" => "-"
   "…" or "[…]" or "[...]"                => "."
   "[?]"                                  => "?"
-  else                                   => unicode.lower(written).replace("’", "'")
+  else                                   => unicode.lower(written).replace("’", "'").replace("œ", "oe").replace("æ", "ae")
 }
 
 // Such as "[1]", "[a]" or "[ii]", but not "[by]", nor "[??]", which may stand for a missing owner.

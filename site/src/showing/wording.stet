@@ -1,19 +1,22 @@
 // Puts owners and their dates into words.
 import unicode
 import ../reading/paragraph { Reading }
+import ../reading/typesetting { as_typed }
 import ../rules/custody { Custody }
 import ../rules/tenure { Tenure, Window }
 import ../rules/years { distant_future, distant_past }
 
-// An owner's name as it's written, on one line.
 pub fn name_of(reading: Reading, at: Int) -> Text {
   entry = reading.timeline.entries[at]
-  if entry.is_implied { "an unnamed owner" } else { on_one_line(reading.words(entry.name)) }
+  if entry.is_implied { "an unnamed owner" } else { shown_name(reading.words(entry.name)) }
 }
 
 pub fn holder_of(reading: Reading, custody: Custody) -> Text {
-  on_one_line(reading.words(custody.holder))
+  shown_name(reading.words(custody.holder))
 }
+
+// A name as it would be typed, on one line. Only quotations keep what was pasted.
+fn shown_name(words: Str) -> Text { on_one_line(as_typed(words).text) }
 
 // As in "on loan to the Kunsthaus".
 pub fn describe_custody(reading: Reading, custody: Custody) -> Text {
