@@ -230,3 +230,26 @@ test "a surname that spells a place or a title is still shared" {
   expect not owners_in(paragraph.replace("#", "Karl {surname}")).contains(" // ")
   expect owners_in(paragraph.replace("#", "Anna Max")).contains(" // ")
 }
+
+test "a loss counts after a dash, a colon or one more word" {
+  words = each(
+    " – whereabouts unknown",
+    ": whereabouts unknown",
+    ", subsequent whereabouts unknown",
+    ", believed lost",
+    ", declared missing",
+    ", who lost the painting",
+  )
+
+  paragraph = "Hugo Roth, 1920{words}; Aldgate Bank, 1950."
+  expect owners_in(paragraph) == "Hugo Roth // Aldgate Bank"
+  expect concerns_in(paragraph) == [:went_elsewhere]
+  expect classes_in(paragraph) == "1933–1945 uncertain"
+}
+
+test "but not if it's denied, or of something else" {
+  words = each("invoice missing", "never lost", "who lost his fortune")
+  paragraph = "Hugo Roth, 1920, {words}; Aldgate Bank, 1950."
+  expect owners_in(paragraph) == "Hugo Roth > Aldgate Bank" and concerns_in(paragraph).is_empty()
+  expect classes_in(paragraph) == "1933–1945 documented"
+}
