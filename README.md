@@ -80,6 +80,10 @@ The brief left these choices open.
   in "Roth, 1920, sold to Weiss; Adler, 1950". Its semicolon is then a possible gap, with a note. Of
   the dates after those words, only the handover's is used. Two owners are taken for the same if
   they share a surname. A bare "by descent" or "to his son" makes no gap.
+- "Lost", "missing", "whereabouts unknown" and the like are a loss at the start of a phrase, which a dash
+  or a colon also begins, or when they're said of "it", "the painting" or "the work". Words such as
+  "subsequent", "believed" and "declared" may come first. "Never lost", "who lost his fortune" and a
+  missing invoice are no loss.
 - After a name, "thence by descent" with no heir makes that gap, unless the next owner shares the
   surname or is given by a tie, such as "his son". So do "then by descent", "thence by inheritance" and
   "thence by descent in the family". No date after those words is the owner's, and an earlier "since"
@@ -136,8 +140,8 @@ These can still give a false all-clear with no note, and so can the limits under
 
 - A citation such as "(Venturi 1930)" can't be told from "(Paris 1930)", and is read as a purchase.
 - A second owner who follows only a comma, as in "Adler, 1930, Weiss, Basel", is taken for a place.
-- A loss counts only in words that the page knows. "Taken away in 1940" isn't one, and in square
-  brackets it gets no note. Nor do "[sold to Weiss]" and "[thence by descent]", which are set aside.
+- A loss counts only in words that the page knows. "Taken away in 1940" and "sadly lost" aren't losses, and
+  in square brackets the first gets no note. Nor do "[sold to Weiss]" and "[thence by descent]", which are set aside.
 
 ### Custody
 
@@ -420,6 +424,7 @@ evidence.stet, in showing/spans.stet, and on `find_dates`, `read_owner`, `pass_t
 - That no year is documented after a loss or a handover to someone with no entry, and that no town or
   auction house keeps a work. Also that a date about another party or matter isn't the owner's, and
   that words such as "at least" count at a distance. These are tried on listed wordings, with invented words among them.
+- That each listed wording of a loss counts after each mark, in each kind of entry.
 - That no year is documented after a seizure or a descent to unknown heirs, that a loss makes the same
   gap in square brackets, and that a choice of owners reads as "possibly" does. Also that an entry reads
   the same with an agent, a will, a giver's "his" or a range around the owner's own year as without.

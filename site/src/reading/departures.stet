@@ -5,6 +5,7 @@ import ./abbreviations { period_at }
 import ./agents { brought_in_by, is_name }
 import ./context { is_agent }
 import ./dates { DatePhrase, find_dates, is_dated }
+import ./loss_words { afterward, is_loss_at }
 import ./names { Name, end_of_name }
 import ./naming { is_anonymous, is_circumstance, is_definite }
 import ./owner_words { kind_of }
@@ -41,12 +42,12 @@ pub fn find_departures(
   start: Int,
   parties: Parties,
 ) -> List<Departure> {
-  var found = List<Departure>(), verb: Int? = none, is_opening = true
+  var found = List<Departure>(), verb: Int? = none
   for at in start..tokens.size {
     if is_dated(dates, at) { continue }
     if tokens[at].kind == :aside {
       found.append(losses_in_brackets(tokens, at, parties))
-    } else if is_loss_at(tokens, at, is_opening) {
+    } else if is_loss_at(tokens, dates, at, start) {
       to = end_of_name(tokens, dates, at)
       found.push(Departure { cause: :loss, words: span_of(tokens[at..to]), to })
     } else if seizure_at(tokens, dates, at, verb, parties) is some(seizure) {
@@ -68,10 +69,7 @@ pub fn find_departures(
       })
     }
 
-    sense = sense_at(tokens, at)
-    if sense?.is_verb() else false { verb = at }
-    is_opening = tokens[at].text is "," | "(" | ";"
-      or (is_opening and (before_losses.has(tokens[at].text) or (sense?.is_doubt() else false)))
+    if sense_at(tokens, at)?.is_verb() else false { verb = at }
   }
 
   found
@@ -107,27 +105,6 @@ fn losses_in_brackets(tokens: [Token], at: Int, parties: Parties) -> List<Depart
     .filter(departure => departure.cause is :loss | :seizure(_))
     .map(departure => Departure { ..departure, cause: :loss, to: at + 1 })
 }
-
-fn is_loss_at(tokens: [Token], at: Int, is_opening: Bool) -> Bool {
-  subject = text_at(tokens, if text_at(tokens, at - 1) == "was" { at - 2 } else { at - 1 })
-  is_of_work = is_opening or subject is "it" | "work" | "painting" | "picture"
-  (is_of_work and loss_words.any(loss => has_phrase_at(tokens, at, loss)))
-    or has_phrase_at(tokens, at, "lost it")
-}
-
-// These count only at the start of a phrase, or when said of the work, so "invoice missing" isn't a
-// loss.
-const loss_words: List<Text> = [
-  "lost", "missing", "untraced", "unlocated", "unaccounted", "disappeared", "vanished", "destroyed",
-  "whereabouts", "location unknown",
-]
-
-const afterward: List<Text> = [
-  "then", "thence", "later", "subsequently", "thereafter", "afterwards",
-]
-
-const before_losses: List<Text> = afterward
-  + ["and", "but", "its", "it", "was", "went", "now", "present", "current", "presumed", "reported"]
 
 // If the word at this position leads to the work's next holder, gives the first word that says so.
 // `verb` is the position of the latest verb.

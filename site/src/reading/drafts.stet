@@ -17,7 +17,7 @@ import ./remark { Remark }
 import ./returns { Return, find_return, tells_of_sale }
 import ./same_party { is_same_party }
 import ./statements { Parts }
-import ./tokens { Token, span_of }
+import ./tokens { Token, span_of, text_at }
 
 // All that's said of one owner, up to any return. The clause has none of the custodies' words.
 pub data Draft {
@@ -238,7 +238,9 @@ fn mark_at(token: Token) -> Span {
 }
 
 fn is_earlier_loss(words: [Token], this_year: Year) -> Bool {
-  words.first_where(word => word.kind == :word)?.text is some("after" | "following" | "having")
+  at = words.find_where(word => word.kind == :word) else return false
+  words[at].text is "after" | "following" | "having"
+    and text_at(words, at + 1) != "which"
     and first_loss(words, this_year) is not none
 }
 

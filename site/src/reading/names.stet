@@ -3,6 +3,7 @@ import ../rules/years { distant_future }
 import ./context { is_agent }
 import ./cues { loose_cue_at }
 import ./dates { DatePhrase, find_dates, is_dated }
+import ./loss_words { after_lead_to_loss, is_loss_word_at }
 import ./naming { is_anonymous, is_circumstance, is_place }
 import ./owner_words { is_kin, kind_of }
 import ./tokens { Token, has_phrase_at, is_capitalized_at, text_at }
@@ -154,8 +155,9 @@ fn is_part_of_name(tokens: [Token], at: Int) -> Bool {
   match token.kind {
     :aside => false
     :number => true
-    :mark =>
-      token.text is "." | "&" | "/" or (token.text == "-" and is_capitalized_at(tokens, at + 1))
+    :mark if token.text == "-" => is_capitalized_at(tokens, at + 1)
+      and not is_loss_word_at(tokens, after_lead_to_loss(tokens, at + 1))
+    :mark => token.text is "." | "&" | "/"
     :word => token.is_capitalized or not ends_name(tokens, at)
   }
 }

@@ -20,11 +20,29 @@ fn paragraphs_with(words: Str) -> List<Text> {
 
 // Each "@" is the place for the work.
 const losses: List<Text> = [
-  "lost", "Lost", "Whereabouts unknown", "subsequent whereabouts unknown", "later location unknown",
-  "wartime whereabouts unknown", "believed lost", "believed destroyed", "declared missing",
-  "officially declared lost", "considered lost", "feared destroyed", "recorded as missing",
-  "since lost", "who lost @", "who had lost @ in the war", "@ went missing", "@ is missing",
-  "@ has been lost", "after which @ was declared missing", "and @ later disappeared",
+  "lost",
+  "Lost",
+  "Believed lost",
+  "the painting's whereabouts unknown",
+  "Whereabouts unknown",
+  "subsequent whereabouts unknown",
+  "later location unknown",
+  "wartime whereabouts unknown",
+  "believed lost",
+  "believed destroyed",
+  "declared missing",
+  "officially declared lost",
+  "considered lost",
+  "feared destroyed",
+  "recorded as missing",
+  "since lost",
+  "who lost @",
+  "who had lost @ in the war",
+  "@ went missing",
+  "@ is missing",
+  "@ has been lost",
+  "after which @ was declared missing",
+  "and @ later disappeared",
 ]
 
 test "any loss, after any mark, makes a gap with a note" {
@@ -48,7 +66,8 @@ const no_losses: List<Text> = [
   "invoice missing",
   "missing invoice",
   "invoice: missing",
-  "receipt – lost",
+  "sales receipt – lost",
+  "who lost the painting's invoice",
   "invoice declared missing",
   "the invoice for the painting is missing",
   "never lost",
