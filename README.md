@@ -31,8 +31,9 @@ A semicolon is a direct transfer, a period is a possible gap, and a name in pare
 | `1931`, `purchased 1931`, `from 1931` | The owner got it in 1931 |
 | `by 1931` | The owner had it in 1931, and got it then or at any time before |
 | `until 1950`, `sold 1950` after the name | It left in 1950 |
+| `?–1950`, `(–1950)`, `unknown–1950`, `[1935]–1950` | It left in 1950, and the start is unknown |
 | `until at least 1950` | The owner had it in 1950, and it left then or at any time after |
-| `in 1938`, `exhibited 1938` | The owner had it in 1938 |
+| `in 1938`, `exhibited 1938`, `Adler (Christie's, 1938, lot 4)` | The owner had it in 1938 |
 | `before 1931`, `after 1931` | 1930 or earlier, 1932 or later. With a month, 1931 is included |
 | `c. 1931`, `1931/32`, `late 1930s` | Some year in 1926–1936, 1931–1932, 1936–1939 |
 | `(sale, Paris, 1938)`, `sold, Lempertz, 1938`, `Lempertz, 1938, lot 4`, `Christie's, 1938` | It came and went in 1938 |
@@ -57,11 +58,9 @@ Nine rules must always hold.
 - Holding a work is never owning it. A holder's name documents no year, and a custody's date is never a
   purchase or a parting.
 - A custody never keeps the work with an owner across a possible gap or a loss.
-- A paragraph with no custody has the owners, dates, classes and notes that it had before the page knew
-  of custody.
+- Knowing of custody changes no owner, date, class or note of a paragraph that has none.
 - The date of a [return](#returns) is never a purchase.
-- A paragraph with no return has the owners, dates, classes and notes that it had before the page knew of
-  returns.
+- Knowing of returns changes no owner, date, class or note of a paragraph that has none.
 - Ligatures and soft hyphens change no owner, date, class or note.
 
 The brief left these choices open.
@@ -116,6 +115,13 @@ The brief left these choices open.
 - Words such as "at least", "before" and "at the latest" count even at a distance, as in "until at
   least his emigration in 1935". They count in brackets or parentheses too, and so does "[possibly]".
   An "about" or "around" that's at a distance is a hedge.
+- An auction in a parenthesis after the name is known by a lot, or by a house such as Christie's or Drouot.
+  Its date is a purchase only if a word of buying since the last date makes it one, as in "sold to Adler
+  (Christie's, 1946)", and "sale" or "auction" before the date makes it a parting. A dealer's lot is the
+  dealer's own sale, unless its parenthesis opens with such a house.
+- A dash before a year ends a range if it follows a comma, an opening parenthesis, or a start that's unknown
+  or in square brackets. So does one that touches its year, even in "Berlin–1946", which may have been meant
+  as a purchase. "Berlin – 1946" is one.
 - A date isn't used, and gets a note, if it's said of another party, as in "from Weiss, who bought it
   in 1925", or if its phrase opens with a lower-case word that isn't about having the work, as in
   "director from 1925". A comma starts afresh, so "Adler, ambassador, 1925–50" is ownership. The end
@@ -138,7 +144,8 @@ The brief left these choices open.
 
 These can still give a false all-clear with no note, and so can the limits under the next headings.
 
-- A citation such as "(Venturi 1930)" can't be told from "(Paris 1930)", and is read as a purchase.
+- A citation such as "(Venturi 1930)" can't be told from "(Paris 1930)", and is read as a purchase. So is
+  an auction with no lot at a house that the page doesn't know, as in "Adler (Lempertz, 1946)".
 - A second owner who follows only a comma, as in "Adler, 1930, Weiss, Basel", is taken for a place.
 - A loss counts only in words that the page knows. "Taken away in 1940" and "sadly lost" aren't losses, and
   in square brackets the first gets no note. Nor do "[sold to Weiss]" and "[thence by descent]", which are set aside.
@@ -424,6 +431,8 @@ evidence.stet, in showing/spans.stet, and on `find_dates`, `read_owner`, `pass_t
 - That no year is documented after a loss or a handover to someone with no entry, and that no town or
   auction house keeps a work. Also that a date about another party or matter isn't the owner's, and
   that words such as "at least" count at a distance. These are tried on listed wordings, with invented words among them.
+- That an auction in a parenthesis after the name reads as an exhibition does, and a range with no usable
+  start as "until" does. Listed wordings are tried in combination.
 - That each listed wording of a loss counts after each mark, in each kind of entry.
 - That no year is documented after a seizure or a descent to unknown heirs, that a loss makes the same
   gap in square brackets, and that a choice of owners reads as "possibly" does. Also that an entry reads
@@ -431,11 +440,11 @@ evidence.stet, in showing/spans.stet, and on `find_dates`, `read_owner`, `pass_t
   Listed wordings are tried in combination.
 - That a custody gives the owners, dates, classes and notes that "exhibited" would, and a hedged one those of
   no words at all. Generated paragraphs check both, with a loss or a sale after it. Lenders, unsold lots
-  and holders who buy are tried on listed wordings. That a paragraph with no custody reads as it did rests
+  and holders who buy are tried on listed wordings. That a paragraph with no custody is unaffected rests
   on the older tests.
 - That the rest of a return, and what follows it, gives the owners, dates, classes and notes that it would
   in the first entry, on generated paragraphs. Names, "returned" and other verbs are tried on listed
-  wordings. That a paragraph with no return reads as it did rests on the older tests.
+  wordings. That a paragraph with no return is unaffected rests on the older tests.
 - That a ligature, a soft hyphen or a broken word changes no owner, date, class, note, color or supporting
   word. One is put at every place where it could stand, in listed paragraphs and in jumbles.
 - That every all-clear counts the notes below the paragraph, and that every row of the CSV has them all.

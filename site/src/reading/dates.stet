@@ -2,6 +2,7 @@
 import ../rules/years { Year, Years }
 import ./cues { Cue, lead_before }
 import ./numerals { Numeral, numeral_at }
+import ./open_ranges { is_open_range }
 import ./tokens { Token, end_of_phrase, has_by_in, says_by, text_at }
 
 // "c. 1931" may be this many years out, either way.
@@ -137,11 +138,11 @@ fn with_lead(tokens: [Token], at: Int, floor: Int, numeral: Numeral) -> DatePhra
     is_era: numeral.precision == :era,
   }
 
-  // A dash means "until" after another date, and in "Roth, ?–1950", but not in "Roth – 1950".
+  // A dash means "until" after another date, or where one would be.
   dash = lead.from - 1
   if dash >= floor and text_at(tokens, dash) == "-" {
     date.ends_range = dash == floor and floor > 0
-    if date.ends_range or text_at(tokens, dash - 1) is "," | "?" {
+    if date.ends_range or is_open_range(tokens, dash) {
       date.cues.push(:until)
       date.from = dash
     }

@@ -108,6 +108,7 @@ fn opens_other_matter(tokens: [Token], at: Int) -> Bool {
     or sense_at(tokens, at) is not none
     or loose_cue_at(tokens, at) is not none
     or is_suffix(tokens[at..at + 1])
+    or has_phrase_at(tokens, at, "date unknown -")
     or text_at(tokens, at + 1) is "de" | "du" | "des"  // As in "château de Ferrières".
   kind_of(tokens[at]) is :plain | :generic and not is_known
 }

@@ -77,6 +77,7 @@ test "a word of buying or selling settles which it was" {
     ("Adler (sale, Christie's, 1946, lot 4)", "in 1946 or earlier, left in 1946"),
     ("Adler, sold (Christie's, 1946, lot 4)", "in 1946 or earlier, left in 1946"),
     ("Adler, bought 1930 (Christie's, 1946, lot 4)", "in 1930, left in 1946 or later"),
+    ("Adler, Basel (1930, his sale, Christie's, 1946, lot 4)", "in 1930, left in 1946"),
     ("Christie's, London (1946, lot 4)", "in 1946, left in 1946"),
     ("(Lempertz, Cologne) (1946, lot 4)", "in 1946, left in 1946"),
   )
@@ -94,7 +95,7 @@ test "however a range's start is left open, its end says what until does" {
   owner = each("Max Adler, Berlin, #", "Max Adler, Berlin (#)", "(Galerie Fischer, Lucerne, #)")
   for start in [
     "", "?", "unknown", "date unknown", "unknown date", "n.d.", "19xx", "193?", "[1935]",
-    "[c. 1935]", "[1935?]", "[date unknown]",
+    "[c. 1935]", "[1935?]", "[1930–35]", "[date unknown]",
   ] {
     for dash in ["–", " – ", "-"] {
       for end in ["1946", "c. 1946", "May 1946", "at least 1946"] {
@@ -105,11 +106,21 @@ test "however a range's start is left open, its end says what until does" {
 }
 
 test "so does a dash that touches its year, or a short year after square brackets" {
-  expect_alike("Max Adler#", each(" (–1946)", ", Berlin –1946", ", Berlin–1946"), ", until 1946")
+  expect_alike(
+    "Max Adler#",
+    each(" (–1946)", ", Berlin –1946", ", Berlin–1946", ", N.Y.–1946"),
+    ", until 1946",
+  )
   expect_alike("Max Adler, #", "[1935]–46", "until 1946")
 }
 
 test "other dashes end nothing" {
-  words = each(" – 1946", " [1880–1950] – 1946", ", Basel [Switzerland] – 1946", ", Dec-1946")
+  words = each(
+    " – 1946",
+    " [1880–1950] – 1946",
+    ", Basel [Switzerland] – 1946",
+    ", Dec-1946",
+    ", bought for a sum unknown – 1946",
+  )
   expect dates_in("Max Adler{words}") == ["acquired in 1946, left in 1946 or later"]
 }

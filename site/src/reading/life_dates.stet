@@ -92,7 +92,8 @@ fn is_lifespan(words: [Token], dates: [DatePhrase]) -> Bool {
   is_open =
     text_at(closing, 0) == "-" and closing.size <= 2 and closing.all(word => word.kind != :word)
   match dates {
-    [death] if words[death.from].text == "-" => is_closed and could_end_life(death)
+    [death] if words[death.from].text == "-" =>
+      opening != "" and is_closed and could_end_life(death)
     [birth] => is_open and not birth.is_directed()
     [birth, death] =>
       is_closed and not birth.is_directed() and death.ends_range and could_end_life(death)

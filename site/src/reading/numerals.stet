@@ -95,7 +95,12 @@ fn end_of_range(tokens: [Token], at: Int) -> Year? {
   is_linked = text_at(tokens, at - 1) is "-" | "and" | "or"
   if not is_linked or is_month(text_at(tokens, at + 1)) { return none }
   opening = text_at(tokens, if text_at(tokens, at - 2) == "?" { at - 3 } else { at - 2 })
-  later_year(try year_of(opening), tokens[at].text)
+  later_year(try (year_of(opening) else last_year_inside(tokens, at - 2)), tokens[at].text)
+}
+
+// As in "[c. 1935]".
+fn last_year_inside(tokens: [Token], at: Int) -> Year? {
+  (try tokens.get(at)).words_inside().filter_map(word => year_of(word.text)).last()
 }
 
 // As in "1931/32".

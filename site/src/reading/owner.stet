@@ -4,7 +4,9 @@ import ../rules/meaning { Meaning, is_sighting }
 import ../rules/tenure { stated_tenure }
 import ../rules/years { Year, Years, distant_future, distant_past }
 import ./agents { with_agents_as_sources }
+import ./auctions { dates_of_auctions, has_other_house }
 import ./clauses { Clause }
+import ./context { Role }
 import ./custodies { outlasts, read_custody }
 import ./dates { DatePhrase, find_dates, is_dated }
 import ./departures { Departure, Parties, find_departures, losses_before }
@@ -119,6 +121,7 @@ pub fn parts_of(
   Parts {
     is_auction: is_auction(tokens, dates, name, is_in_parentheses(tokens, name.from)),
     departures: find_departures(tokens, dates, name.to, parties),
+    roles: Map.of(dates_of_auctions(tokens, dates, name), at => (at, Role.sighted)),
     tokens,
     dates,
     name,
@@ -256,7 +259,7 @@ fn is_in_parentheses(tokens: [Token], at: Int) -> Bool {
 fn is_auction(tokens: [Token], dates: [DatePhrase], name: Name, is_dealer: Bool) -> Bool {
   words = tokens[name.from..name.to]
   is_lot = if is_dealer {
-    tokens.any(token => token.text == "lot")
+    tokens.any(token => token.text == "lot") and not has_other_house(tokens, name)
   } else {
     is_bare_lot(tokens, name) and senses_in(tokens[..name.from]).all(sense => sense.is_doubt())
   }

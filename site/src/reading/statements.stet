@@ -3,7 +3,7 @@
 import ../rules/entry { Span, Statement }
 import ../rules/meaning { Meaning }
 import ../rules/years { Year, Years }
-import ./context { Context, context_after_name, context_before_name }
+import ./context { Context, Role, context_after_name, context_before_name }
 import ./dates { DatePhrase }
 import ./departures { Departure }
 import ./digressions { find_digressions }
@@ -20,6 +20,8 @@ pub data Parts {
   name: Name,
   is_auction: Bool,
   departures: List<Departure> = [],
+  // The dates that would pass for the owner's purchase and aren't one, by their positions.
+  roles: Map<Int, Role> = Map(),
   // The words are a custody's, and the name is its holder's.
   is_custody: Bool = false,
 }
@@ -57,12 +59,18 @@ pub fn read_dates(parts: Parts) -> List<Outcome> {
     previous = parts.context_of(at, is_first, lead_in, previous)
     if parts.is_custody and previous.role != :unclear { previous.role = :sighted }
     if digressions.has(date.from) { previous.role = :unclear }
-    outcome = parts.outcome_of(at, is_first, previous)
+    outcome = parts.outcome_of(at, is_first, parts.with_own_role(date, previous))
     if outcome is :stated(_) { is_first = false }
     outcomes.push(outcome)
   }
 
   outcomes
+}
+
+// Unlike the role that the words before a date give it, this one doesn't carry on to the next.
+fn Parts.with_own_role(self, date: DatePhrase, context: Context) -> Context {
+  role = @roles.get(date.from) else return context
+  if context.role is :unstated | :gained { Context { ..context, role } } else { context }
 }
 
 // Where the words between a date and the name or date before it begin.

@@ -1,0 +1,54 @@
+// Finds the auctions that an entry gives in parentheses after its name. The owner may have bought
+// the work there or sold it, and only a verb can say which.
+import ./context { role_of_verb }
+import ./dates { DatePhrase }
+import ./names { Name }
+import ./tokens { Token, parenthesis_at }
+import ./vocabulary { is_auction_house_at }
+
+// The positions of their dates, apart from those of a purchase or a sale.
+pub fn dates_of_auctions(tokens: [Token], dates: [DatePhrase], name: Name) -> List<Int> {
+  var found = List<Int>()
+  for open in name.to..tokens.size {
+    inside = parenthesis_at(tokens, open) else continue
+    close = open + inside.size + 1
+    first = dates.partition_point(date => date.from < open)
+    own = dates[first..dates.partition_point(date => date.from < close)]
+    if own.is_empty() or not tells_of_auction(inside) { continue }
+
+    // As in "(1930–46; his sale, Christie's, 1946)", where each date says what it is.
+    if tokens[open..own[own.size - 1].from].any(is_word_of_selling) { continue }
+    if not tells_of_purchase(tokens[..close], dates.get(first - 1)?.to else 0, name) {
+      found.extend(own.map(date => date.from))
+    }
+  }
+
+  found
+}
+
+fn tells_of_auction(words: [Token]) -> Bool {
+  for at, word in words {
+    if word.text is "lot" | "lots" | "auction" or is_auction_house_at(words, at) { return true }
+  }
+
+  false
+}
+
+fn is_word_of_selling(word: Token) -> Bool { word.text is "sale" | "sold" }
+
+// As "sold to Adler" and "Adler, bought" do, but not "Adler, by descent" or "bought by Weiss".
+fn tells_of_purchase(tokens: [Token], from: Int, name: Name) -> Bool {
+  verb = tokens[from..].find_last_where(
+    word => word.text is "purchased" | "purchase" | "bought" | "acquired" | "sold" | "resold"
+  ) else return false
+  from + verb < name.from or role_of_verb(tokens[from..], verb) == :gained
+}
+
+// Whether the dealer who's named isn't the house, as in "(Knoedler) (Christie's, 1946, lot 4)".
+pub fn has_other_house(tokens: [Token], name: Name) -> Bool {
+  for at in name.to..tokens.size {
+    if tokens[at].text == "(" and is_auction_house_at(tokens, at + 1) { return true }
+  }
+
+  false
+}
