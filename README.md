@@ -30,7 +30,7 @@ A semicolon is a direct transfer, a period is a possible gap, and a name in pare
 |-|-|
 | `1931`, `purchased 1931`, `from 1931` | The owner got it in 1931 |
 | `by 1931` | The owner had it in 1931, and got it then or at any time before |
-| `until 1950`, `sold 1950` after the name | It left in 1950 |
+| `until 1950`, or `sold 1950` or `from whom it was purchased in 1950` after the name | It left in 1950 |
 | `?–1950`, `(–1950)`, `unknown–1950`, `[1935]–1950` | It left in 1950, and the start is unknown |
 | `until at least 1950` | The owner had it in 1950, and it left then or at any time after |
 | `in 1938`, `exhibited 1938`, `Adler (Christie's, 1938, lot 4)` | The owner had it in 1938 |
@@ -112,6 +112,14 @@ The brief left these choices open.
   aren't names, but one that the page doesn't know is, as in "acquired in Paris by Lammas, 1931". And
   "Roth, 1920, purchased in Paris by Karl Weiss, 1936" gives Roth two purchases, so it's contradictory,
   with a note.
+- After a name, a purchase, a gift or a bequest dates the owner's parting if it's from them or their estate,
+  or if the next owner is named as the one who got the work, as in "Adler, purchased in 1946 by Aldgate Bank;
+  Aldgate Bank". Someone else who's named there, with only a date after the verb, makes a gap.
+- A purchase that could be either owner's says only that this one had the work then. That's so of "where
+  acquired" with no seller, "bought from him" and "purchased at his sale". "Purchased from his estate" is a
+  parting if it has the entry's last date and another entry follows, and is otherwise either's. So it can give
+  a false contradiction when the estate is the earlier owner's. After a dealer, a body or a tie such as "his
+  widow", it's their own purchase.
 - Words such as "at least", "before" and "at the latest" count even at a distance, as in "until at
   least his emigration in 1935". They count in brackets or parentheses too, and so does "[possibly]".
   An "about" or "around" that's at a distance is a hedge.
@@ -146,6 +154,8 @@ These can still give a false all-clear with no note, and so can the limits under
 
 - A citation such as "(Venturi 1930)" can't be told from "(Paris 1930)", and is read as a purchase. So is
   an auction with no lot at a house that the page doesn't know, as in "Adler (Lempertz, 1946)".
+- The next owner's purchase is still this one's in "Adler, acquired there in 1946", "Adler, 1946 to Aldgate
+  Bank" and "Adler, purchased in 1946 by the present owner; Aldgate Bank".
 - A second owner who follows only a comma, as in "Adler, 1930, Weiss, Basel", is taken for a place.
 - A loss counts only in words that the page knows. "Taken away in 1940" and "sadly lost" aren't losses, and
   in square brackets the first gets no note. Nor do "[sold to Weiss]" and "[thence by descent]", which are set aside.
@@ -431,6 +441,8 @@ evidence.stet, in showing/spans.stet, and on `find_dates`, `read_owner`, `pass_t
 - That no year is documented after a loss or a handover to someone with no entry, and that no town or
   auction house keeps a work. Also that a date about another party or matter isn't the owner's, and
   that words such as "at least" count at a distance. These are tried on listed wordings, with invented words among them.
+- That a purchase from the owner, or by the next one, reads as their sale does, and one that could be either's
+  as an exhibition does. Listed wordings are tried in combination.
 - That an auction in a parenthesis after the name reads as an exhibition does, and a range with no usable
   start as "until" does. Listed wordings are tried in combination.
 - That each listed wording of a loss counts after each mark, in each kind of entry.

@@ -1,10 +1,13 @@
 // After a verb of getting, tells a "by" that says who helped or how it was done from one that may
 // be a date's. It rewords those, so that the rest of the reader never meets them.
+import ./buyers { names_recipient }
+import ./context { is_from_owner }
 import ./cues { is_time_of_year }
+import ./dates { DatePhrase }
 import ./naming { is_definite }
 import ./owner_words { kind_of }
 import ./seizures { is_seizure_at }
-import ./tokens { Token, has_phrase_at, phrase_of }
+import ./tokens { Token, phrase_of }
 import ./vocabulary { sense_at, senses_in }
 
 // Takes out the "by will" or "by private treaty" of "acquired by private treaty, 1936".
@@ -24,13 +27,14 @@ pub fn without_manners(tokens: [Token]) -> List<Token> {
 }
 
 // Reads "purchased for him by Agnew's" as "through Agnew's", from the end of the owner's name on.
-pub fn with_agents_as_sources(tokens: [Token], name_to: Int) -> List<Token> {
+pub fn with_agents_as_sources(tokens: [Token], dates: [DatePhrase], name_to: Int) -> List<Token> {
   var reworded: List<Token> = tokens
   for (verb, by) in bys_of_getting(tokens) {
     party = brought_in_by(tokens, by)
 
     // There a name is the next owner's, as in "purchased by Weiss".
-    leads_to_buyer = verb == by - 1 or has_phrase_at(tokens, verb - 2, "from whom")
+    leads_to_buyer =
+      verb == by - 1 or is_from_owner(tokens, verb) or names_recipient(tokens, dates, verb, by)
     if by >= name_to and (acts_for_owner(party) or (is_name(party) and not leads_to_buyer)) {
       reworded[by].text = "through"
     }
@@ -74,7 +78,7 @@ fn length_of_manner(words: [Token]) -> Int? {
 
 // As in "his agent" and "an agent, Karl Weiss", but not "Weiss's agent" or "the death of his
 // agent".
-fn acts_for_owner(words: [Token]) -> Bool {
+pub fn acts_for_owner(words: [Token]) -> Bool {
   if phrase_of(words) is "the present owner" | "the current owner" | "the present owners" {
     return true
   }

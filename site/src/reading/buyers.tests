@@ -83,11 +83,13 @@ test "so does any purchase by the next owner, or from this one's estate" {
     "acquired @ by the Bank",
     "purchased by Aldgate Bank @",
     "bought in Paris @ by Aldgate Bank, London",
+    "purchased for £500 @ by Aldgate Bank",
     "acquired from him @ by Aldgate Bank",
     "@ purchased by Aldgate Bank",
     "@ sold to Aldgate Bank",
     "purchased from his estate @",
     "purchased @ from his estate",
+    "from his estate purchased @",
     "bought from the estate of Max Adler @",
     "acquired from Adler's heirs @",
   )
@@ -97,7 +99,13 @@ test "so does any purchase by the next owner, or from this one's estate" {
 
 test "one that could be either's reads as an exhibition does" {
   set_time_limit(120s)
-  words = each("where acquired @", "where the painting was purchased @", "bought from him @")
+  words = each(
+    "where acquired @",
+    "where the painting was purchased @",
+    "bought from them @",
+    "purchased at their sale @",
+    "purchased @ by the museum",
+  )
   expect_alike(each(owners[..3] + ["(Galerie Fischer, Lucerne), #"]), words, "exhibited @")
 }
 
@@ -121,9 +129,17 @@ test "the owner's own purchase keeps its year" {
     "Max Adler, purchased in 1946 by an agent",
     "Max Adler, purchased in 1946 by Aldgate Bank for him",
     "Max Adler, purchased with funds provided by Aldgate Bank, 1946",
+    "Max Adler, purchased for him by Aldgate Bank, 1946",
+    "Max Adler, purchased at auction in 1946",
+    "Max Adler, purchased from the same in 1946",
     "Max Adler, gift 1946 to him",
+    "Max Adler, by descent, 1946, then to Aldgate Bank",
+    "Max Adler, by descent, 1946–50, to Aldgate Bank",
+    "the Kunsthaus, purchased in 1946 by the Trustees",
     "Max Adler, 1946, sold to Aldgate Bank",
     "the Kunsthaus, purchased from his estate in 1946",
+    "(Galerie Fischer), bought from him in 1946",
+    "his widow, acquired from his estate in 1946",
     "(Knoedler), purchased from his estate in 1946",
     "purchased from Roth, from whom Weiss had bought it, by Max Adler, 1946",
   )

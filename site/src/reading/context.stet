@@ -130,7 +130,7 @@ fn is_someone(word: Token) -> Bool {
 // As in "sold at auction by his heirs". Whoever got the work is the owner, so once they've been
 // named, the "by" of "acquired in Paris by" has nobody left to bring in.
 fn takes_distant_agent(words: [Token], at: Int, is_before_name: Bool) -> Bool {
-  if words[at].text == "owned" or has_phrase_at(words, at, "from whom") { return true }
+  if words[at].text == "owned" or is_from_whom_at(words, at) { return true }
   sense = sense_at(words, at) else return false
   sense.is_verb() and (is_before_name or sense is not :getting | :inheriting)
 }
@@ -143,7 +143,28 @@ pub fn is_manner(words: [Token], at: Int) -> Bool {
 
 // What the word here says of the owner, if it comes after their name and is the first verb.
 pub fn role_of_verb(words: [Token], at: Int) -> Role? {
+  if sense_at(words, at) == :getting and is_from_owner(words, at) { return Role.lost }
   role_at(words, at, Context {}, deadlines_in(words))
+}
+
+// Whether the verb here is that of "from whom it was purchased" or "from whose estate acquired".
+// The owner may be the "he" of "from whom he bought it".
+pub fn is_from_owner(words: [Token], verb: Int) -> Bool {
+  for at in reverse 0..verb {
+    if is_from_whom_at(words, at) { return true }
+    is_verb = sense_at(words, at)?.is_verb() else false
+    if is_verb or words[at].text is "he" | "she" | "they" | ";" { break }
+  }
+
+  false
+}
+
+pub fn is_from_whom_at(words: [Token], at: Int) -> Bool {
+  match words[at].text {
+    "from" => text_at(words, at + 1) is "whom" | "whose" | "where"
+    "at" => text_at(words, at + 1) == "whose"
+    else => false
+  }
 }
 
 fn role_at(words: [Token], at: Int, so_far: Context, deadlines: [Bool]) -> Role? {

@@ -3,7 +3,8 @@ import ../rules/entry { Span }
 import ../rules/years { distant_future }
 import ./abbreviations { period_at }
 import ./agents { brought_in_by, is_name }
-import ./context { is_agent }
+import ./buyers { names_recipient }
+import ./context { is_agent, is_from_owner }
 import ./dates { DatePhrase, find_dates, is_dated }
 import ./loss_words { afterward, is_loss_at }
 import ./names { Name, end_of_name }
@@ -11,7 +12,7 @@ import ./naming { is_anonymous, is_circumstance, is_definite }
 import ./owner_words { kind_of }
 import ./seizures { is_seizure_at, seizure_at }
 import ./surnames { bare, family_name_of, has_surname, known_by, surname_of }
-import ./tokens { Token, has_phrase_at, span_of, text_at }
+import ./tokens { Token, span_of, text_at }
 import ./vocabulary { sense_at, senses_in }
 
 // A `descent` is to heirs who aren't given. A seizure has the position of its own date, if any.
@@ -53,7 +54,7 @@ pub fn find_departures(
     } else if seizure_at(tokens, dates, at, verb, parties) is some(seizure) {
       found.push(seizure)
     } else if found.is_empty()
-        and start_of_handover(tokens, at, verb) is some(from)
+        and start_of_handover(tokens, dates, at, verb) is some(from)
         and handover_to(tokens, dates, from, at + 1) is some(handover)
         and not handover.leads_to(parties.owner) {
       found.push(handover)
@@ -108,7 +109,7 @@ fn losses_in_brackets(tokens: [Token], at: Int, parties: Parties) -> List<Depart
 
 // If the word at this position leads to the work's next holder, gives the first word that says so.
 // `verb` is the position of the latest verb.
-fn start_of_handover(tokens: [Token], at: Int, verb: Int?) -> Int? {
+fn start_of_handover(tokens: [Token], dates: [DatePhrase], at: Int, verb: Int?) -> Int? {
   (previous, word) = (text_at(tokens, at - 1), tokens[at].text)
   if afterward.has(previous) and word is "with" | "to" { return at - 1 }
   if afterward.has(word) and is_withheld_at(tokens, at + 1) { return at }
@@ -121,9 +122,10 @@ fn start_of_handover(tokens: [Token], at: Int, verb: Int?) -> Int? {
   is_handover = match (try sense_at(tokens, from), word) {
     (:giving | :returning, "to") =>
       tokens[from].text != "consigned" and previous is not "according" | "attributed" | "prior"
+    (:inheriting, "to") | (:getting, "by") if names_recipient(tokens, dates, from, at) => true
     (:inheriting, "to") =>
       from == at - 1 or (is_onward_descent(tokens, from) and previous != "prior")
-    (:getting, "by") => (from == at - 1 or has_phrase_at(tokens, from - 2, "from whom"))
+    (:getting, "by") => (from == at - 1 or is_from_owner(tokens, from))
       and (is_agent(tokens, at + 1) or is_name(brought_in_by(tokens, at)))
     else => false
   }
@@ -146,7 +148,9 @@ fn start_of_descent(tokens: [Token], at: Int) -> Int {
 fn has_heir(tokens: [Token], dates: [DatePhrase], descent: Int) -> Bool {
   for at in descent + 1..tokens.size {
     if sense_at(tokens, at)?.is_verb() else false { break }
-    if not is_dated(dates, at) and start_of_handover(tokens, at, descent) == descent { return true }
+    if not is_dated(dates, at) and start_of_handover(tokens, dates, at, descent) == descent {
+      return true
+    }
   }
 
   false

@@ -2,7 +2,7 @@
 import ../rules/custody { CustodyKind }
 import ../rules/entry { Span }
 import ../rules/years { Year }
-import ./context { is_agent }
+import ./context { is_agent, is_from_owner, is_from_whom_at }
 import ./custody_words { Opening, end_of_party, is_auction_at }
 import ./dates { DatePhrase, find_dates, is_dated }
 import ./departures { Parties, find_departures }
@@ -158,17 +158,19 @@ fn end_of_custody(
   is_own_entry: Bool,
 ) -> Int {
   departure = find_departures(tokens, dates, start, Parties { owner, previous: [] }).first()?.words
-  var phrase = start, depth = 0
+  var phrase = start, last_source = start, depth = 0
   for at, token in tokens {
     if token.text == "(" { depth += 1 }
     if token.text == ")" { depth -= 1 }
     if at < start { continue }
     if depth < 0 or token.text == ";" { return at }
+    if is_from_whom_at(tokens, at) { last_source = phrase }
     if is_dated(dates, at) {
       if not is_own_entry and is_second_end(tokens, dates, at) { return at }
       phrase = at + 1
     } else if departure?.from == token.span.from or turns_to_owner(tokens, at, is_own_entry) {
-      return phrase
+      // A name or a comma ends no phrase in "from whom the Bank bought it".
+      return if is_from_owner(tokens[start..], at - start) { last_source } else { phrase }
     } else if token.text is "," | "(" | "and" | "but" {
       phrase = at
     } else if token.is_capitalized or token.text == ")" {

@@ -5,8 +5,8 @@ import ../rules/tenure { stated_tenure }
 import ../rules/years { Year, Years, distant_future, distant_past }
 import ./agents { with_agents_as_sources }
 import ./auctions { dates_of_auctions, has_other_house }
+import ./buyers { dates_of_buyers }
 import ./clauses { Clause }
-import ./context { Role }
 import ./custodies { outlasts, read_custody }
 import ./dates { DatePhrase, find_dates, is_dated }
 import ./departures { Departure, Parties, find_departures, losses_before }
@@ -49,6 +49,7 @@ pub data Owner {
 pub fn read_owner(
   clause: Clause,
   previous: read Owner?,
+  next_entry: [Token],
   this_year: Year,
   known_as: [Token] = [],
 ) -> Owner {
@@ -65,6 +66,7 @@ pub fn read_owner(
     this_year,
     sequel_from: clause.sequel_from,
     known_as: known_as,
+    next_entry: next_entry,
   )
   (tokens, name) = (parts.tokens, parts.name)
   is_nameless = name.from == name.to
@@ -111,21 +113,28 @@ pub fn parts_of(
   this_year: Year,
   sequel_from: Size? = none,
   known_as: [Token] = [],
+  next_entry: [Token] = [],
 ) -> Parts {
   dates = find_dates(written, this_year)
   own = written.partition_point(token => token.span.from < (sequel_from else token.span.to))
   name = find_name(written[..own], dates) else Name { from: own, to: own }
-  tokens = with_agents_as_sources(written, name.to)
+  tokens = with_agents_as_sources(written, dates, name.to)
   owner = if known_as.is_empty() { tokens[name.from..name.to] } else { known_as }
   parties = Parties { owner, previous: previous_name }
-  Parts {
+  var parts = Parts {
     is_auction: is_auction(tokens, dates, name, is_in_parentheses(tokens, name.from)),
     departures: find_departures(tokens, dates, name.to, parties),
-    roles: Map.of(dates_of_auctions(tokens, dates, name), at => (at, Role.sighted)),
-    tokens,
+    tokens: written,
     dates,
     name,
   }
+
+  for at in dates_of_auctions(tokens, dates, name) { parts.roles[at] = :sighted }
+
+  // These are found in the words as written, since a buyer can pass for an agent.
+  for (at, role) in dates_of_buyers(parts, previous_name, next_entry) { parts.roles[at] = role }
+  parts.tokens = tokens
+  parts
 }
 
 // A semicolon can't be this owner's direct transfer if the words have sent the work elsewhere.

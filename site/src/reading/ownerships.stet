@@ -2,6 +2,7 @@
 import ../rules/years { Year }
 import ./drafts { Draft }
 import ./owner { Owner, read_owner }
+import ./tokens { Token }
 
 // Each list has an owner's first draft, and then any returns.
 pub fn by_ownership(drafts: [Draft]) -> List<List<Draft>> {
@@ -14,13 +15,21 @@ pub fn by_ownership(drafts: [Draft]) -> List<List<Draft>> {
   groups
 }
 
-// `previous` is the owner before this one.
-pub fn read_ownership(drafts: [Draft], previous: read Owner?, this_year: Year) -> Owner {
-  var owner = read_owner(drafts[0].clause, previous, this_year)
+// `previous` is the owner before this one. `next_entry` is empty if this one is the last.
+pub fn read_ownership(
+  drafts: [Draft],
+  previous: read Owner?,
+  next_entry: [Token],
+  this_year: Year,
+) -> Owner {
+  var owner = read_owner(drafts[0].clause, previous, next_entry, this_year)
   owner.entry.is_implied = drafts[0].is_implied
   owner.remarks.extend(drafts[0].remarks)
   for draft in drafts[1..] {
-    owner.add_return(read_owner(draft.clause, previous, this_year, known_as: owner.name), this_year)
+    owner.add_return(
+      read_owner(draft.clause, previous, next_entry, this_year, known_as: owner.name),
+      this_year,
+    )
   }
 
   // These come last, since a loss after a return bears on the custodies before it too.

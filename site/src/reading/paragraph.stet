@@ -24,8 +24,10 @@ pub fn read_paragraph(text: Str, this_year: Year) -> Reading {
   has_heading = tokens.first()?.text == "provenance"
   clauses = split_clauses(tokens[if has_heading { 1 } else { 0 }..], edit remarks)
   var owners = List<Owner>()
-  for drafts in by_ownership(drafts_of(clauses, this_year)) {
-    owner = read_ownership(drafts, owners.last(), this_year)
+  ownerships = by_ownership(drafts_of(clauses, this_year))
+  for at, drafts in ownerships {
+    next_entry = if ownerships.get(at + 1) is some(next) { next[0].clause.tokens[..] } else { [] }
+    owner = read_ownership(drafts, owners.last(), next_entry, this_year)
     if edit owners.last() is some(previous) { previous.pass_to(owner) }
     owners.push(owner)
   }

@@ -1,6 +1,6 @@
 // Finds where a holder goes on to get the work, as in "on loan 1935–40, purchased 1940".
 import ../rules/years { distant_future }
-import ./context { is_agent }
+import ./context { is_agent, is_from_owner }
 import ./custody_words { end_of_party, is_auction_at, start_of_preamble }
 import ./dates { DatePhrase, find_dates, is_dated }
 import ./departures { Parties, find_departures }
@@ -24,8 +24,7 @@ pub fn find_purchase(tokens: [Token], latest: Holding, first: read Holding?) -> 
   is_relative = tokens[from..verb].any(token => token.text is "who" | "which")
     or has_phrase_at(tokens, verb - 2, "by whom")
   if not is_relative and first is none { return none }
-  if tokens[from..verb].any(token => token.text is "not" | "never")
-      or has_phrase_at(tokens, verb - 2, "from whom") {
+  if tokens[from..verb].any(token => token.text is "not" | "never") or is_from_owner(tokens, verb) {
     return none
   }
 

@@ -58,8 +58,13 @@ pub fn read_dates(parts: Parts) -> List<Outcome> {
 
     previous = parts.context_of(at, is_first, lead_in, previous)
     if parts.is_custody and previous.role != :unclear { previous.role = :sighted }
-    if digressions.has(date.from) { previous.role = :unclear }
-    outcome = parts.outcome_of(at, is_first, parts.with_own_role(date, previous))
+    var context = parts.with_own_role(date, previous)
+    if digressions.has(date.from) {
+      previous.role = :unclear
+      context.role = :unclear
+    }
+
+    outcome = parts.outcome_of(at, is_first, context)
     if outcome is :stated(_) { is_first = false }
     outcomes.push(outcome)
   }
@@ -70,7 +75,11 @@ pub fn read_dates(parts: Parts) -> List<Outcome> {
 // Unlike the role that the words before a date give it, this one doesn't carry on to the next.
 fn Parts.with_own_role(self, date: DatePhrase, context: Context) -> Context {
   role = @roles.get(date.from) else return context
-  if context.role is :unstated | :gained { Context { ..context, role } } else { context }
+  if role == :lost or context.role is :unstated | :gained {
+    Context { ..context, role }
+  } else {
+    context
+  }
 }
 
 // Where the words between a date and the name or date before it begin.
