@@ -82,7 +82,8 @@ The brief left these choices open.
 - "Lost", "missing", "whereabouts unknown" and the like are a loss at the start of a phrase, which a dash
   or a colon also begins, or when they're said of "it", "the painting" or "the work". Words such as
   "subsequent", "believed" and "declared" may come first. "Never lost", "who lost his fortune" and a
-  missing invoice are no loss.
+  missing invoice are no loss. "Never recovered", "never returned" and "never restituted" are losses, with "not"
+  too, even if they're meant of a person.
 - After a name, "thence by descent" with no heir makes that gap, unless the next owner shares the
   surname or is given by a tie, such as "his son". So do "then by descent", "thence by inheritance" and
   "thence by descent in the family". No date after those words is the owner's, and an earlier "since"

@@ -6,7 +6,7 @@ import ./agents { brought_in_by, is_name }
 import ./buyers { names_recipient }
 import ./context { is_agent, is_from_owner }
 import ./dates { DatePhrase, find_dates, is_dated }
-import ./loss_words { afterward, is_loss_at }
+import ./loss_words { afterward, is_loss_at, start_of_never_back }
 import ./names { Name, end_of_name }
 import ./naming { is_anonymous, is_circumstance, is_definite }
 import ./owner_words { kind_of }
@@ -51,6 +51,8 @@ pub fn find_departures(
     } else if is_loss_at(tokens, dates, at, start) {
       to = end_of_name(tokens, dates, at)
       found.push(Departure { cause: :loss, words: span_of(tokens[at..to]), to })
+    } else if start_of_never_back(tokens, at) is some(from) {
+      found.push(Departure { cause: :loss, words: span_of(tokens[from..at + 1]), to: at + 1 })
     } else if seizure_at(tokens, dates, at, verb, parties) is some(seizure) {
       found.push(seizure)
     } else if found.is_empty()

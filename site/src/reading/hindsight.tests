@@ -60,7 +60,7 @@ const regainings: List<Text> = [
   "by restitution to #",
   "repatriated to #",
   "recovered by #",
- 
+
   "#, by restitution",
   "# (through restitution)",
   "# [by restitution]",

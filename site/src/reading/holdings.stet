@@ -6,6 +6,7 @@ import ./context { is_agent, is_from_owner, is_from_whom_at }
 import ./custody_words { Opening, end_of_party, is_auction_at }
 import ./dates { DatePhrase, find_dates, is_dated }
 import ./departures { Parties, find_departures }
+import ./loss_words { start_of_never_back }
 import ./names { Name }
 import ./naming { is_circumstance, is_place }
 import ./returns { Return }
@@ -131,7 +132,7 @@ fn handings(tokens: [Token], dates: [DatePhrase], start: Int, owner: [Token]) ->
       found.push(at)
     }
 
-    if tokens[at].text != "returned" { continue }
+    if tokens[at].text != "returned" or start_of_never_back(tokens, at) is not none { continue }
     var link = at + 1
     while is_dated(dates, link) or text_at(tokens, link) == "unsold" { link += 1 }
     if text_at(tokens, link) != "to" or link + 1 == tokens.size {

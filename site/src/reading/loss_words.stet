@@ -39,6 +39,19 @@ pub fn is_loss_at(tokens: [Token], dates: [DatePhrase], at: Int, floor: Int) -> 
   true
 }
 
+// If the word here ends "never recovered" or "not yet returned", gives the position of the denial.
+pub fn start_of_never_back(tokens: [Token], at: Int) -> Int? {
+  if tokens[at].text is not "recovered" | "returned" | "restituted" | "repatriated" { return none }
+  from = if text_at(tokens, at - 1) is "been" | "yet" | "again" { at - 2 } else { at - 1 }
+  is_denied = text_at(tokens, from) is "never" | "not" and text_at(tokens, at + 1) != "until"
+  if is_denied and not follows_paperwork(tokens, from) { from } else { none }
+}
+
+// As the last word of "invoice was never" does.
+pub fn follows_paperwork(tokens: [Token], at: Int) -> Bool {
+  is_paperwork_at(tokens, if text_at(tokens, at - 1) is "was" | "were" { at - 2 } else { at - 1 })
+}
+
 pub const afterward: List<Text> = [
   "then", "thence", "later", "subsequently", "thereafter", "afterwards",
 ]
@@ -71,7 +84,7 @@ pub fn is_work_at(tokens: [Token], at: Int) -> Bool {
     and not (text_at(tokens, link) is "for" | "of" and is_paperwork_at(tokens, link - 1))
 }
 
-pub fn is_paperwork_at(tokens: [Token], at: Int) -> Bool {
+fn is_paperwork_at(tokens: [Token], at: Int) -> Bool {
   text_at(tokens, at).trim_suffix("s") is "invoice" | "receipt" | "certificate" | "label"
     | "photograph" | "paper" | "record" | "document" | "frame"
 }

@@ -36,6 +36,11 @@ const losses: List<Text> = [
   "feared destroyed",
   "recorded as missing",
   "since lost",
+  "never recovered",
+  "never returned",
+  "never returned to Roth",
+  "@ has never been recovered",
+  "not restituted",
   "who lost @",
   "who had lost @ in the war",
   "@ went missing",
@@ -71,6 +76,7 @@ const no_losses: List<Text> = [
   "invoice declared missing",
   "the invoice for the painting is missing",
   "never lost",
+  "invoice never returned",
   "never declared missing",
   "not believed lost",
   "who never lost the painting",
