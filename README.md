@@ -98,6 +98,15 @@ The brief left these choices open.
   "[confiscated 1938]", though their dates stay set aside. "[invoice missing]" is no loss.
 - Before a name, such words make a gap of the semicolon before them, as in "Roth; looted and sold to
   Adler", unless they bring in that owner as the taker, as in "Roth; looted by Adler".
+- When an owner gets the work by restitution, repatriation or recovery, the semicolon before their entry is a
+  possible gap, with a note, and the entry is no return. The words may come before the name, or after it as
+  in "by restitution" and "to whom restituted". They may also be in the entry before, if they name this owner
+  or say "from whom".
+- Any other restitution gets a note, and so does a recovery after a name. That includes "Roth, 1950,
+  restituted", where the work may have come or gone.
+- None of that applies once earlier words, anywhere in the paragraph, have told of a loss, a seizure or a
+  recovery. The page doesn't ask whether it's the same loss. An earlier restitution or forced sale doesn't
+  count, so a second restitution makes a second gap.
 - Other words can still fix the purchase of an owner who has only "by 1931". In "Roth, until 1931;
   Adler, by 1931", Roth's date and the semicolon put it in 1931. So would "Roth, by 1931", which
   says that Roth had the work in that year.

@@ -42,12 +42,21 @@ pub fn dates_of_buyers(parts: Parts, previous: [Token], next_entry: [Token]) -> 
   found
 }
 
-fn name_in(entry: [Token]) -> List<Token> {
+pub fn name_in(entry: [Token]) -> List<Token> {
   tokens = split_life_dates(entry).0
 
   // Only the dates' positions matter here, and those are the same in any year.
   name = find_name(tokens, find_dates(tokens, distant_future)) else return []
   tokens[name.from..name.to]
+}
+
+// Whoever this word brings in after the verb and before the next, unless it only points back.
+pub fn recipient_of(tokens: [Token], dates: [DatePhrase], verb: Int, word: Str) -> List<Token>? {
+  var to = verb + 1
+  while to < tokens.size and not (sense_at(tokens, to)?.is_verb() else false) { to += 1 }
+  transfer = Transfer { tokens: tokens[..to], dates, from: verb, verb }
+  party = transfer.party_after(try transfer.link(word))
+  if is_same_party(party, []) { none } else { party }
 }
 
 // Whether "his estate" could be this owner's, as it can't be a gallery's or that of "his widow".

@@ -1,5 +1,5 @@
 // Splits a paragraph at its semicolons and periods, into a clause for each owner.
-import ../rules/entry { Link }
+import ../rules/entry { Link, Span }
 import ./abbreviations { period_at }
 import ./agents { without_manners }
 import ./inner_marks { is_ending }
@@ -13,8 +13,13 @@ import ./shortened { written_out }
 import ./tokens { Token, is_capitalized_at, parenthesis_at, span_of, text_at }
 
 // The words from the byte `sequel_from` on came after a custody, so the owner's name isn't among
-// them.
-pub data Clause { tokens: List<Token>, link: Link, sequel_from: Size? = none }
+// them. The words of `hindsight` say that the owner got the work after a loss.
+pub data Clause {
+  tokens: List<Token>,
+  link: Link,
+  sequel_from: Size? = none,
+  hindsight: Span? = none,
+}
 
 pub fn split_clauses(all_tokens: [Token], edit remarks: List<Remark>) -> List<Clause> {
   tokens = written_out(with_qualifiers_freed(without_unmatched(all_tokens, edit remarks)))

@@ -6,14 +6,16 @@ import ./clauses { Clause }
 import ./custody_words { find_openings, may_have_custody }
 import ./dates { find_dates }
 import ./departures { Parties, find_departures }
+import ./hindsight { find_hindsight }
 import ./holdings { Holding, comma_at, cut_holding }
 import ./identities { Identity, identity_of }
 import ./life_dates { split_life_dates }
 import ./names { find_name }
 import ./naming { is_anonymous }
 import ./owner { has_doubt, parts_of }
-import ./purchases { find_purchase }
+import ./purchases { Purchase, find_purchase }
 import ./remark { Remark }
+import ./restitutions { handed_back }
 import ./returns { Return, find_return, tells_of_sale }
 import ./same_party { is_same_party }
 import ./statements { Parts }
@@ -29,8 +31,9 @@ pub data Draft {
   is_return: Bool = false,
 }
 
-pub fn drafts_of(clauses: [Clause], this_year: Year) -> List<Draft> {
-  var sorter = Sorter { this_year }
+// `unexplained` has the restitutions and recoveries that no earlier words explain.
+pub fn drafts_of(clauses: [Clause], unexplained: [Token], this_year: Year) -> List<Draft> {
+  var sorter = Sorter { this_year, unexplained: Set.of(unexplained.map(word => word.span)) }
   for clause in clauses { sorter.add(clause) }
   sorter.drafts
 }
@@ -45,7 +48,12 @@ data Keeper {
 }
 
 // `keeper` is worked out only when a custody needs it, since that takes a reading of the entry.
-type Sorter { this_year: Year, drafts: List<Draft> = [], keeper: Keeper? = none }
+type Sorter {
+  this_year: Year,
+  unexplained: Set<Span>,
+  drafts: List<Draft> = [],
+  keeper: Keeper? = none,
+}
 
 fn Sorter.add(edit self, clause: Clause) {
   tokens = clause.tokens
@@ -55,10 +63,10 @@ fn Sorter.add(edit self, clause: Clause) {
     []
   }
 
-  first = openings.first() else return @enter(clause)
+  first = openings.first() else return @enter(clause, tokens.size)
   head = tokens[..first.from]
   var is_own_entry = head.is_empty() or (@is_open() and is_only_loss(head, @this_year))
-  if is_own_entry { @tell(head) } else { @enter(Clause { ..clause, tokens: head }) }
+  if is_own_entry { @tell(head) } else { @enter(clause, head.size) }
 
   // The custody whose entry this is, until its holder becomes an owner.
   var own: Holding? = none
@@ -90,8 +98,7 @@ fn Sorter.add(edit self, clause: Clause) {
     if find_purchase(rest, holding, own) is some(purchase) {
       @tell(rest[..purchase.from])
       @set_link(:direct(mark_at(rest[purchase.from])))
-      @open(Draft { clause: Clause { tokens: purchase.buyer, link: :last } })
-      @tell(purchase.words)
+      @open_for(purchase)
       own = none
       is_own_entry = false
     } else {
@@ -102,11 +109,25 @@ fn Sorter.add(edit self, clause: Clause) {
   @set_link(clause.link)
 }
 
-// Begins an entry that isn't a custody's own.
-fn Sorter.enter(edit self, clause: Clause) {
+// Begins an entry that isn't a custody's own. Its first `own_count` tokens come before any custody.
+fn Sorter.enter(edit self, whole: Clause, own_count: Int) {
+  found = find_hindsight(whole.tokens, own_count, @unexplained)
+  var clause = Clause { ..whole, tokens: found.tokens[..own_count], hindsight: found.words }
+  if clause.hindsight is none and @drafts.last() is some(draft) {
+    clause.hindsight = handed_back(draft.clause.tokens, clause.tokens, @unexplained)
+  }
+
   follows_custody = @drafts.last() is some(draft) and not draft.holdings.is_empty()
   if follows_custody and @latest() is some(keeper) and @resume(clause, keeper) { return }
   @open(Draft { clause })
+}
+
+// Begins the ownership of a holder who gets the work.
+fn Sorter.open_for(edit self, purchase: Purchase) {
+  tokens = purchase.buyer + purchase.words
+  found = find_hindsight(tokens, tokens.size, @unexplained)
+  @open(Draft { clause: Clause { tokens: purchase.buyer, link: :last, hindsight: found.words } })
+  @tell(found.tokens[purchase.buyer.size..])
 }
 
 // Returns false if the entry isn't a return to this owner.
@@ -116,10 +137,12 @@ fn Sorter.resume(edit self, clause: Clause, take keeper: Keeper) -> Bool {
     not result
   }
 
+  claim if clause.hindsight is not none { not result }
   claim result or identical(self, old self)
 
   some(:direct(semicolon)) = @drafts.last()?.clause.link else return false
   if keeper.has_left or keeper.is_sold or keeper.is_auction { return false }
+  if clause.hindsight is not none { return false }
   back = find_return(clause.tokens, keeper.identity, keeper.parties, @this_year) else return false
   if edit keeper.identity is some(known) and back.identity is some(said) { known.learn_from(said) }
   @keeper = Keeper { ..keeper, has_left: back.has_left }

@@ -57,7 +57,7 @@ const regainings: List<Text> = [
   "restituted to #",
   "Restituted by the French state to #",
   "restitution to #",
-  "by restitution to #",
+
   "repatriated to #",
   "recovered by #",
 
@@ -128,6 +128,9 @@ test "a holder who buys after a loss doesn't get the work directly either" {
   expect owners_in("Roth, 1920; Weiss, on loan 1930, purchased 1947 {words}; Adler")
     == "Roth // Weiss > Adler"
 }
+
+expect owners_in("Roth, 1920; by restitution to Adler, 1947") == "Roth // Adler"
+expect owners_in("Roth, 1920; found and recovered by the Allies, 1946").starts_with("Roth // ")
 
 test "nor does an owner whose restitution is in the entry before" {
   words = each(

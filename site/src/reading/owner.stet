@@ -34,6 +34,8 @@ pub data Owner {
   is_tied: Bool,
   departures: List<Departure>,
   earlier_losses: List<Departure>,
+  // The words which say that this owner got the work after a loss.
+  hindsight: Span?,
   // The year of a departure, if the owner's statements would let the work stay any longer.
   lost_in: Year? = none,
   // A return needs these three to read as more of the same entry. `since` has the words that would
@@ -57,6 +59,9 @@ pub fn read_owner(
       and find_dates(split.0, this_year) returns phrases {
     every statement in result.entry.statements { owes_nothing_to_by(phrases, statement.meaning) }
   }
+
+  // So `pass_to` will see it.
+  claim result.hindsight == clause.hindsight
 
   (written, lives) = split_life_dates(clause.tokens)
   words = span_of(clause.tokens)
@@ -90,6 +95,7 @@ pub fn read_owner(
     is_tied: is_tied(parts),
     departures: parts.departures,
     earlier_losses: losses_before(tokens, parts.dates, name),
+    hindsight: clause.hindsight,
     year_of_loss: parts.year_of_loss(),
     tells_of_later: leaves_after(parts, name.to) or not outcomes.all(is_start),
   }
@@ -144,12 +150,18 @@ pub fn Owner.pass_to(edit self, next: Owner) {
       and every loss in next.earlier_losses { next.follows(loss) }
   }
 
+  // Whoever got the work after a loss never got it by a direct transfer.
+  claim if next.hindsight is not none { @entry.link is not :direct(_) }
+
   :direct(mark) = @entry.link else return
   if @departures.first_where(departure => not next.follows(departure)) is some(departure) {
     @remarks.push(Remark { concern: :went_elsewhere, words: departure.words })
     @entry.link = :gap(mark)
   } else if next.earlier_losses.first_where(loss => not next.follows(loss)) is some(loss) {
     @remarks.push(Remark { concern: :lost_between, words: loss.words })
+    @entry.link = :gap(mark)
+  } else if next.hindsight is some(words) {
+    @remarks.push(Remark { concern: :lost_earlier, words })
     @entry.link = :gap(mark)
   }
 }

@@ -72,7 +72,7 @@ table words_of(kind: WordKind) -> Str {
     left held kept stored hidden moved sent shipped taken offered destroyed disappeared deposited
     privately unverified undetermined unattested unconfirmed unresearched evacuated smuggled
     exported relinquished surrendered forfeited requisitioned sequestered abandoned deaccessioned
-    never
+    never restitution
     """
   :title          => """
     mr mrs ms miss messrs mme madame mlle mm monsieur herr frau dr doctor prof professor rev hon rt

@@ -9,6 +9,7 @@ import ./lifetimes { remark_on_life }
 import ./owner { Owner }
 import ./ownerships { by_ownership, read_ownership }
 import ./remark { Remark }
+import ./restitutions { find_unexplained, remarks_on_restitutions }
 import ./tokens { tokenize }
 import ./typesetting { as_typed }
 
@@ -24,7 +25,8 @@ pub fn read_paragraph(text: Str, this_year: Year) -> Reading {
   has_heading = tokens.first()?.text == "provenance"
   clauses = split_clauses(tokens[if has_heading { 1 } else { 0 }..], edit remarks)
   var owners = List<Owner>()
-  ownerships = by_ownership(drafts_of(clauses, this_year))
+  unexplained = find_unexplained(clauses)
+  ownerships = by_ownership(drafts_of(clauses, unexplained, this_year))
   for at, drafts in ownerships {
     next_entry = if ownerships.get(at + 1) is some(next) { next[0].clause.tokens[..] } else { [] }
     owner = read_ownership(drafts, owners.last(), next_entry, this_year)
@@ -41,6 +43,7 @@ pub fn read_paragraph(text: Str, this_year: Year) -> Reading {
     }
   }
 
+  remarks.append(remarks_on_restitutions(unexplained, owners))
   for mark in clauses.flat_map(inner_marks) {
     if mark.may_hide_owner {
       remarks.push(Remark { concern: :inner_mark, words: mark.words })

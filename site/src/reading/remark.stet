@@ -12,6 +12,8 @@ pub type Concern =
   | another_owner
   | went_elsewhere
   | lost_between
+  | lost_earlier
+  | restitution
   | held_after_loss
   | other_lender
   | holder_or_owner
@@ -32,6 +34,8 @@ pub table advice(concern: Concern) -> Str {
   :another_owner    => "seems to bring in another owner, who needs an entry of their own."
   :went_elsewhere   => "doesn’t lead to the next owner, so the semicolon after it was read as a possible gap."
   :lost_between     => "comes between two owners, so the semicolon before it was read as a possible gap."
+  :lost_earlier     => "means that the work had been lost, so the semicolon before whoever got it was read as a possible gap."
+  :restitution      => "suggests an earlier loss that the paragraph doesn’t tell of. Who lost the work, and when?"
   :held_after_loss  => "comes after the work left its owner, so it was read as an unnamed owner’s, after a possible gap."
   :other_lender     => "isn’t the owner before, so this was read as an unnamed owner’s. If that’s the owner, add an entry."
   :holder_or_owner  => "was read as the holder. If that’s the owner, say who had the work from them."

@@ -23,7 +23,7 @@ pub fn seizure_at(
   verb: Int?,
   parties: Parties,
 ) -> Departure? {
-  if not is_seizure_at(tokens, at) or is_no_loss(tokens, at, verb) { return none }
+  if not tells_of_seizure(tokens, at) or is_anothers_loss(tokens, at, verb) { return none }
 
   // "Looted and confiscated by the Gestapo" is one seizure.
   if text_at(tokens, at + 1) is "and" | "or" and is_seizure_at(tokens, at + 2) { return none }
@@ -40,19 +40,26 @@ pub fn seizure_at(
   }
 }
 
-// After these, the work wasn't taken, or not from this owner, or something else was.
+// After these, the work wasn't taken, or something else was.
 const before_no_loss: List<Text> = [
-  "not", "never", "avoid", "escape", "escaped", "previously", "formerly", "invoice", "receipt",
-  "papers", "records", "frame",
+  "not", "never", "avoid", "escape", "escaped", "invoice", "receipt", "papers", "records", "frame",
 ]
 
+// Whether the words say that the work was taken, from whomever.
+pub fn tells_of_seizure(tokens: [Token], at: Int) -> Bool {
+  is_seizure_at(tokens, at) and not before_no_loss.has(word_before(tokens, at))
+}
+
+fn word_before(tokens: [Token], at: Int) -> Text {
+  text_at(tokens, if text_at(tokens, at - 1) is "was" | "were" | "been" { at - 2 } else { at - 1 })
+}
+
 // Any other word of seizure counts wherever it stands, as in "whose collection was looted".
-fn is_no_loss(tokens: [Token], at: Int, verb: Int?) -> Bool {
-  previous = if text_at(tokens, at - 1) is "was" | "were" | "been" { at - 2 } else { at - 1 }
+fn is_anothers_loss(tokens: [Token], at: Int, verb: Int?) -> Bool {
   is_source = verb is some(latest)
     and sense_at(tokens, latest) == :getting
     and ["from the", "sale of", "auction of"].any(phrase => has_phrase_at(tokens, at - 2, phrase))
-  is_source or before_no_loss.has(text_at(tokens, previous))
+  is_source or word_before(tokens, at) is "previously" | "formerly"
 }
 
 // Where the words turn to what happened next, as they do in "looted, found by Weiss".

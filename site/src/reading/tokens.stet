@@ -25,6 +25,23 @@ pub fn Token.words_inside(self) -> List<Token> {
   tokenize(@inside).map(word => Token { ..word, span: @span })
 }
 
+// The tokens, with each aside's words in parentheses in its place.
+pub fn with_asides_opened(tokens: [Token]) -> List<Token> {
+  var opened = List<Token>()
+  for token in tokens {
+    if token.kind != :aside {
+      opened.push(token)
+      continue
+    }
+
+    opened.push(Token { ..token, kind: :mark, text: "(", inside: "" })
+    opened.append(token.words_inside())
+    opened.push(Token { ..token, kind: :mark, text: ")", inside: "" })
+  }
+
+  opened
+}
+
 // The text of the token at a position, or "" past either end, which makes it easy to look around.
 pub fn text_at(tokens: [Token], at: Int) -> Text { tokens.get(at)?.text else "" }
 

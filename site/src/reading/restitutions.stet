@@ -1,0 +1,105 @@
+// What's restituted or recovered had been lost. Finds the words that say so, where no earlier ones
+// have told of that loss, and who got the work by them.
+import ../rules/entry { Span }
+import ../rules/years { distant_future }
+import ./buyers { name_in, recipient_of }
+import ./clauses { Clause }
+import ./context { is_from_owner, role_of_verb }
+import ./dates { DatePhrase, find_dates }
+import ./loss_words { follows_paperwork, is_loss_at, start_of_never_back }
+import ./names { find_name }
+import ./owner { Owner }
+import ./remark { Remark }
+import ./same_party { is_same_party }
+import ./seizures { tells_of_seizure }
+import ./tokens { Token, has_phrase_at, text_at, with_asides_opened }
+
+fn is_restitution(word: Token) -> Bool {
+  word.text is "restituted" | "restitution" | "repatriated" | "repatriation"
+}
+
+// A capital makes a name of the noun, as in "Commission for Art Recovery".
+fn is_recovery(word: Token) -> Bool {
+  word.text == "recovered" or (word.text == "recovery" and word.casing == :lower)
+}
+
+pub fn is_regaining(word: Token) -> Bool { is_restitution(word) or is_recovery(word) }
+
+// The restitutions before the paragraph's first loss, seizure or recovery, and that recovery too.
+pub fn find_unexplained(clauses: [Clause]) -> List<Token> {
+  var found = List<Token>()
+  entries = clauses.map(clause => with_asides_opened(clause.tokens))
+  if not entries.any(words => words.any(is_regaining)) { return found }
+  for words in entries {
+    // Only the dates' positions matter here, and those are the same in any year.
+    dates = find_dates(words, distant_future)
+    for at, word in words {
+      if tells_of_loss(words, dates, at) { return found }
+      if not is_regaining(word) or is_other_matter(words, at) { continue }
+      found.push(word)
+      if is_recovery(word) { return found }
+    }
+  }
+
+  found
+}
+
+fn tells_of_loss(words: [Token], dates: [DatePhrase], at: Int) -> Bool {
+  is_loss_at(words, dates, at, 0)
+    or start_of_never_back(words, at) is not none
+    or tells_of_seizure(words, at)
+}
+
+// As in "invoice recovered" and "invoice never recovered".
+fn is_other_matter(words: [Token], at: Int) -> Bool {
+  follows_paperwork(words, if text_at(words, at - 1) is "never" | "not" { at - 1 } else { at })
+}
+
+// Whether the word here, which follows an owner's name, says how that owner got the work.
+pub fn brings_work_to_owner(words: [Token], dates: [DatePhrase], at: Int) -> Bool {
+  lead = words[(words[..at].find_last_where(word => word.text is "," | "(") else 0)..at]
+  if lead.size > 2 and has_phrase_at(lead, 1, "to whom") { return true }
+  if recipient_in(words, dates, at) is not none { return false }
+  if words[at].text.ends_with("ed") { return role_of_verb(words, at) == :gained }
+
+  before = if text_at(words, at - 1) is "its" | "the" | "a" { at - 2 } else { at - 1 }
+  match text_at(words, before) {
+    "," | "(" => text_at(words, at + 1) is "," | ")" | ""
+    "by" | "through" | "via" | "after" | "following" | "upon" | "on" | "in" | "as" | "under" => true
+    else => false
+  }
+}
+
+fn recipient_in(words: [Token], dates: [DatePhrase], at: Int) -> List<Token>? {
+  recipient_of(words, dates, at, if is_recovery(words[at]) { "by" } else { "to" })
+}
+
+// The words of an entry which say that the next entry's owner got the work in such a way, as in
+// "Adler, restituted to Roth; Roth".
+pub fn handed_back(entry: [Token], next_entry: [Token], unexplained: Set<Span>) -> Span? {
+  if not entry.any(token => unexplained.has(token.span)) { return none }
+  name = try find_name(entry, find_dates(entry, distant_future))
+  words = with_asides_opened(entry[name.to..])
+  at = try words.find_last_where(word => is_regaining(word) and unexplained.has(word.span))
+  is_handed = match recipient_in(words, find_dates(words, distant_future), at) {
+    some(party) => is_same_party(party, name_in(next_entry))
+    none => is_from_owner(words, at)
+  }
+
+  if is_handed { words[at].span } else { none }
+}
+
+// Notes for those that made no gap. A recovery needs none if it brings in an owner with no
+// semicolon before them, since nothing is documented through it.
+pub fn remarks_on_restitutions(unexplained: [Token], owners: [Owner]) -> List<Remark> {
+  gaps = owners.flat_map(owner => owner.remarks.filter(remark => remark.concern == :lost_earlier))
+  noted = Set.of(gaps.map(remark => remark.words))
+  unexplained
+    .filter(word => not noted.has(word.span))
+    .filter(word => is_restitution(word) or not owners.any(owner => is_brought_in_by(owner, word)))
+    .map(word => Remark { concern: :restitution, words: word.span })
+}
+
+fn is_brought_in_by(owner: Owner, word: Token) -> Bool {
+  owner.entry.words.from <= word.span.from < owner.entry.name.from
+}
