@@ -49,11 +49,12 @@ Each year gets one class.
 - **Documented:** the words put the work with a named owner at some time in that year.
 - **Uncertain:** any other year.
 
-Nine rules must always hold.
+Ten rules must always hold.
 
 - "By 1931" is never a purchase in 1931.
 - A semicolon is never a direct transfer from an owner who is said to have lost the work, unless it
   leads to the taker who is named.
+- When an entry is the first to look back on a loss, its owner never gets the work by a direct transfer.
 - No all-clear is shown or exported without saying that the work has notes, if it has any.
 - Holding a work is never owning it. A holder's name documents no year, and a custody's date is never a
   purchase or a parting.
@@ -90,7 +91,7 @@ The brief left these choices open.
   doesn't reach today.
 - "Looted", "confiscated", "theft" and the like make that gap wherever they stand after the name,
   unless they name a taker who is the next owner. The seizure's own year ends the ownership. They make
-  none if the owner is the taker, or in "never confiscated", "previously stolen", "invoice stolen" and
+  none after the entry if the owner is the taker, or in "never confiscated", "previously stolen", "invoice stolen" and
   "bought at a sale of confiscated art". A forced sale gets a note, and is otherwise read as a sale.
   A seizure whose year isn't used cuts no stated years short, so "Roth, 1920–50, looted" documents them
   all, with notes.
@@ -102,11 +103,22 @@ The brief left these choices open.
   possible gap, with a note, and the entry is no return. The words may come before the name, or after it as
   in "by restitution" and "to whom restituted". They may also be in the entry before, if they name this owner
   or say "from whom".
-- Any other restitution gets a note, and so does a recovery after a name. That includes "Roth, 1950,
-  restituted", where the work may have come or gone.
+- Any other restitution gets a note, and so does a recovery after a name. That includes one after a custody
+  in the entry, and "Roth, 1950, restituted", where the work may have come or gone. After heirs or a relative
+  with just one date, it's taken to have come.
 - None of that applies once earlier words, anywhere in the paragraph, have told of a loss, a seizure or a
   recovery. The page doesn't ask whether it's the same loss. An earlier restitution or forced sale doesn't
   count, so a second restitution makes a second gap.
+- "After its confiscation", "following the theft", "having been lost", "previously stolen" and "previous
+  whereabouts unknown" look back on a loss. They make that same gap before the entry, whatever came earlier,
+  and none after it. The next date is the loss's and isn't used, unless a verb or a word such as "by" makes it
+  the owner's. Only an entry's first such words count, and "which had been confiscated" aren't among them.
+  A name after them needs its "to" or "by", so "after its seizure, Adler" is an unnamed owner, with a note.
+- They tell of the owner's own loss if they follow a parting, a sighting, "and" or "until", if the loss is
+  dated after the owner's first date, or if they run on into another event, as in "after its seizure sold to
+  Weiss". A comma before that event makes them a look back, except in the first entry. So "Six; Roth, 1920,
+  after its seizure, sold 1939" has its gap before Roth, and keeps his years documented, with notes. "Roth,
+  restituted after its seizure" has a gap on both sides.
 - Other words can still fix the purchase of an owner who has only "by 1931". In "Roth, until 1931;
   Adler, by 1931", Roth's date and the semicolon put it in 1931. So would "Roth, by 1931", which
   says that Roth had the work in that year.
@@ -394,8 +406,10 @@ The proofs stop at the values that the page draws, and don't rule out a crash.
 - **The date of a return is never a purchase.** It stays a parting if it was read as one, and otherwise says
   only that the owner had the work then. The owner keeps the name as first given, and an unnamed or
   doubtful owner never becomes a named one. An entry that's read as coming after a period or a loss is no
-  return. That doesn't cover a loss that the entry itself looks back on, as in "Roth, 1946, after its
-  confiscation", whose years can stay documented.
+  return.
+- **An owner who got the work after a loss has no direct transfer.** Once an entry is read as looking back on
+  a loss, it's no return, and a semicolon before it becomes a gap. Finding those words, and telling whether
+  earlier ones explain a restitution, are only tested.
 - **A year's finding has just the unhedged custodies that cover it.** Working out a custody's years, and
   naming its holder on the page, are only tested.
 - **Saving or deleting one work leaves the others in the collection.** Keeping the collection in the
@@ -451,6 +465,8 @@ evidence.stet, in showing/spans.stet, and on `find_dates`, `read_owner`, `pass_t
 - That no year is documented after a loss or a handover to someone with no entry, and that no town or
   auction house keeps a work. Also that a date about another party or matter isn't the owner's, and
   that words such as "at least" count at a distance. These are tried on listed wordings, with invented words among them.
+- That a restitution, a recovery or a look back on a loss gives the owners and dates that a period before its
+  entry would, with a note, and that an owner's own loss keeps its gap. Listed wordings are tried in combination.
 - That a purchase from the owner, or by the next one, reads as their sale does, and one that could be either's
   as an exhibition does. Listed wordings are tried in combination.
 - That an auction in a parenthesis after the name reads as an exhibition does, and a range with no usable

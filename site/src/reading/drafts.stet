@@ -111,7 +111,7 @@ fn Sorter.add(edit self, clause: Clause) {
 
 // Begins an entry that isn't a custody's own. Its first `own_count` tokens come before any custody.
 fn Sorter.enter(edit self, whole: Clause, own_count: Int) {
-  found = find_hindsight(whole.tokens, own_count, @unexplained)
+  found = find_hindsight(whole.tokens, own_count, @unexplained, is_first: @drafts.is_empty())
   var clause = Clause { ..whole, tokens: found.tokens[..own_count], hindsight: found.words }
   if clause.hindsight is none and @drafts.last() is some(draft) {
     clause.hindsight = handed_back(draft.clause.tokens, clause.tokens, @unexplained)
@@ -119,14 +119,15 @@ fn Sorter.enter(edit self, whole: Clause, own_count: Int) {
 
   follows_custody = @drafts.last() is some(draft) and not draft.holdings.is_empty()
   if follows_custody and @latest() is some(keeper) and @resume(clause, keeper) { return }
-  @open(Draft { clause })
+  @open(Draft { clause, remarks: found.remarks })
 }
 
 // Begins the ownership of a holder who gets the work.
 fn Sorter.open_for(edit self, purchase: Purchase) {
   tokens = purchase.buyer + purchase.words
   found = find_hindsight(tokens, tokens.size, @unexplained)
-  @open(Draft { clause: Clause { tokens: purchase.buyer, link: :last, hindsight: found.words } })
+  clause = Clause { tokens: purchase.buyer, link: :last, hindsight: found.words }
+  @open(Draft { clause, remarks: found.remarks })
   @tell(found.tokens[purchase.buyer.size..])
 }
 

@@ -70,7 +70,7 @@ const regainings: List<Text> = [
   "#, by whom recovered",
 ]
 
-const look_backs: List<Text> = [
+const earlier_losses: List<Text> = [
   "#, after its confiscation",
   "# (following its seizure)",
   "# [after the theft]",
@@ -86,8 +86,8 @@ const look_backs: List<Text> = [
   "#, previously stolen",
   "#, formerly believed lost",
   "#, previous whereabouts unknown",
-  "after its confiscation, #",
-  "after its confiscation, sold to #",
+  "[previously stolen] #",
+  "after its confiscation from Karl Six, Vienna, sold to #",
   "purchased after its confiscation by #",
 ]
 
@@ -109,15 +109,19 @@ const sequels: List<Text> = [
 
 test "whatever looks back on a loss reads as a period before the entry does, with a note" {
   set_time_limit(120s)
-  wording = each(regainings + look_backs)
+  wording = each(regainings + earlier_losses)
   for before in earlier_entries {
     for owner in ["Max Adler, 1947", "Hugo Roth, by 1947"] {
       for sequel in sequels {
         worded = "{before}; {wording.replace("#", owner)}{sequel}"
         plain = "{before}. {owner}{sequel}"
-        expect (worded, owners_in(worded), dates_in(worded))
-          == (worded, owners_in(plain), dates_in(plain))
+        expect (worded, owners_in(worded)) == (worded, owners_in(plain))
         expect concerns_in(worded).size > concerns_in(plain).size
+
+        // A "by" or a "following" loosens the next date, as it does before any other noun.
+        is_loosened = wording is "#, by restitution" | "#, following its recovery"
+        if is_loosened and sequel.starts_with(",") { continue }
+        expect (worded, dates_in(worded)) == (worded, dates_in(plain))
       }
     }
   }
@@ -130,6 +134,8 @@ test "a holder who buys after a loss doesn't get the work directly either" {
 }
 
 expect owners_in("Roth, 1920; by restitution to Adler, 1947") == "Roth // Adler"
+expect owners_in("Roth, 1920; his heirs, 1950 (restituted)") == "Roth // his heirs"
+expect owners_in("Roth, 1920; after its confiscation, Adler, 1947").starts_with("Roth // ")
 expect owners_in("Roth, 1920; found and recovered by the Allies, 1946").starts_with("Roth // ")
 
 test "nor does an owner whose restitution is in the entry before" {
@@ -165,9 +171,11 @@ test "an owner's own loss still makes its gap after them" {
     "sold after its confiscation",
     "sold 1941, after its confiscation",
     "after its confiscation sold to Adler",
+    "after its confiscation with Karl Weiss",
     "after its confiscation stored with Schenker, 1944",
     "following its confiscation in 1938",
     "having lost it in the war",
+    "exhibited 1938 after its confiscation",
     "never restituted",
     "not recovered",
   )
@@ -175,6 +183,9 @@ test "an owner's own loss still makes its gap after them" {
   expect owners_in("Karl Six, 1900; Hugo Roth, 1920, {words}; Max Adler, 1950.")
     .starts_with("Karl Six > Hugo Roth // ")
 }
+
+// The loss may have come before Roth or after.
+expect owners_in("Six; Roth, restituted 1947 after its seizure; Adler") == "Six // Roth // Adler"
 
 // Nobody comes before Roth to have lost it.
 expect owners_in("Roth, 1920, after its confiscation, sold in 1939; Adler") == "Roth // Adler"

@@ -64,7 +64,7 @@ const before_losses: List<Text> = afterward + [
   "registered", "listed", "noted", "officially", "eventually", "evidently",
 ]
 
-fn leads_to_loss(tokens: [Token], at: Int) -> Bool {
+pub fn leads_to_loss(tokens: [Token], at: Int) -> Bool {
   before_losses.has(tokens[at].text) or (sense_at(tokens, at)?.is_doubt() else false)
 }
 

@@ -6,9 +6,11 @@ import ./buyers { name_in, recipient_of }
 import ./clauses { Clause }
 import ./context { is_from_owner, role_of_verb }
 import ./dates { DatePhrase, find_dates }
+import ./look_backs { start_of_look_back }
 import ./loss_words { follows_paperwork, is_loss_at, start_of_never_back }
-import ./names { find_name }
+import ./names { Name, find_name }
 import ./owner { Owner }
+import ./owner_words { is_kin }
 import ./remark { Remark }
 import ./same_party { is_same_party }
 import ./seizures { tells_of_seizure }
@@ -47,6 +49,7 @@ pub fn find_unexplained(clauses: [Clause]) -> List<Token> {
 fn tells_of_loss(words: [Token], dates: [DatePhrase], at: Int) -> Bool {
   is_loss_at(words, dates, at, 0)
     or start_of_never_back(words, at) is not none
+    or start_of_look_back(words, at) is not none
     or tells_of_seizure(words, at)
 }
 
@@ -56,11 +59,15 @@ fn is_other_matter(words: [Token], at: Int) -> Bool {
 }
 
 // Whether the word here, which follows an owner's name, says how that owner got the work.
-pub fn brings_work_to_owner(words: [Token], dates: [DatePhrase], at: Int) -> Bool {
+pub fn brings_work_to_owner(words: [Token], dates: [DatePhrase], name: Name, at: Int) -> Bool {
   lead = words[(words[..at].find_last_where(word => word.text is "," | "(") else 0)..at]
   if lead.size > 2 and has_phrase_at(lead, 1, "to whom") { return true }
   if recipient_in(words, dates, at) is not none { return false }
-  if words[at].text.ends_with("ed") { return role_of_verb(words, at) == :gained }
+  if words[at].text.ends_with("ed") {
+    // In "the heirs of Roth, 1950, restituted", the one date is that of their getting it back.
+    is_to_heirs = words[name.from..name.to].any(is_kin) and dates.size <= 1
+    return role_of_verb(words, at) == :gained or (is_to_heirs and not is_from_owner(words, at))
+  }
 
   before = if text_at(words, at - 1) is "its" | "the" | "a" { at - 2 } else { at - 1 }
   match text_at(words, before) {

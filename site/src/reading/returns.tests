@@ -58,12 +58,20 @@ test "an owner who gets the work by another verb begins a second ownership" {
     "Hugo Roth, London, 1938 (by exchange)",
     "Hugo Roth, 1938, repurchased",
     "reacquired by Hugo Roth, 1938",
-    "recovered by Hugo Roth, 1938",
-    "restituted to Hugo Roth, 1938",
     "sold to Hugo Roth, 1938",
   )
 
   expect owners_in("{lent}; {entry}") == "Hugo Roth > Hugo Roth"
+}
+
+test "one who gets it by recovery or restitution does so after a gap" {
+  entry = each(
+    "recovered by Hugo Roth, 1938",
+    "restituted to Hugo Roth, 1938",
+    "Roth, by 1938, by restitution",
+  )
+
+  expect owners_in("{lent}; {entry}").replace("Hugo ", "") == "Roth // Roth"
 }
 
 test "it takes a custody of that owner, just before" {

@@ -40,6 +40,13 @@ pub fn seizure_at(
   }
 }
 
+// The position of the date of a loss whose words end before `from`.
+pub fn date_of_loss(tokens: [Token], dates: [DatePhrase], from: Int) -> Int? {
+  phrase = tokens[..end_of_event(tokens, from - 1)]
+  taker = party_after("by", phrase, dates, from - 1)
+  date_of(phrase, dates, taker?.1 else from, taker is not none)
+}
+
 // After these, the work wasn't taken, or something else was.
 const before_no_loss: List<Text> = [
   "not", "never", "avoid", "escape", "escaped", "invoice", "receipt", "papers", "records", "frame",
@@ -63,7 +70,7 @@ fn is_anothers_loss(tokens: [Token], at: Int, verb: Int?) -> Bool {
 }
 
 // Where the words turn to what happened next, as they do in "looted, found by Weiss".
-fn end_of_event(tokens: [Token], verb: Int) -> Int {
+pub fn end_of_event(tokens: [Token], verb: Int) -> Int {
   for at in verb + 1..tokens.size {
     word = tokens[at]
     is_participle = word.casing == :lower
