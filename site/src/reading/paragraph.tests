@@ -126,6 +126,41 @@ test "so can any jumble of losses, heirs, agents and ranges" (choices: List<u8>)
   }
 }
 
+const looking_pieces: List<Text> = [
+  "Roth", "Adler", "the heirs", "(", ")", "[", "]", ",", ";", "–", ":", "by", "to", "from", "whom",
+  "his estate", "where", "and", "of", "1936", "1938–39", "[1935]", "unknown", "after", "its",
+  "confiscation", "having been", "lost", "never", "recovered", "restituted", "restitution",
+  "purchased", "bequest", "Christie's", "lot", "lent to Weiss", "on loan", "the painting",
+]
+
+test "so can any jumble of restitutions, buyers and open ranges" (choices: List<u8>) {
+  text = choices.map(choice => pick(looking_pieces, choice)).join(" ")
+  for paragraph in [text, "Weiss, 1920; Roth {text}; Adler", "Roth; lent to Six; {text}"] {
+    timeline = read(paragraph).timeline
+    for at, entry in timeline.entries {
+      expect entry.words.covers(entry.name)
+      expect entry.statements.all(statement => timeline.entry_with(statement.words) == at)
+    }
+  }
+}
+
+test "thousands of them don't hang the page" {
+  (piece, count) = each(
+    ("restituted to Roth; ", 3001),
+    ("restituted ", 1),
+    ("after its seizure, ", 1),
+    ("[previously lost] ", 1),
+    ("from whom it was purchased by Adler in 1946, ", 1),
+    ("purchased from his estate in 1946, ", 1),
+    ("purchased in 1946 by Adler; Adler, ", 3001),
+    ("(Christie's, 1946, lot 4) ", 1),
+    ("– believed ", 1),
+    ("con-\n", 1),
+  )
+
+  expect read("Roth, {piece.repeat(3000)} Weiss").timeline.entries.size == count
+}
+
 test "a very long entry doesn't hang the page" {
   (piece, statement_count) = each(
     ("by ", 0),

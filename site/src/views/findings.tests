@@ -53,3 +53,27 @@ test "life dates, a nameless heir and the present owner's father give no all-cle
   expect tab.texts(css("#findings-title")) == ["13 of 13 years still need documents"]
   expect tab.texts(css(".leads h3")) == [lead]
 }
+
+test "a loss that's hidden, or a purchase that's another's, gives no all-clear" {
+  (paragraph, note) = each(
+    ("Hugo Roth, 1920; restituted to the heirs of Hugo Roth, 1950.", "“restituted”"),
+    ("Hugo Roth, 1920 – whereabouts unknown; Aldgate Bank, 1950.", "“whereabouts unknown”"),
+    ("Hugo Roth, 1920; Max Adler, from whom it was purchased in 1946; Aldgate Bank.", ""),
+    ("Hugo Roth, 1920; Max Adler, London (Christie's, 1946, lot 4); Aldgate Bank, 1946.", ""),
+  )
+
+  tab = open_tab("/")
+  tab.type("Provenance", paragraph)
+  expect tab.texts(css("#findings-title")) == ["13 of 13 years still need documents"]
+  expect tab.texts(css(".remarks strong")).join("") == note
+}
+
+test "text from a PDF stays as it was pasted, and is colored and quoted as if typed" {
+  paragraph = "Hugo Grif\u{fb01}n, 1920, con\u{ad}\u{fb01}scated 1938; Ald-\ngate Bank, 1950."
+  tab = open_tab("/")
+  tab.type("Provenance", paragraph)
+  expect tab.value("Provenance") == paragraph
+  expect tab.texts(css(".open-years")) == ["1939–1945"]
+  expect tab.texts(css(".leads h3")) == ["Possible gap between Hugo Griffin and Aldgate Bank"]
+  expect tab.texts(css(".inked .ink-date")) == ["1920", "con\u{ad}\u{fb01}scated 1938", "1950"]
+}
