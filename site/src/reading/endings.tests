@@ -124,3 +124,5 @@ test "other dashes end nothing" {
   )
   expect dates_in("Max Adler{words}") == ["acquired in 1946, left in 1946 or later"]
 }
+
+expect dates_in("Max Adler, by –1946") == ["acquired in 1946 or earlier, left in 1946 or later"]

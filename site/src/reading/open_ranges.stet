@@ -5,6 +5,10 @@ import ./tokens { Token, has_phrase_at, is_capitalized_at, text_at }
 
 // A date follows the dash, and none comes just before it.
 pub fn is_open_range(tokens: [Token], dash: Int) -> Bool {
+  // A "by" is left for the date to find, even in "by –1946".
+  claim if text_at(tokens, dash - 1) == "by" { not result }
+
+  if text_at(tokens, dash - 1) == "by" { return false }
   if text_at(tokens, dash - 1) is "," | "(" or ends_in_start(tokens[..dash]) { return true }
   if tokens[dash].span.to != tokens[dash + 1].span.from { return false }
 

@@ -7,6 +7,7 @@ import ./agents { with_agents_as_sources }
 import ./auctions { dates_of_auctions, has_other_house }
 import ./buyers { dates_of_buyers }
 import ./clauses { Clause }
+import ./context { Role }
 import ./custodies { outlasts, read_custody }
 import ./dates { DatePhrase, find_dates, is_dated }
 import ./departures { Departure, Parties, find_departures, losses_before }
@@ -127,20 +128,27 @@ pub fn parts_of(
   tokens = with_agents_as_sources(written, dates, name.to)
   owner = if known_as.is_empty() { tokens[name.from..name.to] } else { known_as }
   parties = Parties { owner, previous: previous_name }
-  var parts = Parts {
-    is_auction: is_auction(tokens, dates, name, is_in_parentheses(tokens, name.from)),
+  is_sale = is_auction(tokens, dates, name, is_in_parentheses(tokens, name.from))
+  Parts {
+    is_auction: is_sale,
     departures: find_departures(tokens, dates, name.to, parties),
-    tokens: written,
+    // These are found in the words as written, since a buyer can pass for an agent.
+    roles: roles_in(
+      Parts { tokens: written, dates, name, is_auction: is_sale },
+      previous_name,
+      next_entry,
+    ),
+    tokens,
     dates,
     name,
   }
+}
 
-  for at in dates_of_auctions(tokens, dates, name) { parts.roles[at] = :sighted }
-
-  // These are found in the words as written, since a buyer can pass for an agent.
-  for (at, role) in dates_of_buyers(parts, previous_name, next_entry) { parts.roles[at] = role }
-  parts.tokens = tokens
-  parts
+fn roles_in(parts: Parts, previous_name: [Token], next_entry: [Token]) -> Map<Int, Role> {
+  var roles = Map<Int, Role>()
+  for at in dates_of_auctions(parts.tokens, parts.dates, parts.name) { roles[at] = :sighted }
+  for (at, role) in dates_of_buyers(parts, previous_name, next_entry) { roles[at] = role }
+  roles
 }
 
 // A semicolon can't be this owner's direct transfer if the words have sent the work elsewhere.
