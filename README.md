@@ -103,7 +103,7 @@ The brief left these choices open.
   possible gap, with a note, and the entry is no return. The words may come before the name, or after it as
   in "by restitution" and "to whom restituted". They may also be in the entry before, if they name this owner
   or say "from whom".
-- Any other restitution gets a note, and so does a recovery after a name. That includes one after a custody
+- Any other restitution gets a note, and so does a recovery in the midst of an ownership. That includes one after a custody
   in the entry, and "Roth, 1950, restituted", where the work may have come or gone. After heirs or a relative
   with just one date, it's taken to have come.
 - None of that applies once earlier words, anywhere in the paragraph, have told of a loss, a seizure or a

@@ -136,6 +136,8 @@ test "a holder who buys after a loss doesn't get the work directly either" {
 expect owners_in("Roth, 1920; by restitution to Adler, 1947") == "Roth // Adler"
 expect owners_in("Roth, 1920; his heirs, 1950 (restituted)") == "Roth // his heirs"
 expect owners_in("Roth, 1920; after its confiscation, Adler, 1947").starts_with("Roth // ")
+expect owners_in("Roth, 1920; Max Adler, 1947, restituted to Adler") == "Roth // Max Adler"
+expect concerns_in("Roth, 1920, recovered 1946 by Weiss; Adler") == [:went_elsewhere]
 expect owners_in("Roth, 1920; found and recovered by the Allies, 1946").starts_with("Roth // ")
 
 test "nor does an owner whose restitution is in the entry before" {

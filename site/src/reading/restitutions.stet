@@ -62,10 +62,11 @@ fn is_other_matter(words: [Token], at: Int) -> Bool {
 pub fn brings_work_to_owner(words: [Token], dates: [DatePhrase], name: Name, at: Int) -> Bool {
   lead = words[(words[..at].find_last_where(word => word.text is "," | "(") else 0)..at]
   if lead.size > 2 and has_phrase_at(lead, 1, "to whom") { return true }
-  if recipient_in(words, dates, at) is not none { return false }
+  owner = words[name.from..name.to]
+  if recipient_in(words, dates, at) is some(party) { return is_same_party(party, owner) }
   if words[at].text.ends_with("ed") {
     // In "the heirs of Roth, 1950, restituted", the one date is that of their getting it back.
-    is_to_heirs = words[name.from..name.to].any(is_kin) and dates.size <= 1
+    is_to_heirs = owner.any(is_kin) and dates.size <= 1
     return role_of_verb(words, at) == :gained or (is_to_heirs and not is_from_owner(words, at))
   }
 
@@ -96,17 +97,18 @@ pub fn handed_back(entry: [Token], next_entry: [Token], unexplained: Set<Span>) 
   if is_handed { words[at].span } else { none }
 }
 
-// Notes for those that made no gap. A recovery needs none if it brings in an owner with no
-// semicolon before them, since nothing is documented through it.
+// Notes for those that made no gap of their own.
 pub fn remarks_on_restitutions(unexplained: [Token], owners: [Owner]) -> List<Remark> {
   gaps = owners.flat_map(owner => owner.remarks.filter(remark => remark.concern == :lost_earlier))
   noted = Set.of(gaps.map(remark => remark.words))
   unexplained
     .filter(word => not noted.has(word.span))
-    .filter(word => is_restitution(word) or not owners.any(owner => is_brought_in_by(owner, word)))
+    .filter(word => is_restitution(word) or not owners.any(owner => is_at_edge_of(owner, word)))
     .map(word => Remark { concern: :restitution, words: word.span })
 }
 
-fn is_brought_in_by(owner: Owner, word: Token) -> Bool {
+// A recovery that brings in an owner, or takes the work from one, has no ownership running through it.
+fn is_at_edge_of(owner: Owner, word: Token) -> Bool {
   owner.entry.words.from <= word.span.from < owner.entry.name.from
+    or owner.departures.any(departure => departure.words.covers(word.span))
 }
