@@ -12,6 +12,8 @@ import ./tokens { Token, text_at }
 pub data LookBack { from: Int, to: Int }
 
 pub fn first_look_back(tokens: [Token]) -> LookBack? {
+  // Most entries have neither, and this is much quicker than trying each word.
+  if not tokens.any(word => opens_verb(word.text) or is_adjective(word.text)) { return none }
   for at in 0..tokens.size {
     if start_of_look_back(tokens, at) is some(from) {
       return LookBack { from, to: end_of_look_back(tokens, at) }
@@ -38,7 +40,7 @@ pub fn start_of_look_back(tokens: [Token], at: Int) -> Int? {
 
   if is_other { return none }
   is_noun = is_plain_loss or word.ends_with("tion") or word is "seizure" | "theft" | "looting"
-  from = if text_at(tokens, at - 1) is "previous" | "prior" | "earlier" {
+  from = if is_adjective(text_at(tokens, at - 1)) {
     at - 1
   } else if is_noun {
     try opening_of_noun(tokens, at)
@@ -48,6 +50,12 @@ pub fn start_of_look_back(tokens: [Token], at: Int) -> Int? {
 
   is_denied = text_at(tokens, from - 1) is "not" | "never" | "no"
   if is_denied or follows_paperwork(tokens, from) { none } else { from }
+}
+
+fn is_adjective(word: Str) -> Bool { word is "previous" | "prior" | "earlier" }
+
+fn opens_verb(word: Str) -> Bool {
+  word is "after" | "following" | "having" | "previously" | "formerly"
 }
 
 fn is_possessive(tokens: [Token], at: Int) -> Bool {
@@ -70,7 +78,7 @@ fn opening_of_verb(tokens: [Token], verb: Int) -> Int? {
   for at in reverse 0..verb {
     word = tokens[at].text
     if word == "having" and text_at(tokens, at - 1) == "after" { return at - 1 }
-    if word is "after" | "following" | "having" | "previously" | "formerly" { return at }
+    if opens_verb(word) { return at }
     is_helper = word is "being" | "the" or is_work_at(tokens, at) or leads_to_loss(tokens, at)
     if not is_helper or afterward.has(word) or word is "and" | "but" { break }
   }

@@ -27,12 +27,17 @@ fn is_recovery(word: Token) -> Bool {
 
 pub fn is_regaining(word: Token) -> Bool { is_restitution(word) or is_recovery(word) }
 
+fn has_regaining(token: Token) -> Bool {
+  if token.kind == :aside { token.words_inside().any(is_regaining) } else { is_regaining(token) }
+}
+
 // The restitutions before the paragraph's first loss, seizure or recovery, and that recovery too.
 pub fn find_unexplained(clauses: [Clause]) -> List<Token> {
   var found = List<Token>()
-  entries = clauses.map(clause => with_asides_opened(clause.tokens))
-  if not entries.any(words => words.any(is_regaining)) { return found }
-  for words in entries {
+  if not clauses.any(clause => clause.tokens.any(has_regaining)) { return found }
+  for clause in clauses {
+    words = with_asides_opened(clause.tokens)
+
     // Only the dates' positions matter here, and those are the same in any year.
     dates = find_dates(words, distant_future)
     for at, word in words {
@@ -107,7 +112,8 @@ pub fn remarks_on_restitutions(unexplained: [Token], owners: [Owner]) -> List<Re
     .map(word => Remark { concern: :restitution, words: word.span })
 }
 
-// A recovery that brings in an owner, or takes the work from one, has no ownership running through it.
+// A recovery that brings in an owner, or takes the work from one, has no ownership running through
+// it.
 fn is_at_edge_of(owner: Owner, word: Token) -> Bool {
   owner.entry.words.from <= word.span.from < owner.entry.name.from
     or owner.departures.any(departure => departure.words.covers(word.span))

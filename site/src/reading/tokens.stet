@@ -22,6 +22,7 @@ pub data Token {
 
 // The words of an aside, each with the span of the whole bracket. Other tokens have none.
 pub fn Token.words_inside(self) -> List<Token> {
+  if @kind != :aside { return [] }
   tokenize(@inside).map(word => Token { ..word, span: @span })
 }
 
