@@ -24,7 +24,12 @@ pub fn after_lead_to_loss(tokens: [Token], from: Int) -> Int {
 // missing" isn't a loss. A phrase starts at `floor`.
 pub fn is_loss_at(tokens: [Token], dates: [DatePhrase], at: Int, floor: Int) -> Bool {
   if not is_loss_word_at(tokens, at) { return false }
-  if tokens[at].text == "lost" and is_work_at(tokens, after_article(tokens, at + 1)) {
+
+  // As in "who lost the painting", but not "a copy of a lost painting".
+  has_object = text_at(tokens, at + 1) is "it" | "the" | "this"
+  if tokens[at].text == "lost"
+      and has_object
+      and is_work_at(tokens, after_article(tokens, at + 1)) {
     return text_at(tokens, at - 1) is not "not" | "never"
   }
 

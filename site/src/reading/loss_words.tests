@@ -82,6 +82,7 @@ const no_losses: List<Text> = [
   "who never lost the painting",
   "who lost his fortune",
   "a long-lost study",
+  "as a copy of a lost painting",
 ]
 
 test "no mark makes a loss of other words" {
