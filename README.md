@@ -265,7 +265,7 @@ ownership goes on. It has one row, under the name as first given.
   across one. In "Roth; lent to Weiss, 1930. Returned to Roth, 1946" and "Roth; stored with Schenker,
   looted; returned to Roth", Roth has two rows and a gap between them.
 
-The ticket left these choices open.
+The curator has confirmed that, and these choices.
 
 - There's no return after a sale or a gift in the custody's entry, even to nobody named, or in an entry that
   looks back on a loss, as "Roth, 1946, after its confiscation" does. A loss that's dated before the return
@@ -386,7 +386,7 @@ passes down a line of heirs until one has a name of their own, as "his son, Karl
 dates, hedges, losses, custodies and returns, and telling whose each one is and where it falls in the story.
 It also means telling whether an owner is named, whether two names are one owner's, and whether a semicolon
 is a direct transfer. The proofs start from what was read, so a misreading can give a false all-clear.
-[REVIEWS.md](REVIEWS.md) lists some. Check the coloring on anything that matters.
+[REVIEWS.md](REVIEWS.md) lists some, a few of them since mended. Check the coloring on anything that matters.
 
 The proofs stop at the values that the page draws, and don't rule out a crash.
 
@@ -408,7 +408,7 @@ The proofs stop at the values that the page draws, and don't rule out a crash.
   doubtful owner never becomes a named one. An entry that's read as coming after a period or a loss is no
   return.
 - **An owner who got the work after a loss has no direct transfer.** Once an entry is read as looking back on
-  a loss, it's no return, and a semicolon before it becomes a gap. Finding those words, and telling whether
+  a loss, it's no return, and a semicolon before it is no direct transfer. Finding those words, and telling whether
   earlier ones explain a restitution, are only tested.
 - **A year's finding has just the unhedged custodies that cover it.** Working out a custody's years, and
   naming its holder on the page, are only tested.
@@ -453,7 +453,7 @@ Every history is an account, and every year that isn't contradictory has one.
 
 In site/src, the main ones are stated in rules/histories.stet, promises.stet, sources.stet and
 evidence.stet, in showing/spans.stet, and on `find_dates`, `read_owner`, `pass_to`, `read_custody`,
-`add_custody`, `hold`, `add_return` and `resume` in reading/.
+`add_custody`, `hold`, `add_return`, `resume` and `read_ownership` in reading/.
 
 ## What's only tested
 

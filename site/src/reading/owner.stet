@@ -61,9 +61,6 @@ pub fn read_owner(
     every statement in result.entry.statements { owes_nothing_to_by(phrases, statement.meaning) }
   }
 
-  // So `pass_to` will see it.
-  claim result.hindsight == clause.hindsight
-
   (written, lives) = split_life_dates(clause.tokens)
   words = span_of(clause.tokens)
   parts = parts_of(

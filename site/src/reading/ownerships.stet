@@ -22,6 +22,9 @@ pub fn read_ownership(
   next_entry: [Token],
   this_year: Year,
 ) -> Owner {
+  // No return or custody hides from `pass_to` that the owner got the work after a loss.
+  claim result.hindsight == drafts[0].clause.hindsight
+
   var owner = read_owner(drafts[0].clause, previous, next_entry, this_year)
   owner.entry.is_implied = drafts[0].is_implied
   owner.remarks.extend(drafts[0].remarks)
