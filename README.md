@@ -177,7 +177,7 @@ These can still give a false all-clear with no note, and so can the limits under
 - A citation such as "(Venturi 1930)" can't be told from "(Paris 1930)", and is read as a purchase. So is
   an auction with no lot at a house that the page doesn't know, as in "Adler (Lempertz, 1946)".
 - The next owner's purchase is still this one's in "Adler, acquired there in 1946", "Adler, 1946 to Aldgate
-  Bank" and "Adler, purchased in 1946 by the present owner; Aldgate Bank".
+  Bank" and "Adler, purchased by the present owner in 1946; Aldgate Bank".
 - A second owner who follows only a comma, as in "Adler, 1930, Weiss, Basel", is taken for a place.
 - A loss counts only in words that the page knows. "Taken away in 1940" and "sadly lost" aren't losses, and
   in square brackets the first gets no note. Nor do "[sold to Weiss]" and "[thence by descent]", which are set aside.

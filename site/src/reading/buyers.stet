@@ -6,6 +6,7 @@ import ./dates { DatePhrase, find_dates, is_dated }
 import ./life_dates { split_life_dates }
 import ./loss_words { afterward }
 import ./names { end_of_name, find_name }
+import ./naming { mentions_present_owner }
 import ./owner_words { is_kin, kind_of }
 import ./same_party { is_same_party }
 import ./statements { Parts }
@@ -147,7 +148,10 @@ fn Transfer.role_by_recipient(self, word: Str, names: Neighbors) -> Role? {
     return if is_next and is_name(party) { Role.sighted } else { none }
   }
 
-  if is_next { return Role.lost }
+  // If another entry follows, the present owner isn't this one. Before the date, they'd be an
+  // agent.
+  is_later = mentions_present_owner(party) and is_dated(@dates, link - 1)
+  if is_next or (is_later and not names.next.is_empty()) { return Role.lost }
 
   // "The museum" may be either.
   if party.size == 2 and kind_of(party[1]) == :body and not names.next.is_empty() {

@@ -81,6 +81,7 @@ test "so does any purchase by the next owner, or from this one's estate" {
   words = each(
     "purchased @ by Aldgate Bank",
     "acquired @ by the Bank",
+    "acquired @ by the present owner",
     "purchased by Aldgate Bank @",
     "bought in Paris @ by Aldgate Bank, London",
     "purchased for £500 @ by Aldgate Bank",
