@@ -54,7 +54,8 @@ Ten rules must always hold.
 - "By 1931" is never a purchase in 1931.
 - A semicolon is never a direct transfer from an owner who is said to have lost the work, unless it
   leads to the taker who is named.
-- When an entry is the first to look back on a loss, its owner never gets the work by a direct transfer.
+- When an entry is the first to [look back on a loss](#losses-that-are-looked-back-on), its owner never gets
+  the work by a direct transfer.
 - No all-clear is shown or exported without saying that the work has notes, if it has any.
 - Holding a work is never owning it. A holder's name documents no year, and a custody's date is never a
   purchase or a parting.
@@ -80,45 +81,25 @@ The brief left these choices open.
   in "Roth, 1920, sold to Weiss; Adler, 1950". Its semicolon is then a possible gap, with a note. Of
   the dates after those words, only the handover's is used. Two owners are taken for the same if
   they share a surname. A bare "by descent" or "to his son" makes no gap.
-- "Lost", "missing", "whereabouts unknown" and the like are a loss at the start of a phrase, which a dash
-  or a colon also begins, or when they're said of "it", "the painting" or "the work". Words such as
-  "subsequent", "believed" and "declared" may come first. "Never lost", "who lost his fortune" and a
-  missing invoice are no loss. "Never recovered", "never returned" and "never restituted" are losses, with "not"
+- "Lost", "missing", "whereabouts unknown" and the like are a loss at the start of a phrase, which a dash or
+  a colon also begins, or when they're said of "it", "the painting" or "the work". Words such as
+  "subsequent", "believed" and "declared" may come first. "Never lost", "who lost his fortune" and a missing
+  invoice are no loss. "Never recovered", "never returned" and "never restituted" are losses, with "not"
   too, even if they're meant of a person.
 - After a name, "thence by descent" with no heir makes that gap, unless the next owner shares the
   surname or is given by a tie, such as "his son". So do "then by descent", "thence by inheritance" and
   "thence by descent in the family". No date after those words is the owner's, and an earlier "since"
   doesn't reach today.
-- "Looted", "confiscated", "theft" and the like make that gap wherever they stand after the name,
-  unless they name a taker who is the next owner. The seizure's own year ends the ownership. They make
-  none after the entry if the owner is the taker, or in "never confiscated", "previously stolen", "invoice stolen" and
-  "bought at a sale of confiscated art". A forced sale gets a note, and is otherwise read as a sale.
-  A seizure whose year isn't used cuts no stated years short, so "Roth, 1920–50, looted" documents them
-  all, with notes.
+- "Looted", "confiscated", "theft" and the like make that gap wherever they stand after the name, unless
+  they name a taker who is the next owner. The seizure's own year ends the ownership. They make none after
+  the entry if the owner is the taker, or in "never confiscated", "previously stolen", "invoice stolen" and
+  "bought at a sale of confiscated art". A forced sale gets a note, and is otherwise read as a sale. A
+  seizure whose year isn't used cuts no stated years short, so "Roth, 1920–50, looted" documents them all,
+  with notes.
 - Words of loss or seizure count in square brackets too, as in "[whereabouts unknown]" and
   "[confiscated 1938]", though their dates stay set aside. "[invoice missing]" is no loss.
 - Before a name, such words make a gap of the semicolon before them, as in "Roth; looted and sold to
   Adler", unless they bring in that owner as the taker, as in "Roth; looted by Adler".
-- When an owner gets the work by restitution, repatriation or recovery, the semicolon before their entry is a
-  possible gap, with a note, and the entry is no return. The words may come before the name, or after it as
-  in "by restitution" and "to whom restituted". They may also be in the entry before, if they name this owner
-  or say "from whom".
-- Any other restitution gets a note, and so does a recovery in the midst of an ownership. That includes one after a custody
-  in the entry, and "Roth, 1950, restituted", where the work may have come or gone. After heirs or a relative
-  with just one date, it's taken to have come.
-- None of that applies once earlier words, anywhere in the paragraph, have told of a loss, a seizure or a
-  recovery. The page doesn't ask whether it's the same loss. An earlier restitution or forced sale doesn't
-  count, so a second restitution makes a second gap.
-- "After its confiscation", "following the theft", "having been lost", "previously stolen" and "previous
-  whereabouts unknown" look back on a loss. They make that same gap before the entry, whatever came earlier,
-  and none after it. The next date is the loss's and isn't used, unless a verb or a word such as "by" makes it
-  the owner's. Only an entry's first such words count, and "which had been confiscated" aren't among them.
-  A name after them needs its "to" or "by", so "after its seizure, Adler" is an unnamed owner, with a note.
-- They tell of the owner's own loss if they follow a parting, a sighting, "and" or "until", if the loss is
-  dated after the owner's first date, or if they run on into another event, as in "after its seizure sold to
-  Weiss". A comma before that event makes them a look back, except in the first entry. So "Six; Roth, 1920,
-  after its seizure, sold 1939" has its gap before Roth, and keeps his years documented, with notes. "Roth,
-  restituted after its seizure" has a gap on both sides.
 - Other words can still fix the purchase of an owner who has only "by 1931". In "Roth, until 1931;
   Adler, by 1931", Roth's date and the semicolon put it in 1931. So would "Roth, by 1931", which
   says that Roth had the work in that year.
@@ -134,24 +115,9 @@ The brief left these choices open.
   aren't names, but one that the page doesn't know is, as in "acquired in Paris by Lammas, 1931". And
   "Roth, 1920, purchased in Paris by Karl Weiss, 1936" gives Roth two purchases, so it's contradictory,
   with a note.
-- After a name, a purchase, a gift or a bequest dates the owner's parting if it's from them or their estate,
-  or if the next owner is named as the one who got the work, as in "Adler, purchased in 1946 by Aldgate Bank;
-  Aldgate Bank". Someone else who's named there, with only a date after the verb, makes a gap.
-- A purchase that could be either owner's says only that this one had the work then. That's so of "where
-  acquired" with no seller, "bought from him" and "purchased at his sale". "Purchased from his estate" is a
-  parting if it has the entry's last date and another entry follows, and is otherwise either's. So it can give
-  a false contradiction when the estate is the earlier owner's. After a dealer, a body or a tie such as "his
-  widow", it's their own purchase.
 - Words such as "at least", "before" and "at the latest" count even at a distance, as in "until at
   least his emigration in 1935". They count in brackets or parentheses too, and so does "[possibly]".
   An "about" or "around" that's at a distance is a hedge.
-- An auction in a parenthesis after the name is known by a lot, or by a house such as Christie's or Drouot.
-  Its date is a purchase only if a word of buying since the last date makes it one, as in "sold to Adler
-  (Christie's, 1946)", and "sale" or "auction" before the date makes it a parting. A dealer's lot is the
-  dealer's own sale, unless its parenthesis opens with such a house.
-- A dash before a year ends a range if it follows a comma, an opening parenthesis, or a start that's unknown
-  or in square brackets. So does one that touches its year, even in "Berlin–1946", which may have been meant
-  as a purchase. "Berlin – 1946" is one.
 - A date isn't used, and gets a note, if it's said of another party, as in "from Weiss, who bought it
   in 1925", or if its phrase opens with a lower-case word that isn't about having the work, as in
   "director from 1925". A comma starts afresh, so "Adler, ambassador, 1925–50" is ownership. The end
@@ -180,7 +146,49 @@ These can still give a false all-clear with no note, and so can the limits under
   Bank" and "Adler, purchased by the present owner in 1946; Aldgate Bank".
 - A second owner who follows only a comma, as in "Adler, 1930, Weiss, Basel", is taken for a place.
 - A loss counts only in words that the page knows. "Taken away in 1940" and "sadly lost" aren't losses, and
-  in square brackets the first gets no note. Nor do "[sold to Weiss]" and "[thence by descent]", which are set aside.
+  in square brackets they get no note. Nor do "[sold to Weiss]" and "[thence by descent]", which are set
+  aside.
+
+### Losses that are looked back on
+
+- When an owner gets the work by restitution, repatriation or recovery, the semicolon before their entry is a
+  possible gap, with a note, and the entry is no return. The words may come before the name, or after it as
+  in "by restitution" and "to whom restituted". They may also be in the entry before, if they name this owner
+  or say "from whom".
+- Any other restitution gets a note, and so does a recovery in the midst of an ownership. That includes one
+  after a custody in the entry, and "Roth, 1950, restituted", where the work may have come or gone. After
+  heirs or a relative with just one date, it's taken to have come.
+- None of that applies once earlier words, anywhere in the paragraph, have told of a loss, a seizure or a
+  recovery. The page doesn't ask whether it's the same loss. An earlier restitution or forced sale doesn't
+  count, so a second restitution makes a second gap.
+- "After its confiscation", "following the theft", "having been lost", "previously stolen" and "previous
+  whereabouts unknown" look back on a loss. They make that same gap before the entry, whatever came earlier,
+  and none after it. The next date is the loss's and isn't used, unless a verb or a word such as "by" makes it
+  the owner's. Only an entry's first such words count, and "which had been confiscated" aren't among them.
+  A name after them needs its "to" or "by", so "after its seizure, Adler" is an unnamed owner, with a note.
+- They tell of the owner's own loss if they follow a parting, a sighting, "and" or "until", if the loss is
+  dated after the owner's first date, or if they run on into another event, as in "after its seizure sold to
+  Weiss". A comma before that event makes them a look back, except in the first entry. So "Six; Roth, 1920,
+  after its seizure, sold 1939" has its gap before Roth, and keeps his years documented, with notes. "Roth,
+  restituted after its seizure" has a gap on both sides.
+
+### Whose purchase a date is
+
+- After a name, a purchase, a gift or a bequest dates the owner's parting if it's from them or their estate,
+  or if the next owner is named as the one who got the work, as in "Adler, purchased in 1946 by Aldgate Bank;
+  Aldgate Bank". Someone else who's named there, with only a date after the verb, makes a gap.
+- A purchase that could be either owner's says only that this one had the work then. That's so of "where
+  acquired" with no seller, "bought from him" and "purchased at his sale". "Purchased from his estate" is a
+  parting if it has the entry's last date and another entry follows, and is otherwise either's. So it can give
+  a false contradiction when the estate is the earlier owner's. After a dealer, a body or a tie such as "his
+  widow", it's their own purchase.
+- An auction in a parenthesis after the name is known by a lot, or by a house such as Christie's or Drouot.
+  Its date is a purchase only if a word of buying since the last date makes it one, as in "sold to Adler
+  (Christie's, 1946)", and "sale" or "auction" before the date makes it a parting. A dealer's lot is the
+  dealer's own sale, unless its parenthesis opens with such a house.
+- A dash before a year ends a range if it follows a comma, an opening parenthesis, or a start that's unknown
+  or in square brackets. So does one that touches its year, even in "Berlin–1946", which may have been meant
+  as a purchase. "Berlin – 1946" is still a purchase.
 
 ### Custody
 
@@ -407,9 +415,9 @@ The proofs stop at the values that the page draws, and don't rule out a crash.
   only that the owner had the work then. The owner keeps the name as first given, and an unnamed or
   doubtful owner never becomes a named one. An entry that's read as coming after a period or a loss is no
   return.
-- **An owner who got the work after a loss has no direct transfer.** Once an entry is read as looking back on
-  a loss, it's no return, and a semicolon before it is no direct transfer. Finding those words, and telling whether
-  earlier ones explain a restitution, are only tested.
+- **An owner who got the work after a loss has no direct transfer.** Once an entry is read as looking back
+  on a loss, it's no return, and a semicolon before it is no direct transfer. Finding those words, and
+  telling whether earlier ones explain a restitution, are only tested.
 - **A year's finding has just the unhedged custodies that cover it.** Working out a custody's years, and
   naming its holder on the page, are only tested.
 - **Saving or deleting one work leaves the others in the collection.** Keeping the collection in the
@@ -463,10 +471,12 @@ evidence.stet, in showing/spans.stet, and on `find_dates`, `read_owner`, `pass_t
 - "By 1931" from the text on. Each listed way of getting a work is tried with each listed wording of
   the date, and a "by" is put into jumbles, where it must set no earliest year for any transfer.
 - That no year is documented after a loss or a handover to someone with no entry, and that no town or
-  auction house keeps a work. Also that a date about another party or matter isn't the owner's, and
-  that words such as "at least" count at a distance. These are tried on listed wordings, with invented words among them.
-- That a restitution, a recovery or a look back on a loss gives the owners and dates that a period before its
-  entry would, with a note, and that an owner's own loss keeps its gap. Listed wordings are tried in combination.
+  auction house keeps a work. Also that a date about another party or matter isn't the owner's, and that
+  words such as "at least" count at a distance. These are tried on listed wordings, with invented words
+  among them.
+- That a restitution, a recovery or a look back on a loss gives the owners and dates that a period before
+  its entry would, with a note, and that an owner's own loss keeps its gap. Listed wordings are tried in
+  combination.
 - That a purchase from the owner, or by the next one, reads as their sale does, and one that could be either's
   as an exhibition does. Listed wordings are tried in combination.
 - That an auction in a parenthesis after the name reads as an exhibition does, and a range with no usable
