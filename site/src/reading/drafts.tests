@@ -195,3 +195,14 @@ test "a move to another town is no parting" {
   expect custodies_of(paragraph) == ["deposit the Museum for Modern Art 1935–1940"]
   expect dates_in(paragraph) == ["acquired in 1935 or earlier, left in 1940 or later"]
 }
+
+test "a custody's since reaches today only if it's unhedged and ends the paragraph" {
+  (ending, classes) = each(
+    (" since 1935.", "1933–1945 documented"),
+    (" since 1935, sold.", "1933–1935 documented, 1936–1945 uncertain"),
+    (" since 1935. Max Adler, 1950.", "1933–1935 documented, 1936–1945 uncertain"),
+    (", probably since 1935.", "1933–1945 uncertain"),
+  )
+
+  expect classes_in("Hugo Roth, 1925; lent to Weiss{ending}") == classes
+}

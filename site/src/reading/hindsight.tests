@@ -233,3 +233,21 @@ test "any other restitution gets one note, and no gap" {
 
   expect owners_in(paragraph) == owners and concerns_in(paragraph).size == 1
 }
+
+test "an earlier restitution doesn't explain a second one" {
+  paragraph = "Hugo Roth, 1920; Max Adler, 1930; restituted to Hugo Roth, 1936; Karl Weiss, 1940; "
+    + "restituted to the heirs of Hugo Roth, 1950."
+  expect owners_in(paragraph)
+    == "Hugo Roth > Max Adler // Hugo Roth > Karl Weiss // the heirs of Hugo Roth"
+  expect concerns_in(paragraph) == [:lost_earlier, :lost_earlier]
+  expect classes_in(paragraph) == "1933–1935 uncertain, 1936–1940 documented, 1941–1945 uncertain"
+}
+
+test "a forced sale doesn't explain a restitution" {
+  paragraph = "Hugo Roth, 1920; forced sale, Graupe, 1935; Max Adler, 1935; "
+    + "restituted to the heirs of Hugo Roth, 1950."
+  expect owners_in(paragraph)
+    == "Hugo Roth > forced sale, Graupe > Max Adler // the heirs of Hugo Roth"
+  expect concerns_in(paragraph) == [:seizure, :lost_earlier]
+  expect classes_in(paragraph) == "1933–1935 documented, 1936–1945 uncertain"
+}

@@ -90,3 +90,16 @@ test "no mark makes a loss of other words" {
     expect (paragraph, classes_in(paragraph)) == (paragraph, "1933–1945 documented")
   }
 }
+
+test "the loss of paperwork makes no gap, and that of a collection does" {
+  (words, link, note_count, class) = each(
+    ("papers confiscated", ">", 1, "documented"),
+    ("certificate never returned", ">", 0, "documented"),
+    ("photograph missing", ">", 0, "documented"),
+    ("collection confiscated", "//", 2, "uncertain"),
+  )
+
+  paragraph = "Hugo Roth, 1920, {words}; Aldgate Bank, 1950."
+  expect owners_in(paragraph) == "Hugo Roth {link} Aldgate Bank"
+  expect concerns_in(paragraph).size == note_count and classes_in(paragraph) == "1933–1945 {class}"
+}

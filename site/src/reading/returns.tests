@@ -255,3 +255,26 @@ test "one that's returned to anyone else, or may not have been, has another owne
   expect dates_in("{lent}; {words}, 1938").size == 2
   expect custodies_of("{lent}; {words}, 1938")[0] == "loan the Kunsthaus Zürich 1930–1935"
 }
+
+test "the lender is the custody's owner only after returned to" {
+  paragraph =
+    "Hugo Roth, 1925; lent to Weiss, 1930; returned to the lender, 1938; Max Adler, by 1950."
+  expect owners_in(paragraph) == "Hugo Roth > Max Adler"
+  expect custodies_of(paragraph) == ["loan Weiss 1930–1938", ""]
+  expect classes_in(paragraph) == "1933–1938 documented, 1939–1945 uncertain"
+  expect owners_in(paragraph.replace("returned to ", ""))
+    == "Hugo Roth > the lender [unnamed] > Max Adler"
+}
+
+test "reclaiming a work begins a second ownership, and repatriation does so after a gap" {
+  (words, owners, note_count, classes) = each(
+    (", reclaimed", "Hugo Roth > Hugo Roth", 0, "1933–1939 documented, 1940–1945 uncertain"),
+    (", by repatriation", "Hugo Roth // Hugo Roth", 1, "1933–1939 documented, 1940–1945 uncertain"),
+    ("", "Hugo Roth", 0, "1933–1945 documented"),
+  )
+
+  paragraph =
+    "Hugo Roth, 1925; stored with Schenker, 1939; Hugo Roth, by 1946{words}; Aldgate Bank, 1950."
+  expect owners_in(paragraph) == "{owners} > Aldgate Bank"
+  expect concerns_in(paragraph).size == note_count and classes_in(paragraph) == classes
+}

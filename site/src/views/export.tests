@@ -202,3 +202,24 @@ test "a return's date is among the supporting words" {
   expect rows[5][1..5] == ["1937", "Documented", "With Hugo Roth", "Hugo Roth, 1925 … {date}"]
   expect rows[7][3] == "Passed from Hugo Roth to Max Adler, but no year is given"
 }
+
+test "a loan since 1935 has a holder in every later year only if it ends the paragraph" {
+  (ending, heading, held_count) = each(
+    (" since 1935.", "All 13 years are documented", 11),
+    (" since 1935, sold.", "10 of 13 years still need documents", 1),
+    (" since 1935. Max Adler, 1950.", "10 of 13 years still need documents", 1),
+    (", probably since 1935.", "13 of 13 years still need documents", 0),
+  )
+
+  tab = open_tab("/")
+  tab.type("Provenance", "Hugo Roth, 1925; lent to Weiss{ending}")
+  expect tab.texts(css("#findings-title")) == [heading]
+  expect held_by(tab) == List.filled_by(held_count, at => "{1935 + at} Weiss")
+}
+
+test "a holder's name that's broken at a line's end is one word in the spreadsheet" {
+  tab = open_tab("/")
+  tab.type("Provenance", "Hugo Roth, 1925; stored with Schen-\nker, 1939–41; Aldgate Bank, 1950.")
+  expect tab.texts(css("#findings-title")) == ["All 13 years are documented"]
+  expect held_by(tab) == ["1939 Schenker", "1940 Schenker", "1941 Schenker"]
+}

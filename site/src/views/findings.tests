@@ -77,3 +77,20 @@ test "text from a PDF stays as it was pasted, and is colored and quoted as if ty
   expect tab.texts(css(".leads h3")) == ["Possible gap between Hugo Griffin and Aldgate Bank"]
   expect tab.texts(css(".inked .ink-date")) == ["1920", "con\u{ad}\u{fb01}scated 1938", "1950"]
 }
+
+test "the example in README.md has one gap, before its dealer" {
+  tab = open_tab("/")
+  tab.click("New work")
+  tab.type(
+    "Provenance",
+    "Hugo Roth, Berlin, by 1931, until at least 1935. (Galerie Fischer, Lucerne, by 1940); Max Adler, Basel, 1942, until 1950.",
+  )
+  expect tab.texts(css("#findings-title")) == ["4 of 13 years still need documents"]
+  expect tab.texts(css(".open-years")) == ["1936–1939"]
+  expect tab.texts(css(".leads h3")) == ["Possible gap between Hugo Roth and Galerie Fischer"]
+  expect tab.texts(css(".leads .task"))
+    == ["Find who had it after Hugo Roth, and how Galerie Fischer came by it."]
+  expect tab.texts(css(".inked .ink-dealer")) == ["Galerie Fischer"]
+  expect tab.is_visible("acquired between 1935 and 1940, left in 1942")
+  expect tab.count(css(".remarks")) == 0
+}
