@@ -8,7 +8,7 @@ import ./naming { is_definite }
 import ./owner_words { kind_of }
 import ./seizures { is_seizure_at }
 import ./tokens { Token, phrase_of }
-import ./vocabulary { sense_at, senses_in }
+import ./vocabulary { is_possessive, sense_at, senses_in }
 
 // Takes out the "by will" or "by private treaty" of "acquired by private treaty, 1936".
 pub fn without_manners(tokens: [Token]) -> List<Token> {
@@ -112,7 +112,7 @@ pub fn is_name(words: [Token]) -> Bool {
   is_time = words.any(word => events.has(word.text)) or not senses_in(words).is_empty()
   is_prose = words.any(
     word => word.casing == :lower
-      and word.text is not "his" | "her" | "their"
+      and not is_possessive(word.text)
       and kind_of(word) is not :link | :title | :person | :group | :body | :generic
   )
 

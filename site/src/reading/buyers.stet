@@ -1,8 +1,7 @@
 // After an owner's name, tells their own purchase from the one that took the work from them.
-import ../rules/years { distant_future }
 import ./agents { acts_for_owner, is_name }
 import ./context { Role, is_from_owner }
-import ./dates { DatePhrase, find_dates, is_dated }
+import ./dates { DatePhrase, is_dated, locate_dates }
 import ./life_dates { split_life_dates }
 import ./loss_words { afterward }
 import ./names { end_of_name, find_name }
@@ -11,7 +10,7 @@ import ./owner_words { is_kin, kind_of }
 import ./same_party { is_same_party }
 import ./statements { Parts }
 import ./tokens { Token, text_at }
-import ./vocabulary { sense_at }
+import ./vocabulary { is_doubt_at, is_possessive, is_verb_at, sense_at }
 
 // The names of an entry's owner, and of those before and after.
 data Neighbors { previous: List<Token>, owner: List<Token>, next: List<Token> }
@@ -25,7 +24,7 @@ pub fn dates_of_buyers(parts: Parts, previous: [Token], next_entry: [Token]) -> 
   (tokens, dates) = (parts.tokens, parts.dates)
   var verbs = List<Int>()
   for at in parts.name.to..tokens.size {
-    if sense_at(tokens, at)?.is_verb() else false { verbs.push(at) }
+    if is_verb_at(tokens, at) { verbs.push(at) }
   }
 
   if verbs.is_empty() or parts.is_auction { return [] }
@@ -46,15 +45,14 @@ pub fn dates_of_buyers(parts: Parts, previous: [Token], next_entry: [Token]) -> 
 pub fn name_in(entry: [Token]) -> List<Token> {
   tokens = split_life_dates(entry).0
 
-  // Only the dates' positions matter here, and those are the same in any year.
-  name = find_name(tokens, find_dates(tokens, distant_future)) else return []
+  name = find_name(tokens, locate_dates(tokens)) else return []
   tokens[name.from..name.to]
 }
 
 // Whoever this word brings in after the verb and before the next, unless it only points back.
 pub fn recipient_of(tokens: [Token], dates: [DatePhrase], verb: Int, word: Str) -> List<Token>? {
   var to = verb + 1
-  while to < tokens.size and not (sense_at(tokens, to)?.is_verb() else false) { to += 1 }
+  while to < tokens.size and not is_verb_at(tokens, to) { to += 1 }
   transfer = Transfer { tokens: tokens[..to], dates, from: verb, verb }
   party = transfer.party_after(try transfer.link(word))
   if is_same_party(party, []) { none } else { party }
@@ -64,7 +62,8 @@ pub fn recipient_of(tokens: [Token], dates: [DatePhrase], verb: Int, word: Str) 
 fn could_be_him(parts: Parts) -> Bool {
   name = parts.name_words()
   text_at(parts.tokens, parts.name.from - 1) != "("
-    and text_at(name, 0) is not "the" | "his" | "her" | "their"
+    and text_at(name, 0) != "the"
+    and not is_possessive(text_at(name, 0))
     and not name.any(word => kind_of(word) == :body or word.text == "&")
 }
 
@@ -73,7 +72,7 @@ fn Transfer.date(self) -> DatePhrase? {
   later = @dates.partition_point(date => date.from < @verb)
   if @dates.get(later) is some(date) and date.from < @tokens.size { return date }
   date = try @dates.get(later - 1)
-  is_hedged = sense_at(@tokens, date.from - 1)?.is_doubt() else false
+  is_hedged = is_doubt_at(@tokens, date.from - 1)
   mark = text_at(@tokens, date.from - if is_hedged { 2 } else { 1 })
   if date.to == @verb and mark is "," | "(" { date } else { none }
 }
@@ -193,7 +192,7 @@ pub fn names_recipient(tokens: [Token], dates: [DatePhrase], verb: Int, link: In
   for at in verb + 1..link {
     if is_dated(dates, at) {
       has_date = true
-    } else if tokens[at].text != "," and not (sense_at(tokens, at)?.is_doubt() else false) {
+    } else if tokens[at].text != "," and not is_doubt_at(tokens, at) {
       return false
     }
   }
@@ -202,6 +201,6 @@ pub fn names_recipient(tokens: [Token], dates: [DatePhrase], verb: Int, link: In
   party = tokens[link + 1..end_of_name(tokens, dates, link + 1)]
   is_someone = is_name(party)
     or party.any(word => kind_of(word) == :generic)
-    or (party[0].text is "his" | "her" | "their" and party.any(is_kin))
+    or (is_possessive(party[0].text) and party.any(is_kin))
   is_someone and not acts_for_owner(party)
 }

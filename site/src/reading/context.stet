@@ -2,7 +2,7 @@
 import ./cues { Cue, is_month, loose_cue_at }
 import ./owner_words { is_kin, kind_of }
 import ./tokens { Token, has_phrase_at, is_capitalized_at, text_at }
-import ./vocabulary { sense_at, senses_in }
+import ./vocabulary { is_denial, is_doubt_at, is_possessive, is_verb_at, sense_at, senses_in }
 
 // What happened to the owner on the date, as far as a verb says. In "Roth, acquired by Adler,
 // 1950" the date is about someone else, which is `unclear`.
@@ -45,7 +45,7 @@ pub fn context_after_name(words: [Token]) -> Context {
     }
 
     if deadlines[at] { context.add_cue(:by, at) }
-    if sense_at(words, at)?.is_doubt() else false {
+    if is_doubt_at(words, at) {
       context.is_hedged = true
       context.note_word(at)
     }
@@ -53,7 +53,7 @@ pub fn context_after_name(words: [Token]) -> Context {
     if at >= cue_end { cue_end = context.read_loose_cue(words, at) }
   }
 
-  if words.any(word => word.text is "not" | "never") { context.role = :unclear }
+  if words.any(word => is_denial(word.text)) { context.role = :unclear }
   context
 }
 
@@ -152,8 +152,7 @@ pub fn role_of_verb(words: [Token], at: Int) -> Role? {
 pub fn is_from_owner(words: [Token], verb: Int) -> Bool {
   for at in reverse 0..verb {
     if is_from_whom_at(words, at) { return true }
-    is_verb = sense_at(words, at)?.is_verb() else false
-    if is_verb or words[at].text is "he" | "she" | "they" | ";" { break }
+    if is_verb_at(words, at) or words[at].text is "he" | "she" | "they" | ";" { break }
   }
 
   false
@@ -187,7 +186,7 @@ fn role_at(words: [Token], at: Int, so_far: Context, deadlines: [Bool]) -> Role?
 
 // As in "his bequest".
 fn is_owners_gift(words: [Token], at: Int) -> Bool {
-  words[at].text is "gift" | "bequest" and text_at(words, at - 1) is "his" | "her" | "their"
+  words[at].text is "gift" | "bequest" and is_possessive(text_at(words, at - 1))
 }
 
 // As in "to whom sold" and "bequeathed from the above", but not "given to her son".

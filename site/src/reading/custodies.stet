@@ -3,7 +3,7 @@ import ../rules/custody { Custody }
 import ../rules/entry { Span, Statement }
 import ../rules/meaning { is_sighting }
 import ../rules/years { Year, Years, distant_future, distant_past }
-import ./dates { DatePhrase, circa_margin }
+import ./dates { circa_margin }
 import ./holdings { Holding, blanked }
 import ./life_dates { life_dates_at }
 import ./lifetimes { shortest_likely_life }
@@ -11,7 +11,7 @@ import ./owner { has_doubt, note_words }
 import ./owner_words { is_relative }
 import ./remark { Remark }
 import ./shared_ranges { shared_range_at }
-import ./statements { Outcome, Parts, read_dates }
+import ./statements { Parts, read_dates }
 import ./tokens { parenthesis_at, span_of }
 import ./vocabulary { senses_in }
 

@@ -1,15 +1,14 @@
 // Finds the words that tell of a custody in a clause, and the holder that they bring in.
 import ../rules/custody { CustodyKind }
-import ../rules/years { distant_future }
 import ./context { is_agent }
-import ./dates { DatePhrase, find_dates, is_dated }
+import ./dates { DatePhrase, is_dated, locate_dates }
 import ./digressions { about_other_party }
 import ./leading_holders { leading_holder }
 import ./names { Name, end_of_name, find_name, is_lead_in }
 import ./owner_words { kind_of }
 import ./tokens { Token, end_of_phrase, is_capitalized_at, parenthesis_at, text_at }
 import ./unsold { unsold_at }
-import ./vocabulary { is_auction_house_at, sense_at }
+import ./vocabulary { is_auction_house_at, is_denial, is_verb_at, sense_at }
 
 // A link is a word that leads to the holder.
 table Wording    | phrase: Str      | kind: CustodyKind | links: Str {
@@ -69,8 +68,7 @@ pub fn find_openings(tokens: [Token], dates: [DatePhrase]) -> List<Opening> {
 pub fn opens_custody(words: [Token]) -> Bool {
   marker = markers_in(words).first() else return false
 
-  // Only the dates' positions matter here, and those are the same in any year.
-  dates = find_dates(words, distant_future)
+  dates = locate_dates(words)
   names_nobody(words[..marker.from], dates)
     and (opening_at(words, dates, marker, 0) is not none or has_no_holder(words, dates, marker))
 }
@@ -79,7 +77,7 @@ pub fn opens_custody(words: [Token]) -> Bool {
 fn markers_in(tokens: [Token]) -> List<Marker> {
   var found = List<Marker>()
   for from, token in tokens {
-    if text_at(tokens, from - 1) is "not" | "never" { continue }
+    if is_denial(text_at(tokens, from - 1)) { continue }
     for wording in Wording.all {
       if token.kind == :aside and token.text == "[{wording.phrase}]" {
         found.push(Marker { wording, from, to: from + 1 })
@@ -200,7 +198,7 @@ fn is_auctioned(tokens: [Token], dates: [DatePhrase], marker: Marker, holder: Na
     }
 
     if is_auction_at(tokens, at) { return not follows_date }
-    if at >= marker.to and (sense_at(tokens, at)?.is_verb() else false) { break }
+    if at >= marker.to and is_verb_at(tokens, at) { break }
   }
 
   false
@@ -254,7 +252,8 @@ const preambles: List<Text> = [
 fn is_preamble(tokens: [Token], at: Int) -> Bool {
   word = tokens[at]
   is_adverb = word.casing == :lower and kind_of(word) == :plain and word.text.ends_with("ly")
-  is_verb = sense_at(tokens, at)?.is_verb() else false
   word.kind == :word
-    and (is_adverb or preambles.has(word.text) or (is_lead_in(tokens, at) and not is_verb))
+    and (is_adverb
+      or preambles.has(word.text)
+      or (is_lead_in(tokens, at) and not is_verb_at(tokens, at)))
 }

@@ -1,5 +1,5 @@
 // Finds the date phrases in a clause, and the years that each could stand for.
-import ../rules/years { Year, Years }
+import ../rules/years { Year, Years, distant_future }
 import ./cues { Cue, lead_before }
 import ./numerals { Numeral, numeral_at }
 import ./open_ranges { is_open_range }
@@ -69,6 +69,10 @@ pub fn find_dates(tokens: [Token], this_year: Year) -> List<DatePhrase> {
 
   dates
 }
+
+// Finds the dates without knowing what year it is. Their positions, cues and order are the same in
+// any year, and only "to the present" is put in the distant future.
+pub fn locate_dates(tokens: [Token]) -> List<DatePhrase> { find_dates(tokens, distant_future) }
 
 // As in "1931 or 1932" and "between 1931 and 1935".
 fn is_alternative(tokens: [Token], first: DatePhrase, second: DatePhrase) -> Bool {

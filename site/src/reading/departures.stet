@@ -1,11 +1,10 @@
 // Finds where an entry goes on to say that the work was lost, or passed to someone else.
 import ../rules/entry { Span }
-import ../rules/years { distant_future }
 import ./abbreviations { period_at }
 import ./agents { brought_in_by, is_name }
 import ./buyers { names_recipient }
 import ./context { is_agent, is_from_owner }
-import ./dates { DatePhrase, find_dates, is_dated }
+import ./dates { DatePhrase, is_dated, locate_dates }
 import ./loss_words { afterward, is_loss_at, start_of_never_back }
 import ./names { Name, end_of_name }
 import ./naming { is_anonymous, is_circumstance, is_definite }
@@ -13,7 +12,7 @@ import ./owner_words { kind_of }
 import ./seizures { is_seizure_at, seizure_at }
 import ./surnames { bare, family_name_of, has_surname, known_by, surname_of }
 import ./tokens { Token, span_of, text_at }
-import ./vocabulary { sense_at, senses_in }
+import ./vocabulary { is_transfer_at, is_verb_at, sense_at, senses_in }
 
 // A `descent` is to heirs who aren't given. A seizure has the position of its own date, if any.
 pub type Cause = handover | descent | loss | seizure(date_from: Int?)
@@ -33,6 +32,9 @@ pub fn Departure.leads_to(self, name: [Token], is_tied: Bool = false) -> Bool {
 
 // The names of this entry's owner, and of the one before.
 pub data Parties { owner: List<Token>, previous: List<Token> }
+
+// For words that are read without knowing whose entry they're in.
+pub const no_parties = Parties { owner: [], previous: [] }
 
 // Reads the words from this position on. Once the work has left, only a loss or a seizure counts.
 // A handover to a tie such as "his son", or to anyone who shares the owner's surname, keeps the
@@ -72,7 +74,7 @@ pub fn find_departures(
       })
     }
 
-    if sense_at(tokens, at)?.is_verb() else false { verb = at }
+    if is_verb_at(tokens, at) { verb = at }
   }
 
   found
@@ -83,10 +85,10 @@ pub fn find_departures(
 pub fn losses_before(tokens: [Token], dates: [DatePhrase], name: Name) -> List<Departure> {
   if name.from == name.to { return [] }
   words = tokens[..name.from]
-  last_transfer = words.find_last_where(word => sense_at([word], 0)?.is_transfer() else false)
+  last_transfer = words.find_last_where(word => is_transfer_at([word], 0))
   is_set_apart = words.last_where(word => word.kind == :word)?.text is not some("by" | "to")
     and is_definite(tokens[name.from..name.to])
-  find_departures(words, dates, 0, Parties { owner: [], previous: [] }).filter(departure => {
+  find_departures(words, dates, 0, no_parties).filter(departure => {
     is_bracketed = words[departure.to - 1].kind == :aside and text_at(words, departure.to) != "by"
     is_followed = last_transfer is some(at) and departure.to <= at and not is_seizure_at(words, at)
     departure.cause is :loss | :seizure(_) and (is_bracketed or is_followed or is_set_apart)
@@ -104,7 +106,7 @@ fn losses_in_brackets(tokens: [Token], at: Int, parties: Parties) -> List<Depart
     }
   }
 
-  find_departures(words, find_dates(words, distant_future), 0, parties)
+  find_departures(words, locate_dates(words), 0, parties)
     .filter(departure => departure.cause is :loss | :seizure(_))
     .map(departure => Departure { ..departure, cause: :loss, to: at + 1 })
 }
@@ -149,7 +151,7 @@ fn start_of_descent(tokens: [Token], at: Int) -> Int {
 
 fn has_heir(tokens: [Token], dates: [DatePhrase], descent: Int) -> Bool {
   for at in descent + 1..tokens.size {
-    if sense_at(tokens, at)?.is_verb() else false { break }
+    if is_verb_at(tokens, at) { break }
     if not is_dated(dates, at) and start_of_handover(tokens, dates, at, descent) == descent {
       return true
     }

@@ -6,7 +6,7 @@ import ./names { Name, is_lead_in }
 import ./owner_words { is_kin, kind_of }
 import ./suffixes { is_suffix }
 import ./tokens { Token, has_phrase_at, is_capitalized_at, text_at }
-import ./vocabulary { sense_at }
+import ./vocabulary { is_verb_at, sense_at }
 
 // The positions of those words. If the name is a holder's, it's itself another party's.
 pub fn find_digressions(
@@ -72,7 +72,7 @@ fn about_other_matter(tokens: [Token], dates: [DatePhrase], name: Name) -> List<
     } else if tokens[at].text is "," | "(" | ")" | ";" {
       is_opening = true
       has_strayed = false
-    } else if sense_at(tokens, at)?.is_verb() else false {
+    } else if is_verb_at(tokens, at) {
       is_opening = false
       has_strayed = false
     } else if is_opening and not is_opener(tokens[at]) {

@@ -5,7 +5,7 @@ import ../rules/years { Year }
 import ./clauses { Clause }
 import ./custody_words { find_openings, may_have_custody }
 import ./dates { find_dates }
-import ./departures { Parties, find_departures }
+import ./departures { Parties, find_departures, no_parties }
 import ./hindsight { find_hindsight }
 import ./holdings { Holding, comma_at, cut_holding }
 import ./identities { Identity, identity_of }
@@ -84,7 +84,7 @@ fn Sorter.add(edit self, clause: Clause) {
       rest = []
     }
 
-    keeper = @latest() else Keeper { parties: Parties { owner: [], previous: [] } }
+    keeper = @latest() else Keeper { parties: copy no_parties }
     inner_mark = if opening.from == 0 {
       none
     } else if at == 0 and is_own_entry {
@@ -269,8 +269,7 @@ fn is_earlier_loss(words: [Token], this_year: Year) -> Bool {
 }
 
 fn first_loss(words: [Token], this_year: Year) -> Span? {
-  parties = Parties { owner: [], previous: [] }
-  departure = try find_departures(words, find_dates(words, this_year), 0, parties).first()
+  departure = try find_departures(words, find_dates(words, this_year), 0, no_parties).first()
   if departure.cause is :loss | :seizure(_) { departure.words } else { none }
 }
 

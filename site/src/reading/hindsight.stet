@@ -2,7 +2,7 @@
 import ../rules/entry { Span }
 import ../rules/years { Year, distant_future }
 import ./context { context_after_name, role_of_verb }
-import ./dates { DatePhrase, find_dates, is_dated }
+import ./dates { DatePhrase, is_dated, locate_dates }
 import ./departures { Parties, find_departures }
 import ./holdings { blanked, comma_at }
 import ./life_dates { split_life_dates }
@@ -64,12 +64,11 @@ fn story_of(tokens: [Token]) -> Story {
   written = split_life_dates(tokens).0
   words = with_asides_opened(written)
 
-  // Only the dates' positions and order matter here, and those are the same in any year.
-  dates = find_dates(written, distant_future)
+  dates = locate_dates(written)
   name = find_name(written, dates) else Name { from: written.size, to: written.size }
   from = with_asides_opened(written[..name.from]).size
   Story {
-    dates: find_dates(words, distant_future),
+    dates: locate_dates(words),
     name: Name { from, to: from + name.to - name.from },
     first_year: dates.first()?.years.last,
     words,

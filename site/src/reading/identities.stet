@@ -9,7 +9,7 @@ import ./suffixes { is_suffix }
 import ./surnames { bare, surname_of }
 import ./ties { is_only_tie }
 import ./tokens { Token }
-import ./vocabulary { sense_at }
+import ./vocabulary { is_possessive, is_verb_at }
 
 pub type Identity {
   // The given names or initials, and then the surname.
@@ -112,7 +112,7 @@ fn is_company_form(word: Token) -> Bool {
 // Goes past a tie or a place, as in "his son Karl Roth" and "Paris, Galerie Morel".
 fn start_of_own_name(name: [Token]) -> Int {
   if name.find_where(word => word.text == ",") is some(comma) { return comma + 1 }
-  if name[0].text is not "his" | "her" | "their" { return 0 }
+  if not is_possessive(name[0].text) { return 0 }
   1 + (name[1..].find_where(word => word.is_capitalized) else name.size - 1)
 }
 
@@ -128,7 +128,7 @@ fn words_after_name(parts: Parts) -> List<Token> {
   (tokens, from) = (parts.tokens, parts.name.to)
   for at in from..tokens.size {
     is_about_work = is_dated(parts.dates, at)
-      or (sense_at(tokens, at)?.is_verb() else false)
+      or is_verb_at(tokens, at)
       or tokens[at].text is "to" | "from" | "by" | "until" | "who"
     if is_about_work { return tokens[from..at] }
   }

@@ -1,10 +1,10 @@
 // Finds a holder whose name comes ahead of the custody's words, as in "Kunsthaus Zürich, on loan".
 import ./dates { DatePhrase, is_dated }
-import ./departures { Parties, find_departures }
+import ./departures { find_departures, no_parties }
 import ./names { Name, find_name }
 import ./naming { is_definite }
 import ./tokens { Token, text_at }
-import ./vocabulary { sense_at }
+import ./vocabulary { is_transfer_at }
 
 // The holder's own words begin at `from`.
 pub data LeadingHolder { from: Int, name: Name }
@@ -53,11 +53,12 @@ const handing_verbs: List<Text> = ["given", "transferred", "passed", "received",
 // Whoever bought or lost the work is an owner, even in "Roth, purchased 1920, on loan 1935".
 fn only_holds(tokens: [Token], dates: [DatePhrase], holder: LeadingHolder) -> Bool {
   for at in holder.from..tokens.size {
-    is_transfer = sense_at(tokens, at)?.is_transfer() else false
     is_in_name = holder.name.from <= at < holder.name.to
-    if is_transfer and not is_in_name and not handing_verbs.has(tokens[at].text) { return false }
+    if is_transfer_at(tokens, at) and not is_in_name and not handing_verbs.has(tokens[at].text) {
+      return false
+    }
   }
 
-  departures = find_departures(tokens, dates, holder.from, Parties { owner: [], previous: [] })
+  departures = find_departures(tokens, dates, holder.from, no_parties)
   departures.all(departure => departure.cause == :handover and departure.to == holder.name.to)
 }

@@ -1,13 +1,12 @@
 // Tells letters that close an entry, as in "Santa Fe, N.M.", from initials that lead into a name.
 // The tokens begin where the entry does, and `at` is the position of a period.
-import ../rules/years { distant_future }
-import ./dates { find_dates, is_dated }
+import ./dates { is_dated, locate_dates }
 import ./names { is_lead_in }
 import ./owner_words { kind_of }
 import ./places { state_codes }
 import ./suffixes { long_degrees }
 import ./tokens { Token, is_capitalized_at, text_at }
-import ./vocabulary { sense_at }
+import ./vocabulary { is_possessive, sense_at }
 
 // After one name, other letters are middle initials, as in "George H.W. Bush".
 pub const company_forms: List<Text> = [
@@ -100,7 +99,7 @@ fn announces_name(words: [Token]) -> Bool {
   if text_at(words, words.size - 1) != "," { return false }
   if sense_at(words, words.size - 2) == :auction { return true }
   for word in reverse words[..words.size - 1] {
-    if word.text is "his" | "her" | "their" { return true }
+    if is_possessive(word.text) { return true }
     if word.is_capitalized or word.text == "," { return false }
     if kind_of(word) == :person { return true }
   }
@@ -109,8 +108,7 @@ fn announces_name(words: [Token]) -> Bool {
 }
 
 fn mentions_anyone(words: [Token]) -> Bool {
-  // Only the dates' positions matter here, and those are the same in any year.
-  dates = find_dates(words, distant_future)
+  dates = locate_dates(words)
   for at in 0..words.size {
     if not is_dated(dates, at) and not is_lead_in(words, at) { return true }
   }

@@ -1,7 +1,6 @@
 // Takes life dates out of a clause, so that nothing that's read from it can depend on them.
 import ../rules/entry { Span }
-import ../rules/years { distant_future }
-import ./dates { DatePhrase, find_dates }
+import ./dates { DatePhrase, locate_dates }
 import ./name_ends { Bearer, name_ends }
 import ./names { Name, find_name }
 import ./shared_ranges { SharedRange, shared_range_at, years_of_getting }
@@ -15,8 +14,7 @@ pub data Life { words: Span, bearer: Bearer }
 pub fn split_life_dates(tokens: [Token]) -> (List<Token>, List<Life>) {
   if not tokens.any(token => token.text == "(" or token.kind == :aside) { return (tokens, []) }
 
-  // Only the dates' positions and cues matter here, and those are the same in any year.
-  dates = find_dates(tokens, distant_future)
+  dates = locate_dates(tokens)
   name = find_name(tokens, dates) else Name { from: tokens.size, to: tokens.size }
   ends = name_ends(tokens, dates, name)
   var shared = Map<Int, SharedRange>()
@@ -77,7 +75,7 @@ pub fn life_dates_at(tokens: [Token], at: Int, follows_owner: Bool) -> (Span, In
 }
 
 fn are_life_dates(words: [Token]) -> Bool {
-  dates = find_dates(words, distant_future)
+  dates = locate_dates(words)
   if dates.is_empty() or senses_in(words).any(sense => sense.is_verb()) { return false }
   is_lifespan(words, dates) or are_birth_and_death(words, dates)
 }
@@ -104,7 +102,7 @@ fn is_lifespan(words: [Token], dates: [DatePhrase]) -> Bool {
 // As in "Berlin 1902–1980 New York" and "Berlin, 1902 – New York, 1980". Before the owner's name,
 // those could be a dealer's words.
 fn has_place_at_each_end(words: [Token]) -> Bool {
-  [birth, death] = find_dates(words, distant_future) else return false
+  [birth, death] = locate_dates(words) else return false
   if birth.is_directed() or not is_place_name(words[..birth.from]) { return false }
   if death.ends_range { return is_place_name(words[death.to..]) }
   text_at(words, birth.to) == "-"

@@ -7,6 +7,7 @@ import ./loss_words {
 import ./names { is_lead_in }
 import ./seizures { end_of_event, is_seizure_at }
 import ./tokens { Token, text_at }
+import ./vocabulary { is_possessive }
 
 // The words are the tokens `from..to`.
 pub data LookBack { from: Int, to: Int }
@@ -32,10 +33,10 @@ pub fn start_of_look_back(tokens: [Token], at: Int) -> Int? {
   // As in "the seizure of his firm", "the loss of a son" and "having lost it".
   next = text_at(tokens, at + 1)
   is_other = if next == "of" {
-    is_possessive(tokens, at + 2)
+    is_possessive(text_at(tokens, at + 2))
       or (is_plain_loss and not is_work_at(tokens, after_article(tokens, at + 2)))
   } else {
-    next is "it" | "the" or is_possessive(tokens, at + 1)
+    next is "it" | "the" or is_possessive(text_at(tokens, at + 1))
   }
 
   if is_other { return none }
@@ -58,16 +59,12 @@ fn opens_verb(word: Str) -> Bool {
   word is "after" | "following" | "having" | "previously" | "formerly"
 }
 
-fn is_possessive(tokens: [Token], at: Int) -> Bool {
-  text_at(tokens, at) is "his" | "her" | "their"
-}
-
 // A few words may describe the noun, as in "after its wartime Nazi seizure".
 fn opening_of_noun(tokens: [Token], noun: Int) -> Int? {
   for at in reverse max(noun - 4, 0)..noun {
     if tokens[at].text is "after" | "following" { return at }
     is_link = is_lead_in(tokens, at) or loose_cue_at(tokens, at) is not none
-    if is_link or is_possessive(tokens, at) { break }
+    if is_link or is_possessive(text_at(tokens, at)) { break }
   }
 
   none

@@ -1,7 +1,7 @@
 // Tells words which say that the work was lost from the same words about something else.
 import ./dates { DatePhrase, is_dated }
 import ./tokens { Token, has_phrase_at, text_at }
-import ./vocabulary { sense_at }
+import ./vocabulary { is_denial, is_doubt_at }
 
 const phrases: List<Text> = [
   "lost", "missing", "untraced", "unlocated", "unaccounted", "disappeared", "vanished", "destroyed",
@@ -30,7 +30,7 @@ pub fn is_loss_at(tokens: [Token], dates: [DatePhrase], at: Int, floor: Int) -> 
   if tokens[at].text == "lost"
       and has_object
       and is_work_at(tokens, after_article(tokens, at + 1)) {
-    return text_at(tokens, at - 1) is not "not" | "never"
+    return not is_denial(text_at(tokens, at - 1))
   }
 
   var is_same_subject = true
@@ -48,7 +48,7 @@ pub fn is_loss_at(tokens: [Token], dates: [DatePhrase], at: Int, floor: Int) -> 
 pub fn start_of_never_back(tokens: [Token], at: Int) -> Int? {
   if tokens[at].text is not "recovered" | "returned" | "restituted" | "repatriated" { return none }
   from = if text_at(tokens, at - 1) is "been" | "yet" | "again" { at - 2 } else { at - 1 }
-  is_denied = text_at(tokens, from) is "never" | "not" and text_at(tokens, at + 1) != "until"
+  is_denied = is_denial(text_at(tokens, from)) and text_at(tokens, at + 1) != "until"
   if is_denied and not follows_paperwork(tokens, from) { from } else { none }
 }
 
@@ -70,7 +70,7 @@ const before_losses: List<Text> = afterward + [
 ]
 
 pub fn leads_to_loss(tokens: [Token], at: Int) -> Bool {
-  before_losses.has(tokens[at].text) or (sense_at(tokens, at)?.is_doubt() else false)
+  before_losses.has(tokens[at].text) or is_doubt_at(tokens, at)
 }
 
 // The marks of "long-lost" and "invoice: missing" don't, but that of "with invoice – lost" does.

@@ -1,13 +1,12 @@
 // Finds who a clause is about, among words such as "purchased 1931 from Roth by".
-import ../rules/years { distant_future }
 import ./context { is_agent }
 import ./cues { loose_cue_at }
-import ./dates { DatePhrase, find_dates, is_dated }
+import ./dates { DatePhrase, is_dated, locate_dates }
 import ./loss_words { after_lead_to_loss, is_loss_word_at }
 import ./naming { is_anonymous, is_circumstance, is_place }
 import ./owner_words { is_kin, kind_of }
 import ./tokens { Token, has_phrase_at, is_capitalized_at, text_at }
-import ./vocabulary { Sense, sense_at, senses_in }
+import ./vocabulary { Sense, is_possessive, sense_at, senses_in }
 
 // The name covers the tokens `from..to`.
 pub data Name { from: Int, to: Int }
@@ -51,13 +50,12 @@ pub fn find_name(tokens: [Token], dates: [DatePhrase], from: Int = 0) -> Name? {
 pub fn without_givers_pronoun(tokens: [Token]) -> List<Token> {
   if not tokens.any(is_gift) { return tokens }
 
-  // Only the dates' positions matter here, and those are the same in any year.
-  dates = find_dates(tokens, distant_future)
+  dates = locate_dates(tokens)
   at = find_name(tokens, dates)?.from else return tokens
   gift = at + (tokens[at..].find_where(is_gift) else return tokens)
 
   // As in "his partial gift", but not "his widow's gift".
-  is_givers = tokens[at].text is "his" | "her" | "their"
+  is_givers = is_possessive(tokens[at].text)
     and tokens[at + 1..gift].all(word => kind_of(word) == :plain and not is_kin(word))
   if not is_givers { return tokens }
   for link in gift + 1..tokens.size - 1 {
@@ -182,8 +180,7 @@ fn ends_name(tokens: [Token], at: Int) -> Bool {
 // "His son", "sale", "private collection" and "Paris" say little without the words after the comma.
 fn is_incomplete(name: [Token]) -> Bool {
   if name.any(token => token.text == ",") { return false }
-  is_relative =
-    name[0].text is "his" | "her" | "their" and not name[1..].any(token => token.is_capitalized)
+  is_relative = is_possessive(name[0].text) and not name[1..].any(token => token.is_capitalized)
   senses = senses_in(name)
   is_withheld = senses.any(sense => sense == :privacy or sense.hides_owner()) and is_anonymous(name)
   is_relative or is_withheld or senses.has(:auction) or is_place(name)

@@ -22,7 +22,7 @@ import ./statements { Outcome, Parts, keeps_by_rule, owes_nothing_to_by, read_da
 import ./suffixes { is_suffix }
 import ./ties { is_bare_lot, is_go_between, is_only_tie, is_tied }
 import ./tokens { Token, is_capitalized_at, span_of, text_at }
-import ./vocabulary { is_auction_house_at, sense_at, senses_in }
+import ./vocabulary { is_auction_house_at, is_doubt_at, sense_at, senses_in }
 
 // `asides` are the words that say nothing about ownership, such as life dates.
 pub data Owner {
@@ -344,7 +344,7 @@ fn doubts_owner(parts: Parts, at: Int) -> Bool {
       and text_at(tokens, at + 1) is "," | ")" | ""
   }
 
-  if not (sense_at(tokens, at)?.is_doubt() else false) { return false }
+  if not is_doubt_at(tokens, at) { return false }
   at < parts.name.to
     or text_at(tokens, at + 1) is "," | ")"
     or (parts.dates.last()?.from else 0) <= at

@@ -1,15 +1,14 @@
 // Tells a parenthesis that's about the entry's own owner from one that brings in another. Every
 // word in it has to be accounted for, since a dealer who's lost can give a false all-clear.
-import ../rules/years { distant_future }
 import ./agents { says_who_or_how }
 import ./context { is_manner }
 import ./custody_words { opens_custody }
-import ./dates { find_dates, is_dated }
+import ./dates { is_dated, locate_dates }
 import ./names { is_lead_in }
 import ./owner_words { kind_of }
 import ./suffixes { is_maiden }
 import ./tokens { Token, parenthesis_at, text_at }
-import ./vocabulary { Sense, sense_at }
+import ./vocabulary { Sense, is_possessive, sense_at }
 
 // Goes past any parentheses here that hold only the owner's dates, transfers, custodies or
 // stock numbers.
@@ -32,7 +31,7 @@ pub fn has_only_own_parentheses(tokens: [Token], at: Int) -> Bool {
 // As in "(art dealer, Paris)", "(with Knoedler)" and "(1950, Knoedler)".
 pub fn has_dealer_at(tokens: [Token], at: Int) -> Bool {
   inside = parenthesis_at(tokens, at) else return false
-  dates = find_dates(inside, distant_future)
+  dates = locate_dates(inside)
   var is_opening = true
   for position, word in inside {
     if word.text is "dealer" | "dealers" { return true }
@@ -49,8 +48,7 @@ pub fn has_dealer_at(tokens: [Token], at: Int) -> Bool {
 type Allowing = dates | party | number
 
 pub fn is_about_owner(words: [Token]) -> Bool {
-  // Only the dates' positions matter here, and those are the same in any year.
-  dates = find_dates(words, distant_future)
+  dates = locate_dates(words)
   var verb: Sense? = none, is_sale = false, allowing = Allowing.dates
   for at, word in words {
     if is_dated(dates, at) {
@@ -112,7 +110,7 @@ fn is_filler(words: [Token], at: Int) -> Bool {
     "a" | "b" | "d" | "n" => not words[at].is_capitalized
     _ if words[at].kind == :number => text_at(words, at - 1) == "-"
     "unknown" => text_at(words, at - 1) is "date" | "dates"
-    "collection" => text_at(words, at - 1) is "his" | "her" | "their"
+    "collection" => is_possessive(text_at(words, at - 1))
     else => is_lead_in(words, at) or date_words.has(words[at].text)
   }
 }

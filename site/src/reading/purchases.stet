@@ -1,15 +1,14 @@
 // Finds where a holder goes on to get the work, as in "on loan 1935–40, purchased 1940".
-import ../rules/years { distant_future }
 import ./context { is_agent, is_from_owner }
 import ./custody_words { end_of_party, is_auction_at, start_of_preamble }
-import ./dates { DatePhrase, find_dates, is_dated }
-import ./departures { Parties, find_departures }
+import ./dates { DatePhrase, is_dated, locate_dates }
+import ./departures { find_departures, no_parties }
 import ./holdings { Holding, blanked }
 import ./names { Name }
 import ./owner_words { kind_of }
 import ./same_party { is_same_party }
-import ./tokens { Token, has_phrase_at, text_at }
-import ./vocabulary { sense_at }
+import ./tokens { Token, has_phrase_at }
+import ./vocabulary { is_denial, is_transfer_at, is_verb_at, sense_at }
 
 // The words from the position `from` on are about the buyer, and are reworded as `words`.
 pub data Purchase { from: Int, buyer: List<Token>, words: List<Token> }
@@ -17,14 +16,13 @@ pub data Purchase { from: Int, buyer: List<Token>, words: List<Token> }
 // `tokens` follow the `latest` custody. If the entry is a custody's and not an owner's, `first` is
 // that custody. Otherwise only "who" or "which" can make a holder the buyer.
 pub fn find_purchase(tokens: [Token], latest: Holding, first: read Holding?) -> Purchase? {
-  // Only the dates' positions matter here, and those are the same in any year.
-  dates = find_dates(tokens, distant_future)
+  dates = locate_dates(tokens)
   verb = try first_transfer(tokens)
   from = tokens[..verb].find_last_where(token => token.text is "," | "(") else 0
   is_relative = tokens[from..verb].any(token => token.text is "who" | "which")
     or has_phrase_at(tokens, verb - 2, "by whom")
   if not is_relative and first is none { return none }
-  if tokens[from..verb].any(token => token.text is "not" | "never") or is_from_owner(tokens, verb) {
+  if tokens[from..verb].any(token => is_denial(token.text)) or is_from_owner(tokens, verb) {
     return none
   }
 
@@ -37,14 +35,14 @@ pub fn find_purchase(tokens: [Token], latest: Holding, first: read Holding?) -> 
   words = try as_acquisition(tokens, dates, verb, buyer)
 
   // "Thence by descent" is about the owner's heirs, and a loss comes between the two.
-  departures = find_departures(tokens[..verb + 1], dates, 0, Parties { owner: [], previous: [] })
+  departures = find_departures(tokens[..verb + 1], dates, 0, no_parties)
   if departures.is_empty() { Purchase { from, buyer, words: words[from..] } } else { none }
 }
 
 fn first_transfer(tokens: [Token]) -> Int? {
   for at in 0..tokens.size {
     if is_auction_at(tokens, at) { break }
-    if sense_at(tokens, at)?.is_transfer() else false { return at }
+    if is_transfer_at(tokens, at) { return at }
   }
 
   none
@@ -80,7 +78,7 @@ fn as_acquisition(
 // Whoever this word brings in after the verb, and before the next one.
 fn party_after(tokens: [Token], dates: [DatePhrase], verb: Int, word: Str) -> Name? {
   for at in verb + 1..tokens.size - 1 {
-    if sense_at(tokens, at)?.is_verb() else false { break }
+    if is_verb_at(tokens, at) { break }
     if tokens[at].text == word
         and not is_dated(dates, at)
         and (word == "to" or is_agent(tokens, at + 1)) {

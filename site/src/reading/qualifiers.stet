@@ -3,7 +3,7 @@
 import ./cues { loosens_date }
 import ./dates { is_ending }
 import ./tokens { Token, parenthesis_at, phrase_of, span_of, tokenize }
-import ./vocabulary { sense_at }
+import ./vocabulary { is_doubt_at }
 
 // Each word that's freed has the span of the whole bracket.
 pub fn with_qualifiers_freed(tokens: [Token]) -> List<Token> {
@@ -23,7 +23,7 @@ fn qualifier_at(tokens: [Token], at: Int) -> (List<Token>, Int)? {
   if tokens[at].kind == :aside {
     text = tokens[at].text
     words = tokenize(text[1..text.size - 1])
-    is_hedge = words.size == 1 and (sense_at(words, 0)?.is_doubt() else false)
+    is_hedge = words.size == 1 and is_doubt_at(words, 0)
     return if is_hedge or qualifies_date(words) { (words, at + 1) } else { none }
   }
 

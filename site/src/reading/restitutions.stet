@@ -1,11 +1,10 @@
 // What's restituted or recovered had been lost. Finds the words that say so, where no earlier ones
 // have told of that loss, and who got the work by them.
 import ../rules/entry { Span }
-import ../rules/years { distant_future }
 import ./buyers { name_in, recipient_of }
 import ./clauses { Clause }
 import ./context { is_from_owner, role_of_verb }
-import ./dates { DatePhrase, find_dates }
+import ./dates { DatePhrase, locate_dates }
 import ./look_backs { start_of_look_back }
 import ./loss_words { follows_paperwork, is_loss_at, start_of_never_back }
 import ./names { Name, find_name }
@@ -15,6 +14,7 @@ import ./remark { Remark }
 import ./same_party { is_same_party }
 import ./seizures { tells_of_seizure }
 import ./tokens { Token, has_phrase_at, text_at, with_asides_opened }
+import ./vocabulary { is_denial }
 
 fn is_restitution(word: Token) -> Bool {
   word.text is "restituted" | "restitution" | "repatriated" | "repatriation"
@@ -38,8 +38,7 @@ pub fn find_unexplained(clauses: [Clause]) -> List<Token> {
   for clause in clauses {
     words = with_asides_opened(clause.tokens)
 
-    // Only the dates' positions matter here, and those are the same in any year.
-    dates = find_dates(words, distant_future)
+    dates = locate_dates(words)
     for at, word in words {
       if tells_of_loss(words, dates, at) { return found }
       if not is_regaining(word) or is_other_matter(words, at) { continue }
@@ -60,7 +59,7 @@ fn tells_of_loss(words: [Token], dates: [DatePhrase], at: Int) -> Bool {
 
 // As in "invoice recovered" and "invoice never recovered".
 fn is_other_matter(words: [Token], at: Int) -> Bool {
-  follows_paperwork(words, if text_at(words, at - 1) is "never" | "not" { at - 1 } else { at })
+  follows_paperwork(words, if is_denial(text_at(words, at - 1)) { at - 1 } else { at })
 }
 
 // Whether the word here, which follows an owner's name, says how that owner got the work.
@@ -91,10 +90,10 @@ fn recipient_in(words: [Token], dates: [DatePhrase], at: Int) -> List<Token>? {
 // "Adler, restituted to Roth; Roth".
 pub fn handed_back(entry: [Token], next_entry: [Token], unexplained: Set<Span>) -> Span? {
   if not entry.any(token => unexplained.has(token.span)) { return none }
-  name = try find_name(entry, find_dates(entry, distant_future))
+  name = try find_name(entry, locate_dates(entry))
   words = with_asides_opened(entry[name.to..])
   at = try words.find_last_where(word => is_regaining(word) and unexplained.has(word.span))
-  is_handed = match recipient_in(words, find_dates(words, distant_future), at) {
+  is_handed = match recipient_in(words, locate_dates(words), at) {
     some(party) => is_same_party(party, name_in(next_entry))
     none => is_from_owner(words, at)
   }

@@ -1,26 +1,24 @@
 // Finds the "returned" that brings a work back to an entry's owner, and rewords the entry so that
 // it reads as "returned to Roth" does.
 import ../rules/entry { Span }
-import ../rules/years { distant_future }
 import ./context { role_of_verb }
-import ./dates { DatePhrase, find_dates, is_dated }
-import ./departures { Parties, find_departures }
+import ./dates { DatePhrase, is_dated, locate_dates }
+import ./departures { find_departures, no_parties }
 import ./holdings { blanked, comma_at }
 import ./names { find_name, is_lead_in }
 import ./naming { is_circumstance }
 import ./tokens { Token, text_at }
-import ./vocabulary { sense_at }
+import ./vocabulary { is_denial, is_transfer_at, sense_at }
 
 // `verb` is the place of that word, if the entry has it. If it's bare, the name isn't the
 // paragraph's.
 pub data Reworded { tokens: List<Token>, verb: Span? = none, is_bare: Bool = false }
 
 pub fn reword_return(tokens: [Token]) -> Reworded {
-  // Only the dates' positions matter here, and those are the same in any year.
-  dates = find_dates(tokens, distant_future)
+  dates = locate_dates(tokens)
   as_written = Reworded { tokens }
   at = tokens.find_where(token => token.text == "returned") else return as_written
-  if tokens[..at].any(token => token.text is "not" | "never") { return as_written }
+  if tokens[..at].any(token => is_denial(token.text)) { return as_written }
   before = List.filled_by(at, position => position).filter(it => not is_dated(dates, it))
   var words: List<Token> = tokens
   if before.all(it => is_filler(tokens, it)) {
@@ -50,10 +48,6 @@ pub fn is_filler(tokens: [Token], at: Int) -> Bool {
   (is_lead_in(tokens, at) and not is_transfer_at(tokens, at)) or paddings.has(tokens[at].text)
 }
 
-pub fn is_transfer_at(tokens: [Token], at: Int) -> Bool {
-  sense_at(tokens, at)?.is_transfer() else false
-}
-
 // Whether the word tells of something more that befell the work. "Returned from loan" doesn't.
 pub fn is_event_at(tokens: [Token], at: Int) -> Bool {
   sense_at(tokens, at) is some(sense)
@@ -63,9 +57,8 @@ pub fn is_event_at(tokens: [Token], at: Int) -> Bool {
 
 // Whether the words name nobody for the work to go to, before they turn to what happened next.
 fn is_bare(tokens: [Token], dates: [DatePhrase], verb: Int) -> Bool {
-  nobody = Parties { owner: [], previous: [] }
   loss =
-    find_departures(tokens, dates, verb + 1, nobody).first_where(it => it.cause == :loss)?.words
+    find_departures(tokens, dates, verb + 1, no_parties).first_where(it => it.cause == :loss)?.words
   var end = verb + 1
   while end < tokens.size and not is_event_at(tokens, end) and loss?.from != tokens[end].span.from {
     if tokens[end].text == "to" and not is_dated(dates, end) { return false }

@@ -9,12 +9,12 @@ import ./identities { Identity, identity_of }
 import ./life_dates { split_life_dates }
 import ./names { Name, end_of_name }
 import ./owner { has_doubt, parts_of }
-import ./return_words { Reworded, is_event_at, is_filler, is_transfer_at, reword_return }
+import ./return_words { Reworded, is_event_at, is_filler, reword_return }
 import ./seizures { is_seizure_at }
 import ./statements { Parts, read_dates }
 import ./ties { is_name_added }
 import ./tokens { Token, span_of }
-import ./vocabulary { sense_at }
+import ./vocabulary { is_transfer_at, sense_at }
 
 pub data Return {
   // The entry's words, which may have been reworded.

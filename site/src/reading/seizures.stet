@@ -7,12 +7,12 @@ import ./names { end_of_name }
 import ./owner_words { kind_of }
 import ./surnames { known_by }
 import ./tokens { Token, has_phrase_at, span_of, text_at }
-import ./vocabulary { sense_at }
+import ./vocabulary { is_doubt_at, is_possessive, sense_at }
 
 // As in "looted" and "taken by the Gestapo", but not "taken by his son to New York".
 pub fn is_seizure_at(tokens: [Token], at: Int) -> Bool {
   if not has_phrase_at(tokens, at, "taken by") { return sense_at(tokens, at) == :seizing }
-  is_agent(tokens, at + 2) and text_at(tokens, at + 2) is not "his" | "her" | "their"
+  is_agent(tokens, at + 2) and not is_possessive(text_at(tokens, at + 2))
 }
 
 // `verb` is the position of the latest verb before this one.
@@ -118,9 +118,7 @@ fn date_of(phrase: [Token], dates: [DatePhrase], from: Int, has_taker: Bool) -> 
   var follows_comma = false
   for at in from..date.from {
     if loose_cue_at(phrase, at) is some((:until, _)) { return none }
-    is_detail = phrase[at].kind != :word
-      or kind_of(phrase[at]) == :place
-      or (sense_at(phrase, at)?.is_doubt() else false)
+    is_detail = phrase[at].kind != :word or kind_of(phrase[at]) == :place or is_doubt_at(phrase, at)
     if follows_comma and not is_detail and not has_taker { return none }
     if phrase[at].text is "," | "(" { follows_comma = true }
   }

@@ -2,8 +2,8 @@
 // rest of the entry can show that it's life dates, and not years of ownership.
 import ../rules/entry { Span }
 import ../rules/years { Year, distant_future, distant_past }
-import ./dates { DatePhrase, find_dates, is_dated }
-import ./departures { Parties, find_departures }
+import ./dates { DatePhrase, is_dated, locate_dates }
+import ./departures { find_departures, no_parties }
 import ./owner { parts_of }
 import ./statements { Parts, read_dates }
 import ./tokens { Token, is_capitalized_at, parenthesis_at, span_of, text_at }
@@ -17,7 +17,7 @@ pub fn SharedRange.surrounds(self, year: Year) -> Bool { @first < year <= @last 
 // The first range in the parenthesis that opens here. It may have no end, as in "1902–".
 pub fn shared_range_at(tokens: [Token], open: Int) -> SharedRange? {
   inside = try parenthesis_at(tokens, open)
-  dates = find_dates(inside, distant_future)
+  dates = locate_dates(inside)
   at = try dates.find_where(
     date => text_at(inside, date.to) == "-"
       or (text_at(inside, date.to) == "to" and is_dated(dates, date.to) and not date.is_directed())
@@ -53,7 +53,7 @@ fn bears_on_ownership(words: [Token], dates: [DatePhrase]) -> Bool {
     if is_doubt or (word.text == "?" and not is_dated(dates, at)) { return true }
   }
 
-  not find_departures(words, dates, 0, Parties { owner: [], previous: [] }).is_empty()
+  not find_departures(words, dates, 0, no_parties).is_empty()
 }
 
 // The year of each purchase and each "by" that the entry gives its owner. A date that only

@@ -10,7 +10,7 @@ import ./digressions { find_digressions }
 import ./interpret { could_set, meaning_of }
 import ./names { Name }
 import ./tokens { Token, is_capitalized_at, span_of }
-import ./vocabulary { sense_at }
+import ./vocabulary { is_doubt_at, is_transfer_at }
 
 pub type Outcome = stated(Statement) | life_date(Span) | unread(Span)
 
@@ -161,9 +161,7 @@ pub fn Parts.year_of_loss(self) -> Year? {
   @dates.get(@dates.partition_point(other => other.from < departure.to))?.years.last
 }
 
-fn Parts.follows_verb(self, date: DatePhrase) -> Bool {
-  sense_at(@tokens, date.from - 1)?.is_transfer() else false
-}
+fn Parts.follows_verb(self, date: DatePhrase) -> Bool { is_transfer_at(@tokens, date.from - 1) }
 
 // As in "d. 1942". A parenthesis that holds only life dates has been taken out by now.
 fn is_life_date(date: DatePhrase) -> Bool {
@@ -187,8 +185,7 @@ fn Parts.is_stray(self, at: Int, is_first: Bool, context: Context) -> Bool {
   date = @dates[at]
   if date.from < @name.to { return false }
   if @tokens.get(date.to) is some(next) and next.kind == :word {
-    is_verb = sense_at(@tokens, date.to)?.is_transfer() else false
-    if not is_verb and not words_after_dates.has(next.text) { return true }
+    if not is_transfer_at(@tokens, date.to) and not words_after_dates.has(next.text) { return true }
   }
 
   if context.role != :unstated { return false }
@@ -200,8 +197,10 @@ fn is_prose(words: [Token]) -> Bool {
   var plain_count = 0
   for at in reverse 0..words.size {
     if words[at].text is "," | "(" { break }
-    is_doubt = sense_at(words, at)?.is_doubt() else false
-    if words[at].kind != :word or is_capitalized_at(words, at) or is_doubt { continue }
+    if words[at].kind != :word or is_capitalized_at(words, at) or is_doubt_at(words, at) {
+      continue
+    }
+
     plain_count += if at == words.size - 1 { 2 } else { 1 }
   }
 

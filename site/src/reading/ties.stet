@@ -6,7 +6,7 @@ import ./owner_words { is_kin, kind_of }
 import ./statements { Parts }
 import ./suffixes { is_suffix }
 import ./tokens { Token, parenthesis_at, text_at }
-import ./vocabulary { senses_in }
+import ./vocabulary { is_possessive, senses_in }
 
 const pointers: List<Text> = ["his", "her", "their", "whose", "same", "above", "latter", "latter's"]
 
@@ -35,7 +35,7 @@ pub fn is_tied(parts: Parts) -> Bool {
 }
 
 fn is_relative_at(parts: Parts, at: Int) -> Bool {
-  text_at(parts.tokens, at) is "his" | "her" | "their"
+  is_possessive(text_at(parts.tokens, at))
     and parts.tokens[at..end_of_name(parts.tokens, parts.dates, at)].any(is_kin)
 }
 

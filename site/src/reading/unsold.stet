@@ -1,13 +1,13 @@
 // Finds the auction that words such as "bought in" are about.
 import ./custody_words { Opening, end_of_party, is_auction_at, start_of_custody, start_of_preamble }
 import ./dates { DatePhrase, is_dated }
-import ./departures { Parties, find_departures }
+import ./departures { find_departures, no_parties }
 import ./leading_holders { LeadingHolder, leading_holder }
 import ./names { Name, find_name, is_lead_in }
 import ./naming { is_definite }
 import ./ties { is_dealers_word }
 import ./tokens { Token, is_capitalized_at, text_at }
-import ./vocabulary { is_auction_house_at, sense_at }
+import ./vocabulary { is_auction_house_at, is_transfer_at, sense_at }
 
 // The words are the tokens `from..to`, and those before `floor` are another custody's.
 pub fn unsold_at(tokens: [Token], dates: [DatePhrase], from: Int, to: Int, floor: Int) -> Opening? {
@@ -22,10 +22,7 @@ pub fn unsold_at(tokens: [Token], dates: [DatePhrase], from: Int, to: Int, floor
       else house_of_lot(tokens, dates, from, floor))
   }
 
-  if not find_departures(before, dates, house.from, Parties { owner: [], previous: [] })
-      .is_empty() {
-    return none
-  }
+  if not find_departures(before, dates, house.from, no_parties).is_empty() { return none }
 
   var marks = List<Int>()
   for at in house.from..min(max(to, house.name.to + 2), tokens.size) {
@@ -65,7 +62,7 @@ fn names_auction(tokens: [Token], at: Int) -> Bool {
 }
 
 fn is_other_transfer(tokens: [Token], at: Int) -> Bool {
-  (sense_at(tokens, at)?.is_transfer() else false) and tokens[at].text != "consigned"
+  is_transfer_at(tokens, at) and tokens[at].text != "consigned"
 }
 
 // The last auction in these words, unless the work was bought there or has passed on since.

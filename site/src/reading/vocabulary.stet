@@ -61,3 +61,15 @@ pub fn Sense.is_verb(self) -> Bool { @is_transfer() or self == :sighting }
 pub fn Sense.hides_owner(self) -> Bool { self is :secrecy | :absence | :ignorance | :caveat }
 
 pub fn Sense.is_doubt(self) -> Bool { self is :hedge | :hearsay }
+
+pub fn is_transfer_at(tokens: [Token], at: Int) -> Bool {
+  sense_at(tokens, at)?.is_transfer() else false
+}
+
+pub fn is_verb_at(tokens: [Token], at: Int) -> Bool { sense_at(tokens, at)?.is_verb() else false }
+
+pub fn is_doubt_at(tokens: [Token], at: Int) -> Bool { sense_at(tokens, at)?.is_doubt() else false }
+
+pub fn is_possessive(word: Str) -> Bool { word is "his" | "her" | "their" }
+
+pub fn is_denial(word: Str) -> Bool { word is "not" | "never" }
