@@ -54,7 +54,7 @@ pub fn recipient_of(tokens: [Token], dates: [DatePhrase], verb: Int, word: Str) 
   var to = verb + 1
   while to < tokens.size and not is_verb_at(tokens, to) { to += 1 }
   transfer = Transfer { tokens: tokens[..to], dates, from: verb, verb }
-  party = transfer.party_after(try transfer.link(word))
+  party = transfer.party_at_link(try transfer.link(word))
   if is_same_party(party, []) { none } else { party }
 }
 
@@ -80,7 +80,7 @@ fn Transfer.date(self) -> DatePhrase? {
 // It's none where the verb is rightly read by itself.
 fn Transfer.role(self, names: Neighbors, is_person: Bool) -> Role? {
   sense = try sense_at(@tokens, @verb)
-  if sense is not :getting | :inheriting | :giving or @follows(["not", "never"]) { return none }
+  if sense is not :getting | :inheriting | :giving or @comes_after(["not", "never"]) { return none }
   if sense != :giving and is_from_owner(@tokens, @verb) { return Role.lost }
   if @role_by_recipient(if sense == :getting { "by" } else { "to" }, names) is some(role) {
     return role
@@ -88,21 +88,21 @@ fn Transfer.role(self, names: Neighbors, is_person: Bool) -> Role? {
 
   if sense != :getting { return none }
   if (@link("from") else @link("at") else @leading_from()) is some(link) {
-    role = @role_by_source(@party_after(link), names, is_person)
+    role = @role_by_source(@party_at_link(link), names, is_person)
     if role is not none or @tokens[link].text == "from" { return role }
   }
 
   // As in "where acquired" and "from whom he bought it", but not "where he bought it".
-  is_either = if @follows(["he", "she", "they"]) {
-    @follows(["whom", "whose"])
+  is_either = if @comes_after(["he", "she", "they"]) {
+    @comes_after(["whom", "whose"])
   } else {
-    @follows(["where"]) and not @tokens[@verb..].any(is_pronoun)
+    @comes_after(["where"]) and not @tokens[@verb..].any(is_pronoun)
   }
 
   if is_either { Role.sighted } else { none }
 }
 
-fn Transfer.follows(self, words: [Text]) -> Bool {
+fn Transfer.comes_after(self, words: [Text]) -> Bool {
   @tokens[@from..@verb].any(token => words.has(token.text))
 }
 
@@ -131,14 +131,14 @@ fn Transfer.leading_from(self) -> Int? {
   @from + try @tokens[@from..@verb].find_last_where(word => word.text == "from")
 }
 
-fn Transfer.party_after(self, link: Int) -> List<Token> {
+fn Transfer.party_at_link(self, link: Int) -> List<Token> {
   from = if @tokens[link + 1].text == "(" and link + 2 < @tokens.size { link + 2 } else { link + 1 }
   @tokens[from..end_of_name(@tokens, @dates, from)]
 }
 
 fn Transfer.role_by_recipient(self, word: Str, names: Neighbors) -> Role? {
   link = try @link(word)
-  party = @party_after(link)
+  party = @party_at_link(link)
 
   // As in "by Agnew's for him".
   if party[1..].any(is_pronoun) { return none }

@@ -2,7 +2,7 @@
 import ../rules/entry { Link, Span }
 import ./abbreviations { period_at }
 import ./agents { without_manners }
-import ./inner_marks { is_ending }
+import ./inner_marks { could_end_entry }
 import ./life_dates { split_life_dates }
 import ./names { without_givers_pronoun }
 import ./owner_words { kind_of }
@@ -75,7 +75,7 @@ fn precedes_life_dates(tokens: [Token], period: Int) -> Bool {
   if could_be_dealer or tokens[..period].any(token => token.text == "(") { return false }
 
   var end = after
-  while end < tokens.size and not is_ending(tokens, end) { end += 1 }
+  while end < tokens.size and not could_end_entry(tokens, end) { end += 1 }
   parenthesis = span_of(tokens[period + 1..after])
   split_life_dates(tokens[..end]).1.any(life => parenthesis.covers(life.words))
 }

@@ -179,7 +179,8 @@ const endings: List<(Text, Cue)> = [
   ("at least", :at_least),
 ]
 
-pub fn is_ending(phrase: Str) -> Bool { endings.any(ending => ending.0 == phrase) }
+// Whether the phrase can follow a year and change its meaning, as "or later" can.
+pub fn is_trailing_cue(phrase: Str) -> Bool { endings.any(ending => ending.0 == phrase) }
 
 // Whether the word after an ending goes on to something else. In "1931 or before 1935" and "1931 at
 // least until 1950", those words belong to the next date.

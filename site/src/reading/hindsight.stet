@@ -105,11 +105,11 @@ fn Story.is_owners_loss(self, back: LookBack, is_first: Bool) -> Bool {
 fn Story.leads_on(self, back: LookBack, is_first: Bool) -> Bool {
   if text_at(@words, back.to) is "with" | "to" { return true }
   next = end_of_event(@words, back.to - 1)
-  is_apart = @end_of_phrase(back) <= next and not is_first
+  is_apart = @end_of_look_back_phrase(back) <= next and not is_first
   next < @words.size and not is_apart and role_of_verb(@words, next) != :gained
 }
 
-fn Story.end_of_phrase(self, back: LookBack) -> Int {
+fn Story.end_of_look_back_phrase(self, back: LookBack) -> Int {
   back.to
     + (@words[back.to..].find_where(word => word.text is "," | ")" | ";")
       else @words.size - back.to)
@@ -119,7 +119,7 @@ fn Story.end_of_phrase(self, back: LookBack) -> Int {
 fn Story.dates_of(self, back: LookBack) -> List<DatePhrase> {
   from = date_of_loss(@words, @dates, back.to) else return []
   at = @dates.partition_point(date => date.from < from)
-  end = @end_of_phrase(back)
+  end = @end_of_look_back_phrase(back)
   is_owners = text_at(@words, end) == ")" or @dates[at].is_directed()
   if end < from and is_owners { return [] }
   @dates[at..if @dates.get(at + 1)?.ends_range == true { at + 2 } else { at + 1 }]
@@ -128,7 +128,7 @@ fn Story.dates_of(self, back: LookBack) -> List<DatePhrase> {
 // The positions of the words that would be misread as the owner's: those that look back, their
 // date, and the "by" of a taker, which would pass for a date's.
 fn Story.positions_of(self, back: LookBack) -> List<Int> {
-  (dates, end) = (@dates_of(back), @end_of_phrase(back))
+  (dates, end) = (@dates_of(back), @end_of_look_back_phrase(back))
   var positions = List<Int>()
   for at in back.from..max(end, dates.last()?.to else end) {
     is_takers = at < end and @words[at].text == "by" and not is_dated(@dates, at)

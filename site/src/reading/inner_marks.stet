@@ -16,7 +16,7 @@ pub fn inner_marks(clause: Clause) -> List<InnerMark> {
     if token.text == ")" { depth -= 1 }
     if depth == 0 {
       start = at + 1
-    } else if is_ending(tokens[start..], at - start) and clause.link.mark() != token.span {
+    } else if could_end_entry(tokens[start..], at - start) and clause.link.mark() != token.span {
       positions.push(at)
       start = at + 1
     }
@@ -28,7 +28,7 @@ pub fn inner_marks(clause: Clause) -> List<InnerMark> {
   })
 }
 
-pub fn is_ending(tokens: [Token], at: Int) -> Bool {
+pub fn could_end_entry(tokens: [Token], at: Int) -> Bool {
   tokens[at].text == ";" or (tokens[at].text == "." and period_at(tokens, at) != :abbreviation)
 }
 

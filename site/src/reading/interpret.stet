@@ -21,17 +21,17 @@ pub fn meaning_of(date: DatePhrase, role: Role, is_auction: Bool) -> Meaning {
     could_set(date.years, years.first, years) and could_set(date.years, years.last, years)
   }
 
-  is_ending = date.has(:until) or role == :lost
+  is_parting = date.has(:until) or role == :lost
   is_gone_by = date.has(:by) and not date.has(:until)  // As in "sold by at least 1931".
-  if date.has(:still) or (is_ending and date.has(:at_least) and not is_gone_by) {
+  if date.has(:still) or (is_parting and date.has(:at_least) and not is_gone_by) {
     return :still_held(date.years)
   }
 
-  if date.has(:by) and is_ending { return :parted(Years.up_to(date.years.last)) }
+  if date.has(:by) and is_parting { return :parted(Years.up_to(date.years.last)) }
   if date.has(:by) or date.has(:at_least) { return :held_by(date.years) }
 
   years = open_ended(date) else date.years
-  if is_ending { return :parted(years) }
+  if is_parting { return :parted(years) }
   if is_auction { return :auctioned(years) }
 
   // With no verb, "in 1931" says where the work was, and not that it changed hands.

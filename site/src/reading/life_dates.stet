@@ -28,15 +28,15 @@ pub fn split_life_dates(tokens: [Token]) -> (List<Token>, List<Life>) {
 
   // An owner can't have got the work in a range's first year and again later in it.
   if not shared.is_empty() {
-    years = Set.of(years_of_getting(take_out(tokens, name, ends, shared).0))
+    years = Set.of(years_of_getting(split_at_lives(tokens, name, ends, shared).0))
     shared.retain((_, range) => years.any(year => range.surrounds(year)))
   }
 
-  take_out(tokens, name, ends, shared)
+  split_at_lives(tokens, name, ends, shared)
 }
 
 // Takes out the plain life dates, and these shared ranges.
-fn take_out(
+fn split_at_lives(
   tokens: [Token],
   name: Name,
   ends: Map<Int, Bearer>,

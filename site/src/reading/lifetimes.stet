@@ -34,11 +34,11 @@ fn lives_of(text: Str, owner: Owner) -> List<Life> {
   name = owner.entry.name
   lives = owner.lives.filter(life => name.to <= life.words.from)
   if not lives.is_empty() { return lives }
-  words = owner.asides.first_where(aside => follows(text, name, aside)) else return []
+  words = owner.asides.first_where(aside => is_straight_after(text, name, aside)) else return []
   [Life { words, bearer: :owner }]
 }
 
-fn follows(text: Str, name: Span, aside: Span) -> Bool {
+fn is_straight_after(text: Str, name: Span, aside: Span) -> Bool {
   name.to <= aside.from and as_typed(text[name.to..aside.from]).text.trim() is "" | "(" | ","
 }
 

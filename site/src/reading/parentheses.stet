@@ -72,7 +72,7 @@ pub fn is_about_owner(words: [Token]) -> Bool {
     } else if stock_words.has(word.text) {
       allowing = :number
     } else if not (fits(word, allowing)
-        or is_filler(words, at)
+        or brings_in_nobody(words, at)
         or (verb is not none and is_detail(word))) {
       return false
     }
@@ -105,7 +105,7 @@ const date_words: List<Text> = [
   "the", "death", "date", "dates", "undated", "as",
 ]
 
-fn is_filler(words: [Token], at: Int) -> Bool {
+fn brings_in_nobody(words: [Token], at: Int) -> Bool {
   match words[at].text {
     "a" | "b" | "d" | "n" => not words[at].is_capitalized
     _ if words[at].kind == :number => text_at(words, at - 1) == "-"

@@ -60,7 +60,7 @@ fn as_acquisition(
   is_gift = sense_at(tokens, verb) == :inheriting
     or tokens[verb].text is "given" | "donated" | "presented" | "bequeathed"
   var words: List<Token> = tokens
-  if party_after(tokens, dates, verb, if is_purchase { "by" } else { "to" }) is some(party) {
+  if party_in_transfer(tokens, dates, verb, if is_purchase { "by" } else { "to" }) is some(party) {
     if not is_holder(tokens[party.from..party.to], holder) { return none }
     words = blanked(words, List.filled_by(party.to - party.from + 1, at => party.from - 1 + at))
   } else if not is_purchase and not is_gift {
@@ -68,7 +68,7 @@ fn as_acquisition(
   }
 
   words[verb].text = "acquired"
-  if not is_purchase and party_after(tokens, dates, verb, "by") is some(giver) {
+  if not is_purchase and party_in_transfer(tokens, dates, verb, "by") is some(giver) {
     words[giver.from - 1].text = "from"
   }
 
@@ -76,7 +76,7 @@ fn as_acquisition(
 }
 
 // Whoever this word brings in after the verb, and before the next one.
-fn party_after(tokens: [Token], dates: [DatePhrase], verb: Int, word: Str) -> Name? {
+fn party_in_transfer(tokens: [Token], dates: [DatePhrase], verb: Int, word: Str) -> Name? {
   for at in verb + 1..tokens.size - 1 {
     if is_verb_at(tokens, at) { break }
     if tokens[at].text == word

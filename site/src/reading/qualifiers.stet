@@ -1,7 +1,7 @@
 // Takes the brackets off words that only qualify a date or an owner, as in "until (at least) 1950"
 // and "[possibly] Roth". Passing those over would make the paragraph say more than it does.
 import ./cues { loosens_date }
-import ./dates { is_ending }
+import ./dates { is_trailing_cue }
 import ./tokens { Token, parenthesis_at, phrase_of, span_of, tokenize }
 import ./vocabulary { is_doubt_at }
 
@@ -33,5 +33,5 @@ fn qualifier_at(tokens: [Token], at: Int) -> (List<Token>, Int)? {
 
 fn qualifies_date(words: [Token]) -> Bool {
   phrase = phrase_of(words)
-  loosens_date(phrase) or is_ending(phrase) or phrase is "by" | "c ." | "ca" | "ca ."
+  loosens_date(phrase) or is_trailing_cue(phrase) or phrase is "by" | "c ." | "ca" | "ca ."
 }

@@ -21,7 +21,7 @@ pub fn reword_return(tokens: [Token]) -> Reworded {
   if tokens[..at].any(token => is_denial(token.text)) { return as_written }
   before = List.filled_by(at, position => position).filter(it => not is_dated(dates, it))
   var words: List<Token> = tokens
-  if before.all(it => is_filler(tokens, it)) {
+  if before.all(it => leaves_transfer_open(tokens, it)) {
     // These would pass for the name, as in "finally returned unsold".
     words = blanked(tokens, (before + [at + 1]).filter(it => paddings.has(text_at(tokens, it))))
     if is_bare(words, dates, at) {
@@ -44,7 +44,7 @@ const paddings: List<Text> = [
 ]
 
 // Whether the word leaves it open how the owner came to have the work.
-pub fn is_filler(tokens: [Token], at: Int) -> Bool {
+pub fn leaves_transfer_open(tokens: [Token], at: Int) -> Bool {
   (is_lead_in(tokens, at) and not is_transfer_at(tokens, at)) or paddings.has(tokens[at].text)
 }
 

@@ -9,7 +9,7 @@ import ./identities { Identity, identity_of }
 import ./life_dates { split_life_dates }
 import ./names { Name, end_of_name }
 import ./owner { has_doubt, parts_of }
-import ./return_words { Reworded, is_event_at, is_filler, reword_return }
+import ./return_words { Reworded, is_event_at, leaves_transfer_open, reword_return }
 import ./seizures { is_seizure_at }
 import ./statements { Parts, read_dates }
 import ./ties { is_name_added }
@@ -53,14 +53,15 @@ pub fn find_return(entry: [Token], owner: Identity?, parties: Parties, this_year
   Return {
     tokens,
     identity,
-    date: if verb is some(word) { date_of(parts, word, this_year) } else { none },
+    date: if verb is some(word) { date_of_return(parts, word, this_year) } else { none },
     name: if is_bare { none } else { span_of(parts.tokens[shown.from..shown.to]) },
     words: [verb].filter_map(word => word),
     has_left: not parts.departures.is_empty(),
   }
 }
 
-const pointers: List<Text> = [
+// After "returned to", any run of these stands for the custody's owner.
+const words_for_owner: List<Text> = [
   "the", "its", "his", "her", "their", "him", "them", "owner", "owners", "lender", "consignor",
   "above", "same", "collection",
 ]
@@ -69,7 +70,7 @@ const pointers: List<Text> = [
 // "the artist" isn't the estate of the artist.
 fn points_to(name: [Token], owner: [Token]) -> Bool {
   head = owner[..owner.find_where(word => word.text == "of") else owner.size]
-  name.all(word => pointers.has(word.text))
+  name.all(word => words_for_owner.has(word.text))
     or (name[0].text == "the" and name[1..].all(word => head.any(other => other.text == word.text)))
 }
 
@@ -81,7 +82,7 @@ fn name_after_pointer(parts: Parts) -> Name? {
 }
 
 // The entry's first date, unless it's an ending or belongs to a later verb.
-fn date_of(parts: Parts, verb: Span, this_year: Year) -> BarDate? {
+fn date_of_return(parts: Parts, verb: Span, this_year: Year) -> BarDate? {
   :stated(statement) = try read_dates(parts).first() else return none
   for at, token in parts.tokens {
     is_ahead = token.span.from < statement.words.to and token.span != verb
@@ -110,7 +111,7 @@ fn has_other_verb(parts: Parts, returned: Span?) -> Bool {
     if tokens[at].span == returned {
       is_returned = true
     } else if is_transfer_at(tokens, at)
-        or not (is_returned or is_dated(parts.dates, at) or is_filler(tokens, at)) {
+        or not (is_returned or is_dated(parts.dates, at) or leaves_transfer_open(tokens, at)) {
       return true
     }
   }

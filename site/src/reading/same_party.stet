@@ -14,7 +14,8 @@ pub fn is_same_party(party: [Token], name: [Token]) -> Bool {
 
 fn is_among(word: Token, words: [Token]) -> Bool { words.any(other => bare(other) == bare(word)) }
 
-const pointers: List<Text> = [
+// These only point back, so they tell no party from another.
+const words_that_name_nobody: List<Text> = [
   "him", "her", "them", "it", "his", "their", "own", "above", "same", "latter", "whom", "owner",
   "lender", "consignor",
 ]
@@ -28,7 +29,7 @@ fn telling_words(name: [Token]) -> List<Token> {
       :link | :holding => false
       :title => not has_name
       :letter => text_at(name, at + 1) != "."
-      else => not pointers.has(bare(word))
+      else => not words_that_name_nobody.has(bare(word))
     }
 
     if is_telling { words.push(word) }

@@ -30,10 +30,10 @@ pub fn seizure_at(
 
   phrase = tokens[..end_of_event(tokens, at)]
   if is_owners_doing(phrase, dates, at, parties) { return none }
-  taker = party_after("by", phrase, dates, at)
+  taker = party_in_seizure("by", phrase, dates, at)
   to = taker?.1 else at + 1
   Departure {
-    cause: :seizure(date_of(phrase, dates, to, taker is not none)),
+    cause: :seizure(date_of_event(phrase, dates, to, taker is not none)),
     words: span_of(tokens[at..to]),
     to,
     holder: if taker is some((from, _)) { known_by(tokens[from..to]) } else { [] },
@@ -43,8 +43,8 @@ pub fn seizure_at(
 // The position of the date of a loss whose words end before `from`.
 pub fn date_of_loss(tokens: [Token], dates: [DatePhrase], from: Int) -> Int? {
   phrase = tokens[..end_of_event(tokens, from - 1)]
-  taker = party_after("by", phrase, dates, from - 1)
-  date_of(phrase, dates, taker?.1 else from, taker is not none)
+  taker = party_in_seizure("by", phrase, dates, from - 1)
+  date_of_event(phrase, dates, taker?.1 else from, taker is not none)
 }
 
 // After these, the work wasn't taken, or something else was.
@@ -86,17 +86,17 @@ pub fn end_of_event(tokens: [Token], verb: Int) -> Int {
 fn is_owners_doing(phrase: [Token], dates: [DatePhrase], at: Int, parties: Parties) -> Bool {
   if has_phrase_at(phrase, at - 2, "by whom") { return true }
   if ["by him", "by them"].any(words => has_phrase_at(phrase, at + 1, words)) { return true }
-  if party_after("by", phrase, dates, at) is some((from, to)) {
+  if party_in_seizure("by", phrase, dates, at) is some((from, to)) {
     return is_part_of(phrase[from..to], parties.owner)
   }
 
   if has_phrase_at(phrase, at + 1, "from the above") { return not parties.previous.is_empty() }
-  (from, to) = party_after("from", phrase, dates, at) else return false
+  (from, to) = party_in_seizure("from", phrase, dates, at) else return false
   is_part_of(phrase[from..to], parties.previous) and not is_part_of(phrase[from..to], parties.owner)
 }
 
 // Where the first party that this word brings in after the verb starts and ends.
-fn party_after(word: Str, phrase: [Token], dates: [DatePhrase], verb: Int) -> (Int, Int)? {
+fn party_in_seizure(word: Str, phrase: [Token], dates: [DatePhrase], verb: Int) -> (Int, Int)? {
   for at in verb + 1..phrase.size {
     if phrase[at].text != word or is_dated(dates, at) or not is_agent(phrase, at + 1) { continue }
     from = if phrase[at + 1].text == "(" { at + 2 } else { at + 1 }
@@ -112,7 +112,7 @@ fn is_part_of(party: [Token], name: [Token]) -> Bool {
 
 // The position of the seizure's own date. With no taker, only a place may stand between them after
 // a comma, since "looted, in Switzerland in 1946" is about later on.
-fn date_of(phrase: [Token], dates: [DatePhrase], from: Int, has_taker: Bool) -> Int? {
+fn date_of_event(phrase: [Token], dates: [DatePhrase], from: Int, has_taker: Bool) -> Int? {
   date = try dates.get(dates.partition_point(date => date.from < from))
   if date.from >= phrase.size or date.has(:until) or date.has(:from) { return none }
   var follows_comma = false

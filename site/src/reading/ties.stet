@@ -8,7 +8,10 @@ import ./suffixes { is_suffix }
 import ./tokens { Token, parenthesis_at, text_at }
 import ./vocabulary { is_possessive, senses_in }
 
-const pointers: List<Text> = ["his", "her", "their", "whose", "same", "above", "latter", "latter's"]
+// These tie an owner to an earlier one, as the words for relatives do.
+const words_of_ties: List<Text> = [
+  "his", "her", "their", "whose", "same", "above", "latter", "latter's",
+]
 
 // These have a capital at the start of an entry, and still aren't a name.
 const qualifiers: List<Text> = ["eldest", "youngest", "great", "grand", "step", "half", "late"]
@@ -39,7 +42,7 @@ fn is_relative_at(parts: Parts, at: Int) -> Bool {
     and parts.tokens[at..end_of_name(parts.tokens, parts.dates, at)].any(is_kin)
 }
 
-fn is_tie_word(word: Token) -> Bool { pointers.has(word.text) or is_kin(word) }
+fn is_tie_word(word: Token) -> Bool { words_of_ties.has(word.text) or is_kin(word) }
 
 // As in "his son, Karl Weiss" and "his son (Karl Weiss)", but not "his son (Galerie Paul Roth)".
 pub fn is_name_added(parts: Parts, at: Int) -> Bool {

@@ -156,8 +156,8 @@ fn house_of_lot(tokens: [Token], dates: [DatePhrase], from: Int, floor: Int) -> 
 fn house_from(tokens: [Token], dates: [DatePhrase], start: Int) -> Name? {
   var first: Name? = none, at = start
   while at < tokens.size and tokens[at].text != "lot" {
-    is_filler = is_lead_in(tokens, at) or tokens[at].text == "offered"
-    if is_dated(dates, at) or is_filler {
+    leads_to_house = is_lead_in(tokens, at) or tokens[at].text == "offered"
+    if is_dated(dates, at) or leads_to_house {
       if first is not none and (is_dated(dates, at) or tokens[at].text is "by" | "from" | "of") {
         break
       }
