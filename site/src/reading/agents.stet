@@ -6,6 +6,7 @@ import ./cues { is_time_of_year }
 import ./dates { DatePhrase }
 import ./naming { is_definite }
 import ./owner_words { kind_of }
+import ./rewording { read_as }
 import ./seizures { is_seizure_at }
 import ./tokens { Token, phrase_of }
 import ./vocabulary { is_possessive, sense_at, senses_in }
@@ -36,7 +37,7 @@ pub fn with_agents_as_sources(tokens: [Token], dates: [DatePhrase], name_to: Int
     leads_to_buyer =
       verb == by - 1 or is_from_owner(tokens, verb) or names_recipient(tokens, dates, verb, by)
     if by >= name_to and (acts_for_owner(party) or (is_name(party) and not leads_to_buyer)) {
-      reworded[by].text = "through"
+      read_as(edit reworded[by], "through")
     }
   }
 

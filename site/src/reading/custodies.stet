@@ -4,12 +4,13 @@ import ../rules/entry { Span, Statement }
 import ../rules/meaning { is_sighting }
 import ../rules/years { Year, Years, distant_future, distant_past }
 import ./dates { circa_margin }
-import ./holdings { Holding, blanked }
+import ./holdings { Holding }
 import ./life_dates { life_dates_at }
 import ./lifetimes { shortest_likely_life }
 import ./owner { has_doubt, note_words }
 import ./owner_words { is_relative }
 import ./remark { Remark }
+import ./rewording { blanked }
 import ./shared_ranges { shared_range_at }
 import ./statements { Parts, read_dates }
 import ./tokens { parenthesis_at, span_of }

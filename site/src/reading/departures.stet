@@ -9,6 +9,7 @@ import ./loss_words { afterward, is_loss_at, start_of_never_back }
 import ./names { Name, end_of_name }
 import ./naming { is_anonymous, is_circumstance, is_definite }
 import ./owner_words { kind_of }
+import ./rewording { read_as }
 import ./seizures { is_seizure_at, seizure_at }
 import ./surnames { bare, family_name_of, has_surname, known_by, surname_of }
 import ./tokens { Token, span_of, text_at }
@@ -102,7 +103,7 @@ fn losses_in_brackets(tokens: [Token], at: Int, parties: Parties) -> List<Depart
   // Outside brackets, the words after a full stop would start afresh too.
   for position in 0..words.size {
     if words[position].text == "." and period_at(words, position) == :full_stop {
-      words[position].text = ";"
+      read_as(edit words[position], ";")
     }
   }
 

@@ -7,7 +7,7 @@ import ./custody_words { find_openings, may_have_custody }
 import ./dates { find_dates }
 import ./departures { Parties, find_departures, no_parties }
 import ./hindsight { find_hindsight }
-import ./holdings { Holding, comma_at, cut_holding }
+import ./holdings { Holding, cut_holding }
 import ./identities { Identity, identity_of }
 import ./life_dates { split_life_dates }
 import ./names { find_name }
@@ -17,6 +17,7 @@ import ./purchases { Purchase, find_purchase }
 import ./remark { Remark }
 import ./restitutions { handed_back }
 import ./returns { Return, find_return, tells_of_sale }
+import ./rewording { comma_at, invented_word }
 import ./same_party { is_same_party }
 import ./statements { Parts }
 import ./tokens { Token, span_of, text_at }
@@ -252,7 +253,7 @@ fn Sorter.tell(edit self, words: [Token]) {
 
 // The owner is read as if the paragraph had called them "unknown".
 fn implied_by(holding: Holding) -> Draft {
-  name = Token { ..comma_at(holding.title()), kind: :word, text: "unknown", casing: :lower }
+  name = invented_word("unknown", holding.title())
   Draft { clause: Clause { tokens: [name], link: :last }, holdings: [holding], is_implied: true }
 }
 

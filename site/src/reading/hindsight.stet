@@ -4,7 +4,6 @@ import ../rules/years { Year, distant_future }
 import ./context { context_after_name, role_of_verb }
 import ./dates { DatePhrase, is_dated, locate_dates }
 import ./departures { Parties, find_departures }
-import ./holdings { blanked, comma_at }
 import ./life_dates { split_life_dates }
 import ./look_backs { LookBack, first_look_back }
 import ./names { Name, find_name }
@@ -12,6 +11,7 @@ import ./naming { is_circumstance }
 import ./numerals { looks_like_year }
 import ./remark { Remark }
 import ./restitutions { brings_work_to_owner, is_regaining }
+import ./rewording { blanked, comma_at }
 import ./seizures { date_of_loss, end_of_event, is_seizure_at }
 import ./tokens { Token, phrase_of, span_of, text_at, with_asides_opened }
 import ./vocabulary { senses_in }

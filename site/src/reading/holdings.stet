@@ -10,6 +10,7 @@ import ./loss_words { start_of_never_back }
 import ./names { Name }
 import ./naming { is_circumstance, is_place }
 import ./returns { Return }
+import ./rewording { blanked }
 import ./same_party { is_same_party }
 import ./statements { Parts }
 import ./tokens { Token, has_phrase_at, span_of, text_at }
@@ -91,16 +92,6 @@ fn lenders_in(tokens: [Token], dates: [DatePhrase], holder: Name) -> List<Name> 
   }
 
   found
-}
-
-pub fn blanked(tokens: [Token], positions: [Int]) -> List<Token> {
-  var words: List<Token> = tokens
-  for at in positions { words[at] = comma_at(tokens[at].span) }
-  words
-}
-
-pub fn comma_at(span: Span) -> Token {
-  Token { kind: :mark, text: ",", span, is_capitalized: false, casing: :capitals, inside: "" }
 }
 
 // Words that stand together have one span.

@@ -3,9 +3,10 @@ import ./context { is_agent, is_from_owner }
 import ./custody_words { end_of_party, is_auction_at, start_of_preamble }
 import ./dates { DatePhrase, is_dated, locate_dates }
 import ./departures { find_departures, no_parties }
-import ./holdings { Holding, blanked }
+import ./holdings { Holding }
 import ./names { Name }
 import ./owner_words { kind_of }
+import ./rewording { blanked, read_as }
 import ./same_party { is_same_party }
 import ./tokens { Token, has_phrase_at }
 import ./vocabulary { is_denial, is_transfer_at, is_verb_at, sense_at }
@@ -67,9 +68,9 @@ fn as_acquisition(
     return none
   }
 
-  words[verb].text = "acquired"
+  read_as(edit words[verb], "acquired")
   if not is_purchase and party_in_transfer(tokens, dates, verb, "by") is some(giver) {
-    words[giver.from - 1].text = "from"
+    read_as(edit words[giver.from - 1], "from")
   }
 
   words

@@ -4,9 +4,9 @@ import ../rules/entry { Span }
 import ./context { role_of_verb }
 import ./dates { DatePhrase, is_dated, locate_dates }
 import ./departures { find_departures, no_parties }
-import ./holdings { blanked, comma_at }
 import ./names { find_name, is_lead_in }
 import ./naming { is_circumstance }
+import ./rewording { blanked, comma_at, invented_word, read_as }
 import ./tokens { Token, text_at }
 import ./vocabulary { is_denial, is_transfer_at, sense_at }
 
@@ -33,7 +33,7 @@ pub fn reword_return(tokens: [Token]) -> Reworded {
     // In "Roth, returned 1935", the work may have come or gone, and a sighting claims the least.
     has_more = tokens.get(at + 1)?.kind == :word and not is_dated(dates, at + 1)
     if has_more or not is_bare(tokens, dates, at) { return as_written }
-    words[at].text = "received"
+    read_as(edit words[at], "received")
   }
 
   Reworded { tokens: words, verb: tokens[at].span }
@@ -73,9 +73,8 @@ fn is_bare(tokens: [Token], dates: [DatePhrase], verb: Int) -> Bool {
 fn with_owner(tokens: [Token], dates: [DatePhrase], verb: Int) -> List<Token> {
   var at = verb + 1
   while is_dated(dates, at) { at += 1 }
-  comma = comma_at(tokens[at - 1].span)
-  word = Token { ..comma, kind: :word, casing: :lower }
+  span = tokens[at - 1].span
   tokens[..at]
-    + [Token { ..word, text: "to" }, Token { ..word, text: "owner" }, comma]
+    + [invented_word("to", span), invented_word("owner", span), comma_at(span)]
     + tokens[at..]
 }

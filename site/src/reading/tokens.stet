@@ -9,6 +9,10 @@ pub type Kind = word | number | mark | aside
 // "d'Orsay" is `mixed`. A word in a script that has no lower case counts as `capitals`.
 pub type Casing = lower | mixed | capitals
 
+// A token may not be a word of the paragraph, since later stages overwrite some and invent others,
+// as rewording.stet lists. So `text` is how it's read, and only `span` leads to what was written.
+// Several tokens may share a span, and an invented one's may be empty.
+//
 // `text` is in lower case, and has one spelling for each kind of dash and apostrophe. `inside` is
 // what an aside has between its brackets, as it's written.
 pub data Token {
