@@ -9,8 +9,9 @@ import ./look_backs { LookBack, first_look_back }
 import ./names { Name, find_name }
 import ./naming { is_circumstance }
 import ./numerals { looks_like_year }
+import ./regainings { is_restitution_or_recovery }
 import ./remark { Remark }
-import ./restitutions { brings_work_to_owner, is_regaining }
+import ./restitutions { brings_work_to_owner }
 import ./rewording { blanked, comma_at }
 import ./seizures { date_of_loss, end_of_event, is_seizure_at }
 import ./tokens { Token, phrase_of, span_of, text_at, with_asides_opened }
@@ -41,7 +42,8 @@ pub fn find_hindsight(
   story = story_of(tokens)
   end = own[own.size - 1].span.to
   words = story.words[..story.words.partition_point(word => word.span.to <= end)]
-  if words.find_where(word => is_regaining(word) and unexplained.has(word.span)) is some(at)
+  if words.find_where(word => is_restitution_or_recovery(word) and unexplained.has(word.span))
+        is some(at)
       and story.is_regained_by_owner(at) {
     found.words = words[at].span
   }

@@ -53,7 +53,7 @@ test "the years that an owner is said to have had stay documented" {
 }
 
 // Each "#" is the place for the owner and the date.
-const regainings: List<Text> = [
+const restitutions_and_recoveries: List<Text> = [
   "restituted to #",
   "Restituted by the French state to #",
   "restitution to #",
@@ -109,7 +109,7 @@ const sequels: List<Text> = [
 
 test "whatever looks back on a loss reads as a period before the entry does, with a note" {
   set_time_limit(120s)
-  wording = each(regainings + earlier_losses)
+  wording = each(restitutions_and_recoveries + earlier_losses)
   for before in earlier_entries {
     for owner in ["Max Adler, 1947", "Hugo Roth, by 1947"] {
       for sequel in sequels {
@@ -214,7 +214,7 @@ test "after any earlier loss, seizure or recovery, such words add no gap or note
     "Hugo Roth, 1920. Recovered by Weiss",
   )
 
-  for wording in regainings {
+  for wording in restitutions_and_recoveries {
     (worded, plain) = ("{before}; {wording.replace("#", "Adler, 1947")}", "{before}; Adler, 1947")
     expect (worded, owners_in(worded), concerns_in(worded))
       == (worded, owners_in(plain), concerns_in(plain))

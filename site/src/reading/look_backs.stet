@@ -1,10 +1,9 @@
 // Finds words that put a loss in the past, such as "after its confiscation" and "having been lost".
 // They have to run straight to the loss, since "after his death confiscated" tells of a later one.
 import ./cues { loose_cue_at }
-import ./loss_words {
-  after_article, afterward, follows_paperwork, is_loss_word_at, is_work_at, leads_to_loss,
-}
+import ./loss_words { after_article, afterward, is_loss_word_at, is_work_at, leads_to_loss }
 import ./names { is_lead_in }
+import ./paperwork { follows_paperwork }
 import ./seizures { end_of_event, is_seizure_at }
 import ./tokens { Token, text_at }
 import ./vocabulary { is_possessive }

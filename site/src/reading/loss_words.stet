@@ -1,5 +1,6 @@
 // Tells words which say that the work was lost from the same words about something else.
 import ./dates { DatePhrase, is_dated }
+import ./paperwork { follows_paperwork, is_paperwork_after_loss, is_paperwork_at }
 import ./tokens { Token, has_phrase_at, text_at }
 import ./vocabulary { is_denial, is_doubt_at }
 
@@ -10,7 +11,7 @@ const phrases: List<Text> = [
 
 pub fn is_loss_word_at(tokens: [Token], at: Int) -> Bool {
   phrases.any(loss => has_phrase_at(tokens, at, loss))
-    and text_at(tokens, at + 1).trim_suffix("s") is not "invoice" | "receipt"
+    and not is_paperwork_after_loss(text_at(tokens, at + 1))
 }
 
 // Goes past any words here that leave it to a later one to say what befell the work.
@@ -52,11 +53,6 @@ pub fn start_of_never_back(tokens: [Token], at: Int) -> Int? {
   if is_denied and not follows_paperwork(tokens, from) { from } else { none }
 }
 
-// As the last word of "invoice was never" does.
-pub fn follows_paperwork(tokens: [Token], at: Int) -> Bool {
-  is_paperwork_at(tokens, if text_at(tokens, at - 1) is "was" | "were" { at - 2 } else { at - 1 })
-}
-
 pub const afterward: List<Text> = [
   "then", "thence", "later", "subsequently", "thereafter", "afterwards",
 ]
@@ -87,11 +83,6 @@ pub fn is_work_at(tokens: [Token], at: Int) -> Bool {
   text_at(tokens, at).trim_suffix("'s") is "it" | "work" | "painting" | "picture"
     and not is_paperwork_at(tokens, at + 1)
     and not (text_at(tokens, link) is "for" | "of" and is_paperwork_at(tokens, link - 1))
-}
-
-fn is_paperwork_at(tokens: [Token], at: Int) -> Bool {
-  text_at(tokens, at).trim_suffix("s") is "invoice" | "receipt" | "certificate" | "label"
-    | "photograph" | "paper" | "record" | "document" | "frame"
 }
 
 pub fn after_article(tokens: [Token], at: Int) -> Int {

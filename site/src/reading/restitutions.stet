@@ -6,42 +6,37 @@ import ./clauses { Clause }
 import ./context { is_from_owner, role_of_verb }
 import ./dates { DatePhrase, locate_dates }
 import ./look_backs { start_of_look_back }
-import ./loss_words { follows_paperwork, is_loss_at, start_of_never_back }
+import ./loss_words { is_loss_at, start_of_never_back }
 import ./names { Name, find_name }
 import ./owner { Owner }
 import ./owner_words { is_kin }
+import ./paperwork { follows_paperwork }
+import ./regainings { is_recovery, is_restitution, is_restitution_or_recovery }
 import ./remark { Remark }
 import ./same_party { is_same_party }
 import ./seizures { tells_of_seizure }
 import ./tokens { Token, has_phrase_at, text_at, with_asides_opened }
 import ./vocabulary { is_denial }
 
-fn is_restitution(word: Token) -> Bool {
-  word.text is "restituted" | "restitution" | "repatriated" | "repatriation"
-}
-
-// A capital makes a name of the noun, as in "Commission for Art Recovery".
-fn is_recovery(word: Token) -> Bool {
-  word.text == "recovered" or (word.text == "recovery" and word.casing == :lower)
-}
-
-pub fn is_regaining(word: Token) -> Bool { is_restitution(word) or is_recovery(word) }
-
-fn has_regaining(token: Token) -> Bool {
-  if token.kind == :aside { token.words_inside().any(is_regaining) } else { is_regaining(token) }
+fn has_restitution_or_recovery(token: Token) -> Bool {
+  if token.kind == :aside {
+    token.words_inside().any(is_restitution_or_recovery)
+  } else {
+    is_restitution_or_recovery(token)
+  }
 }
 
 // The restitutions before the paragraph's first loss, seizure or recovery, and that recovery too.
 pub fn find_unexplained(clauses: [Clause]) -> List<Token> {
   var found = List<Token>()
-  if not clauses.any(clause => clause.tokens.any(has_regaining)) { return found }
+  if not clauses.any(clause => clause.tokens.any(has_restitution_or_recovery)) { return found }
   for clause in clauses {
     words = with_asides_opened(clause.tokens)
 
     dates = locate_dates(words)
     for at, word in words {
       if tells_of_loss(words, dates, at) { return found }
-      if not is_regaining(word) or is_other_matter(words, at) { continue }
+      if not is_restitution_or_recovery(word) or is_other_matter(words, at) { continue }
       found.push(word)
       if is_recovery(word) { return found }
     }
@@ -92,7 +87,9 @@ pub fn handed_back(entry: [Token], next_entry: [Token], unexplained: Set<Span>) 
   if not entry.any(token => unexplained.has(token.span)) { return none }
   name = try find_name(entry, locate_dates(entry))
   words = with_asides_opened(entry[name.to..])
-  at = try words.find_last_where(word => is_regaining(word) and unexplained.has(word.span))
+  at = try words.find_last_where(
+    word => is_restitution_or_recovery(word) and unexplained.has(word.span)
+  )
   is_handed = match recipient_in(words, locate_dates(words), at) {
     some(party) => is_same_party(party, name_in(next_entry))
     none => is_from_owner(words, at)

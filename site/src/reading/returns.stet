@@ -9,6 +9,7 @@ import ./identities { Identity, identity_of }
 import ./life_dates { split_life_dates }
 import ./names { Name, end_of_name }
 import ./owner { has_doubt, parts_of }
+import ./regainings { rules_out_return }
 import ./return_words { Reworded, is_event_at, leaves_transfer_open, reword_return }
 import ./seizures { is_seizure_at }
 import ./statements { Parts, read_dates }
@@ -97,12 +98,6 @@ fn date_of_return(parts: Parts, verb: Span, this_year: Year) -> BarDate? {
   }
 }
 
-// These aren't among the verbs that date a purchase, but they do tell of one, or of a restitution.
-const regainings: List<Text> = [
-  "reacquired", "repurchased", "rebought", "regained", "reclaimed", "redeemed", "restituted",
-  "repatriated",
-]
-
 // Whether the owner gets the work as in "bought back by Roth" or "Roth, by exchange".
 fn has_other_verb(parts: Parts, returned: Span?) -> Bool {
   (tokens, name) = (parts.tokens, parts.name)
@@ -122,7 +117,7 @@ fn has_other_verb(parts: Parts, returned: Span?) -> Bool {
       break
     }
 
-    if regainings.has(tokens[at].text) { return true }
+    if rules_out_return(tokens[at]) { return true }
     if is_transfer_at(tokens, at) and tokens[at].span != returned {
       return role_of_verb(tokens, at) == :gained
     }

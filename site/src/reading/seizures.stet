@@ -5,9 +5,10 @@ import ./dates { DatePhrase, is_dated }
 import ./departures { Departure, Parties }
 import ./names { end_of_name }
 import ./owner_words { kind_of }
+import ./paperwork { is_paperwork_before_seizure }
 import ./surnames { known_by }
 import ./tokens { Token, has_phrase_at, span_of, text_at }
-import ./vocabulary { is_doubt_at, is_possessive, sense_at }
+import ./vocabulary { is_denial, is_doubt_at, is_possessive, sense_at }
 
 // As in "looted" and "taken by the Gestapo", but not "taken by his son to New York".
 pub fn is_seizure_at(tokens: [Token], at: Int) -> Bool {
@@ -47,14 +48,12 @@ pub fn date_of_loss(tokens: [Token], dates: [DatePhrase], from: Int) -> Int? {
   date_of_event(phrase, dates, taker?.1 else from, taker is not none)
 }
 
-// After these, the work wasn't taken, or something else was.
-const before_no_loss: List<Text> = [
-  "not", "never", "avoid", "escape", "escaped", "invoice", "receipt", "papers", "records", "frame",
-]
-
 // Whether the words say that the work was taken, from whomever.
 pub fn tells_of_seizure(tokens: [Token], at: Int) -> Bool {
-  is_seizure_at(tokens, at) and not before_no_loss.has(word_before(tokens, at))
+  if not is_seizure_at(tokens, at) { return false }
+  before = word_before(tokens, at)
+  is_averted = is_denial(before) or before is "avoid" | "escape" | "escaped"
+  not is_averted and not is_paperwork_before_seizure(before)
 }
 
 fn word_before(tokens: [Token], at: Int) -> Text {
