@@ -96,6 +96,12 @@ pub fn losses_before(tokens: [Token], dates: [DatePhrase], name: Name) -> List<D
   })
 }
 
+// The words of the first departure, if that's a loss or a seizure.
+pub fn opening_loss(words: [Token], dates: [DatePhrase]) -> Span? {
+  departure = try find_departures(words, dates, 0, no_parties).first()
+  if departure.cause is :loss | :seizure(_) { departure.words } else { none }
+}
+
 // Their dates stay set aside, so a seizure in brackets dates no more than a loss does.
 fn losses_in_brackets(tokens: [Token], at: Int, parties: Parties) -> List<Departure> {
   var words = tokens[at].words_inside()

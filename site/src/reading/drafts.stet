@@ -5,11 +5,12 @@ import ../rules/years { Year }
 import ./clauses { Clause }
 import ./custody_words { find_openings, may_have_custody }
 import ./dates { find_dates }
-import ./departures { Parties, find_departures, no_parties }
+import ./departures { Parties, find_departures, no_parties, opening_loss }
 import ./hindsight { find_hindsight }
 import ./holdings { Holding, cut_holding }
 import ./identities { Identity, identity_of }
 import ./life_dates { split_life_dates }
+import ./look_backs { looks_back_after_custody }
 import ./names { find_name }
 import ./naming { is_anonymous }
 import ./owner { has_doubt, parts_of }
@@ -20,7 +21,7 @@ import ./returns { Return, find_return, tells_of_sale }
 import ./rewording { comma_at, invented_word }
 import ./same_party { is_same_party }
 import ./statements { Parts }
-import ./tokens { Token, span_of, text_at }
+import ./tokens { Token, span_of }
 
 // All that's said of one owner, up to any return. The clause has none of the custodies' words.
 pub data Draft {
@@ -80,7 +81,7 @@ fn Sorter.add(edit self, clause: Clause) {
       clause.link == :last and to == tokens.size and rest.all(token => token.kind == :mark)
 
     // As in "stored with Schenker, 1944, after its confiscation".
-    if (opening.from > 0 or @is_open()) and is_earlier_loss(rest, @this_year) {
+    if (opening.from > 0 or @is_open()) and looks_back_after_custody(rest, @this_year) {
       @tell(rest)
       rest = []
     }
@@ -262,21 +263,10 @@ fn mark_at(token: Token) -> Span {
   if token.text == "," { token.span } else { Span { from: token.span.from, to: token.span.from } }
 }
 
-fn is_earlier_loss(words: [Token], this_year: Year) -> Bool {
-  at = words.find_where(word => word.kind == :word) else return false
-  words[at].text is "after" | "following" | "having"
-    and text_at(words, at + 1) != "which"
-    and first_loss(words, this_year) is not none
-}
-
-fn first_loss(words: [Token], this_year: Year) -> Span? {
-  departure = try find_departures(words, find_dates(words, this_year), 0, no_parties).first()
-  if departure.cause is :loss | :seizure(_) { departure.words } else { none }
-}
-
 // As in "looted 1941, stored with Schenker", which brings in no owner of its own.
 fn is_only_loss(words: [Token], this_year: Year) -> Bool {
-  loss = first_loss(words, this_year) else return false
-  name = find_name(words, find_dates(words, this_year)) else return true
+  dates = find_dates(words, this_year)
+  loss = opening_loss(words, dates) else return false
+  name = find_name(words, dates) else return true
   loss.from <= words[name.from].span.from and is_anonymous(words[name.from..name.to])
 }

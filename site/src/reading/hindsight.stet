@@ -5,7 +5,7 @@ import ./context { context_after_name, role_of_verb }
 import ./dates { DatePhrase, is_dated, locate_dates }
 import ./departures { Parties, find_departures }
 import ./life_dates { split_life_dates }
-import ./look_backs { LookBack, first_look_back }
+import ./look_backs { LookBack, look_back_in_entry }
 import ./names { Name, find_name }
 import ./naming { is_circumstance }
 import ./numerals { looks_like_year }
@@ -35,7 +35,7 @@ pub fn find_hindsight(
 ) -> Hindsight {
   var found = Hindsight { tokens }
   own = with_asides_opened(tokens[..own_count])
-  if not own.any(word => unexplained.has(word.span)) and first_look_back(own) is none {
+  if not own.any(word => unexplained.has(word.span)) and look_back_in_entry(own) is none {
     return found
   }
 
@@ -48,7 +48,7 @@ pub fn find_hindsight(
     found.words = words[at].span
   }
 
-  back = first_look_back(words) else return found
+  back = look_back_in_entry(words) else return found
   leads_to_name = back.from <= story.name.from
   is_earlier = leads_to_name or not story.is_owners_loss(back, is_first)
   if is_earlier and not leads_to_name { found.take_out(story.words, story.positions_of(back)) }

@@ -7,11 +7,11 @@ import ./dates { is_dated }
 import ./departures { Parties, losses_before }
 import ./identities { Identity, identity_of }
 import ./life_dates { split_life_dates }
+import ./look_backs { may_look_back_in_return }
 import ./names { Name, end_of_name }
 import ./owner { has_doubt, parts_of }
 import ./regainings { rules_out_return }
 import ./return_words { Reworded, is_event_at, leaves_transfer_open, reword_return }
-import ./seizures { is_seizure_at }
 import ./statements { Parts, read_dates }
 import ./ties { is_name_added }
 import ./tokens { Token, span_of }
@@ -35,7 +35,7 @@ pub fn find_return(entry: [Token], owner: Identity?, parties: Parties, this_year
   Reworded { tokens, verb, is_bare } = reword_return(entry)
   parts = parts_of(split_life_dates(tokens).0, parties.previous, this_year, known_as: parties.owner)
   if parts.name.from == parts.name.to or parts.is_auction { return none }
-  if has_doubt(parts) or has_other_verb(parts, verb) or follows_loss(parts) { return none }
+  if has_doubt(parts) or has_other_verb(parts, verb) or may_follow_loss(parts) { return none }
 
   var named = some(parts.name)
   if verb is not none
@@ -138,21 +138,8 @@ pub fn tells_of_sale(words: [Token]) -> Bool {
   false
 }
 
-// Whether a loss came between the custody and this entry, as in "[looted] Roth" and "Roth, 1946,
-// after its confiscation".
-fn follows_loss(parts: Parts) -> Bool {
-  var looks_back = false
-  for at, token in parts.tokens {
-    if is_dated(parts.dates, at) or token.text is "," | "(" | "which" { looks_back = false }
-    if is_dated(parts.dates, at) { continue }
-    for word in [token] + token.words_inside() {
-      looks_back =
-        looks_back or word.text is "after" | "following" | "having" | "previously" | "formerly"
-      if looks_back and (is_seizure_at([word], 0) or word.text is "lost" | "loss" | "missing") {
-        return true
-      }
-    }
-  }
-
-  not losses_before(parts.tokens, parts.dates, parts.name).is_empty()
+// Whether a loss may have come between the custody and this entry, as in "[looted] Roth".
+fn may_follow_loss(parts: Parts) -> Bool {
+  may_look_back_in_return(parts.tokens, parts.dates)
+    or not losses_before(parts.tokens, parts.dates, parts.name).is_empty()
 }
