@@ -7,8 +7,8 @@ import ./loss_words { afterward }
 import ./names { end_of_name, find_name }
 import ./naming { mentions_present_owner }
 import ./owner_words { is_kin, kind_of }
+import ./parts { Parts }
 import ./same_party { is_same_party }
-import ./statements { Parts }
 import ./tokens { Token, text_at }
 import ./vocabulary { is_doubt_at, is_possessive, is_verb_at, sense_at }
 

@@ -4,15 +4,17 @@ import ../rules/entry { Span, Statement }
 import ../rules/meaning { is_sighting }
 import ../rules/years { Year, Years, distant_future, distant_past }
 import ./dates { circa_margin }
+import ./doubts { has_doubt }
 import ./holdings { Holding }
 import ./life_dates { life_dates_at }
 import ./lifetimes { shortest_likely_life }
-import ./owner { has_doubt, note_words }
+import ./owner { note_words }
 import ./owner_words { is_relative }
+import ./parts { Parts }
 import ./remark { Remark }
 import ./rewording { blanked }
 import ./shared_ranges { shared_range_at }
-import ./statements { Parts, read_dates }
+import ./statements { read_dates }
 import ./tokens { parenthesis_at, span_of }
 import ./vocabulary { senses_in }
 

@@ -6,6 +6,7 @@ import ./clauses { Clause }
 import ./custody_words { find_openings, may_have_custody }
 import ./dates { find_dates }
 import ./departures { Parties, find_departures, no_parties, opening_loss }
+import ./doubts { has_doubt }
 import ./hindsight { find_hindsight }
 import ./holdings { Holding, cut_holding }
 import ./identities { Identity, identity_of }
@@ -13,14 +14,13 @@ import ./life_dates { split_life_dates }
 import ./look_backs { looks_back_after_custody }
 import ./names { find_name }
 import ./naming { is_anonymous }
-import ./owner { has_doubt, parts_of }
+import ./parts { Parts, parts_of }
 import ./purchases { Purchase, find_purchase }
 import ./remark { Remark }
 import ./restitutions { handed_back }
 import ./returns { Return, find_return, tells_of_sale }
 import ./rewording { comma_at, invented_word }
 import ./same_party { is_same_party }
-import ./statements { Parts }
 import ./tokens { Token, span_of }
 
 // All that's said of one owner, up to any return. The clause has none of the custodies' words.

@@ -9,10 +9,10 @@ import ./departures { Parties, find_departures }
 import ./loss_words { start_of_never_back }
 import ./names { Name }
 import ./naming { is_circumstance, is_place }
+import ./parts { Parts }
 import ./returns { Return }
 import ./rewording { blanked }
 import ./same_party { is_same_party }
-import ./statements { Parts }
 import ./tokens { Token, has_phrase_at, span_of, text_at }
 import ./vocabulary { sense_at }
 

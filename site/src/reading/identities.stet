@@ -4,7 +4,7 @@ import ./dates { is_dated }
 import ./letters { company_forms }
 import ./naming { is_anonymous, is_place }
 import ./owner_words { is_artist_or_sitter, is_kin, kind_of }
-import ./statements { Parts }
+import ./parts { Parts }
 import ./suffixes { is_suffix }
 import ./surnames { bare, surname_of }
 import ./ties { is_only_tie }

@@ -1,4 +1,4 @@
-import ./owner { parts_of }
+import ./parts { parts_of }
 import ./tokens { tokenize }
 
 fn identity(entry: Str) -> Identity? { identity_of(parts_of(tokenize(entry), [], 2027)) }

@@ -3,26 +3,23 @@ import ../rules/entry { Entry, Span, Standing, Statement }
 import ../rules/meaning { Meaning, is_sighting }
 import ../rules/tenure { stated_tenure }
 import ../rules/years { Year, Years, distant_future, distant_past }
-import ./agents { with_agents_as_sources }
-import ./auctions { dates_of_auctions, has_other_house }
-import ./buyers { dates_of_buyers }
 import ./clauses { Clause }
-import ./context { Role }
 import ./custodies { outlasts, read_custody }
-import ./dates { DatePhrase, find_dates, is_dated }
-import ./departures { Departure, Parties, find_departures, losses_before }
+import ./dates { find_dates, is_dated }
+import ./departures { Departure, losses_before }
+import ./doubts { has_doubt }
 import ./holdings { Holding }
 import ./life_dates { Life, split_life_dates }
-import ./names { Name, find_name, follows_sold }
-import ./naming { is_anonymous, is_full_name, is_one_sale, is_present_owner }
+import ./naming { is_anonymous, is_one_sale, is_present_owner }
 import ./numerals { is_other_number, looks_like_year }
+import ./parts { Parts, parts_of }
 import ./remark { Remark }
+import ./roles { with_roles }
 import ./seizures { is_seizure_at }
-import ./statements { Outcome, Parts, keeps_by_rule, owes_nothing_to_by, read_dates }
-import ./suffixes { is_suffix }
-import ./ties { is_bare_lot, is_go_between, is_only_tie, is_tied }
-import ./tokens { Token, is_capitalized_at, span_of, text_at }
-import ./vocabulary { is_auction_house_at, is_doubt_at, sense_at, senses_in }
+import ./statements { Outcome, keeps_by_rule, owes_nothing_to_by, read_dates, year_of_loss }
+import ./ties { is_go_between, is_only_tie, is_tied }
+import ./tokens { Token, is_capitalized_at, is_in_parentheses, span_of, text_at }
+import ./vocabulary { sense_at, senses_in }
 
 // `asides` are the words that say nothing about ownership, such as life dates.
 pub data Owner {
@@ -63,14 +60,10 @@ pub fn read_owner(
 
   (written, lives) = split_life_dates(clause.tokens)
   words = span_of(clause.tokens)
-  parts = parts_of(
-    written,
-    previous?.name else [],
-    this_year,
-    sequel_from: clause.sequel_from,
-    known_as: known_as,
-    next_entry: next_entry,
-  )
+  previous_name = previous?.name else []
+  found =
+    parts_of(written, previous_name, this_year, sequel_from: clause.sequel_from, known_as: known_as)
+  parts = with_roles(found, written, previous_name, next_entry)
   (tokens, name) = (parts.tokens, parts.name)
   is_nameless = name.from == name.to
   is_dealer = is_in_parentheses(tokens, name.from)
@@ -94,7 +87,7 @@ pub fn read_owner(
     departures: parts.departures,
     earlier_losses: losses_before(tokens, parts.dates, name),
     hindsight: clause.hindsight,
-    year_of_loss: parts.year_of_loss(),
+    year_of_loss: year_of_loss(parts),
     tells_of_later: leaves_after(parts, name.to) or not outcomes.all(is_start),
   }
 
@@ -108,44 +101,6 @@ pub fn read_owner(
   }
 
   owner
-}
-
-// Finds the parts of an entry whose life dates have been taken out.
-pub fn parts_of(
-  written: [Token],
-  previous_name: [Token],
-  this_year: Year,
-  sequel_from: Size? = none,
-  known_as: [Token] = [],
-  next_entry: [Token] = [],
-) -> Parts {
-  dates = find_dates(written, this_year)
-  own = written.partition_point(token => token.span.from < (sequel_from else token.span.to))
-  name = find_name(written[..own], dates) else Name { from: own, to: own }
-  tokens = with_agents_as_sources(written, dates, name.to)
-  owner = if known_as.is_empty() { tokens[name.from..name.to] } else { known_as }
-  parties = Parties { owner, previous: previous_name }
-  is_sale = is_auction(tokens, dates, name, is_in_parentheses(tokens, name.from))
-  Parts {
-    is_auction: is_sale,
-    departures: find_departures(tokens, dates, name.to, parties),
-    // These are found in the words as written, since a buyer can pass for an agent.
-    roles: roles_in(
-      Parts { tokens: written, dates, name, is_auction: is_sale },
-      previous_name,
-      next_entry,
-    ),
-    tokens,
-    dates,
-    name,
-  }
-}
-
-fn roles_in(parts: Parts, previous_name: [Token], next_entry: [Token]) -> Map<Int, Role> {
-  var roles = Map<Int, Role>()
-  for at in dates_of_auctions(parts.tokens, parts.dates, parts.name) { roles[at] = :sighted }
-  for (at, role) in dates_of_buyers(parts, previous_name, next_entry) { roles[at] = role }
-  roles
 }
 
 // A semicolon can't be this owner's direct transfer if the words have sent the work elsewhere.
@@ -277,36 +232,9 @@ fn shown_name(name: [Token], lives: [Life]) -> Span {
   span_of(name.filter(token => token.span.to <= life.words.from))
 }
 
-fn is_in_parentheses(tokens: [Token], at: Int) -> Bool {
-  tokens[..at].count(token => token.text == "(") > tokens[..at].count(token => token.text == ")")
-}
-
-// An auction house has a work only for the sale, so its one date is both a start and an end.
-fn is_auction(tokens: [Token], dates: [DatePhrase], name: Name, is_dealer: Bool) -> Bool {
-  words = tokens[name.from..name.to]
-  is_lot = if is_dealer {
-    tokens.any(token => token.text == "lot") and not has_other_house(tokens, name)
-  } else {
-    is_bare_lot(tokens, name) and senses_in(tokens[..name.from]).all(sense => sense.is_doubt())
-  }
-
-  (is_lot and dates.size == 1)
-    or senses_in(words).has(:auction)
-    or is_auction_house_at(words, 0)
-    or follows_sold(tokens, dates, name.from)
-}
-
 fn standing_of(parts: Parts, has_name: Bool) -> Standing {
   if has_doubt(parts) { return :doubtful }
   if has_name { :named } else { :unnamed }
-}
-
-pub fn has_doubt(parts: Parts) -> Bool {
-  for at in 0..parts.tokens.size {
-    if doubts_owner(parts, at) { return true }
-  }
-
-  false
 }
 
 fn is_named(parts: Parts, outcomes: [Outcome], are_ties_named: Bool) -> Bool {
@@ -326,43 +254,6 @@ fn gives_year_of_sale(outcome: Outcome) -> Bool {
 
 fn is_start(outcome: Outcome) -> Bool {
   outcome is :stated(statement) and statement.meaning is :acquired(_) | :held_by(_)
-}
-
-// A hedge or a question mark is about the owner, unless it plainly belongs to a date.
-fn doubts_owner(parts: Parts, at: Int) -> Bool {
-  tokens = parts.tokens
-  if tokens[at].text == "or" { return offers_other_owner(parts, at) }
-  if tokens[at].text == "?" {
-    stands_for_year = text_at(tokens, at - 1) == "-" or text_at(tokens, at + 1) == "-"
-    return not stands_for_year and not is_dated(parts.dates, at)
-  }
-
-  // As in "Roth (unconfirmed)", but not "from an unconfirmed source".
-  if sense_at(tokens, at) is some(:caveat | :ignorance) {
-    return at >= parts.name.to
-      and text_at(tokens, at - 1) is "," | "("
-      and text_at(tokens, at + 1) is "," | ")" | ""
-  }
-
-  if not is_doubt_at(tokens, at) { return false }
-  at < parts.name.to
-    or text_at(tokens, at + 1) is "," | ")"
-    or (parts.dates.last()?.from else 0) <= at
-}
-
-// As the "or" of "Adler or Weiss" and "Adler (or Weiss)" does, but not that of "his son, Basel or
-// Zurich".
-fn offers_other_owner(parts: Parts, at: Int) -> Bool {
-  (tokens, name) = (parts.tokens, parts.name)
-  if at <= name.from or is_dated(parts.dates, at + 1) { return false }
-  if at >= name.to {
-    return tokens[at].casing == :lower
-      and tokens[name.to..at].all(token => token.kind is :mark | :aside or is_suffix([token]))
-  }
-
-  comma = tokens[name.from..at].find_where(token => token.text == ",") else return true
-  not is_anonymous(tokens[name.from..name.to])
-    and is_full_name(tokens[name.from + comma + 1..name.to])
 }
 
 fn Owner.add_dates(edit self, parts: Parts, outcomes: [Outcome], this_year: Year) {

@@ -5,14 +5,16 @@ import ./context { role_of_verb }
 import ./custodies { BarDate, bar_date }
 import ./dates { is_dated }
 import ./departures { Parties, losses_before }
+import ./doubts { has_doubt }
 import ./identities { Identity, identity_of }
 import ./life_dates { split_life_dates }
 import ./look_backs { may_look_back_in_return }
 import ./names { Name, end_of_name }
-import ./owner { has_doubt, parts_of }
+import ./parts { Parts, parts_of }
 import ./regainings { rules_out_return }
 import ./return_words { Reworded, is_event_at, leaves_transfer_open, reword_return }
-import ./statements { Parts, read_dates }
+import ./roles { with_roles }
+import ./statements { read_dates }
 import ./ties { is_name_added }
 import ./tokens { Token, span_of }
 import ./vocabulary { is_transfer_at, sense_at }
@@ -33,7 +35,9 @@ pub data Return {
 // `owner` is the identity of the custody's owner, if they have one.
 pub fn find_return(entry: [Token], owner: Identity?, parties: Parties, this_year: Year) -> Return? {
   Reworded { tokens, verb, is_bare } = reword_return(entry)
-  parts = parts_of(split_life_dates(tokens).0, parties.previous, this_year, known_as: parties.owner)
+  written = split_life_dates(tokens).0
+  found = parts_of(written, parties.previous, this_year, known_as: parties.owner)
+  parts = with_roles(found, written, parties.previous, [])
   if parts.name.from == parts.name.to or parts.is_auction { return none }
   if has_doubt(parts) or has_other_verb(parts, verb) or may_follow_loss(parts) { return none }
 

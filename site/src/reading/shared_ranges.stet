@@ -4,8 +4,8 @@ import ../rules/entry { Span }
 import ../rules/years { Year, distant_future, distant_past }
 import ./dates { DatePhrase, is_dated, locate_dates }
 import ./departures { find_departures, no_parties }
-import ./owner { parts_of }
-import ./statements { Parts, read_dates }
+import ./parts { parts_of }
+import ./statements { read_dates }
 import ./tokens { Token, is_capitalized_at, parenthesis_at, span_of, text_at }
 import ./vocabulary { sense_at }
 
@@ -57,9 +57,10 @@ fn bears_on_ownership(words: [Token], dates: [DatePhrase]) -> Bool {
 }
 
 // The year of each purchase and each "by" that the entry gives its owner. A date that only
-// passes for their purchase counts too, or a lifetime would be read as ownership.
+// passes for their purchase counts too, or a lifetime would be read as ownership, so no roles are
+// looked for.
 pub fn years_of_getting(tokens: [Token]) -> List<Year> {
-  read_dates(Parts { ..parts_of(tokens, [], distant_future), roles: Map() }).filter_map(outcome => {
+  read_dates(parts_of(tokens, [], distant_future)).filter_map(outcome => {
     :stated(statement) = outcome else return none
     years = statement.meaning.years()
     if statement.meaning is not :acquired(_) | :held_by(_) { return none }

@@ -3,30 +3,15 @@
 import ../rules/entry { Span, Statement }
 import ../rules/meaning { Meaning }
 import ../rules/years { Year, Years }
-import ./context { Context, Role, context_after_name, context_before_name }
+import ./context { Context, context_after_name, context_before_name }
 import ./dates { DatePhrase }
-import ./departures { Departure }
 import ./digressions { find_digressions }
 import ./interpret { could_set, meaning_of }
-import ./names { Name }
+import ./parts { Parts }
 import ./tokens { Token, is_capitalized_at, span_of }
 import ./vocabulary { is_doubt_at, is_transfer_at }
 
 pub type Outcome = stated(Statement) | life_date(Span) | unread(Span)
-
-pub data Parts {
-  tokens: List<Token>,
-  dates: List<DatePhrase>,
-  name: Name,
-  is_auction: Bool,
-  departures: List<Departure> = [],
-  // The dates that would pass for the owner's purchase and aren't one, by their positions.
-  roles: Map<Int, Role> = Map(),
-  // The words are a custody's, and the name is its holder's.
-  is_custody: Bool = false,
-}
-
-pub fn Parts.name_words(self) -> List<Token> { @tokens[@name.from..@name.to] }
 
 // The brief's rule: a purchase takes its years only from phrases that have no "by". A range such as
 // "purchased 1931–32" has two phrases, and any other purchase has one.
@@ -52,19 +37,19 @@ pub fn read_dates(parts: Parts) -> List<Outcome> {
   var outcomes = List<Outcome>(), previous = Context {}, is_first = true
   for at, date in parts.dates {
     if date.ends_range and outcomes.pop() is some(opening) {
-      outcomes.append(parts.close_range(at, opening, previous))
+      outcomes.append(close_range(parts, at, opening, previous))
       continue
     }
 
-    previous = parts.context_of(at, is_first, lead_in, previous)
+    previous = context_of(parts, at, is_first, lead_in, previous)
     if parts.is_custody and previous.role != :unclear { previous.role = :sighted }
-    var context = parts.with_own_role(date, previous)
+    var context = with_own_role(parts, date, previous)
     if digressions.has(date.from) {
       previous.role = :unclear
       context.role = :unclear
     }
 
-    outcome = parts.outcome_of(at, is_first, context)
+    outcome = outcome_of(parts, at, is_first, context)
     if outcome is :stated(_) { is_first = false }
     outcomes.push(outcome)
   }
@@ -73,8 +58,8 @@ pub fn read_dates(parts: Parts) -> List<Outcome> {
 }
 
 // Unlike the role that the words before a date give it, this one doesn't carry on to the next.
-fn Parts.with_own_role(self, date: DatePhrase, context: Context) -> Context {
-  role = @roles.get(date.from) else return context
+fn with_own_role(parts: Parts, date: DatePhrase, context: Context) -> Context {
+  role = parts.roles.get(date.from) else return context
   if role == :lost or context.role is :unstated | :gained {
     Context { ..context, role }
   } else {
@@ -83,61 +68,69 @@ fn Parts.with_own_role(self, date: DatePhrase, context: Context) -> Context {
 }
 
 // Where the words between a date and the name or date before it begin.
-fn Parts.context_start(self, at: Int) -> Int {
-  after_date = if at > 0 { @dates[at - 1].to } else { 0 }
-  if @dates[at].from >= @name.to { max(after_date, @name.to) } else { after_date }
+fn context_start(parts: Parts, at: Int) -> Int {
+  after_date = if at > 0 { parts.dates[at - 1].to } else { 0 }
+  if parts.dates[at].from >= parts.name.to { max(after_date, parts.name.to) } else { after_date }
 }
 
-fn Parts.words_before(self, at: Int) -> List<Token> { @tokens[@context_start(at)..@dates[at].from] }
+fn words_before(parts: Parts, at: Int) -> List<Token> {
+  parts.tokens[context_start(parts, at)..parts.dates[at].from]
+}
 
 // The words before the name bear on the first date after it, as in "purchased by Roth in 1931".
-fn Parts.context_of(self, at: Int, is_first: Bool, lead_in: Context, previous: Context) -> Context {
-  if @dates[at].from < @name.to { return lead_in.with_cues_in(@words_before(at)) }
+fn context_of(
+  parts: Parts,
+  at: Int,
+  is_first: Bool,
+  lead_in: Context,
+  previous: Context,
+) -> Context {
+  if parts.dates[at].from < parts.name.to { return lead_in.with_cues_in(words_before(parts, at)) }
 
-  var context = context_after_name(@words_before(at))
+  var context = context_after_name(words_before(parts, at))
   if is_first { context.cues.extend(lead_in.cues) }
   if context.role == :unstated and is_first { context.role = lead_in.role }
   if context.role == :unstated and previous.role == :sighted { context.role = :sighted }
 
   // The owner still has the work when a loan ends, as in "lent from 1930 until 1940".
-  if previous.is_loan and @words_before(at).is_empty() { context.is_loan = true }
-  if context.is_loan and (@dates[at].has(:until) or context.cues.has(:until)) {
+  if previous.is_loan and words_before(parts, at).is_empty() { context.is_loan = true }
+  if context.is_loan and (parts.dates[at].has(:until) or context.cues.has(:until)) {
     context.cues.push(:at_least)
   }
 
   context
 }
 
-fn Parts.outcome_of(self, at: Int, is_first: Bool, context: Context) -> Outcome {
-  claim keeps_by_rule(@dates, result)
+fn outcome_of(parts: Parts, at: Int, is_first: Bool, context: Context) -> Outcome {
+  claim keeps_by_rule(parts.dates, result)
 
-  date = DatePhrase { ..@dates[at], cues: @dates[at].cues + context.cues }
-  words = span_of(@tokens[date.from..date.to])
+  date = DatePhrase { ..parts.dates[at], cues: parts.dates[at].cues + context.cues }
+  words = span_of(parts.tokens[date.from..date.to])
   if is_life_date(date) { return :life_date(words) }
-  if context.role == :unclear or @is_in_anothers_parentheses(date) { return :unread(words) }
-  if @is_after_departure(date, context) { return :unread(words) }
-  if not date.is_directed() and @is_stray(at, is_first, context) { return :unread(words) }
+  if context.role == :unclear or is_in_anothers_parentheses(parts, date) { return :unread(words) }
+  if is_after_departure(parts, date, context) { return :unread(words) }
+  if not date.is_directed() and is_stray(parts, at, is_first, context) { return :unread(words) }
 
   from = match context.first_word {
-    some(word) => @context_start(at) + word
-    none => if @follows_verb(date) { date.from - 1 } else { date.from }
+    some(word) => context_start(parts, at) + word
+    none => if follows_verb(parts, date) { date.from - 1 } else { date.from }
   }
 
   :stated(Statement {
-    meaning: meaning_of(date, context.role, @is_auction),
-    words: span_of(@tokens[from..date.to]),
-    is_hedged: @is_hedged(date, context),
+    meaning: meaning_of(date, context.role, parts.is_auction),
+    words: span_of(parts.tokens[from..date.to]),
+    is_hedged: is_hedged_date(parts, date, context),
   })
 }
 
-fn Parts.is_hedged(self, date: DatePhrase, context: Context) -> Bool {
-  context.is_hedged or date.is_queried or @outlasts_loss(date)
+fn is_hedged_date(parts: Parts, date: DatePhrase, context: Context) -> Bool {
+  context.is_hedged or date.is_queried or outlasts_loss(parts, date)
 }
 
 // Once the work has left, the only date that's still this owner's is that of the handover.
-fn Parts.is_after_departure(self, date: DatePhrase, context: Context) -> Bool {
-  departure = @departures.first() else return false
-  if @departures.get(1) is some(next) and next.words.from < @tokens[date.from].span.from {
+fn is_after_departure(parts: Parts, date: DatePhrase, context: Context) -> Bool {
+  departure = parts.departures.first() else return false
+  if parts.departures.get(1) is some(next) and next.words.from < parts.tokens[date.from].span.from {
     return true
   }
 
@@ -151,17 +144,19 @@ fn Parts.is_after_departure(self, date: DatePhrase, context: Context) -> Bool {
 }
 
 // As the "50" of "Roth, 1920–50, missing 1939–45" does.
-fn Parts.outlasts_loss(self, date: DatePhrase) -> Bool {
-  @year_of_loss() is some(year) and year < date.years.first
+fn outlasts_loss(parts: Parts, date: DatePhrase) -> Bool {
+  year_of_loss(parts) is some(year) and year < date.years.first
 }
 
-pub fn Parts.year_of_loss(self) -> Year? {
-  departure = try @departures.first()
+pub fn year_of_loss(parts: Parts) -> Year? {
+  departure = try parts.departures.first()
   if departure.cause != :loss { return none }
-  @dates.get(@dates.partition_point(other => other.from < departure.to))?.years.last
+  parts.dates.get(parts.dates.partition_point(other => other.from < departure.to))?.years.last
 }
 
-fn Parts.follows_verb(self, date: DatePhrase) -> Bool { is_transfer_at(@tokens, date.from - 1) }
+fn follows_verb(parts: Parts, date: DatePhrase) -> Bool {
+  is_transfer_at(parts.tokens, date.from - 1)
+}
 
 // As in "d. 1942". A parenthesis that holds only life dates has been taken out by now.
 fn is_life_date(date: DatePhrase) -> Bool {
@@ -169,10 +164,11 @@ fn is_life_date(date: DatePhrase) -> Bool {
 }
 
 // As in "purchased from Adler (who had it since 1920) by Roth".
-fn Parts.is_in_anothers_parentheses(self, date: DatePhrase) -> Bool {
-  date.to <= @name.from
-    and @name.from < @name.to
-    and @tokens[date.to..@name.from].first_where(token => token.text is "(" | ")")?.text == ")"
+fn is_in_anothers_parentheses(parts: Parts, date: DatePhrase) -> Bool {
+  date.to <= parts.name.from
+    and parts.name.from < parts.name.to
+    and parts.tokens[date.to..parts.name.from].first_where(token => token.text is "(" | ")")?.text
+      == ")"
 }
 
 const words_after_dates: List<Text> = [
@@ -181,15 +177,17 @@ const words_after_dates: List<Text> = [
 ]
 
 // Whether a plain year is about something else, as in "a 1961 letter" or "1200 Fifth Avenue".
-fn Parts.is_stray(self, at: Int, is_first: Bool, context: Context) -> Bool {
-  date = @dates[at]
-  if date.from < @name.to { return false }
-  if @tokens.get(date.to) is some(next) and next.kind == :word {
-    if not is_transfer_at(@tokens, date.to) and not words_after_dates.has(next.text) { return true }
+fn is_stray(parts: Parts, at: Int, is_first: Bool, context: Context) -> Bool {
+  date = parts.dates[at]
+  if date.from < parts.name.to { return false }
+  if parts.tokens.get(date.to) is some(next) and next.kind == :word {
+    if not is_transfer_at(parts.tokens, date.to) and not words_after_dates.has(next.text) {
+      return true
+    }
   }
 
   if context.role != :unstated { return false }
-  is_prose(@words_before(at)) or not (is_first or date.has(:within) or date.has(:between))
+  is_prose(words_before(parts, at)) or not (is_first or date.has(:within) or date.has(:between))
 }
 
 // Whether the words since the last comma are more than a place, such as "Frankfurt am Main".
@@ -209,12 +207,12 @@ fn is_prose(words: [Token]) -> Bool {
 
 // The second half of a range usually ends the ownership. But in "sold 1950–51", the range is the
 // vague date of a single event.
-fn Parts.close_range(self, at: Int, opening: Outcome, context: Context) -> List<Outcome> {
-  proved require keeps_by_rule(@dates, opening)
-  claim every outcome in result { keeps_by_rule(@dates, outcome) }
+fn close_range(parts: Parts, at: Int, opening: Outcome, context: Context) -> List<Outcome> {
+  proved require keeps_by_rule(parts.dates, opening)
+  claim every outcome in result { keeps_by_rule(parts.dates, outcome) }
 
-  date = @dates[at]
-  closing_words = span_of(@tokens[date.from..date.to])
+  date = parts.dates[at]
+  closing_words = span_of(parts.tokens[date.from..date.to])
   first = match opening {
     :stated(statement) => statement
     :life_date(words) => return [:life_date(words.joined(closing_words))]
@@ -222,7 +220,7 @@ fn Parts.close_range(self, at: Int, opening: Outcome, context: Context) -> List<
   }
 
   words = first.words.joined(closing_words)
-  if @as_one_event(at, first.meaning) is some(meaning) {
+  if as_one_event(parts, at, first.meaning) is some(meaning) {
     return [:stated(Statement { meaning, words, is_hedged: first.is_hedged or date.is_queried })]
   }
 
@@ -232,12 +230,12 @@ fn Parts.close_range(self, at: Int, opening: Outcome, context: Context) -> List<
     meaning_of(date, :lost, false)
   }
 
-  closing = Statement { meaning, words, is_hedged: @is_hedged(date, context) }
+  closing = Statement { meaning, words, is_hedged: is_hedged_date(parts, date, context) }
   [:stated(Statement { ..first, words }), :stated(closing)]
 }
 
-fn Parts.as_one_event(self, at: Int, opening: Meaning) -> Meaning? {
-  closing = @dates[at]
+fn as_one_event(parts: Parts, at: Int, opening: Meaning) -> Meaning? {
+  closing = parts.dates[at]
   if closing.has(:by) and opening is :parted(opened) {
     return Years.in_order(opened.first, closing.years.last).map(both => Meaning.parted(both))
   }
@@ -248,7 +246,7 @@ fn Parts.as_one_event(self, at: Int, opening: Meaning) -> Meaning? {
     :parted(_) => Meaning.parted(years)
     :auctioned(_) => Meaning.auctioned(years)
     :still_held(_) => Meaning.still_held(years)
-    :acquired(_) if @follows_verb(@dates[at - 1]) => Meaning.acquired(years)
+    :acquired(_) if follows_verb(parts, parts.dates[at - 1]) => Meaning.acquired(years)
     else => none
   }
 }

@@ -1,9 +1,10 @@
 // Tells an owner who's given only by a tie to an earlier one, as "his son" is.
+import ./auctions { is_bare_lot }
 import ./dates { is_dated }
-import ./names { Name, end_of_name, is_lead_in }
+import ./names { end_of_name, is_lead_in }
 import ./naming { is_definite, is_full_name, is_place, mentions_present_owner }
 import ./owner_words { is_kin, kind_of }
-import ./statements { Parts }
+import ./parts { Parts }
 import ./suffixes { is_suffix }
 import ./tokens { Token, parenthesis_at, text_at }
 import ./vocabulary { is_possessive, senses_in }
@@ -68,10 +69,4 @@ pub fn is_go_between(parts: Parts, is_dealer: Bool, has_name: Bool) -> Bool {
 
 pub fn is_dealers_word(word: Token) -> Bool {
   word.text is "dealer" | "dealers" | "gallery" | "galleries" | "galerie" | "kunsthandel"
-}
-
-// "Christie's, London, lot 4" is a sale, and "Roth, bought at Christie's, lot 4" isn't.
-pub fn is_bare_lot(tokens: [Token], name: Name) -> Bool {
-  rest = tokens[name.to..]
-  rest.first_where(token => token.text is "lot" | "(")?.text == "lot" and senses_in(rest).is_empty()
 }

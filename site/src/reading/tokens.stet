@@ -218,3 +218,7 @@ test "tokens come in order, and are cut between characters" (paragraph: Text) {
     end = token.span.to
   }
 }
+
+pub fn is_in_parentheses(tokens: [Token], at: Int) -> Bool {
+  tokens[..at].count(token => token.text == "(") > tokens[..at].count(token => token.text == ")")
+}
