@@ -4,36 +4,31 @@ import ../rules/entry { Span, Statement }
 import ../rules/meaning { is_sighting }
 import ../rules/years { Year, Years, distant_future, distant_past }
 import ./dates { circa_margin }
+import ./departure_years { outlasts }
 import ./doubts { has_doubt }
 import ./holdings { Holding }
 import ./life_dates { life_dates_at }
 import ./lifetimes { shortest_likely_life }
-import ./owner { note_words }
+import ./notes { Notes }
 import ./owner_words { is_relative }
 import ./parts { Parts }
-import ./remark { Remark }
 import ./rewording { blanked }
 import ./shared_ranges { shared_range_at }
-import ./statements { read_dates }
+import ./statements { held_today, last_since, read_dates }
 import ./tokens { parenthesis_at, span_of }
 import ./vocabulary { senses_in }
 
-pub data CustodyReading {
-  custody: Custody,
-  statements: List<Statement>,
-  asides: List<Span>,
-  remarks: List<Remark>,
-}
+pub data CustodyReading { custody: Custody, statements: List<Statement>, notes: Notes }
 
-// `lost_in` is the year in which the work is said to have left the owner, if nothing else will
-// stop a later date from keeping it with them.
-pub fn read_custody(holding: Holding, lost_in: Year?, this_year: Year) -> CustodyReading {
+// `departure_year` is the year in which the work is said to have left the owner, if nothing else
+// will stop a later date from keeping it with them.
+pub fn read_custody(holding: Holding, departure_year: Year?, this_year: Year) -> CustodyReading {
   claim every statement in result.statements { is_sighting(statement.meaning) }
   claim if result.custody.is_hedged {
     every statement in result.statements { statement.is_hedged }
   }
 
-  claim if lost_in is some(year) {
+  claim if departure_year is some(year) {
     every statement in result.statements {
       statement.is_hedged or statement.meaning.years().first <= year
     }
@@ -41,42 +36,28 @@ pub fn read_custody(holding: Holding, lost_in: Year?, this_year: Year) -> Custod
 
   (parts, lives) = without_lives(holding.parts)
   is_hedged = has_doubt(parts)
-  var asides = lives + parts.tokens.filter(token => token.kind == :aside).map(token => token.span)
-  var remarks = List<Remark>()
-  if parts.dates.is_empty() and lives.first() is some(words) {
-    remarks.push(Remark { concern: :short_life, words })
-  }
+  var notes = Notes(lives, parts.tokens)
+  if parts.dates.is_empty() and lives.first() is some(words) { notes.point_out(:short_life, words) }
 
-  note_words(parts, edit asides, edit remarks)
+  notes.check_words(parts)
+  if may_be_owner(holding) { notes.point_out(:holder_or_owner, span_of(holding.holder())) }
 
-  if may_be_owner(holding) {
-    remarks.push(Remark { concern: :holder_or_owner, words: span_of(holding.holder()) })
-  }
-
-  var said = List<Statement>()
-  for outcome in read_dates(parts) {
-    match outcome {
-      :stated(statement) if statement.meaning.years().first > this_year =>
-        remarks.push(Remark { concern: :future_year, words: statement.words })
-      :stated(statement) => said.push(statement)
-      :life_date(words) => asides.push(words)
-      :unread(words) => remarks.push(Remark { concern: :unread_year, words })
-    }
-  }
-
-  if holding.is_final and since_when(parts, said) is some(words) {
-    said.push(Statement { meaning: :still_held(Years.only(this_year)), words })
+  var said = notes.sift(read_dates(parts), this_year)
+  if holding.is_final and last_since(parts, said) is some(words) {
+    said.push(held_today(words, this_year))
   }
 
   statements = said.map(statement => Statement {
     meaning: statement.meaning.as_sighting(),
     words: statement.words,
-    is_hedged: is_hedged or statement.is_hedged or outlasts(statement, lost_in),
+    is_hedged: is_hedged
+      or statement.is_hedged
+      or outlasts(statement.meaning.years(), departure_year),
   })
 
   var dates = statements.map(statement => bar_date(parts, statement))
   if holding.back is some(back) and back.date is some(date) {
-    is_late = lost_in is some(year) and year < date.years.first
+    is_late = outlasts(date.years, departure_year)
     dates.push(BarDate { ..date, is_hedged: is_hedged or date.is_hedged or is_late })
   }
 
@@ -90,7 +71,7 @@ pub fn read_custody(holding: Holding, lost_in: Year?, this_year: Year) -> Custod
     unhedged: stated_years(dates.filter(date => not date.is_hedged)),
   }
 
-  CustodyReading { custody, statements, asides, remarks }
+  CustodyReading { custody, statements, notes }
 }
 
 // "Roth, 1920, on loan 1935–40" and "his son, on loan" may be meant of an owner who lent the work.
@@ -127,19 +108,6 @@ fn without_lives(parts: Parts) -> (Parts, List<Span>) {
   set_aside = Set.of(positions)
   dates = parts.dates.filter(date => not set_aside.has(date.from))
   (Parts { ..parts, tokens: blanked(parts.tokens, positions), dates }, lives)
-}
-
-// As the "45" of "stored with Schenker, 1939–45, lost 1941" does.
-pub fn outlasts(statement: Statement, lost_in: Year?) -> Bool {
-  lost_in is some(year) and year < statement.meaning.years().first
-}
-
-// The words of a last date such as "since 1960", unless it's hedged.
-fn since_when(parts: Parts, statements: [Statement]) -> Span? {
-  (date, statement) = (try parts.dates.last(), try statements.last())
-  since = parts.tokens[date.from]
-  is_since = since.text == "since" and statement.words.covers(since.span)
-  if is_since and not statement.is_hedged { statement.words } else { none }
 }
 
 // A date, as a custody's bar shows it.

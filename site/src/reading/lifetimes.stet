@@ -34,7 +34,8 @@ fn lives_of(text: Str, owner: Owner) -> List<Life> {
   name = owner.entry.name
   lives = owner.lives.filter(life => name.to <= life.words.from)
   if not lives.is_empty() { return lives }
-  words = owner.asides.first_where(aside => is_straight_after(text, name, aside)) else return []
+  words =
+    owner.notes.asides.first_where(aside => is_straight_after(text, name, aside)) else return []
   [Life { words, bearer: :owner }]
 }
 

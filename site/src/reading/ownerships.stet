@@ -27,7 +27,7 @@ pub fn read_ownership(
 
   var owner = read_owner(drafts[0].clause, previous, next_entry, this_year)
   owner.entry.is_implied = drafts[0].is_implied
-  owner.remarks.extend(drafts[0].remarks)
+  owner.notes.remarks.extend(drafts[0].remarks)
   for draft in drafts[1..] {
     owner.add_return(
       read_owner(draft.clause, previous, next_entry, this_year, known_as: owner.name),

@@ -36,8 +36,8 @@ pub fn read_paragraph(text: Str, this_year: Year) -> Reading {
 
   timeline = Timeline(owners.map(owner => owner.entry))
   for at, owner in owners {
-    asides.extend(owner.asides)
-    remarks.extend(owner.remarks)
+    asides.extend(owner.notes.asides)
+    remarks.extend(owner.notes.remarks)
     if remark_on_life(text, owner, timeline.tenures[at], this_year) is some(remark) {
       remarks.push(remark)
     }

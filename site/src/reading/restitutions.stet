@@ -100,7 +100,8 @@ pub fn handed_back(entry: [Token], next_entry: [Token], unexplained: Set<Span>) 
 
 // Notes for those that made no gap of their own.
 pub fn remarks_on_restitutions(unexplained: [Token], owners: [Owner]) -> List<Remark> {
-  gaps = owners.flat_map(owner => owner.remarks.filter(remark => remark.concern == :lost_earlier))
+  gaps =
+    owners.flat_map(owner => owner.notes.remarks.filter(remark => remark.concern == :lost_earlier))
   noted = Set.of(gaps.map(remark => remark.words))
   unexplained
     .filter(word => not noted.has(word.span))

@@ -5,6 +5,7 @@ import ../rules/meaning { Meaning }
 import ../rules/years { Year, Years }
 import ./context { Context, context_after_name, context_before_name }
 import ./dates { DatePhrase }
+import ./departure_years { missing_year_of, outlasts }
 import ./digressions { find_digressions }
 import ./interpret { could_set, meaning_of }
 import ./parts { Parts }
@@ -124,7 +125,7 @@ fn outcome_of(parts: Parts, at: Int, is_first: Bool, context: Context) -> Outcom
 }
 
 fn is_hedged_date(parts: Parts, date: DatePhrase, context: Context) -> Bool {
-  context.is_hedged or date.is_queried or outlasts_loss(parts, date)
+  context.is_hedged or date.is_queried or outlasts(date.years, missing_year_of(parts))
 }
 
 // Once the work has left, the only date that's still this owner's is that of the handover.
@@ -141,17 +142,6 @@ fn is_after_departure(parts: Parts, date: DatePhrase, context: Context) -> Bool 
   }
 
   departure.to <= date.from and not (is_handovers and context.role == :lost)
-}
-
-// As the "50" of "Roth, 1920–50, missing 1939–45" does.
-fn outlasts_loss(parts: Parts, date: DatePhrase) -> Bool {
-  year_of_loss(parts) is some(year) and year < date.years.first
-}
-
-pub fn year_of_loss(parts: Parts) -> Year? {
-  departure = try parts.departures.first()
-  if departure.cause != :loss { return none }
-  parts.dates.get(parts.dates.partition_point(other => other.from < departure.to))?.years.last
 }
 
 fn follows_verb(parts: Parts, date: DatePhrase) -> Bool {
@@ -249,4 +239,17 @@ fn as_one_event(parts: Parts, at: Int, opening: Meaning) -> Meaning? {
     :acquired(_) if follows_verb(parts, parts.dates[at - 1]) => Meaning.acquired(years)
     else => none
   }
+}
+
+// The words of a last date such as "since 1960", unless it's hedged.
+pub fn last_since(parts: Parts, statements: [Statement]) -> Span? {
+  (date, statement) = (try parts.dates.last(), try statements.last())
+  since = parts.tokens[date.from]
+  is_since = since.text == "since" and statement.words.covers(since.span)
+  if is_since and not statement.is_hedged { statement.words } else { none }
+}
+
+// What words such as those say if nothing follows them.
+pub fn held_today(words: Span, this_year: Year) -> Statement {
+  Statement { meaning: :still_held(Years.only(this_year)), words }
 }
