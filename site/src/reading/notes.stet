@@ -7,7 +7,7 @@ import ./numerals { is_other_number, looks_like_year }
 import ./parts { Parts }
 import ./remark { Concern, Remark }
 import ./seizures { is_seizure_at }
-import ./statements { Outcome }
+import ./statements { Outcome, is_start }
 import ./tokens { Token, is_capitalized_at, span_of, text_at }
 import ./vocabulary { sense_at }
 
@@ -90,7 +90,5 @@ pub fn Notes.check_starts(edit self, statements: [Statement]) {
 // "After 1920 and before 1925" is a single start, so an open-ended date isn't counted.
 fn gives_start(meaning: Meaning) -> Bool {
   years = meaning.years()
-  meaning is :acquired(_) | :held_by(_)
-    and years.first > distant_past
-    and years.last < distant_future
+  is_start(meaning) and years.first > distant_past and years.last < distant_future
 }

@@ -1,22 +1,19 @@
-// Reads one clause into an owner.
-import ../rules/entry { Entry, Span, Standing, Statement }
-import ../rules/meaning { is_sighting }
+// Reads one clause into an owner, and decides whether that owner passes the work straight on.
+import ../rules/entry { Entry, Span, Standing }
 import ../rules/tenure { stated_tenure }
 import ../rules/years { Year }
 import ./clauses { Clause }
-import ./custodies { read_custody }
 import ./dates { find_dates }
-import ./departure_years { departure_year_of, missing_year_of, outlasts }
+import ./departure_years { departure_year_of, missing_year_of }
 import ./departures { Departure, losses_before }
 import ./doubts { has_doubt }
-import ./holdings { Holding }
 import ./life_dates { Life, split_life_dates }
 import ./naming { is_anonymous, is_one_sale, is_present_owner }
 import ./notes { Notes }
 import ./parts { Parts, parts_of }
 import ./roles { with_roles }
 import ./statements {
-  Outcome, held_today, keeps_by_rule, last_since, owes_nothing_to_by, read_dates,
+  Outcome, held_today, is_start, keeps_by_rule, last_since, owes_nothing_to_by, read_dates,
 }
 import ./ties { is_go_between, is_only_tie, is_tied }
 import ./tokens { Token, is_in_parentheses, span_of }
@@ -86,7 +83,8 @@ pub fn read_owner(
     earlier_losses: losses_before(tokens, parts.dates, name),
     hindsight: clause.hindsight,
     missing_year: missing_year_of(parts),
-    tells_of_later: leaves_after(parts, name.to) or not outcomes.all(is_start),
+    tells_of_later: leaves_after(parts, name.to)
+      or not outcomes.all(outcome => outcome is :stated(it) and is_start(it.meaning)),
   }
 
   if is_nameless { owner.notes.point_out(:no_name, words) }
@@ -125,87 +123,6 @@ pub fn Owner.pass_to(edit self, next: Owner) {
   }
 }
 
-pub fn Owner.add_custody(edit self, holding: Holding, this_year: Year) {
-  // The holder changes nothing of who the owner is, how they pass the work on, or who their heirs
-  // are.
-  claim identical(@entry, Entry {
-    ..old @entry,
-    statements: @entry.statements,
-    custodies: @entry.custodies,
-  })
-
-  claim @names_heirs == old @names_heirs
-
-  // The harm to rule out: a custody's date is taken for a purchase or a parting.
-  claim stated_tenure(@entry).start.earliest.year == stated_tenure(old @entry).start.earliest.year
-  claim stated_tenure(@entry).end.latest.year == stated_tenure(old @entry).end.latest.year
-
-  held = read_custody(holding, @departure_year, this_year)
-  @entry.custodies.push(held.custody)
-  @entry.statements.extend(held.statements)
-  @notes.extend(held.notes)
-}
-
-// Goes on with this ownership. `again` is the return's entry, read as if it were an owner's.
-pub fn Owner.add_return(edit self, again: Owner, this_year: Year) {
-  // It's still the owner as first given, who's named no more surely than before.
-  claim @entry.name == old @entry.name and @names_heirs == old @names_heirs
-  claim @entry.standing == old @entry.standing or @entry.standing == :doubtful
-
-  // Each date keeps its years. It's a parting if it was one, and otherwise only a sighting.
-  spec earlier_count = old @entry.statements.size
-  claim every at, said in again.entry.statements {
-    @entry.statements.get(earlier_count + at) is some(kept)
-      and kept.meaning.years() == said.meaning.years()
-      and if said.meaning is :parted(_) {
-        kept.meaning == said.meaning
-      } else {
-        is_sighting(kept.meaning)
-      }
-  }
-
-  // The harm to rule out: a return's date is taken for a purchase.
-  claim stated_tenure(@entry).start.earliest.year <= stated_tenure(old @entry).start.earliest.year
-
-  // So `pass_to` will see each loss.
-  claim @departures == old @departures + again.departures
-
-  if again.missing_year is not none {
-    for edit statement in @entry.statements {
-      if outlasts(statement.meaning.years(), again.missing_year) { statement.is_hedged = true }
-    }
-  }
-
-  // As in "Roth, by 1946, until 1950 [looted 1941]", where the loss came before the return.
-  said = again.entry.statements
-  is_late =
-    said.any(it => is_start(:stated(it)) and outlasts(it.meaning.years(), again.departure_year))
-  for statement in said {
-    is_parting = statement.meaning is :parted(_)
-    @entry.statements.push(Statement {
-      meaning: if is_parting { statement.meaning } else { statement.meaning.as_sighting() },
-      words: statement.words,
-      is_hedged: statement.is_hedged
-        or (is_late and outlasts(statement.meaning.years(), again.departure_year)),
-    })
-  }
-
-  if again.tells_of_later or again.since is not none { @since = again.since }
-  if again.entry.link == :last and again.since is none and @since is some(words) {
-    @entry.statements.push(held_today(words, this_year))
-  }
-
-  // A hedge that follows a later custody casts doubt as it would in the first entry.
-  if again.entry.standing == :doubtful { @entry.standing = :doubtful }
-  @entry.link = again.entry.link
-  @departures.extend(again.departures)
-  @lives.extend(again.lives)
-  @notes.extend(again.notes)
-  if again.departure_year is some(year) and year < stated_tenure(@entry).end.latest.year {
-    @departure_year = year
-  }
-}
-
 fn Owner.follows(self, departure: Departure) -> Bool {
   departure.leads_to(@name, is_tied: @is_tied)
 }
@@ -235,10 +152,6 @@ fn gives_year_of_sale(outcome: Outcome) -> Bool {
     and not statement.is_hedged
     and statement.meaning is :auctioned(years)
     and years.count() == 1
-}
-
-fn is_start(outcome: Outcome) -> Bool {
-  outcome is :stated(statement) and statement.meaning is :acquired(_) | :held_by(_)
 }
 
 fn Owner.add_dates(edit self, parts: Parts, outcomes: [Outcome], this_year: Year) {

@@ -1,3 +1,4 @@
+import ../rules/years { Years }
 import ./helpers { classes_in, classes_over, dates_in, owners_in }
 
 test "the father of the present owner doesn't still have the work" {
@@ -5,7 +6,7 @@ test "the father of the present owner doesn't still have the work" {
   paragraph =
     "Acquired by the father of the present owner, 1925; by descent to the present owner, 1970."
   expect dates_in(paragraph) == ["acquired in 1925, left in 1970", "acquired in 1970, still held"]
-  expect classes_over(paragraph, years.Years(1925, 2027)) == "1925–2027 documented"
+  expect classes_over(paragraph, Years(1925, 2027)) == "1925–2027 documented"
 }
 
 test "any relative of the present owner reads the same either way round, and no longer has the work" {
@@ -33,8 +34,8 @@ test "any relative of the present owner reads the same either way round, and no 
       "the collection of the {relative} of the {owner}",
     ] {
       alone = "Acquired by {words}, 1925"
-      expect classes_over(alone, years.Years(1925, 2027)) == "1925 documented, 1926–2027 uncertain"
-      expect classes_over("{alone}; by descent to the {owner}, 1970.", years.Years(1925, 2027))
+      expect classes_over(alone, Years(1925, 2027)) == "1925 documented, 1926–2027 uncertain"
+      expect classes_over("{alone}; by descent to the {owner}, 1970.", Years(1925, 2027))
         == "1925–2027 documented"
     }
   }

@@ -9,7 +9,8 @@ import ./lifetimes { remark_on_life }
 import ./owner { Owner }
 import ./ownerships { by_ownership, read_ownership }
 import ./remark { Remark }
-import ./restitutions { find_unexplained, remarks_on_restitutions }
+import ./restitution_notes { remarks_on_restitutions }
+import ./restitutions { find_unexplained }
 import ./tokens { tokenize }
 import ./typesetting { as_typed }
 

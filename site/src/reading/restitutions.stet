@@ -8,11 +8,9 @@ import ./dates { DatePhrase, locate_dates }
 import ./look_backs { start_of_look_back }
 import ./loss_words { is_loss_at, start_of_never_back }
 import ./names { Name, find_name }
-import ./owner { Owner }
 import ./owner_words { is_kin }
 import ./paperwork { follows_paperwork }
-import ./regainings { is_recovery, is_restitution, is_restitution_or_recovery }
-import ./remark { Remark }
+import ./regainings { is_recovery, is_restitution_or_recovery }
 import ./same_party { is_same_party }
 import ./seizures { tells_of_seizure }
 import ./tokens { Token, has_phrase_at, text_at, with_asides_opened }
@@ -96,22 +94,4 @@ pub fn handed_back(entry: [Token], next_entry: [Token], unexplained: Set<Span>) 
   }
 
   if is_handed { words[at].span } else { none }
-}
-
-// Notes for those that made no gap of their own.
-pub fn remarks_on_restitutions(unexplained: [Token], owners: [Owner]) -> List<Remark> {
-  gaps =
-    owners.flat_map(owner => owner.notes.remarks.filter(remark => remark.concern == :lost_earlier))
-  noted = Set.of(gaps.map(remark => remark.words))
-  unexplained
-    .filter(word => not noted.has(word.span))
-    .filter(word => is_restitution(word) or not owners.any(owner => is_at_edge_of(owner, word)))
-    .map(word => Remark { concern: :restitution, words: word.span })
-}
-
-// A recovery that brings in an owner, or takes the work from one, has no ownership running through
-// it.
-fn is_at_edge_of(owner: Owner, word: Token) -> Bool {
-  owner.entry.words.from <= word.span.from < owner.entry.name.from
-    or owner.departures.any(departure => departure.words.covers(word.span))
 }

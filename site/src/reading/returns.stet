@@ -94,8 +94,8 @@ fn date_of_return(parts: Parts, verb: Span, this_year: Year) -> BarDate? {
     if is_ahead and is_event_at(parts.tokens, at) { return none }
   }
 
-  is_start = statement.meaning is :acquired(_) | :held_by(_) | :seen(_)
-  if is_start and statement.meaning.years().first <= this_year {
+  is_return_date = statement.meaning is :acquired(_) | :held_by(_) | :seen(_)
+  if is_return_date and statement.meaning.years().first <= this_year {
     bar_date(parts, statement)
   } else {
     none

@@ -5,7 +5,7 @@ import ../rules/years { Year, distant_future, distant_past }
 import ./dates { DatePhrase, is_dated, locate_dates }
 import ./departures { find_departures, no_parties }
 import ./parts { parts_of }
-import ./statements { read_dates }
+import ./statements { is_start, read_dates }
 import ./tokens { Token, is_capitalized_at, parenthesis_at, span_of, text_at }
 import ./vocabulary { sense_at }
 
@@ -63,7 +63,7 @@ pub fn years_of_getting(tokens: [Token]) -> List<Year> {
   read_dates(parts_of(tokens, [], distant_future)).filter_map(outcome => {
     :stated(statement) = outcome else return none
     years = statement.meaning.years()
-    if statement.meaning is not :acquired(_) | :held_by(_) { return none }
+    if not is_start(statement.meaning) { return none }
     if years.first == distant_past { years.last } else { years.first }
   })
 }

@@ -253,3 +253,5 @@ pub fn last_since(parts: Parts, statements: [Statement]) -> Span? {
 pub fn held_today(words: Span, this_year: Year) -> Statement {
   Statement { meaning: :still_held(Years.only(this_year)), words }
 }
+
+pub fn is_start(meaning: Meaning) -> Bool { meaning is :acquired(_) | :held_by(_) }
