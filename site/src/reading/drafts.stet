@@ -3,12 +3,11 @@
 import ../rules/entry { Link, Span }
 import ../rules/years { Year }
 import ./clauses { Clause }
-import ./custody_words { find_openings, may_have_custody }
 import ./dates { find_dates }
 import ./departures { Parties, find_departures, no_parties, opening_loss }
 import ./doubts { has_doubt }
 import ./hindsight { find_hindsight }
-import ./holdings { Holding, cut_holding }
+import ./holdings { Holding, Host, Stretch, cut_holding, joint_at, stretches_in }
 import ./identities { Identity, identity_of }
 import ./life_dates { split_life_dates }
 import ./look_backs { looks_back_after_custody }
@@ -58,61 +57,83 @@ type Sorter {
 }
 
 fn Sorter.add(edit self, clause: Clause) {
-  tokens = clause.tokens
-  openings = if may_have_custody(tokens) {
-    find_openings(tokens, find_dates(tokens, @this_year))
+  var stretches = stretches_in(clause, @this_year)
+  head = clause.tokens[..stretches.first()?.opening.from else clause.tokens.size]
+  if stretches.is_empty() { return @begin_owner_or_return(clause, head.size) }
+
+  if head.is_empty() {
+    @add_custodys_entry(stretches)
+  } else if @semicolon() is some(semicolon) and is_only_loss(head, @this_year) {
+    // The loss is the latest owner's, and the rest is a custody's entry.
+    @extend_draft(head)
+    stretches[0].joint = semicolon
+    @add_custodys_entry(stretches)
   } else {
-    []
-  }
-
-  first = openings.first() else return @enter(clause, tokens.size)
-  head = tokens[..first.from]
-  var is_own_entry = head.is_empty() or (@is_open() and is_only_loss(head, @this_year))
-  if is_own_entry { @tell(head) } else { @enter(clause, head.size) }
-
-  // The custody whose entry this is, until its holder becomes an owner.
-  var own: Holding? = none
-  for at, opening in openings {
-    to = openings.get(at + 1)?.from else tokens.size
-    owner = @latest()?.parties.owner else []
-    var (holding, rest) =
-      cut_holding(tokens[opening.from..to], opening, owner, is_own_entry, @this_year)
-    holding.is_final =
-      clause.link == :last and to == tokens.size and rest.all(token => token.kind == :mark)
-
-    // As in "stored with Schenker, 1944, after its confiscation".
-    if (opening.from > 0 or @is_open()) and looks_back_after_custody(rest, @this_year) {
-      @tell(rest)
-      rest = []
-    }
-
-    keeper = @latest() else Keeper { parties: copy no_parties }
-    inner_mark = if opening.from == 0 {
-      none
-    } else if at == 0 and is_own_entry {
-      @drafts.last()?.clause.link.mark()
-    } else {
-      mark_at(tokens[opening.from - 1])
-    }
-
-    @hold(holding, keeper, inner_mark)
-    if at == 0 and is_own_entry { own = holding }
-    if find_purchase(rest, holding, own) is some(purchase) {
-      @tell(rest[..purchase.from])
-      @set_link(:direct(mark_at(rest[purchase.from])))
-      @open_for(purchase)
-      own = none
-      is_own_entry = false
-    } else {
-      @tell(rest)
-    }
+    @begin_owner_or_return(clause, head.size)
+    @add_to_owners_entry(stretches)
   }
 
   @set_link(clause.link)
 }
 
-// Begins an entry that isn't a custody's own. Its first `own_count` tokens come before any custody.
-fn Sorter.enter(edit self, whole: Clause, own_count: Int) {
+// As in "lent to Weiss, 1935, purchased 1940". Once its holder has got the work, the rest of the
+// entry is an owner's.
+fn Sorter.add_custodys_entry(edit self, stretches: [Stretch]) {
+  var first: Holding? = none
+  for at, stretch in stretches {
+    (holding, sequel) = @place_custody(stretch, :custody)
+    if first is none { first = holding }
+    if find_purchase(sequel, holding, first) is some(purchase) {
+      @pass_to_holder(sequel, purchase)
+      return @add_to_owners_entry(stretches[at + 1..])
+    }
+
+    @extend_draft(sequel)
+  }
+}
+
+// As in "Roth, lent to Weiss, 1935, sold 1940".
+fn Sorter.add_to_owners_entry(edit self, stretches: [Stretch]) {
+  for stretch in stretches {
+    (holding, sequel) = @place_custody(stretch, :owner)
+    match find_purchase(sequel, holding, none) {
+      some(purchase) => @pass_to_holder(sequel, purchase)
+      none => @extend_draft(sequel)
+    }
+  }
+}
+
+// Gives the stretch's custody to its owner. Returns it, and the words that tell what came after it.
+fn Sorter.place_custody(edit self, stretch: Stretch, host: Host) -> (Holding, List<Token>) {
+  owner = @latest()?.parties.owner else []
+  var (holding, sequel) = cut_holding(stretch, owner, host, @this_year)
+
+  // In "stored with Schenker, 1944, after its confiscation", those words tell what came before it.
+  if @is_joined(stretch.joint) and looks_back_after_custody(sequel, @this_year) {
+    @extend_draft(sequel)
+    sequel = []
+  }
+
+  keeper = @latest() else Keeper { parties: no_parties }
+  @hold(holding, keeper, stretch.joint)
+  (holding, sequel)
+}
+
+// The sequel is the owner's as far as the purchase, and from there on it's the holder's, who gets a
+// draft of their own.
+fn Sorter.pass_to_holder(edit self, sequel: [Token], purchase: Purchase) {
+  @extend_draft(sequel[..purchase.from])
+  @set_link(:direct(joint_at(sequel[purchase.from])))
+
+  tokens = purchase.buyer + purchase.words
+  found = find_hindsight(tokens, tokens.size, @unexplained)
+  clause = Clause { tokens: purchase.buyer, link: :last, hindsight: found.words }
+  @begin_owner(Draft { clause, remarks: found.remarks })
+  @extend_draft(found.tokens[purchase.buyer.size..])
+}
+
+// Makes a draft of the clause's first `own_count` tokens, which come before any custody.
+fn Sorter.begin_owner_or_return(edit self, whole: Clause, own_count: Int) {
   found = find_hindsight(whole.tokens, own_count, @unexplained, is_first: @drafts.is_empty())
   var clause = Clause { ..whole, tokens: found.tokens[..own_count], hindsight: found.words }
   if clause.hindsight is none and @drafts.last() is some(draft) {
@@ -121,16 +142,7 @@ fn Sorter.enter(edit self, whole: Clause, own_count: Int) {
 
   follows_custody = @drafts.last() is some(draft) and not draft.holdings.is_empty()
   if follows_custody and @latest() is some(keeper) and @resume(clause, keeper) { return }
-  @open(Draft { clause, remarks: found.remarks })
-}
-
-// Begins the ownership of a holder who gets the work.
-fn Sorter.open_for(edit self, purchase: Purchase) {
-  tokens = purchase.buyer + purchase.words
-  found = find_hindsight(tokens, tokens.size, @unexplained)
-  clause = Clause { tokens: purchase.buyer, link: :last, hindsight: found.words }
-  @open(Draft { clause, remarks: found.remarks })
-  @tell(found.tokens[purchase.buyer.size..])
+  @begin_owner(Draft { clause, remarks: found.remarks })
 }
 
 // Returns false if the entry isn't a return to this owner.
@@ -143,7 +155,7 @@ fn Sorter.resume(edit self, clause: Clause, take keeper: Keeper) -> Bool {
   claim if clause.hindsight is not none { not result }
   claim result or identical(self, old self)
 
-  some(:direct(semicolon)) = @drafts.last()?.clause.link else return false
+  semicolon = @semicolon() else return false
   if keeper.has_left or keeper.is_sold or keeper.is_auction { return false }
   if clause.hindsight is not none { return false }
   back = find_return(clause.tokens, keeper.identity, keeper.parties, @this_year) else return false
@@ -155,13 +167,18 @@ fn Sorter.resume(edit self, clause: Clause, take keeper: Keeper) -> Bool {
   true
 }
 
-fn Sorter.open(edit self, draft: Draft) {
+fn Sorter.begin_owner(edit self, draft: Draft) {
   @drafts.push(draft)
   @keeper = none
 }
 
-// Whether a semicolon follows the latest owner.
-fn Sorter.is_open(self) -> Bool { @drafts.last()?.clause.link is some(:direct(_)) }
+// The one that follows the latest draft, if any does.
+fn Sorter.semicolon(self) -> Span? {
+  if @drafts.last()?.clause.link is some(:direct(mark)) { mark } else { none }
+}
+
+// Whether words with this joint go on from the latest draft, with no possible gap between them.
+fn Sorter.is_joined(self, joint: Span?) -> Bool { joint is not none or @semicolon() is not none }
 
 fn Sorter.set_link(edit self, link: Link) { @drafts[@drafts.size - 1].clause.link = link }
 
@@ -190,12 +207,11 @@ fn parts_in(draft: Draft, previous_name: [Token], this_year: Year) -> Parts {
   parts_of(written, previous_name, this_year, sequel_from: draft.clause.sequel_from)
 }
 
-// `inner_mark` is none if the custody begins its entry. Otherwise it stands for the gap before any
-// new owner.
-fn Sorter.hold(edit self, take holding: Holding, keeper: Keeper, inner_mark: Span?) {
+// Decides whose the custody is: the keeper's, or else a new, unnamed owner's. Any `joint` stands
+// for the gap before that owner.
+fn Sorter.hold(edit self, take holding: Holding, keeper: Keeper, joint: Span?) {
   // The harm to rule out: a custody keeps the work with an owner across a possible gap or a loss.
-  spec follows_gap =
-    inner_mark is none and (old @drafts).last()?.clause.link is not some(:direct(_))
+  spec follows_gap = joint is none and (old @drafts).last()?.clause.link is not some(:direct(_))
   claim if follows_gap or keeper.has_left {
     @drafts.size == old @drafts.size + 1
       and @drafts[@drafts.size - 1].is_implied
@@ -206,12 +222,10 @@ fn Sorter.hold(edit self, take holding: Holding, keeper: Keeper, inner_mark: Spa
     .filter(lender => not is_same_party(lender, keeper.parties.owner))
     .map(lender => span_of(lender))
     .first()
-  is_joined = inner_mark is not none or @is_open()
   outlasts_auction =
     keeper.is_auction and not holding.parts.dates.is_empty() and not has_doubt(holding.parts)
-  if is_joined and not keeper.has_left and not outlasts_auction and stranger is none {
-    if @drafts.last()?.clause.link is some(:direct(semicolon))
-        and (inner_mark else semicolon) == semicolon {
+  if @is_joined(joint) and not keeper.has_left and not outlasts_auction and stranger is none {
+    if @semicolon() is some(semicolon) and (joint else semicolon) == semicolon {
       holding.words.push(semicolon)
     }
 
@@ -220,7 +234,7 @@ fn Sorter.hold(edit self, take holding: Holding, keeper: Keeper, inner_mark: Spa
   }
 
   var draft = implied_by(holding)
-  if inner_mark is some(mark) {
+  if joint is some(mark) {
     @set_link(:gap(mark))
     if keeper.has_left {
       draft.remarks.push(Remark { concern: :held_after_loss, words: holding.title() })
@@ -229,7 +243,7 @@ fn Sorter.hold(edit self, take holding: Holding, keeper: Keeper, inner_mark: Spa
 
   if stranger is some(words) { draft.remarks.push(Remark { concern: :other_lender, words }) }
 
-  @open(draft)
+  @begin_owner(draft)
 
   // A second loan from the same lender is the same owner's.
   @keeper = Keeper {
@@ -237,8 +251,8 @@ fn Sorter.hold(edit self, take holding: Holding, keeper: Keeper, inner_mark: Spa
   }
 }
 
-// Adds words to the latest owner's entry.
-fn Sorter.tell(edit self, words: [Token]) {
+// Adds words to the latest draft, as if they had stood in its own entry.
+fn Sorter.extend_draft(edit self, words: [Token]) {
   from = words.first()?.span.from else return
   var keeper = @latest() else panic("only an owner is told of")
   departures = find_departures(words, find_dates(words, @this_year), 0, keeper.parties)
@@ -256,11 +270,6 @@ fn Sorter.tell(edit self, words: [Token]) {
 fn implied_by(holding: Holding) -> Draft {
   name = invented_word("unknown", holding.title())
   Draft { clause: Clause { tokens: [name], link: :last }, holdings: [holding], is_implied: true }
-}
-
-// Two owners in one entry are joined by the comma between them, or by the point where one would be.
-fn mark_at(token: Token) -> Span {
-  if token.text == "," { token.span } else { Span { from: token.span.from, to: token.span.from } }
 }
 
 // As in "looted 1941, stored with Schenker", which brings in no owner of its own.

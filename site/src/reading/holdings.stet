@@ -2,8 +2,9 @@
 import ../rules/custody { CustodyKind }
 import ../rules/entry { Span }
 import ../rules/years { Year }
+import ./clauses { Clause }
 import ./context { is_agent, is_from_owner, is_from_whom_at }
-import ./custody_words { Opening, end_of_party, is_auction_at }
+import ./custody_words { Opening, end_of_party, find_openings, is_auction_at, may_have_custody }
 import ./dates { DatePhrase, find_dates, is_dated }
 import ./departures { Parties, find_departures }
 import ./loss_words { start_of_never_back }
@@ -25,7 +26,7 @@ pub data Holding {
   // Those whom the work is said to have come from.
   lenders: List<List<Token>>,
   // It ends the paragraph.
-  is_final: Bool = false,
+  is_final: Bool,
   // The next entry, if that's a return.
   back: Return? = none,
 }
@@ -40,20 +41,57 @@ pub fn Holding.is_leading(self) -> Bool {
 // The holder's name, and the words that give the kind.
 pub fn Holding.title(self) -> Span { span_of(@holder()).joined(@words[0]) }
 
-// `tokens` run from the opening to the next one. Returns the custody and the words after it.
-pub fn cut_holding(
+// A clause's words from one custody's opening to the next. The opening's positions are the
+// clause's.
+pub data Stretch {
   tokens: [Token],
   opening: Opening,
+  // The mark between these words and those before them. It's none if they begin the clause.
+  joint: Span?,
+  ends_paragraph: Bool,
+}
+
+pub fn stretches_in(clause: Clause, this_year: Year) -> List<Stretch> {
+  tokens = clause.tokens[..]
+  var stretches = List<Stretch>()
+  if not may_have_custody(tokens) { return stretches }
+  openings = find_openings(tokens, find_dates(tokens, this_year))
+  for at, opening in openings {
+    to = openings.get(at + 1)?.from else tokens.size
+    stretches.push(Stretch {
+      tokens: tokens[opening.from..to],
+      opening,
+      joint: tokens.get(opening.from - 1).map(joint_at),
+      ends_paragraph: clause.link == :last and to == tokens.size,
+    })
+  }
+
+  stretches
+}
+
+// Two parts of one entry are joined by the comma between them, or by the point where one would be.
+pub fn joint_at(token: Token) -> Span {
+  if token.text == "," { token.span } else { Span { from: token.span.from, to: token.span.from } }
+}
+
+// Whose entry a custody stands in. In "Roth, lent to Weiss" it's the owner's, and in "Roth; lent to
+// Weiss" it's a custody's.
+pub type Host = owner | custody
+
+// Returns the custody and its sequel, which is the rest of the stretch.
+pub fn cut_holding(
+  stretch: Stretch,
   owner: [Token],
-  is_own_entry: Bool,
+  host: Host,
   this_year: Year,
 ) -> (Holding, List<Token>) {
+  (tokens, opening) = (stretch.tokens, stretch.opening)
   dates = find_dates(tokens, this_year)
   marks = opening.marks.map(at => at - opening.from)
   name = Name { from: opening.holder.from - opening.from, to: opening.holder.to - opening.from }
   start = opening.to() - opening.from
   words = blanked(tokens, marks + handings(tokens, dates, start, owner))
-  end = end_of_custody(words, dates, start, owner, is_own_entry)
+  end = end_of_custody(words, dates, start, owner, host)
   lenders = lenders_in(tokens[..end], dates, name)
   parts = Parts {
     tokens: blanked(words[..end], lenders.map(lender => lender.from - 1)),
@@ -68,6 +106,7 @@ pub fn cut_holding(
     parts,
     words: spans_of(tokens, marks),
     lenders: lenders.map(lender => tokens[lender.from..lender.to].list()),
+    is_final: stretch.ends_paragraph and tokens[end..].all(token => token.kind == :mark),
   }
 
   (holding, tokens[end..])
@@ -147,7 +186,7 @@ fn end_of_custody(
   dates: [DatePhrase],
   start: Int,
   owner: [Token],
-  is_own_entry: Bool,
+  host: Host,
 ) -> Int {
   departure = find_departures(tokens, dates, start, Parties { owner, previous: [] }).first()?.words
   var phrase = start, last_source = start, depth = 0
@@ -158,9 +197,9 @@ fn end_of_custody(
     if depth < 0 or token.text == ";" { return at }
     if is_from_whom_at(tokens, at) { last_source = phrase }
     if is_dated(dates, at) {
-      if not is_own_entry and is_second_end(tokens, dates, at) { return at }
+      if host == :owner and is_second_end(tokens, dates, at) { return at }
       phrase = at + 1
-    } else if departure?.from == token.span.from or turns_to_owner(tokens, at, is_own_entry) {
+    } else if departure?.from == token.span.from or turns_to_owner(tokens, at, host) {
       // A name or a comma ends no phrase in "from whom the Bank bought it".
       return if is_from_owner(tokens[start..], at - start) { last_source } else { phrase }
     } else if token.text is "," | "(" | "and" | "but" {
@@ -173,7 +212,7 @@ fn end_of_custody(
   tokens.size
 }
 
-fn turns_to_owner(tokens: [Token], at: Int, is_own_entry: Bool) -> Bool {
+fn turns_to_owner(tokens: [Token], at: Int, host: Host) -> Bool {
   sense = sense_at(tokens, at) else return is_auction_at(tokens, at)
 
   // As in "with an option to purchase" and "as a promised gift".
@@ -182,7 +221,7 @@ fn turns_to_owner(tokens: [Token], at: Int, is_own_entry: Bool) -> Bool {
   is_sighting = sense == :sighting and tokens[at].text is not "loan" | "inventory"
   (sense.is_transfer() and not is_to_come)
     or is_auction_at(tokens, at)
-    or (is_sighting and not is_own_entry)
+    or (is_sighting and host == :owner)
 }
 
 // The last date of "Roth, lent to the Kunsthaus, 1930–40, until 1950" can only be Roth's.

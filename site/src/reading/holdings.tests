@@ -1,12 +1,11 @@
-import ./custody_words { find_openings }
 import ./tokens { tokenize }
 
 // The words that are left for Hugo Roth after the clause's one custody.
 fn rest_of(clause: Str) -> Text {
-  tokens = tokenize(clause)
-  [opening] = find_openings(tokens, find_dates(tokens, 2027)) else panic("there should be one")
-  words = tokens[opening.from..]
-  rest = cut_holding(words, opening, tokenize("Hugo Roth"), opening.from == 0, 2027).1
+  whole = Clause { tokens: tokenize(clause), link: :last }
+  [stretch] = stretches_in(whole, 2027) else panic("there should be one")
+  host: Host = if stretch.joint is none { :custody } else { :owner }
+  rest = cut_holding(stretch, tokenize("Hugo Roth"), host, 2027).1
   clause[rest.first()?.span.from else clause.size..]
 }
 

@@ -95,10 +95,10 @@ fn auction_before(tokens: [Token], dates: [DatePhrase], floor: Int) -> LeadingHo
     return LeadingHolder { from: 0, name }
   }
 
-  is_own_entry =
+  is_in_entrys_name =
     floor == 0 and find_name(tokens, dates) is some(name) and name.from < start < name.to
   LeadingHolder {
-    from: if is_own_entry { 0 } else { start_of_custody(tokens, dates, start, floor) },
+    from: if is_in_entrys_name { 0 } else { start_of_custody(tokens, dates, start, floor) },
     name: house,
   }
 }
