@@ -57,6 +57,10 @@ pub fn period_at(tokens: [Token], at: Int) -> Period {
   if leading.has(word.text) or long_degrees.has(word.text) { :abbreviation } else { :full_stop }
 }
 
+pub fn could_end_entry(tokens: [Token], at: Int) -> Bool {
+  tokens[at].text == ";" or (tokens[at].text == "." and period_at(tokens, at) != :abbreviation)
+}
+
 // An initial leads to a name, so the period of "Charles I. Sold 1650" has to end an entry.
 pub fn is_no_surname(tokens: [Token], at: Int) -> Bool {
   opens_entry = text_at(tokens, at) is "(" | "by" | "with" or sense_at(tokens, at) is not none

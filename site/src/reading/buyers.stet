@@ -1,12 +1,12 @@
 // After an owner's name, tells their own purchase from the one that took the work from them.
-import ./agents { acts_for_owner, is_name }
 import ./context { Role, is_from_owner }
 import ./dates { DatePhrase, is_dated, locate_dates }
 import ./life_dates { split_life_dates }
 import ./loss_words { afterward }
 import ./names { end_of_name, find_name }
 import ./naming { mentions_present_owner }
-import ./owner_words { is_kin, kind_of }
+import ./owner_words { kind_of }
+import ./parties { is_name, names_recipient }
 import ./parts { Parts }
 import ./same_party { is_same_party }
 import ./tokens { Token, text_at }
@@ -183,24 +183,4 @@ fn Transfer.role_by_source(self, source: [Token], names: Neighbors, is_person: B
 
   ends_entry = @date()?.from == @dates.last()?.from
   if is_estate and ends_entry and not names.next.is_empty() { Role.lost } else { Role.sighted }
-}
-
-// Whether the "by" or "to" at `link` brings in someone else who got the work, with just a date
-// between it and the verb, as in "purchased in 1946 by Weiss" and "bequest, 1946, to his son".
-pub fn names_recipient(tokens: [Token], dates: [DatePhrase], verb: Int, link: Int) -> Bool {
-  var has_date = false
-  for at in verb + 1..link {
-    if is_dated(dates, at) {
-      has_date = true
-    } else if tokens[at].text != "," and not is_doubt_at(tokens, at) {
-      return false
-    }
-  }
-
-  if not has_date or link + 1 == tokens.size or is_dated(dates, link + 1) { return false }
-  party = tokens[link + 1..end_of_name(tokens, dates, link + 1)]
-  is_someone = is_name(party)
-    or party.any(word => kind_of(word) == :generic)
-    or (is_possessive(party[0].text) and party.any(is_kin))
-  is_someone and not acts_for_owner(party)
 }

@@ -1,8 +1,7 @@
 // Splits a paragraph at its semicolons and periods, into a clause for each owner.
 import ../rules/entry { Link, Span }
-import ./abbreviations { period_at }
+import ./abbreviations { could_end_entry, period_at }
 import ./agents { without_manners }
-import ./inner_marks { could_end_entry }
 import ./life_dates { split_life_dates }
 import ./names { without_givers_pronoun }
 import ./owner_words { kind_of }

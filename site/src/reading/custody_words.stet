@@ -2,32 +2,32 @@
 import ../rules/custody { CustodyKind }
 import ./context { is_agent }
 import ./dates { DatePhrase, is_dated, locate_dates }
-import ./digressions { about_other_party }
-import ./leading_holders { leading_holder }
-import ./names { Name, end_of_name, find_name, is_lead_in }
+import ./names { Name, is_lead_in }
 import ./owner_words { kind_of }
-import ./tokens { Token, end_of_phrase, is_capitalized_at, parenthesis_at, text_at }
-import ./unsold { unsold_at }
+import ./parties { end_of_party }
+import ./tokens { Token, end_of_phrase, parenthesis_at, text_at }
 import ./vocabulary { is_auction_house_at, is_denial, is_verb_at, sense_at }
 
 // A link is a word that leads to the holder.
-table Wording    | phrase: Str      | kind: CustodyKind | links: Str {
-  lent           | "lent"           | :loan             | "to"
-  on_loan        | "on loan"        | :loan             | "to"
-  deposited      | "deposited"      | :deposit          | "at with"
-  on_deposit     | "on deposit"     | :deposit          | "at with"
-  stored         | "stored"         | :deposit          | "at with"
-  consigned      | "consigned"      | :consignment      | "to"
-  on_consignment | "on consignment" | :consignment      | "with"
-  unsold         | "unsold"         | :unsold           | ""
-  bought_in      | "bought in"      | :unsold           | ""
-  withdrawn      | "withdrawn"      | :unsold           | ""
+pub table Wording | phrase: Str      | kind: CustodyKind | links: Str {
+  lent            | "lent"           | :loan             | "to"
+  on_loan         | "on loan"        | :loan             | "to"
+  deposited       | "deposited"      | :deposit          | "at with"
+  on_deposit      | "on deposit"     | :deposit          | "at with"
+  stored          | "stored"         | :deposit          | "at with"
+  consigned       | "consigned"      | :consignment      | "to"
+  on_consignment  | "on consignment" | :consignment      | "with"
+  unsold          | "unsold"         | :unsold           | ""
+  bought_in       | "bought in"      | :unsold           | ""
+  withdrawn       | "withdrawn"      | :unsold           | ""
 }
 
 fn Wording.is_link(self, word: Str) -> Bool { @links.words().any(link => link == word) }
 
 // The tokens `from..to` give a custody's kind.
-data Marker { wording: Wording, from: Int, to: Int }
+pub data Marker { wording: Wording, from: Int, to: Int }
+
+pub fn Marker.positions(self) -> List<Int> { List.filled_by(@to - @from, at => @from + at) }
 
 // A custody's words begin at `from`. `marks` are the positions of those that give its kind.
 pub data Opening { kind: CustodyKind, from: Int, marks: List<Int>, holder: Name }
@@ -37,32 +37,6 @@ pub fn Opening.to(self) -> Int { max(@holder.to, @marks[@marks.size - 1] + 1) }
 
 pub fn may_have_custody(tokens: [Token]) -> Bool { not markers_in(tokens).is_empty() }
 
-pub fn find_openings(tokens: [Token], dates: [DatePhrase]) -> List<Opening> {
-  name = find_name(tokens, dates) else Name { from: tokens.size, to: tokens.size }
-  digressions = Set.of(about_other_party(tokens, dates, name))
-  markers = markers_in(tokens)
-  var found = List<Opening>(), floor = 0, auction_floor = 0
-  for index, marker in markers {
-    // Each looks no further than the markers beside it, so that a long entry is quick to read.
-    words = tokens[..markers.get(index + 1)?.from else tokens.size]
-    opening = if digressions.has(marker.from) {
-      none
-    } else if marker.wording.kind == :unsold {
-      unsold_at(words, dates, marker.from, marker.to, auction_floor)
-    } else {
-      opening_at(words, dates, marker, floor)
-    }
-
-    floor = opening?.to() else marker.to
-
-    // An auction that the work was consigned to may yet say that it went unsold.
-    if opening is not none or marker.wording.kind != :consignment { auction_floor = floor }
-    if opening is some(it) { found.push(it) }
-  }
-
-  found
-}
-
 // Whether the words of a parenthesis are a custody, and so about the owner in whose entry it
 // stands.
 pub fn opens_custody(words: [Token]) -> Bool {
@@ -70,11 +44,11 @@ pub fn opens_custody(words: [Token]) -> Bool {
 
   dates = locate_dates(words)
   names_nobody(words[..marker.from], dates)
-    and (opening_at(words, dates, marker, 0) is not none or has_no_holder(words, dates, marker))
+    and (has_no_holder(words, dates, marker) or linked_opening(words, dates, marker, 0) is not none)
 }
 
 // The words count in square brackets too, if they're all that those hold.
-fn markers_in(tokens: [Token]) -> List<Marker> {
+pub fn markers_in(tokens: [Token]) -> List<Marker> {
   var found = List<Marker>()
   for from, token in tokens {
     if is_denial(text_at(tokens, from - 1)) { continue }
@@ -90,45 +64,29 @@ fn markers_in(tokens: [Token]) -> List<Marker> {
   found
 }
 
-fn opening_at(tokens: [Token], dates: [DatePhrase], marker: Marker, floor: Int) -> Opening? {
+// A link leads from the marker to the holder, as in "lent to Weiss". The words before `floor` are
+// another custody's.
+pub fn linked_opening(
+  tokens: [Token],
+  dates: [DatePhrase],
+  marker: Marker,
+  floor: Int,
+) -> Opening? {
   link = place_of_link(tokens, dates, marker)
-  marks = List.filled_by(marker.to - marker.from, at => marker.from + at)
-  opening = if has_no_holder(tokens, dates, marker) {
-    if floor == 0 and names_nobody(tokens[..marker.from], dates) { return none }
-    holder = try leading_holder(tokens[..marker.from], dates, floor)
-    is_enclosed = text_at(tokens, holder.from - 1) == "("
-    from = if is_enclosed {
-      start_of_custody(tokens, dates, holder.from, floor)
-    } else {
-      holder.from
-    }
-
-    name = Name {
-      ..holder.name,
-      to: end_of_party(tokens[..holder.name.to], dates, holder.name.from),
-    }
-
-    Opening { kind: marker.wording.kind, from, marks, holder: name }
-  } else {
-    if not marker.wording.is_link(text_at(tokens, link)) { return none }
-    Opening {
-      kind: marker.wording.kind,
-      from: start_of_custody(tokens, dates, marker.from, floor),
-      marks: marks + [link],
-      holder: try holder_after(tokens, dates, link),
-    }
-  }
-
-  if opening.kind == :consignment and is_auctioned(tokens, dates, marker, opening.holder) {
-    none
-  } else {
-    opening
+  if not marker.wording.is_link(text_at(tokens, link)) { return none }
+  holder = try holder_after(tokens, dates, link)
+  if is_auctioned(tokens, dates, marker, holder) { return none }
+  Opening {
+    kind: marker.wording.kind,
+    from: start_of_custody(tokens, dates, marker.from, floor),
+    marks: marker.positions() + [link],
+    holder,
   }
 }
 
 // Whether the words are "on loan" or the like, and lead to nobody. "On loan at the Kunsthaus" isn't
 // a wording that the page knows, but it does lead to someone.
-fn has_no_holder(tokens: [Token], dates: [DatePhrase], marker: Marker) -> Bool {
+pub fn has_no_holder(tokens: [Token], dates: [DatePhrase], marker: Marker) -> Bool {
   link = place_of_link(tokens, dates, marker)
   leads_on = marker.wording.is_link(text_at(tokens, link))
     or (text_at(tokens, link) is "to" | "at" | "with" | "in" and is_agent(tokens, link + 1))
@@ -173,22 +131,9 @@ fn holder_after(tokens: [Token], dates: [DatePhrase], link: Int) -> Name? {
   Name { from, to: end_of_party(tokens, dates, from) }
 }
 
-// These would be part of an owner's name, but after a holder's they begin the details.
-const details: List<Text> = ["with", "during", "under", "then", "later", "where", "which", "but"]
-
-pub fn end_of_party(tokens: [Token], dates: [DatePhrase], from: Int) -> Int {
-  to = end_of_name(tokens, dates, from)
-  for at in from + 1..to {
-    is_detail = details.has(tokens[at].text)
-      or (tokens[at].text is "and" | "for" | "on" and not is_capitalized_at(tokens, at + 1))
-    if is_detail and not tokens[at].is_capitalized { return at }
-  }
-
-  to
-}
-
 // Whether the work was consigned to an auction, and not just left with a house that holds them.
-fn is_auctioned(tokens: [Token], dates: [DatePhrase], marker: Marker, holder: Name) -> Bool {
+pub fn is_auctioned(tokens: [Token], dates: [DatePhrase], marker: Marker, holder: Name) -> Bool {
+  if marker.wording.kind != :consignment { return false }
   var follows_date = false
   for at in holder.from..tokens.size {
     if at >= holder.to and is_dated(dates, at) { follows_date = true }
@@ -235,7 +180,7 @@ pub fn start_of_preamble(tokens: [Token], dates: [DatePhrase], to: Int, floor: I
 }
 
 // The first mark of "?, on loan" and "—, on loan" stands for an owner.
-fn names_nobody(words: [Token], dates: [DatePhrase]) -> Bool {
+pub fn names_nobody(words: [Token], dates: [DatePhrase]) -> Bool {
   for at, word in words {
     is_mark = word.text is "(" | ")" | "," or (word.text == "?" and text_at(words, at + 1) != ",")
     if not (is_mark or is_dated(dates, at) or is_preamble(words, at)) { return false }

@@ -1,16 +1,15 @@
 // Finds where an entry goes on to say that the work was lost, or passed to someone else.
 import ../rules/entry { Span }
 import ./abbreviations { period_at }
-import ./agents { brought_in_by, is_name }
-import ./buyers { names_recipient }
 import ./context { is_agent, is_from_owner }
 import ./dates { DatePhrase, is_dated, locate_dates }
 import ./loss_words { afterward, is_loss_at, start_of_never_back }
 import ./names { Name, end_of_name }
 import ./naming { is_anonymous, is_circumstance, is_definite }
 import ./owner_words { kind_of }
+import ./parties { Parties, brought_in_by, is_name, names_recipient, no_parties }
 import ./rewording { read_as }
-import ./seizures { is_seizure_at, seizure_at }
+import ./seizures { Seizure, is_seizure_at, seizure_at }
 import ./surnames { bare, family_name_of, has_surname, known_by, surname_of }
 import ./tokens { Token, span_of, text_at }
 import ./vocabulary { is_transfer_at, is_verb_at, sense_at, senses_in }
@@ -30,12 +29,6 @@ pub fn Departure.leads_to(self, name: [Token], is_tied: Bool = false) -> Bool {
 
   not @holder.is_empty() and @holder.all(known => name.any(word => known == bare(word)))
 }
-
-// The names of this entry's owner, and of the one before.
-pub data Parties { owner: List<Token>, previous: List<Token> }
-
-// For words that are read without knowing whose entry they're in.
-pub const no_parties = Parties { owner: [], previous: [] }
 
 // Reads the words from this position on. Once the work has left, only a loss or a seizure counts.
 // A handover to a tie such as "his son", or to anyone who shares the owner's surname, keeps the
@@ -57,7 +50,8 @@ pub fn find_departures(
     } else if start_of_never_back(tokens, at) is some(from) {
       found.push(Departure { cause: :loss, words: span_of(tokens[from..at + 1]), to: at + 1 })
     } else if seizure_at(tokens, dates, at, verb, parties) is some(seizure) {
-      found.push(seizure)
+      Seizure { words, to, date_from, taker } = take seizure
+      found.push(Departure { cause: :seizure(date_from), words, to, holder: taker })
     } else if found.is_empty()
         and start_of_handover(tokens, dates, at, verb) is some(from)
         and handover_to(tokens, dates, from, at + 1) is some(handover)

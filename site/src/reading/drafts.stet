@@ -4,7 +4,7 @@ import ../rules/entry { Link, Span }
 import ../rules/years { Year }
 import ./clauses { Clause }
 import ./dates { find_dates }
-import ./departures { Parties, find_departures, no_parties, opening_loss }
+import ./departures { find_departures, opening_loss }
 import ./doubts { has_doubt }
 import ./hindsight { find_hindsight }
 import ./holdings { Holding, Host, Stretch, cut_holding, joint_at, stretches_in }
@@ -13,6 +13,7 @@ import ./life_dates { split_life_dates }
 import ./look_backs { looks_back_after_custody }
 import ./names { find_name }
 import ./naming { is_anonymous }
+import ./parties { Parties, no_parties }
 import ./parts { Parts, parts_of }
 import ./purchases { Purchase, find_purchase }
 import ./remark { Remark }

@@ -3,12 +3,13 @@ import ../rules/entry { Span }
 import ../rules/years { Year, distant_future }
 import ./context { context_after_name, role_of_verb }
 import ./dates { DatePhrase, is_dated, locate_dates }
-import ./departures { Parties, find_departures }
+import ./departures { find_departures }
 import ./life_dates { split_life_dates }
 import ./look_backs { LookBack, look_back_in_entry }
 import ./names { Name, find_name }
 import ./naming { is_circumstance }
 import ./numerals { looks_like_year }
+import ./parties { Parties }
 import ./regainings { is_restitution_or_recovery }
 import ./remark { Remark }
 import ./restitutions { brings_work_to_owner }

@@ -4,12 +4,14 @@ import ../rules/entry { Span }
 import ../rules/years { Year }
 import ./clauses { Clause }
 import ./context { is_agent, is_from_owner, is_from_whom_at }
-import ./custody_words { Opening, end_of_party, find_openings, is_auction_at, may_have_custody }
+import ./custody_words { Opening, is_auction_at, may_have_custody }
 import ./dates { DatePhrase, find_dates, is_dated }
-import ./departures { Parties, find_departures }
+import ./departures { find_departures }
 import ./loss_words { start_of_never_back }
 import ./names { Name }
 import ./naming { is_circumstance, is_place }
+import ./openings { find_openings }
+import ./parties { Parties, end_of_party }
 import ./parts { Parts }
 import ./returns { Return }
 import ./rewording { blanked }

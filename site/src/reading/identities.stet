@@ -1,11 +1,10 @@
 // Tells an owner who's named a second time from another with a like name. It asks more than
 // same_party.stet does of a lender, since a mistake here would hide a change of hands.
 import ./dates { is_dated }
-import ./letters { company_forms }
 import ./naming { is_anonymous, is_place }
 import ./owner_words { is_artist_or_sitter, is_kin, kind_of }
 import ./parts { Parts }
-import ./suffixes { is_suffix }
+import ./suffixes { company_forms, is_suffix }
 import ./surnames { bare, surname_of }
 import ./ties { is_only_tie }
 import ./tokens { Token }

@@ -1,6 +1,6 @@
 // A semicolon or a period inside parentheses ends no entry, so an owner who follows one is lost.
 import ../rules/entry { Span }
-import ./abbreviations { period_at }
+import ./abbreviations { could_end_entry }
 import ./clauses { Clause }
 import ./parentheses { is_about_owner }
 import ./tokens { Token, text_at }
@@ -26,10 +26,6 @@ pub fn inner_marks(clause: Clause) -> List<InnerMark> {
     (at, next) = (positions[index], positions.get(index + 1) else tokens.size)
     InnerMark { words: tokens[at].span, may_hide_owner: may_bring_owner(tokens[at + 1..next]) }
   })
-}
-
-pub fn could_end_entry(tokens: [Token], at: Int) -> Bool {
-  tokens[at].text == ";" or (tokens[at].text == "." and period_at(tokens, at) != :abbreviation)
 }
 
 // In "(Roth, 1920.) sold to Adler", what follows the mark is outside the parenthesis.

@@ -1,8 +1,9 @@
 // Finds a holder whose name comes ahead of the custody's words, as in "Kunsthaus Zürich, on loan".
 import ./dates { DatePhrase, is_dated }
-import ./departures { find_departures, no_parties }
+import ./departures { find_departures }
 import ./names { Name, find_name }
 import ./naming { is_definite }
+import ./parties { no_parties }
 import ./tokens { Token, text_at }
 import ./vocabulary { is_transfer_at }
 

@@ -4,14 +4,9 @@ import ./dates { is_dated, locate_dates }
 import ./names { is_lead_in }
 import ./owner_words { kind_of }
 import ./places { state_codes }
-import ./suffixes { long_degrees }
+import ./suffixes { company_forms, long_degrees }
 import ./tokens { Token, is_capitalized_at, text_at }
 import ./vocabulary { is_possessive, sense_at }
-
-// After one name, other letters are middle initials, as in "George H.W. Bush".
-pub const company_forms: List<Text> = [
-  "sa", "nv", "bv", "kg", "spa", "srl", "sarl", "gmbh", "llc", "plc",
-]
 
 // No abbreviation has more letters, and looking further back would make a long entry slow to read.
 const longest_run = 8

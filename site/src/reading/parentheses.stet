@@ -1,11 +1,11 @@
 // Tells a parenthesis that's about the entry's own owner from one that brings in another. Every
 // word in it has to be accounted for, since a dealer who's lost can give a false all-clear.
-import ./agents { says_who_or_how }
 import ./context { is_manner }
 import ./custody_words { opens_custody }
 import ./dates { is_dated, locate_dates }
 import ./names { is_lead_in }
 import ./owner_words { kind_of }
+import ./parties { says_who_or_how }
 import ./suffixes { is_maiden }
 import ./tokens { Token, parenthesis_at, text_at }
 import ./vocabulary { Sense, is_possessive, sense_at }

@@ -4,8 +4,9 @@ import ./agents { with_agents_as_sources }
 import ./auctions { is_auction_entry }
 import ./context { Role }
 import ./dates { DatePhrase, find_dates }
-import ./departures { Departure, Parties, find_departures }
+import ./departures { Departure, find_departures }
 import ./names { Name, find_name }
+import ./parties { Parties }
 import ./tokens { Token }
 
 pub data Parts {

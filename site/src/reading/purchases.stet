@@ -1,11 +1,12 @@
 // Finds where a holder goes on to get the work, as in "on loan 1935–40, purchased 1940".
 import ./context { is_agent, is_from_owner }
-import ./custody_words { end_of_party, is_auction_at, start_of_preamble }
+import ./custody_words { is_auction_at, start_of_preamble }
 import ./dates { DatePhrase, is_dated, locate_dates }
-import ./departures { find_departures, no_parties }
+import ./departures { find_departures }
 import ./holdings { Holding }
 import ./names { Name }
 import ./owner_words { kind_of }
+import ./parties { end_of_party, no_parties }
 import ./rewording { blanked, read_as }
 import ./same_party { is_same_party }
 import ./tokens { Token, has_phrase_at }

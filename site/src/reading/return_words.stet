@@ -3,9 +3,10 @@
 import ../rules/entry { Span }
 import ./context { role_of_verb }
 import ./dates { DatePhrase, is_dated, locate_dates }
-import ./departures { find_departures, no_parties }
+import ./departures { find_departures }
 import ./names { find_name, is_lead_in }
 import ./naming { is_circumstance }
+import ./parties { no_parties }
 import ./rewording { blanked, comma_at, invented_word, read_as }
 import ./tokens { Token, text_at }
 import ./vocabulary { is_denial, is_transfer_at, sense_at }

@@ -1,15 +1,16 @@
 // Finds whether the entry after a custody names that custody's owner again.
 import ../rules/entry { Span }
 import ../rules/years { Year }
+import ./bar_dates { BarDate, bar_date }
 import ./context { role_of_verb }
-import ./custodies { BarDate, bar_date }
 import ./dates { is_dated }
-import ./departures { Parties, losses_before }
+import ./departures { losses_before }
 import ./doubts { has_doubt }
 import ./identities { Identity, identity_of }
 import ./life_dates { split_life_dates }
 import ./look_backs { may_look_back_in_return }
 import ./names { Name, end_of_name }
+import ./parties { Parties }
 import ./parts { Parts, parts_of }
 import ./regainings { rules_out_return }
 import ./return_words { Reworded, is_event_at, leaves_transfer_open, reword_return }

@@ -1,11 +1,12 @@
 // Reads words that say that the work was taken from its owner, and finds who took it, and when.
+import ../rules/entry { Span }
 import ./context { is_agent }
 import ./cues { loose_cue_at }
 import ./dates { DatePhrase, is_dated }
-import ./departures { Departure, Parties }
 import ./names { end_of_name }
 import ./owner_words { kind_of }
 import ./paperwork { is_paperwork_before_seizure }
+import ./parties { Parties }
 import ./surnames { known_by }
 import ./tokens { Token, has_phrase_at, span_of, text_at }
 import ./vocabulary { is_denial, is_doubt_at, is_possessive, sense_at }
@@ -16,6 +17,10 @@ pub fn is_seizure_at(tokens: [Token], at: Int) -> Bool {
   is_agent(tokens, at + 2) and not is_possessive(text_at(tokens, at + 2))
 }
 
+// `to` is the position after its words, and `date_from` that of its own date. `taker` has the words
+// that the taker is known by.
+pub data Seizure { words: Span, to: Int, date_from: Int?, taker: List<Text> }
+
 // `verb` is the position of the latest verb before this one.
 pub fn seizure_at(
   tokens: [Token],
@@ -23,7 +28,7 @@ pub fn seizure_at(
   at: Int,
   verb: Int?,
   parties: Parties,
-) -> Departure? {
+) -> Seizure? {
   if not tells_of_seizure(tokens, at) or is_anothers_loss(tokens, at, verb) { return none }
 
   // "Looted and confiscated by the Gestapo" is one seizure.
@@ -33,11 +38,11 @@ pub fn seizure_at(
   if is_owners_doing(phrase, dates, at, parties) { return none }
   taker = party_in_seizure("by", phrase, dates, at)
   to = taker?.1 else at + 1
-  Departure {
-    cause: :seizure(date_of_event(phrase, dates, to, taker is not none)),
+  Seizure {
     words: span_of(tokens[at..to]),
     to,
-    holder: if taker is some((from, _)) { known_by(tokens[from..to]) } else { [] },
+    date_from: date_of_event(phrase, dates, to, taker is not none),
+    taker: if taker is some((from, _)) { known_by(tokens[from..to]) } else { [] },
   }
 }
 

@@ -3,7 +3,8 @@
 import ../rules/entry { Span }
 import ../rules/years { Year, distant_future, distant_past }
 import ./dates { DatePhrase, is_dated, locate_dates }
-import ./departures { find_departures, no_parties }
+import ./departures { find_departures }
+import ./parties { no_parties }
 import ./parts { parts_of }
 import ./statements { is_start, read_dates }
 import ./tokens { Token, is_capitalized_at, parenthesis_at, span_of, text_at }

@@ -1,5 +1,4 @@
 // The words that belong to a name though they follow a comma, such as "Jr." and "née Weiss".
-import ./letters { company_forms }
 import ./owner_words { kind_of }
 import ./places { places, state_codes }
 import ./tokens { Token }
@@ -56,3 +55,8 @@ pub fn is_honor(words: [Token]) -> Bool {
   is_place = [state_codes, places].any(list => list.words().list().has(letters))
   letters is "md" | "ma" | "kg" or not (is_place or company_forms.has(letters) or letters == "ag")
 }
+
+// As in "Fischer S.A.", where any other letters would be middle initials.
+pub const company_forms: List<Text> = [
+  "sa", "nv", "bv", "kg", "spa", "srl", "sarl", "gmbh", "llc", "plc",
+]

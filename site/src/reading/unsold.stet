@@ -1,10 +1,11 @@
 // Finds the auction that words such as "bought in" are about.
-import ./custody_words { Opening, end_of_party, is_auction_at, start_of_custody, start_of_preamble }
+import ./custody_words { Opening, is_auction_at, start_of_custody, start_of_preamble }
 import ./dates { DatePhrase, is_dated }
-import ./departures { find_departures, no_parties }
+import ./departures { find_departures }
 import ./leading_holders { LeadingHolder, leading_holder }
 import ./names { Name, find_name, is_lead_in }
 import ./naming { is_definite }
+import ./parties { end_of_party, no_parties }
 import ./ties { is_dealers_word }
 import ./tokens { Token, is_capitalized_at, text_at }
 import ./vocabulary { is_auction_house_at, is_transfer_at, sense_at }
