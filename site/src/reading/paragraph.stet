@@ -1,60 +1,61 @@
-// Reads a whole provenance paragraph.
+// Reads a whole provenance paragraph, in four stages. Each has a folder.
+// 1. tokens/ cuts the text into words, numbers and marks.
+// 2. clauses/ splits those at the semicolons and periods.
+// 3. drafts/ sorts the clauses into owners, each with their custodies and returns.
+// 4. owners/ reads each owner's name, dates and notes.
+//
+// The last three reword the tokens as they go, in the order that tokens/rewording.stet gives. The
+// other folders recognize things for any stage that asks: dates/, words/, names/, periods/, losses/
+// and parts/. Each of those imports only tokens/ and the ones before it.
 import ../rules/entry { Span }
 import ../rules/timeline { Timeline }
 import ../rules/years { Year }
-import ./clauses { split_clauses }
-import ./drafts { drafts_of }
-import ./inner_marks { inner_marks }
-import ./lifetimes { remark_on_life }
-import ./owner { Owner }
-import ./ownerships { by_ownership, read_ownership }
+import ./clauses/clauses { split_clauses }
+import ./clauses/inner_marks { inner_marks }
+import ./drafts/drafts { drafts_of }
+import ./drafts/restitutions { find_unexplained }
+import ./owners/lifetimes { remark_on_life }
+import ./owners/notes { Notes }
+import ./owners/ownerships { read_owners }
+import ./owners/restitution_notes { remarks_on_restitutions }
 import ./remark { Remark }
-import ./restitution_notes { remarks_on_restitutions }
-import ./restitutions { find_unexplained }
-import ./tokens { tokenize }
-import ./typesetting { as_typed }
+import ./tokens/tokens { tokenize }
+import ./tokens/typesetting { as_typed }
 
 pub data Reading { text: Text, timeline: Timeline, asides: List<Span>, remarks: List<Remark> }
 
 // `this_year` is what "to the present" stands for.
 pub fn read_paragraph(text: Str, this_year: Year) -> Reading {
-  var asides = List<Span>(), remarks = List<Remark>()
+  var notes = Notes {}
   end = end_of_paragraph(text)
-  if end < text.size { asides.push(Span { from: end, to: text.size }) }
+  if end < text.size { notes.asides.push(Span { from: end, to: text.size }) }
 
   tokens = tokenize(text[..end])
   has_heading = tokens.first()?.text == "provenance"
-  clauses = split_clauses(tokens[if has_heading { 1 } else { 0 }..], edit remarks)
-  var owners = List<Owner>()
+  clauses = split_clauses(tokens[if has_heading { 1 } else { 0 }..], edit notes.remarks)
   unexplained = find_unexplained(clauses)
-  ownerships = by_ownership(drafts_of(clauses, unexplained, this_year))
-  for at, drafts in ownerships {
-    next_entry = if ownerships.get(at + 1) is some(next) { next[0].clause.tokens[..] } else { [] }
-    owner = read_ownership(drafts, owners.last(), next_entry, this_year)
-    if edit owners.last() is some(previous) { previous.pass_to(owner) }
-    owners.push(owner)
-  }
-
+  drafts = drafts_of(clauses, unexplained, this_year)
+  owners = read_owners(drafts, this_year)
   timeline = Timeline(owners.map(owner => owner.entry))
+
   for at, owner in owners {
-    asides.extend(owner.notes.asides)
-    remarks.extend(owner.notes.remarks)
+    notes.extend(owner.notes)
     if remark_on_life(text, owner, timeline.tenures[at], this_year) is some(remark) {
-      remarks.push(remark)
+      notes.remarks.push(remark)
     }
   }
 
-  remarks.append(remarks_on_restitutions(unexplained, owners))
+  notes.remarks.append(remarks_on_restitutions(unexplained, owners))
   for mark in clauses.flat_map(inner_marks) {
     if mark.may_hide_owner {
-      remarks.push(Remark { concern: :inner_mark, words: mark.words })
+      notes.point_out(:inner_mark, mark.words)
     } else {
-      asides.push(mark.words)
+      notes.asides.push(mark.words)
     }
   }
 
-  remarks.sort_by(remark => remark.words.from)
-  Reading { text, timeline, asides, remarks }
+  Notes { asides, remarks } = take notes
+  Reading { text, timeline, asides, remarks: remarks.sorted_by(remark => remark.words.from) }
 }
 
 // Footnotes are often pasted along with the paragraph. They begin after a blank line, with "[1]" or

@@ -2,7 +2,7 @@
 // the text, so that they share no mistake with the tokens.
 import ../rules/entry { Span }
 import ../rules/years { Year, Years }
-import ./dates { circa_margin }
+import ./dates/dates { circa_margin }
 import ./helpers { classes_in, concerns_in, dates_in, jumble, owners_in, pick }
 import ./paragraph { Reading, read_paragraph }
 

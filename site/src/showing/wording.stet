@@ -1,7 +1,7 @@
 // Puts owners and their dates into words.
 import unicode
 import ../reading/paragraph { Reading }
-import ../reading/typesetting { as_typed }
+import ../reading/tokens/typesetting { as_typed }
 import ../rules/custody { Custody }
 import ../rules/tenure { Tenure, Window }
 import ../rules/years { distant_future, distant_past }

@@ -1,7 +1,7 @@
 // Shows how dates are read. Each sample goes through the real reader, so this can't drift from it.
 import icons { Icon }
 import widgets/dialog
-import ../reading/dates { circa_margin }
+import ../reading/dates/dates { circa_margin }
 import ../reading/paragraph { read_paragraph }
 import ../rules/years { Years }
 import ../showing/axis { Axis }
