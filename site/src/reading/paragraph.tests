@@ -1,7 +1,6 @@
-import ../rules/entry { Standing }
 import ../rules/review { passages, review, years_needing_documents }
 import ../rules/years { Years }
-import ./helpers { classes_over, jumble, pick }
+import ./helpers { classes_over, expect_laid_out, jumble, jumble_of, standings_in }
 import ./remark { Concern }
 
 fn read(text: Str) -> Reading { read_paragraph(text, 2027) }
@@ -9,8 +8,6 @@ fn read(text: Str) -> Reading { read_paragraph(text, 2027) }
 fn open_years(text: Str) -> Text {
   years_needing_documents(read(text).timeline, Years(1933, 1945)).map(run => run.label()).join(", ")
 }
-
-fn standings(text: Str) -> List<Standing> { read(text).timeline.entries.map(it => it.standing) }
 
 fn remarks(text: Str) -> List<(Concern, Text)> {
   reading = read(text)
@@ -65,9 +62,9 @@ test "a hedge is about the owner unless it belongs to a date" {
     "Roth, possibly, 1931",
     "Roth, 1931, perhaps",
   )
-  expect standings(doubtful) == [:doubtful]
+  expect standings_in(doubtful) == [:doubtful]
   named = each("Roth, probably 1931", "Roth, 1931 (?)", "Roth, ?–1950", "Roth, 1931–?")
-  expect standings(named) == [:named]
+  expect standings_in(named) == [:named]
 }
 
 test "footnotes below the paragraph aren't owners" {
@@ -96,12 +93,9 @@ test "life dates raise a doubt only when they don't fit" {
 
 test "any jumble of a provenance's words can be read and reviewed" (choices: List<u8>) {
   reading = read(jumble(choices))
-  for at, entry in reading.timeline.entries {
+  expect_laid_out(reading.timeline)
+  for entry in reading.timeline.entries {
     expect entry.words.covers(entry.name) and not reading.words(entry.name).is_empty()
-
-    // This is `is_laid_out`, which the proofs about supporting words take for granted.
-    expect entry.statements.all(statement => reading.timeline.entry_with(statement.words) == at)
-    expect (entry.link == :last) == (at == reading.timeline.entries.size - 1)
   }
 
   for passage in passages(review(reading.timeline, Years(1925, 1955))) {
@@ -116,13 +110,11 @@ const passing_pieces: List<Text> = [
 ]
 
 test "so can any jumble of losses, heirs, agents and ranges" (choices: List<u8>) {
-  text = choices.map(choice => pick(passing_pieces, choice)).join(" ")
+  text = jumble_of(passing_pieces, choices)
   for paragraph in [text, "Weiss, 1920; Roth {text}; Adler", "Roth, purchased {text}, 1936"] {
     timeline = read(paragraph).timeline
-    for at, entry in timeline.entries {
-      expect entry.words.covers(entry.name)
-      expect entry.statements.all(statement => timeline.entry_with(statement.words) == at)
-    }
+    expect_laid_out(timeline)
+    expect timeline.entries.all(entry => entry.words.covers(entry.name))
   }
 }
 
@@ -134,13 +126,11 @@ const looking_pieces: List<Text> = [
 ]
 
 test "so can any jumble of restitutions, buyers and open ranges" (choices: List<u8>) {
-  text = choices.map(choice => pick(looking_pieces, choice)).join(" ")
+  text = jumble_of(looking_pieces, choices)
   for paragraph in [text, "Weiss, 1920; Roth {text}; Adler", "Roth; lent to Six; {text}"] {
     timeline = read(paragraph).timeline
-    for at, entry in timeline.entries {
-      expect entry.words.covers(entry.name)
-      expect entry.statements.all(statement => timeline.entry_with(statement.words) == at)
-    }
+    expect_laid_out(timeline)
+    expect timeline.entries.all(entry => entry.words.covers(entry.name))
   }
 }
 

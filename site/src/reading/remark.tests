@@ -3,7 +3,7 @@
 import ../rules/entry { Span }
 import ../rules/years { Year, Years }
 import ./dates/dates { circa_margin }
-import ./helpers { classes_in, concerns_in, dates_in, jumble, owners_in, pick }
+import ./helpers { classes_in, concerns_in, dates_in, jumble, jumble_of, owners_in }
 import ./paragraph { Reading, read_paragraph }
 
 fn is_passed_over_openly(reading: Reading, words: Span) -> Bool {
@@ -95,7 +95,7 @@ fn tightened(text: Str) -> Text {
 test "each year, semicolon and period of a jumble is read, set aside or pointed out" (
   choices: List<u8>,
 ) {
-  for text in [jumble(choices), choices.map(choice => pick(marked_pieces, choice)).join(" ")] {
+  for text in [jumble(choices), jumble_of(marked_pieces, choices)] {
     expect dropped_from(text) == [] and dropped_from(tightened(text)) == []
   }
 }
@@ -107,8 +107,7 @@ const custody_pieces: List<Text> = [
 ]
 
 test "so is each in a jumble of custodies" (choices: List<u8>) {
-  expect dropped_from(tightened(choices.map(choice => pick(custody_pieces, choice)).join(" ")))
-    == []
+  expect dropped_from(tightened(jumble_of(custody_pieces, choices))) == []
 }
 
 test "so is each in any three of those pieces between two owners" {

@@ -1,5 +1,5 @@
 // A word that loosens a year has to count wherever it stands, or the year is taken to be exact.
-import ../helpers { classes_in, dates_in, owners_in }
+import ../helpers { Syllable, classes_in, dates_in, owners_in }
 import ../paragraph { read_paragraph }
 
 test "until at least isn't a sale, even with words before its year" {
@@ -83,8 +83,6 @@ fn datings(cue: Str, event: Str) -> List<Text> {
     "{cue} {event} in 1931",
   ]
 }
-
-type Syllable = bor | lam | quin | zet
 
 test "no words between a cue and its year make the year exact" (one: Syllable, other: Syllable) {
   set_time_limit(120s)

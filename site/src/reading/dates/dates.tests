@@ -1,7 +1,7 @@
 import ../tokens/tokens { span_of, tokenize }
 
 // Each date as "its words = its years".
-fn dates_in(text: Str) -> List<Text> {
+fn phrases_in(text: Str) -> List<Text> {
   tokens = tokenize(text)
   find_dates(tokens, 2027).map(date => {
     span = span_of(tokens[date.from..date.to])
@@ -39,23 +39,23 @@ test "a phrase is found whole, with the years that it could stand for" {
     ("to the present", "2027"),
   )
 
-  expect dates_in("Roth, Paris, {phrase}") == ["{phrase} = {years}"]
+  expect phrases_in("Roth, Paris, {phrase}") == ["{phrase} = {years}"]
 }
 
 test "a range is two dates" {
-  expect dates_in("1931–35") == ["1931 = 1931", "–35 = 1935"]
-  expect dates_in("by 1898-02") == ["by 1898 = 1898", "-02 = 1902"]
-  expect dates_in("1931–12 May 1950") == ["1931 = 1931", "–12 May 1950 = 1950"]
-  expect dates_in("1950s–60s") == ["1950s = 1950–1959", "–60s = 1960–1969"]
-  expect dates_in("1987–present") == ["1987 = 1987", "–present = 2027"]
+  expect phrases_in("1931–35") == ["1931 = 1931", "–35 = 1935"]
+  expect phrases_in("by 1898-02") == ["by 1898 = 1898", "-02 = 1902"]
+  expect phrases_in("1931–12 May 1950") == ["1931 = 1931", "–12 May 1950 = 1950"]
+  expect phrases_in("1950s–60s") == ["1950s = 1950–1959", "–60s = 1960–1969"]
+  expect phrases_in("1987–present") == ["1987 = 1987", "–present = 2027"]
 }
 
 test "other numbers aren't years" {
   text = each("lot 1931", "inv. no. 1931", "for 1500 francs", "£1900", "1,931", "931", "7500")
-  expect dates_in(text).is_empty()
+  expect phrases_in(text).is_empty()
 }
 
-expect dates_in("sold to the present owner").is_empty()
-expect dates_in("lot 12, 1950") == ["1950 = 1950"]
-expect dates_in("Saidie May, 1931") == ["1931 = 1931"]
-expect dates_in("By May, 1931") == ["By May, 1931 = 1931"]
+expect phrases_in("sold to the present owner").is_empty()
+expect phrases_in("lot 12, 1950") == ["1950 = 1950"]
+expect phrases_in("Saidie May, 1931") == ["1931 = 1931"]
+expect phrases_in("By May, 1931") == ["By May, 1931 = 1931"]

@@ -133,12 +133,12 @@ test "the buyer at a sale isn't passed over either" {
   expect classes_in(paragraph.replace("@", "Adler")) == "1933–1945 documented"
 }
 
-fn after_adler(words: Str, next: Str) -> Text {
+fn adler_then(words: Str, next: Str) -> Text {
   "Hugo Roth, 1920; Max Adler, 1936, {words}; {next}, 1960."
 }
 
 test "a loss in square brackets counts" {
-  paragraph = after_adler(each("[whereabouts unknown]", "[missing]"), "Aldgate Bank")
+  paragraph = adler_then(each("[whereabouts unknown]", "[missing]"), "Aldgate Bank")
   expect owners_in(paragraph) == "Hugo Roth > Max Adler // Aldgate Bank"
   expect concerns_in(paragraph) == [:went_elsewhere]
   expect classes_in(paragraph) == "1933–1936 documented, 1937–1945 uncertain"
@@ -153,13 +153,13 @@ test "no loss in square brackets documents a later year" {
 
 test "other words in square brackets don't" {
   words = each("[invoice missing]", "[inv. no. missing]", "[sold to Weiss]")
-  paragraph = after_adler(words, "Aldgate Bank")
+  paragraph = adler_then(words, "Aldgate Bank")
   expect owners_in(paragraph) == "Hugo Roth > Max Adler > Aldgate Bank"
   expect classes_in(paragraph) == "1933–1945 documented" and concerns_in(paragraph).is_empty()
 }
 
 test "heirs whom nobody names document no year" {
-  paragraph = after_adler(each("thence by descent", "and thence by descent"), "Aldgate Bank")
+  paragraph = adler_then(each("thence by descent", "and thence by descent"), "Aldgate Bank")
   expect owners_in(paragraph) == "Hugo Roth > Max Adler // Aldgate Bank"
   expect concerns_in(paragraph) == [:went_elsewhere]
   expect classes_in(paragraph) == "1933–1936 documented, 1937–1945 uncertain"
@@ -167,8 +167,8 @@ test "heirs whom nobody names document no year" {
 
 test "an heir who is the next owner leaves no gap, and nor does a plain by descent" {
   paragraph = each(
-    after_adler("thence by descent", "Karl Adler"),
-    after_adler("thence by descent", "his son"),
+    adler_then("thence by descent", "Karl Adler"),
+    adler_then("thence by descent", "his son"),
     "Hugo Roth, 1920; Max Adler, by descent, 1936; Aldgate Bank, 1960.",
   )
 
@@ -217,12 +217,12 @@ test "a descent that gives its heir is a handover to that heir" {
     ("", "Karl Weiss", false),
     ("Karl Weiss", "Aldgate Bank", true),
   ] {
-    expect owners_in(after_adler("{words} {heir}", next)).contains(" // ") == is_gap
+    expect owners_in(adler_then("{words} {heir}", next)).contains(" // ") == is_gap
   }
 }
 
 // A surname may spell a title.
-expect owners_in(after_adler("sold to Herzog", "Weiss")) == "Hugo Roth > Max Adler // Weiss"
+expect owners_in(adler_then("sold to Herzog", "Weiss")) == "Hugo Roth > Max Adler // Weiss"
 
 test "a surname that spells a place or a title is still shared" {
   surname = each("Holland", "French", "King", "West")

@@ -1,5 +1,5 @@
 // A date in an owner's entry may be about someone else, or about something other than the work.
-import ../helpers { classes_in, concerns_in, dates_in }
+import ../helpers { Syllable, classes_in, concerns_in, dates_in }
 
 test "the seller's purchase isn't the buyer's" {
   entry = each(
@@ -50,8 +50,6 @@ test "nothing that's said of another party dates the owner" {
   words = each("who bought it @", "who had acquired it @", "who owned it @", "which had it @")
   expect_no_date_used(each(with_other_party).replace("#", words))
 }
-
-type Syllable = bor | lam | quin | zet
 
 test "nor does any phrase that opens with a word which the page has never met" (
   one: Syllable,

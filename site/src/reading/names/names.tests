@@ -1,9 +1,9 @@
 import ../dates/dates { find_dates }
-import ../helpers { classes_in, concerns_in, dates_in, owners_in }
+import ../helpers { classes_in, dates_in, expect_alike, owners_in }
 import ./naming { is_anonymous }
 import ../tokens/tokens { span_of, tokenize }
 
-fn name_in(clause: Str) -> Text? {
+fn written_name_in(clause: Str) -> Text? {
   tokens = tokenize(clause)
   name = try find_name(tokens, find_dates(tokens, 2027))
   span = span_of(tokens[name.from..name.to])
@@ -31,16 +31,17 @@ test "the owner is found among the words of the transfer" {
     "left to Max Roth",
   )
 
-  expect name_in(clause) == "Max Roth"
+  expect written_name_in(clause) == "Max Roth"
 }
 
-expect name_in("Mr. and Mrs. J. Roth-Adler, Köln") == "Mr. and Mrs. J. Roth-Adler"
-expect name_in("by descent to her son, Max Roth, Berlin") == "her son, Max Roth"
-expect name_in("(sale, Hôtel Drouot, Paris, 1931)") == "sale, Hôtel Drouot"
-expect name_in("his sale, May 12, 1931") == "his sale"
+expect written_name_in("Mr. and Mrs. J. Roth-Adler, Köln") == "Mr. and Mrs. J. Roth-Adler"
+expect written_name_in("by descent to her son, Max Roth, Berlin") == "her son, Max Roth"
+expect written_name_in("(sale, Hôtel Drouot, Paris, 1931)") == "sale, Hôtel Drouot"
+expect written_name_in("his sale, May 12, 1931") == "his sale"
 
 test "a transfer alone names no owner" {
-  expect name_in(each("by descent", "1931", "purchased from Roth, 1931", "[Roth, 1931]")) is none
+  expect written_name_in(each("by descent", "1931", "purchased from Roth, 1931", "[Roth, 1931]"))
+    is none
 }
 
 test "an owner who can't be looked up is anonymous" {
@@ -123,9 +124,7 @@ test "a gift or a bequest to someone reads the same with a pronoun before it as 
   ] {
     for receiver in ["Aldgate Bank", "his son", "a private collector", "Karl Weiss (1900–1975)"] {
       paragraph = after_adler(entry.replace("@", noun).replace("&", receiver))
-      (worded, plain) = (paragraph.replace("#", "{pronoun} "), paragraph.replace("#", ""))
-      expect (worded, owners_in(worded), dates_in(worded), concerns_in(worded))
-        == (worded, owners_in(plain), dates_in(plain), concerns_in(plain))
+      expect_alike(paragraph.replace("#", "{pronoun} "), paragraph.replace("#", ""))
     }
   }
 }

@@ -1,6 +1,6 @@
 // Builds owners of whole kinds, and checks the years that each would document.
 import ../../showing/wording { capitalized }
-import ../helpers { classes_in, dates_in }
+import ../helpers { Syllable, classes_in, dates_in }
 
 // Only this entry says who had the work in the period.
 fn classes_with(owner: Str) -> Text { classes_in("Roth, 1920; {owner}, 1930–50; Adler, 1950.") }
@@ -15,7 +15,6 @@ const nobody = "1933–1945 uncertain"
 const somebody = "1933–1945 documented"
 
 // A word that's on none of the reader's lists.
-type Syllable = bor | lam | quin | zet
 data Invented { first: Syllable, second: Syllable, rest: List<Syllable> }
 
 fn Invented.word(self) -> Text {

@@ -1,6 +1,6 @@
 // Compares paragraphs that have custodies with ones that say the same without any.
 import ../../rules/years { Years }
-import ../helpers { classes_over, concerns_in, dates_in, owners_in, pick }
+import ../helpers { classes_over, expect_alike_over, expect_laid_out, jumble_of, pick }
 import ../paragraph { read_paragraph }
 
 // Each "@" is the place for a date.
@@ -31,6 +31,8 @@ const sequels: List<Text> = [
   "", "", "", ", sold 1936", ", looted 1936", ", sold to Max Adler, 1936", ", then lost",
   ", seized by the Gestapo", ", thence by descent", " [confiscated]", ", sold at Drouot, 1936",
 ]
+
+const sketched_years = Years(1930, 1938)
 
 type FewYears = Int where 1932 <= it <= 1936
 data Lending { wording: u8, year: FewYears, is_own_entry: Bool }
@@ -85,23 +87,24 @@ fn written(sketches: [Sketch], telling: Telling) -> Text {
   text
 }
 
-fn expect_alike(one: Str, other: Str) {
-  period = Years(1930, 1938)
-  expect owners_in(one) == owners_in(other) and dates_in(one) == dates_in(other)
-  expect classes_over(one, period) == classes_over(other, period)
-  expect concerns_in(one) == concerns_in(other)
-}
-
 test "a custody says of its owner what an exhibition would, and so does all that follows it" (
   sketches: List<Sketch>,
 ) {
   set_time_limit(120s)
-  expect_alike(written(sketches, :as_custody), written(sketches, :as_exhibition))
+  expect_alike_over(
+    written(sketches, :as_custody),
+    written(sketches, :as_exhibition),
+    sketched_years,
+  )
 }
 
 test "a hedged one says nothing of any owner" (sketches: List<Sketch>) {
   set_time_limit(120s)
-  expect_alike(written(sketches, :as_hedged_custody), written(sketches, :not_at_all))
+  expect_alike_over(
+    written(sketches, :as_hedged_custody),
+    written(sketches, :not_at_all),
+    sketched_years,
+  )
 }
 
 test "no custody keeps the work with an owner across a gap or a loss" {
@@ -132,7 +135,7 @@ const pieces: List<Text> = [
 test "any jumble of custodies can be read, and each date leads back to its own owner" (
   choices: List<u8>,
 ) {
-  text = choices.map(choice => pick(pieces, choice)).join(" ")
+  text = jumble_of(pieces, choices)
   for paragraph in [
     text,
     "Roth, 1920; {text}; Adler",
@@ -140,10 +143,9 @@ test "any jumble of custodies can be read, and each date leads back to its own o
     "Roth (sale, {text}, unsold)",
   ] {
     timeline = read_paragraph(paragraph, 2027).timeline
-    for at, entry in timeline.entries {
+    expect_laid_out(timeline)
+    for entry in timeline.entries {
       expect entry.words.covers(entry.name) and entry.name.from < entry.name.to
-      expect entry.statements.all(statement => timeline.entry_with(statement.words) == at)
-      expect (entry.link == :last) == (at == timeline.entries.size - 1)
     }
   }
 }

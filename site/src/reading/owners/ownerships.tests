@@ -1,6 +1,9 @@
 // Compares what follows a return with the same words in the owner's first entry.
 import ../../rules/years { Years, distant_past }
-import ../helpers { classes_over, concerns_in, custodies_of, dates_in, owners_in, pick }
+import ../helpers {
+  classes_over, concerns_in, custodies_of, dates_in, expect_alike_over, expect_laid_out, jumble_of,
+  owners_in, pick,
+}
 import ../paragraph { read_paragraph }
 
 const openings: List<Text> = [
@@ -56,13 +59,11 @@ const sequels: List<Text> = [
   "; the Gestapo.", "; on deposit at the Kunsthaus, 1944.", "; lent by Roth to Stein, 1944; Adler.",
 ]
 
-fn expect_alike(opening: Str, back: Str, rest: Str, sequel: Str) {
+fn expect_return_changes_nothing(opening: Str, back: Str, rest: Str, sequel: Str) {
   returned = "{opening}; lent to Weiss, 1930–35; {back}{rest}{sequel}"
   kept = "{opening} (lent to Weiss, 1930–35){rest}{sequel}"
-  expect owners_in(returned) == owners_in(kept) and dates_in(returned) == dates_in(kept)
+  expect_alike_over(returned, kept, Years(1920, 1960))
   expect custodies_of(returned) == custodies_of(kept)
-  expect classes_over(returned, Years(1920, 1960)) == classes_over(kept, Years(1920, 1960))
-  expect concerns_in(returned) == concerns_in(kept)
 }
 
 test "the rest of a return, and what follows, reads as it would after the first entry" (
@@ -72,7 +73,12 @@ test "the rest of a return, and what follows, reads as it would after the first 
 ) {
   set_time_limit(120s)
   for rest in rests {
-    expect_alike(pick(openings, opening), pick(returns, back), rest, pick(sequels, sequel))
+    expect_return_changes_nothing(
+      pick(openings, opening),
+      pick(returns, back),
+      rest,
+      pick(sequels, sequel),
+    )
   }
 }
 
@@ -119,7 +125,7 @@ const pieces: List<Text> = [
 ]
 
 test "any jumble of returns can be read, and none of them dates a purchase" (choices: List<u8>) {
-  text = choices.map(choice => pick(pieces, choice)).join(" ")
+  text = jumble_of(pieces, choices)
   for entry in [text, "Roth {text}", "returned {text}", "returned to {text}"] {
     timeline = read_paragraph("Hugo Roth; lent to Weiss; {entry}", 2027).timeline
 
@@ -129,10 +135,7 @@ test "any jumble of returns can be read, and none of them dates a purchase" (cho
       expect timeline.tenures[0].start.earliest.year == distant_past
     }
 
-    for at, owner in timeline.entries {
-      expect owner.statements.all(statement => timeline.entry_with(statement.words) == at)
-      expect (owner.link == :last) == (at == timeline.entries.size - 1)
-    }
+    expect_laid_out(timeline)
   }
 }
 

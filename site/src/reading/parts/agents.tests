@@ -1,7 +1,9 @@
 // After a verb of getting, a "by" may say who helped or how it was done, and not when.
-import ../helpers { classes_in, concerns_in, dates_in, owners_in }
+import ../helpers {
+  between_roth_and_bank, classes_in, concerns_in, dates_in, expect_alike, owners_in,
+}
 
-fn with_adler(words: Str) -> Text { "Hugo Roth, 1920; Max Adler, {words}; Aldgate Bank, 1960." }
+fn with_adler(words: Str) -> Text { between_roth_and_bank("Max Adler, {words}", 1960) }
 
 test "an agent doesn't cost the year of purchase" {
   paragraph = with_adler(
@@ -75,10 +77,8 @@ const distant_gettings: List<Text> = [
 
 fn expect_same_reading(entry: Str, brought_in: Str) {
   for date in [", 1936", " in 1936", " in May 1936", ", c. 1936", ", by 1936", ", 1936–60"] {
-    paragraph = "Hugo Roth, 1920; {entry.replace("@", date)}; Aldgate Bank, 1960."
-    (worded, plain) = (paragraph.replace("#", " by {brought_in}"), paragraph.replace("#", ""))
-    expect (worded, dates_in(worded), owners_in(worded), concerns_in(worded))
-      == (worded, dates_in(plain), owners_in(plain), concerns_in(plain))
+    paragraph = between_roth_and_bank(entry.replace("@", date), 1960)
+    expect_alike(paragraph.replace("#", " by {brought_in}"), paragraph.replace("#", ""))
   }
 }
 

@@ -1,7 +1,7 @@
 // A purchase by the next owner is never read as this one's.
-import ../helpers { classes_in, concerns_in, dates_in, owners_in }
-
-fn between_roth_and_bank(entry: Str) -> Text { "Hugo Roth, 1920; {entry}; Aldgate Bank." }
+import ../helpers {
+  between_roth_and_bank, classes_in, concerns_in, dates_in, expect_same_owners_and_dates, owners_in,
+}
 
 test "the buyer's year is the one in which the work left the seller" {
   words = each(
@@ -11,7 +11,7 @@ test "the buyer's year is the one in which the work left the seller" {
     "bequest 1946 to Aldgate Bank",
   )
 
-  paragraph = between_roth_and_bank("Max Adler, {words}")
+  paragraph = between_roth_and_bank("Max Adler, {words}", none)
   expect dates_in(paragraph)[1] == "acquired between 1920 and 1946, left in 1946"
   expect dates_in(paragraph)[2] == "acquired in 1946, left in 1946 or later"
   expect owners_in(paragraph) == "Hugo Roth > Max Adler > Aldgate Bank"
@@ -19,12 +19,12 @@ test "the buyer's year is the one in which the work left the seller" {
 }
 
 test "a purchase that could be either's says only that this owner had the work then" {
-  paragraph = between_roth_and_bank("(Galerie Fischer, Lucerne), where acquired in 1946")
+  paragraph = between_roth_and_bank("(Galerie Fischer, Lucerne), where acquired in 1946", none)
   expect dates_in(paragraph)[1] == "acquired between 1920 and 1946, left in 1946 or later"
   expect classes_in(paragraph) == "1933–1945 uncertain"
 }
 
-expect classes_in(between_roth_and_bank("Max Adler, purchased from Roth in 1946"))
+expect classes_in(between_roth_and_bank("Max Adler, purchased from Roth in 1946", none))
   == "1933–1945 documented"
 
 const owners: List<Text> = [
@@ -36,14 +36,13 @@ const owners: List<Text> = [
 ]
 
 // Each "@" is the place for a date, which may have "in" before it.
-fn expect_alike(owner: Str, words: Str, plain_words: Str) {
+fn expect_same_for_any_date(owner: Str, words: Str, plain_words: Str) {
   for date in ["1946", "in May 1946", "c. 1946", "by 1946", "probably 1946"] {
     for next in ["; Aldgate Bank.", "; the Aldgate Bank, London, 1950.", ". Aldgate Bank."] {
       paragraph = "Hugo Roth, 1920; {owner}{next}"
       worded = paragraph.replace("#", words.replace("@", date))
       plain = paragraph.replace("#", plain_words.replace("@", date))
-      expect (worded, dates_in(worded), owners_in(worded))
-        == (worded, dates_in(plain), owners_in(plain))
+      expect_same_owners_and_dates(worded, plain)
     }
   }
 }
@@ -59,7 +58,7 @@ test "however the work is got from the owner, it reads as their sale does" {
     "from whose heirs the work was acquired @",
   )
 
-  expect_alike(each(owners), words, "sold @")
+  expect_same_for_any_date(each(owners), words, "sold @")
 }
 
 test "and as a sale to whoever is said to have got it" {
@@ -73,7 +72,7 @@ test "and as a sale to whoever is said to have got it" {
   )
 
   buyer = each("Aldgate Bank", "Karl Weiss")
-  expect_alike(each(owners), words.replace("%", buyer), "sold to {buyer} @")
+  expect_same_for_any_date(each(owners), words.replace("%", buyer), "sold to {buyer} @")
 }
 
 test "so does any purchase by the next owner, or from this one's estate" {
@@ -95,7 +94,7 @@ test "so does any purchase by the next owner, or from this one's estate" {
     "acquired from Adler's heirs @",
   )
 
-  expect_alike(each(owners[..3]), words, "sold @")
+  expect_same_for_any_date(each(owners[..3]), words, "sold @")
 }
 
 test "one that could be either's reads as an exhibition does" {
@@ -107,7 +106,11 @@ test "one that could be either's reads as an exhibition does" {
     "purchased at their sale @",
     "purchased @ by the museum",
   )
-  expect_alike(each(owners[..3] + ["(Galerie Fischer, Lucerne), #"]), words, "exhibited @")
+  expect_same_for_any_date(
+    each(owners[..3] + ["(Galerie Fischer, Lucerne), #"]),
+    words,
+    "exhibited @",
+  )
 }
 
 test "a buyer who has no entry makes a gap, wherever the date stands" {
@@ -145,7 +148,7 @@ test "the owner's own purchase keeps its year" {
     "purchased from Roth, from whom Weiss had bought it, by Max Adler, 1946",
   )
 
-  paragraph = between_roth_and_bank(entry)
+  paragraph = between_roth_and_bank(entry, none)
   expect dates_in(paragraph)[1].starts_with("acquired in 1946,")
   expect not owners_in(paragraph).contains(" // ")
 }

@@ -1,18 +1,17 @@
 // The end of an ownership is never read as its start.
-import ../helpers { classes_in, concerns_in, dates_in, owners_in }
-
-fn between_roth_and_bank(entry: Str) -> Text { "Hugo Roth, 1920; {entry}; Aldgate Bank, 1946." }
+import ../helpers {
+  between_roth_and_bank, classes_in, concerns_in, dates_in, expect_alike, owners_in,
+}
 
 test "an auction in a parenthesis, or a range with no start, dates no purchase" {
-  paragraph = between_roth_and_bank(
-    each(
-      "Max Adler, London (Christie's, London, 1946, lot 4)",
-      "Max Adler, Berlin (–1946)",
-      "Max Adler, Berlin, unknown–1946",
-      "Max Adler, Berlin, [1935]–1946",
-    )
+  entry = each(
+    "Max Adler, London (Christie's, London, 1946, lot 4)",
+    "Max Adler, Berlin (–1946)",
+    "Max Adler, Berlin, unknown–1946",
+    "Max Adler, Berlin, [1935]–1946",
   )
 
+  paragraph = between_roth_and_bank(entry, 1946)
   expect dates_in(paragraph)[1] == "acquired between 1920 and 1946, left in 1946"
   expect classes_in(paragraph) == "1933–1945 uncertain" and concerns_in(paragraph).is_empty()
   expect owners_in(paragraph) == "Hugo Roth > Max Adler > Aldgate Bank"
@@ -27,18 +26,16 @@ test "nor a parting" {
 test "a word of buying still does, and so does a year after a spaced dash" {
   entry =
     each("Max Adler, London (purchased at Christie's, 1946, lot 4)", "Max Adler, Berlin – 1946")
-  expect classes_in(between_roth_and_bank(entry)) == "1933–1945 documented"
+  expect classes_in(between_roth_and_bank(entry, 1946)) == "1933–1945 documented"
 }
 
 const sequels: List<Text> = [".", "; Aldgate Bank.", ", until 1950; Aldgate Bank, 1950."]
 
 // `pattern` has a "#" for the words.
-fn expect_alike(pattern: Str, words: Str, plain_words: Str) {
+fn expect_alike_before_any_sequel(pattern: Str, words: Str, plain_words: Str) {
   for sequel in sequels {
     paragraph = "Hugo Roth, 1920; {pattern}{sequel}"
-    (worded, plain) = (paragraph.replace("#", words), paragraph.replace("#", plain_words))
-    expect (worded, dates_in(worded), owners_in(worded), concerns_in(worded))
-      == (worded, dates_in(plain), owners_in(plain), concerns_in(plain))
+    expect_alike(paragraph.replace("#", words), paragraph.replace("#", plain_words))
   }
 }
 
@@ -64,7 +61,7 @@ test "any such auction says what an exhibition would, wherever the owner has it"
     // A dealer's lot may be the dealer's own sale, unless it's that of a known house.
     if owner.starts_with("(") and not auction.starts_with("Christie's") { continue }
     for date in ["1936", "12 May 1936", "c. 1936", "1936–37"] {
-      expect_alike(owner, auction.replace("@", date), "exhibited {date}")
+      expect_alike_before_any_sequel(owner, auction.replace("@", date), "exhibited {date}")
     }
   }
 }
@@ -99,19 +96,19 @@ test "however a range's start is left open, its end says what until does" {
   ] {
     for dash in ["–", " – ", "-"] {
       for end in ["1946", "c. 1946", "May 1946", "at least 1946"] {
-        expect_alike(owner, start + dash + end, "until {end}")
+        expect_alike_before_any_sequel(owner, start + dash + end, "until {end}")
       }
     }
   }
 }
 
 test "so does a dash that touches its year, or a short year after square brackets" {
-  expect_alike(
+  expect_alike_before_any_sequel(
     "Max Adler#",
     each(" (–1946)", ", Berlin –1946", ", Berlin–1946", ", N.Y.–1946"),
     ", until 1946",
   )
-  expect_alike("Max Adler, #", "[1935]–46", "until 1946")
+  expect_alike_before_any_sequel("Max Adler, #", "[1935]–46", "until 1946")
 }
 
 test "other dashes end nothing" {

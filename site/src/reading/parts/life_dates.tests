@@ -1,6 +1,7 @@
 import ../../rules/years { Years }
 import ../helpers {
-  classes_in, classes_over, concerns_in, dates_in, has_contradiction, owners_in, pick,
+  between_roth_and_bank, classes_in, classes_over, concerns_in, dates_in, has_contradiction,
+  owners_in, pick,
 }
 import ../paragraph { read_paragraph }
 
@@ -239,8 +240,6 @@ test "life dates with a place at each end change nothing either" (life: Lifetime
 
 expect dates_in("sold to (Knoedler 1925–1938 New York)") == ["acquired in 1925, left in 1938"]
 
-fn between_roth_and_bank(entry: Str) -> Text { "Hugo Roth, 1920; {entry}; Aldgate Bank, 1960." }
-
 test "a birth year doesn't overrule the owner's own date" {
   life_dates = each("(American, 1902–1980)", "(Berlin, 1902–1980)", "(1902–d. 1980)")
   (date, classes) = each(
@@ -248,7 +247,7 @@ test "a birth year doesn't overrule the owner's own date" {
     ("purchased 1936", "1933–1945 documented"),
   )
 
-  paragraph = between_roth_and_bank("Max Adler {life_dates}, {date}")
+  paragraph = between_roth_and_bank("Max Adler {life_dates}, {date}", 1960)
   expect classes_in(paragraph) == classes
   expect concerns_in(paragraph).is_empty() and not has_contradiction(paragraph)
 }

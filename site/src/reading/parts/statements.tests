@@ -22,7 +22,7 @@ fn describe(outcome: Outcome) -> Text {
   "{kind} {statement.meaning.years().label()}{if statement.is_hedged { "?" } else { "" }}"
 }
 
-fn read(clause: Str) -> Text {
+fn meanings_in(clause: Str) -> Text {
   (tokens, lives) = split_life_dates(tokenize(clause))
   dates = find_dates(tokens, 2027)
   name = find_name(tokens, dates) else panic("each of these clauses has a name")
@@ -71,7 +71,7 @@ test "each phrase gets its meaning" {
     ("Roth, 1987–present", "acquired 1987, still held 2027"),
   )
 
-  expect read(clause) == meaning
+  expect meanings_in(clause) == meaning
 }
 
 test "by 1931 is never a purchase, however it's put" {
@@ -93,7 +93,7 @@ test "by 1931 is never a purchase, however it's put" {
     "by the time of the Basel sale in 1931",
   )
 
-  expect read(opening + phrase) == "held by 1931"
+  expect meanings_in(opening + phrase) == "held by 1931"
 }
 
 test "nor is it when it comes first, or with words that the page doesn't know" {
@@ -105,27 +105,27 @@ test "nor is it when it comes first, or with words that the page doesn't know" {
     "Roth, by the autumn salon of 1931",
   )
 
-  expect read(clause) == "held by 1931"
+  expect meanings_in(clause) == "held by 1931"
 }
 
 test "a hedge covers the dates that it's attached to" {
-  expect read("Roth, by 1931, probably until 1950") == "held by 1931, parted 1950?"
-  expect read("Roth, probably 1931–50") == "acquired 1931?, parted 1950?"
-  expect read("Roth, 1931?–50") == "acquired 1931?, parted 1950"
+  expect meanings_in("Roth, by 1931, probably until 1950") == "held by 1931, parted 1950?"
+  expect meanings_in("Roth, probably 1931–50") == "acquired 1931?, parted 1950?"
+  expect meanings_in("Roth, 1931?–50") == "acquired 1931?, parted 1950"
 }
 
 test "a vaguer date never says more than a plain one" {
-  expect read("Roth, before 1930s or 1950") == "acquired 0–1949"
-  expect read("Roth, until after the 1920s or 1930s") == "parted 1921–9999"
-  expect read("Roth, before c. 1930s") == "acquired 0–1943"
-  expect read("Roth, 1930 or {each("after 1935", "1935 or later")}") == "acquired 1930–1935?"
+  expect meanings_in("Roth, before 1930s or 1950") == "acquired 0–1949"
+  expect meanings_in("Roth, until after the 1920s or 1930s") == "parted 1921–9999"
+  expect meanings_in("Roth, before c. 1930s") == "acquired 0–1943"
+  expect meanings_in("Roth, 1930 or {each("after 1935", "1935 or later")}") == "acquired 1930–1935?"
 }
 
 test "life dates aren't dates of ownership" {
-  expect read("Roth (1870–1942), Paris, by 1931") == "life, held by 1931"
-  expect read("Roth (d. 1942), 1931") == "life, acquired 1931"
-  expect read("purchased from Adler (1850–1925) by Roth, 1920") == "life, acquired 1920"
-  expect read("Roth, Paris (1931–1950)") == "acquired 1931, parted 1950"
+  expect meanings_in("Roth (1870–1942), Paris, by 1931") == "life, held by 1931"
+  expect meanings_in("Roth (d. 1942), 1931") == "life, acquired 1931"
+  expect meanings_in("purchased from Adler (1850–1925) by Roth, 1920") == "life, acquired 1920"
+  expect meanings_in("Roth, Paris (1931–1950)") == "acquired 1931, parted 1950"
 }
 
 test "a year that may be about something else is left unread" {
@@ -139,7 +139,7 @@ test "a year that may be about something else is left unread" {
     "purchased from Adler (who had it since 1920) by Roth",
   )
 
-  expect read(clause) == "unread"
+  expect meanings_in(clause) == "unread"
 }
 
-expect read("Roth, 1920, Adler, 1935") == "acquired 1920, unread"
+expect meanings_in("Roth, 1920, Adler, 1935") == "acquired 1920, unread"

@@ -1,10 +1,4 @@
-import ../../rules/entry { Standing }
-import ../helpers { classes_in }
-import ../paragraph { read_paragraph }
-
-fn standings(paragraph: Str) -> List<Standing> {
-  read_paragraph(paragraph, 2027).timeline.entries.map(entry => entry.standing)
-}
+import ../helpers { classes_in, standings_in }
 
 fn with_heirs(first: Str, heir: Str) -> Text {
   "{first}, Zurich, 1920; {heir}, 1932; his widow, 1940; Aldgate Bank, 1990."
@@ -20,7 +14,7 @@ test "the heirs of nobody document no year" {
   )
 
   paragraph = with_heirs("Private collection", heir)
-  expect standings(paragraph) == [:unnamed, :unnamed, :unnamed, :named]
+  expect standings_in(paragraph) == [:unnamed, :unnamed, :unnamed, :named]
   expect classes_in(paragraph) == "1933–1945 uncertain"
 }
 
@@ -36,7 +30,7 @@ test "the heirs of somebody do" {
 
 test "a tie reaches back past a dealer" {
   rest = "Zurich, 1920; (Galerie Fischer, Lucerne), 1934; his widow, 1936; Aldgate Bank, 1990."
-  expect standings("Private collection, {rest}")[2] == :unnamed
+  expect standings_in("Private collection, {rest}")[2] == :unnamed
   expect classes_in("Private collection, {rest}")
     == "1933 uncertain, 1934–1936 documented, 1937–1945 uncertain"
   expect classes_in("Hugo Roth, {rest}") == "1933–1945 documented"
@@ -119,13 +113,13 @@ fn Step.written(self) -> Text {
 
 test "each wording of an heir is as named as the owner before" {
   for heir in wordings(:heir).lines() {
-    expect standings(heir) == [:unnamed]
+    expect standings_in(heir) == [:unnamed]
     for owner in wordings(:named).lines() {
-      expect standings("Private collection; {owner}; {heir}") == [:unnamed, :named, :named]
+      expect standings_in("Private collection; {owner}; {heir}") == [:unnamed, :named, :named]
     }
 
     for owner in wordings(:unnamed).lines() {
-      expect standings("Hugo Roth; {owner}; {heir}") == [:named, :unnamed, :unnamed]
+      expect standings_in("Hugo Roth; {owner}; {heir}") == [:named, :unnamed, :unnamed]
     }
   }
 }
@@ -137,14 +131,14 @@ test "in any line of owners, an heir documents years only if the line goes back 
   heir = Step { part: :heir, choice, is_doubtful: false, follows_gap: false }
   paragraph = steps.map(step => step.written()).join("") + "{heir.written()}, 1930–50"
   founder = steps.last_where(step => step.part is :named | :unnamed)
-  expect standings(paragraph).size == steps.size + 1
+  expect standings_in(paragraph).size == steps.size + 1
   expect classes_in(paragraph)
     == if founder?.part == :named { "1933–1945 documented" } else { "1933–1945 uncertain" }
 }
 
 test "an unnamed owner's sale counts only in a year of its own" {
-  expect standings("Private collection; his sale") == [:unnamed, :unnamed]
-  expect standings("Private collection; his sale, Drouot") == [:unnamed, :named]
+  expect standings_in("Private collection; his sale") == [:unnamed, :unnamed]
+  expect standings_in("Private collection; his sale, Drouot") == [:unnamed, :named]
   expect classes_in("Private collection; (his sale, Paris, 1938)")
     == "1933–1937 uncertain, 1938 documented, 1939–1945 uncertain"
 }

@@ -83,12 +83,14 @@ fn Own.written(self) -> Text {
     .join("; ")
 }
 
-fn in_the_middle(words: Str) -> Text { "Hugo Roth, 1925; Max Adler, {words}; Aldgate Bank, 1960." }
+fn in_adlers_entry(words: Str) -> Text {
+  "Hugo Roth, 1925; Max Adler, {words}; Aldgate Bank, 1960."
+}
 
 fn expect_stays(parentheses: Str) {
   for (ending, plain_ending) in endings {
-    paragraph = in_the_middle("{ending} {parentheses}")
-    plain = in_the_middle("{plain_ending} {parentheses}")
+    paragraph = in_adlers_entry("{ending} {parentheses}")
+    plain = in_adlers_entry("{plain_ending} {parentheses}")
     expect owners_in(paragraph) == owners_in(plain) and dates_in(paragraph).size == 3
     expect dates_in(paragraph) == dates_in(plain) and classes_in(paragraph) == classes_in(plain)
     expect concerns_in(paragraph) == concerns_in(plain)
@@ -131,8 +133,8 @@ test "a dealer in parentheses is never lost, whatever stands beside it" (own: Ow
       ("", "({own.written()}; {other})"),
       (" ({own.written()})", "({other})"),
     ] {
-      paragraph = in_the_middle("{ending}{kept} {next}")
-      plain = in_the_middle("{plain_ending}{kept}. {next}")
+      paragraph = in_adlers_entry("{ending}{kept} {next}")
+      plain = in_adlers_entry("{plain_ending}{kept}. {next}")
       expect owners_in(paragraph) == owners_in(plain) and dates_in(paragraph).size == 4
       expect dates_in(paragraph) == dates_in(plain) and concerns_in(paragraph).has(:guessed_gap)
     }
