@@ -14,7 +14,7 @@ test "pointing at a year's tile lights up its words, and leaving puts them out" 
   expect tab.count(css(".lit")) == 0 and tab.has_text(css(".readout"), "Drag across")
 }
 
-test "the keyboard lights them too, and the light follows an edit" {
+test "the keyboard lights up a year's words, and the light follows an edit" {
   tab = open_tab("/")
   tab.focus("1943, contradictory")
   expect tab.texts(css(".lit.ink-date")) == ["until 1944", "purchased 1942"]

@@ -109,7 +109,7 @@ const passing_pieces: List<Text> = [
   "his", "gift", "agent", "will", "private treaty", "of", "the above",
 ]
 
-test "so can any jumble of losses, heirs, agents and ranges" (choices: List<u8>) {
+test "any jumble of losses, heirs, agents and ranges can be read" (choices: List<u8>) {
   text = jumble_of(passing_pieces, choices)
   for paragraph in [text, "Weiss, 1920; Roth {text}; Adler", "Roth, purchased {text}, 1936"] {
     timeline = read(paragraph).timeline
@@ -125,7 +125,7 @@ const looking_pieces: List<Text> = [
   "purchased", "bequest", "Christie's", "lot", "lent to Weiss", "on loan", "the painting",
 ]
 
-test "so can any jumble of restitutions, buyers and open ranges" (choices: List<u8>) {
+test "any jumble of restitutions, buyers and open ranges can be read" (choices: List<u8>) {
   text = jumble_of(looking_pieces, choices)
   for paragraph in [text, "Weiss, 1920; Roth {text}; Adler", "Roth; lent to Six; {text}"] {
     timeline = read(paragraph).timeline
@@ -134,7 +134,7 @@ test "so can any jumble of restitutions, buyers and open ranges" (choices: List<
   }
 }
 
-test "thousands of them don't hang the page" {
+test "thousands of restitutions, buyers and open ranges don't hang the page" {
   (piece, count) = each(
     ("restituted to Roth; ", 3001),
     ("restituted ", 1),
@@ -165,7 +165,7 @@ test "a very long entry doesn't hang the page" {
   expect read(piece.repeat(3000)).timeline.entries.sum(it => it.statements.size) == statement_count
 }
 
-test "nor does a very long parenthesis" {
+test "a very long parenthesis doesn't hang the page" {
   piece = each("Roth; ", "Roth, N.M. ", "from A.G. Roth, ", "sold by. ")
   expect read("({piece.repeat(3000)})").timeline.entries.size == 1
 }

@@ -106,11 +106,13 @@ const custody_pieces: List<Text> = [
   "(", ")", "Six;", "1931;", ",", "1931", "1950", "until", "(1870–1931)", "Adler.",
 ]
 
-test "so is each in a jumble of custodies" (choices: List<u8>) {
+test "each year, semicolon and period in a jumble of custodies is read, set aside or pointed out" (
+  choices: List<u8>,
+) {
   expect dropped_from(tightened(jumble_of(custody_pieces, choices))) == []
 }
 
-test "so is each in any three of those pieces between two owners" {
+test "each year and mark in any three pieces between two owners is read, set aside or pointed out" {
   for first in marked_pieces {
     for second in marked_pieces {
       for third in marked_pieces {
@@ -145,7 +147,7 @@ test "a mark in parentheses is pointed out if an owner may follow it" {
   expect concerns_in(paragraph) == [:inner_mark] and asides_in(paragraph).is_empty()
 }
 
-test "any other is set aside, and so is a lot or a price that looks like a year" {
+test "a mark in parentheses that hides no owner is set aside, as is a lot or a price like a year" {
   (paragraph, aside) = each(
     ("(Roth, by 1920; sold 1950); Weiss", ";"),
     ("(Roth, Paris, 1920.); Weiss", "."),
@@ -157,7 +159,7 @@ test "any other is set aside, and so is a lot or a price that looks like a year"
   expect asides_in(paragraph) == [aside] and concerns_in(paragraph).is_empty()
 }
 
-test "the periods of a dealer's abbreviations are neither" {
+test "the periods of a dealer's abbreviations are neither set aside nor pointed out" {
   paragraph = "(M. Knoedler & Co., Inc., New York, N.Y., c. 1931, stock no. 4.) Mrs. J.R. Ashby"
   expect asides_in(paragraph).is_empty() and concerns_in(paragraph).is_empty()
 }
@@ -177,7 +179,7 @@ test "no sum is a year, whichever side its currency is on" {
   }
 }
 
-test "nor is either end of a range of numbers" {
+test "neither end of a range of lots or other numbers is a year" {
   label = each("lots", "nos.", "inv. nos.", "Lugt")
   expect asides_in("Adler, {label} 1929–1930") == ["1929", "1930"]
 }

@@ -55,7 +55,7 @@ test "while zoomed, one line stands for the owners before the years in view" {
   expect tab.is_visible("All 13 years are documented")
 }
 
-test "another stands for those after, and a gap that's in view keeps its row" {
+test "while zoomed, one line stands for the later owners, and a gap that's in view keeps its row" {
   tab = open_tab("/")
   tab.type("Provenance", "Six, 1900–10. Roth, 1960–70.")
   tab.click("Zoom")
@@ -77,7 +77,7 @@ test "each custody is listed under its owner, with its holder and its kind" {
   expect tab.is_visible("Custody, not ownership")
 }
 
-test "its bar is thin, and covers its stated years, when zoomed and on a phone too" {
+test "a custody's bar is thin, and covers its stated years, when zoomed and on a phone too" {
   set_time_limit(120s)
   tab = open_tab("/")
   tab.type("Provenance", custodies)

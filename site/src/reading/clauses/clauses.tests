@@ -73,6 +73,6 @@ test "whatever stands for an owner between two semicolons, the transfer isn't di
   }
 }
 
-test "but a stray mark after a period, or at either end, isn't an owner" {
+test "a stray mark after a period, or at either end, isn't an owner" {
   expect split("Roth.* Adler.*") == "Roth // * Adler" and split("— ; Roth; —") == "Roth"
 }

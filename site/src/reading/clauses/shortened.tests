@@ -86,7 +86,7 @@ test "an abbreviation that ends an entry still makes a gap, and the next owner i
   expect classes_in(paragraph) == "1933–1945 uncertain"
 }
 
-test "so does a degree that leads into no name" {
+test "the period of a degree that leads into no name ends the entry" {
   expect owners_in("Max Adler, Dr. {each("med", "jur", "phil")}. (Knoedler), 1960")
     == "Max Adler // Knoedler [dealer]"
 }

@@ -29,7 +29,7 @@ test "a latest year isn't the year of a purchase" {
     == "1933–1938 uncertain, 1939–1945 documented"
 }
 
-test "nor of a sale" {
+test "a latest year isn't the year of a sale" {
   expect dates_in("Roth, 1920, sold by end of 1939")
     == ["acquired in 1920, left between 1920 and 1939"]
   expect dates_in("Roth, 1920, sold 1930–by 1939")
@@ -100,7 +100,7 @@ test "no words between a cue and its year make the year exact" (one: Syllable, o
   }
 }
 
-test "nor do any brackets or words around a cue that follows its year" {
+test "no brackets or words around a cue that follows its year make the year exact" {
   (cue, other_year) = each(
     ("or earlier", 1930),
     ("or before", 1930),

@@ -50,7 +50,7 @@ test "a range is two dates" {
   expect phrases_in("1987–present") == ["1987 = 1987", "–present = 2027"]
 }
 
-test "other numbers aren't years" {
+test "a lot, a price or a number out of range isn't a year" {
   text = each("lot 1931", "inv. no. 1931", "for 1500 francs", "£1900", "1,931", "931", "7500")
   expect phrases_in(text).is_empty()
 }

@@ -67,6 +67,13 @@ test "a custody after a loss is an unnamed owner's" {
   expect classes_in(paragraph) == "1933–1938 documented, 1939–1945 uncertain"
 }
 
+test "a custody that's said to have come after the loss is an unnamed owner's" {
+  paragraph =
+    "Roth, 1920{each(";", ",")} stored with Schenker, 1944, after its confiscation; Adler, 1950"
+  expect custodies_of(paragraph) == ["", "deposit Schenker 1944", ""]
+    and classes_in(paragraph) == "1933–1945 uncertain"
+}
+
 test "a custody's years don't run on through a loss" {
   loss = each("lost 1941", "[looted 1941]", "probably looted 1941", "purchased by Weiss, 1941")
   expect classes_in("Roth, 1925; stored with Schenker, 1939–45, {loss}; Adler, 1950.")
@@ -126,7 +133,7 @@ test "a custody from the owner before is theirs" {
   expect classes_in(paragraph) == "1933–1945 documented"
 }
 
-test "one from anyone else is an unnamed owner's, with a note" {
+test "a custody from anyone but the owner before is an unnamed owner's, with a note" {
   lender = each(
     "Karl Weiss",
     "Karl Roth",
@@ -143,7 +150,7 @@ test "one from anyone else is an unnamed owner's, with a note" {
     and classes_in(paragraph) == "1933–1945 uncertain"
 }
 
-test "two from one lender are one owner's" {
+test "two custodies from one lender are one owner's" {
   expect custodies_of(
     "Roth; lent to Six from Weiss, 1930; stored with Schenker by Weiss until 1939"
   ) == ["", "loan Six 1930, deposit Schenker 1939"]
@@ -166,13 +173,6 @@ test "the life of a holder or a lender dates no custody" {
 test "a range in parentheses is the custody's if it's short, and gets a note if it may have been" {
   expect custodies_of("Roth; lent to the Kunsthaus (1935–40)") == ["loan the Kunsthaus 1935–1940"]
   expect concerns_in("Roth; lent to the Kunsthaus (1930–70)") == [:short_life]
-}
-
-test "so is one that's said to have come after the loss" {
-  paragraph =
-    "Roth, 1920{each(";", ",")} stored with Schenker, 1944, after its confiscation; Adler, 1950"
-  expect custodies_of(paragraph) == ["", "deposit Schenker 1944", ""]
-    and classes_in(paragraph) == "1933–1945 uncertain"
 }
 
 test "no way of hedging a custody casts doubt on its owner" {

@@ -13,7 +13,7 @@ test "a restituted work had been lost" {
   expect classes_in(paragraph) == "1933–1945 uncertain" and concerns_in(paragraph).size == 1
 }
 
-test "so had one that was recovered, which explains its restitution" {
+test "a recovered work had been lost, which explains its restitution" {
   paragraph =
     "Hugo Roth, 1920; recovered by the Allies, 1946; restituted to the heirs of Hugo Roth, 1947."
   expect owners_in(paragraph) == "Hugo Roth // the Allies > the heirs of Hugo Roth"
@@ -127,7 +127,7 @@ test "whatever looks back on a loss reads as a period before the entry does, wit
   }
 }
 
-test "a holder who buys after a loss doesn't get the work directly either" {
+test "a holder who buys after a loss doesn't get the work directly" {
   words = each("after its confiscation", "following its restitution")
   expect owners_in("Roth, 1920; Weiss, on loan 1930, purchased 1947 {words}; Adler")
     == "Roth // Weiss > Adler"
@@ -140,7 +140,7 @@ expect owners_in("Roth, 1920; Max Adler, 1947, restituted to Adler") == "Roth //
 expect concerns_in("Roth, 1920, recovered 1946 by Weiss; Adler") == [:went_elsewhere]
 expect owners_in("Roth, 1920; found and recovered by the Allies, 1946").starts_with("Roth // ")
 
-test "nor does an owner whose restitution is in the entry before" {
+test "an owner whose restitution is in the entry before doesn't get the work directly" {
   words = each(
     "restituted to the heirs of Hugo Roth",
     "by restitution to the heirs of Roth",
@@ -204,7 +204,7 @@ test "words that look back on no loss of the work make no gap" {
   expect owners_in("Roth, 1920; Adler, 1930, {words}; Weiss") == "Roth > Adler > Weiss"
 }
 
-test "after any earlier loss, seizure or recovery, such words add no gap or note" {
+test "after any earlier loss, seizure or recovery, a restitution or a recovery adds no gap or note" {
   before = each(
     "Hugo Roth, 1920, lost; Weiss",
     "Hugo Roth, 1920 [looted]; Weiss",
@@ -221,7 +221,7 @@ test "after any earlier loss, seizure or recovery, such words add no gap or note
   }
 }
 
-test "any other restitution gets one note, and no gap" {
+test "a restitution that no semicolon leads to gets one note, and no gap" {
   (paragraph, owners) = each(
     ("Restituted to Roth, 1920–50", "Roth"),
     ("Roth, 1920–50. Restituted to Adler", "Roth // Adler"),

@@ -9,7 +9,7 @@ fn rest_of(clause: Str) -> Text {
   clause[rest.first()?.span.from else clause.size..]
 }
 
-test "a loss, a seizure or a sale is left for the owner" {
+test "a loss, a seizure or a sale after a custody is left for the owner" {
   sequel = each(
     ", looted 1941",
     ", where it was probably confiscated by the Gestapo",

@@ -57,7 +57,7 @@ test "a relative or a firm is someone else, whichever comes first" {
   expect is_same(name, name)
 }
 
-test "so is an heir who has the same name" {
+test "an heir who has the owner's name is someone else" {
   heir = each("his son, Hugo Roth", "his son Hugo Roth", "Hugo Roth, his son", "Hugo Roth (nephew)")
   expect not is_same("Hugo Roth", heir)
   expect is_same(heir, "Hugo Roth") and is_same(heir, heir)
@@ -68,7 +68,7 @@ test "a surname alone stands for its own bearer" {
   expect not is_same(each("the heirs of Roth", "the Roth family", "Adler & Roth"), "Roth")
 }
 
-test "bodies and titles are told apart too" {
+test "bodies and titles that are only alike are told apart" {
   (one, other) = each(
     ("Kunsthaus Zürich", "Kunsthaus Basel"),
     ("National Bank of Belgium", "National Bank of Greece"),

@@ -7,21 +7,21 @@ test "a name that's followed by on loan is the holder" {
   expect classes_in(paragraph) == "1933–1945 documented"
 }
 
-test "and never the owner, though the lender has no entry" {
+test "a name that's followed by on loan is never the owner, though the lender has no entry" {
   paragraph =
     "Hugo Roth, 1920; Kunsthaus Zürich, on loan from Karl Weiss, 1930–1950; Aldgate Bank, 1950."
   expect classes_in(paragraph) == "1933–1945 uncertain"
     and concerns_in(paragraph) == [:other_lender]
 }
 
-test "so is a dealer who has it on consignment" {
+test "a dealer who has the work on consignment is a holder" {
   paragraph =
     "Hugo Roth, 1925; (Galerie Fischer, Lucerne, on consignment, 1936–39). Max Adler, 1950."
   expect owners_in(paragraph) == "Hugo Roth // Max Adler"
   expect classes_in(paragraph) == "1933–1939 documented, 1940–1945 uncertain"
 }
 
-test "the name may stand in any of these ways" {
+test "a holder's name may stand before the custody's words in any of several ways" {
   (words, kind) =
     each(("on loan", "loan"), ("on deposit", "deposit"), ("on consignment", "consignment"))
   for entry in [

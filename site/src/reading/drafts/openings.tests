@@ -14,7 +14,7 @@ fn openings(clause: Str) -> Text {
     .join(" | ")
 }
 
-test "each wording gives its kind, in an entry of its own or in the owner's" {
+test "each wording of a custody gives its kind, in an entry of its own or in the owner's" {
   (words, kind) = each(
     ("lent to", "loan"),
     ("On loan to", "loan"),
@@ -55,7 +55,7 @@ test "a custody takes in the words that lead up to it, and its holder leaves out
   expect openings(clause) == found
 }
 
-test "other words are no custody" {
+test "words that are only like a custody's, or are about another party, are no custody" {
   clause = each(
     "Roth, who lent it until 1940",
     "Roth, on loan at the Kunsthaus",
@@ -67,13 +67,13 @@ test "other words are no custody" {
   expect openings(clause) == ""
 }
 
-test "nor is an auction that went through" {
+test "a consignment to an auction that went through is no custody" {
   sale =
     each("Christie's, 1936", "(sale, Graupe, 1936)", "Graupe, 1936, lot 4", "Graupe (sale, 1936)")
   expect openings("{each("", "Roth, ")}consigned to {sale}") == ""
 }
 
-test "a consignment that only comes before an auction is one" {
+test "a consignment that only comes before an auction is a custody" {
   clause = each(
     "consigned to Weiss for sale, 1936",
     "consigned to Weiss, 1933–35 (sale, Graupe, 1936, lot 4)",

@@ -10,7 +10,7 @@ test "a holder who goes on to get the work is the next owner from then" {
   expect classes_in(paragraph) == "1933–1940 documented, 1941–1945 uncertain"
 }
 
-test "however the holder got it" {
+test "a holder becomes the next owner however they get the work" {
   custody = each(
     "Weiss, on loan 1935–38",
     "Weiss (on deposit, 1935–38)",
@@ -29,12 +29,12 @@ test "however the holder got it" {
   }
 }
 
-test "by 1940 is no purchase in 1940 there either" {
+test "a holder's acquired by 1940 is no purchase in 1940" {
   expect dates_in("Roth, 1920; Weiss, on loan 1935, acquired by 1940")[0]
     == "acquired in 1920, left between 1935 and 1940"
 }
 
-test "the buyer is still a dealer, or in doubt, and the lender still unnamed" {
+test "a holder who buys is still a dealer, or in doubt, and the lender still unnamed" {
   (paragraph, owners) = each(
     ("Roth; consigned to (Fischer), 1935, purchased 1940", "Roth > Fischer [dealer]"),
     ("Roth; (Fischer, on consignment, 1935, purchased 1940)", "Roth > Fischer [dealer]"),
@@ -46,13 +46,13 @@ test "the buyer is still a dealer, or in doubt, and the lender still unnamed" {
   expect owners_in(paragraph) == owners
 }
 
-test "in the owner's entry, it takes a who or a which" {
+test "in the owner's entry, a holder's purchase takes a who or a which" {
   expect owners_in("Roth, 1920, lent to Weiss, 1935, who bought it in 1940") == "Roth > Weiss"
   expect dates_in("Roth, lent to Weiss, 1935, purchased 1920")
     == ["acquired in 1920, left in 1935 or later"]
 }
 
-test "nothing else makes the holder an owner" {
+test "a transfer that isn't to the holder makes no owner of them" {
   sequel = each(
     "purchased by Adler, 1940",
     "from whom purchased, 1940",

@@ -28,7 +28,7 @@ test "the date of a return says only that the owner had the work then" {
   expect custodies_of(paragraph) == ["loan the Kunsthaus Zürich 1930–1935", ""]
 }
 
-test "anyone else is another owner, and so is one who's hedged" {
+test "after a custody, anyone but its owner is another owner, and so is one who's hedged" {
   (name, shown) = each(
     ("Karl Roth", "Karl Roth"),
     ("Mrs. Hugo Roth", "Mrs. Hugo Roth"),
@@ -64,7 +64,7 @@ test "an owner who gets the work by another verb begins a second ownership" {
   expect owners_in("{lent}; {entry}") == "Hugo Roth > Hugo Roth"
 }
 
-test "one who gets it by recovery or restitution does so after a gap" {
+test "an owner who gets the work back by recovery or restitution does so after a gap" {
   entry = each(
     "recovered by Hugo Roth, 1938",
     "restituted to Hugo Roth, 1938",
@@ -74,7 +74,7 @@ test "one who gets it by recovery or restitution does so after a gap" {
   expect owners_in("{lent}; {entry}").replace("Hugo ", "") == "Roth // Roth"
 }
 
-test "it takes a custody of that owner, just before" {
+test "a return takes a custody of that owner, just before" {
   (paragraph, owners) = each(
     ("Roth; Roth", "Roth > Roth"),
     ("Roth; lent to Weiss; Adler; Roth", "Roth > Adler > Roth"),
@@ -108,13 +108,13 @@ test "there's no return across a possible gap or a loss" {
   expect classes_in(paragraph) == "1933–1935 documented, 1936–1945 uncertain"
 }
 
-test "nor when the entry itself looks back on a loss" {
+test "there's no return when the entry itself looks back on a loss" {
   loss = each(", after its confiscation", ", having been lost", " [previously stolen]")
   expect classes_in("{lent}; Hugo Roth, by 1946{loss}")
     == "1933–1935 documented, 1936–1945 uncertain"
 }
 
-test "nor after a sale or a gift in the custody's entry" {
+test "there's no return after a sale or a gift in the custody's entry" {
   sale = each(", sold", " (sale, Drouot)", ", sold to Karl Roth", ", his gift to his son")
   paragraph = "{lent}{sale}; Hugo Roth, by 1946"
   expect owners_in(paragraph) == "Hugo Roth > Hugo Roth"
@@ -152,7 +152,7 @@ test "the year of a returned is one of the custody's dates" {
   expect custodies_of(paragraph) == ["loan the Kunsthaus Zürich 1930–1935", ""]
 }
 
-test "just as it is after a comma" {
+test "a returned dates its custody alike after a semicolon and after a comma" {
   date = each(
     "",
     " 1940",
@@ -171,7 +171,7 @@ test "just as it is after a comma" {
   expect owners_in(entry) == "Roth > Adler"
 }
 
-test "no other date of the entry is the custody's" {
+test "no date of a return but that of its returned is the custody's" {
   (words, bar) = each(
     ("1938–50", "1930–1938"),
     ("1938, until 1950", "1930–1938"),
@@ -231,7 +231,7 @@ test "a work may be returned to an owner by a part of their name" {
   expect owners_in("{owner}; lent to Weiss; returned to {words}") == owner
 }
 
-test "one that's returned to anyone else, or may not have been, has another owner" {
+test "a work that's returned to anyone else, or may not have been returned, has another owner" {
   words = each(
     "returned to Karl Roth",
     "returned to his son",

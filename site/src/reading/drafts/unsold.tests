@@ -40,7 +40,7 @@ const auctions: List<(Text, Text)> = [
   ("(Lempertz, Cologne, 1936, lot 4, @)", "Lempertz"),
 ]
 
-test "the auction may be written in any way, in an entry of its own or in the owner's" {
+test "an unsold lot's auction may be written in any way, in an entry of its own or in the owner's" {
   (words, mark) = (each("bought in", "unsold", "withdrawn"), each(";", ","))
   for (auction, house) in auctions {
     paragraph = "Roth, 1925{mark} {auction.replace("@", words)}; Adler, by 1950"
@@ -50,7 +50,7 @@ test "the auction may be written in any way, in an entry of its own or in the ow
   }
 }
 
-test "the entry's own name may be the house" {
+test "an entry's own name may be the house at which a lot went unsold" {
   (entry, house) = each(
     ("Graupe, Berlin, sale, 1936, unsold", "Graupe"),
     ("Galerie Fischer, Lucerne (sale, 1936, unsold)", "Galerie Fischer"),
@@ -63,7 +63,7 @@ test "the entry's own name may be the house" {
   expect custodies_of("Roth; {entry}") == ["unsold {house} 1936"]
 }
 
-test "a purchase is no custody" {
+test "a purchase that's worded like an unsold lot is no custody" {
   entry = each(
     "Adler, bought in 1936",
     "Adler, bought in 1936 at Christie's, lot 4",

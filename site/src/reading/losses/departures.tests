@@ -13,7 +13,7 @@ test "a work that went missing isn't still with its last owner" {
   expect classes_in(paragraph) == "1933–1945 uncertain"
 }
 
-test "nor did it pass straight to the next one" {
+test "a work that was lost or sold elsewhere didn't pass straight to the next owner" {
   paragraph = each(
     "Roth, 1920, whereabouts unknown until 1960; Adler.",
     "Roth, 1920, lost 1940; Adler, 1950.",
@@ -89,7 +89,7 @@ test "however a work was lost, no later year is documented" {
   expect_no_later_year_documented(each(losses))
 }
 
-test "nor is one after it went to someone who has no entry" {
+test "no year is documented after a work went to someone who has no entry" {
   set_time_limit(120s)
   expect_no_later_year_documented(each(handovers).replace("@", each(strangers)))
 }
@@ -126,7 +126,7 @@ test "an owner's years don't run on through a loss" {
     == "1933–1938 documented, 1939–1945 uncertain"
 }
 
-test "the buyer at a sale isn't passed over either" {
+test "the buyer at a sale makes a gap unless they're the next owner" {
   sale = each("Christie's, 1935, lot 4, to @", "(sale, Drouot, 1935, for £500 to @)")
   paragraph = "Roth, 1920; {sale}; Adler, until 1960"
   expect classes_in(paragraph.replace("@", "Weiss")) == "1933–1935 documented, 1936–1945 uncertain"
@@ -151,7 +151,7 @@ test "no loss in square brackets documents a later year" {
   )
 }
 
-test "other words in square brackets don't" {
+test "words in square brackets that tell of no loss make no gap" {
   words = each("[invoice missing]", "[inv. no. missing]", "[sold to Weiss]")
   paragraph = adler_then(words, "Aldgate Bank")
   expect owners_in(paragraph) == "Hugo Roth > Max Adler > Aldgate Bank"
@@ -189,7 +189,7 @@ test "however a work went to unknown heirs, no later year is documented" {
   expect_no_later_year_documented(each(descents) + each("", ", sold"))
 }
 
-test "the semicolon after them is direct just if the next owner is of the family" {
+test "the semicolon after unknown heirs is direct just if the next owner is of the family" {
   owner = each("Max Adler, 1936,", "Max Adler III, Basel, 1936,", "1936, Max Adler and")
   opening = "Hugo Roth, 1920; {owner} {each(descents)}"
   for next in [
@@ -247,7 +247,7 @@ test "a loss counts after a dash, a colon or one more word" {
   expect classes_in(paragraph) == "1933–1945 uncertain"
 }
 
-test "but not if it's denied, or of something else" {
+test "a loss that's denied, or of something else, makes no gap" {
   words = each("invoice missing", "never lost", "who lost his fortune")
   paragraph = "Hugo Roth, 1920, {words}; Aldgate Bank, 1950."
   expect owners_in(paragraph) == "Hugo Roth > Aldgate Bank" and concerns_in(paragraph).is_empty()

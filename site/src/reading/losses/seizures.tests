@@ -122,7 +122,7 @@ test "words that don't take the work from this owner leave the transfer direct" 
   expect owners_in(after_roth(words)) == "Hugo Roth > Max Adler"
 }
 
-test "nor has an owner lost the work by being its taker" {
+test "an owner hasn't lost the work by being its taker" {
   words = each(
     "seized from the above",
     "seized from Hugo Roth",
@@ -185,7 +185,7 @@ test "whatever took the work before the next owner is named, the transfer isn't 
   expect classes_in(paragraph) == "1933–1945 uncertain" and concerns_in(paragraph).size == 2
 }
 
-test "but a seizure that brings in the next owner is a direct transfer" {
+test "a seizure that brings in the next owner is a direct transfer" {
   opening = each("@ by", "@ in 1938 by", "@ from Roth by", "looted and @ by", "[@] by")
   expect owners_in("Hugo Roth, 1920; {opening.replace("@", each(verbs))} the Gestapo, 1938.")
     == "Hugo Roth > the Gestapo"

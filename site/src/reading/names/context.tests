@@ -112,7 +112,7 @@ test "however an owner got the work, by 1931 leaves every earlier year open" (
   }
 }
 
-test "nor does an owner who parted with it by 1931 date the next one's purchase" {
+test "an owner who parted with the work by 1931 doesn't date the next one's purchase" {
   parting = each(
     "sold",
     "sold to Adler",
@@ -127,7 +127,7 @@ test "nor does an owner who parted with it by 1931 date the next one's purchase"
   }
 }
 
-test "nor does one from whom nobody in particular took it" {
+test "a seizure by 1931, with no taker, doesn't date the next owner's purchase" {
   expect dates_in("Roth, 1900, confiscated by {each(known_times)}1931; Adler") == [
     "acquired in 1900, left between 1900 and 1931",
     "acquired in 1900 or later, left in 1900 or later",
@@ -160,7 +160,7 @@ test "a sale to the owner isn't the owner's parting with the work" {
     == "1933–1935 documented, 1936–1945 uncertain"
 }
 
-test "nor is the owner's own bequest a purchase" {
+test "the owner's own bequest isn't a purchase" {
   expect dates_in("Adler, his bequest, 1935") == ["acquired in 1935 or earlier, left in 1935"]
 }
 

@@ -51,7 +51,7 @@ test "nothing that's said of another party dates the owner" {
   expect_no_date_used(each(with_other_party).replace("#", words))
 }
 
-test "nor does any phrase that opens with a word which the page has never met" (
+test "no phrase that opens with a word which the page has never met dates the owner" (
   one: Syllable,
   other: Syllable,
 ) {
@@ -63,7 +63,7 @@ test "nor does any phrase that opens with a word which the page has never met" (
   }
 }
 
-test "what's said of the owner and the work still does" {
+test "what's said of the owner and the work dates the owner" {
   entry = each(
     "Adler, who owned it @",
     "Adler, who had it @",

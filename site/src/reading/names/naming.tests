@@ -40,7 +40,7 @@ test "a kind of owner documents no year, wherever it's from" {
   for owner in stylings(origin + kind) { expect classes_with(owner) == nobody }
 }
 
-test "nor do words that say nothing is known" {
+test "words that say nothing is known document no year" {
   words = each(
     "no information",
     "no records",
@@ -110,7 +110,7 @@ test "any own name documents its years" (given: Invented, family: Invented) {
   }
 }
 
-test "so does a name that's made of common words, or written without capitals" {
+test "a name that's made of common words, or written without capitals, documents its years" {
   owner = each(
     "Bank of England",
     "British Museum",
@@ -130,7 +130,7 @@ test "so does a name that's made of common words, or written without capitals" {
   expect classes_with(owner) == somebody
 }
 
-test "and so do words that point to someone definite" {
+test "words that point to someone definite document their years" {
   words = each(
     "the artist",
     "the artist's estate",

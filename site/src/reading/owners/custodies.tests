@@ -98,7 +98,7 @@ test "a custody says of its owner what an exhibition would, and so does all that
   )
 }
 
-test "a hedged one says nothing of any owner" (sketches: List<Sketch>) {
+test "a hedged custody says nothing of any owner" (sketches: List<Sketch>) {
   set_time_limit(120s)
   expect_alike_over(
     written(sketches, :as_hedged_custody),

@@ -41,7 +41,7 @@ test "any relative of the present owner reads the same either way round, and no 
   }
 }
 
-test "nor does anyone else whose words only mention the present owner" {
+test "an owner whose words only mention the present owner doesn't still have the work" {
   words = each("a friend of", "the predecessor of", "by descent through the family of", "sale of")
   expect not dates_in("1925, {words} the present owner")[0].contains("still held")
 }
@@ -64,7 +64,7 @@ test "an unconfirmed owner documents no year" {
   expect classes_in("Roth, 1920; Adler (unconfirmed), 1930; Weiss, 1960.") == "1933–1945 uncertain"
 }
 
-test "no word of doubt does, wherever it stands in the entry" {
+test "any word of doubt leaves an owner's years uncertain, wherever it stands in the entry" {
   word =
     each("unconfirmed", "unverified", "unproven", "unsubstantiated", "uncertain", "undocumented")
   for entry in [
@@ -92,7 +92,7 @@ test "an owner who may be either of two is doubtful" {
     == "1933–1936 documented, 1937–1939 uncertain, 1940–1945 documented"
 }
 
-test "one who has either of two towns isn't, and nor is a couple" {
+test "an owner who has either of two towns isn't doubtful, and nor is a couple" {
   owner = each("Max Adler, Basel or Zurich", "Max Adler and Anna Adler")
   expect classes_in(between_dated_owners(owner)) == "1933–1945 documented"
 }

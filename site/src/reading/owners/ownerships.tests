@@ -87,7 +87,7 @@ test "a loss after a return cuts short the years that were stated before it" {
   expect classes_over(paragraph, Years(1933, 1945)) == "1933–1939 documented, 1940–1945 uncertain"
 }
 
-test "nor does the return's own date keep the work with the owner after a loss" {
+test "a return's own date doesn't keep the work with the owner after a loss" {
   entry = "{each("Roth, by", "returned")} 1946{each("", ", until 1950")}{each(", lost 1941", " [looted 1941]")}"
   paragraph = "Roth, 1920; stored with Schenker, 1939; {entry}; Adler, 1950."
   expect classes_over(paragraph, Years(1933, 1945)) == "1933–1939 documented, 1940–1945 uncertain"
@@ -107,7 +107,7 @@ test "a since reaches today if the ownership is the last, and no return ends it"
   expect dates_in("Roth, {entries}.") == ["acquired in 1925, {left}"]
 }
 
-test "life dates that come with a return raise the same doubt" {
+test "life dates that come with a return raise the doubt that they would in the first entry" {
   expect concerns_in("Roth, 1925; lent to Weiss; Roth (1870–1942), until 1950")
     == [:held_after_death]
 }

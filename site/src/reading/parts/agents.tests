@@ -21,7 +21,7 @@ test "an agent doesn't cost the year of purchase" {
   expect classes_in(paragraph) == "1933–1945 documented" and concerns_in(paragraph).is_empty()
 }
 
-test "nor does the present owner" {
+test "a by that brings in the present owner doesn't cost the year of purchase" {
   paragraph =
     "Hugo Roth, 1920; Aldgate Bank, London, acquired from the above by the present owner in 1950."
   expect dates_in(paragraph)[1] == "acquired in 1950, left in 1950 or later"
@@ -42,7 +42,7 @@ test "a by that brings in a time is still the date's" {
   expect classes_in(paragraph) == "1933–1935 uncertain, 1936–1945 documented"
 }
 
-test "a name straight after the verb is still another owner" {
+test "a name straight after purchased by is another owner" {
   verb = each("purchased", "bought", "from whom purchased", "from whom acquired in Paris")
   expect owners_in("Hugo Roth, 1920, {verb} by Karl Weiss, 1936; Aldgate Bank, 1960.")
     == "Hugo Roth // Aldgate Bank"
@@ -82,11 +82,11 @@ fn expect_same_reading(entry: Str, brought_in: Str) {
   }
 }
 
-test "whoever or whatever such a by brings in, the entry reads as it does without it" {
+test "an entry reads the same with a distant by that says who or how as without it" {
   expect_same_reading(each(distant_gettings), each(names + agents + manners))
 }
 
-test "only a name is another owner straight after the verb" {
+test "straight after purchased by, only a name is another owner" {
   entry = each("Max Adler, purchased#@", "Max Adler, from whom purchased#@")
   for brought_in in agents + manners {
     for date in [", 1936", " in 1936"] {

@@ -61,7 +61,7 @@ test "however the work is got from the owner, it reads as their sale does" {
   expect_same_for_any_date(each(owners), words, "sold @")
 }
 
-test "and as a sale to whoever is said to have got it" {
+test "a transfer from the owner reads as a sale to whoever is said to have got the work" {
   set_time_limit(120s)
   words = each(
     "from whom it was purchased @ by %",
@@ -75,7 +75,7 @@ test "and as a sale to whoever is said to have got it" {
   expect_same_for_any_date(each(owners), words.replace("%", buyer), "sold to {buyer} @")
 }
 
-test "so does any purchase by the next owner, or from this one's estate" {
+test "a purchase by the next owner, or from this one's estate, reads as this one's sale does" {
   set_time_limit(120s)
   words = each(
     "purchased @ by Aldgate Bank",
@@ -97,7 +97,7 @@ test "so does any purchase by the next owner, or from this one's estate" {
   expect_same_for_any_date(each(owners[..3]), words, "sold @")
 }
 
-test "one that could be either's reads as an exhibition does" {
+test "a purchase that could be either owner's reads as an exhibition does" {
   set_time_limit(120s)
   words = each(
     "where acquired @",

@@ -17,13 +17,13 @@ test "an auction in a parenthesis, or a range with no start, dates no purchase" 
   expect owners_in(paragraph) == "Hugo Roth > Max Adler > Aldgate Bank"
 }
 
-test "nor a parting" {
+test "an auction in a parenthesis dates no parting" {
   expect classes_in(
     "Hugo Roth, 1920; Max Adler, London (Christie's, London, 1936, lot 4), until 1950; Aldgate Bank, 1950."
   ) == "1933–1935 uncertain, 1936–1945 documented"
 }
 
-test "a word of buying still does, and so does a year after a spaced dash" {
+test "a word of buying at an auction dates a purchase, and so does a year after a spaced dash" {
   entry =
     each("Max Adler, London (purchased at Christie's, 1946, lot 4)", "Max Adler, Berlin – 1946")
   expect classes_in(between_roth_and_bank(entry, 1946)) == "1933–1945 documented"
@@ -46,7 +46,7 @@ const auctions: List<Text> = [
   "Christie's, @, sale 12, lot 4", "Christie's, @, lot 4, sold for £500",
 ]
 
-test "any such auction says what an exhibition would, wherever the owner has it" {
+test "any auction in a parenthesis says what an exhibition would, wherever the owner has it" {
   set_time_limit(120s)
   owner = each(
     "Max Adler (#)",
@@ -66,7 +66,7 @@ test "any such auction says what an exhibition would, wherever the owner has it"
   }
 }
 
-test "a word of buying or selling settles which it was" {
+test "a word of buying or selling settles whether an auction was a purchase or a parting" {
   (entry, dates) = each(
     ("purchased by Adler (Christie's, 1946, lot 4)", "in 1946, left in 1946 or later"),
     ("Adler, bought (Christie's, 1946, lot 4)", "in 1946, left in 1946 or later"),
@@ -102,7 +102,7 @@ test "however a range's start is left open, its end says what until does" {
   }
 }
 
-test "so does a dash that touches its year, or a short year after square brackets" {
+test "a dash that touches its year, or a short year after square brackets, says what until does" {
   expect_alike_before_any_sequel(
     "Max Adler#",
     each(" (–1946)", ", Berlin –1946", ", Berlin–1946", ", N.Y.–1946"),
@@ -111,7 +111,7 @@ test "so does a dash that touches its year, or a short year after square bracket
   expect_alike_before_any_sequel("Max Adler, #", "[1935]–46", "until 1946")
 }
 
-test "other dashes end nothing" {
+test "a spaced dash with no start before it, or one after a month, ends no range" {
   words = each(
     " – 1946",
     " [1880–1950] – 1946",

@@ -22,7 +22,7 @@ test "life dates after what belongs to a name aren't a purchase" {
   expect classes_in(paragraph) == "1933–1945 uncertain" and concerns_in(paragraph).is_empty()
 }
 
-test "nor are those beside a maiden name, or after each name of a couple" {
+test "life dates beside a maiden name, or after each name of a couple, aren't a purchase" {
   owner =
     each("Anna Roth (née Weiss, 1900–1975)", "Hugo Roth (1890–1972) and Anna Roth (1900–1975)")
   paragraph = "{owner}, Basel, by 1950; Aldgate Bank, 1970."
@@ -141,7 +141,11 @@ test "life dates after any name change no date and no class" {
   }
 }
 
-test "whatever their years, and whatever the entry says" (life: Lifetime, who: u8, how: u8) {
+test "life dates change nothing, whatever their years and whatever the entry says" (
+  life: Lifetime,
+  who: u8,
+  how: u8,
+) {
   set_time_limit(120s)
   person = people.lines()[Int(who) % people.lines().size]
   entry = entries.lines()[Int(how) % entries.lines().size].replace("@", person)
@@ -172,7 +176,7 @@ test "after any name, a range that follows a place is years of ownership" {
   }
 }
 
-test "so is one after a kind of owner and a place, after a comma, or after life dates" {
+test "a range after a kind of owner and a place, a comma or life dates is years of ownership" {
   owner = each(
     "Private collection, Zurich",
     "his son, Basel",
@@ -229,7 +233,7 @@ test "a range after one place in its parenthesis is years of ownership" {
 }
 
 // After an abbreviation, such a parenthesis can't be told from a dealer's, and begins an entry.
-test "life dates with a place at each end change nothing either" (life: Lifetime, how: u8) {
+test "life dates with a place at each end change no date and no class" (life: Lifetime, how: u8) {
   (birth, death) = (life.birth, life.birth + life.age)
   for person in ["Max Adler#", "Anna Roth, née Weiss#", "Hugo Roth# and Anna Roth#"] {
     entry = entries.lines()[Int(how) % entries.lines().size].replace("@", person)
@@ -252,7 +256,7 @@ test "a birth year doesn't overrule the owner's own date" {
   expect concerns_in(paragraph).is_empty() and not has_contradiction(paragraph)
 }
 
-test "with no such date, the range is still years of ownership" {
+test "a range that shares its parenthesis is years of ownership if the owner has no other date" {
   paragraph = "Max Adler (Berlin, 1925–1960); Aldgate Bank, 1960."
   expect dates_in(paragraph)[0] == "acquired in 1925, left in 1960"
   expect classes_in(paragraph) == "1933–1945 documented"
@@ -298,7 +302,7 @@ test "a range around the owner's own year changes nothing, whatever shares its p
 
 expect dates_in("Max Adler (American, 1902–), 1936") == ["acquired in 1936, left in 1936 or later"]
 
-test "any other year leaves the range as years of ownership" {
+test "a year that's no purchase within a shared range leaves it as years of ownership" {
   date = each(
     "by 1925",
     "1925",
@@ -314,12 +318,12 @@ test "any other year leaves the range as years of ownership" {
   expect reading.timeline.entries[0].statements[0].meaning == :acquired(Years.only(1925))
 }
 
-test "so does any year, if the range isn't straight after the name" {
+test "a shared range that isn't straight after the name is years of ownership, whatever follows" {
   reading = read_paragraph("Max Adler, {each("Basel ", "")}(Berlin, 1925–1960), by 1936", 2027)
   expect reading.timeline.entries[0].statements[0].meaning == :acquired(Years.only(1925))
 }
 
-test "what else the parenthesis says of the work still counts" {
+test "what a parenthesis of life dates says of the work still counts" {
   (words, owners, dates) = each(
     (
       "Max Adler (Berlin, 1902–1980, purchased 1936)",

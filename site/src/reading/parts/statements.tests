@@ -96,7 +96,7 @@ test "by 1931 is never a purchase, however it's put" {
   expect meanings_in(opening + phrase) == "held by 1931"
 }
 
-test "nor is it when it comes first, or with words that the page doesn't know" {
+test "by 1931 is no purchase when it comes first, or with words that the page doesn't know" {
   clause = each(
     "by 1931, Roth",
     "purchased by 1931 by Roth",

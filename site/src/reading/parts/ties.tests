@@ -18,7 +18,7 @@ test "the heirs of nobody document no year" {
   expect classes_in(paragraph) == "1933–1945 uncertain"
 }
 
-test "the heirs of somebody do" {
+test "the heirs of somebody document their years" {
   (first, heir) = each(
     ("Hugo Roth", "by descent to his son"),
     ("Possibly Hugo Roth", "by descent to his son"),

@@ -101,13 +101,16 @@ test "an owner's own words in parentheses read as they do with no period before 
   for words in own_words { expect_stays("({words})") }
 }
 
-test "so do several of them, in one parenthesis or in two" (one: Own, other: Own) {
+test "several of an owner's own parentheses read as they do with no period before them" (
+  one: Own,
+  other: Own,
+) {
   set_time_limit(120s)
   expect_stays("({one.written()})")
   expect_stays("({one.written()}) ({other.written()})")
 }
 
-test "nor does any other abbreviation make an owner of them" {
+test "no title, suffix or shortened word makes an owner of an owner's own parenthesis" {
   owner = each("Max Adler, Jr.", "Charles I.", "Max Adler, Dr. med.", "Anon.", "Priv. coll.")
   for words in own_words {
     expect not owners_in("{owner} ({words}), Basel").contains(" // ")

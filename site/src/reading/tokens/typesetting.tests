@@ -17,7 +17,7 @@ test "a confiscation that's pasted from a PDF counts" {
     == "1933–1945 uncertain"
 }
 
-test "so does a doubt" {
+test "a doubt that's pasted from a PDF counts" {
   paragraph = "Hugo Roth, 1920–50 (uncon\u{fb01}rmed)."
   expect owners_in(paragraph) == "Hugo Roth [doubtful]"
   expect classes_in(paragraph) == "1933–1945 uncertain"
@@ -90,7 +90,9 @@ test "no ligature, soft hyphen or broken word changes how any word is read or co
   )
 }
 
-test "nor in any jumble" (choices: [u8; 6]) {
+test "no ligature, soft hyphen or broken word changes how any jumble is read or colored" (
+  choices: [u8; 6],
+) {
   set_time_limit(120s)
   expect_same_however_set(jumble(choices).replace("\n", ""))
 }

@@ -61,7 +61,7 @@ test "any loss, after any mark, makes a gap with a note" {
   }
 }
 
-test "its date reads as it does after a comma" {
+test "a loss's date reads after any mark as it does after a comma" {
   ending = "{each("lost", "believed missing")}{each(" 1940", " since 1940", " 1939–45")}; Adler"
   (dashed, plain) = ("Roth, 1920–50{each(marks)}{ending}", "Roth, 1920–50, {ending}")
   expect dates_in(dashed) == dates_in(plain) and concerns_in(dashed) == concerns_in(plain)
@@ -85,7 +85,7 @@ const no_losses: List<Text> = [
   "as a copy of a lost painting",
 ]
 
-test "no mark makes a loss of other words" {
+test "no mark makes a loss of words that are about something else" {
   for paragraph in paragraphs_with(each(no_losses)) {
     expect (paragraph, classes_in(paragraph)) == (paragraph, "1933–1945 documented")
   }
