@@ -1,15 +1,15 @@
 // Splits a paragraph at its semicolons and periods, into a clause for each owner.
 import ../../rules/entry { Link, Span }
-import ../periods/abbreviations { could_end_entry, period_at }
+import ../names/names { without_givers_pronoun }
 import ../parts/agents { without_manners }
 import ../parts/life_dates { split_life_dates }
-import ../names/names { without_givers_pronoun }
-import ../words/owner_words { kind_of }
+import ../periods/abbreviations { could_end_entry, period_at }
 import ../periods/parentheses { after_own_parentheses }
-import ./qualifiers { with_qualifiers_freed }
 import ../remark { Remark }
-import ./shortened { written_out }
 import ../tokens/tokens { Token, is_capitalized_at, parenthesis_at, span_of, text_at }
+import ../words/owner_words { kind_of }
+import ./qualifiers { with_qualifiers_freed }
+import ./shortened { written_out }
 
 // The words from the byte `sequel_from` on came after a custody, so the owner's name isn't among
 // them. The words of `hindsight` say that the owner got the work after a loss.

@@ -1,9 +1,9 @@
 // A semicolon or a period inside parentheses ends no entry, so an owner who follows one is lost.
 import ../../rules/entry { Span }
 import ../periods/abbreviations { could_end_entry }
-import ./clauses { Clause }
 import ../periods/parentheses { is_about_owner }
 import ../tokens/tokens { Token, text_at }
+import ./clauses { Clause }
 
 pub data InnerMark { words: Span, may_hide_owner: Bool }
 

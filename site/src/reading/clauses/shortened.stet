@@ -1,10 +1,10 @@
 // Writes out common abbreviations, so that the rest of the reader meets only their words.
-import ../periods/abbreviations { is_no_surname }
 import ../names/naming { is_anonymous }
-import ../words/owner_words { kind_of }
+import ../periods/abbreviations { is_no_surname }
 import ../periods/parentheses { has_only_own_parentheses }
-import ../words/suffixes { long_degrees }
 import ../tokens/tokens { Token, is_capitalized_at, span_of, text_at }
+import ../words/owner_words { kind_of }
+import ../words/suffixes { long_degrees }
 
 table word_for(short: Str) -> Str? {
   "anon" => "anonymous"

@@ -1,9 +1,9 @@
 // Finds the date phrases in a clause, and the years that each could stand for.
 import ../../rules/years { Year, Years, distant_future }
+import ../tokens/tokens { Token, end_of_phrase, has_by_in, says_by, text_at }
 import ./cues { Cue, lead_before }
 import ./numerals { Numeral, numeral_at }
 import ./open_ranges { is_open_range }
-import ../tokens/tokens { Token, end_of_phrase, has_by_in, says_by, text_at }
 
 // "c. 1931" may be this many years out, either way.
 pub const circa_margin = 5

@@ -1,7 +1,7 @@
 // Reads the number at the heart of a date: a year, a decade or a century.
 import ../../rules/years { Year, Years }
-import ./cues { is_month }
 import ../tokens/tokens { Token, has_by_in, text_at }
+import ./cues { is_month }
 
 // An `era` is a decade or a century, and a `day` is written in figures, as in "12.5.1931".
 pub type Precision = day | year | era

@@ -1,7 +1,7 @@
 // Tells the dash of a range that has no usable start, as in "?–1946", from that of "Roth – 1946".
+import ../tokens/tokens { Token, has_phrase_at, is_capitalized_at, text_at }
 import ./cues { is_time_of_year }
 import ./numerals { looks_like_year }
-import ../tokens/tokens { Token, has_phrase_at, is_capitalized_at, text_at }
 
 // A date follows the dash, and none comes just before it.
 pub fn is_open_range(tokens: [Token], dash: Int) -> Bool {

@@ -5,23 +5,23 @@ import ../../rules/years { Year }
 import ../clauses/clauses { Clause }
 import ../dates/dates { find_dates }
 import ../losses/departures { find_departures, opening_loss }
-import ../parts/doubts { has_doubt }
-import ./hindsight { find_hindsight }
-import ./holdings { Holding, Host, Stretch, cut_holding, joint_at, stretches_in }
-import ./identities { Identity, identity_of }
-import ../parts/life_dates { split_life_dates }
 import ../losses/look_backs { looks_back_after_custody }
 import ../names/names { find_name }
 import ../names/naming { is_anonymous }
 import ../names/parties { Parties, no_parties }
+import ../names/same_party { is_same_party }
+import ../parts/doubts { has_doubt }
+import ../parts/life_dates { split_life_dates }
 import ../parts/parts { Parts, parts_of }
-import ./purchases { Purchase, find_purchase }
 import ../remark { Remark }
+import ../tokens/rewording { comma_at, invented_word }
+import ../tokens/tokens { Token, span_of }
+import ./hindsight { find_hindsight }
+import ./holdings { Holding, Host, Stretch, cut_holding, joint_at, stretches_in }
+import ./identities { Identity, identity_of }
+import ./purchases { Purchase, find_purchase }
 import ./restitutions { handed_back }
 import ./returns { Return, find_return, tells_of_sale }
-import ../tokens/rewording { comma_at, invented_word }
-import ../names/same_party { is_same_party }
-import ../tokens/tokens { Token, span_of }
 
 // All that's said of one owner, up to any return. The clause has none of the custodies' words.
 pub data Draft {

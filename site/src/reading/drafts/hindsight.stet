@@ -1,22 +1,22 @@
 // Finds where an entry looks back on a loss that came before its owner got the work.
 import ../../rules/entry { Span }
 import ../../rules/years { Year, distant_future }
-import ../names/context { context_after_name, role_of_verb }
 import ../dates/dates { DatePhrase, is_dated, locate_dates }
+import ../dates/numerals { looks_like_year }
 import ../losses/departures { find_departures }
-import ../parts/life_dates { split_life_dates }
 import ../losses/look_backs { LookBack, look_back_in_entry }
+import ../losses/seizures { date_of_loss, end_of_event, is_seizure_at }
+import ../names/context { context_after_name, role_of_verb }
 import ../names/names { Name, find_name }
 import ../names/naming { is_circumstance }
-import ../dates/numerals { looks_like_year }
 import ../names/parties { Parties }
-import ../words/regainings { is_restitution_or_recovery }
+import ../parts/life_dates { split_life_dates }
 import ../remark { Remark }
-import ./restitutions { brings_work_to_owner }
 import ../tokens/rewording { blanked, comma_at }
-import ../losses/seizures { date_of_loss, end_of_event, is_seizure_at }
 import ../tokens/tokens { Token, phrase_of, span_of, text_at, with_asides_opened }
+import ../words/regainings { is_restitution_or_recovery }
 import ../words/vocabulary { senses_in }
+import ./restitutions { brings_work_to_owner }
 
 // `words` say that the owner got the work after a loss. In `tokens`, commas stand for any that
 // would pass for the owner's own loss, and `remarks` has the notes on those.

@@ -221,7 +221,7 @@ test "after any earlier loss, seizure or recovery, a restitution or a recovery a
   }
 }
 
-test "a restitution that no semicolon leads to gets one note, and no gap" {
+test "a restitution that brings in no owner after a semicolon gets one note, and no gap" {
   (paragraph, owners) = each(
     ("Restituted to Roth, 1920–50", "Roth"),
     ("Roth, 1920–50. Restituted to Adler", "Roth // Adler"),

@@ -3,21 +3,21 @@ import ../../rules/custody { CustodyKind }
 import ../../rules/entry { Span }
 import ../../rules/years { Year }
 import ../clauses/clauses { Clause }
-import ../names/context { is_agent, is_from_owner, is_from_whom_at }
-import ../names/custody_words { Opening, is_auction_at, may_have_custody }
 import ../dates/dates { DatePhrase, find_dates, is_dated }
 import ../losses/departures { find_departures }
-import ../words/loss_words { start_of_never_back }
+import ../names/context { is_agent, is_from_owner, is_from_whom_at }
+import ../names/custody_words { Opening, is_auction_at, may_have_custody }
 import ../names/names { Name }
 import ../names/naming { is_circumstance, is_place }
-import ./openings { find_openings }
 import ../names/parties { Parties, end_of_party }
-import ../parts/parts { Parts }
-import ./returns { Return }
-import ../tokens/rewording { blanked }
 import ../names/same_party { is_same_party }
+import ../parts/parts { Parts }
+import ../tokens/rewording { blanked }
 import ../tokens/tokens { Token, has_phrase_at, span_of, text_at }
+import ../words/loss_words { start_of_never_back }
 import ../words/vocabulary { sense_at }
+import ./openings { find_openings }
+import ./returns { Return }
 
 // A custody whose dates have yet to be read. The name in its parts is the holder's, and a comma
 // stands for each word that would pass for a transfer.

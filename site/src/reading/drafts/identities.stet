@@ -2,12 +2,12 @@
 // same_party.stet does of a lender, since a mistake here would hide a change of hands.
 import ../dates/dates { is_dated }
 import ../names/naming { is_anonymous, is_place }
-import ../words/owner_words { is_artist_or_sitter, is_kin, kind_of }
-import ../parts/parts { Parts }
-import ../words/suffixes { company_forms, is_suffix }
 import ../names/surnames { bare, surname_of }
+import ../parts/parts { Parts }
 import ../parts/ties { is_only_tie }
 import ../tokens/tokens { Token }
+import ../words/owner_words { is_artist_or_sitter, is_kin, kind_of }
+import ../words/suffixes { company_forms, is_suffix }
 import ../words/vocabulary { is_possessive, is_verb_at }
 
 pub type Identity {

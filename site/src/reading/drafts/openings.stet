@@ -1,14 +1,14 @@
 // Finds where each of a clause's custodies opens, whichever way its holder is brought in.
+import ../dates/dates { DatePhrase }
 import ../names/custody_words {
   Marker, Opening, has_no_holder, is_auctioned, linked_opening, markers_in, names_nobody,
   start_of_custody,
 }
-import ../dates/dates { DatePhrase }
 import ../names/digressions { about_other_party }
-import ./leading_holders { leading_holder }
 import ../names/names { Name, find_name }
 import ../names/parties { end_of_party }
 import ../tokens/tokens { Token, text_at }
+import ./leading_holders { leading_holder }
 import ./unsold { unsold_at }
 
 pub fn find_openings(tokens: [Token], dates: [DatePhrase]) -> List<Opening> {

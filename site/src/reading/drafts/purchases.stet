@@ -1,16 +1,16 @@
 // Finds where a holder goes on to get the work, as in "on loan 1935–40, purchased 1940".
-import ../names/context { is_agent, is_from_owner }
-import ../names/custody_words { is_auction_at, start_of_preamble }
 import ../dates/dates { DatePhrase, is_dated, locate_dates }
 import ../losses/departures { find_departures }
-import ./holdings { Holding }
+import ../names/context { is_agent, is_from_owner }
+import ../names/custody_words { is_auction_at, start_of_preamble }
 import ../names/names { Name }
-import ../words/owner_words { kind_of }
 import ../names/parties { end_of_party, no_parties }
-import ../tokens/rewording { blanked, read_as }
 import ../names/same_party { is_same_party }
+import ../tokens/rewording { blanked, read_as }
 import ../tokens/tokens { Token, has_phrase_at }
+import ../words/owner_words { kind_of }
 import ../words/vocabulary { is_denial, is_transfer_at, is_verb_at, sense_at }
+import ./holdings { Holding }
 
 // The words from the position `from` on are about the buyer, and are reworded as `words`.
 pub data Purchase { from: Int, buyer: List<Token>, words: List<Token> }

@@ -1,19 +1,19 @@
 // What's restituted or recovered had been lost. Finds the words that say so, where no earlier ones
 // have told of that loss, and who got the work by them.
 import ../../rules/entry { Span }
-import ../parts/buyers { name_in, recipient_of }
 import ../clauses/clauses { Clause }
-import ../names/context { is_from_owner, role_of_verb }
 import ../dates/dates { DatePhrase, locate_dates }
 import ../losses/look_backs { start_of_look_back }
-import ../words/loss_words { is_loss_at, start_of_never_back }
+import ../losses/seizures { tells_of_seizure }
+import ../names/context { is_from_owner, role_of_verb }
 import ../names/names { Name, find_name }
+import ../names/same_party { is_same_party }
+import ../parts/buyers { name_in, recipient_of }
+import ../tokens/tokens { Token, has_phrase_at, text_at, with_asides_opened }
+import ../words/loss_words { is_loss_at, start_of_never_back }
 import ../words/owner_words { is_kin }
 import ../words/paperwork { follows_paperwork }
 import ../words/regainings { is_recovery, is_restitution_or_recovery }
-import ../names/same_party { is_same_party }
-import ../losses/seizures { tells_of_seizure }
-import ../tokens/tokens { Token, has_phrase_at, text_at, with_asides_opened }
 import ../words/vocabulary { is_denial }
 
 fn has_restitution_or_recovery(token: Token) -> Bool {

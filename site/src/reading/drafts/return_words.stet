@@ -1,9 +1,9 @@
 // Finds the "returned" that brings a work back to an entry's owner, and rewords the entry so that
 // it reads as "returned to Roth" does.
 import ../../rules/entry { Span }
-import ../names/context { role_of_verb }
 import ../dates/dates { DatePhrase, is_dated, locate_dates }
 import ../losses/departures { find_departures }
+import ../names/context { role_of_verb }
 import ../names/names { find_name, is_lead_in }
 import ../names/naming { is_circumstance }
 import ../names/parties { no_parties }

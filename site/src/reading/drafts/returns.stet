@@ -1,24 +1,24 @@
 // Finds whether the entry after a custody names that custody's owner again.
 import ../../rules/entry { Span }
 import ../../rules/years { Year }
-import ../parts/bar_dates { BarDate, bar_date }
-import ../names/context { role_of_verb }
 import ../dates/dates { is_dated }
 import ../losses/departures { losses_before }
-import ../parts/doubts { has_doubt }
-import ./identities { Identity, identity_of }
-import ../parts/life_dates { split_life_dates }
 import ../losses/look_backs { may_look_back_in_return }
+import ../names/context { role_of_verb }
 import ../names/names { Name, end_of_name }
 import ../names/parties { Parties }
+import ../parts/bar_dates { BarDate, bar_date }
+import ../parts/doubts { has_doubt }
+import ../parts/life_dates { split_life_dates }
 import ../parts/parts { Parts, parts_of }
-import ../words/regainings { rules_out_return }
-import ./return_words { Reworded, is_event_at, leaves_transfer_open, reword_return }
 import ../parts/roles { with_roles }
 import ../parts/statements { read_dates }
 import ../parts/ties { is_name_added }
 import ../tokens/tokens { Token, span_of }
+import ../words/regainings { rules_out_return }
 import ../words/vocabulary { is_transfer_at, sense_at }
+import ./identities { Identity, identity_of }
+import ./return_words { Reworded, is_event_at, leaves_transfer_open, reword_return }
 
 pub data Return {
   // The entry's words, which may have been reworded.

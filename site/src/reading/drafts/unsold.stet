@@ -1,14 +1,14 @@
 // Finds the auction that words such as "bought in" are about.
-import ../names/custody_words { Opening, is_auction_at, start_of_custody, start_of_preamble }
 import ../dates/dates { DatePhrase, is_dated }
 import ../losses/departures { find_departures }
-import ./leading_holders { LeadingHolder, leading_holder }
+import ../names/custody_words { Opening, is_auction_at, start_of_custody, start_of_preamble }
 import ../names/names { Name, find_name, is_lead_in }
 import ../names/naming { is_definite }
 import ../names/parties { end_of_party, no_parties }
 import ../parts/ties { is_dealers_word }
 import ../tokens/tokens { Token, is_capitalized_at, text_at }
 import ../words/vocabulary { is_auction_house_at, is_transfer_at, sense_at }
+import ./leading_holders { LeadingHolder, leading_holder }
 
 // The words are the tokens `from..to`, and those before `floor` are another custody's.
 pub fn unsold_at(tokens: [Token], dates: [DatePhrase], from: Int, to: Int, floor: Int) -> Opening? {

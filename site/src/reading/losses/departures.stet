@@ -1,18 +1,18 @@
 // Finds where an entry goes on to say that the work was lost, or passed to someone else.
 import ../../rules/entry { Span }
-import ../periods/abbreviations { period_at }
-import ../names/context { is_agent, is_from_owner }
 import ../dates/dates { DatePhrase, is_dated, locate_dates }
-import ../words/loss_words { afterward, is_loss_at, start_of_never_back }
+import ../names/context { is_agent, is_from_owner }
 import ../names/names { Name, end_of_name }
 import ../names/naming { is_anonymous, is_circumstance, is_definite }
-import ../words/owner_words { kind_of }
 import ../names/parties { Parties, brought_in_by, is_name, names_recipient, no_parties }
-import ../tokens/rewording { read_as }
-import ./seizures { Seizure, is_seizure_at, seizure_at }
 import ../names/surnames { bare, family_name_of, has_surname, known_by, surname_of }
+import ../periods/abbreviations { period_at }
+import ../tokens/rewording { read_as }
 import ../tokens/tokens { Token, span_of, text_at }
+import ../words/loss_words { afterward, is_loss_at, start_of_never_back }
+import ../words/owner_words { kind_of }
 import ../words/vocabulary { is_transfer_at, is_verb_at, sense_at, senses_in }
+import ./seizures { Seizure, is_seizure_at, seizure_at }
 
 // A `descent` is to heirs who aren't given. A seizure has the position of its own date, if any.
 pub type Cause = handover | descent | loss | seizure(date_from: Int?)

@@ -9,13 +9,13 @@
 import ../../rules/years { Year }
 import ../dates/cues { loose_cue_at }
 import ../dates/dates { DatePhrase, find_dates, is_dated }
-import ./departures { opening_loss }
-import ../words/loss_words { after_article, afterward, is_loss_word_at, is_work_at, leads_to_loss }
 import ../names/names { is_lead_in }
-import ../words/paperwork { follows_paperwork }
-import ./seizures { end_of_event, is_seizure_at }
 import ../tokens/tokens { Token, text_at }
+import ../words/loss_words { after_article, afterward, is_loss_word_at, is_work_at, leads_to_loss }
+import ../words/paperwork { follows_paperwork }
 import ../words/vocabulary { is_possessive }
+import ./departures { opening_loss }
+import ./seizures { end_of_event, is_seizure_at }
 
 // A preposition leads to a noun or a verb, a helper only to a verb, and an adjective stands
 // straight before its loss.

@@ -1,14 +1,14 @@
 // Reads words that say that the work was taken from its owner, and finds who took it, and when.
 import ../../rules/entry { Span }
-import ../names/context { is_agent }
 import ../dates/cues { loose_cue_at }
 import ../dates/dates { DatePhrase, is_dated }
+import ../names/context { is_agent }
 import ../names/names { end_of_name }
-import ../words/owner_words { kind_of }
-import ../words/paperwork { is_paperwork_before_seizure }
 import ../names/parties { Parties }
 import ../names/surnames { known_by }
 import ../tokens/tokens { Token, has_phrase_at, span_of, text_at }
+import ../words/owner_words { kind_of }
+import ../words/paperwork { is_paperwork_before_seizure }
 import ../words/vocabulary { is_denial, is_doubt_at, is_possessive, sense_at }
 
 // As in "looted" and "taken by the Gestapo", but not "taken by his son to New York".

@@ -1,7 +1,7 @@
 // Reads the words that lead up to a date without being part of it, as "sold by his heirs," does.
 import ../dates/cues { Cue, is_month, loose_cue_at }
-import ../words/owner_words { is_kin, kind_of }
 import ../tokens/tokens { Token, has_phrase_at, is_capitalized_at, text_at }
+import ../words/owner_words { is_kin, kind_of }
 import ../words/vocabulary {
   is_denial, is_doubt_at, is_possessive, is_verb_at, sense_at, senses_in,
 }

@@ -1,12 +1,12 @@
 // Finds the words that tell of a custody in a clause, and the holder that they bring in.
 import ../../rules/custody { CustodyKind }
-import ./context { is_agent }
 import ../dates/dates { DatePhrase, is_dated, locate_dates }
-import ./names { Name, is_lead_in }
-import ../words/owner_words { kind_of }
-import ./parties { end_of_party }
 import ../tokens/tokens { Token, end_of_phrase, parenthesis_at, text_at }
+import ../words/owner_words { kind_of }
 import ../words/vocabulary { is_auction_house_at, is_denial, is_verb_at, sense_at }
+import ./context { is_agent }
+import ./names { Name, is_lead_in }
+import ./parties { end_of_party }
 
 // A link is a word that leads to the holder.
 pub table Wording | phrase: Str      | kind: CustodyKind | links: Str {

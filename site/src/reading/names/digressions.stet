@@ -2,11 +2,11 @@
 // is no date of ownership.
 import ../dates/cues { loose_cue_at }
 import ../dates/dates { DatePhrase, is_dated }
-import ./names { Name, is_lead_in }
+import ../tokens/tokens { Token, has_phrase_at, is_capitalized_at, text_at }
 import ../words/owner_words { is_kin, kind_of }
 import ../words/suffixes { is_suffix }
-import ../tokens/tokens { Token, has_phrase_at, is_capitalized_at, text_at }
 import ../words/vocabulary { is_verb_at, sense_at }
+import ./names { Name, is_lead_in }
 
 // The positions of those words. If the name is a holder's, it's itself another party's.
 pub fn find_digressions(

@@ -1,11 +1,11 @@
 // Finds each point in a clause where a name ends, since that's where life dates can stand.
 import ../dates/dates { DatePhrase, is_dated }
-import ./names { Name, end_of_name, is_lead_in }
-import ./naming { is_full_name, is_place }
+import ../tokens/tokens { Token, text_at }
 import ../words/owner_words { is_relative, kind_of }
 import ../words/suffixes { is_honor, is_maiden, is_suffix }
-import ../tokens/tokens { Token, text_at }
 import ../words/vocabulary { senses_in }
+import ./names { Name, end_of_name, is_lead_in }
+import ./naming { is_full_name, is_place }
 
 // Both of a couple are the `owner`. The Roth of "Adler, purchased from Roth" is an `other`.
 pub type Bearer = owner | other

@@ -1,12 +1,12 @@
 // Finds who a clause is about, among words such as "purchased 1931 from Roth by".
-import ./context { is_agent }
 import ../dates/cues { loose_cue_at }
 import ../dates/dates { DatePhrase, is_dated, locate_dates }
-import ../words/loss_words { after_lead_to_loss, is_loss_word_at }
-import ./naming { is_anonymous, is_circumstance, is_place }
-import ../words/owner_words { is_kin, kind_of }
 import ../tokens/tokens { Token, has_phrase_at, is_capitalized_at, text_at }
+import ../words/loss_words { after_lead_to_loss, is_loss_word_at }
+import ../words/owner_words { is_kin, kind_of }
 import ../words/vocabulary { Sense, is_possessive, sense_at, senses_in }
+import ./context { is_agent }
+import ./naming { is_anonymous, is_circumstance, is_place }
 
 // The name covers the tokens `from..to`.
 pub data Name { from: Int, to: Int }

@@ -1,7 +1,7 @@
 import ../dates/dates { find_dates }
 import ../helpers { classes_in, dates_in, expect_alike, owners_in }
-import ./naming { is_anonymous }
 import ../tokens/tokens { span_of, tokenize }
+import ./naming { is_anonymous }
 
 fn written_name_in(clause: Str) -> Text? {
   tokens = tokenize(clause)

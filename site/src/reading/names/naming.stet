@@ -1,7 +1,7 @@
 // Decides whether the words that stand for an owner say who it was. They count only if something in
 // them shows that they do, since a year that's wrongly called documented is never looked into.
-import ../words/owner_words { is_artist_or_sitter, is_kin, kind_of }
 import ../tokens/tokens { Token, has_phrase_at, text_at }
+import ../words/owner_words { is_artist_or_sitter, is_kin, kind_of }
 import ../words/vocabulary { senses_in }
 
 // Whether the name stands for nobody in particular, as "private collection" and "Swiss dealer" do.

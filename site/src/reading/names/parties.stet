@@ -1,11 +1,11 @@
 // Tells who a word such as "by" or "to" brings in: someone with a name, an agent, or nobody.
 import ../dates/cues { is_time_of_year }
 import ../dates/dates { DatePhrase, is_dated }
+import ../tokens/tokens { Token, is_capitalized_at, phrase_of }
+import ../words/owner_words { is_kin, kind_of }
+import ../words/vocabulary { is_doubt_at, is_possessive, senses_in }
 import ./names { end_of_name }
 import ./naming { is_definite }
-import ../words/owner_words { is_kin, kind_of }
-import ../tokens/tokens { Token, is_capitalized_at, phrase_of }
-import ../words/vocabulary { is_doubt_at, is_possessive, senses_in }
 
 // The names of an entry's owner, and of the one before.
 pub data Parties { owner: List<Token>, previous: List<Token> }

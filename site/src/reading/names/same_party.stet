@@ -1,7 +1,7 @@
 // Tells whether the words for a party, as in "returned to the above", are for someone who's known.
+import ../tokens/tokens { Token, text_at }
 import ../words/owner_words { kind_of }
 import ./surnames { bare }
-import ../tokens/tokens { Token, text_at }
 
 // "Roth" is Hugo Roth, while "Karl Roth" and "the heirs of Roth" aren't.
 pub fn is_same_party(party: [Token], name: [Token]) -> Bool {

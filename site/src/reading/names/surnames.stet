@@ -1,7 +1,7 @@
 // Picks the words of a name that show whether two owners are the same, or of one family.
-import ./naming { is_anonymous }
-import ../words/owner_words { kind_of }
 import ../tokens/tokens { Token }
+import ../words/owner_words { kind_of }
+import ./naming { is_anonymous }
 
 pub fn bare(word: Token) -> Text { word.text.trim_suffix("'s") }
 

@@ -3,20 +3,20 @@ import ../../rules/custody { Custody }
 import ../../rules/entry { Span, Statement }
 import ../../rules/meaning { is_sighting }
 import ../../rules/years { Year }
+import ../drafts/holdings { Holding }
 import ../parts/bar_dates { BarDate, bar_date, stated_years }
 import ../parts/departure_years { outlasts }
 import ../parts/doubts { has_doubt }
-import ../drafts/holdings { Holding }
 import ../parts/life_dates { life_dates_at }
-import ./lifetimes { shortest_likely_life }
-import ./notes { Notes }
-import ../words/owner_words { is_relative }
 import ../parts/parts { Parts }
-import ../tokens/rewording { blanked }
 import ../parts/shared_ranges { shared_range_at }
 import ../parts/statements { held_today, last_since, read_dates }
+import ../tokens/rewording { blanked }
 import ../tokens/tokens { parenthesis_at, span_of }
+import ../words/owner_words { is_relative }
 import ../words/vocabulary { senses_in }
+import ./lifetimes { shortest_likely_life }
+import ./notes { Notes }
 
 pub data CustodyReading { custody: Custody, statements: List<Statement>, notes: Notes }
 

@@ -4,10 +4,10 @@ import ../../rules/tenure { Tenure }
 import ../../rules/years { Year }
 import ../dates/dates { find_dates }
 import ../parts/life_dates { Life }
-import ./owner { Owner }
 import ../remark { Remark }
 import ../tokens/tokens { Token, text_at, tokenize }
 import ../tokens/typesetting { as_typed }
+import ./owner { Owner }
 
 // A shorter range in parentheses may well have been meant as the years of ownership.
 pub const shortest_likely_life = 35

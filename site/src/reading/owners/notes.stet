@@ -4,10 +4,10 @@ import ../../rules/meaning { Meaning }
 import ../../rules/years { Year, distant_future, distant_past }
 import ../dates/dates { is_dated }
 import ../dates/numerals { is_other_number, looks_like_year }
-import ../parts/parts { Parts }
-import ../remark { Concern, Remark }
 import ../losses/seizures { is_seizure_at }
+import ../parts/parts { Parts }
 import ../parts/statements { Outcome, is_start }
+import ../remark { Concern, Remark }
 import ../tokens/tokens { Token, is_capitalized_at, span_of, text_at }
 import ../words/vocabulary { sense_at }
 

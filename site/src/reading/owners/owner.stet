@@ -4,12 +4,11 @@ import ../../rules/tenure { stated_tenure }
 import ../../rules/years { Year }
 import ../clauses/clauses { Clause }
 import ../dates/dates { find_dates }
-import ../parts/departure_years { departure_year_of, missing_year_of }
 import ../losses/departures { Departure, losses_before }
+import ../names/naming { is_anonymous, is_one_sale, is_present_owner }
+import ../parts/departure_years { departure_year_of, missing_year_of }
 import ../parts/doubts { has_doubt }
 import ../parts/life_dates { Life, split_life_dates }
-import ../names/naming { is_anonymous, is_one_sale, is_present_owner }
-import ./notes { Notes }
 import ../parts/parts { Parts, parts_of }
 import ../parts/roles { with_roles }
 import ../parts/statements {
@@ -18,6 +17,7 @@ import ../parts/statements {
 import ../parts/ties { is_go_between, is_only_tie, is_tied }
 import ../tokens/tokens { Token, is_in_parentheses, span_of }
 import ../words/vocabulary { senses_in }
+import ./notes { Notes }
 
 pub data Owner {
   entry: Entry,

@@ -3,13 +3,13 @@ import ../../rules/entry { Entry, Statement }
 import ../../rules/meaning { is_sighting }
 import ../../rules/tenure { stated_tenure }
 import ../../rules/years { Year }
-import ./custodies { read_custody }
-import ../parts/departure_years { outlasts }
 import ../drafts/drafts { Draft }
 import ../drafts/holdings { Holding }
-import ./owner { Owner, read_owner }
+import ../parts/departure_years { outlasts }
 import ../parts/statements { held_today, is_start }
 import ../tokens/tokens { Token }
+import ./custodies { read_custody }
+import ./owner { Owner, read_owner }
 
 pub fn read_owners(drafts: [Draft], this_year: Year) -> List<Owner> {
   var owners = List<Owner>()

@@ -1,8 +1,8 @@
 // Points out the restitutions and recoveries that no earlier words explain, and that made no gap.
-import ./owner { Owner }
-import ../words/regainings { is_restitution }
 import ../remark { Remark }
 import ../tokens/tokens { Token }
+import ../words/regainings { is_restitution }
+import ./owner { Owner }
 
 pub fn remarks_on_restitutions(unexplained: [Token], owners: [Owner]) -> List<Remark> {
   gaps =

@@ -1,12 +1,12 @@
 // After a verb of getting, tells a "by" that says who helped or how it was done from one that may
 // be a date's. It rewords those, so that the rest of the reader never meets them.
-import ../names/context { is_from_owner }
 import ../dates/dates { DatePhrase }
+import ../losses/seizures { is_seizure_at }
+import ../names/context { is_from_owner }
 import ../names/parties {
   acts_for_owner, brought_in_by, is_name, length_of_manner, names_recipient,
 }
 import ../tokens/rewording { read_as }
-import ../losses/seizures { is_seizure_at }
 import ../tokens/tokens { Token }
 import ../words/vocabulary { sense_at }
 

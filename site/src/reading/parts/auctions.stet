@@ -1,6 +1,6 @@
 // Recognizes an entry that is an auction, and the auctions that an owner's entry only mentions.
-import ../names/context { role_of_verb }
 import ../dates/dates { DatePhrase }
+import ../names/context { role_of_verb }
 import ../names/names { Name, follows_sold }
 import ../tokens/tokens { Token, is_in_parentheses, parenthesis_at }
 import ../words/vocabulary { is_auction_house_at, senses_in }

@@ -1,16 +1,16 @@
 // After an owner's name, tells their own purchase from the one that took the work from them.
-import ../names/context { Role, is_from_owner }
 import ../dates/dates { DatePhrase, is_dated, locate_dates }
-import ./life_dates { split_life_dates }
-import ../words/loss_words { afterward }
+import ../names/context { Role, is_from_owner }
 import ../names/names { end_of_name, find_name }
 import ../names/naming { mentions_present_owner }
-import ../words/owner_words { kind_of }
 import ../names/parties { is_name, names_recipient }
-import ./parts { Parts }
 import ../names/same_party { is_same_party }
 import ../tokens/tokens { Token, text_at }
+import ../words/loss_words { afterward }
+import ../words/owner_words { kind_of }
 import ../words/vocabulary { is_doubt_at, is_possessive, is_verb_at, sense_at }
+import ./life_dates { split_life_dates }
+import ./parts { Parts }
 
 // The names of an entry's owner, and of those before and after.
 data Neighbors { previous: List<Token>, owner: List<Token>, next: List<Token> }

@@ -1,10 +1,10 @@
 // Decides whether an entry casts doubt on its owner, or a custody on its holder.
 import ../dates/dates { is_dated }
 import ../names/naming { is_anonymous, is_full_name }
-import ./parts { Parts }
-import ../words/suffixes { is_suffix }
 import ../tokens/tokens { text_at }
+import ../words/suffixes { is_suffix }
 import ../words/vocabulary { is_doubt_at, sense_at }
+import ./parts { Parts }
 
 pub fn has_doubt(parts: Parts) -> Bool {
   for at in 0..parts.tokens.size {

@@ -1,8 +1,8 @@
 // Decides what a date phrase means, from its cues and the verb before it.
 import ../../rules/meaning { Meaning }
 import ../../rules/years { Year, Years, distant_future, distant_past }
-import ../names/context { Role }
 import ../dates/dates { DatePhrase }
+import ../names/context { Role }
 
 pub fn meaning_of(date: DatePhrase, role: Role, is_auction: Bool) -> Meaning {
   // The brief's rule: whatever else the phrase says, a "by" is never read as a purchase.

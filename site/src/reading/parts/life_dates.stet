@@ -3,12 +3,12 @@ import ../../rules/entry { Span }
 import ../dates/dates { DatePhrase, locate_dates }
 import ../names/name_ends { Bearer, name_ends }
 import ../names/names { Name, find_name }
-import ./shared_ranges { SharedRange, shared_range_at, years_of_getting }
-import ../words/suffixes { is_maiden }
 import ../tokens/tokens {
   Token, is_capitalized_at, parenthesis_at, phrase_of, span_of, text_at, tokenize,
 }
+import ../words/suffixes { is_maiden }
 import ../words/vocabulary { senses_in }
+import ./shared_ranges { SharedRange, shared_range_at, years_of_getting }
 
 pub data Life { words: Span, bearer: Bearer }
 

@@ -1,13 +1,13 @@
 // Finds the parts of an entry: its dates, its name, and where the work leaves its owner.
 import ../../rules/years { Year }
-import ./agents { with_agents_as_sources }
-import ./auctions { is_auction_entry }
-import ../names/context { Role }
 import ../dates/dates { DatePhrase, find_dates }
 import ../losses/departures { Departure, find_departures }
+import ../names/context { Role }
 import ../names/names { Name, find_name }
 import ../names/parties { Parties }
 import ../tokens/tokens { Token }
+import ./agents { with_agents_as_sources }
+import ./auctions { is_auction_entry }
 
 pub data Parts {
   tokens: List<Token>,

@@ -1,9 +1,9 @@
 // Marks the dates that would pass for the owner's purchase, and are or may be someone else's.
+import ../names/context { Role }
+import ../tokens/tokens { Token }
 import ./auctions { dates_of_auctions }
 import ./buyers { dates_of_buyers }
-import ../names/context { Role }
 import ./parts { Parts }
-import ../tokens/tokens { Token }
 
 // `written` are the words that the parts were found in. They're used as they were, since a buyer
 // can pass for an agent. `next_entry` is empty if this one is the last.

@@ -5,10 +5,10 @@ import ../../rules/years { Year, distant_future, distant_past }
 import ../dates/dates { DatePhrase, is_dated, locate_dates }
 import ../losses/departures { find_departures }
 import ../names/parties { no_parties }
-import ./parts { parts_of }
-import ./statements { is_start, read_dates }
 import ../tokens/tokens { Token, is_capitalized_at, parenthesis_at, span_of, text_at }
 import ../words/vocabulary { sense_at }
+import ./parts { parts_of }
+import ./statements { is_start, read_dates }
 
 // If it's life dates, the tokens `from..to` are taken out.
 pub data SharedRange { first: Year, last: Year, words: Span, from: Int, to: Int }

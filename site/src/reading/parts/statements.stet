@@ -3,14 +3,14 @@
 import ../../rules/entry { Span, Statement }
 import ../../rules/meaning { Meaning }
 import ../../rules/years { Year, Years }
-import ../names/context { Context, context_after_name, context_before_name }
 import ../dates/dates { DatePhrase }
-import ./departure_years { missing_year_of, outlasts }
+import ../names/context { Context, context_after_name, context_before_name }
 import ../names/digressions { find_digressions }
-import ./interpret { could_set, meaning_of }
-import ./parts { Parts }
 import ../tokens/tokens { Token, is_capitalized_at, span_of }
 import ../words/vocabulary { is_doubt_at, is_transfer_at }
+import ./departure_years { missing_year_of, outlasts }
+import ./interpret { could_set, meaning_of }
+import ./parts { Parts }
 
 pub type Outcome = stated(Statement) | life_date(Span) | unread(Span)
 

@@ -1,7 +1,7 @@
 import ../dates/dates { find_dates }
-import ./life_dates { split_life_dates }
 import ../names/names { find_name }
 import ../tokens/tokens { tokenize }
+import ./life_dates { split_life_dates }
 
 fn describe(outcome: Outcome) -> Text {
   statement = match outcome {

@@ -1,13 +1,13 @@
 // Tells an owner who's given only by a tie to an earlier one, as "his son" is.
-import ./auctions { is_bare_lot }
 import ../dates/dates { is_dated }
 import ../names/names { end_of_name, is_lead_in }
 import ../names/naming { is_definite, is_full_name, is_place, mentions_present_owner }
-import ../words/owner_words { is_kin, kind_of }
-import ./parts { Parts }
-import ../words/suffixes { is_suffix }
 import ../tokens/tokens { Token, parenthesis_at, text_at }
+import ../words/owner_words { is_kin, kind_of }
+import ../words/suffixes { is_suffix }
 import ../words/vocabulary { is_possessive, senses_in }
+import ./auctions { is_bare_lot }
+import ./parts { Parts }
 
 // These tie an owner to an earlier one, as the words for relatives do.
 const words_of_ties: List<Text> = [

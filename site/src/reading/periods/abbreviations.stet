@@ -1,9 +1,9 @@
 // Tells a period that marks a gap from one that only ends an abbreviation.
+import ../tokens/tokens { Token, has_phrase_at, is_capitalized_at, text_at }
+import ../words/suffixes { long_degrees }
+import ../words/vocabulary { sense_at }
 import ./letters { follows_closing_letters, is_within_run }
 import ./parentheses { after_own_parentheses, has_dealer_at, has_only_own_parentheses }
-import ../words/suffixes { long_degrees }
-import ../tokens/tokens { Token, has_phrase_at, is_capitalized_at, text_at }
-import ../words/vocabulary { sense_at }
 
 // A period is `both` when it ends an abbreviation and a new entry seems to follow, as in
 // "Knoedler & Co. Max Adler".

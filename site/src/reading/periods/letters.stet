@@ -2,10 +2,10 @@
 // The tokens begin where the entry does, and `at` is the position of a period.
 import ../dates/dates { is_dated, locate_dates }
 import ../names/names { is_lead_in }
+import ../tokens/tokens { Token, is_capitalized_at, text_at }
 import ../words/owner_words { kind_of }
 import ../words/places { state_codes }
 import ../words/suffixes { company_forms, long_degrees }
-import ../tokens/tokens { Token, is_capitalized_at, text_at }
 import ../words/vocabulary { is_possessive, sense_at }
 
 // No abbreviation has more letters, and looking further back would make a long entry slow to read.

@@ -1,13 +1,13 @@
 // Tells a parenthesis that's about the entry's own owner from one that brings in another. Every
 // word in it has to be accounted for, since a dealer who's lost can give a false all-clear.
+import ../dates/dates { is_dated, locate_dates }
 import ../names/context { is_manner }
 import ../names/custody_words { opens_custody }
-import ../dates/dates { is_dated, locate_dates }
 import ../names/names { is_lead_in }
-import ../words/owner_words { kind_of }
 import ../names/parties { says_who_or_how }
-import ../words/suffixes { is_maiden }
 import ../tokens/tokens { Token, parenthesis_at, text_at }
+import ../words/owner_words { kind_of }
+import ../words/suffixes { is_maiden }
 import ../words/vocabulary { Sense, is_possessive, sense_at }
 
 // Goes past any parentheses here that hold only the owner's dates, transfers, custodies or

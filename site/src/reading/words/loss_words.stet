@@ -1,7 +1,7 @@
 // Tells words which say that the work was lost from the same words about something else.
 import ../dates/dates { DatePhrase, is_dated }
-import ./paperwork { follows_paperwork, is_paperwork_after_loss, is_paperwork_at }
 import ../tokens/tokens { Token, has_phrase_at, text_at }
+import ./paperwork { follows_paperwork, is_paperwork_after_loss, is_paperwork_at }
 import ./vocabulary { is_denial, is_doubt_at }
 
 const phrases: List<Text> = [

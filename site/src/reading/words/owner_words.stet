@@ -1,6 +1,6 @@
 // Sorts the words that stand for an owner, to tell an own name from the common words around it.
-import ./places { nationalities, places }
 import ../tokens/tokens { Token }
+import ./places { nationalities, places }
 
 pub type WordKind =
   | own    // It has a capital, and is on none of the lists.

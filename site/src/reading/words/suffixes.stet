@@ -1,7 +1,7 @@
 // The words that belong to a name though they follow a comma, such as "Jr." and "née Weiss".
+import ../tokens/tokens { Token }
 import ./owner_words { kind_of }
 import ./places { places, state_codes }
-import ../tokens/tokens { Token }
 
 pub fn is_maiden(word: Str) -> Bool { word is "née" | "ne\u{301}e" | "nee" | "né" | "born" }
 
