@@ -388,13 +388,65 @@ passes down a line of heirs until one has a name of their own, as "his son, Karl
   while "his son Karl" and "his son, Dr. Weiss" do. Two unlisted words, as in "his son, Bad Homburg",
   pass for a name.
 
+## What to check by eye
+
+These faults are still open. Each can make a year look documented when it isn't, and unless its line says
+otherwise, there's no note.
+
+- **A loss or a handover is in words that the page doesn't know.** The work stays with Roth in "Roth, 1920,
+  surrendered to the Gestapo; Adler, 1950". So too with "sadly lost", "taken away", "ceded to", "traded to",
+  "gifted to", "his sale to Weiss" and an undated "sold during the war".
+- **After a custody, only some words look back on a loss.** "Roth, 1925; stored with Schenker, 1944, having been
+  lost; Aldgate Bank, 1950" is an all-clear. So too with "after its loss", while "previously stolen" gets only a
+  note.
+- **Words that matter are set aside.** That's so of a footnote such as "[1] Confiscated by the Gestapo in 1938",
+  and of "[sold to Weiss]", "[thence by descent]", "[unconfirmed]" and "until [1938]".
+- **An owner or a gap is skipped.** Adler is lost in "Roth, 1920, Frankfurt/M. Max Adler", in "Roth, 1920, Adler,
+  Basel", and with only a line break after "Roth, 1920, Berlin". There's no gap for "Berlin […];", for "through
+  various owners to Aldgate Bank", or for the seller in "Roth; Aldgate Bank, purchased from Adler".
+- **Another year is taken for a purchase.** "Roth, 1920; Adler, died Auschwitz, 1942" keeps the work with Roth
+  until 1942. So does a deportation, a citation such as "(Venturi 1942)", a first sighting such as "documented
+  from 1942", or an unknown house's auction with no lot, as in "(Lempertz, 1942)". So does the next owner's
+  purchase in "acquired there in 1942", "1942 to Aldgate Bank" and "purchased by the present owner in 1942".
+- **A vague date or a doubtful owner is taken for a sure one.** That's so of "1946, if not earlier", "1946 at
+  latest", "1946, or thereabouts" and "sometime during 1930–46". It's also so of "(not confirmed)", "(doubtful)",
+  "Purportedly Roth" and "Either Roth, Berlin, or Adler, Basel".
+- **A parting year is dropped.** Roth keeps the work until 1950 in "Roth, 1920–’38; Adler, 1950", and with "1920
+  to 38", "sold 12.5.38" or the hedged "probably until 1938".
+- **A holder becomes an owner.** "Private collection; loaned to the Kunsthaus, 1930–50" documents those years. So
+  do "lent anonymously to", "on loan at", "in the care of", "Kunsthaus, lent by Roth", and a holder in
+  quotation marks or after a colon.
+- **An auction house keeps the work** in "Roth; Paris, Hôtel Drouot, 1932; Adler, 1950". So too with "(Lempertz,
+  1932, lots 4–5)", "Sotheby Parke Bernet", "(Graupe, 1932, unsold)" and "(Graupe, 1932, not sold)".
+- **Other words pass for an owner.** "Painted in 1908", "Unlocated, 1930–50", "Winterthur, 1930–50" and "exhibited
+  at the Kunsthaus, 1930" each make one. So do a title, and a list of exhibitions or books, that's pasted along
+  with the paragraph.
+- **Life dates pass for an ownership,** as in "Adler, Banker (1902–1980)" and "Adler (Berlin, 1902–1980)".
+  [Life dates](#life-dates) says when.
+- **Two owners pass for one.** After a custody, "Roth, Karl" is Hugo Roth, "Hans-Georg Roth" is Hans Roth, and
+  "Museum of Fine Arts, Houston" is the one in Boston. So are two people of one name whose life dates differ. A
+  sale to the Kunstmuseum Basel leads straight to a next owner called "Kunstmuseum Bern".
+- **A sale and a buying back go unseen.** "Roth, 1925; stored with Schenker, 1939, sold; Roth, 1946" is a direct
+  transfer from Roth to Roth, and so is "Roth, bought back 1946". "Roth, by repurchase" is a return, and so is the
+  second Roth of "Roth, sold at Graupe; lent to Weiss; Roth".
+- **Years stay documented after a seizure,** with only its note, in "Roth, 1920–50, looted", in "Six; Roth, 1920,
+  after its seizure, sold 1939" and in "seized by the Gestapo, 1933; stored with Schenker; returned 1946".
+- **A return may be dated before its loan.** "Lent to Weiss, 1940; returned to Roth, 1935" is no contradiction.
+
+Three faults aren't in the reading.
+
+- **All dates** leaves out this year. In 2027, it ends the period of "Roth, 1920–35. Aldgate Bank, purchased 2027"
+  at 1935, and so gives an all-clear.
+- If one tab deletes a work that's open in another, **Undo** erases whatever has since been typed in the other.
+- If the saved collection can't be read, the three examples take its place with no warning.
+
 ## What's proved
 
 **Reading the paragraph is only tested,** apart from the first rule below. That means finding its owners,
 dates, hedges, losses, custodies and returns, and telling whose each one is and where it falls in the story.
 It also means telling whether an owner is named, whether two names are one owner's, and whether a semicolon
 is a direct transfer. The proofs start from what was read, so a misreading can give a false all-clear.
-[REVIEWS.md](REVIEWS.md) lists some, a few of them since mended. Check the coloring on anything that matters.
+[What to check by eye](#what-to-check-by-eye) lists some. Check the coloring on anything that matters.
 
 The proofs stop at the values that the page draws, and don't rule out a crash.
 
